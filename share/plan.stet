@@ -1,0 +1,88 @@
+// How many more tiles to start. It's all in whole percents, so that the figures on the screen are
+// the ones that were used, and anyone can check the sum by hand.
+import ./tally { Percent, Tally, percent }
+
+// Rates that are worse than these can't be planned around, since they'd ask for thousands of tiles.
+pub const least_painting_rate = 10
+pub const greatest_kiln_loss = 50
+
+pub type PaintingRate = Int where least_painting_rate <= it <= 100
+pub type KilnLoss = Int where 0 <= it <= greatest_kiln_loss
+
+// What's assumed of a new painter and a new kiln, and how many tiles it takes to replace that.
+pub const assumed_painting_rate = 80
+pub const assumed_kiln_loss = 10
+pub const tiles_to_know_a_painter = 20
+pub const tiles_to_know_the_kiln = 50
+
+// ## The usual losses
+
+// `painting_rate` is the share of judged tiles that will probably be accepted, and `kiln_loss` the
+// share of all tiles that the kiln will probably spoil.
+pub data Odds { painting_rate: PaintingRate, kiln_loss: KilnLoss }
+
+// Goes by this set's own success rate, once enough of its tiles have been judged. Until then it
+// leans on the painter's other sets.
+pub fn usual_painting_rate(this_set: Tally, other_sets: Tally) -> PaintingRate {
+  claim if this_set.judged() >= 20 and this_set.success_rate() is some(rate) {
+    result == max(rate, 10)
+  }
+
+  enough = tiles_to_know_a_painter
+  elsewhere = steadied(other_sets.accepted, other_sets.judged(), assumed_painting_rate, enough)
+  max(steadied(this_set.accepted, this_set.judged(), elsewhere, enough), least_painting_rate)
+}
+
+pub fn usual_kiln_loss(lost: Size, fired: Size) -> KilnLoss {
+  require lost <= fired
+
+  min(steadied(lost, fired, assumed_kiln_loss, tiles_to_know_the_kiln), greatest_kiln_loss)
+}
+
+// A few tiles can be all luck. So if there are fewer than `enough`, the missing ones are counted
+// as though they had gone as `assumed`.
+fn steadied(part: Size, whole: Size, assumed: Percent, enough: Size) -> Percent {
+  require part <= whole and enough > 0
+
+  if whole >= enough { return percent(part, whole) }
+  percent(100 * part + assumed * (enough - whole), 100 * enough)
+}
+
+// ## The plan
+
+// Of every 10,000 tiles that are painted, how many will probably be accepted.
+fn Odds.yield(self) -> Size { @painting_rate * (100 - @kiln_loss) }
+
+// How many of these tiles will probably be accepted, rounded down.
+pub fn Odds.likely_accepted(self, tiles: Size) -> Size { tiles * @yield() / 10_000 }
+
+pub data Plan {
+  missing: Size,   // accepted tiles that the set still lacks
+  to_fire: Size,   // tiles that have to be fired to get those, after the usual losses
+  to_start: Size,  // those of them that haven't been painted yet
+}
+
+spec fn would_finish(target: Int, accepted: Int, unfired: Int, odds: Odds) -> Bool {
+  accepted * 10_000 + unfired * odds.painting_rate * (100 - odds.kiln_loss) >= target * 10_000
+}
+
+// `waiting` is how many painted tiles await firing.
+pub fn plan_for(target: Size, fired: Tally, waiting: Size, odds: Odds) -> Plan {
+  // Only accepted tiles count toward the set.
+  claim result.missing == max(target - fired.accepted, 0)
+
+  // It asks for enough tiles, and one fewer wouldn't do.
+  claim would_finish(target, fired.accepted, waiting + result.to_start, odds)
+  claim if result.to_start > 0 {
+    not would_finish(target, fired.accepted, waiting + result.to_start - 1, odds)
+  }
+
+  // Nobody is told to stop while they couldn't finish even if every tile came out well, or to go on
+  // painting for a set that's finished.
+  claim fired.accepted + waiting + result.to_start >= target
+  claim if fired.accepted >= target { result.to_start == 0 }
+
+  missing = max(target - fired.accepted, 0)
+  to_fire = (missing * 10_000).ceil_div(odds.yield())
+  Plan { missing, to_fire, to_start: max(to_fire - waiting, 0) }
+}

@@ -1,0 +1,60 @@
+// How fired tiles turned out, and the success rate that follows from that.
+
+pub type Percent = Int where 0 <= it <= 100
+
+// The outcomes of any number of fired batches, added together.
+pub data Tally { accepted: Size = 0, faults: Size = 0, kiln_losses: Size = 0 }
+
+pub fn Tally.plus(self, other: Tally) -> Tally {
+  claim result.accepted == @accepted + other.accepted
+  claim result.faults == @faults + other.faults
+  claim result.kiln_losses == @kiln_losses + other.kiln_losses
+
+  Tally {
+    accepted: @accepted + other.accepted,
+    faults: @faults + other.faults,
+    kiln_losses: @kiln_losses + other.kiln_losses,
+  }
+}
+
+pub fn Tally.fired(self) -> Size { @accepted + @faults + @kiln_losses }
+
+// The tiles that came out of the kiln whole, so that their painting could be judged.
+pub fn Tally.judged(self) -> Size { @accepted + @faults }
+
+// The share of judged tiles that were accepted. There's none until a tile has been judged.
+pub fn Tally.success_rate(self) -> Percent? {
+  claim (result is none) == (@accepted + @faults == 0)
+  claim if result is some(rate) { rate == percent(@accepted, @accepted + @faults) }
+
+  if @judged() == 0 { none } else { percent(@accepted, @judged()) }
+}
+
+// Rounds to the nearest percent, except that 0% and 100% are kept for none and all.
+pub fn percent(part: Size, whole: Size) -> Percent {
+  require part <= whole and whole > 0
+  claim (result == 0) == (part == 0) and (result == 100) == (part == whole)
+  claim (result - 1) * whole < 100 * part < (result + 1) * whole
+
+  if part == 0 { return 0 }
+  if part == whole { return 100 }
+  ((200 * part + whole) / (2 * whole)).clamp(1, 99)
+}
+
+// ## Kiln losses never lower a success rate
+
+pub proof fn kiln_losses_change_no_rate(tally: Tally, losses: Size) {
+  claim Tally { ..tally, kiln_losses: losses }.success_rate() == tally.success_rate()
+}
+
+// However much of a batch the kiln breaks, a painter who made no faults in it is no worse off.
+pub proof fn only_faults_lower_a_rate(before: Tally, after: Tally) {
+  require after.faults <= before.faults and after.accepted >= before.accepted
+  claim if before.success_rate() is some(was) and after.success_rate() is some(now) { now >= was }
+}
+
+expect Tally { accepted: 6, faults: 2, kiln_losses: 12 }.success_rate() == 75
+expect Tally { kiln_losses: 12 }.success_rate() is none
+expect Tally { faults: 3 }.success_rate() == 0
+expect percent(2, 3) == 67 and percent(1, 3) == 33 and percent(1, 8) == 13
+expect percent(999, 1_000) == 99 and percent(1, 1_000) == 1
