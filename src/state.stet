@@ -1,8 +1,14 @@
 // What the server saves, and the rules that it follows. Rows are held in memory, and each change is
 // synced to a log on disk before the reply is sent.
+part rules
+
+import time
 import server/members
+import server/private_rows { Private }
 import server/saved_state
 import server/store
+import ../share/batch { Batch, Sorting }
+import ../share/calendar { workshop_day }
 import ../share/terms { Terms }
 import ./roles
 import ./roles { Role }
@@ -26,10 +32,34 @@ pub SetIndexes is store.Indexes<Text, TileSet> {
   fn add_keys(edit self, _id: Text, set: TileSet) { @apprentice.add(set.apprentice_id) }
 }
 
+// A set's id, and the batch's number within that set, from 1.
+pub type BatchKey = (Text, Int)
+
+pub data BatchIndexes { waiting_since: store.Index<time.Date>, sorted_at: store.Index<Moment> }
+
+pub BatchIndexes is store.Indexes<BatchKey, Private<Batch>> {
+  fn add_keys(edit self, _key: BatchKey, row: Private<Batch>) {
+    batch = row.read_for_index(@sorted_at)
+    match batch.stage {
+      :waiting => @waiting_since.add(batch.painting.day)
+      :sorted(sorting) => @sorted_at.add(sorting.at)
+      :withdrawn => {}
+    }
+  }
+}
+
+// A batch as one change left it.
+pub data Version { batch: Batch, by: Text, at: Moment }
+
+// Batches and their history are private to their painter, and only access.stet can open them.
 pub type State {
   // By user id. Show these to others, and not email addresses.
   pub names: store.Table<Text, UserName> = store.Table(),
   pub sets: store.Table<Text, TileSet, store.InMemory, SetIndexes> = store.Table(),  // by id
+  pub batches: store.Table<BatchKey, Private<Batch>, store.InMemory, BatchIndexes> = store.Table(),
+
+  // By the batch's key and its revision.
+  pub history: store.Table<(Text, Int, Int), Private<Version>> = store.Table(),
 }
 
 pub State is store.Tables
@@ -55,24 +85,86 @@ pub State is saved_state.Stored {
   // nothing is saved. `stet prove` shows that no mutation breaks one that has a `proved require`.
   fn rules(before: State, after: State, edit tx: saved_state.Tx) {
     // A new table won't compile until it's listed here. Give it a rule, or write `name: _`.
-    State { names, sets } = after
-    is_master = roles.is_master(tx.role)
+    State { names, sets: _, batches: _, history } = after
 
     only_own_name = names.all_changes(before.names, (member_id, _, _) => member_id == tx.user_id)
-    tx.guard_rule("only a master can set someone else's name", only_own_name or is_master)
+    tx.guard_rule(
+      "only a master can set someone else's name",
+      only_own_name or roles.is_master(tx.role),
+    )
 
-    by_master = sets.all_changes(before.sets, (_, old_set, new_set) => {
-      is_master and old_set?.apprentice_id != tx.user_id and new_set?.apprentice_id != tx.user_id
-    })
+    sets_by_master = tx.keeps_rule(
+      "only a master changes a set, and never their own",
+      sets_changed_by_master(before, after, tx),
+    )
+    proved require sets_by_master
 
-    kept_by_master = tx.keeps_rule("only a master changes a set, and never their own", by_master)
-    proved require kept_by_master
+    same_apprentice =
+      tx.keeps_rule("a set stays with its apprentice", sets_keep_apprentice(before, after))
+    proved require same_apprentice
 
-    same_apprentice = sets.all_changes(before.sets, (_, old_set, new_set) => {
-      old_set is none or new_set is none or old_set?.apprentice_id == new_set?.apprentice_id
-    })
+    sets_stay =
+      tx.keeps_rule("a set that has batches isn't deleted", sets_with_batches_stay(before, after))
+    proved require sets_stay
 
-    kept_same_apprentice = tx.keeps_rule("a set stays with its apprentice", same_apprentice)
-    proved require kept_same_apprentice
+    logged_by_painter = tx.keeps_rule(
+      "only its apprentice logs a batch for a set, and only while it's open",
+      batches_logged_by_painter(before, after, tx),
+    )
+    proved require logged_by_painter
+
+    same_painter = tx.keeps_rule(
+      "a batch is never deleted or given to another painter",
+      batches_stay_with_painter(before, after),
+    )
+    proved require same_painter
+
+    sorted_by_master = tx.keeps_rule(
+      "only a master enters outcomes, and never for their own tiles",
+      outcomes_entered_by_master(before, after, tx),
+    )
+    proved require sorted_by_master
+
+    changed_by_own = tx.keeps_rule(
+      "only its painter or a master changes a batch",
+      batches_changed_by_painter_or_master(before, after, tx),
+    )
+    proved require changed_by_own
+
+    sorted_is_fixed = tx.keeps_rule(
+      "a sorted batch isn't recounted or withdrawn",
+      sorted_batches_keep_painting(before, after),
+    )
+    proved require sorted_is_fixed
+
+    not_ahead = tx.keeps_rule(
+      "no batch is painted on a day that hasn't come",
+      nothing_painted_ahead(before, after, tx),
+    )
+    proved require not_ahead
+
+    recorded =
+      tx.keeps_rule("every change to a batch is recorded", changes_are_recorded(before, after, tx))
+    proved require recorded
+
+    history_is_fixed = tx.keeps_rule(
+      "the history is never altered",
+      history.all_old_rows(before.history, _ => false),
+    )
+    proved require history_is_fixed
   }
+}
+
+// Saves a batch as its next revision, and adds that to the history.
+pub fn State.save_batch(
+  edit self,
+  tx: saved_state.Tx,
+  key: BatchKey,
+  painter_id: Str,
+  batch: Batch,
+) {
+  saved = Batch { ..batch, revision: batch.revision + 1 }
+  version = Version { batch: saved, by: tx.user_id, at: tx.now }
+  @history.insert((copy key.0, key.1, saved.revision), Private(painter_id, version))
+  @batches.put(key, Private(painter_id, saved))
 }

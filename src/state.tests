@@ -1,25 +1,53 @@
 // These tests break each rule on purpose. The mutations never do, so nothing else would notice if
 // one were weakened or removed.
-import ./sets { tulips }
+import ../share/batch { Painting, Stage, Verdict }
+import ./sets { march, tulips }
 
 fn set_for(apprentice_id: Str) -> TileSet {
   TileSet { apprentice_id, master_id: "usta", assigned_at: Moment.epoch(), terms: tulips(24) }
 }
 
-// Elif has one set.
+const waiting = Batch { painting: Painting { tiles: 10, day: march(1) } }
+
+fn sorted(accepted: Int, faults: Int) -> Batch {
+  sorting = Sorting { verdict: Verdict { accepted, faults }, master_id: "usta", at: Moment.epoch() }
+  Batch { ..waiting, stage: :sorted(sorting) }
+}
+
+fn tx_of(user_id: Str, role: Role) -> saved_state.Tx {
+  saved_state.fake_tx(user_id, march(1).start_of_day(), role.rank())
+}
+
+// Elif has an open set, whose first batch awaits firing and whose second is sorted, and a closed
+// one.
 fn sample_state() -> State {
   var sample = State {}
   sample.sets.insert("lale", set_for("elif"))
+  sample.sets.insert("closed", TileSet { ..set_for("elif"), is_closed: true })
+  sample.save_batch(tx_of("elif", :apprentice), ("lale", 1), "elif", waiting)
+  sample.save_batch(tx_of("usta", :master), ("lale", 2), "elif", sorted(7, 3))
   sample
 }
 
 // Returns the name of the rule that the edit breaks, or "" if it's allowed.
 fn broken_by(user_id: Str, role: Role, make_edit: fn(edit State)) -> Text {
   before = sample_state()
-  var after = copy before, tx = saved_state.fake_tx(user_id, Moment.epoch(), role.rank())
+  var after = copy before, tx = tx_of(user_id, role)
   make_edit(edit after)
   saved_state.run_rules(before, after, edit tx)
   tx.broken_rule?.text() else ""
+}
+
+// The same for saving a batch in the usual way.
+fn broken_by_saving(
+  user_id: Str,
+  role: Role,
+  key: BatchKey,
+  batch: Batch,
+  painter: Str = "elif",
+) -> Text {
+  revised = Batch { ..batch, revision: 1 }
+  broken_by(user_id, role, db => db.save_batch(tx_of(user_id, role), key, painter, revised))
 }
 
 test "only a master can set someone else's name" {
@@ -34,10 +62,80 @@ test "only a master changes a set, and never their own" {
   expect broken_by("usta", :master, db => db.sets.put(id, easier)) == ""
   expect broken_by(each("elif", "can"), :apprentice, db => db.sets.put(id, easier)) == rule
   expect broken_by("elif", :master, db => db.sets.put(id, easier)) == rule
-  expect broken_by("elif", :master, db => db.sets.remove("lale")) == rule
+  expect broken_by("elif", :master, db => db.sets.remove("closed")) == rule
 }
 
 test "a set stays with its apprentice" {
   expect broken_by("usta", :master, db => db.sets.put("lale", set_for("can")))
     == "a set stays with its apprentice"
+}
+
+test "a set that has batches isn't deleted" {
+  expect broken_by("usta", :master, db => db.sets.remove("closed")) == ""
+  expect broken_by("usta", :master, db => db.sets.remove("lale"))
+    == "a set that has batches isn't deleted"
+}
+
+test "only its apprentice logs a batch for a set, and only while it's open" {
+  rule = "only its apprentice logs a batch for a set, and only while it's open"
+  expect broken_by_saving("elif", :apprentice, ("lale", 3), waiting) == ""
+  expect broken_by_saving("can", :apprentice, ("lale", 3), waiting, each("elif", "can")) == rule
+  expect broken_by_saving("elif", :apprentice, ("lale", 3), waiting, "can") == rule
+  expect broken_by_saving("usta", :master, ("lale", 3), waiting) == rule
+  expect broken_by_saving("elif", :apprentice, (each("closed", "missing"), 1), waiting) == rule
+}
+
+test "a batch is never deleted or given to another painter" {
+  rule = "a batch is never deleted or given to another painter"
+  expect broken_by("usta", :master, db => db.batches.remove(("lale", 1))) == rule
+  expect broken_by_saving("usta", :master, ("lale", 1), waiting, "can") == rule
+}
+
+test "only a master enters outcomes, and never for their own tiles" {
+  rule = "only a master enters outcomes, and never for their own tiles"
+  (number, batch) = each((1, sorted(10, 0)), (2, sorted(10, 0)), (2, waiting))
+  expect broken_by_saving("usta", :master, ("lale", number), batch) == ""
+  expect broken_by_saving("elif", each(Role.apprentice, Role.master), ("lale", number), batch)
+    == rule
+  expect broken_by_saving("elif", :apprentice, ("lale", 3), sorted(10, 0)) == rule
+}
+
+test "only its painter or a master changes a batch" {
+  withdrawn = Batch { ..waiting, stage: :withdrawn }
+  expect broken_by_saving("elif", :apprentice, ("lale", 1), withdrawn) == ""
+  expect broken_by_saving("usta", :master, ("lale", 1), withdrawn) == ""
+  expect broken_by_saving("can", :apprentice, ("lale", 1), withdrawn)
+    == "only its painter or a master changes a batch"
+}
+
+test "a sorted batch isn't recounted or withdrawn" {
+  changed = each(
+    Batch { ..waiting, stage: :withdrawn },
+    Batch { painting: Painting { tiles: 9, day: march(1) } },
+  )
+  expect broken_by_saving("usta", :master, ("lale", 2), changed)
+    == "a sorted batch isn't recounted or withdrawn"
+}
+
+test "no batch is painted on a day that hasn't come" {
+  tomorrows = Batch { painting: Painting { tiles: 10, day: march(2) } }
+  expect broken_by_saving("elif", :apprentice, ("lale", each(1, 3)), tomorrows)
+    == "no batch is painted on a day that hasn't come"
+}
+
+test "every change to a batch is recorded, in the name of whoever made it" {
+  rule = "every change to a batch is recorded"
+  revised = Batch { ..sorted(10, 0), revision: 1 }
+  expect broken_by("usta", :master, db => db.batches.put(("lale", 2), Private("elif", revised)))
+    == rule
+  expect broken_by(
+    "usta",
+    :master,
+    db => db.save_batch(tx_of("can", :master), ("lale", 2), "elif", revised),
+  ) == rule
+}
+
+test "the history is never altered" {
+  expect broken_by("usta", :master, db => db.history.remove(("lale", 2, 1)))
+    == "the history is never altered"
 }

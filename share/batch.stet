@@ -1,0 +1,63 @@
+// A batch of tiles, from the painter's table to the master's verdict.
+import time
+import ./tally { Tally }
+import ./terms { Note }
+
+pub type BatchSize = Int where 1 <= it <= 1_000, "A batch has 1 to 1,000 tiles."
+pub type TileCount = Int where 0 <= it <= 1_000, "Enter a number from 0 to 1,000."
+
+// What the apprentice logs.
+pub data Painting { tiles: BatchSize, day: time.Date, note: Note = "" }
+
+// How the master divides a batch after its firing.
+pub data Verdict {
+  accepted: TileCount,
+  faults: TileCount = 0,
+  kiln_losses: TileCount = 0,
+  remark: Note = "",
+}
+
+pub fn Verdict.tally(self) -> Tally {
+  claim result.accepted == @accepted and result.faults == @faults
+  claim result.kiln_losses == @kiln_losses
+
+  Tally { accepted: @accepted, faults: @faults, kiln_losses: @kiln_losses }
+}
+
+// `master_id` gave the verdict as it stands. `at` is when the batch was sorted, which a correction
+// doesn't move.
+pub data Sorting { verdict: Verdict, master_id: Text, at: Moment }
+
+// A batch that was logged by mistake is withdrawn, and not deleted, so that its history stays.
+pub type Stage = waiting | sorted(Sorting) | withdrawn
+
+// `revision` counts the times that it has been saved.
+pub data Batch { painting: Painting, stage: Stage = :waiting, revision: Int = 0 }
+  where adds_up(painting, stage)
+
+fn adds_up(painting: Painting, stage: Stage) -> Bool {
+  :sorted(Sorting { verdict, .. }) = stage else return true
+  verdict.accepted + verdict.faults + verdict.kiln_losses == painting.tiles
+}
+
+pub fn Batch.sorting(self) -> Sorting? {
+  if @stage is :sorted(sorting) { sorting } else { none }
+}
+
+// What this batch adds to its set's tally, which is nothing until it has been sorted.
+pub fn Batch.tally(self) -> Tally {
+  claim if @stage is :sorted(_) { result.fired() == @painting.tiles } else { result == Tally {} }
+
+  if @stage is :sorted(sorting) { sorting.verdict.tally() } else { Tally {} }
+}
+
+pub fn Batch.tiles_waiting(self) -> Size {
+  if @stage is :waiting { @painting.tiles } else { 0 }
+}
+
+test "a sorted batch's outcomes have to add up to the number painted" {
+  (day, accepted) = (time.date(Moment.epoch()), each(0..=10))
+  verdict = Verdict { accepted, faults: 1, kiln_losses: 2 }
+  stage = Stage.sorted(Sorting { verdict, master_id: "usta", at: Moment.epoch() })
+  expect adds_up(Painting { tiles: 10, day }, stage) == (accepted == 7)
+}

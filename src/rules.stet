@@ -1,0 +1,92 @@
+// What every change to the saved data has to obey. Each function compares the State before a change
+// with the State after it, and state.stet gives each its name. They're private, since they look
+// inside everyone's rows.
+part of state
+
+fn inside<T>(stored: Private<T>) -> read T {
+  from stored
+
+  stored.read(private_rows.read_as(stored.owner)) else never
+}
+
+fn sorting_in(stored: Private<Batch>?) -> Sorting? { inside(try stored).sorting() }
+
+// ## Sets
+
+fn sets_changed_by_master(before: State, after: State, tx: saved_state.Tx) -> Bool {
+  after.sets.all_changes(before.sets, (_, old_set, new_set) => {
+    roles.is_master(tx.role)
+      and old_set?.apprentice_id != tx.user_id
+      and new_set?.apprentice_id != tx.user_id
+  })
+}
+
+fn sets_keep_apprentice(before: State, after: State) -> Bool {
+  after.sets.all_changes(before.sets, (_, old_set, new_set) => {
+    old_set is none or new_set is none or old_set?.apprentice_id == new_set?.apprentice_id
+  })
+}
+
+fn sets_with_batches_stay(before: State, after: State) -> Bool {
+  after.sets.all_changes(before.sets, (id, _, new_set) => {
+    new_set is not none or after.batches.count_under(id) == 0
+  })
+}
+
+// ## Batches
+
+fn batches_logged_by_painter(before: State, after: State, tx: saved_state.Tx) -> Bool {
+  after.batches.all_changes(before.batches, (key, old_row, new_row) => {
+    if old_row is not none { return true }
+    set = after.sets.get(key.0) else return false
+    set.apprentice_id == tx.user_id and new_row?.owner == tx.user_id and not set.is_closed
+  })
+}
+
+fn batches_stay_with_painter(before: State, after: State) -> Bool {
+  after.batches.all_changes(before.batches, (_, old_row, new_row) => {
+    old_row is none or new_row?.owner == old_row?.owner
+  })
+}
+
+fn outcomes_entered_by_master(before: State, after: State, tx: saved_state.Tx) -> Bool {
+  after.batches.all_changes(before.batches, (_, old_row, new_row) => {
+    sorting_in(old_row) == sorting_in(new_row)
+      or (roles.is_master(tx.role) and new_row?.owner != tx.user_id)
+  })
+}
+
+fn batches_changed_by_painter_or_master(before: State, after: State, tx: saved_state.Tx) -> Bool {
+  after.batches.all_old_rows(before.batches, row => {
+    row.owner == tx.user_id or roles.is_master(tx.role)
+  })
+}
+
+fn sorted_batches_keep_painting(before: State, after: State) -> Bool {
+  after.batches.all_changes(before.batches, (_, old_row, new_row) => {
+    (some(was), some(now)) = (old_row, new_row) else return true
+    inside(was).stage is not :sorted(_)
+      or (inside(now).painting == inside(was).painting and inside(now).stage is not :withdrawn)
+  })
+}
+
+fn nothing_painted_ahead(before: State, after: State, tx: saved_state.Tx) -> Bool {
+  after.batches.all_new_values(
+    before.batches,
+    row => inside(row).painting.day,
+    day => day <= workshop_day(tx.now),
+  )
+}
+
+// ## History
+
+fn changes_are_recorded(before: State, after: State, tx: saved_state.Tx) -> Bool {
+  after.batches.all_changes(before.batches, (key, _, new_row) => {
+    row = new_row else return true
+    version_key = (copy key.0, key.1, inside(row).revision)
+    recorded = after.history.get(version_key) else return false
+    not before.history.has(version_key)
+      and recorded.owner == row.owner
+      and inside(recorded) == Version { batch: inside(row), by: tx.user_id, at: tx.now }
+  })
+}
