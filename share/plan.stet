@@ -15,6 +15,9 @@ pub const assumed_kiln_loss = 10
 pub const tiles_to_know_a_painter = 20
 pub const tiles_to_know_the_kiln = 50
 
+// The kiln's usual loss goes by this many of the latest batches, so that a repair shows in time.
+pub const batches_for_kiln_loss = 100
+
 // ## The usual losses
 
 // `painting_rate` is the share of judged tiles that will probably be accepted, and `kiln_loss` the

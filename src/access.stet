@@ -2,8 +2,12 @@
 // test the caller themselves.
 import calls
 import server/backend { Tx, User }
+import server/private_rows { Private }
+import ../share/batch { Batch }
+import ../share/plan { KilnLoss, batches_for_kiln_loss, usual_kiln_loss }
+import ../share/tally { Tally }
 import ./roles
-import ./state { State }
+import ./state { BatchKey, State, TileSet }
 
 // Whoever is asking. Only this module can make one, so no query can ask as someone else.
 pub check Caller { pub readonly id: Text, is_master: Bool }
@@ -17,32 +21,102 @@ pub fn writer(tx: Tx) -> Caller {
   Caller { id: tx.user_id, is_master: roles.is_master(tx.role) }
 }
 
-pub type Action = manage_set
+// ## Doing
 
-// Why someone may not act on a set that they can see, or none if they may.
+pub type Action = manage_set | log_batch | amend_batch | sort_batch
+
+// Why someone may not act on a painter's work, or none if they may. The first matching row wins.
 table refusal(action: Action, is_painter: Bool, is_master: Bool) -> Str? {
-  :manage_set | _     | false => "Only a master can assign or change a set."
-  :manage_set | true  | true  => "Another master has to assign or change your own sets."
-  :manage_set | false | true  => none
+  :manage_set  | _     | false => "Only a master can assign or change a set."
+  :manage_set  | true  | true  => "Another master has to assign or change your own sets."
+  :log_batch   | false | _     => "Only the apprentice who painted a batch can log it."
+  :amend_batch | false | false => "Only its painter or a master can change a batch."
+  :sort_batch  | _     | false => "Only a master can enter how a batch turned out."
+  :sort_batch  | true  | true  => "Another master has to sort the tiles that you painted."
+  _            | _     | _     => none
 }
 
-pub fn Caller.permit(self, action: Action, apprentice_id: Str) {
-  if refusal(action, apprentice_id == @id, @is_master) is some(reason) {
-    fail calls.forbidden(reason)
-  }
+// The page is sent these answers, so that it offers only what the server would allow.
+pub fn Caller.may(self, action: Action, painter_id: Str) -> Bool {
+  claim if action is :sort_batch { result == (@is_master and @id != painter_id) }
+
+  refusal(action, painter_id == @id, @is_master) is none
 }
 
-// The ids of every set that the caller may see, oldest first.
-pub fn visible_sets(db: State, caller: Caller) -> List<Text> {
-  if caller.is_master { return db.sets.all().keys() }
-  db.sets.all_with_key(it => it.apprentice, caller.id).keys()
+pub fn Caller.permit(self, action: Action, painter_id: Str) {
+  claim succeeds == @may(action, painter_id)
+
+  if refusal(action, painter_id == @id, @is_master) is some(reason) { fail calls.forbidden(reason) }
 }
 
-// Someone else's set is refused just as one that doesn't exist is.
-pub fn set_to_see(db: State, caller: Caller, id: Str) -> state.TileSet {
-  if db.sets.get(id) is some(set) and (caller.is_master or set.apprentice_id == caller.id) {
-    return set
-  }
+pub fn set_to_act_on(db: State, caller: Caller, id: Str, action: Action) -> TileSet {
+  set = set_to_see(db, caller, id)
+  caller.permit(action, set.apprentice_id)
+  set
+}
 
+// Returns the painter's id, and the batch.
+pub fn batch_to_act_on(db: State, caller: Caller, key: BatchKey, action: Action) -> (Text, Batch) {
+  row = db.batches.get(key) else fail no_such_batch()
+  batch = caller.open(row) else fail no_such_batch()
+  caller.permit(action, row.owner)
+  (copy row.owner, copy batch)
+}
+
+fn no_such_batch() -> calls.CallError { calls.not_found("There's no such batch.") }
+
+// ## Seeing
+// Someone else's work is refused just as work that doesn't exist is.
+
+fn Caller.sees_work_of(self, painter_id: Str) -> Bool { @is_master or painter_id == @id }
+
+// Looks inside a batch or its history.
+pub fn Caller.open<T>(self, row: Private<T>) -> read T? {
+  from row
+  claim (result is not none) == (@is_master or row.owner == @id)
+
+  if @sees_work_of(row.owner) { row.read(private_rows.read_as(row.owner)) } else { none }
+}
+
+pub fn set_to_see(db: State, caller: Caller, id: Str) -> TileSet {
+  if db.sets.get(id) is some(set) and caller.sees_work_of(set.apprentice_id) { return set }
   fail calls.not_found("There's no such set. It may have been deleted.")
+}
+
+// The ids of everyone whose work the caller may see.
+pub fn visible_painters(db: State, caller: Caller) -> List<Text> {
+  if caller.is_master { db.names.all().keys() } else { [copy caller.id] }
+}
+
+// A painter's sets by id, oldest first.
+pub fn sets_of(db: State, caller: Caller, painter_id: Str) -> Map<Text, TileSet> {
+  if not caller.sees_work_of(painter_id) or not db.names.has(painter_id) {
+    fail calls.not_found("There's no such apprentice.")
+  }
+
+  db.sets.all_with_key(it => it.apprentice, painter_id).to_map()
+}
+
+// A set's batches by number, oldest first.
+pub fn batches_of(db: State, caller: Caller, set_id: Str) -> Map<Int, Batch> {
+  var batches = Map<Int, Batch>()
+  for row in db.batches.all().under(set_id) {
+    stored = row.value()
+    if caller.open(stored) is some(batch) { batches[row.key().1] = batch }
+  }
+
+  batches
+}
+
+// Everyone shares the kiln, so this one figure comes from everyone's latest batches. It takes no
+// account of who painted them, or how well.
+pub fn workshop_kiln_loss(db: State) -> KilnLoss {
+  var recent = Tally {}
+  for row in db.batches.all_by(it => it.sorted_at).reversed().limit(batches_for_kiln_loss) {
+    stored = row.value()
+    batch = stored.read(private_rows.read_as(stored.owner)) else never
+    recent = recent.plus(batch.tally())
+  }
+
+  usual_kiln_loss(recent.kiln_losses, recent.fired())
 }

@@ -1,7 +1,9 @@
+import calls { Edit }
 import server/access_test { Customer }
 import server/scenarios { anonymous }
 import server/two_worlds
 import ./account { joined, signed_in }
+import ./batches { log_batch, painted }
 import ./main { play }
 import ./people { invited }
 import ./sets { assign_set }
@@ -46,7 +48,9 @@ fn set_up_users(name: Str) -> Customer {
   expect signed_out.post("/_calls/sign_out", "").status() == 204
   ((clerk, _), (leaver, leaver_id)) = (invited("clerk-{name}", :master), invited("left-{name}"))
   admin.send(Server.people.invite("New", "new-{name}@example.com", :apprentice))
-  _ = (assign_set(admin, user, 10), assign_set(admin, leaver, 10))
+  set = assign_set(admin, user, 10)
+  _ = (log_batch(user, set, 5), assign_set(admin, leaver, 10))
+  _ = user.send(Server.batches.amend(set, 1, Edit.of(painted(5), painted(6))))
   Customer {
     people: [user],
     staff: [copy admin, copy clerk],  // They may see every user's data.

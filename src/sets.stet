@@ -5,27 +5,47 @@ import server/backend { Now, Tx, User }
 import ../share/calendar { workshop_day }
 import ../share/terms { Terms }
 import ./access
-import ./access { Caller }
+import ./access { Action }
 import ./account
+import ./batches
+import ./batches { ShownBatch }
+import ./progress
+import ./progress { Conditions, SetSummary }
 import ./roles
 import ./state { State, TileSet }
 
-pub data SetSummary { key id: Text, apprentice_id: Text, apprentice: Text, terms: Terms }
-
-fn summary(db: State, caller: Caller, id: Str) -> SetSummary {
-  set = access.set_to_see(db, caller, id)
-  SetSummary {
-    id,
-    apprentice_id: set.apprentice_id,
-    apprentice: account.name_of(db, set.apprentice_id),
-    terms: set.terms,
-  }
+fn conditions(db: State, now: Moment) -> Conditions {
+  Conditions { today: workshop_day(now), kiln_loss: access.workshop_kiln_loss(db) }
 }
 
 // An apprentice gets their own sets, and a master gets everyone's.
-export query list(user: User, db: State) -> List<SetSummary> {
+export query list(user: User, db: State, now: Now) -> List<SetSummary> {
+  (caller, today) = (access.reader(user), conditions(db, now))
+  access.visible_painters(db, caller).flat_map(id => progress.summaries(db, caller, id, today))
+}
+
+pub data SetDetail {
+  summary: SetSummary,
+  assigned_by: Text,
+  assigned_on: time.Date,
+  is_closed: Bool,
+  batches: List<ShownBatch>,
+  allowed: List<Action>,
+}
+
+export query one(user: User, db: State, now: Now, id: Text) -> SetDetail {
   caller = access.reader(user)
-  access.visible_sets(db, caller).map(id => summary(db, caller, id))
+  set = access.set_to_see(db, caller, id)
+  summaries = progress.summaries(db, caller, set.apprentice_id, conditions(db, now))
+  SetDetail {
+    summary: summaries.first_where(it => it.id == id) else panic("it's one of the painter's sets"),
+    assigned_by: account.name_of(db, set.master_id),
+    assigned_on: workshop_day(set.assigned_at),
+    is_closed: set.is_closed,
+    batches: access.batches_of(db, caller, id)
+      .map((number, batch) => batches.shown(db, (copy id, number), batch)),
+    allowed: Action.all.filter(action => caller.may(action, set.apprentice_id)),
+  }
 }
 
 // Returns the new set's id.

@@ -15,6 +15,10 @@ pub fn assign_set(master: TestClient, apprentice: TestClient, target: Target) ->
   master.send(Server.sets.assign(id_of(apprentice), tulips(target)))
 }
 
+pub fn summary_of(person: TestClient, set_id: Str) -> SetSummary {
+  person.send(Server.sets.one(set_id)).summary
+}
+
 pub fn march(day: Int) -> time.Date { time.Date.of(2027, 3, day) else panic("no such day") }
 
 test "an apprentice sees only their own sets, and a master sees everyone's" {
@@ -22,7 +26,7 @@ test "an apprentice sees only their own sets, and a master sees everyone's" {
     (master, elif, can) = (signed_in("admin"), joined("elif"), joined("can"))
     _ = (assign_set(master, elif, 24), assign_set(master, can, 12))
     expect elif.send(Server.sets.list()).map(set => set.terms.target) == [24]
-    expect master.send(Server.sets.list()).map(set => set.apprentice) == ["elif", "can"]
+    expect master.send(Server.sets.list()).map(set => set.apprentice).sorted() == ["can", "elif"]
     expect anonymous().send(Server.sets.list()) fails e and e.kind is :signed_out
   })
 }

@@ -1,0 +1,96 @@
+// Logging a batch, and putting it right while it awaits firing.
+import calls { Edit, Seen }
+import server/backend { Tx }
+import ../share/batch { Batch, Painting, Verdict }
+import ../share/calendar { workshop_day }
+import ./access
+import ./account
+import ./state { BatchKey, State }
+
+// A batch as it stood when someone looked at it. A decision passes this back, and is refused if the
+// batch has changed since.
+pub data BatchRef { set_id: Text, number: Int, revision: Int }
+
+pub fn BatchRef.key(self) -> BatchKey { (copy @set_id, @number) }
+
+pub data ShownBatch {
+  reference: BatchRef,
+  painting: Painting,
+  verdict: Verdict?,
+  sorted_by: Text?,
+  is_withdrawn: Bool,
+}
+
+pub fn shown(db: State, key: BatchKey, batch: Batch) -> ShownBatch {
+  ShownBatch {
+    reference: BatchRef { set_id: key.0, number: key.1, revision: batch.revision },
+    painting: batch.painting,
+    verdict: batch.sorting()?.verdict,
+    sorted_by: batch.sorting().map(sorting => account.name_of(db, sorting.master_id)),
+    is_withdrawn: batch.stage is :withdrawn,
+  }
+}
+
+pub fn check_unchanged(seen: Seen<BatchRef>, batch: Batch) {
+  seen.check_unchanged(
+    BatchRef { ..seen.value, revision: batch.revision },
+    message: "This batch has changed since you saw it. Look it over, and try again.",
+  )
+}
+
+pub fn check_waiting(batch: Batch) {
+  match batch.stage {
+    :waiting => {}
+    :sorted(_) => fail calls.invalid("This batch has already been fired and sorted.")
+    :withdrawn => fail calls.invalid("This batch has been withdrawn.")
+  }
+}
+
+fn check_not_ahead(painting: Painting, now: Moment) {
+  if painting.day > workshop_day(now) {
+    fail calls.invalid("That day hasn't come yet.", field: "day")
+  }
+}
+
+// Returns the batch's number, which the painter can mark on its tray.
+export mutation log(edit db: State, edit tx: Tx, set_id: Text, painting: Painting) -> Int {
+  set = access.set_to_act_on(db, access.writer(tx), set_id, :log_batch)
+  if set.is_closed {
+    fail calls.invalid("This set has been closed, so it takes no more batches.")
+  }
+
+  check_not_ahead(painting, tx.now)
+
+  number = db.batches.count_under(set_id) + 1
+  if db.batches.has((copy set_id, number)) { panic("batches are numbered with no gaps") }
+  db.save_batch(tx, (set_id, number), tx.user_id, Batch { painting })
+  number
+}
+
+export mutation amend(
+  edit db: State,
+  edit tx: Tx,
+  set_id: Text,
+  number: Int,
+  change: Edit<Painting>,
+) -> Painting {
+  key = (set_id, number)
+  (painter_id, batch) = access.batch_to_act_on(db, access.writer(tx), key, :amend_batch)
+  check_waiting(batch)
+  painting = change.over(batch.painting)
+  check_not_ahead(painting, tx.now)
+
+  if painting != batch.painting {
+    db.save_batch(tx, key, painter_id, Batch { ..batch, painting })
+  }
+
+  painting
+}
+
+export mutation withdraw(edit db: State, edit tx: Tx, seen: Seen<BatchRef>) {
+  key = seen.value.key()
+  (painter_id, batch) = access.batch_to_act_on(db, access.writer(tx), key, :amend_batch)
+  check_waiting(batch)
+  check_unchanged(seen, batch)
+  db.save_batch(tx, key, painter_id, Batch { ..batch, stage: :withdrawn })
+}

@@ -1,0 +1,93 @@
+import server/scenarios { TestClient, anonymous, kill, start, wait }
+import ../share/batch { BatchSize }
+import ./account { joined, signed_in }
+import ./main { play }
+import ./sets { assign_set, march, summary_of }
+
+with scenarios
+
+pub fn painted(tiles: BatchSize) -> Painting { Painting { tiles, day: march(1) } }
+
+// Returns the batch as its painter first sees it.
+pub fn log_batch(painter: TestClient, set_id: Str, tiles: BatchSize) -> Seen<BatchRef> {
+  look_at(painter, set_id, painter.send(Server.batches.log(set_id, painted(tiles))))
+}
+
+pub fn look_at(person: TestClient, set_id: Str, number: Int) -> Seen<BatchRef> {
+  Seen.of(person.send(Server.sets.one(set_id)).batches[number - 1].reference)
+}
+
+test "a batch that awaits firing lowers the number to start, but finishes nothing" {
+  play(() => {
+    elif = joined("elif")
+    set = assign_set(signed_in("admin"), elif, 24)
+    expect summary_of(elif, set).plan.to_start == 34
+    _ = (log_batch(elif, set, 10), log_batch(elif, set, 15))
+
+    summary = summary_of(elif, set)
+    expect summary.waiting == 25 and summary.plan.to_start == 9 and summary.plan.missing == 24
+    expect summary.status is :underway and summary.fired.success_rate() is none
+  })
+}
+
+test "only its apprentice logs a batch for a set" {
+  play(() => {
+    (master, elif) = (signed_in("admin"), joined("elif"))
+    logging = Server.batches.log(assign_set(master, elif, 24), painted(5))
+    expect master.send(logging) fails e
+      and e.message == "Only the apprentice who painted a batch can log it."
+    expect joined("can").send(logging) fails e and e.kind is :not_found
+    expect anonymous().send(logging) fails e and e.kind is :signed_out
+  })
+}
+
+test "a batch can't be dated tomorrow, by the workshop's clock" {
+  play(() => {
+    elif = joined("elif")
+    set = assign_set(signed_in("admin"), elif, 24)
+    _ = log_batch(elif, set, 5)
+    tomorrows = Painting { tiles: 5, day: march(2) }
+    expect elif.send(Server.batches.log(set, tomorrows)) fails e
+      and e.message == "That day hasn't come yet."
+    expect elif.send(Server.batches.amend(set, 1, Edit.of(painted(5), tomorrows))) fails e
+      and e.message == "That day hasn't come yet."
+
+    wait(12h)  // It's still the first in UTC, but past midnight in Türkiye.
+    expect elif.send(Server.batches.log(set, tomorrows)) == 2
+  })
+}
+
+test "its painter or a master can recount a batch or withdraw it, and nobody else" {
+  play(() => {
+    (master, elif, can) = (signed_in("admin"), joined("elif"), joined("can"))
+    set = assign_set(master, elif, 24)
+    first_look = log_batch(elif, set, 100)
+    recounting = Server.batches.amend(set, 1, Edit.of(painted(100), painted(10)))
+    expect can.send(recounting) fails e and e.kind is :not_found
+    expect can.send(Server.batches.withdraw(first_look)) fails e and e.kind is :not_found
+
+    person = each(copy elif, copy master)
+    _ = person.send(recounting)
+    expect summary_of(elif, set).waiting == 10
+    expect person.send(recounting) fails e and e.code == "changed_elsewhere"
+    expect person.send(Server.batches.withdraw(first_look)) fails e
+      and e.code == "changed_elsewhere"
+
+    person.send(Server.batches.withdraw(look_at(person, set, 1)))
+    expect summary_of(elif, set).waiting == 0
+    expect log_batch(elif, set, 4).value.number == 2
+  })
+}
+
+test "a batch is logged once, even if it's sent again after the server is killed" {
+  play(() => {
+    elif = joined("elif")
+    set = assign_set(signed_in("admin"), elif, 24)
+    same_call = elif.with_header("idempotency-key", "first-batch")
+    _ = same_call.send(Server.batches.log(set, painted(12)))
+    kill()
+    start([])
+    expect same_call.send(Server.batches.log(set, painted(12))) == 1
+    expect summary_of(elif, set).waiting == 12
+  })
+}
