@@ -7,6 +7,7 @@ import ./batches { log_batch, painted }
 import ./main { play }
 import ./people { invited }
 import ./sets { assign_set }
+import ./sorting { fire, verdict_of }
 
 // This fails if a user can see or change what's another's, or use what's only for staff. It finds
 // each export by itself, so keep it when you replace the example. If the app is meant to share
@@ -16,6 +17,10 @@ test "each route keeps users apart" with scenarios {
   access_test.run(play, set_up_users, [
     :shared("/_calls/account/join"),
     :shared("/_calls/reset/*"),
+
+    // These have the kiln's usual loss, which is everyone's. The last two tests below show that
+    // they give away nothing else.
+    :shared_reply("/_calls/sets/list /_calls/sets/one"),
   ])
 }
 
@@ -35,6 +40,35 @@ test "only staff can tell what a member's email address is" with scenarios {
   })
 }
 
+test "an apprentice can't tell how well another one paints" with scenarios {
+  set_time_limit(5m)
+  two_worlds.run(play, worlds => {
+    (master, elif, can) = (signed_in("admin"), joined("elif"), joined("can"))
+    fire(master, can, assign_set(master, can, 12), verdict_of(4, 1, 1))
+    batch = log_batch(elif, assign_set(master, elif, 24), 30)
+    _ = worlds.secretly_either(
+      owner: master,
+      outsiders: [can, anonymous()],
+      () => master.post_call(Server.sorting.sort(batch, verdict_of(27, 0, 3))),
+      () => master.post_call(Server.sorting.sort(batch, verdict_of(2, 25, 3))),
+    )
+  })
+}
+
+// The kiln loses a tenth of everyone's tiles here, so its usual loss is the same either way.
+test "an apprentice can't tell that another one has a set, or batches" with scenarios {
+  set_time_limit(5m)
+  two_worlds.run(play, worlds => {
+    (master, elif, can) = (signed_in("admin"), joined("elif"), joined("can"))
+    fire(master, can, assign_set(master, can, 12), verdict_of(8, 1, 1))
+    _ = worlds.secretly(owner: master, outsiders: [can, anonymous()], () => {
+      set = assign_set(master, elif, 24)
+      fire(master, elif, set, verdict_of(10, 8, 2))
+      elif.post_call(Server.batches.log(set, painted(7)))
+    })
+  })
+}
+
 // List what a lower role may use after `except`, so that a route that's added later is refused too.
 const only_for_admins = """
   /_calls/people/* except /_calls/people/list /_calls/people/invite /_calls/people/withdraw
@@ -51,10 +85,12 @@ fn set_up_users(name: Str) -> Customer {
   set = assign_set(admin, user, 10)
   _ = (log_batch(user, set, 5), assign_set(admin, leaver, 10))
   _ = user.send(Server.batches.amend(set, 1, Edit.of(painted(5), painted(6))))
+  fire(admin, user, set, verdict_of(3, 1, 1))
+  _ = admin.send(Server.sorting.correct(set, 2, Edit.of(verdict_of(3, 1, 1), verdict_of(4, 1, 0))))
   Customer {
     people: [user],
     staff: [copy admin, copy clerk],  // They may see every user's data.
-    staff_only: ["/_calls/people/*", "/_calls/sets/assign"],
+    staff_only: ["/_calls/people/*", "/_calls/sets/assign", "/_calls/sorting/*"],
     refused: [(signed_out, "/_calls/account/me"), (clerk, only_for_admins)],
     leavers: [(leaver, admin.new_call(Server.people.set_disabled(leaver_id, true)))],
   }

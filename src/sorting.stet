@@ -1,0 +1,66 @@
+// After a firing, a master divides each batch into accepted tiles, painting faults and kiln losses.
+import calls { Edit, Seen }
+import server/backend { Tx }
+import ../share/batch { Batch, Painting, Sorting, Verdict }
+import ./access
+import ./batches
+import ./batches { BatchRef }
+import ./state { State }
+
+fn check_adds_up(verdict: Verdict, painting: Painting) {
+  // A Batch's `where` only refuses a wrong total. This also says that a right one is never refused.
+  claim succeeds == (verdict.accepted + verdict.faults + verdict.kiln_losses == painting.tiles)
+
+  total = verdict.tally().fired()
+  if total != painting.tiles {
+    fail calls.invalid(
+      "These add up to {total}, but the batch has {painting.tiles.with_noun("tile", "tiles")}."
+    )
+  }
+}
+
+fn sorting_of(batch: Batch) -> Sorting {
+  batch.sorting()
+    else fail calls.invalid("This batch is no longer sorted. Someone has taken its outcomes back.")
+}
+
+export mutation sort(edit db: State, edit tx: Tx, seen: Seen<BatchRef>, verdict: Verdict) {
+  key = seen.value.key()
+  (painter_id, batch) = access.batch_to_act_on(db, access.writer(tx), key, :sort_batch)
+  batches.check_waiting(batch)
+  batches.check_unchanged(seen, batch)
+  check_adds_up(verdict, batch.painting)
+
+  sorting = Sorting { verdict, master_id: tx.user_id, at: tx.now }
+  db.save_batch(tx, key, painter_id, Batch { ..batch, stage: :sorted(sorting) })
+}
+
+export mutation correct(
+  edit db: State,
+  edit tx: Tx,
+  set_id: Text,
+  number: Int,
+  change: Edit<Verdict>,
+) -> Verdict {
+  key = (set_id, number)
+  (painter_id, batch) = access.batch_to_act_on(db, access.writer(tx), key, :sort_batch)
+  earlier = sorting_of(batch)
+  verdict = change.over(earlier.verdict)
+  check_adds_up(verdict, batch.painting)
+
+  if verdict != earlier.verdict {
+    sorting = Sorting { ..earlier, verdict, master_id: tx.user_id }
+    db.save_batch(tx, key, painter_id, Batch { ..batch, stage: :sorted(sorting) })
+  }
+
+  verdict
+}
+
+// For outcomes that were entered on the wrong batch. It then awaits firing again.
+export mutation take_back(edit db: State, edit tx: Tx, seen: Seen<BatchRef>) {
+  key = seen.value.key()
+  (painter_id, batch) = access.batch_to_act_on(db, access.writer(tx), key, :sort_batch)
+  _ = sorting_of(batch)
+  batches.check_unchanged(seen, batch)
+  db.save_batch(tx, key, painter_id, Batch { ..batch, stage: :waiting })
+}
