@@ -1,7 +1,46 @@
 @import "stet/look";
 
-/* The build works out the page's colors from this one. `stet doc PAGE-PARTS.look` has the other settings, and the classes. */
+/* İznik cobalt. The build works out the page's other colors from it. */
 @palette { color: #1f4e9e; gray: warm }
+
+:root {
+  --font-heading: "Iowan Old Style", "Palatino Linotype", Palatino, Georgia, "Liberation Serif", serif;
+  --radius: 0.5rem;
+  --background: light-dark(#faf7f0, #15161b);
+
+  /* Each outcome has the same color wherever it's drawn. */
+  --accepted: light-dark(#1f4e9e, #7ba4ee);
+  --faults: light-dark(#c63d26, #f08a72);
+  --kiln-losses: light-dark(#9a9185, #857e75);
+  --waiting: light-dark(#1b9198, #4cc3c9);
+  --bisque: light-dark(#ece3d2, #2b2b30);
+}
+
+h1 { font-size: 2.1rem }
+h2 { font-size: 1.4rem }
+.brand { font-family: var(--font-heading); font-size: 1.25rem }
+
+/* A tile fills the width that it's given, or else --tile-size. */
+.tile {
+  display: block;
+  flex: none;
+  width: var(--tile-size, auto);
+  aspect-ratio: 1;
+  border-radius: 4%;
+  background-size: cover;
+  box-shadow: 0 0 0 1px rgb(23 38 77 / 0.14);
+  print-color-adjust: exact;
+}
+
+.brand .tile { --tile-size: 1.75rem }
+.pattern-tulip { background-image: url(/tiles/tulip.svg) }
+.pattern-carnation { background-image: url(/tiles/carnation.svg) }
+.pattern-rosette { background-image: url(/tiles/rosette.svg) }
+.pattern-saz_leaf { background-image: url(/tiles/saz_leaf.svg) }
+.pattern-three_pearls { background-image: url(/tiles/three_pearls.svg) }
+.pattern-star { background-image: url(/tiles/star.svg) }
+.pattern-cypress { background-image: url(/tiles/cypress.svg) }
+.pattern-spiral { background-image: url(/tiles/spiral.svg) }
 
 .sign-in { width: 100%; max-width: 24rem; margin-inline: auto }
 .signed-out { visibility: hidden }

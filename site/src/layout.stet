@@ -5,6 +5,7 @@ import router
 import widgets/dialog
 import widgets/toasts
 import ../../src/account
+import ./drawings { Tile }
 import ./sign_in { SignInAgain }
 
 // Goes around every screen.
@@ -36,7 +37,7 @@ pub view Shell(children: view()) in Layout {
 
   <div class="shell">
     <header>
-      <a class="brand" href="/">"Enough Tiles"</a>
+      <a class="brand" href="/"><Tile pattern={:rosette}/>"Enough Tiles"</a>
       <nav>
         <a href="/" aria-current={if @section is "" | "sets" | "apprentices" { "page" }}>
           <Icon name={icons.layout_grid}/>

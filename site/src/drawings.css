@@ -1,0 +1,15 @@
+.bar {
+  display: flex;
+  height: 0.6rem;
+  min-width: 5rem;
+  overflow: hidden;
+  border-radius: 2px;
+  background: var(--bisque);
+  print-color-adjust: exact;
+}
+
+.accepted { background: var(--accepted) }
+
+.waiting {
+  background: repeating-linear-gradient(-45deg, var(--waiting) 0 3px, transparent 3px 6px);
+}

@@ -1,0 +1,35 @@
+// Tiles, bars and badges.
+import ../../share/terms { Pattern }
+import ../../src/progress { SetSummary, Status }
+import ./wording
+
+pub view Tile(pattern: Pattern, ...span) {<span class="tile pattern-{pattern.name}" ...></span>}
+
+// How many of the set's missing tiles will probably come from those that await firing.
+pub fn on_the_way(set: SetSummary) -> Int {
+  min(set.odds.likely_accepted(set.waiting), set.plan.missing)
+}
+
+pub view ProgressBar(set: SetSummary) {
+  target = set.terms.target
+
+  <div class="bar" role="img" aria-label="{set.fired.accepted} of {wording.tiles(target)} accepted">
+    <Segment kind="accepted" part={target - set.plan.missing} whole={target}/>
+    <Segment kind="waiting" part={on_the_way(set)} whole={target}/>
+  </div>
+}
+
+view Segment(kind: Literal, part: Int, whole: Int) {
+  if part > 0 {
+    <span class={kind} style.width="{100.0 * F64(part) / F64(whole)}%"></span>
+  }
+}
+
+pub view StatusBadge(status: Status) {
+  match status {
+    :underway => <span class="badge">"Underway"</span>
+    :overdue => <span class="badge warning">"Overdue"</span>
+    :finished => <span class="badge success">"Finished"</span>
+    :closed => <span class="badge">"Closed"</span>
+  }
+}

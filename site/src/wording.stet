@@ -1,0 +1,35 @@
+// Phrases that several screens share.
+import locale
+import ../../share/tally { Tally }
+import ../../src/progress { SetSummary }
+
+pub fn tiles(count: Int) -> Text { count.with_noun("tile", "tiles") }
+
+pub fn success_rate(fired: Tally) -> Text {
+  if fired.success_rate() is some(rate) { "{rate}%" } else { "None yet" }
+}
+
+pub fn outcomes(fired: Tally) -> Text {
+  faults = fired.faults.with_noun("painting fault", "painting faults")
+  losses = fired.kiln_losses.with_noun("kiln loss", "kiln losses")
+  "{fired.accepted.with_commas()} accepted, {faults}, {losses}"
+}
+
+pub fn is_active(set: SetSummary) -> Bool { set.status is :underway | :overdue }
+
+// What the apprentice should do now.
+pub fn next_step(set: SetSummary) -> Text {
+  to_start = set.plan.to_start
+  match set.status {
+    :finished => "The set is finished"
+    :closed => "Closed, {tiles(set.plan.missing)} short"
+    _ if to_start == 0 => "Wait for the kiln"
+    _ if set.waiting + set.fired.fired() == 0 => "Start {tiles(to_start)}"
+    else => "Start {to_start.with_noun("more tile", "more tiles")}"
+  }
+}
+
+pub fn due(set: SetSummary) -> Text {
+  day = set.terms.due else return "No due date"
+  if set.status is :overdue { "Was due {locale.date(day)}" } else { "Due {locale.date(day)}" }
+}
