@@ -17,8 +17,13 @@
 }
 
 h1 { font-size: 2.1rem }
-h2 { font-size: 1.4rem }
+h2 { font-family: var(--font-heading); font-size: 1.5rem }
+main > section { border-top: 0 }
 .brand { font-family: var(--font-heading); font-size: 1.25rem }
+
+.side-by-side { display: grid; grid-auto-flow: column; grid-auto-columns: minmax(0, 1fr); gap: 0.75rem }
+.side-by-side input { width: 100%; min-width: 0 }
+tr:has(.withdrawn) > td:not(.wrap) { color: var(--muted-foreground); text-decoration: line-through }
 
 /* A tile fills the width that it's given, or else --tile-size. */
 .tile {

@@ -28,6 +28,7 @@ pub data SetDetail {
   summary: SetSummary,
   assigned_by: Text,
   assigned_on: time.Date,
+  today: time.Date,
   is_closed: Bool,
   batches: List<ShownBatch>,
   allowed: List<Action>,
@@ -41,6 +42,7 @@ export query one(user: User, db: State, now: Now, id: Text) -> SetDetail {
     summary: summaries.first_where(it => it.id == id) else panic("it's one of the painter's sets"),
     assigned_by: account.name_of(db, set.master_id),
     assigned_on: workshop_day(set.assigned_at),
+    today: workshop_day(now),
     is_closed: set.is_closed,
     batches: access.batches_of(db, caller, id)
       .map((number, batch) => batches.shown(db, (copy id, number), batch)),

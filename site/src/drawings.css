@@ -9,6 +9,8 @@
 }
 
 .accepted { background: var(--accepted) }
+.faults { background: var(--faults) }
+.kiln-losses { background: var(--kiln-losses) }
 
 .waiting {
   background: repeating-linear-gradient(-45deg, var(--waiting) 0 3px, transparent 3px 6px);

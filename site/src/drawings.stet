@@ -1,4 +1,5 @@
 // Tiles, bars and badges.
+import ../../share/tally { Tally }
 import ../../share/terms { Pattern }
 import ../../src/progress { SetSummary, Status }
 import ./wording
@@ -16,6 +17,14 @@ pub view ProgressBar(set: SetSummary) {
   <div class="bar" role="img" aria-label="{set.fired.accepted} of {wording.tiles(target)} accepted">
     <Segment kind="accepted" part={target - set.plan.missing} whole={target}/>
     <Segment kind="waiting" part={on_the_way(set)} whole={target}/>
+  </div>
+}
+
+pub view OutcomeBar(fired: Tally) {
+  <div class="bar" role="img" aria-label={wording.outcomes(fired)} title={wording.outcomes(fired)}>
+    <Segment kind="accepted" part={fired.accepted} whole={fired.fired()}/>
+    <Segment kind="faults" part={fired.faults} whole={fired.fired()}/>
+    <Segment kind="kiln-losses" part={fired.kiln_losses} whole={fired.fired()}/>
   </div>
 }
 

@@ -1,0 +1,80 @@
+// A set's batches, newest first.
+import fields
+import locale
+import time
+import extra/data_table
+import ../../src/batches { ShownBatch }
+import ../../src/sets { SetDetail }
+import ./drawings { OutcomeBar }
+
+// The outcomes are blank until the batch is sorted.
+data Line {
+  number: Int,
+  day: time.Date,
+  painted: Int,
+  accepted: Int?,
+  faults: Int?,
+  kiln_losses: Int?,
+  success: Int?,
+}
+
+Line is fields.Fields
+
+fn line_for(batch: ShownBatch) -> Line {
+  Line {
+    number: batch.reference.number,
+    day: batch.painting.day,
+    painted: batch.painting.tiles,
+    accepted: batch.verdict?.accepted,
+    faults: batch.verdict?.faults,
+    kiln_losses: batch.verdict?.kiln_losses,
+    success: batch.verdict?.tally().success_rate(),
+  }
+}
+
+pub view BatchTable(detail: SetDetail) {
+  live columns = [
+    data_table.column("number", "Batch"),
+    data_table.column("day", "Day"),
+    data_table.column("painted", "Painted"),
+    data_table.column("accepted", "Accepted"),
+    data_table.column("faults", "Faults"),
+    data_table.column("kiln_losses", "Kiln losses"),
+    data_table.column("success", "Success"),
+    data_table.column("outcome", "Outcome", cell_class: "wrap", has_data: false),
+  ]
+  live lines = detail.batches.map(line_for)
+  live table = data_table.table(@lines, line => "{line.number}", @columns, default_sort: "-number")
+
+  <data_table.Table table={@table} label="Batches" empty="No batches have been logged yet.">
+    view cell(line, field) {
+      batch = detail.batches.get(line.number - 1) else return
+      match field {
+        "number" => <strong class="batch-name">"Batch {line.number}"</strong>
+        "day" => "{locale.date(line.day)}"
+        "success" => if line.success is some(rate) { "{rate}%" }
+        "outcome" => <Outcome batch={batch}/>
+        else => "{@table.cell_text(line, field)}"
+      }
+    }
+  </data_table.Table>
+  if @table.page_count > 1 { <data_table.Footer table={@table}/> }
+}
+
+view Outcome(batch: ShownBatch) {
+  <div class="outcome">
+    if batch.verdict is some(verdict) {
+      <OutcomeBar fired={verdict.tally()}/>
+      if not verdict.remark.is_blank() {
+        <p>"“{verdict.remark}” " <small class="muted">{batch.sorted_by else ""}</small></p>
+      }
+    } else if batch.is_withdrawn {
+      <span class="badge withdrawn">"Withdrawn"</span>
+    } else {
+      <span class="badge primary">"Awaiting firing"</span>
+    }
+    if not batch.painting.note.is_blank() {
+      <small class="muted">{batch.painting.note}</small>
+    }
+  </div>
+}
