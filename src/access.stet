@@ -83,6 +83,12 @@ pub fn set_to_see(db: State, caller: Caller, id: Str) -> TileSet {
   fail calls.not_found("There's no such set. It may have been deleted.")
 }
 
+pub fn Caller.permit_kiln(self) {
+  if not @is_master {
+    fail calls.forbidden("Only a master can look over the kiln.")
+  }
+}
+
 // The ids of everyone whose work the caller may see.
 pub fn visible_painters(db: State, caller: Caller) -> List<Text> {
   if caller.is_master { db.names.all().keys() } else { [copy caller.id] }

@@ -44,6 +44,10 @@ pub view Shell(children: view()) in Layout {
           if @me.is_master { "Workshop" } else { "My sets" }
         </a>
         if @me.is_master {
+          <a href="/kiln" aria-current={if @section == "kiln" { "page" }}>
+            <Icon name={icons.flame}/>
+            "Kiln"
+          </a>
           <a href="/people" aria-current={if @section == "people" { "page" }}>
             <Icon name={icons.users}/>
             "People"

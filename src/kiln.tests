@@ -1,0 +1,96 @@
+import calls { Edit }
+import test_tabs { BrowserTab, css }
+import server/scenarios { wait }
+import ./account { joined, signed_in }
+import ./batches { log_batch, painted }
+import ./main { play }
+import ./sample { busy_workshop }
+import ./sets { assign_set, id_of, summary_of }
+import ./sorting { fire, verdict_of }
+import ./people
+
+with scenarios, test_tabs
+
+pub fn type_verdict(tab: BrowserTab, accepted: Int, faults: Int, kiln_losses: Int) {
+  tab.type(css("form .side-by-side > :nth-child(1) input"), "{accepted}")
+  tab.type("Painting faults", "{faults}")
+  tab.type(css("form .side-by-side > :nth-child(3) input"), "{kiln_losses}")
+}
+
+test "the kiln lists what's waiting, oldest first, and what each day's firing lost" {
+  play(() => {
+    tab = busy_workshop().master.open_tab("/")
+    tab.click("Kiln")
+    expect tab.is_visible("Awaiting firing: 42 tiles in 2 batches")
+    expect tab.texts(css("article h2")) == ["Can, 30 tiles", "Elif, 12 tiles"]
+    expect tab.is_visible("Usual kiln loss: 13%")
+    expect tab.texts(css(".losses li > :not(.track)"))
+      == ["Mar 4", "7 of 24", "29%", "Mar 2", "8 of 96", "8%"]
+  })
+}
+
+test "the form counts along with the master, and is only saved once it adds up" {
+  play(() => {
+    (master, elif) = (signed_in("admin"), joined("elif"))
+    set = assign_set(master, elif, 24)
+    _ = log_batch(elif, set, 12)
+    tab = master.open_tab("/kiln")
+    expect tab.is_visible("12 tiles left to place")
+
+    type_verdict(tab, 9, 3, 1)
+    expect tab.is_visible("1 tile too many")
+    tab.click("Save outcomes")
+    expect tab.is_visible("These add up to 13, but the batch has 12 tiles.")
+
+    type_verdict(tab, 9, 2, 1)
+    expect tab.is_visible("Adds up to 12")
+    tab.click("Save outcomes")
+    expect tab.is_visible("Sorted elif's batch 1 of Lale.") and tab.count(css("article")) == 0
+    expect summary_of(elif, set).fired == Tally { accepted: 9, faults: 2, kiln_losses: 1 }
+  })
+}
+
+test "a master who is slower than the painter's recount is told so, and nothing is saved" {
+  play(() => {
+    (master, elif) = (signed_in("admin"), joined("elif"))
+    set = assign_set(master, elif, 24)
+    _ = log_batch(elif, set, 12)
+    tab = master.open_tab("/kiln")
+    type_verdict(tab, 12, 0, 0)
+    tab.set_network(:late_request(2s))
+    tab.click("Save outcomes")
+    _ = elif.send(Server.batches.amend(set, 1, Edit.of(painted(12), painted(14))))
+    wait(15s)
+    expect tab.has_text(css("body"), "This batch has changed since you saw it.")
+    expect tab.is_visible("2 tiles left to place") and summary_of(elif, set).waiting == 14
+  })
+}
+
+test "the kiln is only for masters, and doesn't offer them their own batches or withdrawn ones" {
+  play(() => {
+    (master, elif) = (signed_in("admin"), joined("elif"))
+    set = assign_set(master, elif, 24)
+    elif.send(Server.batches.withdraw(log_batch(elif, set, 5)))
+    _ = log_batch(elif, set, 12)
+    expect elif.open_tab("/kiln").is_visible("Only a master can look over the kiln.")
+
+    master.send(Server.people.set_role(id_of(elif), :master))
+    tab = elif.open_tab("/kiln")
+    expect tab.texts(css("article h2")) == ["elif, 12 tiles"]
+      and not tab.is_visible("Save outcomes")
+  })
+}
+
+test "only the last twelve firings are shown, each of them in full" {
+  play(() => {
+    (master, elif) = (signed_in("admin"), joined("elif"))
+    set = assign_set(master, elif, 500)
+    for day in 1..=13 {
+      for _ in 0..2 { fire(master, elif, set, verdict_of(10, 0, day)) }
+      wait(24h)
+    }
+
+    firings = master.send(Server.kiln.overview()).firings
+    expect firings.size == 12 and firings[0].fired == Tally { accepted: 20, kiln_losses: 4 }
+  })
+}
