@@ -30,7 +30,7 @@ pub data SetDetail {
   assigned_on: time.Date,
   today: time.Date,
   is_closed: Bool,
-  batches: List<ShownBatch>,
+  batches: List<ShownBatch>,  // in the order of their numbers, which have no gaps
   allowed: List<Action>,
 }
 

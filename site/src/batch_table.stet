@@ -5,6 +5,7 @@ import time
 import extra/data_table
 import ../../src/batches { ShownBatch }
 import ../../src/sets { SetDetail }
+import ./batch_actions { BatchDialog, BatchForm, BatchMenu }
 import ./drawings { OutcomeBar }
 
 // The outcomes are blank until the batch is sorted.
@@ -42,9 +43,11 @@ pub view BatchTable(detail: SetDetail) {
     data_table.column("kiln_losses", "Kiln losses"),
     data_table.column("success", "Success"),
     data_table.column("outcome", "Outcome", cell_class: "wrap", has_data: false),
+    data_table.actions_column("Actions"),
   ]
   live lines = detail.batches.map(line_for)
   live table = data_table.table(@lines, line => "{line.number}", @columns, default_sort: "-number")
+  var open_form: (Int, BatchForm)? = none
 
   <data_table.Table table={@table} label="Batches" empty="No batches have been logged yet.">
     view cell(line, field) {
@@ -54,11 +57,19 @@ pub view BatchTable(detail: SetDetail) {
         "day" => "{locale.date(line.day)}"
         "success" => if line.success is some(rate) { "{rate}%" }
         "outcome" => <Outcome batch={batch}/>
+        "actions" => <BatchMenu
+          batch={batch}
+          allowed={detail.allowed}
+          on.open={@open_form = (line.number, value)}
+        />
         else => "{@table.cell_text(line, field)}"
       }
     }
   </data_table.Table>
   if @table.page_count > 1 { <data_table.Footer table={@table}/> }
+  if @open_form is some((number, kind)) and detail.batches.get(number - 1) is some(batch) {
+    <BatchDialog batch={batch} kind={kind} on.close={@open_form = none}/>
+  }
 }
 
 view Outcome(batch: ShownBatch) {

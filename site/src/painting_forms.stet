@@ -1,7 +1,8 @@
 // The forms for what an apprentice has painted.
+import editing { Draft }
 import time
 import widgets/toasts
-import ../../src/batches
+import ../../src/batches { ShownBatch }
 import ./layout { Field }
 
 pub view LogForm(set_id: Text, today: time.Date) {
@@ -20,5 +21,29 @@ pub view LogForm(set_id: Text, today: time.Date) {
     </div>
     <Field label="Note (optional)" name="note" autocomplete="off"/>
     <button class="primary">"Log batch"</button>
+  </form>
+}
+
+pub view AmendForm(batch: ShownBatch, on.close) {
+  live reference = batch.reference
+  var draft = Draft.of(batch.painting)
+
+  <form
+    edits={edit @draft}
+    key={@reference.number}
+    on.submit={
+      await Server.batches.amend(@reference.set_id, @reference.number, form)
+      on.close()
+    }
+  >
+    <div class="side-by-side">
+      <Field label="Tiles in the batch" inputmode="numeric" value={edit @draft.tiles} required/>
+      <Field label="Day it was painted" type="date" value={edit @draft.day} required/>
+    </div>
+    <Field label="Note" value={edit @draft.note} autocomplete="off"/>
+    <footer>
+      <button type="button" on.click={on.close()}>"Cancel"</button>
+      <button class="primary">"Save"</button>
+    </footer>
   </form>
 }

@@ -30,6 +30,25 @@ pub view SortForm(batch: ShownBatch, name: Text, on.done, children: view()) {
   </form>
 }
 
+pub view CorrectionForm(batch: ShownBatch, verdict: Verdict, on.close) {
+  live reference = batch.reference
+  var draft = Draft.of(verdict)
+
+  <form
+    edits={edit @draft}
+    key={@reference.number}
+    on.submit={
+      await Server.sorting.correct(@reference.set_id, @reference.number, form)
+      on.close()
+    }
+  >
+    <VerdictFields draft={edit @draft} painted={batch.painting.tiles}>
+      <button type="button" on.click={on.close()}>"Cancel"</button>
+      <button class="primary">"Save correction"</button>
+    </VerdictFields>
+  </form>
+}
+
 view VerdictFields(edit draft: Draft<Verdict>, painted: Int, children: view()) {
   live placed = (@draft.accepted.value() else 0)
     + (@draft.faults.value() else 0)
