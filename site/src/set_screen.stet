@@ -1,9 +1,11 @@
 // One set: the wall that it's filling, what to do next, and its batches.
 import locale
+import widgets/tabs
 import ../../src/account
 import ../../src/sets { SetDetail }
 import ./batch_table { BatchTable }
 import ./drawings { StatusBadge }
+import ./history_list { HistoryList }
 import ./layout { Shell }
 import ./painting_forms { LogForm }
 import ./plan_card { PlanCard }
@@ -30,9 +32,33 @@ view SetScreen(id: Text) at "/sets/{id}" in Shell {
     </div>
   </div>
   <Figures fired={@set.fired} waiting={@set.waiting}/>
+  <Records detail={@detail}/>
+}
+
+table Record | label: Str {
+  batches    | "Batches"
+  history    | "History"
+}
+
+view Records(detail: SetDetail) {
+  var shown = Record.batches
+
   <section>
-    <h2>"Batches"</h2>
-    <BatchTable detail={@detail}/>
+    <tabs.Tabs
+      id="records"
+      aria-label="Records"
+      items={Record.all}
+      selected={@shown}
+      on.select={@shown = value}
+    >
+      view label(record) { {record.label} }
+    </tabs.Tabs>
+    <tabs.Panel id="records">
+      match @shown {
+        :batches => <BatchTable detail={detail}/>
+        :history => <HistoryList set_id={detail.summary.id}/>
+      }
+    </tabs.Panel>
   </section>
 }
 

@@ -1,0 +1,35 @@
+// Every change to a set's batches, in words.
+import widgets/relative_time { RelativeTime }
+import ../../src/history { Change }
+import ./wording { outcomes, tiles }
+
+fn describe(change: Change, batch: Str) -> Text {
+  match change {
+    :logged(count) => "logged {batch}, of {tiles(count)}"
+    :recounted(was, now) => "recounted {batch} from {was} to {tiles(now)}"
+    :details_edited => "changed {batch}'s day or note"
+    :withdrawn(count) => "withdrew {batch}, of {tiles(count)}"
+    :sorted(fired) => "sorted {batch} into {outcomes(fired)}"
+    :corrected(was, now) => "corrected {batch} to {outcomes(now)}. It was {outcomes(was)}"
+    :remark_edited => "changed the remark on {batch}"
+    :taken_back(fired) => "took back {batch}'s outcomes, which were {outcomes(fired)}"
+  }
+}
+
+pub view HistoryList(set_id: Text) {
+  live loaded = Server.history.of_set(set_id)
+
+  entries = @loaded else return
+
+  if entries.is_empty() { <p class="empty">"Nothing has happened yet."</p> }
+  <ul class="list history">
+    for entry in entries key (entry.number, entry.revision) {
+      <li>
+        <div>
+          <p><strong>{entry.by}</strong> " {describe(entry.change, "batch {entry.number}")}."</p>
+          <small><RelativeTime at={entry.at} is_past={true}/></small>
+        </div>
+      </li>
+    }
+  </ul>
+}

@@ -1,0 +1,50 @@
+import calls { Edit }
+import test_tabs { css }
+import server/scenarios
+import ../share/batch { Painting, Verdict }
+import ./account { joined, signed_in }
+import ./batches { log_batch, look_at, painted }
+import ./main { play }
+import ./sets { assign_set }
+import ./sorting { verdict_of }
+
+with scenarios, test_tabs
+
+test "the history says who did what to each batch, newest first" {
+  play(() => {
+    (master, elif) = (signed_in("admin"), joined("elif"))
+    set = assign_set(master, elif, 24)
+    _ = log_batch(elif, set, 100)
+    mistake = log_batch(elif, set, 3)
+    _ = master.send(Server.batches.amend(set, 1, Edit.of(painted(100), painted(10))))
+    noted = Painting { ..painted(10), note: "Top rack" }
+    _ = elif.send(Server.batches.amend(set, 1, Edit.of(painted(10), noted)))
+    elif.send(Server.batches.withdraw(mistake))
+
+    (first, second) = (verdict_of(7, 2, 1), verdict_of(7, 1, 2))
+    master.send(Server.sorting.sort(look_at(master, set, 1), first))
+    _ = master.send(Server.sorting.correct(set, 1, Edit.of(first, second)))
+    _ = master.send(Server.sorting.correct(set, 1, Edit.of(second, Verdict {
+      ..second,
+      remark: "Good",
+    })))
+
+    master.send(Server.sorting.take_back(look_at(master, set, 1)))
+
+    tab = elif.open_tab("/sets/{set}")
+    tab.click("History")
+    expect tab.texts(css(".history p")) == [
+      "Head master took back batch 1's outcomes, which were 7 accepted, 1 painting fault, 2 kiln losses.",
+      "Head master changed the remark on batch 1.",
+      "Head master corrected batch 1 to 7 accepted, 1 painting fault, 2 kiln losses. It was 7 accepted, 2 painting faults, 1 kiln loss.",
+      "Head master sorted batch 1 into 7 accepted, 2 painting faults, 1 kiln loss.",
+      "elif withdrew batch 2, of 3 tiles.",
+      "elif changed batch 1's day or note.",
+      "Head master recounted batch 1 from 100 to 10 tiles.",
+      "elif logged batch 2, of 3 tiles.",
+      "elif logged batch 1, of 100 tiles.",
+    ]
+
+    expect joined("can").send(Server.history.of_set(set)) fails e and e.kind is :not_found
+  })
+}
