@@ -20,7 +20,7 @@ test "each route keeps users apart" with scenarios {
 
     // These have the kiln's usual loss, which is everyone's. The last two tests below show that
     // they give away nothing else.
-    :shared_reply("/_calls/sets/list /_calls/sets/one"),
+    :shared_reply("/_calls/sets/list /_calls/sets/one /_calls/sets/of_apprentice"),
   ])
 }
 

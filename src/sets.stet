@@ -24,6 +24,13 @@ export query list(user: User, db: State, now: Now) -> List<SetSummary> {
   access.visible_painters(db, caller).flat_map(id => progress.summaries(db, caller, id, today))
 }
 
+pub data Apprentice { name: Text, sets: List<SetSummary> }
+
+export query of_apprentice(user: User, db: State, now: Now, id: Text) -> Apprentice {
+  sets = progress.summaries(db, access.reader(user), id, conditions(db, now))
+  Apprentice { name: account.name_of(db, id), sets }
+}
+
 pub data SetDetail {
   summary: SetSummary,
   assigned_by: Text,

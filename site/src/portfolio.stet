@@ -21,7 +21,7 @@ pub view Portfolio(sets: List<SetSummary>) {
   }
 }
 
-fn total_fired(sets: [SetSummary]) -> Tally {
+pub fn total_fired(sets: [SetSummary]) -> Tally {
   var total = Tally {}
   for set in sets { total = total.plus(set.fired) }
   total

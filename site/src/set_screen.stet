@@ -69,7 +69,7 @@ view SetHeader(detail: SetDetail) {
     <hgroup>
       <h1>{@set.terms.motif} " " <StatusBadge status={@set.status}/></h1>
       <p>
-        {@set.apprentice}
+        <a href="/apprentices/{@set.apprentice_id}">{@set.apprentice}</a>
         " · Assigned by {detail.assigned_by} on {locale.date(detail.assigned_on)}"
         if @set.terms.due is not none { " · {wording.due(@set)}" }
       </p>

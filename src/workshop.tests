@@ -1,0 +1,55 @@
+import test_tabs { BrowserTab, css }
+import server/scenarios
+import ./account { joined, signed_in }
+import ./main { play }
+import ./sample { busy_workshop }
+import ./sets { id_of }
+
+with scenarios, test_tabs
+
+// The text of each cell in a table's row, from the second on.
+fn cells(tab: BrowserTab, row: Int) -> List<Text> {
+  tab.texts(css("tbody tr:nth-child({row}) > :nth-child(n+2)"))
+}
+
+test "a master sees the workshop's figures, and its sets with the soonest due first" {
+  play(() => {
+    tab = busy_workshop().master.open_tab("/")
+    expect tab.texts(css(".figure")) == ["3", "57", "42", "64%"] and tab.is_visible("1 overdue")
+    expect tab.texts(css(".row-link")) == ["Seljuk star", "Lale border", "Karanfil"]
+    expect cells(tab, 1) == ["Can", "30 of 40", "55%", "30", "0", "Mar 4, 2027"]
+    expect cells(tab, 2) == ["Elif", "24 of 48", "75%", "12", "25", "Mar 26, 2027"]
+    expect cells(tab, 3) == ["Elif", "0 of 20", "", "0", "32", ""]
+
+    // Can's bar has 30 of 40 accepted, and no more on the way than the 10 that are missing.
+    expect tab.attribute(css("tbody tr:nth-child(1) .accepted"), "style") == "width: 75%;"
+    expect tab.attribute(css("tbody tr:nth-child(1) .waiting"), "style") == "width: 25%;"
+
+    tab.click("Earlier sets")
+    expect cells(tab, 1) == ["Elif", "13 of 12", "72%", "0"] and tab.count(css("tbody tr")) == 1
+  })
+}
+
+test "a master sees each apprentice's record, and who has nothing to paint" {
+  play(() => {
+    (workshop, _) = (busy_workshop(), joined("deniz"))
+    tab = workshop.master.open_tab("/")
+    tab.click("Apprentices")
+    expect tab.texts(css(".row-link")) == ["Can", "deniz", "Elif"]
+    expect cells(tab, 2) == ["Needs a set", "0", "0", "0", "0", ""]
+    expect cells(tab, 3) == ["2", "1", "37", "13", "10", "74%"]
+
+    tab.click("Elif")
+    expect tab.texts(css("h3")) == ["Lale border", "Karanfil", "Çintemani"]
+    expect workshop.can.open_tab("/apprentices/{id_of(workshop.elif)}")
+      .is_visible("There's no such apprentice.")
+  })
+}
+
+test "a new workshop has nothing to show, and says so" {
+  play(() => {
+    tab = signed_in("admin").open_tab("/")
+    expect tab.texts(css(".figure")) == ["0", "0", "0", "None yet"]
+    expect tab.is_visible("No sets are underway.")
+  })
+}
