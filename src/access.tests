@@ -6,7 +6,7 @@ import ./account { joined, signed_in }
 import ./batches { log_batch, painted }
 import ./main { play }
 import ./people { invited }
-import ./sets { assign_set }
+import ./sets { assign_set, look_at_set, tulips }
 import ./sorting { fire, verdict_of }
 
 // This fails if a user can see or change what's another's, or use what's only for staff. It finds
@@ -69,8 +69,13 @@ test "an apprentice can't tell that another one has a set, or batches" with scen
   })
 }
 
+const only_for_masters = """
+  /_calls/people/* /_calls/kiln/* /_calls/sorting/* /_calls/sets/assign /_calls/sets/change_terms
+  /_calls/sets/set_closed /_calls/sets/delete
+  """
+
 // List what a lower role may use after `except`, so that a route that's added later is refused too.
-const only_for_admins = """
+const only_for_head_masters = """
   /_calls/people/* except /_calls/people/list /_calls/people/invite /_calls/people/withdraw
   /_calls/people/set_disabled
   """
@@ -80,18 +85,21 @@ const only_for_admins = """
 fn set_up_users(name: Str) -> Customer {
   (user, signed_out, admin) = (joined(name), joined("old-{name}"), signed_in("admin"))
   expect signed_out.post("/_calls/sign_out", "").status() == 204
-  ((clerk, _), (leaver, leaver_id)) = (invited("clerk-{name}", :master), invited("left-{name}"))
+  ((usta, _), (leaver, leaver_id)) = (invited("usta-{name}", :master), invited("left-{name}"))
   admin.send(Server.people.invite("New", "new-{name}@example.com", :apprentice))
   set = assign_set(admin, user, 10)
   _ = (log_batch(user, set, 5), assign_set(admin, leaver, 10))
   _ = user.send(Server.batches.amend(set, 1, Edit.of(painted(5), painted(6))))
   fire(admin, user, set, verdict_of(3, 1, 1))
+  _ = admin.send(Server.sets.change_terms(set, Edit.of(tulips(10), tulips(12))))
+  admin.send(Server.sets.set_closed(look_at_set(admin, set), false))
+  admin.send(Server.sets.delete(look_at_set(admin, assign_set(admin, user, 3))))
   _ = admin.send(Server.sorting.correct(set, 2, Edit.of(verdict_of(3, 1, 1), verdict_of(4, 1, 0))))
   Customer {
     people: [user],
-    staff: [copy admin, copy clerk],  // They may see every user's data.
-    staff_only: ["/_calls/people/*", "/_calls/sets/assign", "/_calls/sorting/*", "/_calls/kiln/*"],
-    refused: [(signed_out, "/_calls/account/me"), (clerk, only_for_admins)],
+    staff: [copy admin, copy usta],  // They may see every user's data.
+    staff_only: [only_for_masters],
+    refused: [(signed_out, "/_calls/account/me"), (usta, only_for_head_masters)],
     leavers: [(leaver, admin.new_call(Server.people.set_disabled(leaver_id, true)))],
   }
 }

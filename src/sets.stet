@@ -1,5 +1,5 @@
 // The sets that masters assign.
-import calls
+import calls { Edit, Seen }
 import time
 import server/backend { Now, Tx, User }
 import ../share/calendar { workshop_day }
@@ -66,6 +66,41 @@ export mutation assign(edit db: State, edit tx: Tx, apprentice_id: Text, terms: 
   id = tx.new_id()
   db.sets.insert(id, TileSet { apprentice_id, master_id: tx.user_id, assigned_at: tx.now, terms })
   id
+}
+
+export mutation change_terms(edit db: State, edit tx: Tx, id: Text, change: Edit<Terms>) -> Terms {
+  set = access.set_to_act_on(db, access.writer(tx), id, :manage_set)
+  terms = change.over(set.terms)
+
+  // An overdue set can be changed in other ways, and keep its day.
+  if terms.due != set.terms.due { check_not_past(terms.due, tx.now) }
+  db.sets.put(id, TileSet { ..set, terms })
+  terms
+}
+
+// A set as it stood when a master chose to close, reopen or delete it.
+pub data SetRef { id: Text, terms: Terms, is_closed: Bool }
+
+fn set_as_seen(db: State, tx: Tx, seen: Seen<SetRef>) -> TileSet {
+  id = seen.value.id
+  set = access.set_to_act_on(db, access.writer(tx), id, :manage_set)
+  seen.check_unchanged(SetRef { id, terms: set.terms, is_closed: set.is_closed })
+  set
+}
+
+export mutation set_closed(edit db: State, edit tx: Tx, seen: Seen<SetRef>, is_closed: Bool) {
+  set = set_as_seen(db, tx, seen)
+  db.sets.put(seen.value.id, TileSet { ..set, is_closed })
+}
+
+// For a set that was assigned by mistake.
+export mutation delete(edit db: State, edit tx: Tx, seen: Seen<SetRef>) {
+  _ = set_as_seen(db, tx, seen)
+  if db.batches.count_under(seen.value.id) > 0 {
+    fail calls.invalid("Batches have been logged for this set, so it can only be closed.")
+  }
+
+  db.sets.remove(seen.value.id)
 }
 
 fn check_is_apprentice(tx: Tx, id: Str) {

@@ -1,6 +1,7 @@
-import server/scenarios { TestClient, anonymous }
+import server/scenarios { TestClient, anonymous, wait }
 import ../share/terms { Target }
 import ./account { joined, signed_in }
+import ./batches { log_batch, painted }
 import ./main { play }
 import ./people { invited }
 
@@ -17,6 +18,11 @@ pub fn assign_set(master: TestClient, apprentice: TestClient, target: Target) ->
 
 pub fn summary_of(person: TestClient, set_id: Str) -> SetSummary {
   person.send(Server.sets.one(set_id)).summary
+}
+
+pub fn look_at_set(person: TestClient, id: Str) -> Seen<SetRef> {
+  detail = person.send(Server.sets.one(id))
+  Seen.of(SetRef { id, terms: detail.summary.terms, is_closed: detail.is_closed })
 }
 
 pub fn march(day: Int) -> time.Date { time.Date.of(2027, 3, day) else panic("no such day") }
@@ -54,5 +60,52 @@ test "a new set can be due today, but not yesterday" {
     late = Terms { ..tulips(1), due: march(1).plus_days(-1) }
     expect master.send(Server.sets.assign(elif, late)) fails e
       and e.message == "That day has already passed."
+  })
+}
+
+test "a set is overdue from the day after it's due, and can then still be changed" {
+  play(() => {
+    (master, terms) = (signed_in("admin"), Terms { ..tulips(24), due: march(2) })
+    set = master.send(Server.sets.assign(id_of(joined("elif")), terms))
+    wait(24h)
+    expect summary_of(master, set).status is :underway
+    wait(24h)
+    expect summary_of(master, set).status is :overdue
+
+    earlier = Edit.of(terms, Terms { ..terms, due: march(1) })
+    expect master.send(Server.sets.change_terms(set, earlier)) fails e
+      and e.message == "That day has already passed."
+    _ = master.send(Server.sets.change_terms(set, Edit.of(terms, Terms { ..terms, target: 12 })))
+    expect summary_of(master, set).plan.missing == 12
+  })
+}
+
+test "an apprentice can't change, close or delete their own set, even once they're a master" {
+  play(() => {
+    (master, elif) = (signed_in("admin"), joined("elif"))
+    set = assign_set(master, elif, 24)
+    if each(false, true) { master.send(Server.people.set_role(id_of(elif), :master)) }
+
+    (easier, seen) = (Edit.of(tulips(24), tulips(1)), look_at_set(elif, set))
+    expect elif.send(Server.sets.change_terms(set, easier)) fails e and e.kind is :forbidden
+    expect elif.send(Server.sets.set_closed(seen, true)) fails e and e.kind is :forbidden
+    expect elif.send(Server.sets.delete(seen)) fails e and e.kind is :forbidden
+  })
+}
+
+test "a set isn't deleted if a batch came in meanwhile, and once closed it takes no more" {
+  play(() => {
+    (master, elif) = (signed_in("admin"), joined("elif"))
+    set = assign_set(master, elif, 24)
+    seen = look_at_set(master, set)
+    _ = log_batch(elif, set, 5)
+    expect master.send(Server.sets.delete(seen)) fails e
+      and e.message == "Batches have been logged for this set, so it can only be closed."
+
+    master.send(Server.sets.set_closed(seen, true))
+    expect elif.send(Server.batches.log(set, painted(5))) fails e
+      and e.message == "This set has been closed, so it takes no more batches."
+    expect master.send(Server.sets.set_closed(seen, false)) fails e
+      and e.code == "changed_elsewhere"
   })
 }

@@ -10,6 +10,7 @@ import ./layout { Shell }
 import ./painting_forms { LogForm }
 import ./plan_card { PlanCard }
 import ./portfolio { Figures }
+import ./set_actions { SetActions }
 import ./wall { Wall }
 import ./wording
 
@@ -74,5 +75,6 @@ view SetHeader(detail: SetDetail) {
         if @set.terms.due is not none { " · {wording.due(@set)}" }
       </p>
     </hgroup>
+    if detail.allowed.has(:manage_set) { <SetActions detail={detail}/> }
   </header>
 }

@@ -44,7 +44,7 @@ pub view SetTable(sets: List<SetSummary>, is_underway: Bool) {
   ]
   live by_id = Map.of(sets, set => (copy set.id, copy set))
   live lines = sets.map(line_for)
-  live table = data_table.table(@lines, line => line.id, @columns, default_sort: "due,apprentice")
+  live table = data_table.table(@lines, line => line.id, @columns, default_sort: "due")
   live empty = if is_underway {
     "No sets are underway."
   } else {

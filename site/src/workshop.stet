@@ -1,10 +1,12 @@
 // The whole workshop at a glance, for a master.
+import icons { Icon }
 import widgets/tabs
 import ../../src/people
 import ../../src/progress { SetSummary }
 import ./apprentice_table { ApprenticeTable }
 import ./portfolio { Figure, total_fired }
 import ./set_table { SetTable }
+import ./terms_forms { AssignDialog }
 import ./wording { is_active }
 
 pub table Listing | label: Str {
@@ -18,11 +20,18 @@ pub view Workshop(sets: List<SetSummary>, edit listing: Listing) {
   live apprentices =
     @everyone.map(all => all.filter(it => it.role is :apprentice and not it.is_disabled))
   live active = sets.filter(is_active)
+  var is_assigning = false
 
   <title>"Workshop"</title>
   <header>
     <h1>"Workshop"</h1>
+    <button class="primary" on.click={@is_assigning = true}>
+      <Icon name={icons.plus}/>"Assign a set"
+    </button>
   </header>
+  if @is_assigning and @apprentices is some(choices) {
+    <AssignDialog apprentices={choices} on.close={@is_assigning = false}/>
+  }
   <dl class="stats">
     <Figure label="Sets underway" value="{@active.size}">
       "{@active.count(set => set.status is :overdue)} overdue"
