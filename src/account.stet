@@ -1,6 +1,6 @@
 // Joining, signing in, and a user's own account.
-import calls
-import server/backend { Password, Session, User }
+import calls { Edit }
+import server/backend { Password, Session, Tx, User }
 import ../share/joining { anyone_may_join }
 import ./account_mail
 import ./roles
@@ -11,15 +11,25 @@ pub type UserName = state.UserName
 
 pub fn name_of(db: State, user_id: Str) -> Text { db.names.get(user_id) else "" }
 
+fn own_name(db: State, user_id: Str) -> UserName {
+  db.names.get(user_id) else panic("every account is given a name")
+}
+
 pub data Me { id: Text, name: UserName, is_master: Bool, is_head_master: Bool }
 
 export query me(user: User, db: State) -> Me {
   Me {
     id: user.id,
-    name: db.names.get(user.id) else panic("every account is given a name"),
+    name: own_name(db, user.id),
     is_master: roles.is_master(user.role),
     is_head_master: user.role >= Role.head_master.rank(),
   }
+}
+
+export mutation rename(edit db: State, edit tx: Tx, change: Edit<UserName>) -> UserName {
+  name = change.over(own_name(db, tx.user_id))
+  db.names.put(tx.user_id, name)
+  name
 }
 
 // The page calls this twice: the first call mails a code, and the second brings it. Without that, a

@@ -1,9 +1,10 @@
-// What staff and admins do to other people's accounts. Each can change those of a lower rank, and
-// admins can also demote or disable each other. Nobody can change their own, so an admin is always
-// left.
+// What masters do to other people's accounts. Each can change those of a lower rank, and head
+// masters can also demote or disable each other. Nobody can change their own, so a head master is
+// always left.
 //
 // Nothing here sets a password or an address, since whoever can do that can sign in as anyone, and
 // read what's private to them. People choose their own passwords, by a link that's mailed to them.
+import calls
 import server/backend { After, Staff, Tx }
 import server/members
 import server/password_reset
@@ -73,6 +74,10 @@ Invitation is backend.Change {
 // Removes someone who hasn't accepted, which ends their link and frees their address.
 export mutation withdraw(staff: Staff, edit db: State, edit tx: Tx, id: Text) {
   members.withdraw_invitation(edit tx, id, members.as_staff(staff), database)
+  if db.sets.count_by(it => it.apprentice, id) > 0 {
+    fail calls.invalid("They've been assigned a set. Delete that first.")
+  }
+
   db.names.remove(id)
 }
 

@@ -5,6 +5,7 @@ import ./main { play }
 import ./people
 import ./reset
 import ./roles { Role }
+import ./sets { look_at_set, tulips }
 
 // Returns someone whom the admin has invited, and their account's id.
 pub fn invited(name: Str, role: Role = :apprentice) -> (TestClient, Text) {
@@ -19,27 +20,28 @@ fn id_of(staff: TestClient, name: Str) -> Text {
   copy (everyone.first_where(it => it.email == "{name}@example.com") else panic("not listed")).id
 }
 
-test "an admin invites someone as staff, demotes them, and disables them"
-    with scenarios, test_tabs {
+test "a head master invites a master, demotes them, and disables them" with scenarios, test_tabs {
   play(() => {
     (office, since) = (signed_in("admin").open_tab("/account"), checkpoint())
     office.click("People")
     office.type("Their name", "ann")
     office.type("Their email", "ann@example.com")
-    office.type("Their role", "master")
+    office.type("Their role", "Master")
     office.click("Invite")
     anonymous().send(Server.reset.set_password(mailed_code("ann", since), "a-password"))
 
     ann = signed_in("ann")
     expect ann.send(Server.people.list()).size == 2
-    office.click("Make ann@example.com apprentice")
+    office.click("Change ann@example.com")
+    office.click("Make apprentice")
     expect ann.send(Server.people.list()) fails e and e.kind is :forbidden
-    office.click("Disable ann@example.com")
+    office.click("Change ann@example.com")
+    office.click("Disable account")
     expect ann.send(Server.people.list()) fails e and e.kind is :signed_out
   })
 }
 
-test "staff can't give a role, or change their equals or an admin" with scenarios {
+test "a master can't give a role, or change their equals or a head master" with scenarios {
   play(() => {
     ((ann, _), _) = (invited("ann", :master), invited("bo", :master))
     inviting = Server.people.invite("cy", "cy@example.com", :master)
@@ -50,11 +52,26 @@ test "staff can't give a role, or change their equals or an admin" with scenario
   })
 }
 
-test "an admin can disable another, even the first, but not themselves" with scenarios {
+test "a head master can disable another, even the first, but not themselves" with scenarios {
   play(() => {
     ((ann, ann_id), first) = (invited("ann", :head_master), signed_in("admin"))
     ann.send(Server.people.set_disabled(id_of(ann, "admin"), true))
     expect first.send(Server.people.list()) fails e and e.kind is :signed_out
     expect ann.send(Server.people.set_disabled(ann_id, true)) fails e and e.kind is :forbidden
+  })
+}
+
+test "an invitation isn't withdrawn from under a set" with scenarios {
+  play(() => {
+    master = signed_in("admin")
+    master.send(Server.people.invite("Elif", "elif@example.com", :apprentice))
+    id = id_of(master, "elif")
+    set = master.send(Server.sets.assign(id, tulips(24)))
+    expect master.send(Server.people.withdraw(id)) fails e
+      and e.message == "They've been assigned a set. Delete that first."
+
+    master.send(Server.sets.delete(look_at_set(master, set)))
+    master.send(Server.people.withdraw(id))
+    expect master.send(Server.people.list()).size == 1
   })
 }

@@ -1,11 +1,11 @@
 // What can be done to a batch from its row in the table.
 import calls
-import icons { Icon }
 import widgets/dialog
 import widgets/menus
 import ../../src/access { Action }
 import ../../src/batches { ShownBatch }
 import ../../src/sorting
+import ./layout { MoreMenu }
 import ./painting_forms { AmendForm }
 import ./verdict_forms { CorrectionForm, SortForm }
 import ./wording { tiles }
@@ -50,13 +50,6 @@ pub view BatchMenu(batch: ShownBatch, allowed: List<Action>, on.open: BatchForm)
       <menus.MenuItem on.click={await take_back()}>"Take outcomes back"</menus.MenuItem>
     </MoreMenu>
   }
-}
-
-pub view MoreMenu(name: Str, children: view()) {
-  <menus.Menu aria-label="Change {name}" class="ghost icon">
-    view label() { <Icon name={icons.ellipsis}/> }
-    children()
-  </menus.Menu>
 }
 
 pub view BatchDialog(batch: ShownBatch, kind: BatchForm, on.close) {

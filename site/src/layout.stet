@@ -1,8 +1,9 @@
-// The frames that go around the screens.
+// What the screens share.
 import avatar { Avatar }
 import icons { Icon }
 import router
 import widgets/dialog
+import widgets/menus
 import widgets/toasts
 import ../../src/account
 import ./drawings { Tile }
@@ -71,3 +72,11 @@ pub view Shell(children: view()) in Layout {
 // An input and its label. If what's typed is refused, Stet puts the reason after the label, inside
 // the div.
 pub view Field(label: Str, ...input) {<div><label>{label} <input .../></label></div>}
+
+// The "…" button for a row, and its menu.
+pub view MoreMenu(name: Str, children: view()) {
+  <menus.Menu aria-label="Change {name}" class="ghost icon">
+    view label() { <Icon name={icons.ellipsis}/> }
+    children()
+  </menus.Menu>
+}

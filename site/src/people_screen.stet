@@ -1,77 +1,85 @@
-// The staff's list of accounts. For anyone else the query is refused, and they get the error page.
+// The masters' list of accounts. For anyone else the query is refused, and they get the error page.
+import avatar { Avatar }
+import widgets/menus
+import widgets/toasts
 import ../../src/account
 import ../../src/people { Person }
 import ../../src/roles { Role }
-import ./layout { Field, Shell }
+import ./layout { Field, MoreMenu, Shell }
+
+table title_of(role: Role) -> Str {
+  :apprentice  => "Apprentice"
+  :master      => "Master"
+  :head_master => "Head master"
+}
 
 view PeopleScreen() at "/people" in Shell {
   live everyone = await Server.people.list()
   live me = await Server.account.me()
-  live is_admin = @me.is_head_master
 
   <title>"People"</title>
   <h1>"People"</h1>
-  <ul class="list">
-    for person in @everyone { <PersonRow person={person} is_admin={@is_admin}/> }
-  </ul>
-  <h2>"Invite someone"</h2>
+  <div class="columns">
+    <ul class="list wide">
+      for person in @everyone {
+        <PersonRow person={person} gives_roles={@me.is_head_master}/>
+      }
+    </ul>
+    <div><InviteForm gives_roles={@me.is_head_master}/></div>
+  </div>
+}
+
+view InviteForm(gives_roles: Bool) {
   <form
     class="card"
     on.submit={
       await Server.people.invite(form)
       form.reset()
+      toasts.show("The invitation is on its way.", kind: :success)
     }
   >
+    <h2>"Invite someone"</h2>
     <Field label="Their name" name="name" required autocomplete="off"/>
     <Field label="Their email" name="email" type="email" required autocomplete="off"/>
     <label>
       "Their role"
       <select name="role">
-        for role in Role.all.filter(it => @is_admin or it is :apprentice) key role {
-          <option value={role}>{role.name}</option>
+        for role in Role.all.filter(it => gives_roles or it is :apprentice) key role {
+          <option value={role}>{title_of(role)}</option>
         }
       </select>
     </label>
-    if @is_admin {
-      <p class="muted">"An admin can demote or disable any other admin, including you."</p>
+    if gives_roles {
+      <p class="muted">"A head master can demote or disable any other, including you."</p>
     }
     <button class="primary">"Invite"</button>
   </form>
 }
 
-view PersonRow(person: Person, is_admin: Bool) {
+view PersonRow(person: Person, gives_roles: Bool) {
   <li tabindex="-1">
-    <div>
-      "{person.name} ({person.email})"
-      <small>
-        {person.role.name}
-        if person.is_invited { ", invited" }
-      </small>
-    </div>
+    <Avatar name={person.name}/>
+    <div>{person.name} <small>"{title_of(person.role)} · {person.email}"</small></div>
+    if person.is_invited { <span class="badge primary">"Invited"</span> }
+    if person.is_disabled { <span class="badge warning">"Disabled"</span> }
     if person.may_change {
-      for role in Role.all.filter(it => is_admin and it != person.role) key role {
-        <button
-          aria-label="Make {person.email} {role.name}"
-          on.click={await Server.people.set_role(person.id, role)}
+      <MoreMenu name={person.email}>
+        for role in Role.all.filter(it => gives_roles and it != person.role) key role {
+          <menus.MenuItem on.click={await Server.people.set_role(person.id, role)}>
+            "Make {title_of(role).lower_ascii()}"
+          </menus.MenuItem>
+        }
+        <menus.MenuItem
+          on.click={await Server.people.set_disabled(person.id, not person.is_disabled)}
         >
-          "Make {role.name}"
-        </button>
-      }
-      verb = if person.is_disabled { "Enable" } else { "Disable" }
-      <button
-        aria-label="{verb} {person.email}"
-        on.click={await Server.people.set_disabled(person.id, not person.is_disabled)}
-      >
-        {verb}
-      </button>
-      if person.is_invited {
-        <button
-          aria-label="Delete {person.email}"
-          on.click={await Server.people.withdraw(person.id)}
-        >
-          "Delete"
-        </button>
-      }
+          if person.is_disabled { "Enable account" } else { "Disable account" }
+        </menus.MenuItem>
+        if person.is_invited {
+          <menus.MenuItem on.click={await Server.people.withdraw(person.id)}>
+            "Withdraw invitation"
+          </menus.MenuItem>
+        }
+      </MoreMenu>
     }
   </li>
 }

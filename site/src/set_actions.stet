@@ -4,7 +4,7 @@ import router
 import widgets/dialog
 import widgets/menus
 import ../../src/sets { SetDetail, SetRef }
-import ./batch_actions { MoreMenu }
+import ./layout { MoreMenu }
 import ./terms_forms { TermsDialog }
 
 pub view SetActions(detail: SetDetail) {

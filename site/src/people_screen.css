@@ -1,0 +1,2 @@
+.columns { --column-width: 22rem; --gap: 2rem }
+li { column-gap: 0.75rem }
