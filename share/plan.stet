@@ -36,6 +36,19 @@ pub fn usual_painting_rate(this_set: Tally, other_sets: Tally) -> PaintingRate {
   max(steadied(this_set.accepted, this_set.judged(), elsewhere, enough), least_painting_rate)
 }
 
+// The kiln's losses are allowed for once, below, and aren't also held against the painter.
+pub proof fn kiln_losses_change_no_painting_rate(
+  this_set: Tally,
+  other_sets: Tally,
+  here: Size,
+  there: Size,
+) {
+  claim usual_painting_rate(this_set, other_sets) == usual_painting_rate(
+    Tally { ..this_set, kiln_losses: here },
+    Tally { ..other_sets, kiln_losses: there },
+  )
+}
+
 pub fn usual_kiln_loss(lost: Size, fired: Size) -> KilnLoss {
   require lost <= fired
 
@@ -78,6 +91,13 @@ pub fn plan_for(target: Size, fired: Tally, waiting: Size, odds: Odds) -> Plan {
   claim would_finish(target, fired.accepted, waiting + result.to_start, odds)
   claim if result.to_start > 0 {
     not would_finish(target, fired.accepted, waiting + result.to_start - 1, odds)
+  }
+
+  // The figure that the screen shows on the way to that is right too.
+  claim result.to_start == max(result.to_fire - waiting, 0)
+  claim would_finish(target, fired.accepted, result.to_fire, odds)
+  claim if result.to_fire > 0 {
+    not would_finish(target, fired.accepted, result.to_fire - 1, odds)
   }
 
   // Nobody is told to stop while they couldn't finish even if every tile came out well, or to go on

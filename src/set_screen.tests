@@ -97,3 +97,24 @@ test "another apprentice can't open the set, and a master isn't offered its log"
     expect not workshop.master.open_tab(address).is_visible("Log batch")
   })
 }
+
+test "a screen that's left open overnight logs a batch under the new day" {
+  play(() => {
+    elif = joined("elif")
+    tab = elif.open_tab("/sets/{assign_set(signed_in("admin"), elif, 24)}")
+    wait(13h)
+    expect tab.value("Painted on") == "2027-03-02"
+  })
+}
+
+test "the largest set gets its whole wall" {
+  play(() => {
+    (master, elif) = (signed_in("admin"), joined("elif"))
+    set = assign_set(master, elif, 2_000)
+    fire(master, elif, set, verdict_of(800, 100, 100))
+
+    // 1,200 ÷ 90% ÷ 89% is 1,498.1.
+    tab = elif.open_tab("/sets/{set}")
+    expect wall(tab) == [800, 0, 1_200] and tab.is_visible("Start 1,499 more tiles")
+  })
+}
