@@ -5,9 +5,9 @@ import ./account { joined, signed_in }
 import ./batches { log_batch, painted }
 import ./main { play }
 import ./sample { busy_workshop }
-import ./sets { assign_set, id_of, summary_of }
+import ./sets { assign_set, id_of, march, summary_of }
 import ./sorting { fire, verdict_of }
-import ./people
+import ./people { invited }
 
 with scenarios, test_tabs
 
@@ -26,6 +26,7 @@ test "the kiln lists what's waiting, oldest first, and what each day's firing lo
     expect tab.is_visible("Usual kiln loss: 13%")
     expect tab.texts(css(".losses li > :not(.track)"))
       == ["Mar 4", "7 of 24", "29%", "Mar 2", "8 of 96", "8%"]
+    expect tab.attribute(css(".losses li:first-child .track > span"), "style") == "width: 29%;"
   })
 }
 
@@ -92,5 +93,18 @@ test "only the last twelve firings are shown, each of them in full" {
 
     firings = master.send(Server.kiln.overview()).firings
     expect firings.size == 12 and firings[0].fired == Tally { accepted: 20, kiln_losses: 4 }
+  })
+}
+
+test "a correction is in its own master's name, and stays with the day of its firing" {
+  play(() => {
+    (head, (usta, _), elif) = (signed_in("admin"), invited("usta", :master), joined("elif"))
+    set = assign_set(head, elif, 24)
+    fire(head, elif, set, verdict_of(8, 2, 0))
+    wait(48h)
+    _ = usta.send(Server.sorting.correct(set, 1, Edit.of(verdict_of(8, 2, 0), verdict_of(8, 0, 2))))
+    expect elif.send(Server.sets.one(set)).batches[0].sorted_by == "usta"
+    expect head.send(Server.kiln.overview()).firings
+      == [Firing { day: march(1), fired: Tally { accepted: 8, kiln_losses: 2 } }]
   })
 }

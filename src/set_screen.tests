@@ -38,6 +38,7 @@ test "each batch is listed with its outcomes, newest first" {
     expect cells(tab, 3) == ["Batch 1", "Mar 1, 2027", "16", "9", "6", "1", "60%"]
     expect tab.has_text(css("tbody"), "The red is too thin on the petals.")
     expect tab.attribute(css("tbody tr:nth-child(3) .faults"), "style") == "width: 37.5%;"
+    expect tab.attribute(css("tbody tr:nth-child(3) .kiln-losses"), "style") == "width: 6.25%;"
   })
 }
 
@@ -116,5 +117,20 @@ test "the largest set gets its whole wall" {
     // 1,200 ÷ 90% ÷ 89% is 1,498.1.
     tab = elif.open_tab("/sets/{set}")
     expect wall(tab) == [800, 0, 1_200] and tab.is_visible("Start 1,499 more tiles")
+  })
+}
+
+test "a rate that rests on a few judged tiles is steadied, and is called an estimate" {
+  play(() => {
+    (master, elif) = (signed_in("admin"), joined("elif"))
+    set = assign_set(master, elif, 24)
+    fire(master, elif, set, verdict_of(4, 6, 15))
+
+    // Ten tiles at 40% and ten at the assumed 80% make 60%. The kiln lost 15 of 25, and 25 more at
+    // the assumed 10% make that 35%.
+    tab = elif.open_tab("/sets/{set}")
+    expect tab.texts(css(".plan dd")) == ["20", "65%", "60%", "52", "0"]
+    expect tab.is_visible("An estimate, until 20 tiles of this set are judged")
+    expect tab.texts(css(".figure"))[0] == "40%"
   })
 }

@@ -3,7 +3,8 @@ import server/scenarios
 import ./account { joined, signed_in }
 import ./main { play }
 import ./sample { busy_workshop }
-import ./sets { id_of }
+import ./sets { id_of, look_at_set }
+import ./people
 
 with scenarios, test_tabs
 
@@ -51,5 +52,30 @@ test "a new workshop has nothing to show, and says so" {
     tab = signed_in("admin").open_tab("/")
     expect tab.texts(css(".figure")) == ["0", "0", "0", "None yet"]
     expect tab.is_visible("No sets are underway.")
+  })
+}
+
+test "a closed set needs no more tiles, but its batches still await firing" {
+  play(() => {
+    workshop = busy_workshop()
+    workshop.master.send(
+      Server.sets.set_closed(look_at_set(workshop.master, workshop.tulips), true)
+    )
+    tab = workshop.master.open_tab("/")
+    expect tab.texts(css(".figure")) == ["2", "32", "42", "64%"]
+    tab.click("Apprentices")
+    expect cells(tab, 2) == ["1", "1", "37", "13", "10", "74%"]
+    expect workshop.elif.open_tab("/").texts(css(".figure")) == ["74%", "13", "10", "12"]
+  })
+}
+
+test "an apprentice who has left is off the list, but their sets stay" {
+  play(() => {
+    workshop = busy_workshop()
+    workshop.master.send(Server.people.set_disabled(id_of(workshop.can), true))
+    tab = workshop.master.open_tab("/")
+    expect tab.is_visible("Seljuk star")
+    tab.click("Apprentices")
+    expect tab.texts(css(".row-link")) == ["Elif"]
   })
 }
