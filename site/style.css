@@ -6,14 +6,14 @@
 :root {
   --font-heading: "Iowan Old Style", "Palatino Linotype", Palatino, Georgia, "Liberation Serif", serif;
   --radius: 0.5rem;
-  --background: light-dark(#faf7f0, #15161b);
+  --background: light-dark(#faf7f0, #12100d);
 
   /* Each outcome has the same color wherever it's drawn. */
   --accepted: light-dark(#1f4e9e, #7ba4ee);
   --faults: light-dark(#c63d26, #f08a72);
   --kiln-losses: light-dark(#9a9185, #857e75);
   --waiting: light-dark(#1b9198, #4cc3c9);
-  --bisque: light-dark(#ece3d2, #2b2b30);
+  --bisque: light-dark(#ece3d2, #2f2b25);
 }
 
 h1 { font-size: 2.1rem }

@@ -12,9 +12,10 @@ import ./people { invited }
 with scenarios, test_tabs
 
 pub fn type_verdict(tab: BrowserTab, accepted: Int, faults: Int, kiln_losses: Int) {
-  tab.type(css("form .side-by-side > :nth-child(1) input"), "{accepted}")
-  tab.type("Painting faults", "{faults}")
-  tab.type(css("form .side-by-side > :nth-child(3) input"), "{kiln_losses}")
+  // These go by position, since a table on the same screen has headers with the same words.
+  for i, count in [accepted, faults, kiln_losses] {
+    tab.type(css("form .side-by-side > :nth-child({i + 1}) input"), "{count}")
+  }
 }
 
 test "the kiln lists what's waiting, oldest first, and what each day's firing lost" {

@@ -6,7 +6,7 @@ import extra/data_table
 import ../../src/batches { ShownBatch }
 import ../../src/sets { SetDetail }
 import ./batch_actions { BatchDialog, BatchForm, BatchMenu }
-import ./drawings { OutcomeBar }
+import ./drawings { OutcomeBar, OutcomeKey }
 
 // The outcomes are blank until the batch is sorted.
 data Line {
@@ -66,6 +66,7 @@ pub view BatchTable(detail: SetDetail) {
       }
     }
   </data_table.Table>
+  if detail.summary.fired.fired() > 0 { <OutcomeKey/> }
   if @table.page_count > 1 { <data_table.Footer table={@table}/> }
   if @open_form is some((number, kind)) and detail.batches.get(number - 1) is some(batch) {
     <BatchDialog batch={batch} kind={kind} on.close={@open_form = none}/>

@@ -28,6 +28,15 @@ pub view OutcomeBar(fired: Tally) {
   </div>
 }
 
+// Says what an OutcomeBar's colors mean.
+pub view OutcomeKey() {
+  <p class="key muted">
+    <span><i class="accepted"></i>"Accepted"</span>
+    <span><i class="faults"></i>"Painting faults"</span>
+    <span><i class="kiln-losses"></i>"Kiln losses"</span>
+  </p>
+}
+
 view Segment(kind: Literal, part: Int, whole: Int) {
   if part > 0 {
     <span class={kind} style.width="{100.0 * F64(part) / F64(whole)}%"></span>

@@ -6,6 +6,7 @@ import ../../src/batches { ShownBatch }
 import ./layout { Field }
 
 pub view LogForm(set_id: Text, today: time.Date) {
+  // allow(unchecked-edit): this form only adds, and today's date is just a suggestion.
   <form
     class="card"
     aria-label="Log a batch"

@@ -1,13 +1,13 @@
 // How many more tiles to start, and the sum that gives that number.
 import ../../share/plan { greatest_kiln_loss, least_painting_rate, tiles_to_know_a_painter }
 import ../../src/progress { SetSummary }
-import ./wording { tiles }
+import ./wording
 
 pub view PlanCard(set: SetSummary) {
   <div class="card stack plan">
     <h2>{wording.next_step(set)}</h2>
     if set.status is :finished {
-      <p>"Eline sağlık! All {tiles(set.terms.target)} have been accepted."</p>
+      <p>"Eline sağlık! Every place on the wall is filled."</p>
     } else if set.status is :closed {
       <p>"This set takes no more batches, unless a master reopens it."</p>
     } else {
