@@ -22,7 +22,14 @@ main > section { border-top: 0 }
 .brand { font-family: var(--font-heading); font-size: 1.25rem }
 
 form { max-width: none }
-.side-by-side { display: grid; grid-auto-flow: column; grid-auto-columns: minmax(0, 1fr); gap: 0.75rem }
+
+.side-by-side {
+  display: grid;
+  grid-auto-flow: column;
+  grid-auto-columns: minmax(0, 1fr);
+  gap: 0.75rem;
+}
+
 .side-by-side input { width: 100%; min-width: 0 }
 tr:has(.withdrawn) > td:not(.wrap) { color: var(--muted-foreground); text-decoration: line-through }
 

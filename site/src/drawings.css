@@ -16,5 +16,19 @@
   background: repeating-linear-gradient(-45deg, var(--waiting) 0 3px, transparent 3px 6px);
 }
 
-.key { display: flex; flex-wrap: wrap; justify-content: end; gap: 1rem; margin-top: 0.75rem; font-size: 0.8rem }
-.key i { display: inline-block; width: 0.65rem; height: 0.65rem; margin-inline-end: 0.35rem; border-radius: 2px }
+.key {
+  display: flex;
+  flex-wrap: wrap;
+  justify-content: end;
+  gap: 1rem;
+  margin-top: 0.75rem;
+  font-size: 0.8rem;
+}
+
+.key i {
+  display: inline-block;
+  width: 0.65rem;
+  height: 0.65rem;
+  margin-inline-end: 0.35rem;
+  border-radius: 2px;
+}

@@ -1,2 +1,15 @@
-.motif { --tile-size: 2.5rem; display: flex; align-items: center; gap: 0.75rem; padding-block: 0.35rem; font-weight: 600 }
-.progress { display: grid; grid-template-columns: minmax(5rem, 1fr) minmax(4.5rem, auto); align-items: center; gap: 0.5rem }
+.motif {
+  --tile-size: 2.5rem;
+  display: flex;
+  align-items: center;
+  gap: 0.75rem;
+  padding-block: 0.35rem;
+  font-weight: 600;
+}
+
+.progress {
+  display: grid;
+  grid-template-columns: minmax(5rem, 1fr) minmax(4.5rem, auto);
+  align-items: center;
+  gap: 0.5rem;
+}
