@@ -41,17 +41,26 @@ fn adds_up(painting: Painting, stage: Stage) -> Bool {
 }
 
 pub fn Batch.sorting(self) -> Sorting? {
+  // The rules and the code both call this, so only this claim would notice a mistake in it.
+  claim if result is some(sorting) { @stage == :sorted(sorting) } else { @stage is not :sorted(_) }
+
   if @stage is :sorted(sorting) { sorting } else { none }
 }
 
 // What this batch adds to its set's tally, which is nothing until it has been sorted.
 pub fn Batch.tally(self) -> Tally {
   claim if @stage is :sorted(_) { result.fired() == @painting.tiles } else { result == Tally {} }
+  claim if @stage is :sorted(sorting) { result == sorting.verdict.tally() }
 
   if @stage is :sorted(sorting) { sorting.verdict.tally() } else { Tally {} }
 }
 
 pub fn Batch.tiles_waiting(self) -> Size {
+  claim if @stage is not :waiting { result == 0 }
+
+  // Each tile is counted once, as waiting or as fired, unless its batch was withdrawn.
+  claim if @stage is not :withdrawn { result + @tally().fired() == @painting.tiles }
+
   if @stage is :waiting { @painting.tiles } else { 0 }
 }
 

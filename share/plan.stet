@@ -1,6 +1,6 @@
 // How many more tiles to start. It's all in whole percents, so that the figures on the screen are
 // the ones that were used, and anyone can check the sum by hand.
-import ./tally { Percent, Tally, percent }
+import ./tally { Percent, Tally, nearest_percent, percent }
 
 // Rates that are worse than these can't be planned around, since they'd ask for thousands of tiles.
 pub const least_painting_rate = 10
@@ -24,12 +24,35 @@ pub const batches_for_kiln_loss = 100
 // share of all tiles that the kiln will probably spoil.
 pub data Odds { painting_rate: PaintingRate, kiln_loss: KilnLoss }
 
+// The share that `part` is of `whole`, once that's filled out to `enough` tiles with ones that went
+// as `assumed`. The claims below spell out NOTES.md's numbers, so they'd notice a changed constant.
+pub spec fn filled_out(part: Int, whole: Int, assumed: Int, enough: Int) -> Int {
+  missing = max(enough - whole, 0)
+  nearest_percent(100 * part + assumed * missing, 100 * (whole + missing))
+}
+
+pub spec fn painting_rate_for(
+  accepted: Int,
+  faults: Int,
+  other_accepted: Int,
+  other_faults: Int,
+) -> Int {
+  elsewhere = filled_out(other_accepted, other_accepted + other_faults, 80, 20)
+  max(filled_out(accepted, accepted + faults, elsewhere, 20), 10)
+}
+
 // Goes by this set's own success rate, once enough of its tiles have been judged. Until then it
 // leans on the painter's other sets.
 pub fn usual_painting_rate(this_set: Tally, other_sets: Tally) -> PaintingRate {
   claim if this_set.judged() >= 20 and this_set.success_rate() is some(rate) {
     result == max(rate, 10)
   }
+
+  claim result
+    == painting_rate_for(this_set.accepted, this_set.faults, other_sets.accepted, other_sets.faults)
+
+  // A plan only counts on every tile being accepted if the set has no faults.
+  claim if result == 100 { this_set.faults == 0 }
 
   enough = tiles_to_know_a_painter
   elsewhere = steadied(other_sets.accepted, other_sets.judged(), assumed_painting_rate, enough)
@@ -51,6 +74,10 @@ pub proof fn kiln_losses_change_no_painting_rate(
 
 pub fn usual_kiln_loss(lost: Size, fired: Size) -> KilnLoss {
   require lost <= fired
+  claim result == min(filled_out(lost, fired, 10, 50), 50)
+
+  // A plan only counts on a perfect kiln after 50 tiles without a loss.
+  claim (result == 0) == (lost == 0 and fired >= 50)
 
   min(steadied(lost, fired, assumed_kiln_loss, tiles_to_know_the_kiln), greatest_kiln_loss)
 }
@@ -59,6 +86,7 @@ pub fn usual_kiln_loss(lost: Size, fired: Size) -> KilnLoss {
 // as though they had gone as `assumed`.
 fn steadied(part: Size, whole: Size, assumed: Percent, enough: Size) -> Percent {
   require part <= whole and enough > 0
+  claim result == filled_out(part, whole, assumed, enough)
 
   if whole >= enough { return percent(part, whole) }
   percent(100 * part + assumed * (enough - whole), 100 * enough)
@@ -70,7 +98,11 @@ fn steadied(part: Size, whole: Size, assumed: Percent, enough: Size) -> Percent 
 fn Odds.yield(self) -> Size { @painting_rate * (100 - @kiln_loss) }
 
 // How many of these tiles will probably be accepted, rounded down.
-pub fn Odds.likely_accepted(self, tiles: Size) -> Size { tiles * @yield() / 10_000 }
+pub fn Odds.likely_accepted(self, tiles: Size) -> Size {
+  claim would_finish(result, 0, tiles, self) and not would_finish(result + 1, 0, tiles, self)
+
+  tiles * @yield() / 10_000
+}
 
 pub data Plan {
   missing: Size,   // accepted tiles that the set still lacks

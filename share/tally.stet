@@ -25,7 +25,7 @@ pub fn Tally.judged(self) -> Size { @accepted + @faults }
 // The share of judged tiles that were accepted. There's none until a tile has been judged.
 pub fn Tally.success_rate(self) -> Percent? {
   claim (result is none) == (@accepted + @faults == 0)
-  claim if result is some(rate) { rate == percent(@accepted, @accepted + @faults) }
+  claim if result is some(rate) { rate == nearest_percent(@accepted, @accepted + @faults) }
 
   if @judged() == 0 { none } else { percent(@accepted, @judged()) }
 }
@@ -35,10 +35,27 @@ pub fn percent(part: Size, whole: Size) -> Percent {
   require part <= whole and whole > 0
   claim (result == 0) == (part == 0) and (result == 100) == (part == whole)
   claim (result - 1) * whole < 100 * part < (result + 1) * whole
+  claim result == nearest_percent(part, whole)
 
   if part == 0 { return 0 }
   if part == whole { return 100 }
   ((200 * part + whole) / (2 * whole)).clamp(1, 99)
+}
+
+// The same for claims, whose numbers have no limit.
+pub spec fn nearest_percent(part: Int, whole: Int) -> Int {
+  // It's within half a percent, and a tie goes up. Only 1% and 99% stretch further, toward the
+  // ends.
+  claim if 0 <= part <= whole and whole > 0 {
+    (result == 1 or (2 * result - 1) * whole <= 200 * part)
+      and (result == 99 or 200 * part < (2 * result + 1) * whole)
+  }
+
+  if part <= 0 { return 0 }
+  if part >= whole { return 100 }
+  rounded_down = 100 * part / whole
+  nearest = if 2 * (100 * part % whole) >= whole { rounded_down + 1 } else { rounded_down }
+  min(max(nearest, 1), 99)
 }
 
 // ## Kiln losses never lower a success rate

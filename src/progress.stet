@@ -41,7 +41,11 @@ fn add_up(batches: [Batch]) -> Work {
 }
 
 fn status_of(set: TileSet, fired: Tally, today: time.Date) -> Status {
-  claim (result is :finished) == (fired.accepted >= set.terms.target)
+  spec is_short = fired.accepted < set.terms.target
+  claim (result is :finished) == not is_short
+  claim (result is :closed) == (is_short and set.is_closed)
+  claim (result is :overdue)
+    == (is_short and not set.is_closed and set.terms.due is some(day) and today > day)
 
   if fired.accepted >= set.terms.target { return :finished }
   if set.is_closed { return :closed }

@@ -22,6 +22,10 @@ pub view Portfolio(sets: List<SetSummary>) {
 }
 
 pub fn total_fired(sets: [SetSummary]) -> Tally {
+  claim result.accepted == sets.sum(set => set.fired.accepted)
+  claim result.faults == sets.sum(set => set.fired.faults)
+  claim result.kiln_losses == sets.sum(set => set.fired.kiln_losses)
+
   var total = Tally {}
   for set in sets { total = total.plus(set.fired) }
   total
