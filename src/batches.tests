@@ -3,6 +3,7 @@ import ../share/batch { BatchSize }
 import ./account { joined, signed_in }
 import ./main { play }
 import ./sets { assign_set, march, summary_of }
+import ./sorting
 
 with scenarios
 
@@ -89,5 +90,22 @@ test "a batch is logged once, even if it's sent again after the server is killed
     start([])
     expect same_call.send(Server.batches.log(set, painted(12))) == 1
     expect summary_of(elif, set).waiting == 12
+  })
+}
+
+test "a withdrawn batch can't be recounted, sorted, brought back or withdrawn again" {
+  play(() => {
+    (master, elif) = (signed_in("admin"), joined("elif"))
+    set = assign_set(master, elif, 24)
+    elif.send(Server.batches.withdraw(log_batch(elif, set, 10)))
+
+    (seen, refusal) = (look_at(master, set, 1), "This batch has been withdrawn.")
+    expect elif.send(Server.batches.amend(set, 1, Edit.of(painted(10), painted(9)))) fails e
+      and e.message == refusal
+    expect elif.send(Server.batches.withdraw(seen)) fails e and e.message == refusal
+    expect master.send(Server.sorting.sort(seen, Verdict { accepted: 10 })) fails e
+      and e.message == refusal
+    expect master.send(Server.sorting.take_back(seen)) fails e and e.kind is :invalid
+    expect look_at(elif, set, 1).value == seen.value
   })
 }

@@ -62,11 +62,28 @@ fn batches_changed_by_painter_or_master(before: State, after: State, tx: saved_s
   })
 }
 
-fn sorted_batches_keep_painting(before: State, after: State) -> Bool {
+fn withdrawn_batches_stay(before: State, after: State) -> Bool {
+  after.batches.all_old_rows(before.batches, row => inside(row).stage is not :withdrawn)
+}
+
+// A correction has to leave the batch waiting too, so a master sorts the number that was logged.
+fn batches_amended_while_waiting(before: State, after: State) -> Bool {
   after.batches.all_changes(before.batches, (_, old_row, new_row) => {
     (some(was), some(now)) = (old_row, new_row) else return true
-    inside(was).stage is not :sorted(_)
-      or (inside(now).painting == inside(was).painting and inside(now).stage is not :withdrawn)
+    is_corrected = inside(now).painting != inside(was).painting
+    match (inside(was).stage, inside(now).stage) {
+      (:waiting, :waiting) => true
+      (:sorted(_), :withdrawn) => false
+      else => not is_corrected
+    }
+  })
+}
+
+fn new_batches_wait_in_turn(before: State, after: State) -> Bool {
+  after.batches.all_changes(before.batches, (key, old_row, new_row) => {
+    (none, some(row)) = (old_row, new_row) else return true
+    inside(row).stage is :waiting
+      and before.batches.count_under(key.0) < key.1 <= after.batches.count_under(key.0)
   })
 }
 

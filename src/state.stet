@@ -131,11 +131,21 @@ pub State is saved_state.Stored {
     )
     proved require changed_by_own
 
-    sorted_is_fixed = tx.keeps_rule(
-      "a sorted batch isn't recounted or withdrawn",
-      sorted_batches_keep_painting(before, after),
+    withdrawn_is_final =
+      tx.keeps_rule("a withdrawn batch never changes", withdrawn_batches_stay(before, after))
+    proved require withdrawn_is_final
+
+    amended_in_time = tx.keeps_rule(
+      "a batch is only corrected or withdrawn while it awaits firing",
+      batches_amended_while_waiting(before, after),
     )
-    proved require sorted_is_fixed
+    proved require amended_in_time
+
+    starts_waiting = tx.keeps_rule(
+      "a new batch awaits firing, and has its set's next number",
+      new_batches_wait_in_turn(before, after),
+    )
+    proved require starts_waiting
 
     not_ahead = tx.keeps_rule(
       "no batch is painted on a day that hasn't come",

@@ -8,24 +8,28 @@ fn set_for(apprentice_id: Str) -> TileSet {
 }
 
 const waiting = Batch { painting: Painting { tiles: 10, day: march(1) } }
+const recounted = Batch { painting: Painting { tiles: 9, day: march(1) } }
+const withdrawn = Batch { ..waiting, stage: :withdrawn }
 
 fn sorted(accepted: Int, faults: Int) -> Batch {
   sorting = Sorting { verdict: Verdict { accepted, faults }, master_id: "usta", at: Moment.epoch() }
-  Batch { ..waiting, stage: :sorted(sorting) }
+  Batch { painting: Painting { tiles: accepted + faults, day: march(1) }, stage: :sorted(sorting) }
 }
 
 fn tx_of(user_id: Str, role: Role) -> saved_state.Tx {
   saved_state.fake_tx(user_id, march(1).start_of_day(), role.rank())
 }
 
-// Elif has an open set, whose first batch awaits firing and whose second is sorted, and a closed
-// one.
+// Elif has an open set, whose first batch awaits firing and whose second is sorted, a closed one,
+// and one whose only batch was withdrawn.
 fn sample_state() -> State {
   var sample = State {}
   sample.sets.insert("lale", set_for("elif"))
   sample.sets.insert("closed", TileSet { ..set_for("elif"), is_closed: true })
   sample.save_batch(tx_of("elif", :apprentice), ("lale", 1), "elif", waiting)
   sample.save_batch(tx_of("usta", :master), ("lale", 2), "elif", sorted(7, 3))
+  sample.sets.insert("saz", set_for("elif"))
+  sample.save_batch(tx_of("elif", :apprentice), ("saz", 1), "elif", withdrawn)
   sample
 }
 
@@ -101,20 +105,36 @@ test "only a master enters outcomes, and never for their own tiles" {
 }
 
 test "only its painter or a master changes a batch" {
-  withdrawn = Batch { ..waiting, stage: :withdrawn }
   expect broken_by_saving("elif", :apprentice, ("lale", 1), withdrawn) == ""
   expect broken_by_saving("usta", :master, ("lale", 1), withdrawn) == ""
   expect broken_by_saving("can", :apprentice, ("lale", 1), withdrawn)
     == "only its painter or a master changes a batch"
 }
 
-test "a sorted batch isn't recounted or withdrawn" {
-  changed = each(
-    Batch { ..waiting, stage: :withdrawn },
-    Batch { painting: Painting { tiles: 9, day: march(1) } },
+test "a withdrawn batch isn't recounted, brought back or sorted" {
+  changed = each(Batch { ..recounted, stage: :withdrawn }, waiting, sorted(10, 0))
+  expect broken_by_saving("usta", :master, ("saz", 1), changed) == "a withdrawn batch never changes"
+}
+
+test "a batch is only corrected or withdrawn while it awaits firing" {
+  expect broken_by_saving("usta", :master, ("lale", 1), recounted) == ""
+
+  (number, changed) = each(
+    (2, withdrawn),
+    (2, recounted),
+    (2, sorted(7, 2)),
+    (2, Batch { ..sorted(7, 3), painting: Painting { ..waiting.painting, note: "Top rack" } }),
+    (1, sorted(7, 2)),
+    (1, Batch { ..recounted, stage: :withdrawn }),
   )
-  expect broken_by_saving("usta", :master, ("lale", 2), changed)
-    == "a sorted batch isn't recounted or withdrawn"
+  expect broken_by_saving("usta", :master, ("lale", number), changed)
+    == "a batch is only corrected or withdrawn while it awaits firing"
+}
+
+test "a new batch awaits firing, and has its set's next number" {
+  (number, batch) = each((3, withdrawn), (4, waiting), (0, waiting))
+  expect broken_by_saving("elif", :apprentice, ("lale", number), batch)
+    == "a new batch awaits firing, and has its set's next number"
 }
 
 test "no batch is painted on a day that hasn't come" {
