@@ -107,3 +107,31 @@ fn changes_are_recorded(before: State, after: State, tx: saved_state.Tx) -> Bool
       and inside(recorded) == Version { batch: inside(row), by: tx.user_id, at: tx.now }
   })
 }
+
+// The rule above says what such an entry holds, since its batch has changed too.
+fn entries_record_changes(before: State, after: State) -> Bool {
+  after.history.all_changes(before.history, ((set_id, number, revision), _, _) => {
+    key = (copy set_id, number)
+    row = after.batches.get(key) else return false
+    inside(row).revision == revision and before.batches.get(key) != row
+  })
+}
+
+// The history is read by comparing each revision with the one before it.
+fn revisions_follow_changes(before: State, after: State) -> Bool {
+  after.batches.all_changes(before.batches, (_, old_row, new_row) => {
+    now = new_row else return true
+    was = old_row else return inside(now).revision == 1
+    inside(now).revision - 1 == inside(was).revision
+      and (inside(now).painting != inside(was).painting or inside(now).stage != inside(was).stage)
+  })
+}
+
+fn outcomes_are_signed(before: State, after: State, tx: saved_state.Tx) -> Bool {
+  after.batches.all_changes(before.batches, (_, old_row, new_row) => {
+    sorting = sorting_in(new_row) else return true
+    earlier = sorting_in(old_row)
+    earlier == sorting
+      or (sorting.master_id == tx.user_id and sorting.at == (earlier?.at else tx.now))
+  })
+}

@@ -162,6 +162,22 @@ pub State is saved_state.Stored {
       history.all_old_rows(before.history, _ => false),
     )
     proved require history_is_fixed
+
+    history_is_true =
+      tx.keeps_rule("the history has only what happened", entries_record_changes(before, after))
+    proved require history_is_true
+
+    in_order = tx.keeps_rule(
+      "each revision of a batch is the next, and changes something",
+      revisions_follow_changes(before, after),
+    )
+    proved require in_order
+
+    signed = tx.keeps_rule(
+      "outcomes name the master who entered them, and when the batch was sorted",
+      outcomes_are_signed(before, after, tx),
+    )
+    proved require signed
   }
 }
 

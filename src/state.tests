@@ -11,17 +11,19 @@ const waiting = Batch { painting: Painting { tiles: 10, day: march(1) } }
 const recounted = Batch { painting: Painting { tiles: 9, day: march(1) } }
 const withdrawn = Batch { ..waiting, stage: :withdrawn }
 
-fn sorted(accepted: Int, faults: Int) -> Batch {
-  sorting = Sorting { verdict: Verdict { accepted, faults }, master_id: "usta", at: Moment.epoch() }
+const today = march(1).start_of_day()
+
+fn sorted(accepted: Int, faults: Int, by: Str = "usta", at: Moment = today) -> Batch {
+  sorting = Sorting { verdict: Verdict { accepted, faults }, master_id: by, at }
   Batch { painting: Painting { tiles: accepted + faults, day: march(1) }, stage: :sorted(sorting) }
 }
 
 fn tx_of(user_id: Str, role: Role) -> saved_state.Tx {
-  saved_state.fake_tx(user_id, march(1).start_of_day(), role.rank())
+  saved_state.fake_tx(user_id, today, role.rank())
 }
 
 // Elif has an open set, whose first batch awaits firing and whose second is sorted, a closed one,
-// and one whose only batch was withdrawn.
+// and one with a withdrawn batch and a batch that was sorted yesterday.
 fn sample_state() -> State {
   var sample = State {}
   sample.sets.insert("lale", set_for("elif"))
@@ -30,6 +32,7 @@ fn sample_state() -> State {
   sample.save_batch(tx_of("usta", :master), ("lale", 2), "elif", sorted(7, 3))
   sample.sets.insert("saz", set_for("elif"))
   sample.save_batch(tx_of("elif", :apprentice), ("saz", 1), "elif", withdrawn)
+  sample.save_batch(tx_of("usta", :master), ("saz", 2), "elif", sorted(7, 3, at: today - 24h))
   sample
 }
 
@@ -50,7 +53,7 @@ fn broken_by_saving(
   batch: Batch,
   painter: Str = "elif",
 ) -> Text {
-  revised = Batch { ..batch, revision: 1 }
+  revised = Batch { ..batch, revision: if sample_state().batches.has(key) { 1 } else { 0 } }
   broken_by(user_id, role, db => db.save_batch(tx_of(user_id, role), key, painter, revised))
 }
 
@@ -156,6 +159,54 @@ test "every change to a batch is recorded, in the name of whoever made it" {
 }
 
 test "the history is never altered" {
-  expect broken_by("usta", :master, db => db.history.remove(("lale", 2, 1)))
-    == "the history is never altered"
+  rule = "the history is never altered"
+  expect broken_by("usta", :master, db => db.history.remove(("lale", 2, 1))) == rule
+  expect broken_by("usta", :master, db => db.history.put(("lale", 2, 1), entry(sorted(1, 9))))
+    == rule
+}
+
+fn entry(batch: Batch) -> Private<Version> {
+  Private("elif", Version { batch, by: "usta", at: today })
+}
+
+test "the history has only what happened" {
+  rule = "the history has only what happened"
+
+  // These are a later and an earlier revision of a batch, and one of a batch that doesn't exist.
+  key = each(("lale", 2, 2), ("lale", 2, 0), ("lale", 3, 1))
+  expect broken_by("usta", :master, db => db.history.insert(key, entry(sorted(1, 9)))) == rule
+
+  // Nor can one be slipped in beside a real change.
+  expect broken_by("usta", :master, db => {
+    db.save_batch(tx_of("usta", :master), ("lale", 1), "elif", Batch { ..recounted, revision: 1 })
+    db.history.insert(("lale", 1, 3), entry(withdrawn))
+  }) == rule
+}
+
+test "each revision of a batch is the next, and changes something" {
+  (number, batch) = each(
+    (1, Batch { ..waiting, revision: 1 }),
+    (1, Batch { ..recounted, revision: 2 }),
+    (1, Batch { ..recounted, revision: -1 }),
+    (3, Batch { ..waiting, revision: 1 }),
+  )
+  expect broken_by(
+    "elif",
+    :apprentice,
+    db => db.save_batch(tx_of("elif", :apprentice), ("lale", number), "elif", batch),
+  ) == "each revision of a batch is the next, and changes something"
+}
+
+test "outcomes name the master who entered them, and when the batch was sorted" {
+  rule = "outcomes name the master who entered them, and when the batch was sorted"
+  key = ("lale", each(1, 2))
+  expect broken_by_saving("ayşe", :master, key, sorted(9, 1, by: "ayşe")) == ""
+  expect broken_by_saving("ayşe", :master, key, sorted(9, 1, by: "usta")) == rule
+  expect broken_by_saving("usta", :master, key, sorted(9, 1, at: today - 24h)) == rule
+}
+
+test "a correction doesn't move the time at which its batch was sorted" {
+  expect broken_by_saving("usta", :master, ("saz", 2), sorted(9, 1, at: today - 24h)) == ""
+  expect broken_by_saving("usta", :master, ("saz", 2), sorted(9, 1))
+    == "outcomes name the master who entered them, and when the batch was sorted"
 }
