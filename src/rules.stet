@@ -33,6 +33,22 @@ fn sets_with_batches_stay(before: State, after: State) -> Bool {
   })
 }
 
+fn sets_are_signed(before: State, after: State, tx: saved_state.Tx) -> Bool {
+  after.sets.all_changes(before.sets, (_, old_set, new_set) => {
+    set = new_set else return true
+    was = old_set else return set.master_id == tx.user_id and set.assigned_at == tx.now
+    set.master_id == was.master_id and set.assigned_at == was.assigned_at
+  })
+}
+
+fn nothing_due_in_the_past(before: State, after: State, tx: saved_state.Tx) -> Bool {
+  after.sets.all_new_values(
+    before.sets,
+    set => set.terms.due,
+    due => { not (due is some(day) and day < workshop_day(tx.now)) },
+  )
+}
+
 // ## Batches
 
 fn batches_logged_by_painter(before: State, after: State, tx: saved_state.Tx) -> Bool {
@@ -134,4 +150,35 @@ fn outcomes_are_signed(before: State, after: State, tx: saved_state.Tx) -> Bool 
     earlier == sorting
       or (sorting.master_id == tx.user_id and sorting.at == (earlier?.at else tx.now))
   })
+}
+
+// ## How the rows agree with one another
+
+// A batch that belonged to someone else would be left out of its apprentice's figures, and a set
+// whose apprentice had no name would be left out of a master's list.
+pub spec fn State.is_valid(self) -> Bool {
+  (every key: BatchKey {
+    if @batches.row(key) is some(row) { @sets.row(key.0)?.apprentice_id == row.owner }
+  })
+    and every id: Text {
+      if @sets.row(id) is some(set) { @names.row(set.apprentice_id) is not none }
+    }
+}
+
+pub proof fn new_state_is_valid() { claim State {}.is_valid() }
+
+fn batches_belong_to_apprentice(before: State, after: State) -> Bool {
+  new_batches_do = after.batches.all_changes(before.batches, (key, old_row, new_row) => {
+    row = new_row else return true
+    old_row?.owner == row.owner or after.sets.get(key.0)?.apprentice_id == row.owner
+  })
+
+  new_batches_do and sets_keep_apprentice(before, after) and sets_with_batches_stay(before, after)
+}
+
+fn apprentices_have_names(before: State, after: State) -> Bool {
+  after.sets.all_new_values(before.sets, set => copy set.apprentice_id, id => after.names.has(id))
+    and after.names.all_changes(before.names, (id, _, name) => {
+      name is not none or after.sets.count_by(it => it.apprentice, id) == 0
+    })
 }

@@ -62,6 +62,7 @@ export mutation assign(edit db: State, edit tx: Tx, apprentice_id: Text, terms: 
   access.writer(tx).permit(:manage_set, apprentice_id)
   check_is_apprentice(tx, apprentice_id)
   check_not_past(terms.due, tx.now)
+  if not db.names.has(apprentice_id) { panic("every account is given a name") }
 
   id = tx.new_id()
   db.sets.insert(id, TileSet { apprentice_id, master_id: tx.user_id, assigned_at: tx.now, terms })

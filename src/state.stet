@@ -88,10 +88,11 @@ pub State is saved_state.Stored {
     State { names, sets: _, batches: _, history } = after
 
     only_own_name = names.all_changes(before.names, (member_id, _, _) => member_id == tx.user_id)
-    tx.guard_rule(
+    named_by_master = tx.keeps_rule(
       "only a master can set someone else's name",
       only_own_name or roles.is_master(tx.role),
     )
+    proved require named_by_master
 
     sets_by_master = tx.keeps_rule(
       "only a master changes a set, and never their own",
@@ -106,6 +107,18 @@ pub State is saved_state.Stored {
     sets_stay =
       tx.keeps_rule("a set that has batches isn't deleted", sets_with_batches_stay(before, after))
     proved require sets_stay
+
+    assigner_is_named = tx.keeps_rule(
+      "a set names the master who assigned it, and when",
+      sets_are_signed(before, after, tx),
+    )
+    proved require assigner_is_named
+
+    due_ahead = tx.keeps_rule(
+      "a set isn't given a due date that has passed",
+      nothing_due_in_the_past(before, after, tx),
+    )
+    proved require due_ahead
 
     logged_by_painter = tx.keeps_rule(
       "only its apprentice logs a batch for a set, and only while it's open",
@@ -178,6 +191,21 @@ pub State is saved_state.Stored {
       outcomes_are_signed(before, after, tx),
     )
     proved require signed
+  }
+
+  // These are true of all the rows, so a release also tests them on the data that it starts with.
+  fn invariants(before: State, after: State, edit checks: saved_state.Checks) {
+    painter_is_right = checks.keeps_rule(
+      "a batch belongs to its set's apprentice",
+      batches_belong_to_apprentice(before, after),
+    )
+    proved require painter_is_right
+
+    has_name =
+      checks.keeps_rule("a set's apprentice has a name", apprentices_have_names(before, after))
+    proved require has_name
+
+    proved require if before.is_valid() and checks.have_passed() { after.is_valid() }
   }
 }
 

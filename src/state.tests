@@ -3,15 +3,15 @@
 import ../share/batch { Painting, Stage, Verdict }
 import ./sets { march, tulips }
 
+const today = march(1).start_of_day()
+
 fn set_for(apprentice_id: Str) -> TileSet {
-  TileSet { apprentice_id, master_id: "usta", assigned_at: Moment.epoch(), terms: tulips(24) }
+  TileSet { apprentice_id, master_id: "usta", assigned_at: today, terms: tulips(24) }
 }
 
 const waiting = Batch { painting: Painting { tiles: 10, day: march(1) } }
 const recounted = Batch { painting: Painting { tiles: 9, day: march(1) } }
 const withdrawn = Batch { ..waiting, stage: :withdrawn }
-
-const today = march(1).start_of_day()
 
 fn sorted(accepted: Int, faults: Int, by: Str = "usta", at: Moment = today) -> Batch {
   sorting = Sorting { verdict: Verdict { accepted, faults }, master_id: by, at }
@@ -26,6 +26,7 @@ fn tx_of(user_id: Str, role: Role) -> saved_state.Tx {
 // and one with a withdrawn batch and a batch that was sorted yesterday.
 fn sample_state() -> State {
   var sample = State {}
+  sample.names.insert("elif", "Elif Kaya")
   sample.sets.insert("lale", set_for("elif"))
   sample.sets.insert("closed", TileSet { ..set_for("elif"), is_closed: true })
   sample.save_batch(tx_of("elif", :apprentice), ("lale", 1), "elif", waiting)
@@ -81,6 +82,27 @@ test "a set that has batches isn't deleted" {
   expect broken_by("usta", :master, db => db.sets.remove("closed")) == ""
   expect broken_by("usta", :master, db => db.sets.remove("lale"))
     == "a set that has batches isn't deleted"
+}
+
+test "a set names the master who assigned it, and when" {
+  id = each("lale", "new")
+  set = each(
+    TileSet { ..set_for("elif"), master_id: "ayşe" },
+    TileSet { ..set_for("elif"), assigned_at: today - 24h },
+  )
+  expect broken_by("usta", :master, db => db.sets.put(id, set))
+    == "a set names the master who assigned it, and when"
+}
+
+fn due_on(day: time.Date?) -> TileSet {
+  TileSet { ..set_for("elif"), terms: Terms { ..tulips(24), due: day } }
+}
+
+test "a set isn't given a due date that has passed" {
+  id = each("lale", "new")
+  expect broken_by("usta", :master, db => db.sets.put(id, due_on(march(1)))) == ""
+  expect broken_by("usta", :master, db => db.sets.put(id, due_on(march(1).plus_days(-1))))
+    == "a set isn't given a due date that has passed"
 }
 
 test "only its apprentice logs a batch for a set, and only while it's open" {
@@ -209,4 +231,20 @@ test "a correction doesn't move the time at which its batch was sorted" {
   expect broken_by_saving("usta", :master, ("saz", 2), sorted(9, 1, at: today - 24h)) == ""
   expect broken_by_saving("usta", :master, ("saz", 2), sorted(9, 1))
     == "outcomes name the master who entered them, and when the batch was sorted"
+}
+
+test "a set's apprentice has a name" {
+  rule = "a set's apprentice has a name"
+  expect broken_by("usta", :master, db => db.sets.put("new", set_for("nobody"))) == rule
+  expect broken_by("usta", :master, db => db.names.remove("elif")) == rule
+}
+
+// A change would break an earlier rule first. A start tests it like this, as though each row were
+// new.
+test "a batch belongs to its set's apprentice" {
+  var db = sample_state()
+  expect batches_belong_to_apprentice(State {}, db)
+  (set_id, painter) = each(("lale", "can"), ("missing", "elif"))
+  db.batches.put((set_id, 3), Private(painter, waiting))
+  expect not batches_belong_to_apprentice(State {}, db)
 }
