@@ -1,13 +1,6 @@
-// Who may see and do what. Queries and mutations get their rows from these functions, and don't
-// test the caller themselves.
-import calls
-import server/backend { Tx, User }
-import server/private_rows { Private }
-import ../share/batch { Batch }
-import ../share/plan { KilnLoss, batches_for_kiln_loss, usual_kiln_loss }
-import ../share/tally { Tally }
-import ./roles
-import ./state { BatchKey, State, TileSet }
+// Who may see and do what. The tables of sets, batches and history are private, so queries and
+// mutations get their rows from these functions, and don't test the caller themselves.
+part of state
 
 // Whoever is asking. Only this module can make one, so no query can ask as someone else.
 pub check Caller { pub readonly id: Text, is_master: Bool }
@@ -17,7 +10,7 @@ pub fn reader(user: User) -> Caller {
 }
 
 // A mutation goes by its transaction, as `State.rules` does.
-pub fn writer(tx: Tx) -> Caller {
+pub fn writer(tx: saved_state.Tx) -> Caller {
   Caller { id: tx.user_id, is_master: roles.is_master(tx.role) }
 }
 
@@ -49,15 +42,15 @@ pub fn Caller.permit(self, action: Action, painter_id: Str) {
   if refusal(action, painter_id == @id, @is_master) is some(reason) { fail calls.forbidden(reason) }
 }
 
-pub fn set_to_act_on(db: State, caller: Caller, id: Str, action: Action) -> TileSet {
-  set = set_to_see(db, caller, id)
+pub fn State.set_to_act_on(self, caller: Caller, id: Str, action: Action) -> TileSet {
+  set = @set_to_see(caller, id)
   caller.permit(action, set.apprentice_id)
   set
 }
 
 // Returns the painter's id, and the batch.
-pub fn batch_to_act_on(db: State, caller: Caller, key: BatchKey, action: Action) -> (Text, Batch) {
-  row = db.batches.get(key) else fail no_such_batch()
+pub fn State.batch_to_act_on(self, caller: Caller, key: BatchKey, action: Action) -> (Text, Batch) {
+  row = @batches.get(key) else fail no_such_batch()
   batch = caller.open(row) else fail no_such_batch()
   caller.permit(action, row.owner)
   (copy row.owner, copy batch)
@@ -78,35 +71,43 @@ pub fn Caller.open<T>(self, row: Private<T>) -> read T? {
   if @sees_work_of(row.owner) { row.read(private_rows.read_as(row.owner)) } else { none }
 }
 
-pub fn set_to_see(db: State, caller: Caller, id: Str) -> TileSet {
-  if db.sets.get(id) is some(set) and caller.sees_work_of(set.apprentice_id) { return set }
+pub fn State.set_to_see(self, caller: Caller, id: Str) -> TileSet {
+  if @sets.get(id) is some(set) and caller.sees_work_of(set.apprentice_id) { return set }
   fail calls.not_found("There's no such set. It may have been deleted.")
 }
 
-pub fn Caller.permit_kiln(self) {
-  if not @is_master {
+pub type Batches = store.Table<BatchKey, Private<Batch>, store.InMemory, BatchIndexes>
+
+// Everyone's batches, for the kiln's screen.
+pub fn State.all_batches(self, caller: Caller) -> read Batches {
+  from self
+  claim succeeds == caller.is_master
+
+  if not caller.is_master {
     fail calls.forbidden("Only a master can look over the kiln.")
   }
+
+  @batches
 }
 
 // The ids of everyone whose work the caller may see.
-pub fn visible_painters(db: State, caller: Caller) -> List<Text> {
-  if caller.is_master { db.names.all().keys() } else { [copy caller.id] }
+pub fn State.visible_painters(self, caller: Caller) -> List<Text> {
+  if caller.is_master { @names.all().keys() } else { [copy caller.id] }
 }
 
 // A painter's sets by id, oldest first.
-pub fn sets_of(db: State, caller: Caller, painter_id: Str) -> Map<Text, TileSet> {
-  if not caller.sees_work_of(painter_id) or not db.names.has(painter_id) {
+pub fn State.sets_of(self, caller: Caller, painter_id: Str) -> Map<Text, TileSet> {
+  if not caller.sees_work_of(painter_id) or not @names.has(painter_id) {
     fail calls.not_found("There's no such apprentice.")
   }
 
-  db.sets.all_with_key(it => it.apprentice, painter_id).to_map()
+  @sets.all_with_key(it => it.apprentice, painter_id).to_map()
 }
 
 // A set's batches by number, oldest first.
-pub fn batches_of(db: State, caller: Caller, set_id: Str) -> Map<Int, Batch> {
+pub fn State.batches_of(self, caller: Caller, set_id: Str) -> Map<Int, Batch> {
   var batches = Map<Int, Batch>()
-  for row in db.batches.all().under(set_id) {
+  for row in @batches.all().under(set_id) {
     stored = row.value()
     if caller.open(stored) is some(batch) { batches[row.key().1] = batch }
   }
@@ -114,11 +115,23 @@ pub fn batches_of(db: State, caller: Caller, set_id: Str) -> Map<Int, Batch> {
   batches
 }
 
+// Each revision of a set's batches, with its batch's number. They're in the order of those numbers,
+// and then oldest first.
+pub fn State.history_of(self, caller: Caller, set_id: Str) -> List<(Int, Version)> {
+  var versions = List<(Int, Version)>()
+  for row in @history.all().under(set_id) {
+    stored = row.value()
+    if caller.open(stored) is some(version) { versions.push((row.key().1, copy version)) }
+  }
+
+  versions
+}
+
 // Everyone shares the kiln, so this one figure comes from everyone's latest batches. It takes no
 // account of who painted them, or how well.
-pub fn workshop_kiln_loss(db: State) -> KilnLoss {
+pub fn State.workshop_kiln_loss(self) -> KilnLoss {
   var recent = Tally {}
-  for row in db.batches.all_by(it => it.sorted_at).reversed().limit(batches_for_kiln_loss) {
+  for row in @batches.all_by(it => it.sorted_at).reversed().limit(batches_for_kiln_loss) {
     stored = row.value()
     batch = stored.read(private_rows.read_as(stored.owner)) else never
     recent = recent.plus(batch.tally())

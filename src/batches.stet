@@ -3,8 +3,8 @@ import calls { Edit, Seen }
 import server/backend { Tx }
 import ../share/batch { Batch, Painting, Verdict }
 import ../share/calendar { workshop_day }
-import ./access
 import ./account
+import ./state
 import ./state { BatchKey, State }
 
 // A batch as it stood when someone looked at it. A decision passes this back, and is refused if the
@@ -54,17 +54,13 @@ fn check_not_ahead(painting: Painting, now: Moment) {
 
 // Returns the batch's number, which the painter can mark on its tray.
 export mutation log(edit db: State, edit tx: Tx, set_id: Text, painting: Painting) -> Int {
-  set = access.set_to_act_on(db, access.writer(tx), set_id, :log_batch)
+  set = db.set_to_act_on(state.writer(tx), set_id, :log_batch)
   if set.is_closed {
     fail calls.invalid("This set has been closed, so it takes no more batches.")
   }
 
   check_not_ahead(painting, tx.now)
-
-  number = db.batches.count_under(set_id) + 1
-  if db.batches.has((copy set_id, number)) { panic("batches are numbered with no gaps") }
-  db.save_batch(tx, (set_id, number), tx.user_id, Batch { painting })
-  number
+  db.add_batch(tx, set_id, painting)
 }
 
 export mutation amend(
@@ -75,7 +71,7 @@ export mutation amend(
   change: Edit<Painting>,
 ) -> Painting {
   key = (set_id, number)
-  (painter_id, batch) = access.batch_to_act_on(db, access.writer(tx), key, :amend_batch)
+  (painter_id, batch) = db.batch_to_act_on(state.writer(tx), key, :amend_batch)
   check_waiting(batch)
   painting = change.over(batch.painting)
   check_not_ahead(painting, tx.now)
@@ -89,7 +85,7 @@ export mutation amend(
 
 export mutation withdraw(edit db: State, edit tx: Tx, seen: Seen<BatchRef>) {
   key = seen.value.key()
-  (painter_id, batch) = access.batch_to_act_on(db, access.writer(tx), key, :amend_batch)
+  (painter_id, batch) = db.batch_to_act_on(state.writer(tx), key, :amend_batch)
   check_waiting(batch)
   check_unchanged(seen, batch)
   db.save_batch(tx, key, painter_id, Batch { ..batch, stage: :withdrawn })

@@ -2,8 +2,8 @@
 import server/backend { User }
 import ../share/batch { Batch, BatchSize }
 import ../share/tally { Tally }
-import ./access
 import ./account
+import ./state
 import ./state { State }
 
 pub type Change =
@@ -32,13 +32,11 @@ fn change_between(was: Batch, now: Batch) -> Change {
 
 // The newest comes first.
 export query of_set(user: User, db: State, set_id: Text) -> List<Entry> {
-  caller = access.reader(user)
-  _ = access.set_to_see(db, caller, set_id)
+  caller = state.reader(user)
+  _ = db.set_to_see(caller, set_id)
 
   var entries = List<Entry>(), latest = Map<Int, Batch>()
-  for row in db.history.all().under(set_id) {
-    ((_, number, revision), stored) = (row.key(), row.value())
-    version = caller.open(stored) else continue
+  for (number, version) in db.history_of(caller, set_id) {
     change: Change = match latest.get(number) {
       some(earlier) => change_between(earlier, version.batch)
       none => :logged(version.batch.painting.tiles)
@@ -46,7 +44,7 @@ export query of_set(user: User, db: State, set_id: Text) -> List<Entry> {
 
     entries.push(Entry {
       number,
-      revision,
+      revision: version.batch.revision,
       by: account.name_of(db, version.by),
       at: version.at,
       change,

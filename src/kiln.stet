@@ -4,12 +4,11 @@ import server/backend { User }
 import ../share/calendar { workshop_day }
 import ../share/tally { Tally }
 import ../share/terms { Pattern }
-import ./access
-import ./access { Caller }
 import ./account
 import ./batches
 import ./batches { ShownBatch }
-import ./state { State }
+import ./state
+import ./state { Caller, State }
 
 pub data WaitingBatch {
   batch: ShownBatch,
@@ -28,21 +27,20 @@ pub data Kiln { waiting: List<WaitingBatch>, firings: List<Firing>, usual_loss: 
 const firings_shown = 12
 
 export query overview(user: User, db: State) -> Kiln {
-  caller = access.reader(user)
-  caller.permit_kiln()
+  caller = state.reader(user)
   Kiln {
     waiting: waiting_batches(db, caller),
     firings: latest_firings(db, caller),
-    usual_loss: access.workshop_kiln_loss(db),
+    usual_loss: db.workshop_kiln_loss(),
   }
 }
 
 fn waiting_batches(db: State, caller: Caller) -> List<WaitingBatch> {
   var waiting = List<WaitingBatch>()
-  for row in db.batches.all_by(it => it.waiting_since) {
+  for row in db.all_batches(caller).all_by(it => it.waiting_since) {
     (key, stored) = (row.key(), row.value())
     batch = caller.open(stored) else continue
-    terms = access.set_to_see(db, caller, key.0).terms
+    terms = db.set_to_see(caller, key.0).terms
     waiting.push(WaitingBatch {
       batch: batches.shown(db, key, batch),
       painter: account.name_of(db, stored.owner),
@@ -57,7 +55,7 @@ fn waiting_batches(db: State, caller: Caller) -> List<WaitingBatch> {
 
 fn latest_firings(db: State, caller: Caller) -> List<Firing> {
   var by_day = Map<time.Date, Tally>()
-  for row in db.batches.all_by(it => it.sorted_at).reversed() {
+  for row in db.all_batches(caller).all_by(it => it.sorted_at).reversed() {
     stored = row.value()
     sorting = caller.open(stored)?.sorting() else continue
     day = workshop_day(sorting.at)

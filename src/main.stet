@@ -12,7 +12,6 @@ import server/earlier_pages
 import server/http
 import server/private_rows
 import server/saved_state
-import ./access
 import ./people
 import ./routes
 import ./state { database }
@@ -20,8 +19,8 @@ import ./state { database }
 // Nothing else can look inside a saved batch or its history.
 claim never uses private_rows.read_as except [
   state.State.rules,
-  access.Caller.open,
-  access.workshop_kiln_loss,
+  state.Caller.open,
+  state.State.workshop_kiln_loss,
 ]
 
 fn main() {

@@ -74,11 +74,9 @@ Invitation is backend.Change {
 // Removes someone who hasn't accepted, which ends their link and frees their address.
 export mutation withdraw(staff: Staff, edit db: State, edit tx: Tx, id: Text) {
   members.withdraw_invitation(edit tx, id, members.as_staff(staff), database)
-  if db.sets.count_by(it => it.apprentice, id) > 0 {
+  if not db.remove_name(id) {
     fail calls.invalid("They've been assigned a set. Delete that first.")
   }
-
-  db.names.remove(id)
 }
 
 export mutation set_role(staff: Staff, edit _db: State, edit tx: Tx, id: Text, role: Role) {

@@ -4,10 +4,8 @@ import ../share/batch { Batch }
 import ../share/plan { KilnLoss, Odds, Plan, plan_for, usual_painting_rate }
 import ../share/tally { Tally }
 import ../share/terms { Terms }
-import ./access
-import ./access { Caller }
 import ./account
-import ./state { State, TileSet }
+import ./state { Caller, State, TileSet }
 
 // A set is finished once it has enough accepted tiles, whether or not it has been closed.
 pub type Status = underway | overdue | finished | closed
@@ -59,8 +57,8 @@ pub fn summaries(
   painter_id: Str,
   conditions: Conditions,
 ) -> List<SetSummary> {
-  sets = access.sets_of(db, caller, painter_id)
-  work = Map.of(sets.keys(), id => (copy id, add_up(access.batches_of(db, caller, id).values())))
+  sets = db.sets_of(caller, painter_id)
+  work = Map.of(sets.keys(), id => (copy id, add_up(db.batches_of(caller, id).values())))
 
   sets.map((id, set) => {
     Work { fired, waiting } = work.get(id) else panic("every set was added up")

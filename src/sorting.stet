@@ -2,9 +2,9 @@
 import calls { Edit, Seen }
 import server/backend { Tx }
 import ../share/batch { Batch, Painting, Sorting, Verdict }
-import ./access
 import ./batches
 import ./batches { BatchRef }
+import ./state
 import ./state { State }
 
 fn check_adds_up(verdict: Verdict, painting: Painting) {
@@ -26,7 +26,7 @@ fn sorting_of(batch: Batch) -> Sorting {
 
 export mutation sort(edit db: State, edit tx: Tx, seen: Seen<BatchRef>, verdict: Verdict) {
   key = seen.value.key()
-  (painter_id, batch) = access.batch_to_act_on(db, access.writer(tx), key, :sort_batch)
+  (painter_id, batch) = db.batch_to_act_on(state.writer(tx), key, :sort_batch)
   batches.check_waiting(batch)
   batches.check_unchanged(seen, batch)
   check_adds_up(verdict, batch.painting)
@@ -43,7 +43,7 @@ export mutation correct(
   change: Edit<Verdict>,
 ) -> Verdict {
   key = (set_id, number)
-  (painter_id, batch) = access.batch_to_act_on(db, access.writer(tx), key, :sort_batch)
+  (painter_id, batch) = db.batch_to_act_on(state.writer(tx), key, :sort_batch)
   earlier = sorting_of(batch)
   verdict = change.over(earlier.verdict)
   check_adds_up(verdict, batch.painting)
@@ -59,7 +59,7 @@ export mutation correct(
 // For outcomes that were entered on the wrong batch. It then awaits firing again.
 export mutation take_back(edit db: State, edit tx: Tx, seen: Seen<BatchRef>) {
   key = seen.value.key()
-  (painter_id, batch) = access.batch_to_act_on(db, access.writer(tx), key, :sort_batch)
+  (painter_id, batch) = db.batch_to_act_on(state.writer(tx), key, :sort_batch)
   _ = sorting_of(batch)
   batches.check_unchanged(seen, batch)
   db.save_batch(tx, key, painter_id, Batch { ..batch, stage: :waiting })

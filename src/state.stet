@@ -1,14 +1,19 @@
 // What the server saves, and the rules that it follows. Rows are held in memory, and each change is
 // synced to a log on disk before the reply is sent.
+part access
 part rules
 
+import calls
 import time
+import server/backend { User }
 import server/members
 import server/private_rows { Private }
 import server/saved_state
 import server/store
-import ../share/batch { Batch, Sorting }
+import ../share/batch { Batch, Painting, Sorting }
 import ../share/calendar { workshop_day }
+import ../share/plan { KilnLoss, batches_for_kiln_loss, usual_kiln_loss }
+import ../share/tally { Tally }
 import ../share/terms { Terms }
 import ./roles
 import ./roles { Role }
@@ -51,15 +56,16 @@ pub BatchIndexes is store.Indexes<BatchKey, Private<Batch>> {
 // A batch as one change left it.
 pub data Version { batch: Batch, by: Text, at: Moment }
 
-// Batches and their history are private to their painter, and only access.stet can open them.
+// The tables of people's work are private, so other modules can't even count their rows, and have
+// to ask access.stet.
 pub type State {
   // By user id. Show these to others, and not email addresses.
   pub names: store.Table<Text, UserName> = store.Table(),
-  pub sets: store.Table<Text, TileSet, store.InMemory, SetIndexes> = store.Table(),  // by id
-  pub batches: store.Table<BatchKey, Private<Batch>, store.InMemory, BatchIndexes> = store.Table(),
+  sets: store.Table<Text, TileSet, store.InMemory, SetIndexes> = store.Table(),  // by id
+  batches: store.Table<BatchKey, Private<Batch>, store.InMemory, BatchIndexes> = store.Table(),
 
   // By the batch's key and its revision.
-  pub history: store.Table<(Text, Int, Int), Private<Version>> = store.Table(),
+  history: store.Table<(Text, Int, Int), Private<Version>> = store.Table(),
 }
 
 pub State is store.Tables
@@ -207,6 +213,38 @@ pub State is saved_state.Stored {
 
     proved require if before.is_valid() and checks.have_passed() { after.is_valid() }
   }
+}
+
+// ## Changing rows
+// These don't test who is asking. A mutation asks access.stet first, and the rules check afterward.
+
+pub fn State.add_set(edit self, id: Str, take set: TileSet) {
+  if not @names.has(set.apprentice_id) { panic("every account is given a name") }
+  @sets.insert(id, set)
+}
+
+pub fn State.put_set(edit self, id: Str, take set: TileSet) { @sets.put(id, set) }
+
+// Returns false, and keeps the set, if it has batches.
+pub fn State.remove_set(edit self, id: Str) -> Bool {
+  if @batches.count_under(id) > 0 { return false }
+  @sets.remove(id)
+  true
+}
+
+// Returns false, and keeps the name, if that person has a set.
+pub fn State.remove_name(edit self, id: Str) -> Bool {
+  if @sets.count_by(it => it.apprentice, id) > 0 { return false }
+  @names.remove(id)
+  true
+}
+
+// Returns the new batch's number.
+pub fn State.add_batch(edit self, tx: saved_state.Tx, set_id: Str, painting: Painting) -> Int {
+  number = @batches.count_under(set_id) + 1
+  if @batches.has((set_id, number)) { panic("batches are numbered with no gaps") }
+  @save_batch(tx, (set_id, number), tx.user_id, Batch { painting })
+  number
 }
 
 // Saves a batch as its next revision, and adds that to the history.

@@ -2,7 +2,7 @@
 import calls
 import widgets/dialog
 import widgets/menus
-import ../../src/access { Action }
+import ../../src/state { Action }
 import ../../src/batches { ShownBatch }
 import ../../src/sorting
 import ./layout { MoreMenu }
