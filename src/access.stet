@@ -71,7 +71,14 @@ pub fn Caller.open<T>(self, row: Private<T>) -> read T? {
   if @sees_work_of(row.owner) { row.read(private_rows.read_as(row.owner)) } else { none }
 }
 
+pub spec fn State.shows_set_to(self, caller: Caller, id: Str) -> Bool {
+  @saved_set(id) is some(set) and (caller.is_master or set.apprentice_id == caller.id)
+}
+
 pub fn State.set_to_see(self, caller: Caller, id: Str) -> TileSet {
+  claim succeeds == @shows_set_to(caller, id)
+  claim if succeeds { @saved_set(id) == result }
+
   if @sets.get(id) is some(set) and caller.sees_work_of(set.apprentice_id) { return set }
   fail calls.not_found("There's no such set. It may have been deleted.")
 }
@@ -95,36 +102,52 @@ pub fn State.visible_painters(self, caller: Caller) -> List<Text> {
   if caller.is_master { @names.all().keys() } else { [copy caller.id] }
 }
 
-// A painter's sets by id, oldest first.
-pub fn State.sets_of(self, caller: Caller, painter_id: Str) -> Map<Text, TileSet> {
+// A set and its batches, which are in the order of their numbers.
+pub data Work { id: Text, set: TileSet, batches: List<(Int, Batch)> }
+
+// All of a painter's work, oldest first.
+pub fn State.work_of(self, caller: Caller, painter_id: Str) -> List<Work> {
+  claim succeeds == ((caller.is_master or caller.id == painter_id) and @names.has(painter_id))
+  claim if succeeds { @is_all_work_of(painter_id, result) }
+
   if not caller.sees_work_of(painter_id) or not @names.has(painter_id) {
     fail calls.not_found("There's no such apprentice.")
   }
 
-  @sets.all_with_key(it => it.apprentice, painter_id).to_map()
+  @sets_of(painter_id).map(((id, set)) => Work { id, set, batches: @batches_of(caller, id) })
 }
 
-// A set's batches by number, oldest first.
-pub fn State.batches_of(self, caller: Caller, set_id: Str) -> Map<Int, Batch> {
-  var batches = Map<Int, Batch>()
-  for row in @batches.all().under(set_id) {
-    stored = row.value()
-    if caller.open(stored) is some(batch) { batches[row.key().1] = batch }
-  }
+fn State.sets_of(self, painter_id: Str) -> List<(Text, TileSet)> {
+  claim identical(result, @saved_sets(painter_id))
 
-  batches
+  sets = @sets.all_with_key(it => it.apprentice, painter_id).to_list()
+  proof same_members_sorted(sets, @saved_sets(painter_id), (a, b) => a.0 < b.0)
+  sets
+}
+
+fn State.batches_of(self, caller: Caller, set_id: Str) -> List<(Int, Batch)> {
+  claim identical(result, @saved_batches(set_id))
+
+  rows = @batches.all().under(set_id).to_list()
+  proof same_members_sorted(rows, @batch_rows(set_id), (a, b) => a.0 < b.0)
+  rows.map(((key, row)) => (key.1, caller.open_in_set(row)))
 }
 
 // Each revision of a set's batches, with its batch's number. They're in the order of those numbers,
 // and then oldest first.
 pub fn State.history_of(self, caller: Caller, set_id: Str) -> List<(Int, Version)> {
-  var versions = List<(Int, Version)>()
-  for row in @history.all().under(set_id) {
-    stored = row.value()
-    if caller.open(stored) is some(version) { versions.push((row.key().1, copy version)) }
-  }
+  claim succeeds == @shows_set_to(caller, set_id)
+  claim if succeeds { identical(result, @saved_history(set_id)) }
 
-  versions
+  _ = @set_to_see(caller, set_id)
+  rows = @history.all().under(set_id).to_list()
+  proof same_members_sorted(rows, @history_rows(set_id), (a, b) => a.0 < b.0)
+  rows.map(((key, row)) => (key.1, caller.open_in_set(row)))
+}
+
+// For a row of a set that the caller may see. Skipping it would give wrong figures, unnoticed.
+fn Caller.open_in_set<T: Copy>(self, row: Private<T>) -> T {
+  copy (@open(row) else panic("a set's rows belong to its apprentice"))
 }
 
 // Everyone shares the kiln, so this one figure comes from everyone's latest batches. It takes no

@@ -32,11 +32,8 @@ fn change_between(was: Batch, now: Batch) -> Change {
 
 // The newest comes first.
 export query of_set(user: User, db: State, set_id: Text) -> List<Entry> {
-  caller = state.reader(user)
-  _ = db.set_to_see(caller, set_id)
-
   var entries = List<Entry>(), latest = Map<Int, Batch>()
-  for (number, version) in db.history_of(caller, set_id) {
+  for (number, version) in db.history_of(state.reader(user), set_id) {
     change: Change = match latest.get(number) {
       some(earlier) => change_between(earlier, version.batch)
       none => :logged(version.batch.painting.tiles)

@@ -1,11 +1,9 @@
 // How far each set has come. Nothing here is saved, so a corrected batch corrects every figure.
 import time
-import ../share/batch { Batch }
 import ../share/plan { KilnLoss, Odds, Plan, plan_for, usual_painting_rate }
 import ../share/tally { Tally }
 import ../share/terms { Terms }
-import ./account
-import ./state { Caller, State, TileSet }
+import ./state { TileSet, Work }
 
 // A set is finished once it has enough accepted tiles, whether or not it has been closed.
 pub type Status = underway | overdue | finished | closed
@@ -25,16 +23,17 @@ pub data SetSummary {
 // What's the same for every set in one reply.
 pub data Conditions { today: time.Date, kiln_loss: KilnLoss }
 
-data Work { fired: Tally = Tally {}, waiting: Size = 0 }
+data Sums { set_id: Text, fired: Tally, waiting: Size }
 
-fn add_up(batches: [Batch]) -> Work {
-  Work {
+fn add_up(work: Work) -> Sums {
+  Sums {
+    set_id: work.id,
     fired: Tally {
-      accepted: batches.sum(batch => batch.tally().accepted),
-      faults: batches.sum(batch => batch.tally().faults),
-      kiln_losses: batches.sum(batch => batch.tally().kiln_losses),
+      accepted: work.batches.sum(((_, batch)) => batch.tally().accepted),
+      faults: work.batches.sum(((_, batch)) => batch.tally().faults),
+      kiln_losses: work.batches.sum(((_, batch)) => batch.tally().kiln_losses),
     },
-    waiting: batches.sum(batch => batch.tiles_waiting()),
+    waiting: work.batches.sum(((_, batch)) => batch.tiles_waiting()),
   }
 }
 
@@ -51,26 +50,20 @@ fn status_of(set: TileSet, fired: Tally, today: time.Date) -> Status {
 }
 
 // A painter's sets are summed up together, since each one's plan leans on the others.
-pub fn summaries(
-  db: State,
-  caller: Caller,
-  painter_id: Str,
-  conditions: Conditions,
-) -> List<SetSummary> {
-  sets = db.sets_of(caller, painter_id)
-  work = Map.of(sets.keys(), id => (copy id, add_up(db.batches_of(caller, id).values())))
+pub fn summaries(all_work: [Work], painter_name: Str, conditions: Conditions) -> List<SetSummary> {
+  sums = all_work.map(add_up)
 
-  sets.map((id, set) => {
-    Work { fired, waiting } = work.get(id) else panic("every set was added up")
+  List.filled_by(all_work.size, i => {
+    (Work { id, set, .. }, Sums { fired, waiting, .. }) = (all_work[i], sums[i])
     odds = Odds {
-      painting_rate: usual_painting_rate(fired, fired_elsewhere(work, id)),
+      painting_rate: usual_painting_rate(fired, fired_elsewhere(sums, id)),
       kiln_loss: conditions.kiln_loss,
     }
 
     SetSummary {
       id,
-      apprentice_id: painter_id,
-      apprentice: account.name_of(db, painter_id),
+      apprentice_id: set.apprentice_id,
+      apprentice: painter_name,
       terms: set.terms,
       status: status_of(set, fired, conditions.today),
       fired,
@@ -81,10 +74,10 @@ pub fn summaries(
   })
 }
 
-fn fired_elsewhere(work: Map<Text, Work>, set_id: Str) -> Tally {
+fn fired_elsewhere(sums: [Sums], set_id: Str) -> Tally {
   var total = Tally {}
-  for id, done in work {
-    if id != set_id { total = total.plus(done.fired) }
+  for done in sums {
+    if done.set_id != set_id { total = total.plus(done.fired) }
   }
 
   total

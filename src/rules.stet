@@ -154,15 +154,22 @@ fn outcomes_are_signed(before: State, after: State, tx: saved_state.Tx) -> Bool 
 
 // ## How the rows agree with one another
 
-// A batch that belonged to someone else would be left out of its apprentice's figures, and a set
+// A row that belonged to someone else would keep an apprentice from seeing their own set, and a set
 // whose apprentice had no name would be left out of a master's list.
 pub spec fn State.is_valid(self) -> Bool {
-  (every key: BatchKey {
+  batches_are_owned = every key: BatchKey {
     if @batches.row(key) is some(row) { @sets.row(key.0)?.apprentice_id == row.owner }
-  })
-    and every id: Text {
-      if @sets.row(id) is some(set) { @names.row(set.apprentice_id) is not none }
-    }
+  }
+
+  history_is_owned = every key: (Text, Int, Int) {
+    if @history.row(key) is some(row) { @batches.row((key.0, key.1))?.owner == row.owner }
+  }
+
+  apprentices_are_named = every id: Text {
+    if @sets.row(id) is some(set) { @names.row(set.apprentice_id) is not none }
+  }
+
+  batches_are_owned and history_is_owned and apprentices_are_named
 }
 
 pub proof fn new_state_is_valid() { claim State {}.is_valid() }
@@ -174,6 +181,14 @@ fn batches_belong_to_apprentice(before: State, after: State) -> Bool {
   })
 
   new_batches_do and sets_keep_apprentice(before, after) and sets_with_batches_stay(before, after)
+}
+
+fn history_belongs_to_painter(before: State, after: State) -> Bool {
+  new_entries_do = after.history.all_changes(before.history, ((set_id, number, _), _, new_row) => {
+    new_row is none or after.batches.get((set_id, number))?.owner == new_row?.owner
+  })
+
+  new_entries_do and batches_stay_with_painter(before, after)
 }
 
 fn apprentices_have_names(before: State, after: State) -> Bool {

@@ -20,14 +20,15 @@ fn conditions(db: State, now: Moment) -> Conditions {
 // An apprentice gets their own sets, and a master gets everyone's.
 export query list(user: User, db: State, now: Now) -> List<SetSummary> {
   (caller, today) = (state.reader(user), conditions(db, now))
-  db.visible_painters(caller).flat_map(id => progress.summaries(db, caller, id, today))
+  db.visible_painters(caller)
+    .flat_map(id => progress.summaries(db.work_of(caller, id), account.name_of(db, id), today))
 }
 
 pub data Apprentice { name: Text, sets: List<SetSummary> }
 
 export query of_apprentice(user: User, db: State, now: Now, id: Text) -> Apprentice {
-  sets = progress.summaries(db, state.reader(user), id, conditions(db, now))
-  Apprentice { name: account.name_of(db, id), sets }
+  (work, name) = (db.work_of(state.reader(user), id), account.name_of(db, id))
+  Apprentice { name, sets: progress.summaries(work, name, conditions(db, now)) }
 }
 
 pub data SetDetail {
@@ -43,15 +44,16 @@ pub data SetDetail {
 export query one(user: User, db: State, now: Now, id: Text) -> SetDetail {
   caller = state.reader(user)
   set = db.set_to_see(caller, id)
-  summaries = progress.summaries(db, caller, set.apprentice_id, conditions(db, now))
+  work = db.work_of(caller, set.apprentice_id)
+  at = work.find_where(it => it.id == id) else panic("it's one of the painter's sets")
+  summaries = progress.summaries(work, account.name_of(db, set.apprentice_id), conditions(db, now))
   SetDetail {
-    summary: summaries.first_where(it => it.id == id) else panic("it's one of the painter's sets"),
+    summary: summaries[at],
     assigned_by: account.name_of(db, set.master_id),
     assigned_on: workshop_day(set.assigned_at),
     today: workshop_day(now),
     is_closed: set.is_closed,
-    batches: db.batches_of(caller, id)
-      .map((number, batch) => batches.shown(db, (copy id, number), batch)),
+    batches: work[at].batches.map(((number, batch)) => batches.shown(db, (copy id, number), batch)),
     allowed: Action.all.filter(action => caller.may(action, set.apprentice_id)),
   }
 }

@@ -2,6 +2,7 @@
 // synced to a log on disk before the reply is sent.
 part access
 part rules
+part saved_rows
 
 import calls
 import time
@@ -206,6 +207,12 @@ pub State is saved_state.Stored {
       batches_belong_to_apprentice(before, after),
     )
     proved require painter_is_right
+
+    owner_is_right = checks.keeps_rule(
+      "a batch's history belongs to its painter",
+      history_belongs_to_painter(before, after),
+    )
+    proved require owner_is_right
 
     has_name =
       checks.keeps_rule("a set's apprentice has a name", apprentices_have_names(before, after))

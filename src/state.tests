@@ -248,3 +248,16 @@ test "a batch belongs to its set's apprentice" {
   db.batches.put((set_id, 3), Private(painter, waiting))
   expect not batches_belong_to_apprentice(State {}, db)
 }
+
+test "a batch's history belongs to its painter" {
+  var db = sample_state()
+  expect history_belongs_to_painter(State {}, db)
+  (number, owner) = each((1, "can"), (3, "elif"))
+  db.history.put(("lale", number, 2), Private(owner, Version {
+    batch: waiting,
+    by: owner,
+    at: today,
+  }))
+
+  expect not history_belongs_to_painter(State {}, db)
+}

@@ -1,0 +1,37 @@
+// What's saved, in the plainest terms, for claims in any module to go by. None of this ever runs,
+// so it can't give anything away.
+part of state
+
+pub spec fn State.saved_set(self, id: Str) -> TileSet? { @sets.row(id) }
+
+// These lists are in the order of their tables' keys.
+pub spec fn State.saved_sets(self, painter_id: Str) -> [(Text, TileSet)] {
+  @sets.entries().filter(((_, set)) => set.apprentice_id == painter_id)
+}
+
+pub spec fn State.saved_batches(self, set_id: Str) -> [(Int, Batch)] {
+  @batch_rows(set_id).map(((key, row)) => (key.1, inside(row)))
+}
+
+pub spec fn State.saved_history(self, set_id: Str) -> [(Int, Version)] {
+  @history_rows(set_id).map(((key, row)) => (key.1, inside(row)))
+}
+
+spec fn State.batch_rows(self, set_id: Str) -> [(BatchKey, Private<Batch>)] {
+  @batches.entries().filter(((key, _)) => key.0 == set_id)
+}
+
+spec fn State.history_rows(self, set_id: Str) -> [((Text, Int, Int), Private<Version>)] {
+  @history.entries().filter(((key, _)) => key.0 == set_id)
+}
+
+// Whether this has each of the painter's sets once, with each of its batches once, and nothing
+// else.
+pub spec fn State.is_all_work_of(self, painter_id: Str, work: [Work]) -> Bool {
+  sets = @saved_sets(painter_id)
+  work.size == sets.size and every i in 0..work.size {
+    work[i].id == sets[i].0
+      and work[i].set == sets[i].1
+      and identical(work[i].batches, @saved_batches(work[i].id))
+  }
+}
