@@ -6,6 +6,9 @@ part of state
 pub check Caller { pub readonly id: Text, is_master: Bool }
 
 pub fn reader(user: User) -> Caller {
+  // The queries and their claims both call this, so only this claim would notice a mistake in it.
+  claim result.id == user.id and result.is_master == (user.role >= 1)
+
   Caller { id: user.id, is_master: roles.is_master(user.role) }
 }
 
@@ -61,7 +64,7 @@ fn no_such_batch() -> calls.CallError { calls.not_found("There's no such batch."
 // ## Seeing
 // Someone else's work is refused just as work that doesn't exist is.
 
-fn Caller.sees_work_of(self, painter_id: Str) -> Bool { @is_master or painter_id == @id }
+pub fn Caller.sees_work_of(self, painter_id: Str) -> Bool { @is_master or painter_id == @id }
 
 // Looks inside a batch or its history.
 pub fn Caller.open<T>(self, row: Private<T>) -> read T? {
@@ -99,6 +102,12 @@ pub fn State.all_batches(self, caller: Caller) -> read Batches {
 
 // The ids of everyone whose work the caller may see.
 pub fn State.visible_painters(self, caller: Caller) -> List<Text> {
+  claim every id: Text {
+    result.has(id) == if caller.is_master { @names.has(id) } else { id == caller.id }
+  }
+
+  claim result.all_distinct(id => id)
+
   if caller.is_master { @names.all().keys() } else { [copy caller.id] }
 }
 
@@ -114,7 +123,7 @@ pub fn State.work_of(self, caller: Caller, painter_id: Str) -> List<Work> {
     fail calls.not_found("There's no such apprentice.")
   }
 
-  @sets_of(painter_id).map(((id, set)) => Work { id, set, batches: @batches_of(caller, id) })
+  @sets_of(painter_id).map(((id, set)) => Work { id, set, batches: @open_batches(caller, id) })
 }
 
 fn State.sets_of(self, painter_id: Str) -> List<(Text, TileSet)> {
@@ -125,7 +134,16 @@ fn State.sets_of(self, painter_id: Str) -> List<(Text, TileSet)> {
   sets
 }
 
-fn State.batches_of(self, caller: Caller, set_id: Str) -> List<(Int, Batch)> {
+// A set's batches by number, oldest first.
+pub fn State.batches_of(self, caller: Caller, set_id: Str) -> List<(Int, Batch)> {
+  claim succeeds == @shows_set_to(caller, set_id)
+  claim if succeeds { identical(result, @saved_batches(set_id)) }
+
+  _ = @set_to_see(caller, set_id)
+  @open_batches(caller, set_id)
+}
+
+fn State.open_batches(self, caller: Caller, set_id: Str) -> List<(Int, Batch)> {
   claim identical(result, @saved_batches(set_id))
 
   rows = @batches.all().under(set_id).to_list()

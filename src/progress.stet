@@ -1,9 +1,13 @@
 // How far each set has come. Nothing here is saved, so a corrected batch corrects every figure.
+part figures
+
 import time
-import ../share/plan { KilnLoss, Odds, Plan, plan_for, usual_painting_rate }
+import ../share/batch { Batch }
+import ../share/plan { KilnLoss, Odds, Plan, painting_rate_for, plan_for, usual_painting_rate }
 import ../share/tally { Tally }
 import ../share/terms { Terms }
-import ./state { TileSet, Work }
+import ./account
+import ./state { Caller, State, TileSet, Work }
 
 // A set is finished once it has enough accepted tiles, whether or not it has been closed.
 pub type Status = underway | overdue | finished | closed
@@ -26,6 +30,8 @@ pub data Conditions { today: time.Date, kiln_loss: KilnLoss }
 data Sums { set_id: Text, fired: Tally, waiting: Size }
 
 fn add_up(work: Work) -> Sums {
+  claim result.set_id == work.id and are_totals_of(work.batches, result.fired, result.waiting)
+
   Sums {
     set_id: work.id,
     fired: Tally {
@@ -49,32 +55,112 @@ fn status_of(set: TileSet, fired: Tally, today: time.Date) -> Status {
   if set.terms.due is some(due) and due < today { :overdue } else { :underway }
 }
 
+// Each set that the caller may see.
+pub fn visible_summaries(db: State, caller: Caller, conditions: Conditions) -> List<SetSummary> {
+  claim if db.names.has(caller.id) { succeeds }
+  claim if succeeds {
+    every summary in result {
+      db.shows_set_to(caller, summary.id) and is_true_of(db, summary, conditions)
+    }
+  }
+
+  claim if succeeds { has_no_set_twice(result) }
+  claim if succeeds and db.is_valid() {
+    every id: Text {
+      if db.shows_set_to(caller, id) { has_summary(result, id) }
+    }
+  }
+
+  painters = db.visible_painters(caller)
+  var all = List<SetSummary>()
+  for done, painter_id in painters {
+    invariant every summary in all {
+      db.shows_set_to(caller, summary.id) and is_true_of(db, summary, conditions)
+    }
+
+    invariant has_no_set_twice(all)
+    invariant every summary in all {
+      db.saved_set(summary.id) is some(set) and painters[..done].has(set.apprentice_id)
+    }
+
+    invariant every id: Text {
+      if db.saved_set(id) is some(set) and painters[..done].has(set.apprentice_id) {
+        has_summary(all, id)
+      }
+    }
+
+    all.append(summaries(db, caller, painter_id, conditions))
+  }
+
+  all
+}
+
+// Each of a painter's sets, oldest first.
+pub fn summaries(
+  db: State,
+  caller: Caller,
+  painter_id: Str,
+  conditions: Conditions,
+) -> List<SetSummary> {
+  claim succeeds == (caller.sees_work_of(painter_id) and db.names.has(painter_id))
+  claim if succeeds {
+    are_true_of(db, painter_id, result, conditions) and has_no_set_twice(result)
+  }
+
+  claim if succeeds {
+    every id: Text {
+      has_summary(result, id) == (db.saved_set(id)?.apprentice_id == painter_id)
+    }
+  }
+
+  sum_up_all(db.work_of(caller, painter_id), account.name_of(db, painter_id), conditions)
+}
+
 // A painter's sets are summed up together, since each one's plan leans on the others.
-pub fn summaries(all_work: [Work], painter_name: Str, conditions: Conditions) -> List<SetSummary> {
+fn sum_up_all(all_work: [Work], painter_name: Str, conditions: Conditions) -> List<SetSummary> {
+  claim result.size == all_work.size
+  claim every i in 0..result.size { sums_up(result[i], all_work[i], all_work, conditions) }
+
   sums = all_work.map(add_up)
-
   List.filled_by(all_work.size, i => {
-    (Work { id, set, .. }, Sums { fired, waiting, .. }) = (all_work[i], sums[i])
-    odds = Odds {
-      painting_rate: usual_painting_rate(fired, fired_elsewhere(sums, id)),
-      kiln_loss: conditions.kiln_loss,
-    }
-
-    SetSummary {
-      id,
-      apprentice_id: set.apprentice_id,
-      apprentice: painter_name,
-      terms: set.terms,
-      status: status_of(set, fired, conditions.today),
-      fired,
-      waiting,
-      odds,
-      plan: plan_for(set.terms.target, fired, waiting, odds),
-    }
+    elsewhere = fired_elsewhere(sums, all_work[i].id)
+    sum_up(all_work[i].set, sums[i], elsewhere, painter_name, conditions)
   })
 }
 
+fn sum_up(
+  set: TileSet,
+  sums: Sums,
+  elsewhere: Tally,
+  painter_name: Str,
+  conditions: Conditions,
+) -> SetSummary {
+  claim result.id == sums.set_id and result.fired == sums.fired and result.waiting == sums.waiting
+  claim is_planned_for(result, set, elsewhere.accepted, elsewhere.faults, conditions)
+
+  Sums { set_id, fired, waiting } = sums
+  odds = Odds {
+    painting_rate: usual_painting_rate(fired, elsewhere),
+    kiln_loss: conditions.kiln_loss,
+  }
+
+  SetSummary {
+    id: set_id,
+    apprentice_id: set.apprentice_id,
+    apprentice: painter_name,
+    terms: set.terms,
+    status: status_of(set, fired, conditions.today),
+    fired,
+    waiting,
+    odds,
+    plan: plan_for(set.terms.target, fired, waiting, odds),
+  }
+}
+
 fn fired_elsewhere(sums: [Sums], set_id: Str) -> Tally {
+  claim result.accepted == sums.sum(it => if it.set_id == set_id { 0 } else { it.fired.accepted })
+  claim result.faults == sums.sum(it => if it.set_id == set_id { 0 } else { it.fired.faults })
+
   var total = Tally {}
   for done in sums {
     if done.set_id != set_id { total = total.plus(done.fired) }

@@ -31,7 +31,7 @@ pub spec fn State.is_all_work_of(self, painter_id: Str, work: [Work]) -> Bool {
   sets = @saved_sets(painter_id)
   work.size == sets.size and every i in 0..work.size {
     work[i].id == sets[i].0
-      and work[i].set == sets[i].1
+      and identical(work[i].set, sets[i].1)
       and identical(work[i].batches, @saved_batches(work[i].id))
   }
 }

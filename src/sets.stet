@@ -8,27 +8,43 @@ import ./account
 import ./batches
 import ./batches { ShownBatch }
 import ./progress
-import ./progress { Conditions, SetSummary }
+import ./progress { Conditions, SetSummary, are_true_of, has_no_set_twice, has_summary, is_true_of }
 import ./roles
 import ./state
 import ./state { Action, State, TileSet }
 
 fn conditions(db: State, now: Moment) -> Conditions {
+  // The queries and their claims both call this, so only this claim would notice a mistake in it.
+  claim result.today == workshop_day(now) and result.kiln_loss == db.workshop_kiln_loss()
+
   Conditions { today: workshop_day(now), kiln_loss: db.workshop_kiln_loss() }
 }
 
 // An apprentice gets their own sets, and a master gets everyone's.
 export query list(user: User, db: State, now: Now) -> List<SetSummary> {
-  (caller, today) = (state.reader(user), conditions(db, now))
-  db.visible_painters(caller)
-    .flat_map(id => progress.summaries(db.work_of(caller, id), account.name_of(db, id), today))
+  claim if db.names.has(user.id) { succeeds }
+  claim if succeeds {
+    every summary in result { is_true_of(db, summary, conditions(db, now)) }
+  }
+
+  claim if succeeds { has_no_set_twice(result) }
+  claim if succeeds and db.is_valid() {
+    every id: Text {
+      has_summary(result, id) == db.shows_set_to(state.reader(user), id)
+    }
+  }
+
+  progress.visible_summaries(db, state.reader(user), conditions(db, now))
 }
 
 pub data Apprentice { name: Text, sets: List<SetSummary> }
 
 export query of_apprentice(user: User, db: State, now: Now, id: Text) -> Apprentice {
-  (work, name) = (db.work_of(state.reader(user), id), account.name_of(db, id))
-  Apprentice { name, sets: progress.summaries(work, name, conditions(db, now)) }
+  claim succeeds == ((roles.is_master(user.role) or user.id == id) and db.names.has(id))
+  claim if succeeds { are_true_of(db, id, result.sets, conditions(db, now)) }
+
+  sets = progress.summaries(db, state.reader(user), id, conditions(db, now))
+  Apprentice { name: account.name_of(db, id), sets }
 }
 
 pub data SetDetail {
@@ -42,18 +58,22 @@ pub data SetDetail {
 }
 
 export query one(user: User, db: State, now: Now, id: Text) -> SetDetail {
+  claim if db.is_valid() { succeeds == db.shows_set_to(state.reader(user), id) }
+  claim if succeeds {
+    result.summary.id == id and is_true_of(db, result.summary, conditions(db, now))
+  }
+
   caller = state.reader(user)
   set = db.set_to_see(caller, id)
-  work = db.work_of(caller, set.apprentice_id)
-  at = work.find_where(it => it.id == id) else panic("it's one of the painter's sets")
-  summaries = progress.summaries(work, account.name_of(db, set.apprentice_id), conditions(db, now))
+  summaries = progress.summaries(db, caller, set.apprentice_id, conditions(db, now))
   SetDetail {
-    summary: summaries[at],
+    summary: summaries.first_where(it => it.id == id) else panic("it's one of the painter's sets"),
     assigned_by: account.name_of(db, set.master_id),
     assigned_on: workshop_day(set.assigned_at),
     today: workshop_day(now),
     is_closed: set.is_closed,
-    batches: work[at].batches.map(((number, batch)) => batches.shown(db, (copy id, number), batch)),
+    batches: db.batches_of(caller, id)
+      .map(((number, batch)) => batches.shown(db, (copy id, number), batch)),
     allowed: Action.all.filter(action => caller.may(action, set.apprentice_id)),
   }
 }
