@@ -171,12 +171,40 @@ fn Caller.open_in_set<T: Copy>(self, row: Private<T>) -> T {
 // Everyone shares the kiln, so this one figure comes from everyone's latest batches. It takes no
 // account of who painted them, or how well.
 pub fn State.workshop_kiln_loss(self) -> KilnLoss {
+  spec latest = @latest_sorted()
+  claim result == min(filled_out(@lost_in(latest), @painted_in(latest), 10, 50), 50)
+
+  keys = @latest_sorted()
   var recent = Tally {}
-  for row in @batches.all_by(it => it.sorted_at).reversed().limit(batches_for_kiln_loss) {
-    stored = row.value()
-    batch = stored.read(private_rows.read_as(stored.owner)) else never
-    recent = recent.plus(batch.tally())
+  for done, key in keys {
+    invariant recent.kiln_losses == @lost_in(keys[..done])
+    invariant recent.accepted + recent.faults + recent.kiln_losses == @painted_in(keys[..done])
+
+    row = @batches.get(key) else never
+    recent = recent.plus(inside(row).tally())
   }
 
   usual_kiln_loss(recent.kiln_losses, recent.fired())
+}
+
+// The keys of the last 100 batches to be sorted.
+fn State.latest_sorted(self) -> List<BatchKey> {
+  claim result.size <= 100
+  claim every key in result { @sorted_at(key) is not none }
+
+  // A sorted batch is only left out for 100 that were sorted no earlier.
+  claim every key: BatchKey {
+    @sorted_at(key) is none or result.has(key) or result.size == 100
+  }
+
+  claim every key: BatchKey {
+    if @sorted_at(key) is some(earlier) and not result.has(key) {
+      every other in result { @sorted_at(other) is some(later) and later >= earlier }
+    }
+  }
+
+  // The prover doesn't find that a walk by an index gives each of these rows just once.
+  tested claim result.all_distinct(key => key)
+
+  @batches.all_by(it => it.sorted_at).reversed().limit(batches_for_kiln_loss).keys()
 }

@@ -35,3 +35,21 @@ pub spec fn State.is_all_work_of(self, painter_id: Str, work: [Work]) -> Bool {
       and identical(work[i].batches, @saved_batches(work[i].id))
   }
 }
+
+pub spec fn State.saved_batch(self, key: BatchKey) -> Batch? { inside(try @batches.row(key)) }
+
+spec fn State.sorted_at(self, key: BatchKey) -> Moment? {
+  if @saved_batch(key)?.stage is some(:sorted(sorting)) { sorting.at } else { none }
+}
+
+spec fn State.lost_in(self, keys: [BatchKey]) -> Int {
+  keys.sum(key => if @saved_batch(key)?.stage is some(:sorted(by)) {
+    by.verdict.kiln_losses
+  } else {
+    0
+  })
+}
+
+spec fn State.painted_in(self, keys: [BatchKey]) -> Int {
+  keys.sum(key => @saved_batch(key)?.painting.tiles else 0)
+}
