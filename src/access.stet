@@ -46,6 +46,8 @@ pub fn Caller.permit(self, action: Action, painter_id: Str) {
 }
 
 pub fn State.set_to_act_on(self, caller: Caller, id: Str, action: Action) -> TileSet {
+  claim if not @shows_set_to(caller, id) { fails reason and identical(reason, no_such_set()) }
+
   set = @set_to_see(caller, id)
   caller.permit(action, set.apprentice_id)
   set
@@ -53,6 +55,10 @@ pub fn State.set_to_act_on(self, caller: Caller, id: Str, action: Action) -> Til
 
 // Returns the painter's id, and the batch.
 pub fn State.batch_to_act_on(self, caller: Caller, key: BatchKey, action: Action) -> (Text, Batch) {
+  claim if not caller.is_master and @batches.row(key)?.owner != caller.id {
+    fails reason and identical(reason, no_such_batch())
+  }
+
   row = @batches.get(key) else fail no_such_batch()
   batch = caller.open(row) else fail no_such_batch()
   caller.permit(action, row.owner)
@@ -80,10 +86,15 @@ pub spec fn State.shows_set_to(self, caller: Caller, id: Str) -> Bool {
 
 pub fn State.set_to_see(self, caller: Caller, id: Str) -> TileSet {
   claim succeeds == @shows_set_to(caller, id)
-  claim if succeeds { @saved_set(id) == result }
+  claim if succeeds { identical(@saved_set(id), some(result)) }
+  claim if fails reason { identical(reason, no_such_set()) }
 
   if @sets.get(id) is some(set) and caller.sees_work_of(set.apprentice_id) { return set }
-  fail calls.not_found("There's no such set. It may have been deleted.")
+  fail no_such_set()
+}
+
+fn no_such_set() -> calls.CallError {
+  calls.not_found("There's no such set. It may have been deleted.")
 }
 
 pub type Batches = store.Table<BatchKey, Private<Batch>, store.InMemory, BatchIndexes>
@@ -156,6 +167,7 @@ fn State.open_batches(self, caller: Caller, set_id: Str) -> List<(Int, Batch)> {
 pub fn State.history_of(self, caller: Caller, set_id: Str) -> List<(Int, Version)> {
   claim succeeds == @shows_set_to(caller, set_id)
   claim if succeeds { identical(result, @saved_history(set_id)) }
+  claim if fails reason { identical(reason, no_such_set()) }
 
   _ = @set_to_see(caller, set_id)
   rows = @history.all().under(set_id).to_list()
@@ -187,7 +199,7 @@ pub fn State.workshop_kiln_loss(self) -> KilnLoss {
   usual_kiln_loss(recent.kiln_losses, recent.fired())
 }
 
-// The keys of the last 100 batches to be sorted.
+// The keys of the last 100 batches to be sorted. That none comes twice is only tested.
 fn State.latest_sorted(self) -> List<BatchKey> {
   claim result.size <= 100
   claim every key in result { @sorted_at(key) is not none }
@@ -202,9 +214,6 @@ fn State.latest_sorted(self) -> List<BatchKey> {
       every other in result { @sorted_at(other) is some(later) and later >= earlier }
     }
   }
-
-  // The prover doesn't find that a walk by an index gives each of these rows just once.
-  tested claim result.all_distinct(key => key)
 
   @batches.all_by(it => it.sorted_at).reversed().limit(batches_for_kiln_loss).keys()
 }

@@ -1,13 +1,15 @@
-import calls { Edit }
+import calls { Edit, Seen }
+import json
 import server/access_test { Customer }
-import server/scenarios { anonymous }
+import server/scenarios { TestClient, anonymous, checkpoint }
 import server/two_worlds
-import ./account { joined, signed_in }
-import ./batches { log_batch, painted }
+import ./account { joined, mailed_code, signed_in }
+import ./batches { BatchRef, log_batch, painted }
 import ./main { play }
 import ./people { invited }
-import ./sets { assign_set, look_at_set, tulips }
+import ./sets { SetRef, assign_set, id_of, look_at_set, tulips }
 import ./sorting { fire, verdict_of }
+import ./reset
 
 // This fails if a user can see or change what's another's, or use what's only for staff. It finds
 // each export by itself, so keep it when you replace the example. If the app is meant to share
@@ -18,8 +20,8 @@ test "each route keeps users apart" with scenarios {
     :shared("/_calls/account/join"),
     :shared("/_calls/reset/*"),
 
-    // These have the kiln's usual loss, which is everyone's. The last two tests below show that
-    // they give away nothing else.
+    // These have the kiln's usual loss, which is everyone's. privacy.stet proves that they
+    // give away nothing else, and the last two tests below try that.
     :shared_reply("/_calls/sets/list /_calls/sets/one /_calls/sets/of_apprentice"),
   ])
 }
@@ -52,6 +54,9 @@ test "an apprentice can't tell how well another one paints" with scenarios {
       () => master.post_call(Server.sorting.sort(batch, verdict_of(27, 0, 3))),
       () => master.post_call(Server.sorting.sort(batch, verdict_of(2, 25, 3))),
     )
+
+    try_to_meddle(can, batch)
+    choose_passwords(master, [can, anonymous()])
   })
 }
 
@@ -61,12 +66,50 @@ test "an apprentice can't tell that another one has a set, or batches" with scen
   two_worlds.run(play, worlds => {
     (master, elif, can) = (signed_in("admin"), joined("elif"), joined("can"))
     fire(master, can, assign_set(master, can, 12), verdict_of(8, 1, 1))
-    _ = worlds.secretly(owner: master, outsiders: [can, anonymous()], () => {
-      set = assign_set(master, elif, 24)
+    assigned = worlds.secretly(owner: master, outsiders: [can, anonymous()], () => {
+      reply = master.post_call(Server.sets.assign(id_of(elif), tulips(24)))
+      set = elif.send(Server.sets.list())[0].id
       fire(master, elif, set, verdict_of(10, 8, 2))
-      elif.post_call(Server.batches.log(set, painted(7)))
+      _ = log_batch(elif, set, 7)
+      reply
     })
+
+    set_id = json.decode<Text>(assigned.body)
+    try_to_meddle(can, Seen.of(BatchRef { set_id, number: 2, revision: 1 }))
+    choose_passwords(master, [copy can, anonymous()])
+
+    // Nor do the id of his own next set and its batch's number count hers.
+    _ = log_batch(can, assign_set(master, can, 6), 5)
   })
+}
+
+// Sends the writes whose arguments have to agree with one another, so that two_worlds can't make
+// them up. It compares their replies.
+fn try_to_meddle(outsider: TestClient, seen: Seen<BatchRef>) {
+  BatchRef { set_id, number, .. } = seen.value
+  set = Seen.of(SetRef { id: set_id, terms: tulips(24), is_closed: false })
+  correction = Edit.of(verdict_of(27, 0, 3), verdict_of(0, 27, 3))
+  replies = [
+    outsider.post_call(Server.batches.log(set_id, painted(1))),
+    outsider.post_call(Server.batches.amend(set_id, number, Edit.of(painted(7), painted(1)))),
+    outsider.post_call(Server.batches.withdraw(seen)),
+    outsider.post_call(Server.sorting.sort(seen, verdict_of(7, 0, 0))),
+    outsider.post_call(Server.sorting.correct(set_id, number, correction)),
+    outsider.post_call(Server.sorting.take_back(seen)),
+    outsider.post_call(Server.sets.change_terms(set_id, Edit.of(tulips(24), tulips(1)))),
+    outsider.post_call(Server.sets.set_closed(set, true)),
+    outsider.post_call(Server.sets.delete(set)),
+  ]
+  expect replies.all(reply => reply.status() == 404)
+}
+
+// two_worlds can't make up a mailed code either.
+fn choose_passwords(master: TestClient, outsiders: [TestClient]) {
+  for i, outsider in outsiders {
+    since = checkpoint()
+    master.send(Server.people.invite("New", "new{i}@example.com", :apprentice))
+    outsider.send(Server.reset.set_password(mailed_code("new{i}", since), "a-password"))
+  }
 }
 
 const only_for_masters = """

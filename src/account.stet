@@ -1,6 +1,7 @@
 // Joining, signing in, and a user's own account.
 import calls { Edit }
 import server/backend { Password, Session, Tx, User }
+import server/store
 import ../share/joining { anyone_may_join }
 import ./account_mail
 import ./roles
@@ -9,7 +10,9 @@ import ./state { database, State }
 
 pub type UserName = state.UserName
 
-pub fn name_of(db: State, user_id: Str) -> Text { db.names.get(user_id) else "" }
+pub type Names = store.Table<Text, UserName>
+
+pub fn name_of(names: Names, user_id: Str) -> Text { names.get(user_id) else "" }
 
 fn own_name(db: State, user_id: Str) -> UserName {
   db.names.get(user_id) else panic("every account is given a name")

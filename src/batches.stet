@@ -21,12 +21,12 @@ pub data ShownBatch {
   is_withdrawn: Bool,
 }
 
-pub fn shown(db: State, key: BatchKey, batch: Batch) -> ShownBatch {
+pub fn shown(names: account.Names, key: BatchKey, batch: Batch) -> ShownBatch {
   ShownBatch {
     reference: BatchRef { set_id: key.0, number: key.1, revision: batch.revision },
     painting: batch.painting,
     verdict: batch.sorting()?.verdict,
-    sorted_by: batch.sorting().map(sorting => account.name_of(db, sorting.master_id)),
+    sorted_by: batch.sorting().map(sorting => account.name_of(names, sorting.master_id)),
     is_withdrawn: batch.stage is :withdrawn,
   }
 }

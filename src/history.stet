@@ -4,7 +4,7 @@ import ../share/batch { Batch, BatchSize }
 import ../share/tally { Tally }
 import ./account
 import ./state
-import ./state { State }
+import ./state { State, Version }
 
 pub type Change =
   | logged(tiles: BatchSize)
@@ -32,8 +32,12 @@ fn change_between(was: Batch, now: Batch) -> Change {
 
 // The newest comes first.
 export query of_set(user: User, db: State, set_id: Text) -> List<Entry> {
+  entries_for(db.history_of(state.reader(user), set_id), db.names)
+}
+
+fn entries_for(versions: [(Int, Version)], names: account.Names) -> List<Entry> {
   var entries = List<Entry>(), latest = Map<Int, Batch>()
-  for (number, version) in db.history_of(state.reader(user), set_id) {
+  for (number, version) in versions {
     change: Change = match latest.get(number) {
       some(earlier) => change_between(earlier, version.batch)
       none => :logged(version.batch.painting.tiles)
@@ -42,7 +46,7 @@ export query of_set(user: User, db: State, set_id: Text) -> List<Entry> {
     entries.push(Entry {
       number,
       revision: version.batch.revision,
-      by: account.name_of(db, version.by),
+      by: account.name_of(names, version.by),
       at: version.at,
       change,
     })

@@ -42,8 +42,8 @@ fn waiting_batches(db: State, caller: Caller) -> List<WaitingBatch> {
     batch = caller.open(stored) else continue
     terms = db.set_to_see(caller, key.0).terms
     waiting.push(WaitingBatch {
-      batch: batches.shown(db, key, batch),
-      painter: account.name_of(db, stored.owner),
+      batch: batches.shown(db.names, key, batch),
+      painter: account.name_of(db.names, stored.owner),
       motif: terms.motif,
       pattern: terms.pattern,
       may_sort: caller.may(:sort_batch, stored.owner),

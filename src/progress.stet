@@ -71,11 +71,20 @@ pub fn visible_summaries(db: State, caller: Caller, conditions: Conditions) -> L
     }
   }
 
+  claim if succeeds and db.visible_painters(caller) is [only] {
+    summaries(db, caller, only, conditions) returns own and identical(result, own)
+  }
+
   painters = db.visible_painters(caller)
   var all = List<SetSummary>()
   for done, painter_id in painters {
     invariant every summary in all {
       db.shows_set_to(caller, summary.id) and is_true_of(db, summary, conditions)
+    }
+
+    invariant if done == 0 { all.is_empty() }
+    invariant if done == 1 {
+      summaries(db, caller, painters[0], conditions) returns own and identical(all, own)
     }
 
     invariant has_no_set_twice(all)
@@ -113,7 +122,7 @@ pub fn summaries(
     }
   }
 
-  sum_up_all(db.work_of(caller, painter_id), account.name_of(db, painter_id), conditions)
+  sum_up_all(db.work_of(caller, painter_id), account.name_of(db.names, painter_id), conditions)
 }
 
 // A painter's sets are summed up together, since each one's plan leans on the others.

@@ -13,7 +13,7 @@ import ./roles
 import ./state
 import ./state { Action, State, TileSet }
 
-fn conditions(db: State, now: Moment) -> Conditions {
+pub fn conditions(db: State, now: Moment) -> Conditions {
   // The queries and their claims both call this, so only this claim would notice a mistake in it.
   claim result.today == workshop_day(now) and result.kiln_loss == db.workshop_kiln_loss()
 
@@ -34,6 +34,12 @@ export query list(user: User, db: State, now: Now) -> List<SetSummary> {
     }
   }
 
+  // An apprentice's list is made from their own work alone.
+  claim if succeeds and user.role < 1 {
+    progress.summaries(db, state.reader(user), user.id, conditions(db, now)) returns own
+      and identical(result, own)
+  }
+
   progress.visible_summaries(db, state.reader(user), conditions(db, now))
 }
 
@@ -44,7 +50,7 @@ export query of_apprentice(user: User, db: State, now: Now, id: Text) -> Apprent
   claim if succeeds { are_true_of(db, id, result.sets, conditions(db, now)) }
 
   sets = progress.summaries(db, state.reader(user), id, conditions(db, now))
-  Apprentice { name: account.name_of(db, id), sets }
+  Apprentice { name: account.name_of(db.names, id), sets }
 }
 
 pub data SetDetail {
@@ -68,12 +74,12 @@ export query one(user: User, db: State, now: Now, id: Text) -> SetDetail {
   summaries = progress.summaries(db, caller, set.apprentice_id, conditions(db, now))
   SetDetail {
     summary: summaries.first_where(it => it.id == id) else panic("it's one of the painter's sets"),
-    assigned_by: account.name_of(db, set.master_id),
+    assigned_by: account.name_of(db.names, set.master_id),
     assigned_on: workshop_day(set.assigned_at),
     today: workshop_day(now),
     is_closed: set.is_closed,
     batches: db.batches_of(caller, id)
-      .map(((number, batch)) => batches.shown(db, (copy id, number), batch)),
+      .map(((number, batch)) => batches.shown(db.names, (copy id, number), batch)),
     allowed: Action.all.filter(action => caller.may(action, set.apprentice_id)),
   }
 }
