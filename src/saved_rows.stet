@@ -38,6 +38,15 @@ pub spec fn State.is_all_work_of(self, painter_id: Str, work: [Work]) -> Bool {
 
 pub spec fn State.saved_batch(self, key: BatchKey) -> Batch? { inside(try @batches.row(key)) }
 
+pub spec fn State.painter_of(self, key: BatchKey) -> Text? { @batches.row(key)?.owner }
+
+// Whether a change left every set, and every other batch, as it was.
+pub spec fn State.differs_only_in_batch(self, was: State, key: BatchKey) -> Bool {
+  identical(@sets, was.sets) and every other: BatchKey {
+    other == key or @batches.row(other) == was.batches.row(other)
+  }
+}
+
 spec fn State.sorted_at(self, key: BatchKey) -> Moment? {
   if @saved_batch(key)?.stage is some(:sorted(sorting)) { sorting.at } else { none }
 }
