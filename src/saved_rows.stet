@@ -38,6 +38,8 @@ pub spec fn State.is_all_work_of(self, painter_id: Str, work: [Work]) -> Bool {
 
 pub spec fn State.saved_batch(self, key: BatchKey) -> Batch? { inside(try @batches.row(key)) }
 
+pub spec fn State.has_batches(self, set_id: Str) -> Bool { @batches.count_in(:under(set_id)) > 0 }
+
 pub spec fn State.painter_of(self, key: BatchKey) -> Text? { @batches.row(key)?.owner }
 
 // Whether a change left every set, and every other batch, as it was.
@@ -45,6 +47,11 @@ pub spec fn State.differs_only_in_batch(self, was: State, key: BatchKey) -> Bool
   identical(@sets, was.sets) and every other: BatchKey {
     other == key or @batches.row(other) == was.batches.row(other)
   }
+}
+
+pub spec fn State.differs_only_in_set(self, was: State, id: Str) -> Bool {
+  identical(@batches, was.batches)
+    and every other: Text { other == id or @sets.row(other) == was.sets.row(other) }
 }
 
 spec fn State.sorted_at(self, key: BatchKey) -> Moment? {
