@@ -1,8 +1,9 @@
+import tasks
 import server/scenarios { TestClient, anonymous, kill, start, wait }
 import ../share/batch { BatchSize }
 import ./account { joined, signed_in }
 import ./main { play }
-import ./sets { assign_set, march, summary_of }
+import ./sets { assign_set, look_at_set, march, summary_of }
 import ./sorting
 
 with scenarios
@@ -107,5 +108,26 @@ test "a withdrawn batch can't be recounted, sorted, brought back or withdrawn ag
       and e.message == refusal
     expect master.send(Server.sorting.take_back(seen)) fails e and e.kind is :invalid
     expect look_at(elif, set, 1).value == seen.value
+  })
+}
+
+test "two batches that are logged while their set is being deleted are both kept, or both refused" {
+  play(() => {
+    (master, elif) = (signed_in("admin"), joined("elif"))
+    set = assign_set(master, elif, 24)
+    seen = look_at_set(master, set)
+    simulate(only: [], () => {
+      statuses = tasks.map_index(3, i => match i {
+        0 => master.post_call(Server.sets.delete(seen)).status()
+        else => elif.post_call(Server.batches.log(set, painted(5 * i))).status()
+      })
+
+      waiting = elif.send(Server.sets.list()).map(summary => summary.waiting)
+      if statuses[0] == 200 {
+        expect statuses[1..] == [404, 404] and waiting.is_empty()
+      } else {
+        expect statuses == [400, 200, 200] and waiting == [15]
+      }
+    })
   })
 }
