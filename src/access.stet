@@ -158,6 +158,14 @@ fn State.open_batches(self, caller: Caller, set_id: Str) -> List<(Int, Batch)> {
   claim identical(result, @saved_batches(set_id))
 
   rows = @batches.all().under(set_id).to_list()
+  prove every j in 0..rows.size {
+    every i in 0..j { rows[i].0 < rows[j].0 }
+  }
+
+  prove every (key, row) in @batch_rows(set_id) {
+    key.0 == set_id and identical(@batches.row(key), some(row))
+  }
+
   proof same_members_sorted(rows, @batch_rows(set_id), (a, b) => a.0 < b.0)
   rows.map(((key, row)) => (key.1, caller.open_in_set(row)))
 }
@@ -171,6 +179,10 @@ pub fn State.history_of(self, caller: Caller, set_id: Str) -> List<(Int, Version
 
   _ = @set_to_see(caller, set_id)
   rows = @history.all().under(set_id).to_list()
+  prove every j in 0..rows.size {
+    every i in 0..j { rows[i].0 < rows[j].0 }
+  }
+
   proof same_members_sorted(rows, @history_rows(set_id), (a, b) => a.0 < b.0)
   rows.map(((key, row)) => (key.1, caller.open_in_set(row)))
 }

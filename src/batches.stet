@@ -54,17 +54,6 @@ fn check_not_ahead(painting: Painting, now: Moment) {
 
 // Returns the batch's number, which the painter can mark on its tray.
 export mutation log(edit db: State, edit tx: Tx, set_id: Text, painting: Painting) -> Int {
-  claim succeeds
-    == ((old db).saved_set(set_id) is some(own)
-      and own.apprentice_id == (old tx).user_id
-      and not own.is_closed
-      and painting.day <= workshop_day((old tx).now))
-  claim if succeeds {
-    (old db).saved_batch((set_id, result)) is none
-      and db.saved_batch((set_id, result))?.painting == painting
-      and db.differs_only_in_batch(old db, (set_id, result))
-  }
-
   set = db.set_to_act_on(state.writer(tx), set_id, :log_batch)
   if set.is_closed {
     fail calls.invalid("This set has been closed, so it takes no more batches.")
@@ -74,10 +63,6 @@ export mutation log(edit db: State, edit tx: Tx, set_id: Text, painting: Paintin
   db.add_batch(tx, set_id, painting)
 }
 
-spec fn is_painter_or_master(db: State, tx: Tx, key: BatchKey) -> Bool {
-  tx.role >= 1 or db.painter_of(key) == tx.user_id
-}
-
 export mutation amend(
   edit db: State,
   edit tx: Tx,
@@ -85,23 +70,6 @@ export mutation amend(
   number: Int,
   change: Edit<Painting>,
 ) -> Painting {
-  spec asked = (set_id, number)
-  claim succeeds
-    == ((old db).saved_batch(asked) is some(was)
-      and is_painter_or_master(old db, old tx, asked)
-      and was.stage is :waiting
-      and change.over(was.painting) returns typed
-      and typed.day <= workshop_day((old tx).now))
-  claim if succeeds {
-    (old db).saved_batch(asked) is some(was)
-      and result == change.over(was.painting)
-      and db.saved_batch(asked) is some(now)
-      and now.painting == result
-      and now.stage is :waiting
-  }
-
-  claim db.differs_only_in_batch(old db, asked)
-
   key = (set_id, number)
   (painter_id, batch) = db.batch_to_act_on(state.writer(tx), key, :amend_batch)
   check_waiting(batch)
@@ -116,15 +84,6 @@ export mutation amend(
 }
 
 export mutation withdraw(edit db: State, edit tx: Tx, seen: Seen<BatchRef>) {
-  spec asked = (seen.value.set_id, seen.value.number)
-  claim succeeds
-    == ((old db).saved_batch(asked) is some(was)
-      and is_painter_or_master(old db, old tx, asked)
-      and was.stage is :waiting
-      and was.revision == seen.value.revision)
-  claim if succeeds { db.saved_batch(asked)?.stage == :withdrawn }
-  claim db.differs_only_in_batch(old db, asked)
-
   key = seen.value.key()
   (painter_id, batch) = db.batch_to_act_on(state.writer(tx), key, :amend_batch)
   check_waiting(batch)

@@ -13,7 +13,8 @@ import server/http
 import server/private_rows
 import server/saved_state
 import ./people
-import ./privacy  // so that it's proved
+import ./privacy   // so that it's proved
+import ./requests  // likewise
 import ./routes
 import ./state { database }
 

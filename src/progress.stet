@@ -133,6 +133,10 @@ fn sum_up_all(all_work: [Work], painter_name: Str, conditions: Conditions) -> Li
   sums = all_work.map(add_up)
   List.filled_by(all_work.size, i => {
     elsewhere = fired_elsewhere(sums, all_work[i].id)
+    prove elsewhere.accepted
+      == all_work.sum(it => if it.id == all_work[i].id { 0 } else { accepted_in(it.batches) })
+    prove elsewhere.faults
+      == all_work.sum(it => if it.id == all_work[i].id { 0 } else { faults_in(it.batches) })
     sum_up(all_work[i].set, sums[i], elsewhere, painter_name, conditions)
   })
 }

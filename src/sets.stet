@@ -86,22 +86,6 @@ export query one(user: User, db: State, now: Now, id: Text) -> SetDetail {
 
 // Returns the new set's id.
 export mutation assign(edit db: State, edit tx: Tx, apprentice_id: Text, terms: Terms) -> Text {
-  claim succeeds
-    == ((old tx).role >= 1
-      and (old tx).user_id != apprentice_id
-      and (old tx).members.get(apprentice_id) is some(member)
-      and member.role < 1
-      and not member.disabled
-      and not (terms.due is some(day) and day < workshop_day((old tx).now)))
-  claim if succeeds {
-    (old db).saved_set(result) is none
-      and db.differs_only_in_set(old db, result)
-      and db.saved_set(result) is some(saved)
-      and saved.apprentice_id == apprentice_id
-      and saved.terms == terms
-      and not saved.is_closed
-  }
-
   state.writer(tx).permit(:manage_set, apprentice_id)
   check_is_apprentice(tx, apprentice_id)
   check_not_past(terms.due, tx.now)
@@ -111,25 +95,7 @@ export mutation assign(edit db: State, edit tx: Tx, apprentice_id: Text, terms: 
   id
 }
 
-spec fn is_managed_by(set: TileSet, tx: Tx) -> Bool {
-  tx.role >= 1 and set.apprentice_id != tx.user_id
-}
-
 export mutation change_terms(edit db: State, edit tx: Tx, id: Text, change: Edit<Terms>) -> Terms {
-  claim succeeds
-    == ((old db).saved_set(id) is some(was)
-      and is_managed_by(was, old tx)
-      and change.over(was.terms) returns typed
-      and (typed.due == was.terms.due
-        or not (typed.due is some(day) and day < workshop_day((old tx).now))))
-  claim if succeeds {
-    (old db).saved_set(id) is some(was)
-      and result == change.over(was.terms)
-      and db.saved_set(id) == TileSet { ..was, terms: result }
-  }
-
-  claim db.differs_only_in_set(old db, id)
-
   set = db.set_to_act_on(state.writer(tx), id, :manage_set)
   terms = change.over(set.terms)
 
@@ -142,13 +108,6 @@ export mutation change_terms(edit db: State, edit tx: Tx, id: Text, change: Edit
 // A set as it stood when a master chose to close, reopen or delete it.
 pub data SetRef { id: Text, terms: Terms, is_closed: Bool }
 
-spec fn may_decide_on(db: State, tx: Tx, seen: SetRef) -> Bool {
-  db.saved_set(seen.id) is some(set)
-    and is_managed_by(set, tx)
-    and set.terms == seen.terms
-    and set.is_closed == seen.is_closed
-}
-
 fn set_as_seen(db: State, tx: Tx, seen: Seen<SetRef>) -> TileSet {
   id = seen.value.id
   set = db.set_to_act_on(state.writer(tx), id, :manage_set)
@@ -157,25 +116,12 @@ fn set_as_seen(db: State, tx: Tx, seen: Seen<SetRef>) -> TileSet {
 }
 
 export mutation set_closed(edit db: State, edit tx: Tx, seen: Seen<SetRef>, is_closed: Bool) {
-  claim succeeds == may_decide_on(old db, old tx, seen.value)
-  claim if succeeds {
-    (old db).saved_set(seen.value.id) is some(was)
-      and db.saved_set(seen.value.id) == TileSet { ..was, is_closed }
-  }
-
-  claim db.differs_only_in_set(old db, seen.value.id)
-
   set = set_as_seen(db, tx, seen)
   db.put_set(seen.value.id, TileSet { ..set, is_closed })
 }
 
 // For a set that was assigned by mistake.
 export mutation delete(edit db: State, edit tx: Tx, seen: Seen<SetRef>) {
-  claim succeeds
-    == (may_decide_on(old db, old tx, seen.value) and not (old db).has_batches(seen.value.id))
-  claim if succeeds { db.saved_set(seen.value.id) is none }
-  claim db.differs_only_in_set(old db, seen.value.id)
-
   _ = set_as_seen(db, tx, seen)
   if not db.remove_set(seen.value.id) {
     fail calls.invalid("Batches have been logged for this set, so it can only be closed.")

@@ -1,0 +1,214 @@
+// The saved rules would all hold if every request were refused, or if something else were saved in
+// its place. So this proves when each mutation is accepted, and what it saves. Nothing calls it.
+//
+// These claims aren't on the mutations themselves, since the rules' proofs would then go by them,
+// and not by the code.
+import calls { Edit, Seen }
+import server/backend { Tx }
+import ../share/batch { Painting, Verdict }
+import ../share/calendar { workshop_day }
+import ../share/terms { Terms }
+import ./batches
+import ./batches { BatchRef }
+import ./sets
+import ./sets { SetRef }
+import ./sorting
+import ./state { BatchKey, State, TileSet }
+
+// ## Sets
+
+spec fn is_managed_by(set: TileSet, tx: Tx) -> Bool {
+  tx.role >= 1 and set.apprentice_id != tx.user_id
+}
+
+spec fn may_decide_on(db: State, tx: Tx, seen: SetRef) -> Bool {
+  db.saved_set(seen.id) is some(set)
+    and is_managed_by(set, tx)
+    and set.terms == seen.terms
+    and set.is_closed == seen.is_closed
+}
+
+pub fn assign(edit db: State, edit tx: Tx, apprentice_id: Text, terms: Terms) -> Text {
+  claim succeeds
+    == ((old tx).role >= 1
+      and (old tx).user_id != apprentice_id
+      and (old tx).members.get(apprentice_id) is some(member)
+      and member.role < 1
+      and not member.disabled
+      and not (terms.due is some(day) and day < workshop_day((old tx).now)))
+  claim if succeeds {
+    (old db).saved_set(result) is none
+      and db.differs_only_in_set(old db, result)
+      and db.saved_set(result) is some(saved)
+      and saved.apprentice_id == apprentice_id
+      and saved.terms == terms
+      and not saved.is_closed
+  }
+
+  sets.assign(edit db, edit tx, apprentice_id, terms)
+}
+
+pub fn change_terms(edit db: State, edit tx: Tx, id: Text, change: Edit<Terms>) -> Terms {
+  claim succeeds
+    == ((old db).saved_set(id) is some(was)
+      and is_managed_by(was, old tx)
+      and change.over(was.terms) returns typed
+      and (typed.due == was.terms.due
+        or not (typed.due is some(day) and day < workshop_day((old tx).now))))
+  claim if succeeds {
+    (old db).saved_set(id) is some(was)
+      and result == change.over(was.terms)
+      and db.saved_set(id) == TileSet { ..was, terms: result }
+  }
+
+  claim db.differs_only_in_set(old db, id)
+
+  sets.change_terms(edit db, edit tx, id, change)
+}
+
+pub fn set_closed(edit db: State, edit tx: Tx, seen: Seen<SetRef>, is_closed: Bool) {
+  claim succeeds == may_decide_on(old db, old tx, seen.value)
+  claim if succeeds {
+    (old db).saved_set(seen.value.id) is some(was)
+      and db.saved_set(seen.value.id) == TileSet { ..was, is_closed }
+  }
+
+  claim db.differs_only_in_set(old db, seen.value.id)
+
+  sets.set_closed(edit db, edit tx, seen, is_closed)
+}
+
+pub fn delete(edit db: State, edit tx: Tx, seen: Seen<SetRef>) {
+  claim succeeds
+    == (may_decide_on(old db, old tx, seen.value) and not (old db).has_batches(seen.value.id))
+  claim if succeeds { db.saved_set(seen.value.id) is none }
+  claim db.differs_only_in_set(old db, seen.value.id)
+
+  sets.delete(edit db, edit tx, seen)
+}
+
+// ## Batches
+
+spec fn is_painter_or_master(db: State, tx: Tx, key: BatchKey) -> Bool {
+  tx.role >= 1 or db.painter_of(key) == tx.user_id
+}
+
+pub fn log(edit db: State, edit tx: Tx, set_id: Text, painting: Painting) -> Int {
+  claim succeeds
+    == ((old db).saved_set(set_id) is some(own)
+      and own.apprentice_id == (old tx).user_id
+      and not own.is_closed
+      and painting.day <= workshop_day((old tx).now))
+  claim if succeeds {
+    (old db).saved_batch((set_id, result)) is none
+      and db.saved_batch((set_id, result))?.painting == painting
+      and db.differs_only_in_batch(old db, (set_id, result))
+  }
+
+  batches.log(edit db, edit tx, set_id, painting)
+}
+
+pub fn amend(
+  edit db: State,
+  edit tx: Tx,
+  set_id: Text,
+  number: Int,
+  change: Edit<Painting>,
+) -> Painting {
+  spec asked = (set_id, number)
+  claim succeeds
+    == ((old db).saved_batch(asked) is some(was)
+      and is_painter_or_master(old db, old tx, asked)
+      and was.stage is :waiting
+      and change.over(was.painting) returns typed
+      and typed.day <= workshop_day((old tx).now))
+  claim if succeeds {
+    (old db).saved_batch(asked) is some(was)
+      and result == change.over(was.painting)
+      and db.saved_batch(asked) is some(now)
+      and now.painting == result
+      and now.stage is :waiting
+  }
+
+  claim db.differs_only_in_batch(old db, asked)
+
+  batches.amend(edit db, edit tx, set_id, number, change)
+}
+
+pub fn withdraw(edit db: State, edit tx: Tx, seen: Seen<BatchRef>) {
+  spec asked = (seen.value.set_id, seen.value.number)
+  claim succeeds
+    == ((old db).saved_batch(asked) is some(was)
+      and is_painter_or_master(old db, old tx, asked)
+      and was.stage is :waiting
+      and was.revision == seen.value.revision)
+  claim if succeeds { db.saved_batch(asked)?.stage == :withdrawn }
+  claim db.differs_only_in_batch(old db, asked)
+
+  batches.withdraw(edit db, edit tx, seen)
+}
+
+// ## Outcomes
+
+spec fn is_another_master(db: State, tx: Tx, key: BatchKey) -> Bool {
+  tx.role >= 1 and db.painter_of(key) != tx.user_id
+}
+
+pub fn sort(edit db: State, edit tx: Tx, seen: Seen<BatchRef>, verdict: Verdict) {
+  spec asked = (seen.value.set_id, seen.value.number)
+  claim succeeds
+    == ((old db).saved_batch(asked) is some(was)
+      and is_another_master(old db, old tx, asked)
+      and was.stage is :waiting
+      and was.revision == seen.value.revision
+      and verdict.accepted + verdict.faults + verdict.kiln_losses == was.painting.tiles)
+  claim if succeeds {
+    db.saved_batch(asked)?.stage is some(:sorted(by)) and by.verdict == verdict
+  }
+
+  claim db.saved_batch(asked)?.painting == (old db).saved_batch(asked)?.painting
+  claim db.differs_only_in_batch(old db, asked)
+
+  sorting.sort(edit db, edit tx, seen, verdict)
+}
+
+pub fn correct(
+  edit db: State,
+  edit tx: Tx,
+  set_id: Text,
+  number: Int,
+  change: Edit<Verdict>,
+) -> Verdict {
+  spec asked = (set_id, number)
+  claim succeeds
+    == ((old db).saved_batch(asked) is some(was)
+      and is_another_master(old db, old tx, asked)
+      and was.stage is :sorted(by)
+      and change.over(by.verdict) returns typed
+      and typed.accepted + typed.faults + typed.kiln_losses == was.painting.tiles)
+  claim if succeeds {
+    (old db).saved_batch(asked)?.stage is some(:sorted(was))
+      and db.saved_batch(asked)?.stage is some(:sorted(now))
+      and now.verdict == change.over(was.verdict)
+      and result == now.verdict
+  }
+
+  claim db.saved_batch(asked)?.painting == (old db).saved_batch(asked)?.painting
+  claim db.differs_only_in_batch(old db, asked)
+
+  sorting.correct(edit db, edit tx, set_id, number, change)
+}
+
+pub fn take_back(edit db: State, edit tx: Tx, seen: Seen<BatchRef>) {
+  spec asked = (seen.value.set_id, seen.value.number)
+  claim succeeds
+    == ((old db).saved_batch(asked) is some(was)
+      and is_another_master(old db, old tx, asked)
+      and was.stage is :sorted(_)
+      and was.revision == seen.value.revision)
+  claim if succeeds { db.saved_batch(asked)?.stage == :waiting }
+  claim db.saved_batch(asked)?.painting == (old db).saved_batch(asked)?.painting
+  claim db.differs_only_in_batch(old db, asked)
+
+  sorting.take_back(edit db, edit tx, seen)
+}
