@@ -109,3 +109,14 @@ test "a correction is in its own master's name, and stays with the day of its fi
       == [Firing { day: march(1), fired: Tally { accepted: 8, kiln_losses: 2 } }]
   })
 }
+
+test "a firing just after midnight in Türkiye belongs to the new day" {
+  play(() => {
+    (master, elif) = (signed_in("admin"), joined("elif"))
+    set = assign_set(master, elif, 24)
+    fire(master, elif, set, verdict_of(8, 2, 0))
+    wait(12h)  // It's still the first in UTC.
+    fire(master, elif, set, verdict_of(5, 0, 1))
+    expect master.send(Server.kiln.overview()).firings.map(it => it.day) == [march(1), march(2)]
+  })
+}

@@ -44,6 +44,7 @@ test "a head master invites a master, demotes them, and disables them" with scen
 test "a master can't give a role, or change their equals or a head master" with scenarios {
   play(() => {
     ((ann, _), _) = (invited("ann", :master), invited("bo", :master))
+    expect not ann.send(Server.account.me()).is_head_master
     inviting = Server.people.invite("cy", "cy@example.com", :master)
     expect ann.send(inviting) fails e and e.kind is :forbidden
     for person in ann.send(Server.people.list()) {

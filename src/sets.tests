@@ -109,3 +109,14 @@ test "a set isn't deleted if a batch came in meanwhile, and once closed it takes
       and e.code == "changed_elsewhere"
   })
 }
+
+test "a set says who assigned it and when, even after another master has changed it" {
+  play(() => {
+    ((usta, _), elif) = (invited("usta", :master), joined("elif"))
+    set = assign_set(usta, elif, 24)
+    wait(48h)
+    _ = signed_in("admin").send(Server.sets.change_terms(set, Edit.of(tulips(24), tulips(12))))
+    detail = elif.send(Server.sets.one(set))
+    expect (detail.assigned_by, detail.assigned_on, detail.today) == ("usta", march(1), march(3))
+  })
+}

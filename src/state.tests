@@ -126,6 +126,7 @@ test "only a master enters outcomes, and never for their own tiles" {
   expect broken_by_saving("usta", :master, ("lale", number), batch) == ""
   expect broken_by_saving("elif", each(Role.apprentice, Role.master), ("lale", number), batch)
     == rule
+  expect broken_by_saving("can", :apprentice, ("lale", number), batch) == rule
   expect broken_by_saving("elif", :apprentice, ("lale", 3), sorted(10, 0)) == rule
 }
 
@@ -178,6 +179,21 @@ test "every change to a batch is recorded, in the name of whoever made it" {
     :master,
     db => db.save_batch(tx_of("can", :master), ("lale", 2), "elif", revised),
   ) == rule
+}
+
+test "a change's entry has the batch as it was saved, its painter, and the true time" {
+  saved = Batch { ..sorted(10, 0), revision: 2 }
+  true_entry = Version { batch: saved, by: "usta", at: today }
+  (owner, version, broken) = each(
+    ("elif", copy true_entry, false),
+    ("can", copy true_entry, true),
+    ("elif", Version { ..true_entry, at: today - 1s }, true),
+    ("elif", Version { ..true_entry, batch: Batch { ..sorted(0, 10), revision: 2 } }, true),
+  )
+  expect broken_by("usta", :master, db => {
+    db.batches.put(("lale", 2), Private("elif", saved))
+    db.history.insert(("lale", 2, 2), Private(owner, version))
+  }) == if broken { "every change to a batch is recorded" } else { "" }
 }
 
 test "the history is never altered" {
