@@ -12,7 +12,7 @@ Who may do what:
 - Only a master assigns, changes, closes or deletes a set, and never their own.
 - Only the apprentice whose set it is logs a batch, and only while the set is open.
 - Only a master enters, corrects or takes back a batch's outcomes, and never for tiles that they painted themselves.
-- Only its painter or a master corrects or withdraws a batch, and only while it awaits firing.
+- Only its painter or a master corrects or withdraws a batch, and only while it awaits firing. A withdrawn batch never changes again.
 
 What the numbers mean:
 - A batch's accepted tiles, painting faults and kiln losses add up to the number painted.
@@ -23,10 +23,11 @@ What the numbers mean:
 What's kept:
 - A set stays with its apprentice, and one that has batches is never deleted.
 - No batch is painted on a day that hasn't come yet.
-- Every change to a batch is kept, with who made it and when, and nobody can alter that history.
+- Every change to a batch is kept, with who made it and when, and nobody can alter that history. It has nothing that didn't happen.
+- A batch's outcomes name the master who entered them or last corrected them, and a set names the master who assigned it.
 
 ## Other rules
-- A success rate is rounded to the nearest percent, but is only 0% or 100% if that's exact. There's none until a tile has survived the kiln.
+- A success rate is rounded to the nearest percent, with a half going up, but is only 0% or 100% if that's exact. There's none until a tile has survived the kiln.
 - Tiles to start = accepted tiles still needed ÷ the share that survives the kiln ÷ the painting rate, rounded up, less the tiles that await firing. That's enough on average, so an unlucky firing will ask for a few more.
 - The painting rate is the set's success rate. Until 20 of its tiles have been judged, the missing ones count at the painter's rate in their other sets, which is filled out in the same way with 80%.
 - The kiln's usual loss comes from the workshop's last 100 sorted batches. If those have fewer than 50 tiles, the missing ones count at 10%.

@@ -9,28 +9,43 @@ A web app for a Turkish ceramics cooperative, written in Stet. A master assigns 
 That account is the head master. Invite apprentices under People, or let them create their own accounts, and then assign a set in the Workshop. `stet run` prints the mail that it would send, and a built server does so with SMTP=log. The tests and `--watch` need Node 22.15 or later.
 
 ## What's proved and what's tested
-Proved for every mutation, and also checked as each change is saved (src/rules.stet):
-- Only a master enters or changes a batch's outcomes, and never for their own tiles.
-- Only a master changes a set, and never their own. A set stays with its apprentice, and isn't deleted if it has batches.
-- Only its apprentice logs a batch for a set, and only while it's open. No batch is dated in the future.
-- Only its painter or a master changes a batch. It's never deleted, and isn't recounted or withdrawn while it's sorted.
-- Each change to a batch is recorded with who made it and when, and that record is never altered.
+The proofs take Stet's store and sign-in on trust, and say nothing of a call that panics. Which day it is in Türkiye is only tested, and each rule about a day goes by that.
 
-Proved of the arithmetic (share/tally.stet and share/plan.stet):
-- Kiln losses make no difference to a success rate, and a rate only falls if faults are added or accepted tiles are taken away.
-- Only accepted tiles count toward a set.
-- Given the usual losses, the number to start is enough, and one fewer wouldn't be. It's never too few to finish, and it's 0 for a finished set.
+**What may be saved** is proved for every mutation, including any that's added later, and is also checked as each change is saved (src/rules.stet).
+- Only a master enters or changes a batch's outcomes, and never for their own tiles. The outcomes name the master who entered them, and a correction keeps the time of the sorting.
+- Only a master changes a set, and never their own. A set names who assigned it and when, stays with its apprentice, isn't given a due date that has passed, and isn't deleted if it has batches.
+- Only its apprentice logs a batch for a set, and only while it's open. A new batch awaits firing and has the set's next number. No batch is dated in the future.
+- Only its painter or a master changes a batch, and it's never deleted. It's only corrected or withdrawn while it awaits firing, and isn't recounted in the change that sorts it. Once it's withdrawn, it never changes.
+- Each change to a batch is recorded with who made it and when. The history has nothing else, and is never altered.
+- Only a master sets someone else's name.
+- A set's batches and history belong to its apprentice, who has a name. A new release also checks this of the data that it starts on. The other rules are about changes, so they say nothing of what an older release saved.
 
 That a batch's outcomes add up is part of its type, so it's checked whenever a batch is made or read from the disk.
 
-Only tested:
-- Adding up a set's batches for that arithmetic, estimating the usual losses, and everything on the page.
-- That people can do what they're allowed to, also with a screen that's out of date, at the same time as someone else, or through a lost reply or a crash.
-- That an apprentice learns nothing of another's work but the kiln's usual loss. The compiler does check that only the rules and two functions in src/access.stet can look inside a saved batch.
+**What's accepted** is proved for the ten mutations of sets, batches and outcomes (src/requests.stet). Each succeeds just when it's valid, comes from someone who may make it, and is about what they last saw. It then saves what was asked, and touches no other set or batch.
+
+**The figures** are proved from the saved batches to the reply, for the three queries that send sets (src/figures.stet).
+- A set's accepted tiles, faults, kiln losses and waiting tiles are the totals of its saved batches. A withdrawn batch counts for nothing.
+- The list has each set that the caller may see, once, and no other.
+- Only accepted tiles count toward a set. It's finished, closed or overdue just when NOTES.md says so.
+- The painting rate is the one that NOTES.md gives, from the set and its painter's other sets. Kiln losses make no difference to it.
+- The kiln's usual loss is the one that NOTES.md gives, from the last 100 sorted batches, and goes only by their sizes and kiln losses. That none of those is counted twice is only tested.
+- Given those two, the number to start is enough, and one fewer wouldn't be. It's never too few to finish, and it's 0 for a finished set.
+- The page works out success rates from those totals (share/tally.stet). A rate is the nearest percent, but only 0% or 100% if that's exact. Kiln losses make no difference to it, and it only falls if faults are added or accepted tiles are taken away. That the page passes the right totals, and shows the answer, is only tested.
+
+**Privacy** is proved for the five queries that read sets, batches or history (src/privacy.stet). An apprentice gets the same reply or refusal whatever anyone else's work is, so long as the kiln's usual loss is the same. The proof says nothing of how long a reply takes, and a new query has to be added to it.
+- The compiler checks that only src/state.stet and its parts, such as access.stet, can reach those tables, so a new query has to ask there. Only the rules and two functions in access.stet can look inside a saved batch.
+- Asking access.stet to act on someone else's set or batch is proved to be refused just as if it didn't exist. That the mutations' replies give nothing else away is only tested, by playing a scene with and without the other person's work.
+
+**Only tested:**
+- The names, dates and lists of batches in a reply, how the history describes each change, and the kiln's waiting list and daily firings. src/model.tests compares most of those with a plain list, after random requests.
+- Accounts, roles and invitations, and that a visitor sees nothing.
+- That people can work at the same time, with a screen that's out of date, or through a lost reply or a crash.
+- Everything that the page shows.
 
 ## Finding your way
 - share/ has the batches and the arithmetic, which both sides use.
-- src/ is the server. Start at state.stet for the data and its rules, and access.stet for who may do what. The .tests files there also test the page.
+- src/ is the server. Start at state.stet for the data and its rules, and access.stet for who may do what. figures.stet, privacy.stet, requests.stet and saved_rows.stet are only for proofs. The .tests files there also test the page.
 - site/ is the page, which starts in site/src/app.stet. It uses Stet's look, data tables, dialogs, menus, tabs and toasts. It leaves out the combobox, since a plain select holds a workshop's apprentices, and suits a phone better.
 
 ## Putting it online
