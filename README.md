@@ -34,7 +34,7 @@ That a batch's outcomes add up is part of its type, so it's checked whenever a b
 - The page works out success rates from those totals (share/tally.stet). A rate is the nearest percent, but only 0% or 100% if that's exact. Kiln losses make no difference to it, and it only falls if faults are added or accepted tiles are taken away. That the page passes the right totals, and shows the answer, is only tested.
 
 **Privacy** is proved for the five queries that read sets, batches or history (src/privacy.stet). An apprentice gets the same reply or refusal whatever anyone else's work is, so long as the kiln's usual loss is the same. The proof says nothing of how long a reply takes, and a new query has to be added to it.
-- The compiler checks that only src/state.stet and its parts, such as access.stet, can reach those tables, so a new query has to ask there. Only the rules and two functions in access.stet can look inside a saved batch.
+- The compiler checks that only src/state.stet and its parts, such as access.stet, can reach those tables, so a new query has to ask there. Only the rules, the indexes and two functions in access.stet can look inside a saved batch.
 - Asking access.stet to act on someone else's set or batch is proved to be refused just as if it didn't exist. That the mutations' replies give nothing else away is only tested, by playing a scene with and without the other person's work.
 
 **Only tested:**
