@@ -131,3 +131,32 @@ test "two batches that are logged while their set is being deleted are both kept
     })
   })
 }
+
+// The largest set needs 2,778 tiles after the assumed losses, which is 232 trays of a dozen.
+test "an apprentice can log and recount the largest set in a day, but can't go on without end" {
+  set_time_limit(2m)
+  play(() => {
+    (master, elif, can) = (signed_in("admin"), joined("elif"), joined("can"))
+    (set, other_set) = (assign_set(master, elif, 2_000), assign_set(master, elif, 24))
+    for number in 1..=250 {
+      _ = elif.send(Server.batches.log(set, painted(10)))
+      _ = elif.send(Server.batches.amend(set, number, Edit.of(painted(10), painted(12))))
+    }
+
+    kill()
+    start([])
+    refusal = "You've logged or changed batches 500 times today. You can go on tomorrow."
+    recounting = Server.batches.amend(set, 1, Edit.of(painted(12), painted(11)))
+    expect elif.send(Server.batches.log(other_set, painted(5))) fails e and e.message == refusal
+    expect elif.send(recounting) fails e and e.message == refusal
+    expect elif.send(Server.batches.withdraw(look_at(elif, set, 1))) fails e
+      and e.message == refusal
+
+    // It holds nobody else up, and ends at midnight in Türkiye.
+    _ = log_batch(can, assign_set(master, can, 24), 5)
+    master.send(Server.batches.withdraw(look_at(master, set, 2)))
+    wait(12h)
+    _ = elif.send(recounting)
+    expect summary_of(elif, set).waiting == 249 * 12 - 1
+  })
+}
