@@ -65,6 +65,11 @@ pub fn State.batch_to_act_on(self, caller: Caller, key: BatchKey, action: Action
   (copy row.owner, copy batch)
 }
 
+// How many times the caller has logged or changed a batch today.
+fn State.changes_today(self, tx: saved_state.Tx) -> Int {
+  @history.count_by(it => it.author_and_day, (copy tx.user_id, workshop_day(tx.now)))
+}
+
 fn no_such_batch() -> calls.CallError { calls.not_found("There's no such batch.") }
 
 // ## Seeing

@@ -152,6 +152,13 @@ fn outcomes_are_signed(before: State, after: State, tx: saved_state.Tx) -> Bool 
   })
 }
 
+// Each change to a batch adds an entry in its author's name, so this covers every kind of change.
+fn apprentices_keep_to_daily_limit(before: State, after: State, tx: saved_state.Tx) -> Bool {
+  roles.is_master(tx.role) or after.history.all_changes(before.history, (_, _, _) => {
+    after.changes_today(tx) <= max_daily_changes
+  })
+}
+
 // ## How the rows agree with one another
 
 // A row that belonged to someone else would keep an apprentice from seeing their own set, and a set
@@ -161,7 +168,7 @@ pub spec fn State.is_valid(self) -> Bool {
     if @batches.row(key) is some(row) { @sets.row(key.0)?.apprentice_id == row.owner }
   }
 
-  history_is_owned = every key: (Text, Int, Int) {
+  history_is_owned = every key: VersionKey {
     if @history.row(key) is some(row) { @batches.row((key.0, key.1))?.owner == row.owner }
   }
 

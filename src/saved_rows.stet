@@ -21,7 +21,7 @@ spec fn State.batch_rows(self, set_id: Str) -> [(BatchKey, Private<Batch>)] {
   @batches.entries().filter(((key, _)) => key.0 == set_id)
 }
 
-spec fn State.history_rows(self, set_id: Str) -> [((Text, Int, Int), Private<Version>)] {
+spec fn State.history_rows(self, set_id: Str) -> [(VersionKey, Private<Version>)] {
   @history.entries().filter(((key, _)) => key.0 == set_id)
 }
 

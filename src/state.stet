@@ -57,6 +57,22 @@ pub BatchIndexes is store.Indexes<BatchKey, Private<Batch>> {
 // A batch as one change left it.
 pub data Version { batch: Batch, by: Text, at: Moment }
 
+// A set's id, a batch's number and its revision.
+pub type VersionKey = (Text, Int, Int)
+
+pub data VersionIndexes { author_and_day: store.Index<(Text, time.Date)> }
+
+pub VersionIndexes is store.Indexes<VersionKey, Private<Version>> {
+  fn add_keys(edit self, _key: VersionKey, row: Private<Version>) {
+    version = row.read_for_index(@author_and_day)
+    @author_and_day.add((copy version.by, workshop_day(version.at)))
+  }
+}
+
+// Batches and their history are kept for good, and the masters' screens read everyone's. So this
+// keeps one apprentice from filling them. It's enough to log the largest set by the dozen, twice.
+const max_daily_changes = 500
+
 // The tables of people's work are private, so other modules can't even count their rows, and have
 // to ask access.stet.
 pub type State {
@@ -64,9 +80,8 @@ pub type State {
   pub names: store.Table<Text, UserName> = store.Table(),
   sets: store.Table<Text, TileSet, store.InMemory, SetIndexes> = store.Table(),  // by id
   batches: store.Table<BatchKey, Private<Batch>, store.InMemory, BatchIndexes> = store.Table(),
-
-  // By the batch's key and its revision.
-  history: store.Table<(Text, Int, Int), Private<Version>> = store.Table(),
+  history: store.Table<VersionKey, Private<Version>, store.InMemory, VersionIndexes> =
+    store.Table(),
 }
 
 pub State is store.Tables
@@ -198,6 +213,12 @@ pub State is saved_state.Stored {
       outcomes_are_signed(before, after, tx),
     )
     proved require signed
+
+    within_limit = tx.keeps_rule(
+      "an apprentice only makes so many changes to batches in a day",
+      apprentices_keep_to_daily_limit(before, after, tx),
+    )
+    proved require within_limit
   }
 
   // These are true of all the rows, so a release also tests them on the data that it starts with.

@@ -249,6 +249,29 @@ test "a correction doesn't move the time at which its batch was sorted" {
     == "outcomes name the master who entered them, and when the batch was sorted"
 }
 
+test "an apprentice only makes so many changes to batches in a day" {
+  (earlier, role) = (each(499, 500), each(Role.apprentice, Role.master))
+  var before = State {}, tx = tx_of("elif", role)
+  before.names.insert("elif", "Elif Kaya")
+  before.sets.insert("lale", set_for("elif"))
+  for _ in 0..earlier { _ = before.add_batch(tx, "lale", waiting.painting) }
+
+  (number, batch) = each(
+    (earlier + 1, waiting),
+    (1, Batch { ..recounted, revision: 1 }),
+    (1, Batch { ..withdrawn, revision: 1 }),
+  )
+  var after = copy before
+  after.save_batch(tx, ("lale", number), "elif", batch)
+  saved_state.run_rules(before, after, edit tx)
+  expect (tx.broken_rule?.text() else "")
+    == if earlier == 500 and role is :apprentice {
+      "an apprentice only makes so many changes to batches in a day"
+    } else {
+      ""
+    }
+}
+
 test "a set's apprentice has a name" {
   rule = "a set's apprentice has a name"
   expect broken_by("usta", :master, db => db.sets.put("new", set_for("nobody"))) == rule
