@@ -22,6 +22,7 @@ What the numbers mean:
 
 What's kept:
 - A set stays with its apprentice, and one that has batches is never deleted.
+- An apprentice logs, corrects or withdraws batches at most 500 times in a day, over all their sets, so that none can swamp the masters' screens. Masters have no limit.
 - No batch is painted on a day that hasn't come yet.
 - Every change to a batch is kept, with who made it and when, and nobody can alter that history. It has nothing that didn't happen.
 - A batch's outcomes name the master who entered them or last corrected them, and a set names the master who assigned it.

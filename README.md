@@ -17,6 +17,7 @@ The proofs take Stet's store and sign-in on trust, and say nothing of a call tha
 - Only its apprentice logs a batch for a set, and only while it's open. A new batch awaits firing and has the set's next number. No batch is dated in the future.
 - Only its painter or a master changes a batch, and it's never deleted. It's only corrected or withdrawn while it awaits firing, and isn't recounted in the change that sorts it. Once it's withdrawn, it never changes.
 - Each change to a batch is recorded with who made it and when. The history has nothing else, and is never altered.
+- An apprentice makes at most 500 changes to batches in a day. That the index which counts them goes by the right person and day is only tested.
 - Only a master sets someone else's name.
 - A set's batches and history belong to its apprentice, who has a name. A new release also checks this of the data that it starts on. The other rules are about changes, so they say nothing of what an older release saved.
 

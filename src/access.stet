@@ -65,12 +65,20 @@ pub fn State.batch_to_act_on(self, caller: Caller, key: BatchKey, action: Action
   (copy row.owner, copy batch)
 }
 
+fn no_such_batch() -> calls.CallError { calls.not_found("There's no such batch.") }
+
 // How many times the caller has logged or changed a batch today.
-fn State.changes_today(self, tx: saved_state.Tx) -> Int {
+pub fn State.changes_today(self, tx: saved_state.Tx) -> Int {
   @history.count_by(it => it.author_and_day, (copy tx.user_id, workshop_day(tx.now)))
 }
 
-fn no_such_batch() -> calls.CallError { calls.not_found("There's no such batch.") }
+pub fn State.check_daily_limit(self, tx: saved_state.Tx) {
+  if not roles.is_master(tx.role) and @changes_today(tx) >= max_daily_changes {
+    fail calls.invalid(
+      "You've logged or changed batches {max_daily_changes} times today. You can go on tomorrow."
+    )
+  }
+}
 
 // ## Seeing
 // Someone else's work is refused just as work that doesn't exist is.

@@ -60,6 +60,7 @@ export mutation log(edit db: State, edit tx: Tx, set_id: Text, painting: Paintin
   }
 
   check_not_ahead(painting, tx.now)
+  db.check_daily_limit(tx)
   db.add_batch(tx, set_id, painting)
 }
 
@@ -75,6 +76,7 @@ export mutation amend(
   check_waiting(batch)
   painting = change.over(batch.painting)
   check_not_ahead(painting, tx.now)
+  db.check_daily_limit(tx)
 
   if painting != batch.painting {
     db.save_batch(tx, key, painter_id, Batch { ..batch, painting })
@@ -88,5 +90,6 @@ export mutation withdraw(edit db: State, edit tx: Tx, seen: Seen<BatchRef>) {
   (painter_id, batch) = db.batch_to_act_on(state.writer(tx), key, :amend_batch)
   check_waiting(batch)
   check_unchanged(seen, batch)
+  db.check_daily_limit(tx)
   db.save_batch(tx, key, painter_id, Batch { ..batch, stage: :withdrawn })
 }

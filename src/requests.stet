@@ -93,12 +93,17 @@ spec fn is_painter_or_master(db: State, tx: Tx, key: BatchKey) -> Bool {
   tx.role >= 1 or db.painter_of(key) == tx.user_id
 }
 
+spec fn is_within_daily_limit(db: State, tx: Tx) -> Bool {
+  tx.role >= 1 or db.changes_today(tx) < 500
+}
+
 pub fn log(edit db: State, edit tx: Tx, set_id: Text, painting: Painting) -> Int {
   claim succeeds
     == ((old db).saved_set(set_id) is some(own)
       and own.apprentice_id == (old tx).user_id
       and not own.is_closed
-      and painting.day <= workshop_day((old tx).now))
+      and painting.day <= workshop_day((old tx).now)
+      and is_within_daily_limit(old db, old tx))
   claim if succeeds {
     (old db).saved_batch((set_id, result)) is none
       and db.saved_batch((set_id, result))?.painting == painting
@@ -121,7 +126,8 @@ pub fn amend(
       and is_painter_or_master(old db, old tx, asked)
       and was.stage is :waiting
       and change.over(was.painting) returns typed
-      and typed.day <= workshop_day((old tx).now))
+      and typed.day <= workshop_day((old tx).now)
+      and is_within_daily_limit(old db, old tx))
   claim if succeeds {
     (old db).saved_batch(asked) is some(was)
       and result == change.over(was.painting)
@@ -141,7 +147,8 @@ pub fn withdraw(edit db: State, edit tx: Tx, seen: Seen<BatchRef>) {
     == ((old db).saved_batch(asked) is some(was)
       and is_painter_or_master(old db, old tx, asked)
       and was.stage is :waiting
-      and was.revision == seen.value.revision)
+      and was.revision == seen.value.revision
+      and is_within_daily_limit(old db, old tx))
   claim if succeeds { db.saved_batch(asked)?.stage == :withdrawn }
   claim db.differs_only_in_batch(old db, asked)
 
