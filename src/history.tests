@@ -5,7 +5,7 @@ import ../share/batch { Painting, Verdict }
 import ./account { joined, signed_in }
 import ./batches { log_batch, look_at, painted }
 import ./main { play }
-import ./sets { assign_set }
+import ./sets { assign_set, march }
 import ./sorting { verdict_of }
 
 with scenarios, test_tabs
@@ -46,5 +46,29 @@ test "the history says who did what to each batch, newest first" {
     ]
 
     expect joined("can").send(Server.history.of_set(set)) fails e and e.kind is :not_found
+  })
+}
+
+test "a change to two things at once lists both" {
+  play(() => {
+    (master, elif) = (signed_in("admin"), joined("elif"))
+    set = assign_set(master, elif, 24)
+    _ = log_batch(elif, set, 20)
+    backdated = Painting { tiles: 10, day: march(1).plus_days(-30) else never }
+    _ = elif.send(Server.batches.amend(set, 1, Edit.of(painted(20), backdated)))
+    first = Verdict { ..verdict_of(8, 2, 0), remark: "Good" }
+    master.send(Server.sorting.sort(look_at(master, set, 1), first))
+    _ = master.send(Server.sorting.correct(set, 1, Edit.of(first, verdict_of(7, 3, 0))))
+
+    tab = elif.open_tab("/sets/{set}")
+    tab.click("History")
+    expect tab.texts(css(".history p")) == [
+      "Head master changed the remark on batch 1.",
+      "Head master corrected batch 1 to 7 accepted, 3 painting faults, 0 kiln losses. It was 8 accepted, 2 painting faults, 0 kiln losses.",
+      "Head master sorted batch 1 into 8 accepted, 2 painting faults, 0 kiln losses.",
+      "elif changed batch 1's day or note.",
+      "elif recounted batch 1 from 20 to 10 tiles.",
+      "elif logged batch 1, of 20 tiles.",
+    ]
   })
 }
