@@ -3,26 +3,29 @@
 // screen.
 import calls { Edit, Seen }
 import server/scenarios { TestClient, kill, start }
-import ../share/batch { Verdict }
+import ../share/batch { Painting, Verdict }
 import ../share/tally { Tally }
 import ./account { joined, signed_in }
 import ./batches { BatchRef, painted }
 import ./history { Change }
 import ./kiln
 import ./main { play }
-import ./sets { assign_set }
+import ./sets { assign_set, march }
 import ./sorting { verdict_of }
 
 with scenarios
 
 type Few = Int where 0 <= it <= 12
 
+// What a batch says besides its numbers. A request may change any of it along with those.
+data Details { is_backdated: Bool = false, has_note: Bool = false }
+
 type Request =
   | log(Few)
-  | recount(Few)
+  | amend(Few, Details)
   | withdraw
   | sort(Few, Few)
-  | correct(Few, Few)
+  | correct(Few, Few, Bool)  // and whether it has a remark
   | take_back
   | crash
 
@@ -37,8 +40,11 @@ data PlainBatch {
   set: Int,
   number: Int,
   tiles: Int,
+  details: Details = Details {},
   fired: Tally? = none,
+  has_remark: Bool = false,
   is_withdrawn: Bool = false,
+  revision: Int = 1,
   changes: List<Change>,
 }
 
@@ -99,7 +105,9 @@ fn Scene.take_step(self, edit model: List<PlainBatch>, step: Step) {
   edit batch = model[step.pick % model.size]
   sender = if step.sender is :proper | :also_proper { Sender.master } else { step.sender }
   is_accepted = @send(@client(sender, batch.set), batch, step.request)
+  changes_so_far = batch.changes.size
   expect is_accepted == batch.apply(sender, step.request)
+  if batch.changes.size > changes_so_far { batch.revision += 1 }
 }
 
 fn Scene.client(self, sender: Sender, set: Int) -> TestClient {
@@ -113,17 +121,20 @@ fn Scene.client(self, sender: Sender, set: Int) -> TestClient {
 // Returns whether the server accepted it.
 fn Scene.send(self, client: TestClient, batch: PlainBatch, request: Request) -> Bool {
   (set_id, number) = (@sets[batch.set], batch.number)
-  seen = Seen.of(BatchRef { set_id, number, revision: batch.changes.size })
+  seen = Seen.of(BatchRef { set_id, number, revision: batch.revision })
   reply = match request {
-    :recount(extra) => client.post_call(
-      Server.batches.amend(set_id, number, Edit.of(painted(batch.tiles), painted(1 + extra)))
-    )
+    :amend(extra, details) => {
+      change = Edit.of(painting_for(batch.tiles, batch.details), painting_for(1 + extra, details))
+      client.post_call(Server.batches.amend(set_id, number, change))
+    }
     :withdraw => client.post_call(Server.batches.withdraw(seen))
     :sort(faults, lost) =>
       client.post_call(Server.sorting.sort(seen, verdict_for(batch.divided(faults, lost))))
-    :correct(faults, lost) => {
-      change =
-        Edit.of(verdict_for(batch.fired else Tally {}), verdict_for(batch.divided(faults, lost)))
+    :correct(faults, lost, has_remark) => {
+      change = Edit.of(
+        verdict_for(batch.fired else Tally {}, has_remark: batch.has_remark),
+        verdict_for(batch.divided(faults, lost), has_remark),
+      )
       client.post_call(Server.sorting.correct(set_id, number, change))
     }
     else => client.post_call(Server.sorting.take_back(seen))
@@ -133,8 +144,14 @@ fn Scene.send(self, client: TestClient, batch: PlainBatch, request: Request) -> 
   reply.status() == 200
 }
 
-fn verdict_for(fired: Tally) -> Verdict {
-  verdict_of(fired.accepted, fired.faults, fired.kiln_losses)
+fn painting_for(tiles: Int, details: Details) -> Painting {
+  day = march(1).plus_days(if details.is_backdated { -1 } else { 0 }) else never
+  Painting { tiles, day, note: if details.has_note { "Top rack" } else { "" } }
+}
+
+fn verdict_for(fired: Tally, has_remark: Bool = false) -> Verdict {
+  verdict = verdict_of(fired.accepted, fired.faults, fired.kiln_losses)
+  Verdict { ..verdict, remark: if has_remark { "Good" } else { "" } }
 }
 
 // The rest are accepted, so this only fails to add up if there are too few tiles.
@@ -146,9 +163,11 @@ fn PlainBatch.divided(self, faults: Few, kiln_losses: Few) -> Tally {
 fn PlainBatch.apply(edit self, sender: Sender, request: Request) -> Bool {
   may_amend = @is_waiting() and sender is not :other_apprentice
   match (request, copy @fired) {
-    (:recount(extra), _) if may_amend => {
+    (:amend(extra, details), _) if may_amend => {
       if @tiles != 1 + extra { @changes.push(:recounted(@tiles, 1 + extra)) }
+      if @details != details { @changes.push(:details_edited) }
       @tiles = 1 + extra
+      @details = details
     }
     (:withdraw, _) if may_amend => {
       @changes.push(:withdrawn(@tiles))
@@ -158,13 +177,17 @@ fn PlainBatch.apply(edit self, sender: Sender, request: Request) -> Bool {
       @changes.push(:sorted(@divided(faults, lost)))
       @fired = @divided(faults, lost)
     }
-    (:correct(faults, lost), some(was)) if sender is :master and faults + lost <= @tiles => {
+    (:correct(faults, lost, has_remark), some(was))
+        if sender is :master and faults + lost <= @tiles => {
       if @divided(faults, lost) != was { @changes.push(:corrected(was, @divided(faults, lost))) }
+      if @has_remark != has_remark { @changes.push(:remark_edited) }
       @fired = @divided(faults, lost)
+      @has_remark = has_remark
     }
     (:take_back, some(was)) if sender is :master => {
       @changes.push(:taken_back(was))
       @fired = none
+      @has_remark = false
     }
     else => return false
   }
