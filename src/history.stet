@@ -1,6 +1,6 @@
 // Who changed a set's batches, and how. An apprentice can check here why their figures moved.
 import server/backend { User }
-import ../share/batch { Batch, BatchSize }
+import ../share/batch { Batch, BatchSize, Painting }
 import ../share/tally { Tally }
 import ./account
 import ./state
@@ -18,16 +18,25 @@ pub type Change =
 
 pub data Entry { number: Int, revision: Int, by: Text, at: Moment, change: Change }
 
-fn change_between(was: Batch, now: Batch) -> Change {
+// One save may change several things, and each gets an entry of its own.
+fn changes_between(was: Batch, now: Batch) -> List<Change> {
+  var changes = List<Change>()
+  (old_tiles, tiles) = (was.painting.tiles, now.painting.tiles)
+  if tiles != old_tiles { changes.push(:recounted(old_tiles, tiles)) }
+  if now.painting != (Painting { ..was.painting, tiles }) { changes.push(:details_edited) }
+
   match (was.stage, now.stage) {
-    (_, :withdrawn) => :withdrawn(now.painting.tiles)
-    (:sorted(_), :sorted(_)) if was.tally() == now.tally() => :remark_edited
-    (:sorted(_), :sorted(_)) => :corrected(was.tally(), now.tally())
-    (:sorted(_), :waiting) => :taken_back(was.tally())
-    (_, :sorted(_)) => :sorted(now.tally())
-    _ if was.painting.tiles == now.painting.tiles => :details_edited
-    else => :recounted(was.painting.tiles, now.painting.tiles)
+    (_, :withdrawn) => changes.push(:withdrawn(tiles))
+    (:sorted(earlier), :sorted(later)) => {
+      if now.tally() != was.tally() { changes.push(:corrected(was.tally(), now.tally())) }
+      if later.verdict.remark != earlier.verdict.remark { changes.push(:remark_edited) }
+    }
+    (:sorted(_), :waiting) => changes.push(:taken_back(was.tally()))
+    (_, :sorted(_)) => changes.push(:sorted(now.tally()))
+    (_, :waiting) => {}
   }
+
+  changes
 }
 
 // The newest comes first.
@@ -38,18 +47,20 @@ export query of_set(user: User, db: State, set_id: Text) -> List<Entry> {
 fn entries_for(versions: [(Int, Version)], names: account.Names) -> List<Entry> {
   var entries = List<Entry>(), latest = Map<Int, Batch>()
   for (number, version) in versions {
-    change: Change = match latest.get(number) {
-      some(earlier) => change_between(earlier, version.batch)
-      none => :logged(version.batch.painting.tiles)
+    changes: List<Change> = match latest.get(number) {
+      some(earlier) => changes_between(earlier, version.batch)
+      none => [:logged(version.batch.painting.tiles)]
     }
 
-    entries.push(Entry {
-      number,
-      revision: version.batch.revision,
-      by: account.name_of(names, version.by),
-      at: version.at,
-      change,
-    })
+    for change in changes {
+      entries.push(Entry {
+        number,
+        revision: version.batch.revision,
+        by: account.name_of(names, version.by),
+        at: version.at,
+        change,
+      })
+    }
 
     latest[number] = version.batch
   }

@@ -23,7 +23,7 @@ pub view HistoryList(set_id: Text) {
 
   if entries.is_empty() { <p class="empty">"Nothing has happened yet."</p> }
   <ul class="list history">
-    for entry in entries key (entry.number, entry.revision) {
+    for entry in entries key (entry.number, entry.revision, entry.change) {
       <li>
         <div>
           <p><strong>{entry.by}</strong> " {describe(entry.change, "batch {entry.number}")}."</p>
