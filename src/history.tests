@@ -72,3 +72,20 @@ test "a change to two things at once lists both" {
     ]
   })
 }
+
+test "an apprentice who takes a master's name can't pass off a recount as theirs" {
+  play(() => {
+    (master, elif) = (signed_in("admin"), joined("elif"))
+    set = assign_set(master, elif, 24)
+    _ = log_batch(elif, set, 20)
+    _ = master.send(Server.batches.amend(set, 1, Edit.of(painted(20), painted(10))))
+    _ = elif.send(Server.batches.amend(set, 1, Edit.of(painted(10), painted(20))))
+    _ = elif.send(Server.batches.amend(set, 1, Edit.of(painted(20), painted(10))))
+    _ = elif.send(Server.account.rename(Edit.of("elif", "Head master")))
+
+    tab = master.open_tab("/sets/{set}")
+    tab.click("History")
+    [hers, _, masters, _] = tab.texts(css(".history li")) else panic("there are four changes")
+    expect hers != masters
+  })
+}
