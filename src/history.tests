@@ -5,7 +5,9 @@ import ../share/batch { Painting, Verdict }
 import ./account { joined, signed_in }
 import ./batches { log_batch, look_at, painted }
 import ./main { play }
-import ./sets { assign_set, march }
+import ./people
+import ./sets { assign_set, id_of, march }
+import ./state { UserName }
 import ./sorting { verdict_of }
 
 with scenarios, test_tabs
@@ -87,5 +89,34 @@ test "an apprentice who takes a master's name can't pass off a recount as theirs
     tab.click("History")
     [hers, _, masters, _] = tab.texts(css(".history li")) else panic("there are four changes")
     expect hers != masters
+  })
+}
+
+// Nothing that anyone types is shown in `.author`.
+test "the history says whether the painter or a master made each change, whatever their names" (
+  name: UserName,
+  by_painter: [Bool; 3],
+) {
+  set_time_limit(2m)
+  play(() => {
+    (master, elif) = (signed_in("admin"), joined("elif"))
+    set = assign_set(master, elif, 24)
+    _ = log_batch(elif, set, 1)
+    for i, is_hers in by_painter {
+      person = if is_hers { copy elif } else { copy master }
+      _ = person.send(Server.batches.amend(set, 1, Edit.of(painted(i + 1), painted(i + 2))))
+    }
+
+    master.send(Server.sorting.sort(look_at(master, set, 1), verdict_of(4, 0, 0)))
+    _ = elif.send(Server.account.rename(Edit.of("elif", name)))
+    _ = master.send(Server.account.rename(Edit.of("Head master", name)))
+
+    // Her changes stay the painter's once she's a master too.
+    master.send(Server.people.set_role(id_of(elif), :master))
+    tab = master.open_tab("/sets/{set}")
+    tab.click("History")
+    recounts = by_painter.map(is_hers => Text(if is_hers { "The painter" } else { "A master" }))
+    expect tab.texts(css(".history .author")).reversed()
+      == ["The painter"] + recounts + ["A master"]
   })
 }
