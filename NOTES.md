@@ -36,6 +36,7 @@ What's kept:
 - A set is finished as soon as it has enough accepted tiles, and is underway again if a correction or a higher number undoes that. It takes batches until a master closes it, and spare tiles don't carry over to another set.
 - A closed set's waiting batches can still be corrected and sorted, and its tiles still count in its painter's overall rate.
 - A set has 1 to 2,000 tiles, and a batch 1 to 1,000. A batch's number is never used again, even if it's withdrawn.
+- The history has a line for each thing that a save changed. It shows people by their present names, and says of each line whether it was the painter's doing or a master's.
 - Days are Türkiye's. A set can't be given a due date that has passed, and is overdue from the day after, unless it's finished or closed. That stops nothing.
 - Anyone can create an account, and is then an apprentice with no sets. Masters invite and disable apprentices, and only a head master gives roles.
 - A set is only assigned to an apprentice whose account isn't disabled. Their sets stay if they leave or become a master, and an invitation can't be withdrawn while it has one.

@@ -16,7 +16,14 @@ pub type Change =
   | remark_edited
   | taken_back(outcomes: Tally)
 
-pub data Entry { number: Int, revision: Int, by: Text, at: Moment, change: Change }
+pub data Entry {
+  number: Int,
+  revision: Int,
+  by: Text,
+  is_by_painter: Bool,  // `by` can't show this, since anyone may take any name.
+  at: Moment,
+  change: Change,
+}
 
 // One save may change several things, and each gets an entry of its own.
 fn changes_between(was: Batch, now: Batch) -> List<Change> {
@@ -41,10 +48,12 @@ fn changes_between(was: Batch, now: Batch) -> List<Change> {
 
 // The newest comes first.
 export query of_set(user: User, db: State, set_id: Text) -> List<Entry> {
-  entries_for(db.history_of(state.reader(user), set_id), db.names)
+  caller = state.reader(user)
+  painter_id = db.set_to_see(caller, set_id).apprentice_id
+  entries_for(db.history_of(caller, set_id), painter_id, db.names)
 }
 
-fn entries_for(versions: [(Int, Version)], names: account.Names) -> List<Entry> {
+fn entries_for(versions: [(Int, Version)], painter_id: Str, names: account.Names) -> List<Entry> {
   var entries = List<Entry>(), latest = Map<Int, Batch>()
   for (number, version) in versions {
     changes: List<Change> = match latest.get(number) {
@@ -57,6 +66,7 @@ fn entries_for(versions: [(Int, Version)], names: account.Names) -> List<Entry> 
         number,
         revision: version.batch.revision,
         by: account.name_of(names, version.by),
+        is_by_painter: version.by == painter_id,
         at: version.at,
         change,
       })

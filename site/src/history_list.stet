@@ -27,7 +27,11 @@ pub view HistoryList(set_id: Text) {
       <li>
         <div>
           <p><strong>{entry.by}</strong> " {describe(entry.change, "batch {entry.number}")}."</p>
-          <small><RelativeTime at={entry.at} is_past={true}/></small>
+          <small>
+            <span class="author">if entry.is_by_painter { "The painter" } else { "A master" }</span>
+            " · "
+            <RelativeTime at={entry.at} is_past={true}/>
+          </small>
         </div>
       </li>
     }
