@@ -120,3 +120,16 @@ test "a firing just after midnight in Türkiye belongs to the new day" {
     expect master.send(Server.kiln.overview()).firings.map(it => it.day) == [march(1), march(2)]
   })
 }
+
+test "a kiln that loses four tiles in five isn't said to lose half" {
+  play(() => {
+    (master, elif) = (signed_in("admin"), joined("elif"))
+    set = assign_set(master, elif, 40)
+    fire(master, elif, set, verdict_of(20, 0, 80))
+    expect master.open_tab("/kiln").texts(css("aside h2")) == ["Usual kiln loss: 50% or more"]
+
+    // At that rate these would give 8 of the 20 that are missing.
+    _ = log_batch(elif, set, 40)
+    expect not elif.open_tab("/sets/{set}").has_text(css(".plan"), "should be enough")
+  })
+}
