@@ -1,6 +1,7 @@
 import calls { Edit }
 import test_tabs { BrowserTab, css }
 import server/scenarios { wait }
+import ../share/tally { percent }
 import ./account { joined, signed_in }
 import ./batches { log_batch, painted }
 import ./main { play }
@@ -131,5 +132,32 @@ test "a kiln that loses four tiles in five isn't said to lose half" {
     // At that rate these would give 8 of the 20 that are missing.
     _ = log_batch(elif, set, 40)
     expect not elif.open_tab("/sets/{set}").has_text(css(".plan"), "should be enough")
+  })
+}
+
+// With this many tiles, none of the starting guesses is left.
+type Judged = Int where 50 <= it <= 100
+type Lost = Int where 0 <= it <= 150
+
+test "a plan's limits are never passed off as the real losses" (judged: Judged, lost: Lost) {
+  set_time_limit(2m)
+  play(() => {
+    faults = each(0, judged / 2, judged - 1)
+    verdict = verdict_of(judged - faults, faults, lost)
+    (master, elif, fired) = (signed_in("admin"), joined("elif"), verdict.tally())
+    set = assign_set(master, elif, fired.accepted + 1)
+    fire(master, elif, set, verdict)
+    _ = log_batch(elif, set, 100)
+
+    loss = percent(fired.kiln_losses, fired.fired())
+    kiln = master.open_tab("/kiln")
+    shown: Text = if loss < 50 { "{loss}%" } else { "50% or more" }
+    expect kiln.texts(css("aside h2")) == ["Usual kiln loss: {shown}"]
+    expect kiln.has_text(css("aside"), "Every plan allows for this") == (loss < 50)
+
+    is_within_limits = loss < 50 and percent(fired.accepted, fired.judged()) > 10
+    tab = elif.open_tab("/sets/{set}")
+    expect tab.has_text(css(".plan"), "should be enough") == is_within_limits
+    expect tab.has_text(css(".plan"), "more may be needed") == not is_within_limits
   })
 }
