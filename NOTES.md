@@ -32,7 +32,7 @@ What's kept:
 - Tiles to start = accepted tiles still needed ÷ the share that survives the kiln ÷ the painting rate, rounded up, less the tiles that await firing. That's enough on average, so an unlucky firing will ask for a few more.
 - The painting rate is the set's success rate. Until 20 of its tiles have been judged, the missing ones count at the painter's rate in their other sets, which is filled out in the same way with 80%.
 - The kiln's usual loss comes from the workshop's last 100 sorted batches. If those have fewer than 50 tiles, the missing ones count at 10%.
-- A plan never assumes a painting rate under 10% or a kiln loss over 50%, and says so when it's at either limit.
+- A plan never assumes a painting rate under 10% or a kiln loss over 50%, and the set's screen says so when it's at either limit. The kiln's screen shows a loss at the limit as "50% or more".
 - A set is finished as soon as it has enough accepted tiles, and is underway again if a correction or a higher number undoes that. It takes batches until a master closes it, and spare tiles don't carry over to another set.
 - A closed set's waiting batches can still be corrected and sorted, and its tiles still count in its painter's overall rate.
 - A set has 1 to 2,000 tiles, and a batch 1 to 1,000. A batch's number is never used again, even if it's withdrawn.

@@ -1,5 +1,6 @@
 // Where a master sorts the batches that come out of the kiln.
 import locale
+import ../../share/plan { greatest_kiln_loss }
 import ../../share/tally { percent }
 import ../../src/kiln { Firing, WaitingBatch }
 import ./drawings { Tile }
@@ -31,10 +32,7 @@ view KilnScreen() at "/kiln" in Shell {
       }
     </div>
     <aside class="stack">
-      <h2>"Usual kiln loss: {@overview.usual_loss}%"</h2>
-      <p class="muted">
-        "Cracks, crawled glaze and whatever else wasn't the painter's doing. Every plan allows for this, and it never lowers a success rate."
-      </p>
+      <UsualLoss loss={@overview.usual_loss}/>
       if @overview.firings.is_empty() {
         <p class="muted">"This is a guess, until the first batches are sorted."</p>
       } else {
@@ -66,6 +64,20 @@ view WaitingCard(waiting: WaitingBatch) {
       <p class="muted">"You painted these, so another master has to sort them."</p>
     }
   </article>
+}
+
+view UsualLoss(loss: Int) {
+  live is_at_limit = loss == greatest_kiln_loss
+
+  <h2>"Usual kiln loss: {loss}%" if @is_at_limit { " or more" }</h2>
+  <p class="muted">
+    "Cracks, crawled glaze and whatever else wasn't the painter's doing. It never lowers a success rate. "
+    if @is_at_limit {
+      "No plan allows for more than {loss}%, so they may all ask for too few tiles."
+    } else {
+      "Every plan allows for this."
+    }
+  </p>
 }
 
 // Each bar's full width is all that was fired that day.

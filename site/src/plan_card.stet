@@ -1,5 +1,5 @@
 // How many more tiles to start, and the sum that gives that number.
-import ../../share/plan { greatest_kiln_loss, least_painting_rate, tiles_to_know_a_painter }
+import ../../share/plan { Odds, greatest_kiln_loss, least_painting_rate, tiles_to_know_a_painter }
 import ../../src/progress { SetSummary }
 import ./wording
 
@@ -11,12 +11,18 @@ pub view PlanCard(set: SetSummary) {
     } else if set.status is :closed {
       <p>"This set takes no more batches, unless a master reopens it."</p>
     } else {
-      if set.plan.to_start == 0 {
+      if set.plan.to_start == 0 and is_at_limit(set.odds) {
+        <p>"What's already painted is enough at the rates below, but the real ones may be worse."</p>
+      } else if set.plan.to_start == 0 {
         <p>"What's already painted should be enough, after the usual losses."</p>
       }
       <Working set={set}/>
     }
   </div>
+}
+
+fn is_at_limit(odds: Odds) -> Bool {
+  odds.kiln_loss == greatest_kiln_loss or odds.painting_rate == least_painting_rate
 }
 
 view Working(set: SetSummary) {
