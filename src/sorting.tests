@@ -160,3 +160,22 @@ test "the kiln's usual loss forgets all but the last hundred batches" {
     expect summary_of(elif, set).odds.kiln_loss == 0
   })
 }
+
+test "a batch counts once among the kiln's last hundred, however often it's sorted or corrected" {
+  play(() => {
+    (master, elif) = (signed_in("admin"), joined("elif"))
+    set = assign_set(master, elif, 500)
+    for _ in 0..101 { fire(master, elif, set, verdict_of(1, 0, 0)) }
+    fire(master, elif, set, verdict_of(0, 0, 33))
+    for _ in 0..2 {
+      master.send(Server.sorting.take_back(look_at(master, set, 102)))
+      master.send(Server.sorting.sort(look_at(master, set, 102), verdict_of(0, 0, 33)))
+    }
+
+    change = Edit.of(verdict_of(0, 0, 33), verdict_of(11, 0, 22))
+    _ = master.send(Server.sorting.correct(set, 102, change))
+
+    // That's 22 of 132 tiles. Counted twice, it would be 44 of 164, or 27%.
+    expect summary_of(elif, set).odds.kiln_loss == 17
+  })
+}
