@@ -39,7 +39,7 @@ fn waiting_batches(db: State, caller: Caller) -> List<WaitingBatch> {
   var waiting = List<WaitingBatch>()
   for row in db.all_batches(caller).all_by(it => it.waiting_since) {
     (key, stored) = (row.key(), row.value())
-    batch = caller.open(stored) else continue
+    batch = caller.open(stored) else panic("a master sees every batch")
     terms = db.set_to_see(caller, key.0).terms
     waiting.push(WaitingBatch {
       batch: batches.shown(db.names, key, batch),
@@ -57,7 +57,7 @@ fn latest_firings(db: State, caller: Caller) -> List<Firing> {
   var by_day = Map<time.Date, Tally>()
   for row in db.all_batches(caller).all_by(it => it.sorted_at).reversed() {
     stored = row.value()
-    sorting = caller.open(stored)?.sorting() else continue
+    sorting = caller.open(stored)?.sorting() else panic("that index has only sorted batches")
     day = workshop_day(sorting.at)
     if by_day.size == firings_shown and not by_day.has(day) { break }
     by_day[day] = (by_day.get(day) else Tally {}).plus(sorting.verdict.tally())
