@@ -28,7 +28,9 @@ pub view HistoryList(set_id: Text) {
         <div>
           <p><strong>{entry.by}</strong> " {describe(entry.change, "batch {entry.number}")}."</p>
           <small>
-            <span class="author">if entry.is_by_painter { "The painter" } else { "A master" }</span>
+            <span class="author">
+              if entry.is_by_painter { "The painter" } else { "A master" }
+            </span>
             " · "
             <RelativeTime at={entry.at} is_past={true}/>
           </small>

@@ -69,7 +69,9 @@ view WaitingCard(waiting: WaitingBatch) {
 view UsualLoss(loss: Int) {
   live is_at_limit = loss == greatest_kiln_loss
 
-  <h2>"Usual kiln loss: {loss}%" if @is_at_limit { " or more" }</h2>
+  <h2>
+    "Usual kiln loss: {loss}%" if @is_at_limit { " or more" }
+  </h2>
   <p class="muted">
     "Cracks, crawled glaze and whatever else wasn't the painter's doing. It never lowers a success rate. "
     if @is_at_limit {

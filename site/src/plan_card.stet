@@ -12,7 +12,9 @@ pub view PlanCard(set: SetSummary) {
       <p>"This set takes no more batches, unless a master reopens it."</p>
     } else {
       if set.plan.to_start == 0 and is_at_limit(set.odds) {
-        <p>"What's already painted is enough at the rates below, but the real ones may be worse."</p>
+        <p>
+          "What's already painted is enough at the rates below, but the real ones may be worse."
+        </p>
       } else if set.plan.to_start == 0 {
         <p>"What's already painted should be enough, after the usual losses."</p>
       }
