@@ -21,6 +21,8 @@ The proofs take Stet's store and sign-in on trust, and say nothing of a call tha
 - Only a master sets someone else's name.
 - A set's batches and history belong to its apprentice, who has a name. A new release also checks this of the data that it starts on. The other rules are about changes, so they say nothing of what an older release saved.
 
+Those rules go by the caller's role. That only a head master makes someone a master is checked as each change is saved, but isn't proved.
+
 That a batch's outcomes add up is part of its type, so it's checked whenever a batch is made or read from the disk.
 
 **What's accepted** is proved for the ten mutations of sets, batches and outcomes (src/requests.stet). Each succeeds just when it's valid, comes from someone who may make it, and is about what they last saw. It then saves what was asked, and touches no other set or batch.

@@ -109,6 +109,14 @@ pub State is saved_state.Stored {
     // A new table won't compile until it's listed here. Give it a rule, or write `name: _`.
     State { names, sets: _, batches: _, history } = after
 
+    // Every rule about masters would be empty if anyone could become one. This one is only
+    // checked, since no proof was found that a change starts with no new roles.
+    tx.guard_rule(
+      "only a head master makes someone a master",
+      tx.role >= Role.head_master.rank()
+        or tx.members.new_roles().all(it => not roles.is_master(it.role)),
+    )
+
     only_own_name = names.all_changes(before.names, (member_id, _, _) => member_id == tx.user_id)
     named_by_master = tx.keeps_rule(
       "only a master can set someone else's name",

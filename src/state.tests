@@ -58,6 +58,17 @@ fn broken_by_saving(
   broken_by(user_id, role, db => db.save_batch(tx_of(user_id, role), key, painter, revised))
 }
 
+test "only a head master makes someone a master" {
+  (giver, given) = (each(Role.master, Role.head_master), each(Role.apprentice, Role.master))
+  var tx = tx_of("usta", giver)
+  newcomer = members.add_account(edit tx, "can@example.com", members.no_password(), database)
+  members.set_role(edit tx, newcomer.id, given.rank(), members.allowed_by_app(), database)
+  saved_state.run_rules(State {}, State {}, edit tx)
+  is_allowed = giver is :head_master or given is :apprentice
+  expect (tx.broken_rule?.text() else "")
+    == if is_allowed { "" } else { "only a head master makes someone a master" }
+}
+
 test "only a master can set someone else's name" {
   expect broken_by("elif", :apprentice, db => db.names.put("elif", "Elif")) == ""
   expect broken_by("usta", :master, db => db.names.put("elif", "Elif")) == ""
