@@ -1,9 +1,13 @@
 # Notes
 
 ## Open questions
-- **What is a success rate?** The brief says only that kiln losses never lower it. We take it to be accepted ÷ (accepted + painting faults), so a tile that the kiln broke counts neither for nor against its painter.
+- **What is a success rate? Please settle this before a release.** The brief says only that kiln losses never lower it. We take it to be accepted ÷ (accepted + painting faults), so a tile that the kiln broke counts neither for nor against its painter. But then a painter does lose the credit for a good tile that cracks. If 8 accepted and 2 faults are corrected to 4 accepted, 2 faults and 4 kiln losses, the rate falls from 80% to 67%. The alternative is (painted − painting faults) ÷ painted, which stays at 80%, but gives 100% for a batch that the kiln destroyed.
 - **What are "usual losses"?** We allow for both the painter's own faults and the workshop's recent kiln losses. The starting guesses below (80% and 10%) are ours, and a master should look them over.
 - **Is there one master?** We allow several, and any of them may sort any apprentice's batch. Whoever runs the app is the head master.
+- **Should anyone be able to join?** Today any stranger with an email address can. They see nobody's work, but appear among the apprentices, and an account can only be disabled, not removed. The alternative is by invitation only, which is one line in share/joining.stet.
+- **Should a master control people's names?** Today anyone can take any name. Two apprentices called Elif, or two of one apprentice's sets in the same motif, look alike at the kiln, so outcomes could go on the wrong batch. A master who takes another's name can't be told from them in the history. The alternative is unique names that only a master changes, and a number for each set.
+- **How far back can a batch be dated?** Today any past day will do, even one before its set was assigned, and the kiln lists it first. The alternative is to refuse those, which would also refuse tiles that were painted before the master entered the set.
+- **Is 500 changes a day the right limit for an apprentice?** The number is ours. One who ran a script up to it every day for several months, and wasn't disabled, could still make the masters' screens too large to load.
 
 ## Rules that always hold
 Who may do what:
@@ -16,7 +20,7 @@ Who may do what:
 
 What the numbers mean:
 - A batch's accepted tiles, painting faults and kiln losses add up to the number painted.
-- Kiln losses never lower a painter's success rate.
+- Kiln losses never lower a painter's success rate, which goes only by their accepted tiles and faults. See the first open question.
 - Only accepted tiles count toward a set. Kiln losses and tiles that await firing never do.
 - The number to start is the fewest that, with the tiles that await firing, would finish the set after the usual losses.
 

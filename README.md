@@ -31,17 +31,17 @@ That a batch's outcomes add up is part of its type, so it's checked whenever a b
 - A set's accepted tiles, faults, kiln losses and waiting tiles are the totals of its saved batches. A withdrawn batch counts for nothing.
 - The list has each set that the caller may see, once, and no other.
 - Only accepted tiles count toward a set. It's finished, closed or overdue just when NOTES.md says so.
-- The painting rate is the one that NOTES.md gives, from the set and its painter's other sets. Kiln losses make no difference to it.
+- The painting rate is the one that NOTES.md gives, from the set and its painter's other sets. Adding kiln losses makes no difference to it.
 - The kiln's usual loss is the one that NOTES.md gives, from the last 100 sorted batches, and goes only by their sizes and kiln losses. That none of those is counted twice is only tested.
 - Given those two, the number to start is enough, and one fewer wouldn't be. It's never too few to finish, and it's 0 for a finished set.
-- The page works out success rates from those totals (share/tally.stet). A rate is the nearest percent, but only 0% or 100% if that's exact. Kiln losses make no difference to it, and it only falls if faults are added or accepted tiles are taken away. That the page passes the right totals, and shows the answer, is only tested.
+- The page works out success rates from those totals (share/tally.stet). A rate is the nearest percent, but only 0% or 100% if that's exact. Adding kiln losses makes no difference to it. It only falls if faults are added or accepted tiles are taken away, which includes correcting them to kiln losses. That the page passes the right totals, and shows the answer, is only tested.
 
 **Privacy** is proved for the five queries that read sets, batches or history (src/privacy.stet). An apprentice gets the same reply or refusal whatever anyone else's work is, so long as the kiln's usual loss is the same. The proof says nothing of how long a reply takes, and a new query has to be added to it.
 - The compiler checks that only src/state.stet and its parts, such as access.stet, can reach those tables, so a new query has to ask there. Only the rules, the indexes and two functions in access.stet can look inside a saved batch.
 - Asking access.stet to act on someone else's set or batch is proved to be refused just as if it didn't exist. That the mutations' replies give nothing else away is only tested, by playing a scene with and without the other person's work.
 
 **Only tested:**
-- The names, dates and lists of batches in a reply, how the history describes each change, and the kiln's waiting list and daily firings. src/model.tests compares most of those with a plain list, after random requests.
+- The names, dates and lists of batches in a reply, how the history describes each change and its author, and the kiln's waiting list and daily firings. src/model.tests compares most of those with a plain list, after random requests.
 - Accounts, roles and invitations, and that a visitor sees nothing.
 - That people can work at the same time, with a screen that's out of date, or through a lost reply or a crash.
 - Everything that the page shows.
