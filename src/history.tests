@@ -114,7 +114,7 @@ test "the history says whether the painter or a master made each change, whateve
     // Her changes stay the painter's once she's a master too.
     master.send(Server.people.set_role(id_of(elif), :master))
     tab = master.open_tab("/sets/{set}")
-    tab.click("History")
+    tab.click(css("[role=tab]", text: "History"))
     recounts = by_painter.map(is_hers => Text(if is_hers { "The painter" } else { "A master" }))
     expect tab.texts(css(".history .author")).reversed()
       == ["The painter"] + recounts + ["A master"]
