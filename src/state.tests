@@ -262,7 +262,8 @@ test "a correction doesn't move the time at which its batch was sorted" {
 
 test "an apprentice only makes so many changes to batches in a day" {
   (earlier, role) = (each(499, 500), each(Role.apprentice, Role.master))
-  var before = State {}, tx = tx_of("elif", role)
+  now = today + each(9h, 22h)  // The second is already the next day in Türkiye.
+  var before = State {}, tx = saved_state.fake_tx("elif", now, role.rank())
   before.names.insert("elif", "Elif Kaya")
   before.sets.insert("lale", set_for("elif"))
   for _ in 0..earlier { _ = before.add_batch(tx, "lale", waiting.painting) }
