@@ -1,13 +1,9 @@
 # Notes
 
 ## Open questions
-- **What is a success rate? Please settle this before a release.** The brief says only that kiln losses never lower it. We take it to be accepted ÷ (accepted + painting faults), so a tile that the kiln broke counts neither for nor against its painter. But then a painter does lose the credit for a good tile that cracks. If 8 accepted and 2 faults are corrected to 4 accepted, 2 faults and 4 kiln losses, the rate falls from 80% to 67%. The alternative is (painted − painting faults) ÷ painted, which stays at 80%, but gives 100% for a batch that the kiln destroyed.
-- **What are "usual losses"?** We allow for both the painter's own faults and the workshop's recent kiln losses. The starting guesses below (80% and 10%) are ours, and a master should look them over.
-- **Is there one master?** We allow several, and any of them may sort any apprentice's batch. Whoever runs the app is the head master.
 - **Should anyone be able to join?** Today any stranger with an email address can. They see nobody's work, but appear among the apprentices, and an account can only be disabled, not removed. The alternative is by invitation only, which is one line in share/joining.stet.
 - **Should a master control people's names?** Today anyone can take any name. Two apprentices called Elif, or two of one apprentice's sets in the same motif, look alike at the kiln, so outcomes could go on the wrong batch. A master who takes another's name can't be told from them in the history. The alternative is unique names that only a master changes, and a number for each set.
 - **How far back can a batch be dated?** Today any past day will do, even one before its set was assigned, and the kiln lists it first. The alternative is to refuse those, which would also refuse tiles that were painted before the master entered the set.
-- **Is 500 changes a day the right limit for an apprentice?** The number is ours. One who ran a script up to it every day for several months, and wasn't disabled, could still make the masters' screens too large to load.
 
 ## Rules that always hold
 Who may do what:
@@ -20,7 +16,7 @@ Who may do what:
 
 What the numbers mean:
 - A batch's accepted tiles, painting faults and kiln losses add up to the number painted.
-- Kiln losses never lower a painter's success rate, which goes only by their accepted tiles and faults. See the first open question.
+- Kiln losses never lower a painter's success rate, which is accepted ÷ (accepted + painting faults). A correction says that the first count was wrong, so it may move the rate either way.
 - Only accepted tiles count toward a set. Kiln losses and tiles that await firing never do.
 - The number to start is the fewest that, with the tiles that await firing, would finish the set after the usual losses.
 
@@ -32,12 +28,14 @@ What's kept:
 - A batch's outcomes name the master who entered them or last corrected them, and a set names the master who assigned it.
 
 ## Other rules
+- There may be several masters, and any of them may sort any apprentice's batch. Whoever runs the app is the head master.
 - A success rate is rounded to the nearest percent, with a half going up, but is only 0% or 100% if that's exact. There's none until a tile has survived the kiln.
 - Tiles to start = accepted tiles still needed ÷ the share that survives the kiln ÷ the painting rate, rounded up, less the tiles that await firing. That's enough on average, so an unlucky firing will ask for a few more.
 - The painting rate is the set's success rate. Until 20 of its tiles have been judged, the missing ones count at the painter's rate in their other sets, which is filled out in the same way with 80%.
 - The kiln's usual loss comes from the workshop's last 100 sorted batches. If those have fewer than 50 tiles, the missing ones count at 10%.
 - A plan never assumes a painting rate under 10% or a kiln loss over 50%, and the set's screen says so when it's at either limit. The kiln's screen shows a loss at the limit as "50% or more".
 - A set is finished as soon as it has enough accepted tiles, and is underway again if a correction or a higher number undoes that. It takes batches until a master closes it, and spare tiles don't carry over to another set.
+- A late Close is accepted, even if someone else has closed and reopened the set meanwhile.
 - A closed set's waiting batches can still be corrected and sorted, and its tiles still count in its painter's overall rate.
 - A set has 1 to 2,000 tiles, and a batch 1 to 1,000. A batch's number is never used again, even if it's withdrawn.
 - The history has a line for each thing that a save changed. It shows people by their present names, and says of each line whether it was the painter's doing or a master's.

@@ -76,7 +76,7 @@ expect Tally { faults: 3 }.success_rate() == 0
 expect percent(2, 3) == 67 and percent(1, 3) == 33 and percent(1, 8) == 13
 expect percent(999, 1_000) == 99 and percent(1, 1_000) == 1
 
-// The proofs above don't stop a rate from falling when good tiles turn out to be cracked. NOTES.md
-// asks whether it should.
+// The proofs above don't stop a rate from falling when good tiles turn out to be cracked. A
+// correction may move it either way.
 expect Tally { accepted: 8, faults: 2 }.success_rate() == 80
 expect Tally { accepted: 4, faults: 2, kiln_losses: 4 }.success_rate() == 67
