@@ -1,7 +1,8 @@
 // Scenes get their users from `joined`, `signed_in` and `join_by_form`, and from people.tests.
-import test_tabs { BrowserTab, open_tab }
+import test_tabs { BrowserTab, css, open_tab }
 import server/scenarios {
-  Checkpoint, Reply, TestClient, anonymous, as_user, becomes_true, checkpoint, last_as_reply,
+  Checkpoint, Reply, TestClient, anonymous, as_user, becomes_true, checkpoint, consistently,
+  last_as_reply,
 }
 import ./main { play }
 import ./people { invited }
@@ -78,6 +79,28 @@ test "nobody joins without the code that was mailed to their address" with scena
     refusal = if anyone_may_join { "That code is wrong" } else { "You need an invitation" }
     expect post_join("bo", code).contains(refusal)
     expect anonymous().send(Server.account.sign_in("bo@example.com", "a-password")) fails _
+  })
+}
+
+test "a visitor isn't offered an account" with scenarios, test_tabs {
+  play(() => {
+    tab = open_tab("/")
+    expect tab.texts(css("button")) == ["Sign in"]
+    expect tab.texts(css("a")) == ["Forgot your password?"]
+  })
+}
+
+test "a request to join is refused, sends no mail and adds nobody" with scenarios {
+  play(() => {
+    (master, since) = (signed_in("admin"), checkpoint())
+    code: Text? = each(none, some("123456"))
+    joining = Server.account.join("Elif", "stranger@example.com", "a-password", code)
+    expect anonymous().send(joining) fails e and e.message == "You need an invitation to join."
+    expect consistently(1m, () => since.outgoing_calls("MAIL").is_empty())
+    expect master.send(Server.people.list()).map(it => it.name) == ["Head master"]
+
+    // Someone who is invited still gets their link, chooses a password and signs in.
+    expect invited("Elif").0.send(Server.account.me()).name == "Elif"
   })
 }
 
