@@ -117,6 +117,12 @@ pub State is saved_state.Stored {
         or tx.members.new_roles().all(it => not roles.is_master(it.role)),
     )
 
+    // Every account is given a name as it's added.
+    adds_nobody = names.all_changes(before.names, (_, old_name, _) => old_name is not none)
+    added_by_master =
+      tx.keeps_rule("only a master adds someone", adds_nobody or roles.is_master(tx.role))
+    proved require added_by_master
+
     only_own_name = names.all_changes(before.names, (member_id, _, _) => member_id == tx.user_id)
     named_by_master = tx.keeps_rule(
       "only a master can set someone else's name",

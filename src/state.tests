@@ -69,6 +69,12 @@ test "only a head master makes someone a master" {
     == if is_allowed { "" } else { "only a head master makes someone a master" }
 }
 
+test "only a master adds someone" {
+  expect broken_by("usta", :master, db => db.names.insert("can", "Can")) == ""
+  expect broken_by(each("can", "elif", ""), :apprentice, db => db.names.insert("can", "Can"))
+    == "only a master adds someone"
+}
+
 test "only a master can set someone else's name" {
   expect broken_by("elif", :apprentice, db => db.names.put("elif", "Elif")) == ""
   expect broken_by("usta", :master, db => db.names.put("elif", "Elif")) == ""
