@@ -61,4 +61,3 @@ tr:has(.withdrawn) > td:not(.wrap) { color: var(--muted-foreground); text-decora
 .sign-in-again[open] { display: grid; gap: 1rem }
 .sign-in-again > .row { order: -1 }
 .sign-in-again::backdrop { background: var(--background) }
-fieldset[name=code] { display: contents }

@@ -17,7 +17,6 @@ import ./reset
 test "each route keeps users apart" with scenarios {
   set_time_limit(5m)
   access_test.run(play, set_up_users, [
-    :shared("/_calls/account/join"),
     :shared("/_calls/reset/*"),
 
     // These have the kiln's usual loss, which is everyone's. privacy.stet proves that they
