@@ -7,12 +7,13 @@ import ./reset
 import ./roles { Role }
 import ./sets { look_at_set, tulips }
 
-// Returns someone whom the admin has invited, and their account's id.
-pub fn invited(name: Str, role: Role = :apprentice) -> (TestClient, Text) {
+// Returns someone whom the admin has invited, and their account's id. `login` starts their address,
+// and is also their name unless they're given one.
+pub fn invited(login: Str, role: Role = :apprentice, name: Str? = none) -> (TestClient, Text) {
   (admin, since) = (signed_in("admin"), checkpoint())
-  admin.send(Server.people.invite(name, "{name.lower_ascii()}@example.com", role))
-  anonymous().send(Server.reset.set_password(mailed_code(name, since), "a-password"))
-  (signed_in(name), id_of(admin, name.lower_ascii()))
+  admin.send(Server.people.invite(name else login, "{login.lower_ascii()}@example.com", role))
+  anonymous().send(Server.reset.set_password(mailed_code(login, since), "a-password"))
+  (signed_in(login), id_of(admin, login.lower_ascii()))
 }
 
 fn id_of(staff: TestClient, name: Str) -> Text {
