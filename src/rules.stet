@@ -11,6 +11,16 @@ fn inside<T>(stored: Private<T>) -> read T {
 
 fn sorting_in(stored: Private<Batch>?) -> Sorting? { inside(try stored).sorting() }
 
+// ## Names
+
+// An older release let people share a name, so this only looks at those that change.
+fn new_names_are_free(before: State, after: State) -> Bool {
+  after.names.all_changes(before.names, (id, _, new_name) => {
+    name = new_name else return true
+    not after.is_name_taken(name, id)
+  })
+}
+
 // ## Sets
 
 fn sets_changed_by_master(before: State, after: State, tx: saved_state.Tx) -> Bool {

@@ -18,6 +18,7 @@ import ../share/tally { Tally }
 import ../share/terms { Terms }
 import ./roles
 import ./roles { Role }
+import ./spelling { comparable }
 
 // A form shows the message that follows each `where`.
 pub type UserName = Text
@@ -117,18 +118,18 @@ pub State is saved_state.Stored {
         or tx.members.new_roles().all(it => not roles.is_master(it.role)),
     )
 
-    // Every account is given a name as it's added.
-    adds_nobody = names.all_changes(before.names, (_, old_name, _) => old_name is not none)
-    added_by_master =
-      tx.keeps_rule("only a master adds someone", adds_nobody or roles.is_master(tx.role))
-    proved require added_by_master
-
-    only_own_name = names.all_changes(before.names, (member_id, _, _) => member_id == tx.user_id)
+    // Every account is given a name as it's added, so this covers adding someone too.
     named_by_master = tx.keeps_rule(
-      "only a master can set someone else's name",
-      only_own_name or roles.is_master(tx.role),
+      "only a master gives or changes a name",
+      names.all_changes(before.names, (_, _, _) => roles.is_master(tx.role)),
     )
     proved require named_by_master
+
+    name_is_free = tx.keeps_rule(
+      "nobody is given a name that someone else has",
+      new_names_are_free(before, after),
+    )
+    proved require name_is_free
 
     sets_by_master = tx.keeps_rule(
       "only a master changes a set, and never their own",
@@ -255,6 +256,16 @@ pub State is saved_state.Stored {
 
     proved require if before.is_valid() and checks.have_passed() { after.is_valid() }
   }
+}
+
+// Whether anyone but `owner_id` has this name, even if they're disabled or only invited.
+fn State.is_name_taken(self, name: Str, owner_id: Str) -> Bool {
+  claim result == any id: Text {
+    id != owner_id and @names.row(id) is some(other) and comparable(other) == comparable(name)
+  }
+
+  wanted = comparable(name)
+  @names.all().to_list().any(((id, other)) => id != owner_id and comparable(other) == wanted)
 }
 
 // ## Changing rows

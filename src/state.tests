@@ -69,16 +69,22 @@ test "only a head master makes someone a master" {
     == if is_allowed { "" } else { "only a head master makes someone a master" }
 }
 
-test "only a master adds someone" {
-  expect broken_by("usta", :master, db => db.names.insert("can", "Can")) == ""
-  expect broken_by(each("can", "elif", ""), :apprentice, db => db.names.insert("can", "Can"))
-    == "only a master adds someone"
+test "only a master gives or changes a name" {
+  id = each("elif", "can")
+  expect broken_by("usta", :master, db => db.names.put(id, "Deniz")) == ""
+  expect broken_by(each("can", "elif", ""), :apprentice, db => db.names.put(id, "Deniz"))
+    == "only a master gives or changes a name"
 }
 
-test "only a master can set someone else's name" {
-  expect broken_by("elif", :apprentice, db => db.names.put("elif", "Elif")) == ""
-  expect broken_by("usta", :master, db => db.names.put("elif", "Elif")) == ""
-  expect broken_by("can", :apprentice, db => db.names.put("elif", "Elif")) != ""
+test "nobody is given a name that someone else has" {
+  rule = "nobody is given a name that someone else has"
+  expect broken_by("usta", :master, db => db.names.put("elif", "ELİF KAYA")) == ""
+  expect broken_by("usta", :head_master, db => db.names.put(each("usta", "can"), "elıfkaya"))
+    == rule
+  expect broken_by("usta", :master, db => {
+    db.names.put("elif", "Can")
+    db.names.put("can", "Can")
+  }) == rule
 }
 
 test "only a master changes a set, and never their own" {
