@@ -1,7 +1,6 @@
 # Notes
 
 ## Open questions
-- **Should a master control people's names?** Today anyone can take any name. Two apprentices called Elif, or two of one apprentice's sets in the same motif, look alike at the kiln, so outcomes could go on the wrong batch. A master who takes another's name can't be told from them in the history. The alternative is unique names that only a master changes, and a number for each set.
 - **How far back can a batch be dated?** Today any past day will do, even one before its set was assigned, and the kiln lists it first. The alternative is to refuse those, which would also refuse tiles that were painted before the master entered the set.
 
 ## Rules that always hold
@@ -9,6 +8,7 @@ Who may do what:
 - An apprentice sees their own sets, batches and rates, and nobody else's. All that they learn of other people's work is the kiln's usual loss.
 - A master sees everyone's work. A visitor who hasn't signed in sees nothing.
 - Only a master adds someone, by inviting them. Nobody creates an account of their own.
+- Only a master changes a name, and never to one that someone else has, even someone who is disabled or only invited. Nobody is invited under such a name either.
 - Only a master assigns, changes, closes or deletes a set, and never their own.
 - Only the apprentice whose set it is logs a batch, and only while the set is open.
 - Only a master enters, corrects or takes back a batch's outcomes, and never for tiles that they painted themselves.
@@ -40,5 +40,6 @@ What's kept:
 - A set has 1 to 2,000 tiles, and a batch 1 to 1,000. A batch's number is never used again, even if it's withdrawn.
 - The history has a line for each thing that a save changed. It shows people by their present names, and says of each line whether it was the painter's doing or a master's.
 - Days are Türkiye's. A set can't be given a due date that has passed, and is overdue from the day after, unless it's finished or closed. That stops nothing.
+- People who shared a name before names had to differ keep it until a master changes it, and it stops nothing else. An invitation can be sent again under the name that it has.
 - Masters invite and disable apprentices, and only a head master gives roles.
 - A set is only assigned to an apprentice whose account isn't disabled. Their sets stay if they leave or become a master, and an invitation can't be withdrawn while it has one.

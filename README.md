@@ -8,6 +8,8 @@ A web app for a Turkish ceramics cooperative, written in Stet. A master assigns 
 
 That account is the head master. People join by invitation only, so invite apprentices under People, and then assign a set in the Workshop. `stet run` prints the mail that it would send, and a built server does so with SMTP=log. The tests and `--watch` need Node 22.15 or later.
 
+A name can't be given to a second person. Names are compared without their case, spaces or invisible characters, and with i, ı, I and İ as one letter. Other letters that merely look alike count as different, such as s and ş, l and I, or a Latin and a Cyrillic a, so two names can still be made to look the same.
+
 ## What's proved and what's tested
 The proofs take Stet's store and sign-in on trust, and say nothing of a call that panics. Which day it is in Türkiye is only tested, and each rule about a day goes by that.
 
@@ -18,7 +20,7 @@ The proofs take Stet's store and sign-in on trust, and say nothing of a call tha
 - Only its painter or a master changes a batch, and it's never deleted. It's only corrected or withdrawn while it awaits firing, and isn't recounted in the change that sorts it. Once it's withdrawn, it never changes.
 - Each change to a batch is recorded with who made it and when. The history has nothing else, and is never altered.
 - An apprentice makes at most 500 changes to batches in a day. That the index which counts them goes by the right person and day is only tested.
-- Only a master adds someone to the workshop's names, or sets someone else's.
+- Only a master gives or changes a name, and never to one that someone else has. Which spellings count as the same name is only tested (src/spelling.stet).
 - A set's batches and history belong to its apprentice, who has a name. A new release also checks this of the data that it starts on. The other rules are about changes, so they say nothing of what an older release saved.
 
 Those rules go by the caller's role. That only a head master makes someone a master is checked as each change is saved, but isn't proved.
@@ -58,5 +60,5 @@ For a hosting service, run `stet release --verify --target x86_64-linux-gnu` and
 - HOST=0.0.0.0 serves other machines, and PORT is 8080 by default. HOSTS lists the names that people call it by, separated by commas, such as notes.example.com or a router's nas.lan or nas.fritz.box. The server refuses any other, apart from an address or a local name such as localhost.
 - STET_BEHIND_PROXY=https says that a proxy in front of it handles TLS. With no proxy, as on a local network, set it to `none`. Passwords and cookies then travel unencrypted.
 - DATA is the folder that it saves in, which has to be on a disk that lasts. After the first start, set DATA_THERE=1, so that it won't start empty if that disk is missing. Back it up with `out/backup --from FOLDER --to NEW_FOLDER`, and never with cp.
-- ADMIN_EMAIL and ADMIN_PASSWORD add a head master, who can demote or disable any other. Use an address that's yours, since its mail can reset the password. If no head master can sign in, a new address adds another.
+- ADMIN_EMAIL and ADMIN_PASSWORD add a head master, who can demote or disable any other. Use an address that's yours, since its mail can reset the password. If no head master can sign in, a new address adds another, under the first free name of "Head master", "Head master 2" and so on.
 - SMTP is the mail relay's HOST:PORT, and SMTP_LOGIN is user:password@HOST if it needs a login. MAIL_FROM is the sender's address, and SITE_URL is where a mail's links lead. Without mail, nobody can be invited or reset a password.

@@ -45,6 +45,10 @@ pub fn Caller.permit(self, action: Action, painter_id: Str) {
   if refusal(action, painter_id == @id, @is_master) is some(reason) { fail calls.forbidden(reason) }
 }
 
+pub fn Caller.permit_renaming(self) {
+  if not @is_master { fail calls.forbidden("Only a master can change a name.") }
+}
+
 pub fn State.set_to_act_on(self, caller: Caller, id: Str, action: Action) -> TileSet {
   claim if not @shows_set_to(caller, id) { fails reason and identical(reason, no_such_set()) }
 

@@ -106,14 +106,14 @@ fn try_to_meddle(outsider: TestClient, seen: Seen<BatchRef>) {
 fn choose_passwords(master: TestClient, outsiders: [TestClient]) {
   for i, outsider in outsiders {
     since = checkpoint()
-    master.send(Server.people.invite("New", "new{i}@example.com", :apprentice))
+    master.send(Server.people.invite("New {i}", "new{i}@example.com", :apprentice))
     outsider.send(Server.reset.set_password(mailed_code("new{i}", since), "a-password"))
   }
 }
 
 const only_for_masters = """
   /_calls/people/* /_calls/kiln/* /_calls/sorting/* /_calls/sets/assign /_calls/sets/change_terms
-  /_calls/sets/set_closed /_calls/sets/delete
+  /_calls/sets/set_closed /_calls/sets/delete /_calls/account/rename
   """
 
 // List what a lower role may use after `except`, so that a route that's added later is refused too.
@@ -128,7 +128,7 @@ fn set_up_users(name: Str) -> Customer {
   (user, signed_out, admin) = (joined(name), joined("old-{name}"), signed_in("admin"))
   expect signed_out.post("/_calls/sign_out", "").status() == 204
   ((usta, _), (leaver, leaver_id)) = (invited("usta-{name}", :master), invited("left-{name}"))
-  admin.send(Server.people.invite("New", "new-{name}@example.com", :apprentice))
+  admin.send(Server.people.invite("New {name}", "new-{name}@example.com", :apprentice))
   set = assign_set(admin, user, 10)
   _ = (log_batch(user, set, 5), assign_set(admin, leaver, 10))
   _ = user.send(Server.batches.amend(set, 1, Edit.of(painted(5), painted(6))))

@@ -28,8 +28,9 @@ export query me(user: User, db: State) -> Me {
 }
 
 export mutation rename(edit db: State, edit tx: Tx, change: Edit<UserName>) -> UserName {
+  state.writer(tx).permit_renaming()
   name = change.over(own_name(db, tx.user_id))
-  db.names.put(tx.user_id, name)
+  db.set_name(tx.user_id, name)
   name
 }
 

@@ -68,14 +68,26 @@ test "a request to join is refused, sends no mail and adds nobody" with scenario
   })
 }
 
-test "a newcomer joins as an apprentice, and changes their name" with scenarios, test_tabs {
+test "an apprentice sees their name, and is told to ask a master" with scenarios, test_tabs {
   play(() => {
-    (_, tab) = (invited("elif"), open_tab("/"))
+    (_, tab) = (invited("elif", name: "Elif Şahin"), open_tab("/"))
     sign_in_by_form(tab, "elif", "a-password")
-    tab.click("Account")
-    tab.type("Your name", "Elif Şahin")
-    tab.click("Change name")
-    tab.click("My sets")
     expect tab.is_visible("Kolay gelsin, Elif Şahin")
+    tab.click("Account")
+    expect tab.texts(css(".card.stack p"))
+      == ["Your name is Elif Şahin.", "Ask a master if it should be changed."]
+    expect not tab.is_visible("Change name")
+  })
+}
+
+test "a master changes their own name, to one that's free" with scenarios, test_tabs {
+  play(() => {
+    tab = invited("usta", :master).0.open_tab("/account")
+    tab.type("Your name", "head master")
+    tab.click("Change name")
+    expect tab.is_visible("That name is taken.")
+    tab.type("Your name", "Ayşe Usta")
+    tab.click("Change name")
+    expect tab.texts(css("header .wide-only")) == ["Ayşe Usta"]
   })
 }

@@ -20,7 +20,7 @@ pub data Entry {
   number: Int,
   revision: Int,
   by: Text,
-  is_by_painter: Bool,  // `by` can't show this, since anyone may take any name.
+  is_by_painter: Bool,  // `by` can't show this, since names change, and older ones may be shared.
   at: Moment,
   change: Change,
 }

@@ -9,6 +9,7 @@ import ./people
 import ./sets { assign_set, id_of, march }
 import ./state { UserName }
 import ./sorting { verdict_of }
+import ./upgrade { play_upgraded }
 
 with scenarios, test_tabs
 
@@ -75,15 +76,15 @@ test "a change to two things at once lists both" {
   })
 }
 
-test "an apprentice who takes a master's name can't pass off a recount as theirs" {
-  play(() => {
-    (master, elif) = (signed_in("admin"), joined("elif"))
+test "an apprentice who once took a master's name can't pass off a recount as theirs" {
+  play_upgraded(() => {
+    (master, elif) = (signed_in("admin"), signed_in("joker"))
     set = assign_set(master, elif, 24)
     _ = log_batch(elif, set, 20)
     _ = master.send(Server.batches.amend(set, 1, Edit.of(painted(20), painted(10))))
     _ = elif.send(Server.batches.amend(set, 1, Edit.of(painted(10), painted(20))))
     _ = elif.send(Server.batches.amend(set, 1, Edit.of(painted(20), painted(10))))
-    _ = elif.send(Server.account.rename(Edit.of("elif", "Head master")))
+    expect elif.send(Server.account.me()).name == master.send(Server.account.me()).name
 
     tab = master.open_tab("/sets/{set}")
     tab.click("History")
@@ -108,11 +109,13 @@ test "the history says whether the painter or a master made each change, whateve
     }
 
     master.send(Server.sorting.sort(look_at(master, set, 1), verdict_of(4, 0, 0)))
-    _ = elif.send(Server.account.rename(Edit.of("elif", name)))
-    _ = master.send(Server.account.rename(Edit.of("Head master", name)))
 
     // Her changes stay the painter's once she's a master too.
     master.send(Server.people.set_role(id_of(elif), :master))
+    renamed = each(copy elif, copy master)
+    renaming = Server.account.rename(Edit.of(renamed.send(Server.account.me()).name, name))
+    _ = renamed.send(renaming) catch e { expect e.message == "That name is taken." }
+
     tab = master.open_tab("/sets/{set}")
     tab.click(css("[role=tab]", text: "History"))
     recounts = by_painter.map(is_hers => Text(if is_hers { "The painter" } else { "A master" }))

@@ -23,7 +23,7 @@ pub fn add_first_admin() {
     "ADMIN_PASSWORD",
     database,
     Role.head_master.rank(),
-    (draft, admin) => { draft.state.names.insert(admin.id, "Head master") },
+    (draft, admin) => { draft.state.name_new_head_master(admin.id) },
   )
 }
 
@@ -67,7 +67,7 @@ Invitation is backend.Change {
     if @role is not :apprentice { roles.check_at_least(staff.role, :head_master) }
     member = password_reset.invite(edit tx, @email, members.as_staff(staff), database)
     members.set_role(edit tx, member.id, @role.rank(), members.as_staff(staff), database)
-    db.names.put(member.id, @name)
+    db.set_name(member.id, @name)
   }
 }
 

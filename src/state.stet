@@ -285,6 +285,23 @@ pub fn State.remove_set(edit self, id: Str) -> Bool {
   true
 }
 
+// Someone who already shares their name can keep it, as when they're invited again.
+pub fn State.set_name(edit self, id: Str, name: UserName) {
+  if @names.get(id) == name { return }
+  if @is_name_taken(name, id) { fail calls.invalid("That name is taken.") }
+  @names.put(id, name)
+}
+
+pub fn State.name_new_head_master(edit self, id: Str) {
+  var name: UserName = "Head master", number = 1
+  while @is_name_taken(name, id) {
+    number += 1
+    name = "Head master {number}"
+  }
+
+  @names.insert(id, name)
+}
+
 // Returns false, and keeps the name, if that person has a set.
 pub fn State.remove_name(edit self, id: Str) -> Bool {
   if @sets.count_by(it => it.apprentice, id) > 0 { return false }

@@ -10,8 +10,17 @@ view AccountScreen() at "/account" in Shell {
   <title>"Your account"</title>
   <h1>"Your account"</h1>
   <div class="columns">
-    <div><NameForm name={@me.name}/></div>
+    <div>
+      if @me.is_master { <NameForm name={@me.name}/> } else { <FixedName name={@me.name}/> }
+    </div>
     <div><PasswordForm/></div>
+  </div>
+}
+
+view FixedName(name: Str) {
+  <div class="card stack">
+    <p>"Your name is " <strong>{name}</strong> "."</p>
+    <p class="muted">"Ask a master if it should be changed."</p>
   </div>
 }
 

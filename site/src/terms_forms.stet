@@ -33,7 +33,7 @@ pub view AssignDialog(apprentices: List<Person>, on.close) {
             "For"
             <select name="apprentice_id" required>
               <option value="">"Choose an apprentice"</option>
-              // Names needn't be unique, so each has its address beside it.
+              // An older release let people share a name, so each has its address beside it.
               for person in apprentices {
                 <option value={person.id}>"{person.name} ({person.email})"</option>
               }
