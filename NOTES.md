@@ -9,6 +9,7 @@ Who may do what:
 - A master sees everyone's work. A visitor who hasn't signed in sees nothing.
 - Only a master adds someone, by inviting them. Nobody creates an account of their own.
 - Only a master changes a name, and never to one that someone else has, even someone who is disabled or only invited. Nobody is invited under such a name either.
+- A master changes only their own name, and those of people whose accounts they may disable.
 - Only a master assigns, changes, closes or deletes a set, and never their own.
 - Only the apprentice whose set it is logs a batch, and only while the set is open.
 - Only a master enters, corrects or takes back a batch's outcomes, and never for tiles that they painted themselves.
@@ -41,5 +42,5 @@ What's kept:
 - The history has a line for each thing that a save changed. It shows people by their present names, and says of each line whether it was the painter's doing or a master's.
 - Days are Türkiye's. A set can't be given a due date that has passed, and is overdue from the day after, unless it's finished or closed. That stops nothing.
 - People who shared a name before names had to differ keep it until a master changes it, and it stops nothing else. An invitation can be sent again under the name that it has.
-- Masters invite and disable apprentices, and only a head master gives roles.
+- Masters invite, rename and disable apprentices. Only a head master gives roles, or renames or disables another master.
 - A set is only assigned to an apprentice whose account isn't disabled. Their sets stay if they leave or become a master, and an invitation can't be withdrawn while it has one.

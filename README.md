@@ -27,7 +27,7 @@ Those rules go by the caller's role. That only a head master makes someone a mas
 
 That a batch's outcomes add up is part of its type, so it's checked whenever a batch is made or read from the disk.
 
-**What's accepted** is proved for the ten mutations of sets, batches and outcomes (src/requests.stet). Each succeeds just when it's valid, comes from someone who may make it, and is about what they last saw. It then saves what was asked, and touches no other set or batch.
+**What's accepted** is proved for the ten mutations of sets, batches and outcomes, and for renaming someone under People (src/requests.stet). Each succeeds just when it's valid, comes from someone who may make it, and is about what they last saw. It then saves what was asked, and touches no other set or batch, or for a renaming, no other name.
 
 **The figures** are proved from the saved batches to the reply, for the three queries that send sets (src/figures.stet).
 - A set's accepted tiles, faults, kiln losses and waiting tiles are the totals of its saved batches. A withdrawn batch counts for nothing.

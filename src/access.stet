@@ -45,8 +45,19 @@ pub fn Caller.permit(self, action: Action, painter_id: Str) {
   if refusal(action, painter_id == @id, @is_master) is some(reason) { fail calls.forbidden(reason) }
 }
 
-pub fn Caller.permit_renaming(self) {
-  if not @is_master { fail calls.forbidden("Only a master can change a name.") }
+// Whether someone of this rank may disable or rename another's account. Nobody manages their own.
+pub fn manages_account(id: Str, rank: Int, other: members.Member) -> Bool {
+  other.role < rank or (other.role == rank and rank >= Role.head_master.rank() and other.id != id)
+}
+
+// An apprentice is refused before anything is looked up, so they can't tell which names are taken.
+pub fn permit_renaming(tx: saved_state.Tx, id: Str) {
+  if not roles.is_master(tx.role) { fail calls.forbidden("Only a master can change a name.") }
+  if id == tx.user_id { return }
+  member = tx.members.get(id) else fail calls.not_found("There's no such person.")
+  if not manages_account(tx.user_id, tx.role, member) {
+    fail calls.forbidden("Only a head master can change another master's name.")
+  }
 }
 
 pub fn State.set_to_act_on(self, caller: Caller, id: Str, action: Action) -> TileSet {

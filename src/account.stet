@@ -12,7 +12,7 @@ pub type Names = store.Table<Text, UserName>
 
 pub fn name_of(names: Names, user_id: Str) -> Text { names.get(user_id) else "" }
 
-fn own_name(db: State, user_id: Str) -> UserName {
+fn saved_name(db: State, user_id: Str) -> UserName {
   db.names.get(user_id) else panic("every account is given a name")
 }
 
@@ -21,16 +21,20 @@ pub data Me { id: Text, name: UserName, is_master: Bool, is_head_master: Bool }
 export query me(user: User, db: State) -> Me {
   Me {
     id: user.id,
-    name: own_name(db, user.id),
+    name: saved_name(db, user.id),
     is_master: roles.is_master(user.role),
     is_head_master: user.role >= Role.head_master.rank(),
   }
 }
 
 export mutation rename(edit db: State, edit tx: Tx, change: Edit<UserName>) -> UserName {
-  state.writer(tx).permit_renaming()
-  name = change.over(own_name(db, tx.user_id))
-  db.set_name(tx.user_id, name)
+  change_name(edit db, tx, tx.user_id, change)
+}
+
+pub fn change_name(edit db: State, tx: Tx, id: Str, change: Edit<UserName>) -> UserName {
+  state.permit_renaming(tx, id)
+  name = change.over(saved_name(db, id))
+  db.set_name(id, name)
   name
 }
 

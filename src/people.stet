@@ -1,10 +1,10 @@
 // What masters do to other people's accounts. Each can change those of a lower rank, and head
-// masters can also demote or disable each other. Nobody can change their own, so a head master is
-// always left.
+// masters can also rename, demote or disable each other. Nobody can demote or disable themselves,
+// so a head master is always left.
 //
 // Nothing here sets a password or an address, since whoever can do that can sign in as anyone, and
 // read what's private to them. People choose their own passwords, by a link that's mailed to them.
-import calls
+import calls { Edit }
 import server/backend { After, Staff, Tx }
 import server/members
 import server/password_reset
@@ -13,6 +13,7 @@ import ./account { UserName }
 import ./account_mail
 import ./roles
 import ./roles { Role }
+import ./state
 import ./state { database, State }
 
 // If the role went to whoever joined first, a stranger could take over a new server. If no admin
@@ -45,10 +46,7 @@ export query list(staff: Staff) -> List<Person> {
     role: roles.with_rank(member.role),
     is_invited: member.invited,
     is_disabled: member.disabled,
-    may_change: member.role < staff.role
-      or (member.role == staff.role
-        and staff.role >= Role.head_master.rank()
-        and member.id != staff.id),
+    may_change: state.manages_account(staff.id, staff.role, member),
   })
 }
 
@@ -77,6 +75,10 @@ export mutation withdraw(staff: Staff, edit db: State, edit tx: Tx, id: Text) {
   if not db.remove_name(id) {
     fail calls.invalid("They've been assigned a set. Delete that first.")
   }
+}
+
+export mutation rename(edit db: State, edit tx: Tx, id: Text, change: Edit<UserName>) -> UserName {
+  account.change_name(edit db, tx, id, change)
 }
 
 export mutation set_role(staff: Staff, edit _db: State, edit tx: Tx, id: Text, role: Role) {

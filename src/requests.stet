@@ -8,12 +8,40 @@ import server/backend { Tx }
 import ../share/batch { Painting, Verdict }
 import ../share/calendar { workshop_day }
 import ../share/terms { Terms }
+import ./account { UserName }
 import ./batches
 import ./batches { BatchRef }
+import ./people
 import ./sets
 import ./sets { SetRef }
 import ./sorting
 import ./state { BatchKey, State, TileSet }
+
+// ## Names
+
+pub fn rename(edit db: State, edit tx: Tx, id: Text, change: Edit<UserName>) -> UserName {
+  spec rank = (old tx).role
+  spec is_allowed = rank >= 1
+    and (id == (old tx).user_id
+      or ((old tx).members.get(id) is some(member)
+        and (member.role < rank or (member.role == rank and rank >= 5))))
+  claim succeeds
+    == (is_allowed
+      and (old db).names.row(id) is some(was)
+      and change.over(was) returns typed
+      and (typed == was or not (old db).someone_else_has(typed, id)))
+  claim if succeeds {
+    (old db).names.row(id) is some(was)
+      and result == change.over(was)
+      and db.names.row(id) == result
+  }
+
+  claim every other: Text {
+    other == id or db.names.row(other) == (old db).names.row(other)
+  }
+
+  people.rename(edit db, edit tx, id, change)
+}
 
 // ## Sets
 

@@ -2,6 +2,12 @@
 // so it can't give anything away.
 part of state
 
+pub spec fn State.someone_else_has(self, name: Str, owner_id: Str) -> Bool {
+  any id: Text {
+    id != owner_id and @names.row(id) is some(other) and comparable(other) == comparable(name)
+  }
+}
+
 pub spec fn State.saved_set(self, id: Str) -> TileSet? { @sets.row(id) }
 
 // These lists are in the order of their tables' keys.

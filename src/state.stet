@@ -260,12 +260,12 @@ pub State is saved_state.Stored {
 
 // Whether anyone but `owner_id` has this name, even if they're disabled or only invited.
 fn State.is_name_taken(self, name: Str, owner_id: Str) -> Bool {
-  claim result == any id: Text {
-    id != owner_id and @names.row(id) is some(other) and comparable(other) == comparable(name)
-  }
+  claim result == @someone_else_has(name, owner_id)
 
   wanted = comparable(name)
-  @names.all().to_list().any(((id, other)) => id != owner_id and comparable(other) == wanted)
+  @names.all().keys().any(id => {
+    id != owner_id and @names.get(id) is some(other) and comparable(other) == wanted
+  })
 }
 
 // ## Changing rows

@@ -13,7 +13,7 @@ import ./batches { log_batch }
 import ./main { mail_settings }
 import ./people { invited }
 import ./roles { Role }
-import ./sets { assign_set }
+import ./sets { assign_set, id_of }
 import ./state { Version }
 
 data EarlierSet {
@@ -99,5 +99,11 @@ test "people who already share a name keep it, and it blocks nothing else" with 
     _ = master.send(Server.account.rename(Edit.of("Head master", "Head master")))
     _ = invited("deniz")
     expect invited("fourth-can", name: "Can") fails e and e.message == "That name is taken."
+
+    // Once it's changed, it has to be to a name that's free.
+    id = id_of(signed_in("other-can"))
+    expect master.send(Server.people.rename(id, Edit.of("Can", "CAN"))) fails e
+      and e.message == "That name is taken."
+    expect master.send(Server.people.rename(id, Edit.of("Can", "Can Demir"))) == "Can Demir"
   })
 }

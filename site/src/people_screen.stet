@@ -1,5 +1,7 @@
 // The masters' list of accounts. For anyone else the query is refused, and they get the error page.
 import avatar { Avatar }
+import editing { Draft }
+import widgets/dialog
 import widgets/menus
 import widgets/toasts
 import ../../src/account
@@ -57,6 +59,8 @@ view InviteForm(gives_roles: Bool) {
 }
 
 view PersonRow(person: Person, gives_roles: Bool) {
+  var is_renaming = false
+
   <li tabindex="-1">
     <Avatar name={person.name}/>
     <div>{person.name} <small>"{title_of(person.role)} · {person.email}"</small></div>
@@ -64,6 +68,7 @@ view PersonRow(person: Person, gives_roles: Bool) {
     if person.is_disabled { <span class="badge warning">"Disabled"</span> }
     if person.may_change {
       <MoreMenu name={person.email}>
+        <menus.MenuItem on.click={@is_renaming = true}>"Change name"</menus.MenuItem>
         for role in Role.all.filter(it => gives_roles and it != person.role) key role {
           <menus.MenuItem on.click={await Server.people.set_role(person.id, role)}>
             "Make {title_of(role).lower_ascii()}"
@@ -81,5 +86,31 @@ view PersonRow(person: Person, gives_roles: Bool) {
         }
       </MoreMenu>
     }
+    if @is_renaming {
+      <RenameDialog person={person} on.close={@is_renaming = false}/>
+    }
   </li>
+}
+
+view RenameDialog(person: Person, on.close) {
+  var draft = Draft<account.UserName>.of(person.name)
+
+  <dialog.Dialog aria-label="Change a name" on.close={on.close()}>
+    <h2>"Change a name"</h2>
+    <p class="muted">{person.email}</p>
+    <form
+      edits={edit @draft}
+      key={person.id}
+      on.submit={
+        await Server.people.rename(person.id, form)
+        on.close()
+      }
+    >
+      <Field label="Name" value={edit @draft} required autocomplete="off"/>
+      <footer>
+        <button type="button" on.click={on.close()}>"Cancel"</button>
+        <button class="primary">"Save"</button>
+      </footer>
+    </form>
+  </dialog.Dialog>
 }
