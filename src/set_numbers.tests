@@ -1,10 +1,10 @@
 // Each tray can be told from the others by its painter, its set's number and its batch's.
 import test_tabs { css }
-import server/scenarios
+import server/scenarios { kill, start }
 import ./account { joined, signed_in }
 import ./batches { log_batch }
 import ./main { play }
-import ./sets { assign_set }
+import ./sets { assign_set, look_at_set }
 
 with scenarios, test_tabs
 
@@ -20,5 +20,73 @@ test "two of an apprentice's sets in one motif are told apart at the kiln" {
     expect tab.texts(css("article h2")) == ["Elif, 12 tiles", "Elif, 12 tiles"]
     expect tab.texts(css("article .heading p"))
       == ["Lale · Set 1 · Batch 1 · Painted Mar 1", "Lale · Set 2 · Batch 1 · Painted Mar 1"]
+  })
+}
+
+// The Bool is whether it's Can's, and a u8 picks one of the sets that are left.
+type Step = assign(Bool) | log(u8) | delete(u8) | close(u8) | restart
+type Steps = List<Step> where it.size <= 15
+
+data PlainSet { id: Text, painter: Int, number: Int, batches: Int = 0, is_closed: Bool = false }
+
+test "each card at the kiln names its own tray, whatever has been done to the sets" (steps: Steps) {
+  set_time_limit(2m)
+  play(() => {
+    (master, names) = (signed_in("admin"), ["Elif", "Can"])
+    painters = names.map(name => joined(name))
+    var model = List<PlainSet>()
+    for step in [Step.assign(false), Step.assign(false), Step.assign(true)] + steps {
+      match step {
+        :assign(is_cans) => {
+          painter = if is_cans { 1 } else { 0 }
+          highest = model.filter(it => it.painter == painter).map(it => it.number).max() else 0
+          id = assign_set(master, painters[painter], 24)
+          model.push(PlainSet { id, painter, number: highest + 1 })
+        }
+        :restart => {
+          kill()
+          start([])
+        }
+        _ if model.is_empty() => {}
+        :log(pick) => {
+          edit set = model[pick % model.size]
+          if set.is_closed { continue }
+          _ = log_batch(painters[set.painter], set.id, 12)
+          set.batches += 1
+        }
+        :delete(pick) => {
+          if model[pick % model.size].batches > 0 { continue }
+          master.send(Server.sets.delete(look_at_set(master, model.remove(pick % model.size).id)))
+        }
+        :close(pick) => {
+          edit set = model[pick % model.size]
+          set.is_closed = not set.is_closed
+          master.send(Server.sets.set_closed(look_at_set(master, set.id), set.is_closed))
+        }
+      }
+    }
+
+    var trays = List<(Text, Text)>()
+    for edit set in model {
+      if not set.is_closed {
+        _ = log_batch(painters[set.painter], set.id, 12)
+        set.batches += 1
+      }
+
+      for batch in 1..=set.batches {
+        trays.push(
+          (
+            "{names[set.painter]}, 12 tiles",
+            "Lale · Set {set.number} · Batch {batch} · Painted Mar 1",
+          )
+        )
+      }
+    }
+
+    tab = master.open_tab("/kiln")
+    (headings, lines) = (tab.texts(css("article h2")), tab.texts(css("article .heading p")))
+    cards = List.filled_by(headings.size, i => (copy headings[i], copy lines[i]))
+    expect Set.of(cards).size == cards.size
+    expect cards == trays
   })
 }
