@@ -22,6 +22,7 @@ What the numbers mean:
 - The number to start is the fewest that, with the tiles that await firing, would finish the set after the usual losses.
 
 What's kept:
+- No two of an apprentice's sets share a number, and a set's number never changes.
 - A set stays with its apprentice, and one that has batches is never deleted.
 - An apprentice logs, corrects or withdraws batches at most 500 times in a day, over all their sets, so that none can swamp the masters' screens. Masters have no limit.
 - No batch is painted on a day that hasn't come yet.
@@ -38,6 +39,7 @@ What's kept:
 - A set is finished as soon as it has enough accepted tiles, and is underway again if a correction or a higher number undoes that. It takes batches until a master closes it, and spare tiles don't carry over to another set.
 - A late Close is accepted, even if someone else has closed and reopened the set meanwhile.
 - A closed set's waiting batches can still be corrected and sorted, and its tiles still count in its painter's overall rate.
+- Each apprentice's sets are numbered separately: 1 for the first, and then one more than the highest that they have. So if their highest is deleted, which takes a set with no batches, its number is used again.
 - A set has 1 to 2,000 tiles, and a batch 1 to 1,000. A batch's number is never used again, even if it's withdrawn.
 - The history has a line for each thing that a save changed. It shows people by their present names, and says of each line whether it was the painter's doing or a master's.
 - Days are Türkiye's. A set can't be given a due date that has passed, and is overdue from the day after, unless it's finished or closed. That stops nothing.

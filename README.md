@@ -16,6 +16,7 @@ The proofs take Stet's store and sign-in on trust, and say nothing of a call tha
 **What may be saved** is proved for every mutation, including any that's added later, and is also checked as each change is saved (src/rules.stet).
 - Only a master enters or changes a batch's outcomes, and never for their own tiles. The outcomes name the master who entered them, and a correction keeps the time of the sorting.
 - Only a master changes a set, and never their own. A set names who assigned it and when, stays with its apprentice, isn't given a due date that has passed, and isn't deleted if it has batches.
+- A new set's number is one more than its apprentice's highest, and never changes. No two of their sets share one. The server gives an older release's sets their numbers as it starts, which is the one change to a set that needs no master. That it numbers them all, oldest first, is only tested.
 - Only its apprentice logs a batch for a set, and only while it's open. A new batch awaits firing and has the set's next number. No batch is dated in the future.
 - Only its painter or a master changes a batch, and it's never deleted. It's only corrected or withdrawn while it awaits firing, and isn't recounted in the change that sorts it. Once it's withdrawn, it never changes.
 - Each change to a batch is recorded with who made it and when. The history has nothing else, and is never altered.
@@ -54,7 +55,7 @@ That a batch's outcomes add up is part of its type, so it's checked whenever a b
 - site/ is the page, which starts in site/src/app.stet. It uses Stet's look, data tables, dialogs, menus, tabs and toasts. It leaves out the combobox, since a plain select holds a workshop's apprentices, and suits a phone better.
 
 ## Putting it online
-Stet's pages are experimental. Run `stet accept` before a release if the saved types have changed.
+Stet's pages are experimental. Run `stet accept` before a release if the saved types have changed. A release from before sets had numbers won't start on data that has them, so back up before you upgrade from one.
 
 For a hosting service, run `stet release --verify --target x86_64-linux-gnu` and then `stet deploy docker`, which adds a Dockerfile and out/backup. Ship everything in out/, and give it these settings. `stet doc DEPLOY BACKUPS` has the rest.
 - HOST=0.0.0.0 serves other machines, and PORT is 8080 by default. HOSTS lists the names that people call it by, separated by commas, such as notes.example.com or a router's nas.lan or nas.fritz.box. The server refuses any other, apart from an address or a local name such as localhost.

@@ -51,6 +51,7 @@ spec fn is_planned_for(
 
   SetSummary { fired, waiting, odds, .. } = summary
   summary.apprentice_id == set.apprentice_id
+    and summary.number == set.number
     and summary.terms == set.terms
     and summary.status == status_of(set, fired, conditions.today)
     and odds.kiln_loss == conditions.kiln_loss

@@ -13,6 +13,7 @@ import ./state { Caller, State }
 pub data WaitingBatch {
   batch: ShownBatch,
   painter: Text,
+  set_number: Int,
   motif: Text,
   pattern: Pattern,
   may_sort: Bool,
@@ -40,12 +41,13 @@ fn waiting_batches(db: State, caller: Caller) -> List<WaitingBatch> {
   for row in db.all_batches(caller).all_by(it => it.waiting_since) {
     (key, stored) = (row.key(), row.value())
     batch = caller.open(stored) else panic("a master sees every batch")
-    terms = db.set_to_see(caller, key.0).terms
+    set = db.set_to_see(caller, key.0)
     waiting.push(WaitingBatch {
       batch: batches.shown(db.names, key, batch),
       painter: account.name_of(db.names, stored.owner),
-      motif: terms.motif,
-      pattern: terms.pattern,
+      set_number: set.number,
+      motif: set.terms.motif,
+      pattern: set.terms.pattern,
       may_sort: caller.may(:sort_batch, stored.owner),
     })
   }

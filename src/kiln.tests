@@ -48,7 +48,8 @@ test "the form counts along with the master, and is only saved once it adds up" 
     type_verdict(tab, 9, 2, 1)
     expect tab.is_visible("Adds up to 12")
     tab.click("Save outcomes")
-    expect tab.is_visible("Sorted elif's batch 1 of Lale.") and tab.count(css("article")) == 0
+    expect tab.is_visible("Sorted elif's batch 1 of Lale, Set 1.")
+      and tab.count(css("article")) == 0
     expect summary_of(elif, set).fired == Tally { accepted: 9, faults: 2, kiln_losses: 1 }
   })
 }

@@ -16,6 +16,7 @@ import ./people
 import ./privacy   // so that it's proved
 import ./requests  // likewise
 import ./routes
+import ./state
 import ./state { database }
 
 // Nothing else can look inside a saved batch or its history.
@@ -35,6 +36,7 @@ fn main() {
     // After a deploy, a returning visitor then downloads only what has changed in the scripts.
     earlier_pages.remember(edit page, database.upload_folder().path)
     people.add_first_admin()
+    state.number_older_sets()
 
     // Up to four cores serve requests. They share what's provided above, and each has its own
     // copy of anything that's created inside this call (stet doc SERVICE.cores).

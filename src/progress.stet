@@ -16,6 +16,7 @@ pub data SetSummary {
   key id: Text,
   apprentice_id: Text,
   apprentice: Text,
+  number: Int,
   terms: Terms,
   status: Status,
   fired: Tally,
@@ -161,6 +162,7 @@ fn sum_up(
     id: set_id,
     apprentice_id: set.apprentice_id,
     apprentice: painter_name,
+    number: set.number,
     terms: set.terms,
     status: status_of(set, fired, conditions.today),
     fired,

@@ -25,6 +25,11 @@ fn new_names_are_free(before: State, after: State) -> Bool {
 
 fn sets_changed_by_master(before: State, after: State, tx: saved_state.Tx) -> Bool {
   after.sets.all_changes(before.sets, (_, old_set, new_set) => {
+    // The server numbers an older release's set by itself, and changes nothing else in it.
+    if old_set is some(was) and was.number == 0 and new_set is some(set) {
+      if set == (TileSet { ..was, number: set.number }) { return true }
+    }
+
     roles.is_master(tx.role)
       and old_set?.apprentice_id != tx.user_id
       and new_set?.apprentice_id != tx.user_id
@@ -34,6 +39,20 @@ fn sets_changed_by_master(before: State, after: State, tx: saved_state.Tx) -> Bo
 fn sets_keep_apprentice(before: State, after: State) -> Bool {
   after.sets.all_changes(before.sets, (_, old_set, new_set) => {
     old_set is none or new_set is none or old_set?.apprentice_id == new_set?.apprentice_id
+  })
+}
+
+fn sets_keep_number(before: State, after: State) -> Bool {
+  after.sets.all_changes(before.sets, (_, old_set, new_set) => {
+    (some(was), some(set)) = (old_set, new_set) else return true
+    was.number == 0 or set.number == was.number
+  })
+}
+
+fn sets_are_numbered_in_turn(before: State, after: State) -> Bool {
+  after.sets.all_changes(before.sets, (_, old_set, new_set) => {
+    set = new_set else return true
+    old_set?.number == set.number or set.number - 1 == before.highest_number(set.apprentice_id)
   })
 }
 
@@ -206,6 +225,16 @@ fn history_belongs_to_painter(before: State, after: State) -> Bool {
   })
 
   new_entries_do and batches_stay_with_painter(before, after)
+}
+
+fn set_numbers_differ(before: State, after: State) -> Bool {
+  after.sets.all_changes(before.sets, (id, old_set, new_set) => {
+    set = new_set else return true
+    if set.number == 0 { return true }
+    if old_set?.number == set.number and old_set?.apprentice_id == set.apprentice_id { return true }
+    after.sets_of(set.apprentice_id)
+      .all(((other_id, other)) => other_id == id or other.number != set.number)
+  })
 }
 
 fn apprentices_have_names(before: State, after: State) -> Bool {

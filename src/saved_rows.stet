@@ -10,6 +10,14 @@ pub spec fn State.someone_else_has(self, name: Str, owner_id: Str) -> Bool {
 
 pub spec fn State.saved_set(self, id: Str) -> TileSet? { @sets.row(id) }
 
+// Whether none of an apprentice's sets has a higher number, and one has this, unless it's 0.
+spec fn State.is_highest_number(self, apprentice_id: Str, number: Int) -> Bool {
+  sets = @saved_sets(apprentice_id)
+  number >= 0
+    and (every (_, set) in sets { set.number <= number })
+    and (number == 0 or any (_, set) in sets { set.number == number })
+}
+
 // These lists are in the order of their tables' keys.
 pub spec fn State.saved_sets(self, painter_id: Str) -> [(Text, TileSet)] {
   @sets.entries().filter(((_, set)) => set.apprentice_id == painter_id)

@@ -1,10 +1,11 @@
 // Each tray can be told from the others by its painter, its set's number and its batch's.
+import tasks
 import test_tabs { css }
 import server/scenarios { kill, start }
 import ./account { joined, signed_in }
 import ./batches { log_batch }
 import ./main { play }
-import ./sets { assign_set, look_at_set }
+import ./sets { assign_set, look_at_set, summary_of }
 
 with scenarios, test_tabs
 
@@ -20,6 +21,29 @@ test "two of an apprentice's sets in one motif are told apart at the kiln" {
     expect tab.texts(css("article h2")) == ["Elif, 12 tiles", "Elif, 12 tiles"]
     expect tab.texts(css("article .heading p"))
       == ["Lale · Set 1 · Batch 1 · Painted Mar 1", "Lale · Set 2 · Batch 1 · Painted Mar 1"]
+
+    card: Text = "article:nth-child(2)"
+    for i, count in [9, 2, 1] {
+      tab.type(css("{card} .side-by-side > :nth-child({i + 1}) input"), "{count}")
+    }
+
+    tab.click(css("{card} button"))
+    expect tab.is_visible("Sorted Elif's batch 1 of Lale, Set 2.")
+    (one, two) = (summary_of(elif, first), summary_of(elif, second))
+    expect (one.number, one.fired.accepted, one.terms.target, one.waiting) == (1, 0, 48, 12)
+    expect (two.number, two.fired.accepted, two.terms.target, two.waiting) == (2, 9, 20, 0)
+    expect two.fired.success_rate() == 82
+    expect can.send(Server.sets.list()).map(it => it.number) == [1]
+  })
+}
+
+test "sets that are assigned at the same time get different numbers" {
+  play(() => {
+    (master, elif) = (signed_in("admin"), joined("Elif"))
+    simulate(only: [], () => {
+      _ = tasks.map_index(3, _ => assign_set(master, elif, 24))
+      expect elif.send(Server.sets.list()).map(it => it.number) == [1, 2, 3]
+    })
   })
 }
 

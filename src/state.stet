@@ -9,6 +9,7 @@ import time
 import server/backend { User }
 import server/members
 import server/private_rows { Private }
+import server/rules { no_caller }
 import server/saved_state
 import server/store
 import ../share/batch { Batch, Painting, Sorting }
@@ -31,6 +32,9 @@ pub data TileSet {
   assigned_at: Moment,
   terms: Terms,
   is_closed: Bool = false,
+
+  // Among its apprentice's sets, from 1. An older release's sets have 0 until the server starts.
+  number: Int = 0,
 }
 
 pub data SetIndexes { apprentice: store.Index<Text> }
@@ -140,6 +144,15 @@ pub State is saved_state.Stored {
     same_apprentice =
       tx.keeps_rule("a set stays with its apprentice", sets_keep_apprentice(before, after))
     proved require same_apprentice
+
+    same_number = tx.keeps_rule("a set's number never changes", sets_keep_number(before, after))
+    proved require same_number
+
+    numbered_in_turn = tx.keeps_rule(
+      "a set's number is one more than its apprentice's highest",
+      sets_are_numbered_in_turn(before, after),
+    )
+    proved require numbered_in_turn
 
     sets_stay =
       tx.keeps_rule("a set that has batches isn't deleted", sets_with_batches_stay(before, after))
@@ -254,6 +267,12 @@ pub State is saved_state.Stored {
       checks.keeps_rule("a set's apprentice has a name", apprentices_have_names(before, after))
     proved require has_name
 
+    numbers_differ = checks.keeps_rule(
+      "no two of an apprentice's sets share a number",
+      set_numbers_differ(before, after),
+    )
+    proved require numbers_differ
+
     proved require if before.is_valid() and checks.have_passed() { after.is_valid() }
   }
 }
@@ -268,12 +287,34 @@ fn State.is_name_taken(self, name: Str, owner_id: Str) -> Bool {
   })
 }
 
+// Returns 0 if they have no sets.
+fn State.highest_number(self, apprentice_id: Str) -> Int {
+  claim @is_highest_number(apprentice_id, result)
+
+  var highest = 0
+  for (_, set) in @sets_of(apprentice_id) { highest = max(highest, set.number) }
+  highest
+}
+
 // ## Changing rows
 // These don't test who is asking. A mutation asks access.stet first, and the rules check afterward.
 
-pub fn State.add_set(edit self, id: Str, take set: TileSet) {
+pub fn State.add_set(edit self, id: Str, set: TileSet) {
   if not @names.has(set.apprentice_id) { panic("every account is given a name") }
-  @sets.insert(id, set)
+  @sets.insert(id, TileSet { ..set, number: @highest_number(set.apprentice_id) + 1 })
+}
+
+// Numbers the sets that an older release saved. Their ids are in the order they were assigned, and
+// each is a change of its own, so a start that's cut short goes on from there the next time.
+pub fn number_older_sets() {
+  unnumbered = database.state().sets.all().to_list().filter(((_, set)) => set.number == 0)
+  for (id, _) in unnumbered {
+    database.change(no_caller(), (db, _) => {
+      if db.sets.get(id) is some(set) and set.number == 0 {
+        db.sets.put(id, TileSet { ..set, number: db.highest_number(set.apprentice_id) + 1 })
+      }
+    })
+  }
 }
 
 pub fn State.put_set(edit self, id: Str, take set: TileSet) { @sets.put(id, set) }

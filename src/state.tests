@@ -5,8 +5,8 @@ import ./sets { march, tulips }
 
 const today = march(1).start_of_day()
 
-fn set_for(apprentice_id: Str) -> TileSet {
-  TileSet { apprentice_id, master_id: "usta", assigned_at: today, terms: tulips(24) }
+fn set_for(apprentice_id: Str, number: Int = 1) -> TileSet {
+  TileSet { apprentice_id, master_id: "usta", assigned_at: today, terms: tulips(24), number }
 }
 
 const waiting = Batch { painting: Painting { tiles: 10, day: march(1) } }
@@ -23,17 +23,19 @@ fn tx_of(user_id: Str, role: Role) -> saved_state.Tx {
 }
 
 // Elif has an open set, whose first batch awaits firing and whose second is sorted, a closed one,
-// and one with a withdrawn batch and a batch that was sorted yesterday.
+// and one with a withdrawn batch and a batch that was sorted yesterday. They're her sets 1, 2
+// and 4. She also has one that an older release saved.
 fn sample_state() -> State {
   var sample = State {}
   sample.names.insert("elif", "Elif Kaya")
   sample.sets.insert("lale", set_for("elif"))
-  sample.sets.insert("closed", TileSet { ..set_for("elif"), is_closed: true })
+  sample.sets.insert("closed", TileSet { ..set_for("elif", number: 2), is_closed: true })
   sample.save_batch(tx_of("elif", :apprentice), ("lale", 1), "elif", waiting)
   sample.save_batch(tx_of("usta", :master), ("lale", 2), "elif", sorted(7, 3))
-  sample.sets.insert("saz", set_for("elif"))
+  sample.sets.insert("saz", set_for("elif", number: 4))
   sample.save_batch(tx_of("elif", :apprentice), ("saz", 1), "elif", withdrawn)
   sample.save_batch(tx_of("usta", :master), ("saz", 2), "elif", sorted(7, 3, at: today - 24h))
+  sample.sets.insert("older", set_for("elif", number: 0))
   sample
 }
 
@@ -89,7 +91,8 @@ test "nobody is given a name that someone else has" {
 
 test "only a master changes a set, and never their own" {
   rule = "only a master changes a set, and never their own"
-  (id, easier) = (each("lale", "new"), TileSet { ..set_for("elif"), terms: tulips(1) })
+  (id, number) = each(("lale", 1), ("new", 5), ("older", 0), ("older", 5))
+  easier = TileSet { ..set_for("elif", number), terms: tulips(1) }
   expect broken_by("usta", :master, db => db.sets.put(id, easier)) == ""
   expect broken_by(each("elif", "can"), :apprentice, db => db.sets.put(id, easier)) == rule
   expect broken_by("elif", :master, db => db.sets.put(id, easier)) == rule
@@ -101,6 +104,28 @@ test "a set stays with its apprentice" {
     == "a set stays with its apprentice"
 }
 
+test "a set's number never changes" {
+  expect broken_by(
+    "usta",
+    :master,
+    db => db.sets.put("lale", set_for("elif", number: each(0, 3, 5))),
+  ) == "a set's number never changes"
+}
+
+test "a set's number is one more than its apprentice's highest" {
+  rule = "a set's number is one more than its apprentice's highest"
+  expect broken_by("usta", :master, db => db.sets.put("new", set_for("elif", number: 5))) == ""
+  expect broken_by("", :apprentice, db => db.sets.put("older", set_for("elif", number: 5))) == ""
+  (id, number) = each(("new", 0), ("new", 3), ("new", 4), ("new", 6), ("older", 1), ("older", 6))
+  expect broken_by("usta", :master, db => db.sets.put(id, set_for("elif", number))) == rule
+}
+
+test "no two of an apprentice's sets share a number" {
+  expect broken_by("usta", :master, db => {
+    for id in ["new", each("newer", "older")] { db.sets.put(id, set_for("elif", number: 5)) }
+  }) == "no two of an apprentice's sets share a number"
+}
+
 test "a set that has batches isn't deleted" {
   expect broken_by("usta", :master, db => db.sets.remove("closed")) == ""
   expect broken_by("usta", :master, db => db.sets.remove("lale"))
@@ -108,23 +133,23 @@ test "a set that has batches isn't deleted" {
 }
 
 test "a set names the master who assigned it, and when" {
-  id = each("lale", "new")
+  (id, number) = each(("lale", 1), ("new", 5))
   set = each(
-    TileSet { ..set_for("elif"), master_id: "ayşe" },
-    TileSet { ..set_for("elif"), assigned_at: today - 24h },
+    TileSet { ..set_for("elif", number), master_id: "ayşe" },
+    TileSet { ..set_for("elif", number), assigned_at: today - 24h },
   )
   expect broken_by("usta", :master, db => db.sets.put(id, set))
     == "a set names the master who assigned it, and when"
 }
 
-fn due_on(day: time.Date?) -> TileSet {
-  TileSet { ..set_for("elif"), terms: Terms { ..tulips(24), due: day } }
+fn due_on(day: time.Date?, number: Int) -> TileSet {
+  TileSet { ..set_for("elif", number), terms: Terms { ..tulips(24), due: day } }
 }
 
 test "a set isn't given a due date that has passed" {
-  id = each("lale", "new")
-  expect broken_by("usta", :master, db => db.sets.put(id, due_on(march(1)))) == ""
-  expect broken_by("usta", :master, db => db.sets.put(id, due_on(march(1).plus_days(-1))))
+  (id, number) = each(("lale", 1), ("new", 5))
+  expect broken_by("usta", :master, db => db.sets.put(id, due_on(march(1), number))) == ""
+  expect broken_by("usta", :master, db => db.sets.put(id, due_on(march(1).plus_days(-1), number)))
     == "a set isn't given a due date that has passed"
 }
 

@@ -6,14 +6,15 @@ import server/rules
 import server/saved_state
 import server/scenarios { run_command, start, wait }
 import server/store
-import ../share/batch { Batch }
+import ../share/batch { Batch, Painting, Sorting, Stage, Verdict }
 import ../share/terms { Terms }
 import ./account { signed_in }
-import ./batches { log_batch }
+import ./batches { log_batch, painted }
 import ./main { mail_settings }
 import ./people { invited }
 import ./roles { Role }
-import ./sets { assign_set, id_of }
+import ./sets { assign_set, id_of, look_at_set, march, tulips }
+import ./sorting { verdict_of }
 import ./state { Version }
 
 data EarlierSet {
@@ -43,19 +44,56 @@ EarlierState is saved_state.Stored {
 const earlier = saved_state.Database<EarlierState>.new()
 
 // Two apprentices are called Can, as is someone who is only invited, and one is "Head master".
+//
+//     Painter  Target  Accepted  Faults  Kiln  Waiting
+//     Elif     48      9         2       1     12       The waiting batch is dated a year ago.
+//     Can      10      0         0       0     0
+//     Elif     20      0         0       0     0
+//     Elif     30      10        5       5     0        closed
 fn save_earlier_workshop() {
   with saved_state.Store = earlier.open(state.store_options) {
     password = members.hash_password("a-password", earlier)
     earlier.change(rules.no_caller(), (db, tx) => {
       master = add_person(edit db, edit tx, "admin", "Head master", password)
       members.set_role(edit tx, master, Role.head_master.rank(), members.allowed_by_app(), earlier)
-      _ = add_person(edit db, edit tx, "elif", "Elif", password)
-      _ = add_person(edit db, edit tx, "can", "Can", password)
+      elif = add_person(edit db, edit tx, "elif", "Elif", password)
+      can = add_person(edit db, edit tx, "can", "Can", password)
       _ = add_person(edit db, edit tx, "other-can", "Can", password)
       _ = add_person(edit db, edit tx, "invited-can", "Can", members.no_password())
       _ = add_person(edit db, edit tx, "joker", "Head master", password)
+
+      var sets = List<Text>()
+      for (apprentice_id, target) in [(copy elif, 48), (can, 10), (copy elif, 20), (elif, 30)] {
+        id = tx.new_id()
+        db.sets.insert(id, EarlierSet {
+          apprentice_id,
+          master_id: master,
+          assigned_at: tx.now,
+          terms: tulips(target),
+          is_closed: target == 30,
+        })
+
+        sets.push(id)
+      }
+
+      last_year = Painting { tiles: 12, day: march(5).plus_months(-12) else never }
+      db.add_batch((copy sets[0], 1), sorted(verdict_of(9, 2, 1), master, tx.now))
+      db.add_batch((copy sets[0], 2), Batch { painting: last_year, revision: 1 })
+      db.add_batch((copy sets[3], 1), sorted(verdict_of(10, 5, 5), master, tx.now))
     })
   }
+}
+
+fn sorted(verdict: Verdict, master_id: Str, at: Moment) -> Batch {
+  stage = Stage.sorted(Sorting { verdict, master_id, at })
+  Batch { painting: painted(verdict.tally().fired()), stage, revision: 1 }
+}
+
+fn EarlierState.add_batch(edit self, key: (Text, Int), batch: Batch) {
+  set = @sets.get(key.0) else never
+  version = Version { batch, by: set.apprentice_id, at: set.assigned_at }
+  @history.insert((copy key.0, key.1, 1), Private(set.apprentice_id, version))
+  @batches.insert(key, Private(set.apprentice_id, batch))
 }
 
 fn add_person(
@@ -71,19 +109,61 @@ fn add_person(
 }
 
 fn either_release() -> u8 {
-  if Env.get("RELEASE") != "earlier" { return main.main() }
+  if Env.args().is_empty() { return main.main() }
   save_earlier_workshop() catch e { panic("{e}") }
   0
 }
 
 // Like `play`, on March 5 and with that workshop's data.
 pub fn play_upgraded(scene: fn()) {
-  settings = mail_settings() + ["RELEASE=earlier", "DATA=data"]
+  play_before_upgrade(() => {
+    start([])
+    scene()
+  })
+}
+
+// The same, but the scene has to start the server.
+fn play_before_upgrade(scene: fn()) {
+  settings = mail_settings() + ["DATA=data"]
   scenarios.run(either_release, autostart: false, settings: settings.map(it => it[..]), () => {
     wait(96h)
-    expect run_command("").exit_code == 0
-    start(["RELEASE=this"])
+    expect run_command("earlier").exit_code == 0
     scene()
+  })
+}
+
+fn numbers_and_targets(login: Str) -> List<(Int, Int)> {
+  signed_in(login).send(Server.sets.list()).map(it => (it.number, Int(it.terms.target)))
+}
+
+test "older sets are numbered as they were assigned, and keep their figures" with scenarios {
+  play_upgraded(() => {
+    (master, elif) = (signed_in("admin"), signed_in("elif"))
+    expect numbers_and_targets("elif") == [(1, 48), (2, 20), (3, 30)]
+    expect numbers_and_targets("can") == [(1, 10)]
+
+    // The kiln's usual loss is 16%, and the painting rates are 77%, 73% and 70%. So her sets need
+    // 39 ÷ 84% ÷ 77% less the 12, 20 ÷ 84% ÷ 73%, and 20 ÷ 84% ÷ 70%, which is just over 34.
+    sets = elif.send(Server.sets.list())
+    expect sets.map(it => (it.fired.success_rate() else -1, Int(it.waiting), Int(it.plan.to_start)))
+      == [(82, 12, 49), (-1, 0, 33), (67, 0, 35)]
+    expect sets[2].status is :closed
+
+    master.send(Server.sets.delete(look_at_set(master, sets[1].id)))
+    start([])
+    _ = assign_set(master, elif, 5)
+    expect numbers_and_targets("elif") == [(1, 48), (3, 30), (4, 5)]
+  })
+}
+
+test "an upgrade that's cut short gives the same numbers" with scenarios {
+  play_before_upgrade(() => {
+    simulate(() => {
+      start([])
+      wait(1s)
+    })
+
+    expect numbers_and_targets("elif") == [(1, 48), (2, 20), (3, 30)]
   })
 }
 

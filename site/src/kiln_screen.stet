@@ -53,13 +53,18 @@ view WaitingCard(waiting: WaitingBatch) {
         <h2>"{waiting.painter}, {tiles(@batch.painting.tiles)}"</h2>
         <p class="muted">
           <a href="/sets/{@batch.reference.set_id}">{waiting.motif}</a>
-          " · Batch {@number} · Painted {locale.date(@batch.painting.day, :month_and_day)}"
+          " · "
+          <strong>"Set {waiting.set_number} · Batch {@number}"</strong>
+          " · Painted {locale.date(@batch.painting.day, :month_and_day)}"
           if not @batch.painting.note.is_blank() { " · {@batch.painting.note}" }
         </p>
       </div>
     </div>
     if waiting.may_sort {
-      <SortForm batch={@batch} name="{waiting.painter}'s batch {@number} of {waiting.motif}"/>
+      <SortForm
+        batch={@batch}
+        name="{waiting.painter}'s batch {@number} of {waiting.motif}, Set {waiting.set_number}"
+      />
     } else {
       <p class="muted">"You painted these, so another master has to sort them."</p>
     }
