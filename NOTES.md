@@ -40,6 +40,7 @@ What's kept:
 - A late Close is accepted, even if someone else has closed and reopened the set meanwhile.
 - A closed set's waiting batches can still be corrected and sorted, and its tiles still count in its painter's overall rate.
 - Each apprentice's sets are numbered separately: 1 for the first, and then one more than the highest that they have. So if their highest is deleted, which takes a set with no batches, its number is used again.
+- A set's number is shown beside its motif. A tray is marked with its painter's name, its set's number and its batch's, and the painter is told so after logging.
 - A set has 1 to 2,000 tiles, and a batch 1 to 1,000. A batch's number is never used again, even if it's withdrawn.
 - The history has a line for each thing that a save changed. It shows people by their present names, and says of each line whether it was the painter's doing or a master's.
 - Days are Türkiye's. A set can't be given a due date that has passed, and is overdue from the day after, unless it's finished or closed. That stops nothing.

@@ -52,7 +52,7 @@ fn check_not_ahead(painting: Painting, now: Moment) {
   }
 }
 
-// Returns the batch's number, which the painter can mark on its tray.
+// Returns the batch's number, which the painter marks on its tray.
 export mutation log(edit db: State, edit tx: Tx, set_id: Text, painting: Painting) -> Int {
   set = db.set_to_act_on(state.writer(tx), set_id, :log_batch)
   if set.is_closed {

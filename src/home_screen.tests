@@ -9,7 +9,7 @@ with scenarios, test_tabs
 test "an apprentice sees each set's next step, and their figures across all sets" {
   play(() => {
     tab = busy_workshop().elif.open_tab("/")
-    expect tab.texts(css("h3")) == ["Lale border", "Karanfil", "Çintemani"]
+    expect tab.texts(css("h3")) == ["Lale border Set 2", "Karanfil Set 3", "Çintemani Set 1"]
     expect tab.texts(css(".counts span")) == [
       "24 of 48 accepted", "75% success", "0 of 20 accepted", "13 of 12 accepted", "72% success",
     ]

@@ -37,6 +37,21 @@ test "two of an apprentice's sets in one motif are told apart at the kiln" {
   })
 }
 
+test "a set's screen has its number, and tells the painter how to mark the tray" {
+  play(() => {
+    (master, elif) = (signed_in("admin"), joined("Elif"))
+    (_, second) = (assign_set(master, elif, 48), assign_set(master, elif, 20))
+    _ = (log_batch(elif, second, 5), log_batch(elif, second, 5))
+
+    tab = elif.open_tab("/")
+    tab.click("Lale, Set 2")
+    expect tab.texts(css("h1")) == ["Lale Set 2 Underway"] and tab.title() == "Lale, Set 2"
+    tab.type("Tiles painted", "12")
+    tab.click("Log batch")
+    expect tab.is_visible("Batch 3 is logged. Mark its tray “Elif, Set 2, Batch 3”.")
+  })
+}
+
 test "sets that are assigned at the same time get different numbers" {
   play(() => {
     (master, elif) = (signed_in("admin"), joined("Elif"))

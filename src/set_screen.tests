@@ -16,7 +16,7 @@ pub fn wall(tab: BrowserTab) -> List<Int> {
 test "a set's screen shows its wall, its figures and the sum behind its plan" {
   play(() => {
     tab = busy_workshop().elif.open_tab("/")
-    tab.click("Lale border")
+    tab.click("Lale border, Set 2")
     expect tab.texts(css(".plan h2")) == ["Start 25 more tiles"]
     expect tab.texts(css(".plan dd")) == ["24", "87%", "75%", "37", "12"]
     expect tab.is_visible("This set's success rate")

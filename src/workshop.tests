@@ -17,7 +17,8 @@ test "a master sees the workshop's figures, and its sets with the soonest due fi
   play(() => {
     tab = busy_workshop().master.open_tab("/")
     expect tab.texts(css(".figure")) == ["3", "57", "42", "64%"] and tab.is_visible("1 overdue")
-    expect tab.texts(css(".row-link")) == ["Seljuk star", "Lale border", "Karanfil"]
+    expect tab.texts(css(".row-link"))
+      == ["Seljuk star Set 1", "Lale border Set 2", "Karanfil Set 3"]
     expect cells(tab, 1) == ["Can", "30 of 40", "55%", "30", "0", "Mar 4, 2027"]
     expect cells(tab, 2) == ["Elif", "24 of 48", "75%", "12", "25", "Mar 26, 2027"]
     expect cells(tab, 3) == ["Elif", "0 of 20", "", "0", "32", ""]
@@ -41,7 +42,7 @@ test "a master sees each apprentice's record, and who has nothing to paint" {
     expect cells(tab, 3) == ["2", "1", "37", "13", "10", "74%"]
 
     tab.click("Elif")
-    expect tab.texts(css("h3")) == ["Lale border", "Karanfil", "Çintemani"]
+    expect tab.texts(css("h3")) == ["Lale border Set 2", "Karanfil Set 3", "Çintemani Set 1"]
     expect workshop.can.open_tab("/apprentices/{id_of(workshop.elif)}")
       .is_visible("There's no such apprentice.")
   })
@@ -74,7 +75,7 @@ test "an apprentice who has left is off the list, but their sets stay" {
     workshop = busy_workshop()
     workshop.master.send(Server.people.set_disabled(id_of(workshop.can), true))
     tab = workshop.master.open_tab("/")
-    expect tab.is_visible("Seljuk star")
+    expect tab.is_visible("Seljuk star Set 1")
     tab.click("Apprentices")
     expect tab.texts(css(".row-link")) == ["Elif"]
   })

@@ -32,3 +32,5 @@
   margin-inline-end: 0.35rem;
   border-radius: 2px;
 }
+
+.set-number { font-family: var(--font-sans); vertical-align: middle }

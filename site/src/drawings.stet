@@ -43,6 +43,8 @@ view Segment(kind: Literal, part: Int, whole: Int) {
   }
 }
 
+pub view SetNumber(set: SetSummary) { <span class="badge set-number">"Set {set.number}"</span> }
+
 pub view StatusBadge(status: Status) {
   match status {
     :underway => <span class="badge">"Underway"</span>

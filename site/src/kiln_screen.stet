@@ -6,7 +6,7 @@ import ../../src/kiln { Firing, WaitingBatch }
 import ./drawings { Tile }
 import ./layout { Shell }
 import ./verdict_forms { SortForm }
-import ./wording { tiles }
+import ./wording { set_name, tiles }
 
 view KilnScreen() at "/kiln" in Shell {
   live overview = await Server.kiln.overview()
@@ -63,7 +63,7 @@ view WaitingCard(waiting: WaitingBatch) {
     if waiting.may_sort {
       <SortForm
         batch={@batch}
-        name="{waiting.painter}'s batch {@number} of {waiting.motif}, Set {waiting.set_number}"
+        name="{waiting.painter}'s batch {@number} of {set_name(waiting.motif, waiting.set_number)}"
       />
     } else {
       <p class="muted">"You painted these, so another master has to sort them."</p>

@@ -3,17 +3,19 @@ import editing { Draft }
 import time
 import widgets/toasts
 import ../../src/batches { ShownBatch }
+import ../../src/progress { SetSummary }
 import ./layout { Field }
 
-pub view LogForm(set_id: Text, today: time.Date) {
+pub view LogForm(set: SetSummary, today: time.Date) {
   // allow(unchecked-edit): this form only adds, and today's date is just a suggestion.
   <form
     class="card"
     aria-label="Log a batch"
     on.submit={
-      number = await Server.batches.log(set_id, form)
+      number = await Server.batches.log(set.id, form)
       form.reset()
-      toasts.show("Batch {number} is logged. Mark that number on its tray.", kind: :success)
+      mark: Text = "{set.apprentice}, Set {set.number}, Batch {number}"
+      toasts.show("Batch {number} is logged. Mark its tray “{mark}”.", kind: :success)
     }
   >
     <div class="side-by-side">

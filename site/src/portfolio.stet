@@ -1,7 +1,7 @@
 // One apprentice's figures and sets, as they or a master see them.
 import ../../share/tally { Tally }
 import ../../src/progress { SetSummary }
-import ./drawings { ProgressBar, StatusBadge, Tile }
+import ./drawings { ProgressBar, SetNumber, StatusBadge, Tile }
 import ./wording { is_active }
 
 pub view Portfolio(sets: List<SetSummary>) {
@@ -67,11 +67,15 @@ view SetCards(sets: List<SetSummary>) {
 }
 
 view SetCard(set: SetSummary) {
-  <a class="card set-card" href="/sets/{set.id}" aria-label={set.terms.motif}>
+  <a
+    class="card set-card"
+    href="/sets/{set.id}"
+    aria-label={wording.set_name(set.terms.motif, set.number)}
+  >
     <div class="heading">
       <Tile pattern={set.terms.pattern}/>
       <div>
-        <h3>{set.terms.motif}</h3>
+        <h3>{set.terms.motif} " " <SetNumber set={set}/></h3>
         if is_active(set) { <small class="muted">{wording.due(set)}" "</small> }
         if set.status is not :underway { <StatusBadge status={set.status}/> }
       </div>

@@ -4,7 +4,7 @@ import widgets/tabs
 import ../../src/account
 import ../../src/sets { SetDetail }
 import ./batch_table { BatchTable }
-import ./drawings { StatusBadge }
+import ./drawings { SetNumber, StatusBadge }
 import ./history_list { HistoryList }
 import ./layout { Shell }
 import ./painting_forms { LogForm }
@@ -18,7 +18,7 @@ view SetScreen(id: Text) at "/sets/{id}" in Shell {
   live detail = await Server.sets.one(id)
   live set = @detail.summary
 
-  <title>{@set.terms.motif}</title>
+  <title>{wording.set_name(@set.terms.motif, @set.number)}</title>
   <SetHeader detail={@detail}/>
   if not @set.terms.instructions.is_blank() {
     <p class="instructions">{@set.terms.instructions}</p>
@@ -28,7 +28,7 @@ view SetScreen(id: Text) at "/sets/{id}" in Shell {
     <div class="stack next-steps">
       <PlanCard set={@set}/>
       if @detail.allowed.has(:log_batch) and not @detail.is_closed {
-        <LogForm set_id={id} today={@detail.today}/>
+        <LogForm set={@set} today={@detail.today}/>
       }
     </div>
   </div>
@@ -68,7 +68,9 @@ view SetHeader(detail: SetDetail) {
 
   <header>
     <hgroup>
-      <h1>{@set.terms.motif} " " <StatusBadge status={@set.status}/></h1>
+      <h1>
+        {@set.terms.motif} " " <SetNumber set={@set}/> " " <StatusBadge status={@set.status}/>
+      </h1>
       <p>
         <a href="/apprentices/{@set.apprentice_id}">{@set.apprentice}</a>
         " · Assigned by {detail.assigned_by} on {locale.date(detail.assigned_on)}"

@@ -4,7 +4,7 @@ import locale
 import time
 import extra/data_table
 import ../../src/progress { SetSummary }
-import ./drawings { ProgressBar, StatusBadge, Tile }
+import ./drawings { ProgressBar, SetNumber, StatusBadge, Tile }
 
 data Line {
   id: Text,
@@ -75,7 +75,7 @@ pub view SetTable(sets: List<SetSummary>, is_underway: Bool) {
 view Motif(set: SetSummary) {
   <div class="motif">
     <Tile pattern={set.terms.pattern}/>
-    <a class="row-link" href="/sets/{set.id}">{set.terms.motif}</a>
+    <a class="row-link" href="/sets/{set.id}">{set.terms.motif} " " <SetNumber set={set}/></a>
     if set.status is not :underway { <StatusBadge status={set.status}/> }
   </div>
 }

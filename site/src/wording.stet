@@ -5,6 +5,9 @@ import ../../src/progress { SetSummary }
 
 pub fn tiles(count: Int) -> Text { count.with_noun("tile", "tiles") }
 
+// An apprentice may have several sets in one motif.
+pub fn set_name(motif: Str, number: Int) -> Text { "{motif}, Set {number}" }
+
 pub fn success_rate(fired: Tally) -> Text {
   if fired.success_rate() is some(rate) { "{rate}%" } else { "None yet" }
 }
