@@ -1,4 +1,5 @@
 import tasks
+import time
 import server/scenarios { TestClient, anonymous, kill, start, wait }
 import ../share/batch { BatchSize }
 import ./account { joined, signed_in }
@@ -56,6 +57,27 @@ test "a batch can't be dated tomorrow, by the workshop's clock" {
 
     wait(12h)  // It's still the first in UTC, but past midnight in Türkiye.
     expect elif.send(Server.batches.log(set, tomorrows)) == 2
+  })
+}
+
+fn painted_on(day: Str) -> Painting { Painting { tiles: 12, day: time.Date.parse(day) else never } }
+
+test "a batch can be dated 30 days before its set was assigned, and no earlier" {
+  play(() => {
+    (master, elif) = (signed_in("admin"), joined("elif"))
+    wait(96h)
+    set = assign_set(master, elif, 24)
+    wait(each(0h, 240h))  // The earliest day doesn't move with the date.
+    earliest = painted_on("2027-02-03")
+    expect elif.send(Server.batches.log(set, earliest)) == 1
+
+    too_early = painted_on(each("2027-02-02", "2026-03-05", "0027-03-05"))
+    refusal = "That's too long before this set was assigned. The earliest day is February 3, 2027."
+    expect elif.send(Server.batches.log(set, too_early)) fails e and e.message == refusal
+    for person in [elif, master] {
+      expect person.send(Server.batches.amend(set, 1, Edit.of(earliest, too_early))) fails e
+        and e.message == refusal
+    }
   })
 }
 
