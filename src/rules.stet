@@ -140,6 +140,17 @@ fn nothing_painted_ahead(before: State, after: State, tx: saved_state.Tx) -> Boo
   )
 }
 
+// An older release took any past day, and such a batch keeps it.
+fn nothing_painted_too_early(before: State, after: State) -> Bool {
+  after.batches.all_changes(before.batches, (key, old_row, new_row) => {
+    row = new_row else return true
+    day = inside(row).painting.day
+    if old_row is some(was) and inside(was).painting.day == day { return true }
+    set = after.sets.get(key.0) else return false
+    workshop_day(set.assigned_at).day_number() - day.day_number() <= 30
+  })
+}
+
 // ## History
 
 fn changes_are_recorded(before: State, after: State, tx: saved_state.Tx) -> Bool {

@@ -216,6 +216,12 @@ pub State is saved_state.Stored {
     )
     proved require not_ahead
 
+    not_too_early = tx.keeps_rule(
+      "no batch is given a day over 30 days before its set was assigned",
+      nothing_painted_too_early(before, after),
+    )
+    proved require not_too_early
+
     recorded =
       tx.keeps_rule("every change to a batch is recorded", changes_are_recorded(before, after, tx))
     proved require recorded

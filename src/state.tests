@@ -217,6 +217,17 @@ test "no batch is painted on a day that hasn't come" {
     == "no batch is painted on a day that hasn't come"
 }
 
+test "no batch is given a day over 30 days before its set was assigned" {
+  (days, number) = (each(30, 31, 365), each(1, 3))
+  early = Batch { painting: Painting { tiles: 10, day: march(1).plus_days(-days) else never } }
+  expect broken_by_saving("elif", :apprentice, ("lale", number), early)
+    == if days > 30 {
+      "no batch is given a day over 30 days before its set was assigned"
+    } else {
+      ""
+    }
+}
+
 test "every change to a batch is recorded, in the name of whoever made it" {
   rule = "every change to a batch is recorded"
   revised = Batch { ..sorted(10, 0), revision: 1 }
