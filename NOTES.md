@@ -1,7 +1,7 @@
 # Notes
 
 ## Open questions
-- **How far back can a batch be dated?** Today any past day will do, even one before its set was assigned, and the kiln lists it first. The alternative is to refuse those, which would also refuse tiles that were painted before the master entered the set.
+There are none.
 
 ## Rules that always hold
 Who may do what:
@@ -25,7 +25,7 @@ What's kept:
 - No two of an apprentice's sets share a number, and a set's number never changes.
 - A set stays with its apprentice, and one that has batches is never deleted.
 - An apprentice logs, corrects or withdraws batches at most 500 times in a day, over all their sets, so that none can swamp the masters' screens. Masters have no limit.
-- No batch is painted on a day that hasn't come yet.
+- No batch is painted on a day that hasn't come yet, or is given a day more than 30 days before the day its set was assigned.
 - Every change to a batch is kept, with who made it and when, and nobody can alter that history. It has nothing that didn't happen.
 - A batch's outcomes name the master who entered them or last corrected them, and a set names the master who assigned it.
 
@@ -42,6 +42,7 @@ What's kept:
 - Each apprentice's sets are numbered separately: 1 for the first, and then one more than the highest that they have. So if their highest is deleted, which takes a set with no batches, its number is used again.
 - A set's number is shown beside its motif. A tray is marked with its painter's name, its set's number and its batch's, and the painter is told so after logging.
 - A set has 1 to 2,000 tiles, and a batch 1 to 1,000. A batch's number is never used again, even if it's withdrawn.
+- A batch's day that's too early is refused, and the earliest one is named. A batch that was saved with such a day before that rule keeps it, and can still be recounted, withdrawn and sorted.
 - The history has a line for each thing that a save changed. It shows people by their present names, and says of each line whether it was the painter's doing or a master's.
 - Days are Türkiye's. A set can't be given a due date that has passed, and is overdue from the day after, unless it's finished or closed. That stops nothing.
 - People who shared a name before names had to differ keep it until a master changes it, and it stops nothing else. An invitation can be sent again under the name that it has.

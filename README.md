@@ -1,6 +1,6 @@
 # Enough Tiles for the Kiln
 
-A web app for a Turkish ceramics cooperative, written in Stet. A master assigns an apprentice a set of good tiles in a motif. The apprentice logs each batch that they paint, and after the firing a master sorts it into accepted tiles, painting faults and kiln losses. The apprentice watches a wall of their motif fill up, and sees their success rate and how many more tiles to start. NOTES.md has the rules, and the questions that the brief left open.
+A web app for a Turkish ceramics cooperative, written in Stet. A master assigns an apprentice a set of good tiles in a motif. The apprentice logs each batch that they paint, and after the firing a master sorts it into accepted tiles, painting faults and kiln losses. The apprentice watches a wall of their motif fill up, and sees their success rate and how many more tiles to start. NOTES.md has the rules.
 
     ADMIN_EMAIL=you@example.com ADMIN_PASSWORD=… stet run --watch    # http://127.0.0.1:8081
     stet test
@@ -17,7 +17,7 @@ The proofs take Stet's store and sign-in on trust, and say nothing of a call tha
 - Only a master enters or changes a batch's outcomes, and never for their own tiles. The outcomes name the master who entered them, and a correction keeps the time of the sorting.
 - Only a master changes a set, and never their own. A set names who assigned it and when, stays with its apprentice, isn't given a due date that has passed, and isn't deleted if it has batches.
 - A new set's number is one more than its apprentice's highest, and never changes. No two of their sets share one. The server gives an older release's sets their numbers as it starts, which is the one change to a set that needs no master. That it numbers them all, oldest first, is only tested.
-- Only its apprentice logs a batch for a set, and only while it's open. A new batch awaits firing and has the set's next number. No batch is dated in the future.
+- Only its apprentice logs a batch for a set, and only while it's open. A new batch awaits firing and has the set's next number. No batch is dated in the future, or given a day more than 30 days before its set was assigned.
 - Only its painter or a master changes a batch, and it's never deleted. It's only corrected or withdrawn while it awaits firing, and isn't recounted in the change that sorts it. Once it's withdrawn, it never changes.
 - Each change to a batch is recorded with who made it and when. The history has nothing else, and is never altered.
 - An apprentice makes at most 500 changes to batches in a day. That the index which counts them goes by the right person and day is only tested.

@@ -1,11 +1,13 @@
 // Logging a batch, and putting it right while it awaits firing.
 import calls { Edit, Seen }
+import time
+import zone
 import server/backend { Tx }
 import ../share/batch { Batch, Painting, Verdict }
 import ../share/calendar { workshop_day }
 import ./account
 import ./state
-import ./state { BatchKey, State }
+import ./state { BatchKey, State, TileSet }
 
 // A batch as it stood when someone looked at it. A decision passes this back, and is refused if the
 // batch has changed since.
@@ -52,6 +54,22 @@ fn check_not_ahead(painting: Painting, now: Moment) {
   }
 }
 
+// Tiles may be painted before a master enters their set, but a much earlier day is mistyped.
+const max_days_before_set = 30
+
+fn check_not_too_early(painting: Painting, set: TileSet) {
+  claim succeeds == (workshop_day(set.assigned_at).day_number() - painting.day.day_number() <= 30)
+
+  earliest = workshop_day(set.assigned_at).day_number() - max_days_before_set
+  if painting.day.day_number() < earliest {
+    named = zone.format("%B %-d, %Y", time.Date.from_day_number(earliest).start_of_day())
+    fail calls.invalid(
+      "That's too long before this set was assigned. The earliest day is {named}.",
+      field: "day",
+    )
+  }
+}
+
 // Returns the batch's number, which the painter marks on its tray.
 export mutation log(edit db: State, edit tx: Tx, set_id: Text, painting: Painting) -> Int {
   set = db.set_to_act_on(state.writer(tx), set_id, :log_batch)
@@ -60,6 +78,7 @@ export mutation log(edit db: State, edit tx: Tx, set_id: Text, painting: Paintin
   }
 
   check_not_ahead(painting, tx.now)
+  check_not_too_early(painting, set)
   db.check_daily_limit(tx)
   db.add_batch(tx, set_id, painting)
 }
@@ -76,6 +95,12 @@ export mutation amend(
   check_waiting(batch)
   painting = change.over(batch.painting)
   check_not_ahead(painting, tx.now)
+
+  // A batch that an older release saved can be changed in other ways, and keep its day.
+  if painting.day != batch.painting.day {
+    check_not_too_early(painting, db.set_to_see(state.writer(tx), set_id))
+  }
+
   db.check_daily_limit(tx)
 
   if painting != batch.painting {

@@ -81,6 +81,15 @@ test "a batch can be dated 30 days before its set was assigned, and no earlier" 
   })
 }
 
+test "the earliest day goes by the day of assigning in Türkiye" {
+  play(() => {
+    (master, elif) = (signed_in("admin"), joined("elif"))
+    wait(12h)  // It's still the first in UTC.
+    logging = Server.batches.log(assign_set(master, elif, 24), painted_on("2027-01-30"))
+    expect elif.send(logging) fails e and e.message.ends_with("is January 31, 2027.")
+  })
+}
+
 test "its painter or a master can recount a batch or withdraw it, and nobody else" {
   play(() => {
     (master, elif, can) = (signed_in("admin"), joined("elif"), joined("can"))

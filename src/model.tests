@@ -17,8 +17,16 @@ with scenarios
 
 type Few = Int where 0 <= it <= 12
 
+// The sets are all assigned today.
+table Day   | days_ago: Int {
+  today     | 0
+  yesterday | 1
+  earliest  | 30
+  too_early | 31
+}
+
 // What a batch says besides its numbers. A request may change any of it along with those.
-data Details { is_backdated: Bool = false, has_note: Bool = false }
+data Details { day: Day = :today, has_note: Bool = false }
 
 type Request =
   | log(Few)
@@ -145,7 +153,7 @@ fn Scene.send(self, client: TestClient, batch: PlainBatch, request: Request) -> 
 }
 
 fn painting_for(tiles: Int, details: Details) -> Painting {
-  day = march(1).plus_days(if details.is_backdated { -1 } else { 0 }) else never
+  day = march(1).plus_days(-details.day.days_ago) else never
   Painting { tiles, day, note: if details.has_note { "Top rack" } else { "" } }
 }
 
@@ -163,7 +171,7 @@ fn PlainBatch.divided(self, faults: Few, kiln_losses: Few) -> Tally {
 fn PlainBatch.apply(edit self, sender: Sender, request: Request) -> Bool {
   may_amend = @is_waiting() and sender is not :other_apprentice
   match (request, copy @fired) {
-    (:amend(extra, details), _) if may_amend => {
+    (:amend(extra, details), _) if may_amend and details.day is not :too_early => {
       if @tiles != 1 + extra { @changes.push(:recounted(@tiles, 1 + extra)) }
       if @details != details { @changes.push(:details_edited) }
       @tiles = 1 + extra
@@ -240,7 +248,7 @@ fn Scene.check_set(self, model: [PlainBatch], set: Int) {
 
   summary = detail.summary
   expect summary.fired == here and summary.waiting == waiting and summary.plan.to_start == to_start
-  expect summary.apprentice == ["elif", "can"][painter_of(set)]
+  expect summary.apprentice == ["elif", "can"][painter_of(set)] and summary.number == [1, 2, 1][set]
   expect painter.send(Server.sets.list()).has(summary)
     and @master.send(Server.sets.list()).has(summary)
 }

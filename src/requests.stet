@@ -4,6 +4,7 @@
 // These claims aren't on the mutations themselves, since the rules' proofs would then go by them,
 // and not by the code.
 import calls { Edit, Seen }
+import time
 import server/backend { Tx }
 import ../share/batch { Painting, Verdict }
 import ../share/calendar { workshop_day }
@@ -125,12 +126,17 @@ spec fn is_within_daily_limit(db: State, tx: Tx) -> Bool {
   tx.role >= 1 or db.changes_today(tx) < 500
 }
 
+spec fn is_late_enough_for(set: TileSet, day: time.Date) -> Bool {
+  workshop_day(set.assigned_at).day_number() - day.day_number() <= 30
+}
+
 pub fn log(edit db: State, edit tx: Tx, set_id: Text, painting: Painting) -> Int {
   claim succeeds
     == ((old db).saved_set(set_id) is some(own)
       and own.apprentice_id == (old tx).user_id
       and not own.is_closed
       and painting.day <= workshop_day((old tx).now)
+      and is_late_enough_for(own, painting.day)
       and is_within_daily_limit(old db, old tx))
   claim if succeeds {
     (old db).saved_batch((set_id, result)) is none
@@ -155,6 +161,10 @@ pub fn amend(
       and was.stage is :waiting
       and change.over(was.painting) returns typed
       and typed.day <= workshop_day((old tx).now)
+      and (typed.day == was.painting.day
+        or ((old db).saved_set(set_id) is some(set)
+          and ((old tx).role >= 1 or set.apprentice_id == (old tx).user_id)
+          and is_late_enough_for(set, typed.day)))
       and is_within_daily_limit(old db, old tx))
   claim if succeeds {
     (old db).saved_batch(asked) is some(was)

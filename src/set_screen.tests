@@ -58,6 +58,11 @@ test "logging a batch updates the plan, and a mistake is explained" {
     expect tab.is_visible("A batch has 1 to 1,000 tiles.")
 
     tab.type("Tiles painted", "20")
+    tab.type("Painted on", "2026-03-01")
+    tab.click("Log batch")
+    expect tab.has_text(css("form"), "The earliest day is January 30, 2027.")
+
+    tab.type("Painted on", "2027-03-01")
     tab.click("Log batch")
     expect tab.is_visible("Start 14 more tiles") and tab.value("Tiles painted") == ""
     expect wall(tab) == [0, 14, 10]

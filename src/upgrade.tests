@@ -1,5 +1,6 @@
 // Starts the server on data that today's rules wouldn't let in, as an earlier release saved it.
-import calls { Edit }
+import calls { Edit, Seen }
+import test_tabs { css }
 import server/members
 import server/private_rows { Private }
 import server/rules
@@ -164,6 +165,28 @@ test "an upgrade that's cut short gives the same numbers" with scenarios {
     })
 
     expect numbers_and_targets("elif") == [(1, 48), (2, 20), (3, 30)]
+  })
+}
+
+test "an older batch keeps a day that's too early, and nothing is stopped"
+    with scenarios, test_tabs {
+  play_upgraded(() => {
+    (master, elif) = (signed_in("admin"), signed_in("elif"))
+    set = elif.send(Server.sets.list())[0].id
+    tab = elif.open_tab("/sets/{set}")
+    tab.click("Change batch 2")
+    tab.click("Edit batch")
+    tab.type("Tiles in the batch", "10")
+    tab.type("Day it was painted", "2026-03-06")
+    tab.click("Save")
+    expect tab.has_text(css("dialog"), "The earliest day is February 3, 2027.")
+    tab.type("Day it was painted", "2026-03-05")
+    tab.click("Save")
+
+    batch = elif.send(Server.sets.one(set)).batches[1]
+    expect batch.painting.tiles == 10 and "{batch.painting.day}" == "2026-03-05"
+    seen = Seen.of(batch.reference)
+    master.send(each(Server.batches.withdraw(seen), Server.sorting.sort(seen, verdict_of(9, 1, 0))))
   })
 }
 
