@@ -1,12 +1,16 @@
 // The longest names and motifs have to leave the figures in view. These tests run in Chromium.
 import test_tabs { BrowserTab, css }
-import server/scenarios
+import unicode
+import server/scenarios { wait }
+import ../share/batch { Verdict }
 import ../share/terms { Terms }
 import ./account { signed_in }
 import ./batches { log_batch }
+import ./kiln { type_verdict }
 import ./main { play }
 import ./people { invited }
-import ./sets { march, tulips }
+import ./sets { look_at_set, march, tulips }
+import ./sorting { fire, verdict_of }
 
 with scenarios, test_tabs
 
@@ -36,5 +40,69 @@ test "a name of 100 letters and a motif of 60 don't push anything out of the win
         expect not tab.overflows_horizontally(css("html"))
       }
     }
+  })
+}
+
+// Nothing spills out of the box that it's in, and no box is outside the window.
+fn fits(tab: BrowserTab, width: Int) -> Bool {
+  boxes = css("html, header, main, dialog, form, li, td, h1, h2, h3, p, .card, div:has(> table)")
+  not tab.overflows_horizontally(boxes)
+    and tab.bounding_boxes(boxes).all(box => box.x >= -1.0 and box.x + box.width <= F64(width))
+}
+
+// Add each new screen or dialog that shows a name or a motif.
+test "everyone's longest names and motifs fit on every screen" {
+  set_time_limit(5m)
+  (word, width) = (each("W", "Şahinoğlu "), each(1_280, 390))
+  text = word.repeat(99)
+  longest = unicode.first_graphemes(text, 99)
+  play(() => {
+    (master, _) = invited("usta", :master, name: "{longest}A")
+    (painter, id) = invited("elif", name: "{longest}B")
+    motif = unicode.first_graphemes(longest, 60)
+    terms = Terms { ..tulips(2_000), motif, due: march(1) }
+    set = master.send(Server.sets.assign(id, terms))
+    closed = master.send(Server.sets.assign(id, Terms { ..terms, target: 10 }))
+    master.send(Server.sets.set_closed(look_at_set(master, closed), true))
+    fire(master, painter, set, Verdict { ..verdict_of(1_000, 0, 0), remark: "Good" })
+    _ = log_batch(painter, set, 12)
+    wait(24h)
+
+    // Each is an address, and what to click there in turn.
+    tour: List<(Text, List<Text>)> = [
+      ("/", ["Apprentices", "Earlier sets", "Assign a set"]),
+      ("/apprentices/{id}", []),
+      ("/sets/{set}", ["History", "Change set", "Close set"]),
+      ("/sets/{closed}", ["Edit set"]),
+      ("/people", ["Change elif@example.com", "Change name"]),
+      ("/account", []),
+      ("/kiln", []),
+    ]
+    tab = master.open_tab("/")
+    tab.resize(width, 800)
+    for (address, clicks) in tour {
+      tab.visit(address)
+      expect fits(tab, width)
+      for target in clicks {
+        tab.click(target)
+        expect fits(tab, width)
+      }
+    }
+
+    // Sorting and logging each bring up a message that has the name.
+    type_verdict(tab, 12, 0, 0)
+    tab.click("Save outcomes")
+    expect tab.has_text(css("body"), "Sorted ") and fits(tab, width)
+
+    hers = painter.open_tab("/")
+    hers.resize(width, 800)
+    for address in ["/", "/account", "/sets/{set}"] {
+      hers.visit(address)
+      expect fits(hers, width)
+    }
+
+    hers.type("Tiles painted", "12")
+    hers.click("Log batch")
+    expect hers.has_text(css("body"), "Mark its tray") and fits(hers, width)
   })
 }
