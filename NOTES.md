@@ -44,6 +44,7 @@ What's kept:
 - A set has 1 to 2,000 tiles, and a batch 1 to 1,000. A batch's number is never used again, even if it's withdrawn.
 - A batch's day that's too early is refused, and the earliest one is named. A batch that was saved with such a day before that rule keeps it, and can still be recounted, withdrawn and sorted.
 - The history has a line for each thing that a save changed. It shows people by their present names, and says of each line whether it was the painter's doing or a master's.
+- A long name or motif wraps, on every screen. Only the reader's own name in the top bar is shortened.
 - Days are Türkiye's. A set can't be given a due date that has passed, and is overdue from the day after, unless it's finished or closed. That stops nothing.
 - People who shared a name before names had to differ keep it until a master changes it, and it stops nothing else. An invitation can be sent again under the name that it has.
 - Masters invite, rename and disable apprentices. Only a head master gives roles, or renames or disables another master.

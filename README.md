@@ -6,7 +6,7 @@ A web app for a Turkish ceramics cooperative, written in Stet. A master assigns 
     stet test
     stet prove
 
-That account is the head master. People join by invitation only, so invite apprentices under People, and then assign a set in the Workshop. `stet run` prints the mail that it would send, and a built server does so with SMTP=log. The tests and `--watch` need Node 22.15 or later.
+That account is the head master. People join by invitation only, so invite apprentices under People, and then assign a set in the Workshop. `stet run` prints the mail that it would send, and a built server does so with SMTP=log. The tests and `--watch` need Node 22.15 or later, and the tests of long names need Chromium.
 
 A name can't be given to a second person. Names are compared without their case, spaces or invisible characters, and with i, ı, I and İ as one letter. Other letters that merely look alike count as different, such as s and ş, l and I, or a Latin and a Cyrillic a, so two names can still be made to look the same.
 
@@ -47,7 +47,7 @@ That a batch's outcomes add up is part of its type, so it's checked whenever a b
 - The names, dates and lists of batches in a reply, how the history describes each change and its author, and the kiln's waiting list and daily firings. src/model.tests compares most of those with a plain list, after random requests.
 - Accounts, roles and invitations, and that a visitor sees nothing.
 - That people can work at the same time, with a screen that's out of date, or through a lost reply or a crash.
-- Everything that the page shows.
+- Everything that the page shows, including that the longest names and motifs fit a window of 1,280 or 390 pixels.
 
 ## Finding your way
 - share/ has the batches and the arithmetic, which both sides use.

@@ -21,6 +21,17 @@ h2 { font-family: var(--font-heading); font-size: 1.5rem }
 main > section { border-top: 0 }
 .brand { font-family: var(--font-heading); font-size: 1.25rem }
 
+/* A name or a motif may be long, and have no spaces to wrap at. */
+h1, h2, h3, p, td.wrap, .list > li > div, .notices { overflow-wrap: anywhere }
+td.wrap, td.wrap .row-link { min-width: 4.5rem }
+
+.own-name {
+  max-width: 12rem;
+  overflow: hidden;
+  text-overflow: ellipsis;
+  white-space: nowrap;
+}
+
 form { max-width: none }
 
 .side-by-side {

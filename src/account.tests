@@ -88,6 +88,6 @@ test "a master changes their own name, to one that's free" with scenarios, test_
     expect tab.is_visible("That name is taken.")
     tab.type("Your name", "Ayşe Usta")
     tab.click("Change name")
-    expect tab.texts(css("header .wide-only")) == ["Ayşe Usta"]
+    expect tab.texts(css(".own-name")) == ["Ayşe Usta"]
   })
 }

@@ -37,7 +37,7 @@ fn line_for(apprentice: Person, all_sets: [SetSummary]) -> Line {
 // `apprentices` is none while it's loading.
 pub view ApprenticeTable(apprentices: List<Person>?, sets: List<SetSummary>) {
   live columns = [
-    data_table.column("name", "Apprentice"),
+    data_table.column("name", "Apprentice", cell_class: "wrap"),
     data_table.column("underway", "Sets underway"),
     data_table.column("finished", "Sets finished"),
     data_table.column("accepted", "Accepted"),

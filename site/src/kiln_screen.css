@@ -12,7 +12,6 @@
   display: flex;
   align-items: center;
   gap: 1rem;
-  overflow-wrap: anywhere;
 }
 
 .heading h2 { font-size: 1.3rem }

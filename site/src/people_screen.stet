@@ -97,7 +97,6 @@ view RenameDialog(person: Person, on.close) {
 
   <dialog.Dialog aria-label="Change a name" on.close={on.close()}>
     <h2>"Change a name"</h2>
-    <p class="muted">{person.email}</p>
     <form
       edits={edit @draft}
       key={person.id}
@@ -106,6 +105,7 @@ view RenameDialog(person: Person, on.close) {
         on.close()
       }
     >
+      <p class="muted">{person.email}</p>
       <Field label="Name" value={edit @draft} required autocomplete="off"/>
       <footer>
         <button type="button" on.click={on.close()}>"Cancel"</button>

@@ -26,7 +26,7 @@
   margin-bottom: 0.6rem;
 }
 
-h3 { font-family: var(--font-heading); font-size: 1.3rem; overflow-wrap: anywhere }
+h3 { font-family: var(--font-heading); font-size: 1.3rem }
 
 .counts, .next {
   display: flex;

@@ -6,7 +6,6 @@
   padding-bottom: 1rem;
 }
 
-h1 { overflow-wrap: anywhere }
 h1 :global(.badge) { font-family: var(--font-sans); letter-spacing: 0; vertical-align: middle }
 
 .instructions {
@@ -15,7 +14,6 @@ h1 :global(.badge) { font-family: var(--font-sans); letter-spacing: 0; vertical-
   font-size: 1.15rem;
   font-style: italic;
   white-space: pre-line;
-  overflow-wrap: anywhere;
 }
 
 /* At the painting table, on a phone, the number to start matters more than the wall. */

@@ -35,7 +35,7 @@ fn line_for(set: SetSummary) -> Line {
 pub view SetTable(sets: List<SetSummary>, is_underway: Bool) {
   live columns = [
     data_table.column("motif", "Motif", cell_class: "wrap"),
-    data_table.column("apprentice", "Apprentice"),
+    data_table.column("apprentice", "Apprentice", cell_class: "wrap"),
     data_table.column("progress", "Accepted", searchable: false),
     data_table.column("success", "Success"),
     data_table.column("waiting", "Awaiting firing"),
