@@ -4,12 +4,13 @@ import server/access_test { Customer }
 import server/scenarios { TestClient, anonymous, checkpoint }
 import server/two_worlds
 import ./account { joined, mailed_code, signed_in }
-import ./batches { BatchRef, log_batch, painted }
+import ./batches { BatchRef, log_batch, look_at, painted }
 import ./main { play }
 import ./people { invited }
 import ./sets { SetRef, assign_set, id_of, look_at_set, tulips }
 import ./sorting { fire, verdict_of }
 import ./reset
+import ./roles { Role }
 
 // This fails if a user can see or change what's another's, or use what's only for staff. It finds
 // each export by itself, so keep it when you replace the example. If the app is meant to share
@@ -20,7 +21,7 @@ test "each route keeps users apart" with scenarios {
     :shared("/_calls/reset/*"),
 
     // These have the kiln's usual loss, which is everyone's. privacy.stet proves that they
-    // give away nothing else, and the last two tests below try that.
+    // give away nothing else, and the tests below try that.
     :shared_reply("/_calls/sets/list /_calls/sets/one /_calls/sets/of_apprentice"),
   ])
 }
@@ -79,6 +80,43 @@ test "an apprentice can't tell that another one has a set, or batches" with scen
 
     // Nor do the id of his own next set and its batch's number count hers.
     _ = log_batch(can, assign_set(master, can, 6), 5)
+  })
+}
+
+// privacy.stet proves this of the queries that it lists. This also tries every other route.
+test "an apprentice learns no name but theirs and those of masters who acted on their sets"
+    with scenarios {
+  set_time_limit(5m)
+  role = each(Role.apprentice, Role.master)
+  two_worlds.run(play, worlds => {
+    (master, elif) = (signed_in("admin"), joined("Elif"))
+    set = assign_set(master, elif, 24)
+    fire(master, elif, set, verdict_of(9, 2, 1))
+
+    // The other person has work of their own, or has sorted someone else's.
+    (other, id) = invited("other", role)
+    (sorter, painter) = if role is :master {
+      (other, joined("Deniz"))
+    } else {
+      (copy master, other)
+    }
+
+    fire(sorter, painter, assign_set(sorter, painter, 12), verdict_of(4, 1, 1))
+    _ = worlds.secretly_either(
+      owner: master,
+      outsiders: [elif, anonymous()],
+      () => master.post_call(Server.people.rename(id, Edit.of("other", "Can"))),
+      () => master.post_call(Server.people.rename(id, Edit.of("other", "Cem"))),
+    )
+
+    // Nor can she find out by asking for a name, or from her own changes.
+    _ = elif.post_call(Server.account.rename(Edit.of("Elif", "Can")))
+    _ = elif.post_call(Server.people.rename(id, Edit.of("Can", "Cem")))
+    _ = elif.post_call(Server.people.invite("Can", "can@example.com", :apprentice))
+    _ = log_batch(elif, set, 7)
+    _ = elif.send(Server.batches.amend(set, 2, Edit.of(painted(7), painted(6))))
+    elif.send(Server.batches.withdraw(look_at(elif, set, 2)))
+    choose_passwords(master, [elif, anonymous()])
   })
 }
 
