@@ -6,6 +6,7 @@ There are none.
 ## Rules that always hold
 Who may do what:
 - An apprentice sees their own sets, batches and rates, and nobody else's. All that they learn of other people's work is the kiln's usual loss.
+- An apprentice learns no name but their own, and those of the masters who acted on their sets.
 - A master sees everyone's work. A visitor who hasn't signed in sees nothing.
 - Only a master adds someone, by inviting them. Nobody creates an account of their own.
 - Only a master changes a name, and never to one that someone else has, even someone who is disabled or only invited. Nobody is invited under such a name either.

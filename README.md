@@ -39,7 +39,8 @@ That a batch's outcomes add up is part of its type, so it's checked whenever a b
 - Given those two, the number to start is enough, and one fewer wouldn't be. It's never too few to finish, and it's 0 for a finished set.
 - The page works out success rates from those totals (share/tally.stet). A rate is the nearest percent, but only 0% or 100% if that's exact. Adding kiln losses makes no difference to it. It only falls if faults are added or accepted tiles are taken away, which includes correcting them to kiln losses. That the page passes the right totals, and shows the answer, is only tested.
 
-**Privacy** is proved for the five queries that read sets, batches or history (src/privacy.stet). An apprentice gets the same reply or refusal whatever anyone else's work is, so long as the kiln's usual loss is the same. The proof says nothing of how long a reply takes, and a new query has to be added to it.
+**Privacy** is proved for the five queries that read sets, batches or history, and the one for a person's own account (src/privacy.stet). An apprentice gets the same reply or refusal whatever anyone else's work is, so long as the kiln's usual loss is the same. The reply also goes by no name but their own, and those of the people who assigned their sets or changed their batches. The proof says nothing of how long a reply takes, and a new query has to be added to it.
+- That no other reply gives a name away, including a mutation's or a new query's, is only tested, by trying every route in two workshops that differ in one name.
 - The compiler checks that only src/state.stet and its parts, such as access.stet, can reach those tables, so a new query has to ask there. Only the rules, the indexes and two functions in access.stet can look inside a saved batch.
 - Asking access.stet to act on someone else's set or batch is proved to be refused just as if it didn't exist. That the mutations' replies give nothing else away is only tested, by playing a scene with and without the other person's work.
 

@@ -50,12 +50,15 @@ fn changes_between(was: Batch, now: Batch) -> List<Change> {
 export query of_set(user: User, db: State, set_id: Text) -> List<Entry> {
   caller = state.reader(user)
   painter_id = db.set_to_see(caller, set_id).apprentice_id
-  entries_for(db.history_of(caller, set_id), painter_id, db.names)
+  versions = db.history_of(caller, set_id)
+  authors = versions.map(((_, version)) => account.name_of(db.names, version.by))
+  entries_for(versions, authors, painter_id)
 }
 
-fn entries_for(versions: [(Int, Version)], painter_id: Str, names: account.Names) -> List<Entry> {
+// `authors` has the name of whoever saved each version.
+fn entries_for(versions: [(Int, Version)], authors: [Text], painter_id: Str) -> List<Entry> {
   var entries = List<Entry>(), latest = Map<Int, Batch>()
-  for (number, version) in versions {
+  for i, (number, version) in versions {
     changes: List<Change> = match latest.get(number) {
       some(earlier) => changes_between(earlier, version.batch)
       none => [:logged(version.batch.painting.tiles)]
@@ -65,7 +68,7 @@ fn entries_for(versions: [(Int, Version)], painter_id: Str, names: account.Names
       entries.push(Entry {
         number,
         revision: version.batch.revision,
-        by: account.name_of(names, version.by),
+        by: authors[i],
         is_by_painter: version.by == painter_id,
         at: version.at,
         change,

@@ -1,6 +1,8 @@
 // Proves that an apprentice's queries tell them nothing of anyone else's work, apart from the
-// kiln's usual loss. Nothing calls this code. Add a function for each new query that reads work.
+// kiln's usual loss, and no name but their own and those of the masters who acted on their sets.
+// Nothing calls this code. Add a function for each new query that reads work or names.
 import server/backend { Now, User }
+import ./account
 import ./history
 import ./kiln
 import ./progress
@@ -9,17 +11,31 @@ import ./state
 import ./state { State }
 
 // Whether an apprentice has the same work in two workshops, whose kilns have the same usual loss.
-// Everyone else's sets, batches and history may differ in any way.
+// Everyone else's sets, batches and history may differ in any way, and so may any name that isn't
+// on that work.
 spec fn look_alike_to(user: User, a: State, b: State) -> Bool {
   user.role < 1
     and a.names.has(user.id)
-    and identical(a.names, b.names)
+    and has_same_name(user.id, a, b)
     and a.workshop_kiln_loss() == b.workshop_kiln_loss()
     and identical(a.saved_sets(user.id), b.saved_sets(user.id))
-    and every (id, _) in a.saved_sets(user.id) {
+    and every (id, set) in a.saved_sets(user.id) {
       identical(a.saved_batches(id), b.saved_batches(id))
         and identical(a.saved_history(id), b.saved_history(id))
+        and has_same_name(set.master_id, a, b)
+        and authors_have_same_names(id, a, b)
     }
+}
+
+spec fn has_same_name(id: Str, a: State, b: State) -> Bool { a.names.row(id) == b.names.row(id) }
+
+// These are whoever sorted or changed one of the set's batches.
+spec fn authors_have_same_names(set_id: Str, a: State, b: State) -> Bool {
+  sorters_do = every (_, batch) in a.saved_batches(set_id) {
+    if batch.stage is :sorted(sorting) { has_same_name(sorting.master_id, a, b) }
+  }
+
+  sorters_do and every (_, version) in a.saved_history(set_id) { has_same_name(version.by, a, b) }
 }
 
 // A refusal could give something away too, so it's compared like any other reply.
@@ -27,6 +43,13 @@ type Outcome<T, E> = replied(T) | refused(E)
 
 fn outcome<T, E>(ask: fn() -> T fails E) -> Outcome<T, E> {
   :replied(ask() catch refusal { return :refused(refusal) })
+}
+
+pub fn account_hides_others(user: User, a: State, b: State) -> ProofOnly<Bool> fails nothing {
+  proved require look_alike_to(user, a, b)
+  claim result
+
+  proof_only(identical(account.me(user, a), account.me(user, b)))
 }
 
 pub fn list_hides_others(user: User, a: State, b: State, now: Now) -> ProofOnly<Bool>
@@ -104,6 +127,9 @@ proof fn own_set_is_alike(user: User, a: State, b: State, id: Text) {
     identical(a.saved_set(id), b.saved_set(id))
       and identical(a.saved_batches(id), b.saved_batches(id))
       and identical(a.saved_history(id), b.saved_history(id))
+      and a.saved_set(id) is some(set)
+      and has_same_name(set.master_id, a, b)
+      and authors_have_same_names(id, a, b)
   }
 }
 
