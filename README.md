@@ -22,7 +22,7 @@ The proofs take Stet's store and sign-in on trust, and say nothing of a call tha
 - Each change to a batch is recorded with who made it and when. The history has nothing else, and is never altered.
 - An apprentice makes at most 500 changes to batches in a day. That the index which counts them goes by the right person and day is only tested.
 - Only a master gives or changes a name, and never to one that someone else has. Which spellings count as the same name is only tested (src/spelling.stet).
-- A set's batches and history belong to its apprentice, who has a name. A new release also checks this of the data that it starts on. The other rules are about changes, so they say nothing of what an older release saved.
+- A set's batches and history belong to its apprentice, who has a name. A new release also checks this, and that no sets share a number, of the data that it starts on. The other rules are about changes, so they say nothing of what an older release saved.
 
 Those rules go by the caller's role. That only a head master makes someone a master is checked as each change is saved, but isn't proved.
 
@@ -46,7 +46,8 @@ That a batch's outcomes add up is part of its type, so it's checked whenever a b
 
 **Only tested:**
 - The names, dates and lists of batches in a reply, how the history describes each change and its author, and the kiln's waiting list and daily firings. src/model.tests compares most of those with a plain list, after random requests.
-- Accounts, roles and invitations, and that a visitor sees nothing.
+- Accounts, roles and invitations, and that a visitor sees nothing and can't join.
+- Starting on an earlier release's data, with sets that have no numbers, shared names or a day that's too early (src/upgrade.tests).
 - That people can work at the same time, with a screen that's out of date, or through a lost reply or a crash.
 - Everything that the page shows, including that the longest names and motifs fit a window of 1,280 or 390 pixels.
 
