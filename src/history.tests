@@ -7,6 +7,7 @@ import ./batches { log_batch, look_at, painted }
 import ./main { play }
 import ./people
 import ./sets { assign_set, id_of, march }
+import ./spelling { comparable }
 import ./state { UserName }
 import ./sorting { verdict_of }
 import ./upgrade { play_upgraded }
@@ -112,9 +113,10 @@ test "the history says whether the painter or a master made each change, whateve
 
     // Her changes stay the painter's once she's a master too.
     master.send(Server.people.set_role(id_of(elif), :master))
-    renamed = each(copy elif, copy master)
-    renaming = Server.account.rename(Edit.of(renamed.send(Server.account.me()).name, name))
-    _ = renamed.send(renaming) catch e { expect e.message == "That name is taken." }
+    (renamed, was, other) =
+      each((copy elif, "elif", "Head master"), (copy master, "Head master", "elif"))
+    reply = renamed.post_call(Server.account.rename(Edit.of(was, name)))
+    expect reply.status() == if comparable(name) == comparable(other) { 400 } else { 200 }
 
     tab = master.open_tab("/sets/{set}")
     tab.click(css("[role=tab]", text: "History"))
