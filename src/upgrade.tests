@@ -5,7 +5,7 @@ import server/members
 import server/private_rows { Private }
 import server/rules
 import server/saved_state
-import server/scenarios { run_command, start, wait }
+import server/scenarios { anonymous, becomes_true, run_command, start, wait }
 import server/store
 import ../share/batch { Batch, Painting, Sorting, Stage, Verdict }
 import ../share/terms { Terms }
@@ -164,6 +164,11 @@ test "an upgrade that's cut short gives the same numbers" with scenarios {
       wait(1s)
     })
 
+    // A start that fails, as when it can't listen, ends the program. Without `autostart`, nothing
+    // starts it again or waits for it to listen.
+    wait(30s)
+    if not scenarios.program_is_running() { start([]) }
+    expect becomes_true(30s, () => anonymous().get("/healthz").end is :status(200))
     expect numbers_and_targets("elif") == [(1, 48), (2, 20), (3, 30)]
   })
 }
