@@ -31,9 +31,17 @@ pub data Sorting { verdict: Verdict, master_id: Text, at: Moment }
 // A batch that was logged by mistake is withdrawn, and not deleted, so that its history stays.
 pub type Stage = waiting | sorted(Sorting) | withdrawn
 
+// That a batch is in a firing. Its painter is sent what's in a batch and its history, so which
+// firing that is, is saved elsewhere.
+pub data Loading { day: time.Date }
+
 // `revision` counts the times that it has been saved.
-pub data Batch { painting: Painting, stage: Stage = :waiting, revision: Int = 0 }
-  where adds_up(painting, stage)
+pub data Batch {
+  painting: Painting,
+  stage: Stage = :waiting,
+  revision: Int = 0,
+  loading: Loading? = none,
+} where adds_up(painting, stage)
 
 fn adds_up(painting: Painting, stage: Stage) -> Bool {
   :sorted(Sorting { verdict, .. }) = stage else return true

@@ -1,5 +1,5 @@
-// Who may see and do what. The tables of sets, batches and history are private, so queries and
-// mutations get their rows from these functions, and don't test the caller themselves.
+// Who may see and do what. The tables of sets, batches, history and firings are private, so
+// queries and mutations get their rows from these functions, and don't test the caller themselves.
 part of state
 
 // Whoever is asking. Only this module can make one, so no query can ask as someone else.
@@ -19,7 +19,7 @@ pub fn writer(tx: saved_state.Tx) -> Caller {
 
 // ## Doing
 
-pub type Action = manage_set | log_batch | amend_batch | sort_batch
+pub type Action = manage_set | log_batch | amend_batch | sort_batch | load_batch
 
 // Why someone may not act on a painter's work, or none if they may. The first matching row wins.
 table refusal(action: Action, is_painter: Bool, is_master: Bool) -> Str? {
@@ -29,6 +29,7 @@ table refusal(action: Action, is_painter: Bool, is_master: Bool) -> Str? {
   :amend_batch | false | false => "Only its painter or a master can change a batch."
   :sort_batch  | _     | false => "Only a master can enter how a batch turned out."
   :sort_batch  | true  | true  => "Another master has to sort the tiles that you painted."
+  :load_batch  | _     | false => "Only a master can load the kiln."
   _            | _     | _     => none
 }
 
@@ -43,6 +44,15 @@ pub fn Caller.permit(self, action: Action, painter_id: Str) {
   claim succeeds == @may(action, painter_id)
 
   if refusal(action, painter_id == @id, @is_master) is some(reason) { fail calls.forbidden(reason) }
+}
+
+// An apprentice is refused before anything is looked up, so they can't tell which firings exist.
+pub fn Caller.permit_firings(self) {
+  claim succeeds == @is_master
+
+  if not @is_master {
+    fail calls.forbidden("Only a master can load, open or change a firing.")
+  }
 }
 
 // Whether someone of this rank may disable or rename another's account. Nobody manages their own.
@@ -137,6 +147,12 @@ pub fn State.all_batches(self, caller: Caller) -> read Batches {
   }
 
   @batches
+}
+
+pub fn State.firing_to_see(self, caller: Caller, number: Int) -> Firing {
+  caller.permit_firings()
+  @firings.get(number)
+    else fail calls.not_found("There's no such firing. Its batches may have been taken out.")
 }
 
 // The ids of everyone whose work the caller may see.

@@ -5,6 +5,7 @@ import server/scenarios { TestClient, anonymous, checkpoint }
 import server/two_worlds
 import ./account { joined, mailed_code, signed_in }
 import ./batches { BatchRef, log_batch, look_at, painted }
+import ./loading { load_kiln, whole }
 import ./main { play }
 import ./people { invited }
 import ./sets { SetRef, assign_set, id_of, look_at_set, tulips }
@@ -151,7 +152,7 @@ fn choose_passwords(master: TestClient, outsiders: [TestClient]) {
 
 const only_for_masters = """
   /_calls/people/* /_calls/kiln/* /_calls/sorting/* /_calls/sets/assign /_calls/sets/change_terms
-  /_calls/sets/set_closed /_calls/sets/delete /_calls/account/rename
+  /_calls/sets/set_closed /_calls/sets/delete /_calls/account/rename /_calls/loading/*
   """
 
 // List what a lower role may use after `except`, so that a route that's added later is refused too.
@@ -171,10 +172,13 @@ fn set_up_users(name: Str) -> Customer {
   _ = (log_batch(user, set, 5), assign_set(admin, leaver, 10))
   _ = user.send(Server.batches.amend(set, 1, Edit.of(painted(5), painted(6))))
   fire(admin, user, set, verdict_of(3, 1, 1))
+  _ = (log_batch(user, set, 4), log_batch(user, set, 4))
+  picks = [whole(admin, set, 3), whole(admin, set, 4)]
   _ = admin.send(Server.sets.change_terms(set, Edit.of(tulips(10), tulips(12))))
   admin.send(Server.sets.set_closed(look_at_set(admin, set), false))
   admin.send(Server.sets.delete(look_at_set(admin, assign_set(admin, user, 3))))
   _ = admin.send(Server.sorting.correct(set, 2, Edit.of(verdict_of(3, 1, 1), verdict_of(4, 1, 0))))
+  _ = load_kiln(admin, picks)
   Customer {
     people: [user],
     staff: [copy admin, copy usta],  // They may see every user's data.

@@ -21,6 +21,7 @@ pub data ShownBatch {
   verdict: Verdict?,
   sorted_by: Text?,
   is_withdrawn: Bool,
+  loaded_on: time.Date?,
 }
 
 pub fn shown(names: account.Names, key: BatchKey, batch: Batch) -> ShownBatch {
@@ -30,6 +31,7 @@ pub fn shown(names: account.Names, key: BatchKey, batch: Batch) -> ShownBatch {
     verdict: batch.sorting()?.verdict,
     sorted_by: batch.sorting().map(sorting => account.name_of(names, sorting.master_id)),
     is_withdrawn: batch.stage is :withdrawn,
+    loaded_on: batch.loading?.day,
   }
 }
 

@@ -15,6 +15,7 @@ pub type Change =
   | corrected(was: Tally, now: Tally)
   | remark_edited
   | taken_back(outcomes: Tally)
+  | loaded(tiles: BatchSize)
 
 pub data Entry {
   number: Int,
@@ -31,6 +32,7 @@ fn changes_between(was: Batch, now: Batch) -> List<Change> {
   (old_tiles, tiles) = (was.painting.tiles, now.painting.tiles)
   if tiles != old_tiles { changes.push(:recounted(old_tiles, tiles)) }
   if now.painting != (Painting { ..was.painting, tiles }) { changes.push(:details_edited) }
+  if was.loading is none and now.loading is not none { changes.push(:loaded(tiles)) }
 
   match (was.stage, now.stage) {
     (_, :withdrawn) => changes.push(:withdrawn(tiles))
@@ -45,6 +47,9 @@ fn changes_between(was: Batch, now: Batch) -> List<Change> {
 
   changes
 }
+
+// A master may load the tiles that they painted as an apprentice, but does that as a master.
+fn is_work_at_kiln(change: Change) -> Bool { change is :loaded(_) }
 
 // The newest comes first.
 export query of_set(user: User, db: State, set_id: Text) -> List<Entry> {
@@ -69,7 +74,7 @@ fn entries_for(versions: [(Int, Version)], authors: [Text], painter_id: Str) -> 
         number,
         revision: version.batch.revision,
         by: authors[i],
-        is_by_painter: version.by == painter_id,
+        is_by_painter: version.by == painter_id and not is_work_at_kiln(change),
         at: version.at,
         change,
       })

@@ -6,6 +6,7 @@ import ./account_mail
 import ./batches
 import ./history
 import ./kiln
+import ./loading
 import ./people
 import ./reset
 import ./sets
@@ -25,6 +26,7 @@ pub fn add(edit router: backend.Router) {
   batches.add_routes(edit router)
   history.add_routes(edit router)
   kiln.add_routes(edit router)
+  loading.add_routes(edit router)
   people.add_routes(edit router)
   reset.add_routes(edit router)
   sets.add_routes(edit router)

@@ -179,7 +179,7 @@ fn revisions_follow_changes(before: State, after: State) -> Bool {
     now = new_row else return true
     was = old_row else return inside(now).revision == 1
     inside(now).revision - 1 == inside(was).revision
-      and (inside(now).painting != inside(was).painting or inside(now).stage != inside(was).stage)
+      and inside(now) != (Batch { ..inside(was), revision: inside(now).revision })
   })
 }
 

@@ -1,6 +1,7 @@
 // What the server saves, and the rules that it follows. Rows are held in memory, and each change is
 // synced to a log on disk before the reply is sent.
 part access
+part firing_rules
 part rules
 part saved_rows
 
@@ -12,7 +13,7 @@ import server/private_rows { Private }
 import server/rules { no_caller }
 import server/saved_state
 import server/store
-import ../share/batch { Batch, Painting, Sorting }
+import ../share/batch { Batch, Loading, Painting, Sorting }
 import ../share/calendar { workshop_day }
 import ../share/plan { KilnLoss, batches_for_kiln_loss, filled_out, usual_kiln_loss }
 import ../share/tally { Tally }
@@ -74,6 +75,18 @@ pub VersionIndexes is store.Indexes<VersionKey, Private<Version>> {
   }
 }
 
+// Batches that go through the kiln together. `day` is when the first of them was loaded.
+pub data Firing { day: time.Date }
+
+// Which firing a batch is in.
+pub data Place { firing: Int }
+
+pub data PlaceIndexes { firing: store.Index<Int> }
+
+pub PlaceIndexes is store.Indexes<BatchKey, Place> {
+  fn add_keys(edit self, _key: BatchKey, place: Place) { @firing.add(place.firing) }
+}
+
 // Batches and their history are kept for good, and the masters' screens read everyone's. So this
 // keeps one apprentice from filling them. It's enough to log the largest set by the dozen, twice.
 const max_daily_changes = 500
@@ -87,6 +100,11 @@ pub type State {
   batches: store.Table<BatchKey, Private<Batch>, store.InMemory, BatchIndexes> = store.Table(),
   history: store.Table<VersionKey, Private<Version>, store.InMemory, VersionIndexes> =
     store.Table(),
+  firings: store.Table<Int, Firing> = store.Table(),  // by number
+
+  // By batch, so that none can be in two firings.
+  places: store.Table<BatchKey, Place, store.InMemory, PlaceIndexes> = store.Table(),
+  last_firing: Int = 0,  // The highest number so far, even if that firing is gone.
 }
 
 pub State is store.Tables
@@ -112,7 +130,7 @@ pub State is saved_state.Stored {
   // nothing is saved. `stet prove` shows that no mutation breaks one that has a `proved require`.
   fn rules(before: State, after: State, edit tx: saved_state.Tx) {
     // A new table won't compile until it's listed here. Give it a rule, or write `name: _`.
-    State { names, sets: _, batches: _, history } = after
+    State { names, sets: _, batches: _, history, firings: _, places: _, last_firing: _ } = after
 
     // Every rule about masters would be empty if anyone could become one. This one is only
     // checked, since no proof was found that a change starts with no new roles.
@@ -253,6 +271,30 @@ pub State is saved_state.Stored {
       apprentices_keep_to_daily_limit(before, after, tx),
     )
     proved require within_limit
+
+    firings_by_master = tx.keeps_rule(
+      "only a master changes a firing, or which batches are in it",
+      firings_changed_by_master(before, after, tx),
+    )
+    proved require firings_by_master
+
+    firings_in_turn = tx.keeps_rule(
+      "a firing has a number that was never used, and keeps the day it was first loaded",
+      firings_are_numbered_and_dated(before, after, tx),
+    )
+    proved require firings_in_turn
+
+    moved_while_waiting = tx.keeps_rule(
+      "a batch is only loaded or taken out while it's waiting, and has the day of its loading",
+      batches_moved_while_waiting(before, after, tx),
+    )
+    proved require moved_while_waiting
+
+    loaded_have_places = tx.keeps_rule(
+      "a batch is in a firing just when it says that it's loaded",
+      loaded_batches_have_places(before, after),
+    )
+    proved require loaded_have_places
   }
 
   // These are true of all the rows, so a release also tests them on the data that it starts with.
@@ -278,6 +320,12 @@ pub State is saved_state.Stored {
       set_numbers_differ(before, after),
     )
     proved require numbers_differ
+
+    firings_are_filled = checks.keeps_rule(
+      "a firing exists just while it has batches",
+      firings_have_batches(before, after),
+    )
+    proved require firings_are_filled
 
     proved require if before.is_valid() and checks.have_passed() { after.is_valid() }
   }
@@ -376,4 +424,18 @@ pub fn State.save_batch(
   version = Version { batch: saved, by: tx.user_id, at: tx.now }
   @history.insert((copy key.0, key.1, saved.revision), Private(painter_id, version))
   @batches.put(key, Private(painter_id, saved))
+}
+
+// Returns the new firing's number. The same change has to load a batch into it.
+pub fn State.add_firing(edit self, tx: saved_state.Tx) -> Int {
+  @last_firing += 1
+  @firings.insert(@last_firing, Firing { day: workshop_day(tx.now) })
+  @last_firing
+}
+
+pub fn State.load_batch(edit self, tx: saved_state.Tx, key: BatchKey, firing: Int) {
+  (painter_id, batch) = @batch_to_act_on(writer(tx), key, :load_batch)
+  loading = Loading { day: workshop_day(tx.now) }
+  @save_batch(tx, key, painter_id, Batch { ..batch, loading })
+  @places.insert(key, Place { firing })
 }

@@ -18,13 +18,18 @@ fn sorted(accepted: Int, faults: Int, by: Str = "usta", at: Moment = today) -> B
   Batch { painting: Painting { tiles: accepted + faults, day: march(1) }, stage: :sorted(sorting) }
 }
 
+fn loaded(batch: Batch, day: Int = 1) -> Batch {
+  Batch { ..batch, loading: Loading { day: march(day) } }
+}
+
 fn tx_of(user_id: Str, role: Role) -> saved_state.Tx {
   saved_state.fake_tx(user_id, today, role.rank())
 }
 
 // Elif has an open set, whose first batch awaits firing and whose second is sorted, a closed one,
 // and one with a withdrawn batch and a batch that was sorted yesterday. They're her sets 1, 2
-// and 4. She also has one that an older release saved.
+// and 4. She also has one that an older release saved, with a waiting batch in firing 1 and a
+// sorted one in firing 3.
 fn sample_state() -> State {
   var sample = State {}
   sample.names.insert("elif", "Elif Kaya")
@@ -36,6 +41,13 @@ fn sample_state() -> State {
   sample.save_batch(tx_of("elif", :apprentice), ("saz", 1), "elif", withdrawn)
   sample.save_batch(tx_of("usta", :master), ("saz", 2), "elif", sorted(7, 3, at: today - 24h))
   sample.sets.insert("older", set_for("elif", number: 0))
+  for (number, batch, firing) in [(1, waiting, 1), (2, sorted(7, 3), 3)] {
+    sample.save_batch(tx_of("usta", :master), ("older", number), "elif", loaded(batch))
+    sample.places.insert(("older", number), Place { firing })
+    sample.firings.insert(firing, Firing { day: march(1) })
+    sample.last_firing = firing
+  }
+
   sample
 }
 
@@ -359,4 +371,69 @@ test "a batch's history belongs to its painter" {
   }))
 
   expect not history_belongs_to_painter(State {}, db)
+}
+
+// ## Firings
+
+// Saves one of Elif's batches as a master, and puts it in that firing or in none.
+fn State.move(edit self, key: BatchKey, batch: Batch, firing: Int?) {
+  revision = if @batches.has(key) { 1 } else { 0 }
+  @save_batch(tx_of("usta", :master), key, "elif", Batch { ..batch, revision })
+  if firing is some(number) {
+    @places.put(key, Place { firing: number })
+  } else {
+    @places.remove(key)
+  }
+}
+
+test "only a master changes a firing, or which batches are in it" {
+  rule = "only a master changes a firing, or which batches are in it"
+  expect broken_by("elif", :apprentice, db => db.firings.remove(1)) == rule
+  expect broken_by("elif", :apprentice, db => db.places.remove(("older", 1))) == rule
+  expect broken_by("elif", :apprentice, db => { db.last_firing += 1 }) == rule
+}
+
+test "a firing has a number that was never used, and keeps the day it was first loaded" {
+  rule = "a firing has a number that was never used, and keeps the day it was first loaded"
+  (number, last, day) = (each(1, 2, 4, 5), each(2, 3, 4, 5), each(1, 2))
+  is_allowed = day == 1 and (number, last) is (1, 3) | (4, 4)
+  expect broken_by("usta", :master, db => {
+    db.firings.put(number, Firing { day: march(day) })
+    db.last_firing = last
+    db.move(("lale", 1), loaded(waiting), number)
+  }) == if is_allowed { "" } else { rule }
+}
+
+test "a batch is only loaded or taken out while it's waiting, and has the day of its loading" {
+  rule = "a batch is only loaded or taken out while it's waiting, and has the day of its loading"
+  moves: List<(BatchKey, Batch, Int?)> = [
+    (("lale", 1), loaded(waiting, day: 2), 1),
+    (("lale", 1), loaded(sorted(7, 3)), 1),
+    (("lale", 2), loaded(sorted(7, 3)), 1),
+    (("older", 1), loaded(waiting, day: 2), 1),
+    (("older", 2), sorted(7, 3), none),
+    (("older", 2), waiting, none),
+  ]
+  for (key, batch, firing) in moves {
+    expect broken_by("usta", :master, db => db.move(key, batch, firing)) == rule
+  }
+
+  expect broken_by("usta", :master, db => db.places.put(("older", 1), Place { firing: 3 })) == rule
+}
+
+test "a batch is in a firing just when it says that it's loaded" {
+  rule = "a batch is in a firing just when it says that it's loaded"
+  expect broken_by("usta", :master, db => db.move(("lale", 1), loaded(waiting), none)) == rule
+  expect broken_by("usta", :master, db => db.move(("older", 1), waiting, 1)) == rule
+  expect broken_by("usta", :master, db => db.places.remove(("older", 1))) == rule
+  expect broken_by("usta", :master, db => db.places.put(("lale", each(1, 9)), Place { firing: 1 }))
+    == rule
+}
+
+test "a firing exists just while it has batches" {
+  rule = "a firing exists just while it has batches"
+  expect broken_by("usta", :master, db => { _ = db.add_firing(tx_of("usta", :master)) }) == rule
+  expect broken_by("usta", :master, db => db.firings.remove(1)) == rule
+  expect broken_by("usta", :master, db => db.move(("older", 1), waiting, none)) == rule
+  expect broken_by("usta", :master, db => db.move(("lale", 1), loaded(waiting), 2)) == rule
 }

@@ -13,6 +13,7 @@ fn describe(change: Change, batch: Str) -> Text {
     :corrected(was, now) => "corrected {batch} to {outcomes(now)}. It was {outcomes(was)}"
     :remark_edited => "changed the remark on {batch}"
     :taken_back(fired) => "took back {batch}'s outcomes, which were {outcomes(fired)}"
+    :loaded(count) => "loaded {batch}, of {tiles(count)}, into the kiln"
   }
 }
 

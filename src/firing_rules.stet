@@ -1,0 +1,70 @@
+// What every change has to obey about firings, and the batches in them. This goes on from
+// rules.stet.
+part of state
+
+fn loading_in(stored: Private<Batch>?) -> Loading? { inside(try stored).loading }
+
+fn firings_changed_by_master(before: State, after: State, tx: saved_state.Tx) -> Bool {
+  roles.is_master(tx.role)
+    or (after.firings.all_changes(before.firings, (_, _, _) => false)
+      and after.places.all_changes(before.places, (_, _, _) => false)
+      and after.last_firing == before.last_firing)
+}
+
+// Only a new firing moves `last_firing`, and only upward, so no number comes round again.
+fn firings_are_numbered_and_dated(before: State, after: State, tx: saved_state.Tx) -> Bool {
+  counts_up = after.last_firing == before.last_firing
+    or (after.last_firing > before.last_firing
+      and after.last_firing - 1 == before.last_firing
+      and after.firings.has(after.last_firing))
+
+  counts_up and after.firings.all_changes(before.firings, (number, old_firing, new_firing) => {
+    firing = new_firing else return true
+    if old_firing is some(was) { return firing.day == was.day }
+    before.last_firing < number <= after.last_firing and firing.day == workshop_day(tx.now)
+  })
+}
+
+// A batch only gets to another firing by being taken out first, so its history misses no move.
+fn batches_moved_while_waiting(before: State, after: State, tx: saved_state.Tx) -> Bool {
+  none_jumps = after.places.all_changes(before.places, (_, old_place, new_place) => {
+    old_place is none or new_place is none
+  })
+
+  none_jumps and after.batches.all_changes(before.batches, (_, old_row, new_row) => {
+    if loading_in(old_row) == loading_in(new_row) { return true }
+    (some(was), some(now)) = (old_row, new_row) else return false
+    is_waiting = inside(was).stage is :waiting and inside(now).stage is :waiting
+    loading = inside(now).loading else return is_waiting
+    is_waiting and inside(was).loading is none and loading.day == workshop_day(tx.now)
+  })
+}
+
+fn loaded_batches_have_places(before: State, after: State) -> Bool {
+  batches_agree = after.batches.all_changes(before.batches, (key, old_row, new_row) => {
+    is_loaded = loading_in(new_row) is not none
+    is_loaded == (loading_in(old_row) is not none) or is_loaded == after.places.has(key)
+  })
+
+  batches_agree and after.places.all_changes(before.places, (key, _, place) => {
+    (place is none) == (loading_in(after.batches.get(key)) is none)
+  })
+}
+
+// ## How the rows agree with one another
+
+fn firings_have_batches(before: State, after: State) -> Bool {
+  firings_do = after.firings.all_changes(before.firings, (number, old_firing, firing) => {
+    (old_firing is none) == (firing is none) or after.exists_if_filled(number)
+  })
+
+  firings_do and after.places.all_changes(before.places, (_, old_place, new_place) => {
+    if old_place is some(place) and not after.exists_if_filled(place.firing) { return false }
+    place = new_place else return true
+    after.firings.has(place.firing)
+  })
+}
+
+fn State.exists_if_filled(self, firing: Int) -> Bool {
+  @firings.has(firing) == (@places.count_by(it => it.firing, firing) > 0)
+}
