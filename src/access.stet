@@ -19,18 +19,20 @@ pub fn writer(tx: saved_state.Tx) -> Caller {
 
 // ## Doing
 
-pub type Action = manage_set | log_batch | amend_batch | sort_batch | load_batch
+pub type Action = manage_set | log_batch | amend_batch | sort_batch | load_batch | change_loaded
 
 // Why someone may not act on a painter's work, or none if they may. The first matching row wins.
 table refusal(action: Action, is_painter: Bool, is_master: Bool) -> Str? {
-  :manage_set  | _     | false => "Only a master can assign or change a set."
-  :manage_set  | true  | true  => "Another master has to assign or change your own sets."
-  :log_batch   | false | _     => "Only the apprentice who painted a batch can log it."
-  :amend_batch | false | false => "Only its painter or a master can change a batch."
-  :sort_batch  | _     | false => "Only a master can enter how a batch turned out."
-  :sort_batch  | true  | true  => "Another master has to sort the tiles that you painted."
-  :load_batch  | _     | false => "Only a master can load the kiln."
-  _            | _     | _     => none
+  :manage_set    | _     | false => "Only a master can assign or change a set."
+  :manage_set    | true  | true  => "Another master has to assign or change your own sets."
+  :log_batch     | false | _     => "Only the apprentice who painted a batch can log it."
+  :amend_batch   | false | false => "Only its painter or a master can change a batch."
+  :sort_batch    | _     | false => "Only a master can enter how a batch turned out."
+  :sort_batch    | true  | true  => "Another master has to sort the tiles that you painted."
+  :load_batch    | _     | false => "Only a master can load the kiln."
+  :change_loaded | _     | false => "This batch is in the kiln, so only a master can change it."
+  :change_loaded | true  | true  => "Another master has to change your own batch while it's in the kiln."
+  _              | _     | _     => none
 }
 
 // The page is sent these answers, so that it offers only what the server would allow.

@@ -5,7 +5,7 @@ import server/scenarios { TestClient, anonymous, checkpoint }
 import server/two_worlds
 import ./account { joined, mailed_code, signed_in }
 import ./batches { BatchRef, log_batch, look_at, painted }
-import ./loading { load_kiln, whole }
+import ./loading { Pick, load_kiln, whole }
 import ./main { play }
 import ./people { invited }
 import ./sets { SetRef, assign_set, id_of, look_at_set, tulips }
@@ -134,6 +134,7 @@ fn try_to_meddle(outsider: TestClient, seen: Seen<BatchRef>) {
     outsider.post_call(Server.sorting.sort(seen, verdict_of(7, 0, 0))),
     outsider.post_call(Server.sorting.correct(set_id, number, correction)),
     outsider.post_call(Server.sorting.take_back(seen)),
+    outsider.post_call(Server.loading.take_out(seen)),
     outsider.post_call(Server.sets.change_terms(set_id, Edit.of(tulips(24), tulips(1)))),
     outsider.post_call(Server.sets.set_closed(set, true)),
     outsider.post_call(Server.sets.delete(set)),
@@ -174,11 +175,14 @@ fn set_up_users(name: Str) -> Customer {
   fire(admin, user, set, verdict_of(3, 1, 1))
   _ = (log_batch(user, set, 4), log_batch(user, set, 4))
   picks = [whole(admin, set, 3), whole(admin, set, 4)]
+  firing = load_kiln(admin, [Pick { seen: log_batch(user, set, 4).value }])
+  loaded = look_at(admin, set, 5)
   _ = admin.send(Server.sets.change_terms(set, Edit.of(tulips(10), tulips(12))))
   admin.send(Server.sets.set_closed(look_at_set(admin, set), false))
   admin.send(Server.sets.delete(look_at_set(admin, assign_set(admin, user, 3))))
   _ = admin.send(Server.sorting.correct(set, 2, Edit.of(verdict_of(3, 1, 1), verdict_of(4, 1, 0))))
-  _ = load_kiln(admin, picks)
+  _ = load_kiln(admin, picks, into: firing)
+  admin.send(Server.loading.take_out(loaded))
   Customer {
     people: [user],
     staff: [copy admin, copy usta],  // They may see every user's data.

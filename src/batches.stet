@@ -50,6 +50,15 @@ pub fn check_waiting(batch: Batch) {
   }
 }
 
+// Once a batch is in a firing, its painter can't change it, and a master can only recount it.
+fn check_if_loaded(tx: Tx, painter_id: Str, batch: Batch, is_recount: Bool) {
+  if batch.loading is none { return }
+  state.writer(tx).permit(:change_loaded, painter_id)
+  if not is_recount {
+    fail calls.invalid("This batch is in the kiln, so it can only be recounted. Take it out first.")
+  }
+}
+
 fn check_not_ahead(painting: Painting, now: Moment) {
   if painting.day > workshop_day(now) {
     fail calls.invalid("That day hasn't come yet.", field: "day")
@@ -96,6 +105,8 @@ export mutation amend(
   (painter_id, batch) = db.batch_to_act_on(state.writer(tx), key, :amend_batch)
   check_waiting(batch)
   painting = change.over(batch.painting)
+  is_recount = painting == (Painting { ..batch.painting, tiles: painting.tiles })
+  check_if_loaded(tx, painter_id, batch, is_recount)
   check_not_ahead(painting, tx.now)
 
   // A batch that an older release saved can be changed in other ways, and keep its day.
@@ -116,6 +127,7 @@ export mutation withdraw(edit db: State, edit tx: Tx, seen: Seen<BatchRef>) {
   key = seen.value.key()
   (painter_id, batch) = db.batch_to_act_on(state.writer(tx), key, :amend_batch)
   check_waiting(batch)
+  check_if_loaded(tx, painter_id, batch, is_recount: false)
   check_unchanged(seen, batch)
   db.check_daily_limit(tx)
   db.save_batch(tx, key, painter_id, Batch { ..batch, stage: :withdrawn })

@@ -51,6 +51,22 @@ fn loaded_batches_have_places(before: State, after: State) -> Bool {
   })
 }
 
+fn loaded_batches_changed_by_master(before: State, after: State, tx: saved_state.Tx) -> Bool {
+  after.batches.all_old_rows(before.batches, row => {
+    inside(row).loading is none or (roles.is_master(tx.role) and row.owner != tx.user_id)
+  })
+}
+
+fn loaded_batches_keep_details(before: State, after: State) -> Bool {
+  after.batches.all_changes(before.batches, (_, old_row, new_row) => {
+    (some(was), some(now)) = (old_row, new_row) else return true
+    inside(was).loading is none
+      or (inside(now).painting.day == inside(was).painting.day
+        and inside(now).painting.note == inside(was).painting.note
+        and inside(now).stage is not :withdrawn)
+  })
+}
+
 // ## How the rows agree with one another
 
 fn firings_have_batches(before: State, after: State) -> Bool {

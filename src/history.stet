@@ -16,6 +16,7 @@ pub type Change =
   | remark_edited
   | taken_back(outcomes: Tally)
   | loaded(tiles: BatchSize)
+  | taken_out
 
 pub data Entry {
   number: Int,
@@ -33,6 +34,7 @@ fn changes_between(was: Batch, now: Batch) -> List<Change> {
   if tiles != old_tiles { changes.push(:recounted(old_tiles, tiles)) }
   if now.painting != (Painting { ..was.painting, tiles }) { changes.push(:details_edited) }
   if was.loading is none and now.loading is not none { changes.push(:loaded(tiles)) }
+  if was.loading is not none and now.loading is none { changes.push(:taken_out) }
 
   match (was.stage, now.stage) {
     (_, :withdrawn) => changes.push(:withdrawn(tiles))
@@ -49,7 +51,7 @@ fn changes_between(was: Batch, now: Batch) -> List<Change> {
 }
 
 // A master may load the tiles that they painted as an apprentice, but does that as a master.
-fn is_work_at_kiln(change: Change) -> Bool { change is :loaded(_) }
+fn is_work_at_kiln(change: Change) -> Bool { change is :loaded(_) | :taken_out }
 
 // The newest comes first.
 export query of_set(user: User, db: State, set_id: Text) -> List<Entry> {

@@ -1,6 +1,7 @@
-// A master loads waiting batches into a firing.
+// A master loads waiting batches into a firing, or takes them out again.
 import calls { Seen }
 import server/backend { Tx }
+import ../share/batch { Batch }
 import ./batches
 import ./batches { BatchRef }
 import ./state
@@ -35,4 +36,14 @@ fn check_picks(db: State, tx: Tx, picks: [Pick]) {
     batches.check_unchanged(Seen.of(pick.seen), batch)
     chosen.add(key)
   }
+}
+
+export mutation take_out(edit db: State, edit tx: Tx, seen: Seen<BatchRef>) {
+  key = seen.value.key()
+  (painter_id, batch) = db.batch_to_act_on(state.writer(tx), key, :change_loaded)
+  batches.check_waiting(batch)
+  if batch.loading is none { fail calls.invalid("This batch isn't in a firing.") }
+  batches.check_unchanged(seen, batch)
+  db.save_batch(tx, key, painter_id, Batch { ..batch, loading: none })
+  db.remove_from_firing(key)
 }

@@ -1,6 +1,7 @@
 import calls { Edit }
 import tasks
-import server/scenarios { TestClient, wait }
+import server/scenarios { TestClient, kill, start, wait }
+import ../share/batch { Painting }
 import ./account { joined, signed_in }
 import ./batches { log_batch, look_at, painted }
 import ./main { play }
@@ -102,5 +103,93 @@ test "only a master loads the kiln, and does so as a master even with their own 
     master.send(Server.people.set_role(id_of(elif), :master))
     expect load_kiln(elif, [whole(elif, set, 1)]) == 1
     expect elif.send(Server.history.of_set(set)).map(it => it.is_by_painter) == [false, true]
+  })
+}
+
+test "its painter can't change a loaded batch or take it out, even once she's a master" {
+  play(() => {
+    (master, elif) = (signed_in("admin"), joined("elif"))
+    set = assign_set(master, elif, 48)
+    before_loading = log_batch(elif, set, 30)
+    _ = load_kiln(master, [whole(master, set, 1)])
+    if each(false, true) { master.send(Server.people.set_role(id_of(elif), :master)) }
+
+    expect elif.send(Server.batches.amend(set, 1, Edit.of(painted(30), painted(20)))) fails e
+      and e.kind is :forbidden
+    for seen in [before_loading, look_at(elif, set, 1)] {
+      expect elif.send(Server.batches.withdraw(seen)) fails e and e.kind is :forbidden
+      expect elif.send(Server.loading.take_out(seen)) fails e and e.kind is :forbidden
+    }
+  })
+}
+
+test "a master recounts a loaded batch, but has to take it out to change anything else" {
+  play(() => {
+    (master, elif) = (signed_in("admin"), joined("elif"))
+    set = assign_set(master, elif, 48)
+    _ = log_batch(elif, set, 30)
+    _ = load_kiln(master, [whole(master, set, 1)])
+    before_recount = look_at(master, set, 1)
+    _ = master.send(Server.batches.amend(set, 1, Edit.of(painted(30), painted(31))))
+
+    changed = each(
+      Painting { ..painted(31), note: "Top rack" },
+      Painting { tiles: 20, day: march(1).plus_days(-1) else never },
+    )
+    amending = Server.batches.amend(set, 1, Edit.of(painted(31), changed))
+    refusal = "This batch is in the kiln, so it can only be recounted. Take it out first."
+    expect master.send(amending) fails e and e.message == refusal
+    expect master.send(Server.batches.withdraw(look_at(master, set, 1))) fails e
+      and e.message == refusal
+    expect master.send(Server.loading.take_out(before_recount)) fails e
+      and e.code == "changed_elsewhere"
+
+    master.send(Server.loading.take_out(look_at(master, set, 1)))
+    expect master.send(Server.loading.take_out(look_at(master, set, 1))) fails e
+      and e.message == "This batch isn't in a firing."
+    _ = master.send(amending)
+    master.send(Server.batches.withdraw(look_at(master, set, 1)))
+  })
+}
+
+test "a firing goes with its last batch, and its number isn't used again, even after a crash" {
+  play(() => {
+    (master, elif) = (signed_in("admin"), joined("elif"))
+    set = assign_set(master, elif, 48)
+    _ = (log_batch(elif, set, 30), log_batch(elif, set, 5))
+    _ = load_kiln(master, [whole(master, set, 1)])
+    _ = load_kiln(master, [whole(master, set, 2)], into: 1)
+    master.send(Server.loading.take_out(look_at(master, set, 1)))
+    expect load_kiln(master, [whole(master, set, 1)], into: 1) == 1
+    for number in 1..=2 {
+      master.send(Server.loading.take_out(look_at(master, set, number)))
+    }
+
+    kill()
+    start([])
+    expect load_kiln(master, [whole(master, set, 1)], into: 1) fails e and e.kind is :not_found
+    expect load_kiln(master, [whole(master, set, 1)]) == 2
+    expect elif.send(Server.history.of_set(set)).filter(it => it.number == 2).map(it => it.change)
+      == [:taken_out, :loaded(5), :logged(5)]
+  })
+}
+
+test "a batch that's recounted by its painter as it's loaded is either loaded or recounted" {
+  play(() => {
+    (master, elif) = (signed_in("admin"), joined("elif"))
+    set = assign_set(master, elif, 48)
+    _ = log_batch(elif, set, 30)
+    loading = Server.loading.load([whole(master, set, 1)], none)
+    recounting = Server.batches.amend(set, 1, Edit.of(painted(30), painted(10)))
+    simulate(only: [], () => {
+      are_saved = tasks.map_index(2, i => match i {
+        0 => master.post_call(loading).status() == 200
+        else => elif.post_call(recounting).status() == 200
+      })
+
+      outcome =
+        (are_saved[0], are_saved[1], summary_of(elif, set).waiting, days_loaded(elif, set)[0])
+      expect outcome is (true, false, 30, some(1)) | (false, true, 10, none)
+    })
   })
 }

@@ -295,6 +295,18 @@ pub State is saved_state.Stored {
       loaded_batches_have_places(before, after),
     )
     proved require loaded_have_places
+
+    loaded_by_master = tx.keeps_rule(
+      "only a master changes a batch that's in a firing, and never their own",
+      loaded_batches_changed_by_master(before, after, tx),
+    )
+    proved require loaded_by_master
+
+    only_recounted = tx.keeps_rule(
+      "a batch in a firing keeps its day and note, and isn't withdrawn",
+      loaded_batches_keep_details(before, after),
+    )
+    proved require only_recounted
   }
 
   // These are true of all the rows, so a release also tests them on the data that it starts with.
@@ -438,4 +450,11 @@ pub fn State.load_batch(edit self, tx: saved_state.Tx, key: BatchKey, firing: In
   loading = Loading { day: workshop_day(tx.now) }
   @save_batch(tx, key, painter_id, Batch { ..batch, loading })
   @places.insert(key, Place { firing })
+}
+
+// A firing that's left empty goes too.
+pub fn State.remove_from_firing(edit self, key: BatchKey) {
+  place = @places.get(key) else panic("a loaded batch is in a firing")
+  @places.remove(key)
+  if @places.count_by(it => it.firing, place.firing) == 0 { @firings.remove(place.firing) }
 }

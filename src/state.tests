@@ -430,6 +430,26 @@ test "a batch is in a firing just when it says that it's loaded" {
     == rule
 }
 
+test "only a master changes a batch that's in a firing, and never their own" {
+  expect broken_by_saving("usta", :master, ("older", 1), loaded(recounted)) == ""
+  expect broken_by_saving(
+    "elif",
+    each(Role.apprentice, Role.master),
+    ("older", 1),
+    loaded(recounted),
+  ) == "only a master changes a batch that's in a firing, and never their own"
+}
+
+test "a batch in a firing keeps its day and note, and isn't withdrawn" {
+  changed = each(
+    withdrawn,
+    Batch { painting: Painting { ..waiting.painting, note: "Top rack" } },
+    Batch { painting: Painting { tiles: 10, day: march(1).plus_days(-1) else never } },
+  )
+  expect broken_by_saving("usta", :master, ("older", 1), loaded(changed))
+    == "a batch in a firing keeps its day and note, and isn't withdrawn"
+}
+
 test "a firing exists just while it has batches" {
   rule = "a firing exists just while it has batches"
   expect broken_by("usta", :master, db => { _ = db.add_firing(tx_of("usta", :master)) }) == rule

@@ -14,6 +14,7 @@ fn describe(change: Change, batch: Str) -> Text {
     :remark_edited => "changed the remark on {batch}"
     :taken_back(fired) => "took back {batch}'s outcomes, which were {outcomes(fired)}"
     :loaded(count) => "loaded {batch}, of {tiles(count)}, into the kiln"
+    :taken_out => "took {batch} out of the kiln"
   }
 }
 
