@@ -32,15 +32,18 @@ pub data Sorting { verdict: Verdict, master_id: Text, at: Moment }
 pub type Stage = waiting | sorted(Sorting) | withdrawn
 
 // That a batch is in a firing. Its painter is sent what's in a batch and its history, so which
-// firing that is, is saved elsewhere.
-pub data Loading { day: time.Date }
+// firing that is, is saved elsewhere. If only some of its tiles were loaded, `rest` is the number
+// of the batch that the others became.
+pub data Loading { day: time.Date, rest: Int? = none }
 
-// `revision` counts the times that it has been saved.
+// `revision` counts the times that it has been saved. `split_from` is the number of the batch that
+// it was the rest of.
 pub data Batch {
   painting: Painting,
   stage: Stage = :waiting,
   revision: Int = 0,
   loading: Loading? = none,
+  split_from: Int? = none,
 } where adds_up(painting, stage)
 
 fn adds_up(painting: Painting, stage: Stage) -> Bool {

@@ -175,7 +175,7 @@ fn set_up_users(name: Str) -> Customer {
   fire(admin, user, set, verdict_of(3, 1, 1))
   _ = (log_batch(user, set, 4), log_batch(user, set, 4))
   picks = [whole(admin, set, 3), whole(admin, set, 4)]
-  firing = load_kiln(admin, [Pick { seen: log_batch(user, set, 4).value }])
+  firing = load_kiln(admin, [Pick { seen: log_batch(user, set, 4).value, tiles: 3 }])
   loaded = look_at(admin, set, 5)
   _ = admin.send(Server.sets.change_terms(set, Edit.of(tulips(10), tulips(12))))
   admin.send(Server.sets.set_closed(look_at_set(admin, set), false))

@@ -59,7 +59,7 @@ fn check_if_loaded(tx: Tx, painter_id: Str, batch: Batch, is_recount: Bool) {
   }
 }
 
-fn check_not_ahead(painting: Painting, now: Moment) {
+pub fn check_not_ahead(painting: Painting, now: Moment) {
   if painting.day > workshop_day(now) {
     fail calls.invalid("That day hasn't come yet.", field: "day")
   }

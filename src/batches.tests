@@ -3,6 +3,7 @@ import time
 import server/scenarios { TestClient, anonymous, kill, start, wait }
 import ../share/batch { BatchSize }
 import ./account { joined, signed_in }
+import ./loading { load_kiln, part }
 import ./main { play }
 import ./sets { assign_set, look_at_set, march, summary_of }
 import ./sorting
@@ -189,5 +190,21 @@ test "an apprentice can log and recount the largest set in a day, but can't go o
     wait(12h)
     _ = elif.send(recounting)
     expect summary_of(elif, set).waiting == 249 * 12 - 1
+  })
+}
+
+test "loading, splitting and taking out use up none of the painter's changes" {
+  set_time_limit(2m)
+  play(() => {
+    (master, elif) = (signed_in("admin"), joined("elif"))
+    set = assign_set(master, elif, 2_000)
+    for _ in 0..499 { _ = elif.send(Server.batches.log(set, painted(10))) }
+    _ = load_kiln(master, [part(master, set, 1, 4)])
+    master.send(Server.loading.take_out(look_at(master, set, 1)))
+    expect elif.send(Server.batches.log(set, painted(10))) == 501
+    expect elif.send(Server.batches.log(set, painted(10))) fails e and e.kind is :invalid
+
+    // Nor does her limit stop the master.
+    expect load_kiln(master, [part(master, set, 2, 4)]) == 2
   })
 }

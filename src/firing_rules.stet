@@ -4,6 +4,8 @@ part of state
 
 fn loading_in(stored: Private<Batch>?) -> Loading? { inside(try stored).loading }
 
+fn split_from_in(stored: Private<Batch>?) -> Int? { inside(try stored).split_from }
+
 fn firings_changed_by_master(before: State, after: State, tx: saved_state.Tx) -> Bool {
   roles.is_master(tx.role)
     or (after.firings.all_changes(before.firings, (_, _, _) => false)
@@ -65,6 +67,39 @@ fn loaded_batches_keep_details(before: State, after: State) -> Bool {
         and inside(now).painting.note == inside(was).painting.note
         and inside(now).stage is not :withdrawn)
   })
+}
+
+// A split batch and its rest name each other, so no tiles can be left over twice, or not at all.
+fn moves_keep_tiles(before: State, after: State) -> Bool {
+  after.batches.all_changes(before.batches, ((set_id, number), old_row, new_row) => {
+    row = new_row else return true
+    now = inside(row)
+    was = old_row else {
+      whole = now.split_from else return true
+      return is_split(before, after, set_id, whole, number)
+    }
+
+    if now.split_from != inside(was).split_from { return false }
+    if now.loading == inside(was).loading { return true }
+    rest = now.loading?.rest else return now.painting == inside(was).painting
+    is_split(before, after, set_id, number, rest)
+  })
+}
+
+// Whether this change loads part of one batch, and adds the other with just what's left of it.
+fn is_split(before: State, after: State, set_id: Str, number: Int, rest_number: Int) -> Bool {
+  whole = before.batches.get((set_id, number)) else return false
+  part = after.batches.get((set_id, number)) else return false
+  rest = after.batches.get((set_id, rest_number)) else return false
+  (painted, loaded, left) = (inside(whole).painting, inside(part).painting, inside(rest).painting)
+  inside(whole).loading is none
+    and inside(part).loading?.rest == rest_number
+    and not before.batches.has((set_id, rest_number))
+    and inside(rest).split_from == number
+    and rest.owner == whole.owner
+    and loaded.tiles + left.tiles == painted.tiles
+    and loaded == (Painting { ..painted, tiles: loaded.tiles })
+    and left == (Painting { ..painted, tiles: left.tiles })
 }
 
 // ## How the rows agree with one another

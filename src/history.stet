@@ -17,6 +17,8 @@ pub type Change =
   | taken_back(outcomes: Tally)
   | loaded(tiles: BatchSize)
   | taken_out
+  | split(was: BatchSize, now: BatchSize, rest: Int)
+  | split_off(tiles: BatchSize, from: Int)
 
 pub data Entry {
   number: Int,
@@ -27,11 +29,21 @@ pub data Entry {
   change: Change,
 }
 
+fn first_change(batch: Batch) -> Change {
+  tiles = batch.painting.tiles
+  if batch.split_from is some(from) { :split_off(tiles, from) } else { :logged(tiles) }
+}
+
 // One save may change several things, and each gets an entry of its own.
 fn changes_between(was: Batch, now: Batch) -> List<Change> {
   var changes = List<Change>()
   (old_tiles, tiles) = (was.painting.tiles, now.painting.tiles)
-  if tiles != old_tiles { changes.push(:recounted(old_tiles, tiles)) }
+  if was.loading is none and now.loading?.rest is some(rest) {
+    changes.push(:split(old_tiles, tiles, rest))
+  } else if tiles != old_tiles {
+    changes.push(:recounted(old_tiles, tiles))
+  }
+
   if now.painting != (Painting { ..was.painting, tiles }) { changes.push(:details_edited) }
   if was.loading is none and now.loading is not none { changes.push(:loaded(tiles)) }
   if was.loading is not none and now.loading is none { changes.push(:taken_out) }
@@ -51,7 +63,9 @@ fn changes_between(was: Batch, now: Batch) -> List<Change> {
 }
 
 // A master may load the tiles that they painted as an apprentice, but does that as a master.
-fn is_work_at_kiln(change: Change) -> Bool { change is :loaded(_) | :taken_out }
+fn is_work_at_kiln(change: Change) -> Bool {
+  change is :loaded(_) | :taken_out | :split(_, _, _) | :split_off(_, _)
+}
 
 // The newest comes first.
 export query of_set(user: User, db: State, set_id: Text) -> List<Entry> {
@@ -68,7 +82,7 @@ fn entries_for(versions: [(Int, Version)], authors: [Text], painter_id: Str) -> 
   for i, (number, version) in versions {
     changes: List<Change> = match latest.get(number) {
       some(earlier) => changes_between(earlier, version.batch)
-      none => [:logged(version.batch.painting.tiles)]
+      none => [first_change(version.batch)]
     }
 
     for change in changes {

@@ -1,16 +1,20 @@
 // A master loads waiting batches into a firing, or takes them out again.
 import calls { Seen }
 import server/backend { Tx }
-import ../share/batch { Batch }
+import ../share/batch { Batch, BatchSize }
+import ./account
 import ./batches
 import ./batches { BatchRef }
 import ./state
 import ./state { BatchKey, State }
 
-// A batch as the master saw it when they chose it.
-pub data Pick { seen: BatchRef }
+// A batch as the master saw it when they chose it, and how many of its tiles to load.
+pub data Pick { seen: BatchRef, tiles: BatchSize }
 
-pub data Loaded { firing: Int }
+// The tiles of a batch that weren't loaded, which need a tray of their own.
+pub data NewTray { painter: Text, set_number: Int, number: Int, tiles: Int, split_from: Int }
+
+pub data Loaded { firing: Int, new_trays: List<NewTray> }
 
 // Adds the batches to the firing with the number `into`, or else to a new one.
 export mutation load(edit db: State, edit tx: Tx, picks: List<Pick>, into: Int?) -> Loaded {
@@ -19,10 +23,25 @@ export mutation load(edit db: State, edit tx: Tx, picks: List<Pick>, into: Int?)
   check_picks(db, tx, picks)
 
   firing = into else db.add_firing(tx)
-  for pick in picks { db.load_batch(tx, pick.seen.key(), firing) }
-  Loaded { firing }
+  for pick in picks { db.load_batch(tx, pick.seen.key(), pick.tiles, firing) }
+  Loaded { firing, new_trays: picks.filter_map(pick => tray_left_by(db, tx, pick.seen.key())) }
 }
 
+fn tray_left_by(db: State, tx: Tx, key: BatchKey) -> NewTray? {
+  caller = state.writer(tx)
+  (painter_id, loaded) = db.batch_to_act_on(caller, key, :load_batch)
+  number = try loaded.loading?.rest
+  (_, rest) = db.batch_to_act_on(caller, (copy key.0, number), :load_batch)
+  NewTray {
+    painter: account.name_of(db.names, painter_id),
+    set_number: db.set_to_see(caller, key.0).number,
+    number,
+    tiles: rest.painting.tiles,
+    split_from: key.1,
+  }
+}
+
+// They're all checked before any is loaded, so that none can be a batch that this load adds.
 fn check_picks(db: State, tx: Tx, picks: [Pick]) {
   if picks.is_empty() { fail calls.invalid("Choose at least one batch to load.") }
 
@@ -34,6 +53,14 @@ fn check_picks(db: State, tx: Tx, picks: [Pick]) {
     batches.check_waiting(batch)
     if batch.loading is not none { fail calls.invalid("This batch is already in a firing.") }
     batches.check_unchanged(Seen.of(pick.seen), batch)
+    if pick.tiles > batch.painting.tiles {
+      fail calls.invalid(
+        "You can't load {pick.tiles} tiles from a batch of {batch.painting.tiles}."
+      )
+    }
+
+    // The rest is a new batch, whose day may not have come if the server's clock was set back.
+    if pick.tiles < batch.painting.tiles { batches.check_not_ahead(batch.painting, tx.now) }
     chosen.add(key)
   }
 }

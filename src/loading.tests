@@ -14,7 +14,16 @@ with scenarios
 
 // All of a batch, as it is now.
 pub fn whole(person: TestClient, set_id: Str, number: Int) -> Pick {
-  Pick { seen: look_at(person, set_id, number).value }
+  batch = person.send(Server.sets.one(set_id)).batches[number - 1]
+  Pick { seen: batch.reference, tiles: batch.painting.tiles }
+}
+
+pub fn part(person: TestClient, set_id: Str, number: Int, tiles: BatchSize) -> Pick {
+  Pick { ..whole(person, set_id, number), tiles }
+}
+
+pub fn sizes(person: TestClient, set_id: Str) -> List<Int> {
+  person.send(Server.sets.one(set_id)).batches.map(it => Int(it.painting.tiles))
 }
 
 // Returns the firing's number.
@@ -53,7 +62,7 @@ test "a load with anything wrong in it saves nothing, and uses up no number" {
     (master, elif, can) = (signed_in("admin"), joined("elif"), joined("can"))
     (hers, his) = (assign_set(master, elif, 48), assign_set(master, can, 20))
     _ = (log_batch(elif, hers, 30), log_batch(can, his, 12))
-    (good, stale) = (whole(master, hers, 1), whole(master, his, 1))
+    (good, stale) = (part(master, hers, 1, 18), whole(master, his, 1))
     _ = can.send(Server.batches.amend(his, 1, Edit.of(painted(12), painted(10))))
     fire(master, can, his, verdict_of(4, 1, 1))
     can.send(Server.batches.withdraw(log_batch(can, his, 5)))
@@ -67,6 +76,13 @@ test "a load with anything wrong in it saves nothing, and uses up no number" {
       ([good, whole(master, his, 2)], "This batch has already been fired and sorted."),
       ([good, whole(master, his, 3)], "This batch has been withdrawn."),
       ([good, whole(master, his, 4)], "This batch is already in a firing."),
+      ([Pick { ..good, tiles: 31 }], "You can't load 31 tiles from a batch of 30."),
+
+      // This is what the first pick would add.
+      (
+        [good, Pick { seen: BatchRef { ..good.seen, number: 2 }, tiles: 12 }],
+        "There's no such batch.",
+      ),
     ]
     before = elif.send(Server.sets.one(hers))
     for (picks, refusal) in refusals {
@@ -75,7 +91,12 @@ test "a load with anything wrong in it saves nothing, and uses up no number" {
       expect elif.send(Server.sets.one(hers)) == before
     }
 
-    expect load_kiln(master, [good]) == 2
+    // A pick of no tiles can only be written by hand.
+    request = `{"picks":[{"seen":{"set_id":"ID","number":1,"revision":1},"tiles":0}],"into":null}`
+    refusal = master.post("/_calls/loading/load", request.replace("ID", hers))
+    expect refusal.status() == 400 and refusal.body.contains("A batch has 1 to 1,000 tiles.")
+
+    expect sizes(elif, hers) == [30] and load_kiln(master, [good]) == 2
   })
 }
 
@@ -84,10 +105,10 @@ test "if two masters load a batch at the same moment, just one succeeds" {
     (head, (usta, _), elif) = (signed_in("admin"), invited("usta", :master), joined("elif"))
     (set, masters) = (assign_set(head, elif, 48), [copy head, usta])
     _ = log_batch(elif, set, 30)
-    loading = Server.loading.load([whole(head, set, 1)], none)
+    loading = Server.loading.load([part(head, set, 1, 18)], none)
     simulate(only: [], () => {
       expect tasks.map_index(2, i => masters[i].post_call(loading).status()).sorted() == [200, 400]
-      expect days_loaded(elif, set) == [1]
+      expect days_loaded(elif, set) == [1, none] and sizes(elif, set) == [18, 12]
     })
   })
 }
@@ -101,8 +122,9 @@ test "only a master loads the kiln, and does so as a master even with their own 
       and e.kind is :forbidden
 
     master.send(Server.people.set_role(id_of(elif), :master))
-    expect load_kiln(elif, [whole(elif, set, 1)]) == 1
-    expect elif.send(Server.history.of_set(set)).map(it => it.is_by_painter) == [false, true]
+    expect load_kiln(elif, [part(elif, set, 1, 18)]) == 1
+    expect elif.send(Server.history.of_set(set)).map(it => it.is_by_painter)
+      == [false, false, false, true]
   })
 }
 
@@ -191,5 +213,50 @@ test "a batch that's recounted by its painter as it's loaded is either loaded or
         (are_saved[0], are_saved[1], summary_of(elif, set).waiting, days_loaded(elif, set)[0])
       expect outcome is (true, false, 30, some(1)) | (false, true, 10, none)
     })
+  })
+}
+
+test "each batch that's split gets the set's next number, and can be split again" {
+  play(() => {
+    (master, elif) = (signed_in("admin"), joined("Elif"))
+    (_, set) = (assign_set(master, elif, 5), assign_set(master, elif, 48))
+    _ = (log_batch(elif, set, 1_000), log_batch(elif, set, 2), log_batch(elif, set, 7))
+    elif.send(Server.batches.withdraw(log_batch(elif, set, 9)))
+    figures = summary_of(elif, set)
+
+    picks = [part(master, set, 2, 1), whole(master, set, 3), part(master, set, 1, 1)]
+    expect master.send(Server.loading.load(picks, none)).new_trays == [
+      NewTray { painter: "Elif", set_number: 2, number: 5, tiles: 1, split_from: 2 },
+      NewTray { painter: "Elif", set_number: 2, number: 6, tiles: 999, split_from: 1 },
+    ]
+
+    _ = load_kiln(master, [part(master, set, 6, 998)])
+    master.send(Server.loading.take_out(look_at(master, set, 6)))
+    _ = load_kiln(master, [part(master, set, 6, 990)])
+    expect sizes(elif, set) == [1, 1, 7, 9, 1, 990, 1, 8] and summary_of(elif, set) == figures
+    expect elif.send(Server.history.of_set(set))
+        .filter(it => it.number == 6)
+        .map(it => it.change)
+        .reversed()
+      == [
+        :split_off(999, 1), :split(999, 998, 7), :loaded(998), :taken_out, :split(998, 990, 8),
+        :loaded(990),
+      ]
+  })
+}
+
+test "a load is saved whole or not at all, and once, through crashes and lost replies" {
+  play(() => {
+    (master, elif) = (signed_in("admin"), joined("elif"))
+    set = assign_set(master, elif, 48)
+    _ = (log_batch(elif, set, 30), log_batch(elif, set, 12))
+    loading = Server.loading.load([part(master, set, 1, 18), whole(master, set, 2)], none)
+    simulate(() => { _ = master.post_call(loading) })
+
+    wait(30s)
+    saved = (sizes(elif, set), days_loaded(elif, set))
+    expect saved == ([30, 12], [none, none]) or saved == ([18, 12, 12], [1, 1, none])
+    expect master.post_call(loading).status() == if saved.0.size == 2 { 200 } else { 400 }
+    expect sizes(elif, set) == [18, 12, 12] and load_kiln(master, [whole(master, set, 3)]) == 2
   })
 }

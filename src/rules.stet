@@ -80,9 +80,11 @@ fn nothing_due_in_the_past(before: State, after: State, tx: saved_state.Tx) -> B
 
 // ## Batches
 
+// The rest of a split batch isn't logged. `moves_keep_tiles` says what it has to be.
 fn batches_logged_by_painter(before: State, after: State, tx: saved_state.Tx) -> Bool {
   after.batches.all_changes(before.batches, (key, old_row, new_row) => {
     if old_row is not none { return true }
+    if split_from_in(new_row) is not none { return roles.is_master(tx.role) }
     set = after.sets.get(key.0) else return false
     set.apprentice_id == tx.user_id and new_row?.owner == tx.user_id and not set.is_closed
   })
@@ -140,12 +142,13 @@ fn nothing_painted_ahead(before: State, after: State, tx: saved_state.Tx) -> Boo
   )
 }
 
-// An older release took any past day, and such a batch keeps it.
+// An older release took any past day. Such a batch keeps it, and so does the rest if it's split.
 fn nothing_painted_too_early(before: State, after: State) -> Bool {
   after.batches.all_changes(before.batches, (key, old_row, new_row) => {
     row = new_row else return true
     day = inside(row).painting.day
     if old_row is some(was) and inside(was).painting.day == day { return true }
+    if old_row is none and inside(row).split_from is not none { return true }
     set = after.sets.get(key.0) else return false
     workshop_day(set.assigned_at).day_number() - day.day_number() <= 30
   })

@@ -13,7 +13,7 @@ import server/private_rows { Private }
 import server/rules { no_caller }
 import server/saved_state
 import server/store
-import ../share/batch { Batch, Loading, Painting, Sorting }
+import ../share/batch { Batch, BatchSize, Loading, Painting, Sorting }
 import ../share/calendar { workshop_day }
 import ../share/plan { KilnLoss, batches_for_kiln_loss, filled_out, usual_kiln_loss }
 import ../share/tally { Tally }
@@ -307,6 +307,12 @@ pub State is saved_state.Stored {
       loaded_batches_keep_details(before, after),
     )
     proved require only_recounted
+
+    tiles_are_kept = tx.keeps_rule(
+      "loading, splitting and taking out never make or lose a tile",
+      moves_keep_tiles(before, after),
+    )
+    proved require tiles_are_kept
   }
 
   // These are true of all the rows, so a release also tests them on the data that it starts with.
@@ -418,9 +424,14 @@ pub fn State.remove_name(edit self, id: Str) -> Bool {
 
 // Returns the new batch's number.
 pub fn State.add_batch(edit self, tx: saved_state.Tx, set_id: Str, painting: Painting) -> Int {
+  number = @next_batch_number(set_id)
+  @save_batch(tx, (set_id, number), tx.user_id, Batch { painting })
+  number
+}
+
+fn State.next_batch_number(self, set_id: Str) -> Int {
   number = @batches.count_under(set_id) + 1
   if @batches.has((set_id, number)) { panic("batches are numbered with no gaps") }
-  @save_batch(tx, (set_id, number), tx.user_id, Batch { painting })
   number
 }
 
@@ -445,10 +456,29 @@ pub fn State.add_firing(edit self, tx: saved_state.Tx) -> Int {
   @last_firing
 }
 
-pub fn State.load_batch(edit self, tx: saved_state.Tx, key: BatchKey, firing: Int) {
+// Loads that many of a batch's tiles. Any others become its set's next batch.
+pub fn State.load_batch(
+  edit self,
+  tx: saved_state.Tx,
+  key: BatchKey,
+  tiles: BatchSize,
+  firing: Int,
+) {
   (painter_id, batch) = @batch_to_act_on(writer(tx), key, :load_batch)
-  loading = Loading { day: workshop_day(tx.now) }
-  @save_batch(tx, key, painter_id, Batch { ..batch, loading })
+  var rest: Int? = none
+  if tiles < batch.painting.tiles {
+    number = @next_batch_number(key.0)
+    painting = Painting { ..batch.painting, tiles: batch.painting.tiles - tiles }
+    @save_batch(tx, (copy key.0, number), painter_id, Batch { painting, split_from: key.1 })
+    rest = number
+  }
+
+  @save_batch(tx, key, painter_id, Batch {
+    ..batch,
+    painting: Painting { ..batch.painting, tiles },
+    loading: Loading { day: workshop_day(tx.now), rest },
+  })
+
   @places.insert(key, Place { firing })
 }
 

@@ -171,6 +171,8 @@ test "only its apprentice logs a batch for a set, and only while it's open" {
   expect broken_by_saving("can", :apprentice, ("lale", 3), waiting, each("elif", "can")) == rule
   expect broken_by_saving("elif", :apprentice, ("lale", 3), waiting, "can") == rule
   expect broken_by_saving("usta", :master, ("lale", 3), waiting) == rule
+  expect broken_by_saving("elif", :apprentice, ("closed", 1), Batch { ..waiting, split_from: 1 })
+    == rule
   expect broken_by_saving("elif", :apprentice, (each("closed", "missing"), 1), waiting) == rule
 }
 
@@ -448,6 +450,48 @@ test "a batch in a firing keeps its day and note, and isn't withdrawn" {
   )
   expect broken_by_saving("usta", :master, ("older", 1), loaded(changed))
     == "a batch in a firing keeps its day and note, and isn't withdrawn"
+}
+
+fn of_size(tiles: Int) -> Batch { Batch { painting: Painting { ..waiting.painting, tiles } } }
+
+// The waiting batch of 10, as it's loaded with `tiles` and the number of its rest.
+fn loaded_part(tiles: Int, rest: Int?) -> Batch {
+  Batch { ..of_size(tiles), loading: Loading { day: march(1), rest } }
+}
+
+test "loading, splitting and taking out never make or lose a tile" {
+  rule = "loading, splitting and taking out never make or lose a tile"
+  (part, rest) = (loaded_part(6, rest: 3), Batch { ..of_size(4), split_from: 1 })
+  (noted, yesterday) =
+    (Painting { ..rest.painting, note: "Top rack" }, march(1).plus_days(-1) else never)
+
+  // Each is the first batch, and the batches that are added.
+  splits: List<(Batch, List<Batch>)> = [
+    (part, [rest]),
+    (part, []),
+    (part, [rest, rest]),
+    (part, [Batch { ..of_size(3), split_from: 1 }]),
+    (part, [Batch { ..of_size(5), split_from: 1 }]),
+    (part, [Batch { ..rest, painting: noted }]),
+    (part, [Batch { ..rest, painting: Painting { tiles: 4, day: yesterday } }]),
+    (part, [Batch { ..rest, split_from: 2 }]),
+    (Batch { ..part, painting: Painting { ..noted, tiles: 6 } }, [rest]),
+    (loaded_part(6, rest: none), []),
+    (loaded_part(10, rest: none), [rest]),
+    (Batch { ..loaded(waiting), split_from: 2 }, []),
+  ]
+  for i, (first, added) in splits {
+    expect broken_by("usta", :master, db => {
+      db.move(("lale", 1), first, 1)
+      for at, batch in added { db.move(("lale", 3 + at), batch, none) }
+    }) == if i == 0 { "" } else { rule }
+  }
+
+  expect broken_by("usta", :master, db => db.move(("lale", 3), rest, none)) == rule
+  expect broken_by("usta", :master, db => {
+    db.move(("older", 1), recounted, none)
+    db.firings.remove(1)
+  }) == rule
 }
 
 test "a firing exists just while it has batches" {

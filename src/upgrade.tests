@@ -11,6 +11,7 @@ import ../share/batch { Batch, Painting, Sorting, Stage, Verdict }
 import ../share/terms { Terms }
 import ./account { signed_in }
 import ./batches { log_batch, painted }
+import ./loading { load_kiln, part }
 import ./main { mail_settings }
 import ./people { invited }
 import ./roles { Role }
@@ -192,6 +193,16 @@ test "an older batch keeps a day that's too early, and nothing is stopped"
     expect batch.painting.tiles == 10 and "{batch.painting.day}" == "2026-03-05"
     seen = Seen.of(batch.reference)
     master.send(each(Server.batches.withdraw(seen), Server.sorting.sort(seen, verdict_of(9, 1, 0))))
+  })
+}
+
+test "the rest of an older batch keeps a day that's too early" with scenarios {
+  play_upgraded(() => {
+    (master, elif) = (signed_in("admin"), signed_in("elif"))
+    set = elif.send(Server.sets.list())[0].id
+    _ = load_kiln(master, [part(master, set, 2, 5)])
+    rest = elif.send(Server.sets.one(set)).batches[2].painting
+    expect rest.tiles == 7 and "{rest.day}" == "2026-03-05"
   })
 }
 

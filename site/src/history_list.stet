@@ -15,6 +15,9 @@ fn describe(change: Change, batch: Str) -> Text {
     :taken_back(fired) => "took back {batch}'s outcomes, which were {outcomes(fired)}"
     :loaded(count) => "loaded {batch}, of {tiles(count)}, into the kiln"
     :taken_out => "took {batch} out of the kiln"
+    :split(was, now, rest) =>
+      "split {batch}, keeping {now} of its {tiles(was)}. The rest became batch {rest}"
+    :split_off(count, from) => "split {batch}, of {tiles(count)}, off from batch {from}"
   }
 }
 
