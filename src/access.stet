@@ -157,6 +157,24 @@ pub fn State.firing_to_see(self, caller: Caller, number: Int) -> Firing {
     else fail calls.not_found("There's no such firing. Its batches may have been taken out.")
 }
 
+// The keys of a firing's batches, of which it has at least one.
+pub fn State.batches_in(self, caller: Caller, firing: Int) -> List<BatchKey> {
+  caller.permit_firings()
+  @places.all_with_key(it => it.firing, firing).keys()
+}
+
+// Why a batch's firing was an accident, which is all that its painter learns of that firing.
+pub fn State.accident_reason(self, caller: Caller, key: BatchKey) -> Text? {
+  accident = try @accident_of(key)
+  set = try @sets.get(key.0)
+  if caller.sees_work_of(set.apprentice_id) { accident.reason } else { none }
+}
+
+fn State.accident_of(self, key: BatchKey) -> Accident? {
+  place = try @places.get(key)
+  @firings.get(place.firing)?.accident
+}
+
 // The ids of everyone whose work the caller may see.
 pub fn State.visible_painters(self, caller: Caller) -> List<Text> {
   claim every id: Text {
@@ -257,21 +275,36 @@ pub fn State.workshop_kiln_loss(self) -> KilnLoss {
   usual_kiln_loss(recent.kiln_losses, recent.fired())
 }
 
-// The keys of the last 100 batches to be sorted. That none comes twice is only tested.
+// The keys of the last 100 batches to be sorted that aren't in an accident. That none comes twice
+// is only tested.
 fn State.latest_sorted(self) -> List<BatchKey> {
   claim result.size <= 100
-  claim every key in result { @sorted_at(key) is not none }
+  claim every key in result { @sorted_at(key) is not none and @saved_reason(key) is none }
 
-  // A sorted batch is only left out for 100 that were sorted no earlier.
+  // Any other sorted batch is only left out for 100 that were sorted no earlier.
   claim every key: BatchKey {
-    @sorted_at(key) is none or result.has(key) or result.size == 100
+    @sorted_at(key) is none
+      or @saved_reason(key) is not none
+      or result.has(key)
+      or result.size == 100
   }
 
   claim every key: BatchKey {
-    if @sorted_at(key) is some(earlier) and not result.has(key) {
+    if @sorted_at(key) is some(earlier) and @saved_reason(key) is none and not result.has(key) {
       every other in result { @sorted_at(other) is some(later) and later >= earlier }
     }
   }
 
-  @batches.all_by(it => it.sorted_at).reversed().limit(batches_for_kiln_loss).keys()
+  // Every reply with a plan needs this, so it only looks as far back as the accidents make it.
+  var reach = batches_for_kiln_loss
+  loop {
+    latest = @batches.all_by(it => it.sorted_at).reversed().limit(reach).keys()
+    var ordinary = latest.filter(key => @accident_of(key) is none)
+    if ordinary.size >= batches_for_kiln_loss or latest.size < reach {
+      ordinary.truncate(batches_for_kiln_loss)
+      return ordinary
+    }
+
+    reach *= 2
+  }
 }

@@ -1,8 +1,9 @@
 import calls { Edit, Seen }
 import json
 import server/access_test { Customer }
-import server/scenarios { TestClient, anonymous, checkpoint }
+import server/scenarios { TestClient, anonymous, checkpoint, wait }
 import server/two_worlds
+import ./accidents { MarkRef, look_at_mark, mark_accident }
 import ./account { joined, mailed_code, signed_in }
 import ./batches { BatchRef, log_batch, look_at, painted }
 import ./loading { Pick, load_kiln, whole }
@@ -12,6 +13,9 @@ import ./sets { SetRef, assign_set, id_of, look_at_set, tulips }
 import ./sorting { fire, verdict_of }
 import ./reset
 import ./roles { Role }
+import ./history
+import ./firings
+import ./kiln
 
 // This fails if a user can see or change what's another's, or use what's only for staff. It finds
 // each export by itself, so keep it when you replace the example. If the app is meant to share
@@ -103,6 +107,10 @@ test "an apprentice learns no name but theirs and those of masters who acted on 
     }
 
     fire(sorter, painter, assign_set(sorter, painter, 12), verdict_of(4, 1, 1))
+
+    // If they're a master, they've also marked her firing as an accident.
+    _ = load_kiln(master, [Pick { seen: log_batch(elif, set, 3).value, tiles: 3 }])
+    mark_accident(sorter, 1, "Power cut")
     _ = worlds.secretly_either(
       owner: master,
       outsiders: [elif, anonymous()],
@@ -115,8 +123,55 @@ test "an apprentice learns no name but theirs and those of masters who acted on 
     _ = elif.post_call(Server.people.rename(id, Edit.of("Can", "Cem")))
     _ = elif.post_call(Server.people.invite("Can", "can@example.com", :apprentice))
     _ = log_batch(elif, set, 7)
-    _ = elif.send(Server.batches.amend(set, 2, Edit.of(painted(7), painted(6))))
-    elif.send(Server.batches.withdraw(look_at(elif, set, 2)))
+    _ = elif.send(Server.batches.amend(set, 3, Edit.of(painted(7), painted(6))))
+    elif.send(Server.batches.withdraw(look_at(elif, set, 3)))
+    _ = elif.post_call(Server.accidents.unmark(look_at_mark(master, 1)))
+    choose_passwords(master, [elif, anonymous()])
+  })
+}
+
+test "an apprentice can't tell her firing's number, day or size, or who else was in it"
+    with scenarios {
+  set_time_limit(5m)
+  two_worlds.run(play, worlds => {
+    (master, (usta, _)) = (signed_in("admin"), invited("Hasan", :master))
+    (elif, can) = (joined("Elif"), joined("Can"))
+    (hers, his) = (assign_set(master, elif, 48), assign_set(master, can, 20))
+    _ = log_batch(elif, hers, 30)
+    for _ in 0..3 { _ = log_batch(can, his, 4) }
+    pick = whole(master, hers, 1)
+    wait(72h)
+
+    // On March 4, Can's batches are loaded as three firings in one workshop, and not in the other.
+    _ = worlds.secretly_either(
+      owner: master,
+      outsiders: [elif, anonymous()],
+      () => {
+        for number in 1..=3 { _ = load_kiln(master, [whole(master, his, number)]) }
+        master.post_call(Server.kiln.overview())
+      },
+      () => master.post_call(Server.kiln.overview()),
+    )
+
+    wait(24h)
+    into: Int? = if master.post_call(Server.firings.one(3)).status() == 200 { 3 } else { none }
+    firing = load_kiln(master, [pick], into)
+    mark_accident(usta, firing, "Power cut")
+    expect elif.send(Server.sets.one(hers)).batches[0].accident == "Power cut"
+    expect not elif.post_call(Server.sets.one(hers)).body.contains("Hasan")
+    expect not elif.post_call(Server.history.of_set(hers)).body.contains("Hasan")
+
+    // Her refusals are compared too.
+    (seen, mark) = (look_at(elif, hers, 1), look_at_mark(master, firing).value)
+    for number in 1..=3 {
+      _ = elif.post_call(Server.accidents.unmark(Seen.of(MarkRef { ..mark, firing: number })))
+      _ = elif.post_call(Server.accidents.mark(number, Edit.of("Power cut", "Cold spot")))
+      _ = elif.post_call(Server.loading.load([pick], number))
+    }
+
+    _ = elif.post_call(Server.loading.take_out(seen))
+    _ = elif.post_call(Server.batches.withdraw(seen))
+    _ = elif.post_call(Server.batches.amend(hers, 1, Edit.of(painted(30), painted(29))))
     choose_passwords(master, [elif, anonymous()])
   })
 }
@@ -154,6 +209,7 @@ fn choose_passwords(master: TestClient, outsiders: [TestClient]) {
 const only_for_masters = """
   /_calls/people/* /_calls/kiln/* /_calls/sorting/* /_calls/sets/assign /_calls/sets/change_terms
   /_calls/sets/set_closed /_calls/sets/delete /_calls/account/rename /_calls/loading/*
+  /_calls/firings/* /_calls/accidents/*
   """
 
 // List what a lower role may use after `except`, so that a route that's added later is refused too.
@@ -177,12 +233,15 @@ fn set_up_users(name: Str) -> Customer {
   picks = [whole(admin, set, 3), whole(admin, set, 4)]
   firing = load_kiln(admin, [Pick { seen: log_batch(user, set, 4).value, tiles: 3 }])
   loaded = look_at(admin, set, 5)
+  mark_accident(admin, firing, "Power cut, with {name}'s tiles")
+  marked = look_at_mark(admin, firing)
   _ = admin.send(Server.sets.change_terms(set, Edit.of(tulips(10), tulips(12))))
   admin.send(Server.sets.set_closed(look_at_set(admin, set), false))
   admin.send(Server.sets.delete(look_at_set(admin, assign_set(admin, user, 3))))
   _ = admin.send(Server.sorting.correct(set, 2, Edit.of(verdict_of(3, 1, 1), verdict_of(4, 1, 0))))
   _ = load_kiln(admin, picks, into: firing)
   admin.send(Server.loading.take_out(loaded))
+  admin.send(Server.accidents.unmark(marked))
   Customer {
     people: [user],
     staff: [copy admin, copy usta],  // They may see every user's data.

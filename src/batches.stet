@@ -7,7 +7,7 @@ import ../share/batch { Batch, Painting, Verdict }
 import ../share/calendar { workshop_day }
 import ./account
 import ./state
-import ./state { BatchKey, State, TileSet }
+import ./state { BatchKey, Caller, State, TileSet }
 
 // A batch as it stood when someone looked at it. A decision passes this back, and is refused if the
 // batch has changed since.
@@ -22,16 +22,18 @@ pub data ShownBatch {
   sorted_by: Text?,
   is_withdrawn: Bool,
   loaded_on: time.Date?,
+  accident: Text?,  // The reason, if its firing was one.
 }
 
-pub fn shown(names: account.Names, key: BatchKey, batch: Batch) -> ShownBatch {
+pub fn shown(db: State, caller: Caller, key: BatchKey, batch: Batch) -> ShownBatch {
   ShownBatch {
     reference: BatchRef { set_id: key.0, number: key.1, revision: batch.revision },
     painting: batch.painting,
     verdict: batch.sorting()?.verdict,
-    sorted_by: batch.sorting().map(sorting => account.name_of(names, sorting.master_id)),
+    sorted_by: batch.sorting().map(sorting => account.name_of(db.names, sorting.master_id)),
     is_withdrawn: batch.stage is :withdrawn,
     loaded_on: batch.loading?.day,
+    accident: db.accident_reason(caller, key),
   }
 }
 

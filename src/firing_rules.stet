@@ -102,6 +102,13 @@ fn is_split(before: State, after: State, set_id: Str, number: Int, rest_number: 
     and left == (Painting { ..painted, tiles: left.tiles })
 }
 
+fn accidents_are_signed(before: State, after: State, tx: saved_state.Tx) -> Bool {
+  after.firings.all_changes(before.firings, (_, old_firing, new_firing) => {
+    accident = new_firing?.accident else return true
+    old_firing?.accident == accident or (accident.master_id == tx.user_id and accident.at == tx.now)
+  })
+}
+
 // ## How the rows agree with one another
 
 fn firings_have_batches(before: State, after: State) -> Bool {

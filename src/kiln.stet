@@ -43,7 +43,7 @@ fn waiting_batches(db: State, caller: Caller) -> List<WaitingBatch> {
     batch = caller.open(stored) else panic("a master sees every batch")
     set = db.set_to_see(caller, key.0)
     waiting.push(WaitingBatch {
-      batch: batches.shown(db.names, key, batch),
+      batch: batches.shown(db, caller, key, batch),
       painter: account.name_of(db.names, stored.owner),
       set_number: set.number,
       motif: set.terms.motif,

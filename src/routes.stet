@@ -1,9 +1,11 @@
 // The server's routes.
 import server/backend
 import server/http
+import ./accidents
 import ./account
 import ./account_mail
 import ./batches
+import ./firings
 import ./history
 import ./kiln
 import ./loading
@@ -22,8 +24,10 @@ pub fn config() -> http.Config {
 
 // A file's add_routes serves its queries and mutations.
 pub fn add(edit router: backend.Router) {
+  accidents.add_routes(edit router)
   account.add_routes(edit router)
   batches.add_routes(edit router)
+  firings.add_routes(edit router)
   history.add_routes(edit router)
   kiln.add_routes(edit router)
   loading.add_routes(edit router)

@@ -56,6 +56,15 @@ pub spec fn State.has_batches(self, set_id: Str) -> Bool { @batches.count_in(:un
 
 pub spec fn State.painter_of(self, key: BatchKey) -> Text? { @batches.row(key)?.owner }
 
+pub spec fn State.saved_firing(self, number: Int) -> Firing? { @firings.row(number) }
+
+pub spec fn State.firing_of(self, key: BatchKey) -> Int? { @places.row(key)?.firing }
+
+// There's none unless the batch is in a firing that's marked as an accident.
+pub spec fn State.saved_reason(self, key: BatchKey) -> Text? {
+  @saved_firing(try @firing_of(key))?.accident?.reason
+}
+
 // Whether a change left every set, and every other batch, as it was.
 pub spec fn State.differs_only_in_batch(self, was: State, key: BatchKey) -> Bool {
   identical(@sets, was.sets) and every other: BatchKey {

@@ -79,7 +79,7 @@ export query one(user: User, db: State, now: Now, id: Text) -> SetDetail {
     today: workshop_day(now),
     is_closed: set.is_closed,
     batches: db.batches_of(caller, id)
-      .map(((number, batch)) => batches.shown(db.names, (copy id, number), batch)),
+      .map(((number, batch)) => batches.shown(db, caller, (copy id, number), batch)),
     allowed: Action.all.filter(action => caller.may(action, set.apprentice_id)),
   }
 }

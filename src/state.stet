@@ -75,8 +75,13 @@ pub VersionIndexes is store.Indexes<VersionKey, Private<Version>> {
   }
 }
 
+pub type Reason = Text where not it.is_blank() and it.char_count() <= 500
+
+// `master_id` gave the reason as it stands, and `at` is when.
+pub data Accident { reason: Reason, master_id: Text, at: Moment }
+
 // Batches that go through the kiln together. `day` is when the first of them was loaded.
-pub data Firing { day: time.Date }
+pub data Firing { day: time.Date, accident: Accident? = none }
 
 // Which firing a batch is in.
 pub data Place { firing: Int }
@@ -313,6 +318,12 @@ pub State is saved_state.Stored {
       moves_keep_tiles(before, after),
     )
     proved require tiles_are_kept
+
+    marker_is_named = tx.keeps_rule(
+      "an accident names the master who last marked it, and when",
+      accidents_are_signed(before, after, tx),
+    )
+    proved require marker_is_named
   }
 
   // These are true of all the rows, so a release also tests them on the data that it starts with.
@@ -454,6 +465,10 @@ pub fn State.add_firing(edit self, tx: saved_state.Tx) -> Int {
   @last_firing += 1
   @firings.insert(@last_firing, Firing { day: workshop_day(tx.now) })
   @last_firing
+}
+
+pub fn State.put_firing(edit self, number: Int, take firing: Firing) {
+  @firings.put(number, firing)
 }
 
 // Loads that many of a batch's tiles. Any others become its set's next batch.

@@ -494,6 +494,20 @@ test "loading, splitting and taking out never make or lose a tile" {
   }) == rule
 }
 
+test "an accident names the master who last marked it, and when" {
+  (master_id, at) = (each("usta", "ayşe"), each(today, today - 1s))
+  marked = Firing { day: march(1), accident: Accident { reason: "Power cut", master_id, at } }
+  expect broken_by("usta", :master, db => db.put_firing(1, marked))
+    == if master_id == "usta" and at == today {
+      ""
+    } else {
+      "an accident names the master who last marked it, and when"
+    }
+
+  expect broken_by("elif", :apprentice, db => db.put_firing(1, marked))
+    == "only a master changes a firing, or which batches are in it"
+}
+
 test "a firing exists just while it has batches" {
   rule = "a firing exists just while it has batches"
   expect broken_by("usta", :master, db => { _ = db.add_firing(tx_of("usta", :master)) }) == rule
