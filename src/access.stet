@@ -157,6 +157,17 @@ pub fn State.firing_to_see(self, caller: Caller, number: Int) -> Firing {
     else fail calls.not_found("There's no such firing. Its batches may have been taken out.")
 }
 
+// The number of every firing, oldest first.
+pub fn State.firing_numbers(self, caller: Caller) -> List<Int> {
+  caller.permit_firings()
+  @firings.all().keys()
+}
+
+pub fn State.firing_with(self, caller: Caller, key: BatchKey) -> Int? {
+  caller.permit_firings()
+  @places.get(key)?.firing
+}
+
 // The keys of a firing's batches, of which it has at least one.
 pub fn State.batches_in(self, caller: Caller, firing: Int) -> List<BatchKey> {
   caller.permit_firings()

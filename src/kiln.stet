@@ -3,67 +3,73 @@ import time
 import server/backend { User }
 import ../share/calendar { workshop_day }
 import ../share/tally { Tally }
-import ../share/terms { Pattern }
-import ./account
-import ./batches
-import ./batches { ShownBatch }
+import ./firings
+import ./firings { FiringSummary, Tray }
 import ./state
 import ./state { Caller, State }
 
-pub data WaitingBatch {
-  batch: ShownBatch,
-  painter: Text,
-  set_number: Int,
-  motif: Text,
-  pattern: Pattern,
-  may_sort: Bool,
-}
+// A firing, and those of its batches that haven't been sorted.
+pub data Unsorted { firing: FiringSummary, trays: List<Tray> }
 
-// All the batches that were sorted on one day.
-pub data Firing { key day: time.Date, fired: Tally }
+// A firing's sorted tiles, or else all that were sorted in no firing on one day.
+pub data Bar { day: time.Date, fired: Tally, firing: Int? = none, is_accident: Bool = false }
 
-// Both lists have the oldest first.
-pub data Kiln { waiting: List<WaitingBatch>, firings: List<Firing>, usual_loss: Int }
+// Each list has the oldest first.
+pub data Kiln { unsorted: List<Unsorted>, unloaded: List<Tray>, bars: List<Bar>, usual_loss: Int }
 
-const firings_shown = 12
+const bars_shown = 12
 
 export query overview(user: User, db: State) -> Kiln {
   caller = state.reader(user)
+  var by_firing = Map<Int, List<Tray>>(), unloaded = List<Tray>()
+  for key in db.all_batches(caller).all_by(it => it.waiting_since).keys() {
+    tray = firings.tray(db, caller, key)
+    match db.firing_with(caller, key) {
+      some(number) => by_firing.get_or_insert(number, []).push(tray)
+      none => unloaded.push(tray)
+    }
+  }
+
+  unsorted = by_firing.map((number, trays) => Unsorted {
+    firing: firings.summary(db, caller, number),
+    trays,
+  })
+
   Kiln {
-    waiting: waiting_batches(db, caller),
-    firings: latest_firings(db, caller),
+    unsorted: unsorted.sorted_by(it => it.firing.number),
+    unloaded,
+    bars: latest_bars(db, caller),
     usual_loss: db.workshop_kiln_loss(),
   }
 }
 
-fn waiting_batches(db: State, caller: Caller) -> List<WaitingBatch> {
-  var waiting = List<WaitingBatch>()
-  for row in db.all_batches(caller).all_by(it => it.waiting_since) {
-    (key, stored) = (row.key(), row.value())
-    batch = caller.open(stored) else panic("a master sees every batch")
-    set = db.set_to_see(caller, key.0)
-    waiting.push(WaitingBatch {
-      batch: batches.shown(db, caller, key, batch),
-      painter: account.name_of(db.names, stored.owner),
-      set_number: set.number,
-      motif: set.terms.motif,
-      pattern: set.terms.pattern,
-      may_sort: caller.may(:sort_batch, stored.owner),
-    })
-  }
-
-  waiting
+fn latest_bars(db: State, caller: Caller) -> List<Bar> {
+  bars = (daily_bars(db, caller) + firing_bars(db, caller)).sorted_by(bar => bar.day)
+  bars[max(bars.size - bars_shown, 0)..]
 }
 
-fn latest_firings(db: State, caller: Caller) -> List<Firing> {
+fn firing_bars(db: State, caller: Caller) -> List<Bar> {
+  var bars = List<Bar>()
+  for number in db.firing_numbers(caller).reversed() {
+    if bars.size == bars_shown { break }
+    FiringSummary { day, fired, accident, .. } = firings.summary(db, caller, number)
+    if fired.fired() > 0 {
+      bars.push(Bar { day, fired, firing: number, is_accident: accident is not none })
+    }
+  }
+
+  bars.reversed()
+}
+
+fn daily_bars(db: State, caller: Caller) -> List<Bar> {
   var by_day = Map<time.Date, Tally>()
-  for row in db.all_batches(caller).all_by(it => it.sorted_at).reversed() {
+  for row in db.all_batches(caller).all_by(it => it.sorted_in_no_firing_at).reversed() {
     stored = row.value()
     sorting = caller.open(stored)?.sorting() else panic("that index has only sorted batches")
     day = workshop_day(sorting.at)
-    if by_day.size == firings_shown and not by_day.has(day) { break }
+    if by_day.size == bars_shown and not by_day.has(day) { break }
     by_day[day] = (by_day.get(day) else Tally {}).plus(sorting.verdict.tally())
   }
 
-  by_day.map((day, fired) => Firing { day, fired }).reversed()
+  by_day.map((day, fired) => Bar { day, fired }).reversed()
 }

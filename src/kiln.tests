@@ -2,10 +2,12 @@ import calls { Edit }
 import test_tabs { BrowserTab, css }
 import server/scenarios { wait }
 import ../share/tally { percent }
+import ./accidents { fire_together, mark_accident }
 import ./account { joined, signed_in }
-import ./batches { log_batch, painted }
+import ./batches { log_batch, look_at, painted }
+import ./loading { load_kiln, part, whole }
 import ./main { play }
-import ./sample { busy_workshop }
+import ./sample { Workshop, busy_workshop }
 import ./sets { assign_set, id_of, march, summary_of }
 import ./sorting { fire, verdict_of }
 import ./people { invited }
@@ -29,6 +31,59 @@ test "the kiln lists what's waiting, oldest first, and what each day's firing lo
     expect tab.texts(css(".losses li > :not(.track)"))
       == ["Mar 4", "7 of 24", "29%", "Mar 2", "8 of 96", "8%"]
     expect tab.attribute(css(".losses li:first-child .track > span"), "style") == "width: 29%;"
+  })
+}
+
+test "the kiln groups what's unsorted by firing, and charts what each has lost so far" {
+  play(() => {
+    Workshop { master, elif, can, tulips } = busy_workshop()
+    stars = can.send(Server.sets.list())[0].id
+    _ = log_batch(elif, tulips, 7)
+    _ = load_kiln(master, [part(master, tulips, 3, 10), whole(master, tulips, 4)])
+    wait(24h)
+    _ = load_kiln(master, [part(master, stars, 2, 20)])
+    master.send(Server.sorting.sort(look_at(master, tulips, 4), verdict_of(3, 1, 3)))
+    mark_accident(master, fire_together(master, can, stars, [verdict_of(1, 0, 9)]), "Power cut")
+    mark_accident(master, 2, "Power cut")
+    fire(master, elif, tulips, verdict_of(4, 0, 0))
+
+    tab = master.open_tab("/kiln")
+    expect tab.is_visible("Awaiting firing: 42 tiles in 4 batches")
+    expect tab.texts(css("section hgroup > *, article h2")) == [
+      "Firing 1",
+      "Loaded Mar 5 · 17 tiles in 2 batches · 7 tiles sorted",
+      "Elif, 10 tiles",
+      "Firing 2",
+      "Loaded Mar 6 · 20 tiles in 1 batch Accident",
+      "Can, 20 tiles",
+      "Not yet loaded",
+      "12 tiles in 2 batches",
+      "Can, 10 tiles",
+      "Elif, 2 tiles",
+    ]
+
+    expect tab.texts(css(".losses li > :not(.track)")) == [
+      "Firing 3 Mar 6 · Accident", "9 of 10", "90%",
+      "Mar 6", "0 of 4", "0%",
+      "Firing 1 Mar 5", "3 of 7", "43%",
+      "Mar 4", "7 of 24", "29%",
+      "Mar 2", "8 of 96", "8%",
+    ]
+    expect tab.is_visible("Usual kiln loss: 14%")  // 18 of 131
+  })
+}
+
+test "the chart has the latest twelve bars of either kind, and none for an unsorted firing" {
+  play(() => {
+    (master, elif) = (signed_in("admin"), joined("elif"))
+    set = assign_set(master, elif, 500)
+    fire(master, elif, set, verdict_of(9, 0, 1))
+    for _ in 1..=13 { _ = fire_together(master, elif, set, [verdict_of(9, 0, 1)]) }
+    _ = load_kiln(master, [whole(master, set, log_batch(elif, set, 5).value.number)])
+    wait(24h)
+    fire(master, elif, set, verdict_of(9, 0, 1))
+    expect master.send(Server.kiln.overview()).bars.map(it => it.firing)
+      == [3, 4, 5, 6, 7, 8, 9, 10, 11, 12, 13, none]
   })
 }
 
@@ -94,8 +149,8 @@ test "only the last twelve firings are shown, each of them in full" {
       wait(24h)
     }
 
-    firings = master.send(Server.kiln.overview()).firings
-    expect firings.size == 12 and firings[0].fired == Tally { accepted: 20, kiln_losses: 4 }
+    bars = master.send(Server.kiln.overview()).bars
+    expect bars.size == 12 and bars[0].fired == Tally { accepted: 20, kiln_losses: 4 }
   })
 }
 
@@ -107,8 +162,8 @@ test "a correction is in its own master's name, and stays with the day of its fi
     wait(48h)
     _ = usta.send(Server.sorting.correct(set, 1, Edit.of(verdict_of(8, 2, 0), verdict_of(8, 0, 2))))
     expect elif.send(Server.sets.one(set)).batches[0].sorted_by == "usta"
-    expect head.send(Server.kiln.overview()).firings
-      == [Firing { day: march(1), fired: Tally { accepted: 8, kiln_losses: 2 } }]
+    expect head.send(Server.kiln.overview()).bars
+      == [Bar { day: march(1), fired: Tally { accepted: 8, kiln_losses: 2 } }]
   })
 }
 
@@ -119,7 +174,7 @@ test "a firing just after midnight in Türkiye belongs to the new day" {
     fire(master, elif, set, verdict_of(8, 2, 0))
     wait(12h)  // It's still the first in UTC.
     fire(master, elif, set, verdict_of(5, 0, 1))
-    expect master.send(Server.kiln.overview()).firings.map(it => it.day) == [march(1), march(2)]
+    expect master.send(Server.kiln.overview()).bars.map(it => it.day) == [march(1), march(2)]
   })
 }
 

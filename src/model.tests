@@ -256,8 +256,8 @@ fn Scene.check_set(self, model: [PlainBatch], set: Int) {
 fn Scene.check_kiln(self, model: [PlainBatch]) {
   overview = @master.send(Server.kiln.overview())
   expect overview.usual_loss == plain_kiln_loss(model)
-  expect overview.firings.map(it => it.fired) == [total(model)].filter(it => it != Tally {})
-  expect overview.waiting
+  expect overview.bars.map(it => it.fired) == [total(model)].filter(it => it != Tally {})
+  expect overview.unloaded
       .map(it => (copy it.batch.reference.set_id, it.batch.reference.number))
       .sorted()
     == model.filter(it => it.is_waiting()).map(it => (copy @sets[it.set], it.number)).sorted()

@@ -47,14 +47,21 @@ pub SetIndexes is store.Indexes<Text, TileSet> {
 // A set's id, and the batch's number within that set, from 1.
 pub type BatchKey = (Text, Int)
 
-pub data BatchIndexes { waiting_since: store.Index<time.Date>, sorted_at: store.Index<Moment> }
+pub data BatchIndexes {
+  waiting_since: store.Index<time.Date>,
+  sorted_at: store.Index<Moment>,
+  sorted_in_no_firing_at: store.Index<Moment>,
+}
 
 pub BatchIndexes is store.Indexes<BatchKey, Private<Batch>> {
   fn add_keys(edit self, _key: BatchKey, row: Private<Batch>) {
     batch = row.read_for_index(@sorted_at)
     match batch.stage {
       :waiting => @waiting_since.add(batch.painting.day)
-      :sorted(sorting) => @sorted_at.add(sorting.at)
+      :sorted(sorting) => {
+        @sorted_at.add(sorting.at)
+        if batch.loading is none { @sorted_in_no_firing_at.add(sorting.at) }
+      }
       :withdrawn => {}
     }
   }

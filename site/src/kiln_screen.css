@@ -5,6 +5,8 @@
   gap: 2.5rem;
 }
 
+.groups { gap: 2.5rem }
+
 .waiting { display: grid; gap: 1rem }
 
 .heading {
@@ -30,6 +32,8 @@
 .losses > li > :nth-child(n + 3) { text-align: end; font-variant-numeric: tabular-nums }
 .track { display: flex; height: 0.9rem; background: var(--bisque) }
 .track > span { background: var(--kiln-losses) }
+.accident .track > span { background: var(--destructive) }
+.losses small { display: block }
 
 @media (width < 52rem) {
   .kiln { grid-template-columns: minmax(0, 1fr) }

@@ -1,48 +1,82 @@
-// Where a master sorts the batches that come out of the kiln.
+// Where a master loads the kiln, and sorts the batches that come out of it.
 import locale
 import ../../share/plan { greatest_kiln_loss }
 import ../../share/tally { percent }
-import ../../src/kiln { Firing, WaitingBatch }
+import ../../src/firings { Tray }
+import ../../src/kiln { Bar, Unsorted }
 import ./drawings { Tile }
 import ./layout { Shell }
 import ./verdict_forms { SortForm }
-import ./wording { set_name, tiles }
+import ./wording { tiles, tiles_in_batches, tray_name }
 
 view KilnScreen() at "/kiln" in Shell {
   live overview = await Server.kiln.overview()
-  live waiting = @overview.waiting
+  live waiting = @overview.unsorted.flat_map(it => it.trays) + @overview.unloaded
 
   <title>"Kiln"</title>
   <header>
     <hgroup>
       <h1>"Kiln"</h1>
-      <p>
-        "Awaiting firing: {tiles(@waiting.sum(it => it.batch.painting.tiles))}"
-        " in {@waiting.size.with_noun("batch", "batches")}"
-      </p>
+      <p>"Awaiting firing: {amount(@waiting)}"</p>
     </hgroup>
   </header>
   <div class="kiln">
-    <div class="stack">
+    <div class="stack groups">
       if @waiting.is_empty() {
         <p class="empty">"Nothing awaits firing. Batches appear here as apprentices log them."</p>
       }
-      for it in @waiting key "{it.batch.reference.set_id} {it.batch.reference.number}" {
-        <WaitingCard waiting={it}/>
+      for it in @overview.unsorted key it.firing.number { <FiringGroup unsorted={it}/> }
+      if not @overview.unloaded.is_empty() {
+        <section class="stack">
+          <hgroup>
+            <h2>"Not yet loaded"</h2>
+            <p>{amount(@overview.unloaded)}</p>
+          </hgroup>
+          <Cards trays={@overview.unloaded}/>
+        </section>
       }
     </div>
     <aside class="stack">
       <UsualLoss loss={@overview.usual_loss}/>
-      if @overview.firings.is_empty() {
+      if @overview.bars.is_empty() {
         <p class="muted">"This is a guess, until the first batches are sorted."</p>
       } else {
-        <Losses firings={@overview.firings}/>
+        <Losses bars={@overview.bars}/>
       }
     </aside>
   </div>
 }
 
-view WaitingCard(waiting: WaitingBatch) {
+fn amount(trays: [Tray]) -> Text {
+  tiles_in_batches(trays.sum(it => it.batch.painting.tiles), trays.size)
+}
+
+view FiringGroup(unsorted: Unsorted) {
+  live firing = unsorted.firing
+
+  <section class="stack">
+    <hgroup>
+      <h2>"Firing {@firing.number}"</h2>
+      <p>
+        "Loaded {locale.date(@firing.day, :month_and_day)}"
+        " · {tiles_in_batches(@firing.tiles, @firing.batch_count)}"
+        if @firing.fired.fired() > 0 { " · {tiles(@firing.fired.fired())} sorted" }
+        if @firing.accident is not none { " " <span class="badge danger">"Accident"</span> }
+      </p>
+    </hgroup>
+    <Cards trays={unsorted.trays}/>
+  </section>
+}
+
+view Cards(trays: List<Tray>) {
+  <div class="stack">
+    for it in trays key "{it.batch.reference.set_id} {it.batch.reference.number}" {
+      <WaitingCard waiting={it}/>
+    }
+  </div>
+}
+
+view WaitingCard(waiting: Tray) {
   live batch = waiting.batch
   live number = @batch.reference.number
 
@@ -60,11 +94,8 @@ view WaitingCard(waiting: WaitingBatch) {
         </p>
       </div>
     </div>
-    if waiting.may_sort {
-      <SortForm
-        batch={@batch}
-        name="{waiting.painter}'s batch {@number} of {set_name(waiting.motif, waiting.set_number)}"
-      />
+    if waiting.allowed.has(:sort_batch) {
+      <SortForm batch={@batch} name={tray_name(waiting)}/>
     } else {
       <p class="muted">"You painted these, so another master has to sort them."</p>
     }
@@ -84,17 +115,27 @@ view UsualLoss(loss: Int) {
     } else {
       "Every plan allows for this."
     }
+    " Firings that are marked as accidents are left out."
   </p>
 }
 
-// Each bar's full width is all that was fired that day.
-view Losses(firings: List<Firing>) {
-  <ul class="losses" aria-label="Kiln losses, by the day of sorting">
-    for firing in firings.reversed() {
-      (lost, fired) = (firing.fired.kiln_losses, firing.fired.fired())
-      share = percent(lost, fired)
-      <li>
-        <span>{locale.date(firing.day, :month_and_day)}</span>
+// Each bar's full width is all of its tiles that have been sorted.
+view Losses(bars: List<Bar>) {
+  <ul class="losses" aria-label="Kiln losses, by firing or else by the day of sorting">
+    for bar in bars.reversed() key (bar.day, bar.firing) {
+      (lost, fired) = (bar.fired.kiln_losses, bar.fired.fired())
+      (share, day) = (percent(lost, fired), locale.date(bar.day, :month_and_day))
+      <li class.accident={bar.is_accident}>
+        <span>
+          if bar.firing is some(number) {
+            "Firing {number} "
+            <small class="muted">
+              {day} if bar.is_accident { " · " <span class="danger">"Accident"</span> }
+            </small>
+          } else {
+            {day}
+          }
+        </span>
         <span class="track"><span style.width="{share}%"></span></span>
         <span class="muted">"{lost} of {fired}"</span>
         <strong>"{share}%"</strong>

@@ -1,12 +1,22 @@
 // Phrases that several screens share.
 import locale
 import ../../share/tally { Tally }
+import ../../src/firings { Tray }
 import ../../src/progress { SetSummary }
 
 pub fn tiles(count: Int) -> Text { count.with_noun("tile", "tiles") }
 
+pub fn tiles_in_batches(tile_count: Int, batch_count: Int) -> Text {
+  "{tiles(tile_count)} in {batch_count.with_noun("batch", "batches")}"
+}
+
 // An apprentice may have several sets in one motif.
 pub fn set_name(motif: Str, number: Int) -> Text { "{motif}, Set {number}" }
+
+// Tells a batch from everyone else's.
+pub fn tray_name(tray: Tray) -> Text {
+  "{tray.painter}'s batch {tray.batch.reference.number} of {set_name(tray.motif, tray.set_number)}"
+}
 
 pub fn success_rate(fired: Tally) -> Text {
   if fired.success_rate() is some(rate) { "{rate}%" } else { "None yet" }
