@@ -6,12 +6,20 @@ import ../../src/firings { Tray }
 import ../../src/kiln { Bar, Unsorted }
 import ./drawings { Tile }
 import ./layout { Shell }
+import ./load_dialog { LoadDialog }
 import ./verdict_forms { SortForm }
 import ./wording { tiles, tiles_in_batches, tray_name }
 
 view KilnScreen() at "/kiln" in Shell {
   live overview = await Server.kiln.overview()
   live waiting = @overview.unsorted.flat_map(it => it.trays) + @overview.unloaded
+  var is_loading = false
+  var into: Int? = none
+
+  fn load(firing: Int?) {
+    @into = firing
+    @is_loading = true
+  }
 
   <title>"Kiln"</title>
   <header>
@@ -19,13 +27,19 @@ view KilnScreen() at "/kiln" in Shell {
       <h1>"Kiln"</h1>
       <p>"Awaiting firing: {amount(@waiting)}"</p>
     </hgroup>
+    if not @overview.unloaded.is_empty() {
+      <button class="primary" on.click={load(none)}>"Load a new firing"</button>
+    }
   </header>
+  if @is_loading { <LoadDialog into={@into} on.close={@is_loading = false}/> }
   <div class="kiln">
     <div class="stack groups">
       if @waiting.is_empty() {
         <p class="empty">"Nothing awaits firing. Batches appear here as apprentices log them."</p>
       }
-      for it in @overview.unsorted key it.firing.number { <FiringGroup unsorted={it}/> }
+      for it in @overview.unsorted key it.firing.number {
+        <FiringGroup unsorted={it} can_add={not @overview.unloaded.is_empty()} on.add={load(it.firing.number)}/>
+      }
       if not @overview.unloaded.is_empty() {
         <section class="stack">
           <hgroup>
@@ -51,19 +65,26 @@ fn amount(trays: [Tray]) -> Text {
   tiles_in_batches(trays.sum(it => it.batch.painting.tiles), trays.size)
 }
 
-view FiringGroup(unsorted: Unsorted) {
+view FiringGroup(unsorted: Unsorted, can_add: Bool, on.add) {
   live firing = unsorted.firing
 
   <section class="stack">
-    <hgroup>
-      <h2>"Firing {@firing.number}"</h2>
-      <p>
-        "Loaded {locale.date(@firing.day, :month_and_day)}"
-        " · {tiles_in_batches(@firing.tiles, @firing.batch_count)}"
-        if @firing.fired.fired() > 0 { " · {tiles(@firing.fired.fired())} sorted" }
-        if @firing.accident is not none { " " <span class="badge danger">"Accident"</span> }
-      </p>
-    </hgroup>
+    <div class="row">
+      <hgroup>
+        <h2>"Firing {@firing.number}"</h2>
+        <p>
+          "Loaded {locale.date(@firing.day, :month_and_day)}"
+          " · {tiles_in_batches(@firing.tiles, @firing.batch_count)}"
+          if @firing.fired.fired() > 0 { " · {tiles(@firing.fired.fired())} sorted" }
+          if @firing.accident is not none { " " <span class="badge danger">"Accident"</span> }
+        </p>
+      </hgroup>
+      if can_add {
+        <button class="end" aria-label="Add batches to firing {@firing.number}" on.click={on.add()}>
+          "Add batches"
+        </button>
+      }
+    </div>
     <Cards trays={unsorted.trays}/>
   </section>
 }

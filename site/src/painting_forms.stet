@@ -5,6 +5,7 @@ import widgets/toasts
 import ../../src/batches { ShownBatch }
 import ../../src/progress { SetSummary }
 import ./layout { Field }
+import ./wording { tray_mark }
 
 pub view LogForm(set: SetSummary, today: time.Date) {
   // allow(unchecked-edit): this form only adds, and today's date is just a suggestion.
@@ -14,7 +15,7 @@ pub view LogForm(set: SetSummary, today: time.Date) {
     on.submit={
       number = await Server.batches.log(set.id, form)
       form.reset()
-      mark: Text = "{set.apprentice}, Set {set.number}, Batch {number}"
+      mark = tray_mark(set.apprentice, set.number, number)
       toasts.show("Batch {number} is logged. Mark its tray “{mark}”.", kind: :success)
     }
   >

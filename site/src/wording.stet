@@ -13,6 +13,11 @@ pub fn tiles_in_batches(tile_count: Int, batch_count: Int) -> Text {
 // An apprentice may have several sets in one motif.
 pub fn set_name(motif: Str, number: Int) -> Text { "{motif}, Set {number}" }
 
+// What to write on a batch's tray.
+pub fn tray_mark(painter: Str, set_number: Int, number: Int) -> Text {
+  "{painter}, Set {set_number}, Batch {number}"
+}
+
 // Tells a batch from everyone else's.
 pub fn tray_name(tray: Tray) -> Text {
   "{tray.painter}'s batch {tray.batch.reference.number} of {set_name(tray.motif, tray.set_number)}"
