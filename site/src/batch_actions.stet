@@ -1,9 +1,10 @@
-// What can be done to a batch from its row in the table.
+// What can be done to a batch from its row in a table, or its card at the kiln.
 import calls
 import widgets/dialog
 import widgets/menus
 import ../../src/state { Action }
 import ../../src/batches { ShownBatch }
+import ../../src/loading
 import ../../src/sorting
 import ./layout { MoreMenu }
 import ./painting_forms { AmendForm }
@@ -12,54 +13,65 @@ import ./wording { tiles }
 
 pub type BatchForm = amend | sort | correct
 
-pub view BatchMenu(batch: ShownBatch, allowed: List<Action>, on.open: BatchForm) {
-  live number = batch.reference.number
+// `name` tells this batch from the others on the screen.
+pub view BatchMenu(batch: ShownBatch, name: Text, allowed: List<Action>, on.open: BatchForm) {
   live decision = calls.deciding_on(batch.reference)
   live is_waiting = batch.verdict is none and not batch.is_withdrawn
 
   fn withdraw() {
     detail = "It will no longer count as awaiting firing. This can't be undone, but it can be logged again."
-    if await dialog.confirm(
-      "Withdraw batch {@number}?",
-      detail,
-      accept: "Withdraw",
-      is_destructive: true,
-    ) {
+    if await dialog.confirm("Withdraw {name}?", detail, accept: "Withdraw", is_destructive: true) {
       await Server.batches.withdraw(@decision.seen)
     }
   }
 
   fn take_back() {
-    detail = "The batch will await firing again, so that it can be recounted or withdrawn."
-    if await dialog.confirm("Take back batch {@number}'s outcomes?", detail, accept: "Take back") {
+    detail = if batch.loaded_on is none {
+      "The batch will await firing again, so that it can be recounted or withdrawn."
+    } else {
+      "The batch will stay in its firing, so that it can be recounted, taken out or sorted again."
+    }
+
+    if await dialog.confirm("Take back the outcomes of {name}?", detail, accept: "Take back") {
       await Server.sorting.take_back(@decision.seen)
     }
   }
 
-  if @is_waiting and allowed.has(:amend_batch) {
-    <MoreMenu name="batch {@number}">
+  fn take_out() {
+    detail = "It will wait to be loaded again, and its painter can change it. A firing that's left empty disappears."
+    if await dialog.confirm("Take {name} out of its firing?", detail, accept: "Take out") {
+      await Server.loading.take_out(@decision.seen)
+    }
+  }
+
+  if @is_waiting
+      and allowed.has(if batch.loaded_on is none { :amend_batch } else { :change_loaded }) {
+    <MoreMenu name={name}>
       if allowed.has(:sort_batch) {
         <menus.MenuItem on.click={on.open(:sort)}>"Enter outcomes"</menus.MenuItem>
       }
-      <menus.MenuItem on.click={on.open(:amend)}>"Edit batch"</menus.MenuItem>
-      <menus.MenuItem on.click={await withdraw()}>"Withdraw batch"</menus.MenuItem>
+      if batch.loaded_on is none {
+        <menus.MenuItem on.click={on.open(:amend)}>"Edit batch"</menus.MenuItem>
+        <menus.MenuItem on.click={await withdraw()}>"Withdraw batch"</menus.MenuItem>
+      } else {
+        <menus.MenuItem on.click={on.open(:amend)}>"Recount batch"</menus.MenuItem>
+        <menus.MenuItem on.click={await take_out()}>"Take out of the firing"</menus.MenuItem>
+      }
     </MoreMenu>
   } else if batch.verdict is not none and allowed.has(:sort_batch) {
-    <MoreMenu name="batch {@number}">
+    <MoreMenu name={name}>
       <menus.MenuItem on.click={on.open(:correct)}>"Correct outcomes"</menus.MenuItem>
       <menus.MenuItem on.click={await take_back()}>"Take outcomes back"</menus.MenuItem>
     </MoreMenu>
   }
 }
 
-pub view BatchDialog(batch: ShownBatch, kind: BatchForm, on.close) {
-  live name = "batch {batch.reference.number}"
-
-  <dialog.Dialog aria-label="Change {@name}" on.close={on.close()}>
+pub view BatchDialog(batch: ShownBatch, name: Text, kind: BatchForm, on.close) {
+  <dialog.Dialog aria-label="Change {name}" on.close={on.close()}>
     <h2>"Batch {batch.reference.number}, {tiles(batch.painting.tiles)}"</h2>
     match (kind, batch.verdict) {
       (:amend, _) => <AmendForm batch={batch} on.close={on.close()}/>
-      (:sort, _) => <SortForm batch={batch} name={@name} on.done={on.close()}>
+      (:sort, _) => <SortForm batch={batch} name={name} on.done={on.close()}>
         <button type="button" on.click={on.close()}>"Cancel"</button>
       </SortForm>
       (:correct, some(verdict)) => <CorrectionForm

@@ -59,6 +59,7 @@ pub view BatchTable(detail: SetDetail) {
         "outcome" => <Outcome batch={batch}/>
         "actions" => <BatchMenu
           batch={batch}
+          name="batch {line.number}"
           allowed={detail.allowed}
           on.open={@open_form = (line.number, value)}
         />
@@ -69,7 +70,7 @@ pub view BatchTable(detail: SetDetail) {
   if detail.summary.fired.fired() > 0 { <OutcomeKey/> }
   if @table.page_count > 1 { <data_table.Footer table={@table}/> }
   if @open_form is some((number, kind)) and detail.batches.get(number - 1) is some(batch) {
-    <BatchDialog batch={batch} kind={kind} on.close={@open_form = none}/>
+    <BatchDialog batch={batch} name="batch {number}" kind={kind} on.close={@open_form = none}/>
   }
 }
 
@@ -82,8 +83,13 @@ view Outcome(batch: ShownBatch) {
       }
     } else if batch.is_withdrawn {
       <span class="badge withdrawn">"Withdrawn"</span>
+    } else if batch.loaded_on is some(day) {
+      <span class="badge warning">"In the kiln since {locale.date(day, :month_and_day)}"</span>
     } else {
       <span class="badge primary">"Awaiting firing"</span>
+    }
+    if batch.accident is some(reason) {
+      <p class="accident"><span class="badge danger">"Kiln accident"</span> " {reason}"</p>
     }
     if not batch.painting.note.is_blank() {
       <small class="muted">{batch.painting.note}</small>

@@ -18,6 +18,7 @@
 
 .heading h2 { font-size: 1.3rem }
 .heading p { margin: 0 }
+.menu { margin-inline-start: auto; align-self: start }
 
 .losses { display: grid; grid-template-columns: auto 1fr auto auto; gap: 0.6rem 0.8rem; padding: 0 }
 

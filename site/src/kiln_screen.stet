@@ -4,6 +4,7 @@ import ../../share/plan { greatest_kiln_loss }
 import ../../share/tally { percent }
 import ../../src/firings { Tray }
 import ../../src/kiln { Bar, Unsorted }
+import ./batch_actions { BatchDialog, BatchForm, BatchMenu }
 import ./drawings { Tile }
 import ./layout { Shell }
 import ./load_dialog { LoadDialog }
@@ -31,14 +32,20 @@ view KilnScreen() at "/kiln" in Shell {
       <button class="primary" on.click={load(none)}>"Load a new firing"</button>
     }
   </header>
-  if @is_loading { <LoadDialog into={@into} on.close={@is_loading = false}/> }
+  if @is_loading {
+    <LoadDialog into={@into} on.close={@is_loading = false}/>
+  }
   <div class="kiln">
     <div class="stack groups">
       if @waiting.is_empty() {
         <p class="empty">"Nothing awaits firing. Batches appear here as apprentices log them."</p>
       }
       for it in @overview.unsorted key it.firing.number {
-        <FiringGroup unsorted={it} can_add={not @overview.unloaded.is_empty()} on.add={load(it.firing.number)}/>
+        <FiringGroup
+          unsorted={it}
+          can_add={not @overview.unloaded.is_empty()}
+          on.add={load(it.firing.number)}
+        />
       }
       if not @overview.unloaded.is_empty() {
         <section class="stack">
@@ -100,6 +107,8 @@ view Cards(trays: List<Tray>) {
 view WaitingCard(waiting: Tray) {
   live batch = waiting.batch
   live number = @batch.reference.number
+  live name = tray_name(waiting)
+  var open_form: BatchForm? = none
 
   <article class="card waiting">
     <div class="heading">
@@ -114,9 +123,22 @@ view WaitingCard(waiting: Tray) {
           if not @batch.painting.note.is_blank() { " · {@batch.painting.note}" }
         </p>
       </div>
+      if @batch.loaded_on is not none {
+        <div class="menu">
+          <BatchMenu
+            batch={@batch}
+            name={@name}
+            allowed={waiting.allowed.filter(it => it is not :sort_batch)}
+            on.open={@open_form = value}
+          />
+        </div>
+      }
     </div>
+    if @open_form is some(kind) {
+      <BatchDialog batch={@batch} name={@name} kind={kind} on.close={@open_form = none}/>
+    }
     if waiting.allowed.has(:sort_batch) {
-      <SortForm batch={@batch} name={tray_name(waiting)}/>
+      <SortForm batch={@batch} name={@name}/>
     } else {
       <p class="muted">"You painted these, so another master has to sort them."</p>
     }

@@ -54,7 +54,9 @@ view LoadForm(trays: List<Tray>, into: Int?, on.load: Loaded, on.cancel) {
 
   fn choose(tray: Tray, is_chosen: Bool) {
     @choices.retain(it => not it.is_of(tray.batch.reference))
-    if is_chosen { @choices.push(Choice { tray, tiles: tray.batch.painting.tiles }) }
+    if is_chosen {
+      @choices.push(Choice { tray, tiles: tray.batch.painting.tiles })
+    }
   }
 
   fn save() {

@@ -30,6 +30,7 @@ pub view LogForm(set: SetSummary, today: time.Date) {
 
 pub view AmendForm(batch: ShownBatch, on.close) {
   live reference = batch.reference
+  live is_loaded = batch.loaded_on is not none
   var draft = Draft.of(batch.painting)
 
   <form
@@ -42,9 +43,15 @@ pub view AmendForm(batch: ShownBatch, on.close) {
   >
     <div class="side-by-side">
       <Field label="Tiles in the batch" inputmode="numeric" value={edit @draft.tiles} required/>
-      <Field label="Day it was painted" type="date" value={edit @draft.day} required/>
+      <Field
+        label="Day it was painted"
+        type="date"
+        value={edit @draft.day}
+        required
+        disabled={@is_loaded}
+      />
     </div>
-    <Field label="Note" value={edit @draft.note} autocomplete="off"/>
+    <Field label="Note" value={edit @draft.note} autocomplete="off" disabled={@is_loaded}/>
     <footer>
       <button type="button" on.click={on.close()}>"Cancel"</button>
       <button class="primary">"Save"</button>

@@ -1,0 +1,166 @@
+// A firing from its loading to its sorting, as the master and the painters see it.
+import calls { Edit }
+import test_tabs { css }
+import server/scenarios { TestClient, wait }
+import ../share/batch { Painting }
+import ./accidents { mark_accident }
+import ./batches { log_batch, look_at }
+import ./load_dialog { Pair, two_painters }
+import ./loading { load_kiln, part, sizes, whole }
+import ./main { play }
+import ./sets { look_at_set, march, summary_of }
+import ./sorting { verdict_of }
+
+with scenarios, test_tabs
+
+// Firing 1 has 18 of Elif's 30 tiles, and all of Can's 12.
+fn Pair.load_first_firing(self) {
+  _ = load_kiln(@master, [part(@master, @hers, 1, 18), whole(@master, @his, 1)])
+}
+
+fn waiting_and_to_start(painter: TestClient, set_id: Str) -> (Int, Int) {
+  summary = summary_of(painter, set_id)
+  (summary.waiting, summary.plan.to_start)
+}
+
+fn firing(master: TestClient, number: Int) -> FiringSummary {
+  master.send(Server.firings.one(number)).summary
+}
+
+fn second_rack(tiles: Int) -> Painting { Painting { tiles, day: march(4), note: "Second rack" } }
+
+test "a split leaves the painter two batches, the same figures, and its history on both" {
+  play(() => {
+    pair = two_painters()
+    Pair { master, elif, can, hers, his } = pair
+    expect (waiting_and_to_start(elif, hers), waiting_and_to_start(can, his))
+      == ((30, 37), (12, 16))
+    pair.load_first_firing()
+    expect (waiting_and_to_start(elif, hers), waiting_and_to_start(can, his))
+      == ((30, 37), (12, 16))
+    expect firing(master, 1) is FiringSummary { tiles: 30, batch_count: 2, .. }
+    expect elif.send(Server.sets.one(hers)).batches.map(it => (copy it.painting, it.loaded_on))
+      == [(second_rack(18), march(5)), (second_rack(12), none)]
+
+    tab = elif.open_tab("/sets/{hers}")
+    expect tab.texts(css(".outcome .badge")) == ["Awaiting firing", "In the kiln since Mar 5"]
+    expect tab.is_visible("Change batch 2") and not tab.is_visible("Change batch 1")
+    tab.click("History")
+    expect tab.texts(css(".history p")) == [
+      "Head master split batch 2, of 12 tiles, off from batch 1.",
+      "Head master loaded batch 1, of 18 tiles, into the kiln.",
+      "Head master split batch 1, keeping 18 of its 30 tiles. The rest became batch 2.",
+      "Elif logged batch 1, of 30 tiles.",
+    ]
+    expect tab.texts(css(".history .author")) == ["A master", "A master", "A master", "The painter"]
+    expect log_batch(elif, hers, 5).value.number == 3
+  })
+}
+
+test "only a master recounts a loaded batch, even if its painter had begun to" {
+  play(() => {
+    pair = two_painters()
+    Pair { master, elif, hers, .. } = pair
+    (editing, withdrawing) = (elif.open_tab("/sets/{hers}"), elif.open_tab("/sets/{hers}"))
+    editing.click("Change batch 1")
+    editing.click("Edit batch")
+    editing.type("Tiles in the batch", "5")
+    withdrawing.click("Change batch 1")
+    withdrawing.click("Withdraw batch")
+    pair.load_first_firing()
+    wait(each(0s, 15s))
+    editing.click("Save")
+    withdrawing.click("Withdraw")
+    expect sizes(elif, hers) == [18, 12] and waiting_and_to_start(elif, hers) == (30, 37)
+
+    expect elif.send(
+      Server.batches.amend(hers, 1, Edit.of(second_rack(18), second_rack(5)))
+    ) fails e and e.message == "This batch is in the kiln, so only a master can change it."
+    expect firing(elif, each(1, 2)) fails e and e.kind is :forbidden
+    _ = elif.send(Server.batches.amend(hers, 2, Edit.of(second_rack(12), second_rack(10))))
+
+    tab = master.open_tab("/kiln")
+    tab.click("Change Elif's batch 1 of Lale, Set 1")
+    expect tab.texts(css("[role=menuitem]")) == ["Recount batch", "Take out of the firing"]
+    tab.click("Recount batch")
+    expect tab.is_disabled("Day it was painted") and tab.is_disabled("Note")
+    tab.type("Tiles in the batch", "17")
+    tab.click("Save")
+    expect tab.is_visible("Loaded Mar 5 · 29 tiles in 2 batches")
+    expect waiting_and_to_start(elif, hers) == (27, 40)
+  })
+}
+
+test "a sorted batch stays in its firing, even if its outcomes are taken back" {
+  play(() => {
+    pair = two_painters()
+    Pair { master, elif, hers, .. } = pair
+    pair.load_first_firing()
+    seen = look_at(master, hers, 1)
+    expect master.send(Server.sorting.sort(seen, verdict_of(20, 5, 5))) fails e
+      and e.message == "These add up to 30, but the batch has 18 tiles."
+    master.send(Server.sorting.sort(seen, verdict_of(12, 3, 3)))
+
+    tab = master.open_tab("/kiln")
+    expect tab.texts(css(".losses li > :not(.track)")) == ["Firing 1 Mar 5", "3 of 18", "17%"]
+    expect tab.is_visible("Usual kiln loss: 12%")
+    fired = summary_of(elif, hers).fired
+    expect fired.accepted == 12 and fired.success_rate() == 80
+    expect waiting_and_to_start(elif, hers) == (12, 40)
+    expect master.send(Server.loading.take_out(look_at(master, hers, 1))) fails e
+      and e.message == "This batch has already been fired and sorted."
+
+    _ = load_kiln(master, [whole(master, hers, 2)], into: 1)
+    expect firing(master, 1).tiles == 42
+    master.send(Server.sorting.take_back(look_at(master, hers, 1)))
+    expect firing(master, 1).tiles == 42 and waiting_and_to_start(elif, hers) == (30, 37)
+    expect elif.send(Server.batches.withdraw(look_at(elif, hers, 1))) fails e
+      and e.kind is :forbidden
+  })
+}
+
+test "taking batches out undoes no split, and a closed set's batch can still be split" {
+  play(() => {
+    pair = two_painters()
+    Pair { master, elif, hers, .. } = pair
+    pair.load_first_firing()
+    tab = master.open_tab("/kiln")
+    for painter in ["Elif", "Can"] {
+      tab.click("Change {painter}'s batch 1 of Lale, Set 1")
+      tab.click("Take out of the firing")
+      tab.click("Take out")
+    }
+
+    expect tab.texts(css("section hgroup > *")) == ["Not yet loaded", "42 tiles in 3 batches"]
+    expect firing(master, 1) fails e and e.kind is :not_found
+    expect sizes(elif, hers) == [18, 12]
+    for i, tiles in [18, 12] {
+      noted = Painting { ..second_rack(tiles), note: "Top rack" }
+      _ = elif.send(Server.batches.amend(hers, i + 1, Edit.of(second_rack(tiles), noted)))
+    }
+
+    master.send(Server.sets.set_closed(look_at_set(master, hers), true))
+    expect load_kiln(master, [part(master, hers, 2, 5)]) == 2 and sizes(elif, hers) == [18, 5, 7]
+
+    history = elif.open_tab("/sets/{hers}")
+    history.click("History")
+    expect history.is_visible("Head master took batch 1 out of the kiln.")
+  })
+}
+
+test "a painter sees an accident and its reason on just the batches that were in it" {
+  play(() => {
+    pair = two_painters()
+    Pair { master, elif, hers, .. } = pair
+    pair.load_first_firing()
+    mark_accident(master, 1, "Power cut")
+    tab = elif.open_tab("/sets/{hers}")
+    expect tab.texts(css(".outcome > :not(small)"))
+      == ["Awaiting firing", "In the kiln since Mar 5", "Kiln accident Power cut"]
+
+    master.send(Server.sorting.sort(look_at(master, hers, 1), verdict_of(2, 0, 16)))
+    tab.reload()
+    expect tab.texts(css(".outcome .badge")) == ["Awaiting firing", "Kiln accident"]
+    expect not tab.screen().contains("Firing")
+  })
+}
