@@ -76,3 +76,9 @@ export query one(user: User, db: State, number: Int) -> FiringDetail {
     trays: db.batches_in(caller, number).map(key => tray(db, caller, key)),
   }
 }
+
+// Every firing that there has been, oldest first.
+export query list(user: User, db: State) -> List<FiringSummary> {
+  caller = state.reader(user)
+  db.firing_numbers(caller).map(number => summary(db, caller, number))
+}

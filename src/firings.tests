@@ -3,8 +3,9 @@ import calls { Edit }
 import test_tabs { css }
 import server/scenarios { TestClient, wait }
 import ../share/batch { Painting }
-import ./accidents { mark_accident }
+import ./accidents { fire_together, mark_accident }
 import ./batches { log_batch, look_at }
+import ./kiln { type_verdict }
 import ./load_dialog { Pair, two_painters }
 import ./loading { load_kiln, part, sizes, whole }
 import ./main { play }
@@ -162,5 +163,60 @@ test "a painter sees an accident and its reason on just the batches that were in
     tab.reload()
     expect tab.texts(css(".outcome .badge")) == ["Awaiting firing", "Kiln accident"]
     expect not tab.screen().contains("Firing")
+  })
+}
+
+test "a master opens a firing, sees how its batches came out, and sorts or adds to it there" {
+  play(() => {
+    pair = two_painters()
+    pair.load_first_firing()
+    tab = pair.master.open_tab("/kiln")
+    tab.click("Firing 1")
+    expect tab.is_visible("No tiles have been sorted")
+    tab.click("Change Elif's batch 1 of Lale, Set 1")
+    tab.click("Enter outcomes")
+    type_verdict(tab, 11, 4, 3)
+    tab.click("Save outcomes")
+    expect tab.texts(css(".figure")) == ["3", "11", "4", "12"]
+      and tab.is_visible("17% of the 18 sorted")
+
+    tab.click("Add batches")
+    tab.click("Load Elif's batch 2 of Lale, Set 1")
+    tab.click("Load")
+    tab.click("Done")
+    expect tab.texts(css("hgroup p"))
+      == ["Loaded Mar 5, 2027 · 42 tiles in 3 batches · All firings"]
+    expect tab.texts(css("tbody td:not(:last-child)")).chunks(6).map(row => row.join("|")) == [
+      "Can|Lale, Set 1, Batch 1|12|||",
+      "Elif|Lale, Set 1, Batch 1|18|11|4|3",
+      "Elif|Lale, Set 1, Batch 2|12|||",
+    ]
+
+    for address in ["/kiln/firings", "/kiln/firings/1", "/kiln/firings/2"] {
+      expect pair.elif.open_tab(address)
+        .is_visible("Only a master can load, open or change a firing.")
+    }
+  })
+}
+
+test "a firing that's too old for the chart can be opened from the list" {
+  set_time_limit(2m)
+  play(() => {
+    Pair { master, can, his, .. } = two_painters()
+    tab = master.open_tab("/kiln/firings")
+    expect tab.is_visible("The kiln hasn't been loaded yet.")
+
+    mark_accident(master, fire_together(master, can, his, [verdict_of(1, 1, 6)]), "Power cut")
+    wait(24h)
+    for _ in 0..12 { _ = fire_together(master, can, his, [verdict_of(9, 0, 1)]) }
+    _ = load_kiln(master, [whole(master, his, 1)])
+    tab.visit("/kiln")
+    expect not tab.is_visible("Firing 1")
+    tab.click("All firings")
+    rows = tab.texts(css("tbody td")).chunks(7).map(row => row.join("|"))
+    expect rows.size == 14 and rows[0] == "Firing 14|Mar 6, 2027|12|0|||"
+    expect rows[13] == "Firing 1|Mar 5, 2027|8|8|6|75%|Power cut"
+    tab.click("Firing 1")
+    expect tab.texts(css(".figure")) == ["6", "1", "1", "0"]
   })
 }

@@ -4,6 +4,8 @@ import calls { CallError }
 import site
 import ./layout { Layout }
 import ./account_screen
+import ./firing_screen
+import ./firings_screen
 import ./home_screen
 import ./kiln_screen
 import ./people_screen

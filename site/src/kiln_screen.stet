@@ -64,6 +64,7 @@ view KilnScreen() at "/kiln" in Shell {
       } else {
         <Losses bars={@overview.bars}/>
       }
+      <p><a href="/kiln/firings">"All firings"</a></p>
     </aside>
   </div>
 }
@@ -78,7 +79,7 @@ view FiringGroup(unsorted: Unsorted, can_add: Bool, on.add) {
   <section class="stack">
     <div class="row">
       <hgroup>
-        <h2>"Firing {@firing.number}"</h2>
+        <h2><a href="/kiln/firings/{@firing.number}">"Firing {@firing.number}"</a></h2>
         <p>
           "Loaded {locale.date(@firing.day, :month_and_day)}"
           " · {tiles_in_batches(@firing.tiles, @firing.batch_count)}"
@@ -171,7 +172,8 @@ view Losses(bars: List<Bar>) {
       <li class.accident={bar.is_accident}>
         <span>
           if bar.firing is some(number) {
-            "Firing {number} "
+            <a href="/kiln/firings/{number}">"Firing {number}"</a>
+            " "
             <small class="muted">
               {day} if bar.is_accident { " · " <span class="danger">"Accident"</span> }
             </small>

@@ -1,0 +1,114 @@
+// One firing, for a master: its batches, how they came out, and whether it was an accident.
+import fields
+import locale
+import extra/data_table
+import ../../share/tally { percent }
+import ../../src/firings { FiringSummary, Tray }
+import ./batch_actions { BatchDialog, BatchForm, BatchMenu }
+import ./layout { Shell }
+import ./load_dialog { LoadDialog }
+import ./portfolio { Figure }
+import ./wording { set_name, tiles_in_batches, tray_name }
+
+view FiringScreen(number: Int) at "/kiln/firings/{number}" in Shell {
+  live detail = await Server.firings.one(number)
+  live firing = @detail.summary
+  var is_adding = false
+
+  <title>"Firing {number}"</title>
+  <header>
+    <hgroup>
+      <h1>"Firing {number}"</h1>
+      <p>
+        "Loaded {locale.date(@firing.day)} · {tiles_in_batches(@firing.tiles, @firing.batch_count)} · "
+        <a href="/kiln/firings">"All firings"</a>
+      </p>
+    </hgroup>
+    <button on.click={@is_adding = true}>"Add batches"</button>
+  </header>
+  if @is_adding { <LoadDialog into={number} on.close={@is_adding = false}/> }
+  <Totals firing={@firing}/>
+  <TrayTable trays={@detail.trays}/>
+}
+
+view Totals(firing: FiringSummary) {
+  live fired = firing.fired
+
+  <dl class="stats">
+    <Figure label="Kiln losses" value={@fired.kiln_losses.with_commas()}>
+      if @fired.fired() > 0 {
+        "{percent(@fired.kiln_losses, @fired.fired())}% of the {@fired.fired().with_commas()} sorted"
+      } else {
+        "No tiles have been sorted"
+      }
+    </Figure>
+    <Figure label="Accepted" value={@fired.accepted.with_commas()}>"Count toward their sets"</Figure>
+    <Figure label="Painting faults" value={@fired.faults.with_commas()}>"Count against the rates"</Figure>
+    <Figure label="Not yet sorted" value={(firing.tiles - @fired.fired()).with_commas()}>
+      "Count as awaiting firing"
+    </Figure>
+  </dl>
+}
+
+// The outcomes are blank until the batch is sorted.
+data Line {
+  id: Text,
+  painter: Text,
+  batch: Text,
+  tiles: Int,
+  accepted: Int?,
+  faults: Int?,
+  kiln_losses: Int?,
+}
+
+Line is fields.Fields
+
+fn id_of(tray: Tray) -> Text { "{tray.batch.reference.set_id} {tray.batch.reference.number}" }
+
+fn line_for(tray: Tray) -> Line {
+  Line {
+    id: id_of(tray),
+    painter: tray.painter,
+    batch: "{set_name(tray.motif, tray.set_number)}, Batch {tray.batch.reference.number}",
+    tiles: tray.batch.painting.tiles,
+    accepted: tray.batch.verdict?.accepted,
+    faults: tray.batch.verdict?.faults,
+    kiln_losses: tray.batch.verdict?.kiln_losses,
+  }
+}
+
+view TrayTable(trays: List<Tray>) {
+  live columns = [
+    data_table.column("painter", "Painter", cell_class: "wrap"),
+    data_table.column("batch", "Batch", cell_class: "wrap"),
+    data_table.column("tiles", "Tiles"),
+    data_table.column("accepted", "Accepted"),
+    data_table.column("faults", "Faults"),
+    data_table.column("kiln_losses", "Kiln losses"),
+    data_table.actions_column("Actions"),
+  ]
+  live by_id = Map.of(trays, tray => (id_of(tray), copy tray))
+  live lines = trays.map(line_for)
+  live table = data_table.table(@lines, line => line.id, @columns, default_sort: "painter")
+  var open_form: (Text, BatchForm)? = none
+
+  <data_table.Table table={@table} label="Batches">
+    view cell(line, field) {
+      tray = @by_id.get(line.id) else return
+      match field {
+        "batch" => <a href="/sets/{tray.batch.reference.set_id}">{line.batch}</a>
+        "actions" => <BatchMenu
+          batch={tray.batch}
+          name={tray_name(tray)}
+          allowed={tray.allowed}
+          on.open={@open_form = (copy line.id, value)}
+        />
+        else => "{@table.cell_text(line, field)}"
+      }
+    }
+  </data_table.Table>
+  if @table.page_count > 1 { <data_table.Footer table={@table}/> }
+  if @open_form is some((id, kind)) and @by_id.get(id) is some(tray) {
+    <BatchDialog batch={tray.batch} name={tray_name(tray)} kind={kind} on.close={@open_form = none}/>
+  }
+}
