@@ -9,6 +9,7 @@ import ./kiln { type_verdict }
 import ./load_dialog { Pair, two_painters }
 import ./loading { load_kiln, part, sizes, whole }
 import ./main { play }
+import ./people { invited }
 import ./sets { look_at_set, march, summary_of }
 import ./sorting { verdict_of }
 
@@ -218,5 +219,36 @@ test "a firing that's too old for the chart can be opened from the list" {
     expect rows[13] == "Firing 1|Mar 5, 2027|8|8|6|75%|Power cut"
     tab.click("Firing 1")
     expect tab.texts(css(".figure")) == ["6", "1", "1", "0"]
+  })
+}
+
+test "masters mark an accident, change its reason and remove it, and see who last marked it" {
+  play(() => {
+    Pair { master, can, his, .. } = two_painters()
+    _ = fire_together(master, can, his, [verdict_of(30, 0, 20)])
+    tab = master.open_tab("/kiln/firings/1")
+    tab.click("Mark as an accident")
+    tab.type("Reason", "  ")
+    tab.click("Save")
+    expect tab.has_text(css("dialog"), "Give a reason of up to 500 characters.")
+    tab.type("Reason", "Power cut")
+    tab.click("Save")
+    expect tab.is_visible("Kiln accident Power cut") and not tab.is_visible("Mark as an accident")
+    expect tab.has_text(css(".accident"), "Marked by Head master on Mar 5, 2027")
+    expect summary_of(can, his).odds.kiln_loss == 10
+
+    wait(24h)
+    other = invited("Hasan", :master).0.open_tab("/kiln/firings/1")
+    other.click("Change reason")
+    expect other.value("Reason") == "Power cut"
+    other.type("Reason", "Broken element")
+    other.click("Save")
+    wait(15s)
+    expect tab.is_visible("Kiln accident Broken element")
+    expect tab.has_text(css(".accident"), "Marked by Hasan on Mar 6, 2027")
+
+    other.click("Remove mark")
+    other.click("Remove")
+    expect other.is_visible("Mark as an accident") and summary_of(can, his).odds.kiln_loss == 40
   })
 }

@@ -4,9 +4,11 @@ import unicode
 import server/scenarios { wait }
 import ../share/batch { Verdict }
 import ../share/terms { Terms }
+import ./accidents { fire_together, mark_accident }
 import ./account { signed_in }
-import ./batches { log_batch }
+import ./batches { log_batch, look_at }
 import ./kiln { type_verdict }
+import ./loading { load_kiln, part }
 import ./main { play }
 import ./people { invited }
 import ./sets { look_at_set, march, tulips }
@@ -72,7 +74,16 @@ test "everyone's longest names and motifs fit on every screen" {
     master.send(Server.sets.set_closed(look_at_set(master, closed), true))
     fire(master, painter, set, Verdict { ..verdict_of(1_000, 0, 0), remark: "Good" })
     _ = log_batch(painter, set, 12)
+    _ = load_kiln(master, [part(master, set, 2, 6)])
+    mark_accident(
+      master,
+      fire_together(master, painter, set, [verdict_of(0, 0, 1_000)]),
+      "W".repeat(500),
+    )
+    mark_accident(master, 1, longest)
     wait(24h)
+    (loaded, rest) =
+      ("{longest}B's batch 2 of {motif}, Set 1", "{longest}B's batch 3 of {motif}, Set 1")
 
     // Each is an address, and what to click there in turn.
     tour: List<(Text, List<Text>)> = [
@@ -82,7 +93,10 @@ test "everyone's longest names and motifs fit on every screen" {
       ("/sets/{closed}", ["Edit set"]),
       ("/people", ["Change elif@example.com", "Change name"]),
       ("/account", []),
-      ("/kiln", []),
+      ("/kiln/firings", []),
+      ("/kiln/firings/1", ["Change {loaded}", "Take out of the firing"]),
+      ("/kiln/firings/2", ["Change reason"]),
+      ("/kiln", ["Load a new firing", "Load {rest}"]),
     ]
     tab = master.open_tab("/")
     tab.resize(width, 800)
@@ -95,8 +109,17 @@ test "everyone's longest names and motifs fit on every screen" {
       }
     }
 
-    // Sorting and logging each bring up a message that has the name.
-    type_verdict(tab, 12, 0, 0)
+    // Splitting, sorting and logging each bring up a message that has the name.
+    tab.type("Tiles to load from {rest}", "2")
+    tab.click("Load")
+    expect tab.has_text(css("dialog"), "Mark the new tray") and fits(tab, width)
+
+    for (number, tiles) in [(3, 2), (5, 4)] {
+      master.send(Server.sorting.sort(look_at(master, set, number), verdict_of(tiles, 0, 0)))
+    }
+
+    tab.visit("/kiln")
+    type_verdict(tab, 6, 0, 0)
     tab.click("Save outcomes")
     expect tab.has_text(css("body"), "Sorted ") and fits(tab, width)
 

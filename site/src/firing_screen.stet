@@ -4,6 +4,7 @@ import locale
 import extra/data_table
 import ../../share/tally { percent }
 import ../../src/firings { FiringSummary, Tray }
+import ./accident_forms { AccidentNotice, MarkDialog }
 import ./batch_actions { BatchDialog, BatchForm, BatchMenu }
 import ./layout { Shell }
 import ./load_dialog { LoadDialog }
@@ -14,6 +15,7 @@ view FiringScreen(number: Int) at "/kiln/firings/{number}" in Shell {
   live detail = await Server.firings.one(number)
   live firing = @detail.summary
   var is_adding = false
+  var is_marking = false
 
   <title>"Firing {number}"</title>
   <header>
@@ -24,9 +26,18 @@ view FiringScreen(number: Int) at "/kiln/firings/{number}" in Shell {
         <a href="/kiln/firings">"All firings"</a>
       </p>
     </hgroup>
-    <button on.click={@is_adding = true}>"Add batches"</button>
+    <div class="row">
+      <button on.click={@is_adding = true}>"Add batches"</button>
+      if @firing.accident is none {
+        <button on.click={@is_marking = true}>"Mark as an accident"</button>
+      }
+    </div>
   </header>
   if @is_adding { <LoadDialog into={number} on.close={@is_adding = false}/> }
+  if @is_marking { <MarkDialog firing={@firing} on.close={@is_marking = false}/> }
+  if @firing.accident is some(accident) {
+    <AccidentNotice accident={accident} on.change_reason={@is_marking = true}/>
+  }
   <Totals firing={@firing}/>
   <TrayTable trays={@detail.trays}/>
 }
