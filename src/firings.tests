@@ -237,7 +237,7 @@ test "masters mark an accident, change its reason and remove it, and see who las
     expect tab.has_text(css(".accident"), "Marked by Head master on Mar 5, 2027")
     expect summary_of(can, his).odds.kiln_loss == 10
 
-    wait(24h)
+    wait(13h)  // It's still the fifth in UTC.
     other = invited("Hasan", :master).0.open_tab("/kiln/firings/1")
     other.click("Change reason")
     expect other.value("Reason") == "Power cut"
@@ -245,7 +245,7 @@ test "masters mark an accident, change its reason and remove it, and see who las
     other.click("Save")
     wait(15s)
     expect tab.is_visible("Kiln accident Broken element")
-    expect tab.has_text(css(".accident"), "Marked by Hasan on Mar 6, 2027")
+    expect tab.has_text(css(".accident"), "Marked by Hasan on Mar 6, 2027, at 1:00")
 
     other.click("Remove mark")
     other.click("Remove")

@@ -3,12 +3,14 @@ import calls
 import editing { Draft }
 import locale
 import widgets/dialog
+import ../../share/calendar { workshop_day, workshop_time }
 import ../../src/accidents
 import ../../src/firings { FiringSummary, ShownAccident }
 import ./layout { Field }
 
 pub view AccidentNotice(accident: ShownAccident, on.change_reason) {
   live decision = calls.deciding_on(accident.mark)
+  live at = accident.mark.at
 
   fn unmark() {
     detail = "Its losses will count toward the kiln's usual loss again."
@@ -20,7 +22,7 @@ pub view AccidentNotice(accident: ShownAccident, on.change_reason) {
   <div class="card stack accident">
     <p><span class="badge danger">"Kiln accident"</span> " {accident.mark.reason}"</p>
     <p class="muted">
-      "Marked by {accident.by} on {locale.date_time(accident.mark.at)}. "
+      "Marked by {accident.by} on {locale.date(workshop_day(@at))}, at {locale.time(workshop_time(@at))}. "
       "It's left out of the kiln's usual loss."
     </p>
     <div class="row">

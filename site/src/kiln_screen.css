@@ -6,6 +6,7 @@
 }
 
 .groups { gap: 2.5rem }
+.row > hgroup { flex: 1 1 10rem }
 
 .waiting { display: grid; gap: 1rem }
 

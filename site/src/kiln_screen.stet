@@ -88,7 +88,7 @@ view FiringGroup(unsorted: Unsorted, can_add: Bool, on.add) {
         </p>
       </hgroup>
       if can_add {
-        <button class="end" aria-label="Add batches to firing {@firing.number}" on.click={on.add()}>
+        <button aria-label="Add batches to firing {@firing.number}" on.click={on.add()}>
           "Add batches"
         </button>
       }
