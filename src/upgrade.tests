@@ -7,17 +7,20 @@ import server/rules
 import server/saved_state
 import server/scenarios { anonymous, becomes_true, run_command, start, wait }
 import server/store
-import ../share/batch { Batch, Painting, Sorting, Stage, Verdict }
+import ../share/batch { Painting, Sorting, Stage, Verdict }
 import ../share/terms { Terms }
+import ./accidents { fire_together, mark_accident }
 import ./account { signed_in }
 import ./batches { log_batch, painted }
+import ./kiln
 import ./loading { load_kiln, part }
 import ./main { mail_settings }
 import ./people { invited }
 import ./roles { Role }
 import ./sets { assign_set, id_of, look_at_set, march, tulips }
 import ./sorting { verdict_of }
-import ./state { Version }
+import ./state
+import ./firings
 
 data EarlierSet {
   apprentice_id: Text,
@@ -27,11 +30,14 @@ data EarlierSet {
   is_closed: Bool = false,
 }
 
+data EarlierBatch { painting: Painting, stage: Stage = :waiting, revision: Int = 0 }
+data EarlierVersion { batch: EarlierBatch, by: Text, at: Moment }
+
 type EarlierState {
   names: store.Table<Text, Text> = store.Table(),
   sets: store.Table<Text, EarlierSet> = store.Table(),
-  batches: store.Table<(Text, Int), Private<Batch>> = store.Table(),
-  history: store.Table<(Text, Int, Int), Private<Version>> = store.Table(),
+  batches: store.Table<(Text, Int), Private<EarlierBatch>> = store.Table(),
+  history: store.Table<(Text, Int, Int), Private<EarlierVersion>> = store.Table(),
 }
 
 EarlierState is store.Tables
@@ -80,20 +86,46 @@ fn save_earlier_workshop() {
 
       last_year = Painting { tiles: 12, day: march(5).plus_months(-12) else never }
       db.add_batch((copy sets[0], 1), sorted(verdict_of(9, 2, 1), master, tx.now))
-      db.add_batch((copy sets[0], 2), Batch { painting: last_year, revision: 1 })
+      db.add_batch((copy sets[0], 2), EarlierBatch { painting: last_year, revision: 1 })
       db.add_batch((copy sets[3], 1), sorted(verdict_of(10, 5, 5), master, tx.now))
     })
   }
 }
 
-fn sorted(verdict: Verdict, master_id: Str, at: Moment) -> Batch {
-  stage = Stage.sorted(Sorting { verdict, master_id, at })
-  Batch { painting: painted(verdict.tally().fired()), stage, revision: 1 }
+// Elif has 100 sorted batches. The oldest is 100 kiln losses, sorted on March 1, and the others are
+// 10 tiles with none lost, 33 on each of the next three days.
+fn save_hundred_batches() {
+  with saved_state.Store = earlier.open(state.store_options) {
+    password = members.hash_password("a-password", earlier)
+    earlier.change(rules.no_caller(), (db, tx) => {
+      master = add_person(edit db, edit tx, "admin", "Head master", password)
+      members.set_role(edit tx, master, Role.head_master.rank(), members.allowed_by_app(), earlier)
+      elif = add_person(edit db, edit tx, "elif", "Elif", password)
+      (id, first_day) = (tx.new_id(), tx.now - 96h)
+      db.sets.insert(id, EarlierSet {
+        apprentice_id: elif,
+        master_id: master,
+        assigned_at: first_day,
+        terms: tulips(2_000),
+      })
+
+      db.add_batch((copy id, 1), sorted(verdict_of(0, 0, 100), master, first_day))
+      for i in 0..99 {
+        at = first_day + 24h * (1 + i / 33)
+        db.add_batch((copy id, 2 + i), sorted(verdict_of(10, 0, 0), master, at))
+      }
+    })
+  }
 }
 
-fn EarlierState.add_batch(edit self, key: (Text, Int), batch: Batch) {
+fn sorted(verdict: Verdict, master_id: Str, at: Moment) -> EarlierBatch {
+  stage = Stage.sorted(Sorting { verdict, master_id, at })
+  EarlierBatch { painting: painted(verdict.tally().fired()), stage, revision: 1 }
+}
+
+fn EarlierState.add_batch(edit self, key: (Text, Int), batch: EarlierBatch) {
   set = @sets.get(key.0) else never
-  version = Version { batch, by: set.apprentice_id, at: set.assigned_at }
+  version = EarlierVersion { batch, by: set.apprentice_id, at: set.assigned_at }
   @history.insert((copy key.0, key.1, 1), Private(set.apprentice_id, version))
   @batches.insert(key, Private(set.apprentice_id, batch))
 }
@@ -112,24 +144,29 @@ fn add_person(
 
 fn either_release() -> u8 {
   if Env.args().is_empty() { return main.main() }
-  save_earlier_workshop() catch e { panic("{e}") }
+  if Env.args()[0] == "hundred" {
+    save_hundred_batches() catch e { panic("{e}") }
+  } else {
+    save_earlier_workshop() catch e { panic("{e}") }
+  }
+
   0
 }
 
 // Like `play`, on March 5 and with that workshop's data.
 pub fn play_upgraded(scene: fn()) {
-  play_before_upgrade(() => {
+  play_before_upgrade("earlier", () => {
     start([])
     scene()
   })
 }
 
 // The same, but the scene has to start the server.
-fn play_before_upgrade(scene: fn()) {
+fn play_before_upgrade(workshop: Str, scene: fn()) {
   settings = mail_settings() + ["DATA=data"]
   scenarios.run(either_release, autostart: false, settings: settings.map(it => it[..]), () => {
     wait(96h)
-    expect run_command("earlier").exit_code == 0
+    expect run_command(workshop).exit_code == 0
     scene()
   })
 }
@@ -159,7 +196,7 @@ test "older sets are numbered as they were assigned, and keep their figures" wit
 }
 
 test "an upgrade that's cut short gives the same numbers" with scenarios {
-  play_before_upgrade(() => {
+  play_before_upgrade("earlier", () => {
     simulate(() => {
       start([])
       wait(1s)
@@ -203,6 +240,25 @@ test "the rest of an older batch keeps a day that's too early" with scenarios {
     _ = load_kiln(master, [part(master, set, 2, 5)])
     rest = elif.send(Server.sets.one(set)).batches[2].painting
     expect rest.tiles == 7 and "{rest.day}" == "2026-03-05"
+  })
+}
+
+test "older batches are in no firing, and an accident brings the oldest back into the usual loss"
+    with scenarios {
+  play_before_upgrade("hundred", () => {
+    start([])
+    (master, elif) = (signed_in("admin"), signed_in("elif"))
+    upgraded = master.send(Server.kiln.overview())
+    expect upgraded.usual_loss == 9 and master.send(Server.firings.list()).is_empty()
+    expect upgraded.bars.map(it => (it.day, Int(it.fired.kiln_losses), Int(it.fired.fired())))
+      == [(march(1), 100, 100), (march(2), 0, 330), (march(3), 0, 330), (march(4), 0, 330)]
+
+    set = elif.send(Server.sets.list())[0].id
+    expect fire_together(master, elif, set, [verdict_of(0, 0, 10)]) == 1
+    expect master.send(Server.kiln.overview()).usual_loss == 1
+    mark_accident(master, 1, "Power cut")
+    marked = master.send(Server.kiln.overview())
+    expect marked.usual_loss == 9 and marked.bars[..4] == upgraded.bars
   })
 }
 
