@@ -1,14 +1,17 @@
 // Plays random requests against the real server and against a plain list of batches. This covers
-// what the proofs stop short of: the routes, the lists of batches, the history and the kiln's
-// screen.
+// what the proofs stop short of: the routes, the lists of batches, the history, the kiln's
+// screen and its firings.
 import calls { Edit, Seen }
 import server/scenarios { TestClient, kill, start }
 import ../share/batch { Painting, Verdict }
 import ../share/tally { Tally }
+import ./accidents { look_at_mark }
 import ./account { joined, signed_in }
 import ./batches { BatchRef, painted }
+import ./firings { Tray }
 import ./history { Change }
 import ./kiln
+import ./loading { Pick }
 import ./main { play }
 import ./sets { assign_set, march }
 import ./sorting { verdict_of }
@@ -35,12 +38,16 @@ type Request =
   | sort(Few, Few)
   | correct(Few, Few, Bool)  // and whether it has a remark
   | take_back
+  | load(Few, Few?, Few)  // one less than the tiles, a second batch to load whole, and the firing
+  | take_out
+  | toggle_accident
   | crash
 
 // Most requests come from someone who may make them, or few would change anything.
 type Sender = proper | also_proper | painter | master | other_apprentice
 
-// `pick` chooses the set of a new batch, or else one of the batches so far.
+// `pick` chooses the set of a new batch, or the firing of an accident, or else one of the batches
+// so far.
 data Step { sender: Sender, request: Request, pick: Few }
 type Steps = List<Step> where it.size <= 20
 
@@ -52,11 +59,19 @@ data PlainBatch {
   fired: Tally? = none,
   has_remark: Bool = false,
   is_withdrawn: Bool = false,
+  firing: Int? = none,
   revision: Int = 1,
   changes: List<Change>,
 }
 
 fn PlainBatch.is_waiting(self) -> Bool { @fired is none and not @is_withdrawn }
+
+// Whether each firing that there has ever been is marked as an accident, from firing 1 on.
+type Marks = List<Bool>
+
+fn is_accident(marks: Marks, batch: PlainBatch) -> Bool {
+  batch.firing is some(number) and marks[number - 1]
+}
 
 // The first two sets are Elif's, and the third is Can's.
 data Scene { master: TestClient, painters: List<TestClient>, sets: List<Text> }
@@ -74,19 +89,17 @@ test "the server agrees with a plain list of batches" (steps: Steps) {
     sets = List.filled_by(3, set => assign_set(master, painters[painter_of(set)], target))
     scene = Scene { master, painters, sets }
 
-    var model = List<PlainBatch>()
-    for set in 0..3 {
-      scene.take_step(edit model, Step { sender: :proper, request: :log(9), pick: set })
-    }
+    var model = List<PlainBatch>(), marks = List<Bool>()
+    opening = List.filled_by(5, pick => Step { sender: :proper, request: :log(9), pick })
+      + [Step { sender: :proper, request: :load(5, 4, 0), pick: 3 }]
+    for step in opening + steps { scene.take_step(edit model, edit marks, step) }
 
-    for step in steps { scene.take_step(edit model, step) }
-
-    for set in 0..3 { scene.check_set(model, set) }
-    scene.check_kiln(model)
+    for set in 0..3 { scene.check_set(model, marks, set) }
+    scene.check_kiln(model, marks)
   })
 }
 
-fn Scene.take_step(self, edit model: List<PlainBatch>, step: Step) {
+fn Scene.take_step(self, edit model: List<PlainBatch>, edit marks: Marks, step: Step) {
   if step.request is :crash {
     kill()
     start([])
@@ -110,12 +123,86 @@ fn Scene.take_step(self, edit model: List<PlainBatch>, step: Step) {
     return
   }
 
-  edit batch = model[step.pick % model.size]
   sender = if step.sender is :proper | :also_proper { Sender.master } else { step.sender }
+  if step.request is :load(extra, second, into) {
+    var picks: List<(Int, Int)> = [(step.pick % model.size, 1 + extra)]
+    if second is some(pick) {
+      picks.push((pick % model.size, model[pick % model.size].tiles))
+    }
+
+    @load(edit model, edit marks, sender, picks, into % (marks.size + 1))
+    return
+  }
+
+  if step.request is :toggle_accident {
+    number = 1 + step.pick % marks.size
+    exists = model.any(it => it.firing == number)
+    reply = if exists and marks[number - 1] {
+      @client(sender, 0).post_call(Server.accidents.unmark(look_at_mark(@master, number)))
+    } else {
+      @client(sender, 0).post_call(Server.accidents.mark(number, Edit.of("", "Cut {number}")))
+    }
+
+    expect reply.status() == if sender is not :master { 403 } else if exists { 200 } else { 404 }
+    if reply.status() == 200 { marks[number - 1] = not marks[number - 1] }
+    return
+  }
+
+  edit batch = model[step.pick % model.size]
   is_accepted = @send(@client(sender, batch.set), batch, step.request)
   changes_so_far = batch.changes.size
   expect is_accepted == batch.apply(sender, step.request)
   if batch.changes.size > changes_so_far { batch.revision += 1 }
+}
+
+// Each pick is a batch's position and how many of its tiles to load. `into` is 0 for a new firing.
+fn Scene.load(
+  self,
+  edit model: List<PlainBatch>,
+  edit marks: Marks,
+  sender: Sender,
+  picks: [(Int, Int)],
+  into: Int,
+) {
+  asked = picks.map(((at, tiles)) => Pick { seen: @reference(model[at]), tiles })
+  call = Server.loading.load(asked, if into == 0 { none } else { into })
+  reply = @client(sender, model[picks[0].0].set).post_call(call)
+  is_valid = sender is :master
+    and (into == 0 or model.any(it => it.firing == into))
+    and (picks.size == 1 or picks[0].0 != picks[1].0)
+    and picks.all(
+      ((at, tiles)) => model[at].is_waiting()
+        and model[at].firing is none
+        and tiles <= model[at].tiles
+    )
+  expect reply.status() < 500 and (reply.status() == 200) == is_valid
+  if not is_valid { return }
+
+  if into == 0 { marks.push(false) }
+  for (at, tiles) in picks {
+    was = copy model[at]
+    if tiles < was.tiles {
+      (number, left) = (model.count(it => it.set == was.set) + 1, was.tiles - tiles)
+      model[at].changes.push(:split(was.tiles, tiles, number))
+      model.push(PlainBatch {
+        ..was,
+        number,
+        tiles: left,
+        revision: 1,
+        changes: [:split_off(left, was.number)],
+      })
+    }
+
+    edit batch = model[at]
+    batch.changes.push(:loaded(tiles))
+    batch.tiles = tiles
+    batch.firing = if into == 0 { marks.size } else { into }
+    batch.revision += 1
+  }
+}
+
+fn Scene.reference(self, batch: PlainBatch) -> BatchRef {
+  BatchRef { set_id: @sets[batch.set], number: batch.number, revision: batch.revision }
 }
 
 fn Scene.client(self, sender: Sender, set: Int) -> TestClient {
@@ -129,7 +216,7 @@ fn Scene.client(self, sender: Sender, set: Int) -> TestClient {
 // Returns whether the server accepted it.
 fn Scene.send(self, client: TestClient, batch: PlainBatch, request: Request) -> Bool {
   (set_id, number) = (@sets[batch.set], batch.number)
-  seen = Seen.of(BatchRef { set_id, number, revision: batch.revision })
+  seen = Seen.of(@reference(batch))
   reply = match request {
     :amend(extra, details) => {
       change = Edit.of(painting_for(batch.tiles, batch.details), painting_for(1 + extra, details))
@@ -145,6 +232,7 @@ fn Scene.send(self, client: TestClient, batch: PlainBatch, request: Request) -> 
       )
       client.post_call(Server.sorting.correct(set_id, number, change))
     }
+    :take_out => client.post_call(Server.loading.take_out(seen))
     else => client.post_call(Server.sorting.take_back(seen))
   }
 
@@ -169,9 +257,12 @@ fn PlainBatch.divided(self, faults: Few, kiln_losses: Few) -> Tally {
 
 // Returns whether NOTES.md allows it.
 fn PlainBatch.apply(edit self, sender: Sender, request: Request) -> Bool {
-  may_amend = @is_waiting() and sender is not :other_apprentice
+  may_amend = @is_waiting() and sender is not :other_apprentice and @firing is none
+  may_recount = @is_waiting() and sender is :master and @firing is not none
   match (request, copy @fired) {
-    (:amend(extra, details), _) if may_amend and details.day is not :too_early => {
+    (:amend(extra, details), _)
+        if (may_amend and details.day is not :too_early)
+          or (may_recount and details == @details) => {
       if @tiles != 1 + extra { @changes.push(:recounted(@tiles, 1 + extra)) }
       if @details != details { @changes.push(:details_edited) }
       @tiles = 1 + extra
@@ -197,6 +288,10 @@ fn PlainBatch.apply(edit self, sender: Sender, request: Request) -> Bool {
       @fired = none
       @has_remark = false
     }
+    (:take_out, _) if may_recount => {
+      @changes.push(:taken_out)
+      @firing = none
+    }
     else => return false
   }
 
@@ -220,17 +315,24 @@ fn plain_rate(part: Int, whole: Int, guess: Int, enough: Int) -> Int {
   List.filled_by(99, i => 99 - i).min_by(rate => (rate * tiles - hundredths).abs()) else never
 }
 
-fn plain_kiln_loss(model: [PlainBatch]) -> Int {
-  fired = total(model)
+fn plain_kiln_loss(model: [PlainBatch], marks: Marks) -> Int {
+  fired = total(model.filter(it => not is_accident(marks, it)))
   min(plain_rate(fired.kiln_losses, fired.accepted + fired.faults + fired.kiln_losses, 10, 50), 50)
 }
 
-fn Scene.check_set(self, model: [PlainBatch], set: Int) {
+fn Scene.check_set(self, model: [PlainBatch], marks: Marks, set: Int) {
   (painter, own) = (@client(:painter, set), model.filter(it => it.set == set))
   detail = painter.send(Server.sets.one(@sets[set]))
   expect detail.batches.map(
     it => (it.reference.number, Int(it.painting.tiles), it.verdict?.tally(), it.is_withdrawn)
   ) == own.map(it => (it.number, it.tiles, it.fired, it.is_withdrawn))
+  for i, batch in own {
+    shown = detail.batches[i]
+    expect shown.painting == painting_for(batch.tiles, batch.details)
+    expect (shown.loaded_on is none) == (batch.firing is none)
+    expect shown.accident
+      == if is_accident(marks, batch) { some("Cut {batch.firing else never}") } else { none }
+  }
 
   history = painter.send(Server.history.of_set(@sets[set])).reversed()
   expect history.size == own.sum(it => it.changes.size)
@@ -242,7 +344,7 @@ fn Scene.check_set(self, model: [PlainBatch], set: Int) {
   there = total(model.filter(it => it.set != set and painter_of(it.set) == painter_of(set)))
   elsewhere = plain_rate(there.accepted, there.accepted + there.faults, 80, 20)
   rate = max(plain_rate(here.accepted, here.accepted + here.faults, elsewhere, 20), 10)
-  good_in_10_000 = rate * (100 - plain_kiln_loss(model))
+  good_in_10_000 = rate * (100 - plain_kiln_loss(model, marks))
   var to_start = 0
   while (waiting + to_start) * good_in_10_000 < (target - here.accepted) * 10_000 { to_start += 1 }
 
@@ -253,12 +355,37 @@ fn Scene.check_set(self, model: [PlainBatch], set: Int) {
     and @master.send(Server.sets.list()).has(summary)
 }
 
-fn Scene.check_kiln(self, model: [PlainBatch]) {
+fn Scene.check_kiln(self, model: [PlainBatch], marks: Marks) {
   overview = @master.send(Server.kiln.overview())
-  expect overview.usual_loss == plain_kiln_loss(model)
-  expect overview.bars.map(it => it.fired) == [total(model)].filter(it => it != Tally {})
-  expect overview.unloaded
-      .map(it => (copy it.batch.reference.set_id, it.batch.reference.number))
-      .sorted()
-    == model.filter(it => it.is_waiting()).map(it => (copy @sets[it.set], it.number)).sorted()
+  expect overview.usual_loss == plain_kiln_loss(model, marks)
+  unloaded = model.filter(it => it.firing is none)
+  expect @are_same(overview.unloaded, unloaded.filter(it => it.is_waiting()))
+
+  // Each bar is a firing or none, its sorted tiles, and whether it's an accident.
+  var bars: List<(Int?, Tally, Bool)> = [(none, total(unloaded), false)]
+  var numbers = List<Int>(), unsorted = List<Int>()
+  for i, is_marked in marks {
+    inside = model.filter(it => it.firing == i + 1)
+    if inside.is_empty() { continue }
+    numbers.push(i + 1)
+    bars.push((i + 1, total(inside), is_marked))
+    detail = @master.send(Server.firings.one(i + 1))
+    expect @are_same(detail.trays, inside) and detail.summary.tiles == inside.sum(it => it.tiles)
+
+    waiting = inside.filter(it => it.is_waiting())
+    if waiting.is_empty() { continue }
+    group = overview.unsorted[unsorted.size]
+    expect group.firing == detail.summary and @are_same(group.trays, waiting)
+    unsorted.push(i + 1)
+  }
+
+  expect overview.unsorted.map(it => it.firing.number) == unsorted
+  expect @master.send(Server.firings.list()).map(it => it.number) == numbers
+  expect overview.bars.map(it => (it.firing, it.fired, it.is_accident))
+    == bars.filter(it => it.1 != Tally {})
+}
+
+fn Scene.are_same(self, trays: [Tray], batches: [PlainBatch]) -> Bool {
+  trays.map(it => (copy it.batch.reference.set_id, it.batch.reference.number)).sorted()
+    == batches.map(it => (copy @sets[it.set], it.number)).sorted()
 }
