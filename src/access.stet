@@ -307,10 +307,14 @@ fn State.latest_sorted(self) -> List<BatchKey> {
   }
 
   // Every reply with a plan needs this, so it only looks as far back as the accidents make it.
-  var reach = batches_for_kiln_loss
+  var reach: Size = batches_for_kiln_loss
   loop {
-    latest = @batches.all_by(it => it.sorted_at).reversed().limit(reach).keys()
+    latest = @last_sorted(reach)
     var ordinary = latest.filter(key => @accident_of(key) is none)
+    prove every j in 0..ordinary.size {
+      every i in 0..j { @is_sorted_no_earlier(ordinary[i], ordinary[j]) }
+    }
+
     if ordinary.size >= batches_for_kiln_loss or latest.size < reach {
       ordinary.truncate(batches_for_kiln_loss)
       return ordinary
@@ -318,4 +322,24 @@ fn State.latest_sorted(self) -> List<BatchKey> {
 
     reach *= 2
   }
+}
+
+// The keys of that many batches, including those in accidents, starting from the last to be sorted.
+fn State.last_sorted(self, count: Size) -> List<BatchKey> {
+  claim every key in result { @sorted_at(key) is not none }
+  claim every j in 0..result.size {
+    every i in 0..j { @is_sorted_no_earlier(result[i], result[j]) }
+  }
+
+  claim every key: BatchKey {
+    @sorted_at(key) is none or result.has(key) or result.size == count
+  }
+
+  claim every key: BatchKey {
+    if @sorted_at(key) is some(earlier) and not result.has(key) {
+      every other in result { @sorted_at(other) is some(later) and later >= earlier }
+    }
+  }
+
+  @batches.all_by(it => it.sorted_at).reversed().limit(count).keys()
 }

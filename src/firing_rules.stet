@@ -113,16 +113,16 @@ fn accidents_are_signed(before: State, after: State, tx: saved_state.Tx) -> Bool
 
 fn firings_have_batches(before: State, after: State) -> Bool {
   firings_do = after.firings.all_changes(before.firings, (number, old_firing, firing) => {
-    (old_firing is none) == (firing is none) or after.exists_if_filled(number)
+    (old_firing is none) == (firing is none) or (firing is none) == after.is_empty_firing(number)
   })
 
   firings_do and after.places.all_changes(before.places, (_, old_place, new_place) => {
-    if old_place is some(place) and not after.exists_if_filled(place.firing) { return false }
-    place = new_place else return true
-    after.firings.has(place.firing)
+    is_left_empty =
+      old_place is some(was) and after.is_empty_firing(was.firing) and after.firings.has(was.firing)
+    not is_left_empty and not (new_place is some(now) and not after.firings.has(now.firing))
   })
 }
 
-fn State.exists_if_filled(self, firing: Int) -> Bool {
-  @firings.has(firing) == (@places.count_by(it => it.firing, firing) > 0)
+fn State.is_empty_firing(self, firing: Int) -> Bool {
+  @places.count_by(it => it.firing, firing) == 0
 }

@@ -6,10 +6,12 @@ import ./account
 import ./batches
 import ./batches { BatchRef }
 import ./state
-import ./state { BatchKey, State }
+import ./state { BatchKey, Portion, State }
 
 // A batch as the master saw it when they chose it, and how many of its tiles to load.
 pub data Pick { seen: BatchRef, tiles: BatchSize }
+
+fn portion_of(pick: Pick) -> Portion { Portion { batch: pick.seen.key(), tiles: pick.tiles } }
 
 // The tiles of a batch that weren't loaded, which need a tray of their own.
 pub data NewTray { painter: Text, set_number: Int, number: Int, tiles: Int, split_from: Int }
@@ -23,7 +25,7 @@ export mutation load(edit db: State, edit tx: Tx, picks: List<Pick>, into: Int?)
   check_picks(db, tx, picks)
 
   firing = into else db.add_firing(tx)
-  for pick in picks { db.load_batch(tx, pick.seen.key(), pick.tiles, firing) }
+  db.load_batches(tx, picks.map(portion_of), firing)
   Loaded { firing, new_trays: picks.filter_map(pick => tray_left_by(db, tx, pick.seen.key())) }
 }
 
@@ -41,12 +43,30 @@ fn tray_left_by(db: State, tx: Tx, key: BatchKey) -> NewTray? {
   }
 }
 
+spec fn is_good(db: State, tx: Tx, pick: Pick) -> Bool {
+  db.can_load(tx, portion_of(pick))
+    and db.saved_batch(pick.seen.key())?.revision == pick.seen.revision
+}
+
 // They're all checked before any is loaded, so that none can be a batch that this load adds.
 fn check_picks(db: State, tx: Tx, picks: [Pick]) {
+  proved require tx.role >= 1
+  claim succeeds
+    == (not picks.is_empty()
+      and picks.all_distinct(it => it.seen.key())
+      and every it in picks { is_good(db, tx, it) })
+
   if picks.is_empty() { fail calls.invalid("Choose at least one batch to load.") }
 
   var chosen = Set<BatchKey>()
-  for pick in picks {
+  for done, pick in picks {
+    invariant every key: BatchKey {
+      chosen.has(key) == any it in picks[..done] { it.seen.key() == key }
+    }
+
+    invariant picks[..done].all_distinct(it => it.seen.key())
+    invariant every it in picks[..done] { is_good(db, tx, it) }
+
     key = pick.seen.key()
     if chosen.has(key) { fail calls.invalid("A batch can only be loaded once.") }
     (_, batch) = db.batch_to_act_on(state.writer(tx), key, :load_batch)

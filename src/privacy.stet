@@ -1,8 +1,10 @@
 // Proves that an apprentice's queries tell them nothing of anyone else's work, apart from the
-// kiln's usual loss, and no name but their own and those of the masters who acted on their sets.
-// Nothing calls this code. Add a function for each new query that reads work or names.
+// kiln's usual loss, nothing of a firing but the reason for an accident to their own batch, and no
+// name but their own and those of the masters who acted on their sets. Nothing calls this code. Add
+// a function for each new query that reads work or names.
 import server/backend { Now, User }
 import ./account
+import ./firings
 import ./history
 import ./kiln
 import ./progress
@@ -12,7 +14,8 @@ import ./state { State }
 
 // Whether an apprentice has the same work in two workshops, whose kilns have the same usual loss.
 // Everyone else's sets, batches and history may differ in any way, and so may any name that isn't
-// on that work.
+// on that work. So may the firings, and which of them the apprentice's batches are in, so long as
+// each batch has the same reason for an accident, or none.
 spec fn look_alike_to(user: User, a: State, b: State) -> Bool {
   user.role < 1
     and a.names.has(user.id)
@@ -24,6 +27,7 @@ spec fn look_alike_to(user: User, a: State, b: State) -> Bool {
         and identical(a.saved_history(id), b.saved_history(id))
         and has_same_name(set.master_id, a, b)
         and authors_have_same_names(id, a, b)
+        and has_same_accidents(id, a, b)
     }
 }
 
@@ -36,6 +40,12 @@ spec fn authors_have_same_names(set_id: Str, a: State, b: State) -> Bool {
   }
 
   sorters_do and every (_, version) in a.saved_history(set_id) { has_same_name(version.by, a, b) }
+}
+
+spec fn has_same_accidents(set_id: Str, a: State, b: State) -> Bool {
+  every (number, _) in a.saved_batches(set_id) {
+    a.saved_reason((set_id, number)) == b.saved_reason((set_id, number))
+  }
 }
 
 // A refusal could give something away too, so it's compared like any other reply.
@@ -116,6 +126,25 @@ pub fn kiln_hides_others(user: User, a: State, b: State) -> ProofOnly<Bool> fail
   proof_only(identical(first, second))
 }
 
+pub fn firing_hides_others(user: User, a: State, b: State, number: Int) -> ProofOnly<Bool>
+    fails nothing {
+  proved require look_alike_to(user, a, b)
+  claim result
+
+  first = outcome(() => firings.one(user, a, number))
+  second = outcome(() => firings.one(user, b, number))
+  proof_only(identical(first, second))
+}
+
+pub fn firings_hide_others(user: User, a: State, b: State) -> ProofOnly<Bool> fails nothing {
+  proved require look_alike_to(user, a, b)
+  claim result
+
+  first = outcome(() => firings.list(user, a))
+  second = outcome(() => firings.list(user, b))
+  proof_only(identical(first, second))
+}
+
 // ## Lemmas
 
 proof fn own_set_is_alike(user: User, a: State, b: State, id: Text) {
@@ -130,6 +159,7 @@ proof fn own_set_is_alike(user: User, a: State, b: State, id: Text) {
       and a.saved_set(id) is some(set)
       and has_same_name(set.master_id, a, b)
       and authors_have_same_names(id, a, b)
+      and has_same_accidents(id, a, b)
   }
 }
 

@@ -9,9 +9,13 @@ import server/backend { Tx }
 import ../share/batch { Painting, Verdict }
 import ../share/calendar { workshop_day }
 import ../share/terms { Terms }
+import ./accidents
+import ./accidents { MarkRef }
 import ./account { UserName }
 import ./batches
 import ./batches { BatchRef }
+import ./loading
+import ./loading { Loaded, Pick }
 import ./people
 import ./sets
 import ./sets { SetRef }
@@ -160,6 +164,10 @@ pub fn amend(
       and is_painter_or_master(old db, old tx, asked)
       and was.stage is :waiting
       and change.over(was.painting) returns typed
+      and (was.loading is none
+        or (is_another_master(old db, old tx, asked)
+          and typed.day == was.painting.day
+          and typed.note == was.painting.note))
       and typed.day <= workshop_day((old tx).now)
       and (typed.day == was.painting.day
         or ((old db).saved_set(set_id) is some(set)
@@ -185,6 +193,7 @@ pub fn withdraw(edit db: State, edit tx: Tx, seen: Seen<BatchRef>) {
     == ((old db).saved_batch(asked) is some(was)
       and is_painter_or_master(old db, old tx, asked)
       and was.stage is :waiting
+      and was.loading is none
       and was.revision == seen.value.revision
       and is_within_daily_limit(old db, old tx))
   claim if succeeds { db.saved_batch(asked)?.stage == :withdrawn }
@@ -256,4 +265,58 @@ pub fn take_back(edit db: State, edit tx: Tx, seen: Seen<BatchRef>) {
   claim db.differs_only_in_batch(old db, asked)
 
   sorting.take_back(edit db, edit tx, seen)
+}
+
+// ## Firings
+
+pub fn take_out(edit db: State, edit tx: Tx, seen: Seen<BatchRef>) {
+  spec asked = (seen.value.set_id, seen.value.number)
+  claim succeeds
+    == ((old db).saved_batch(asked) is some(was)
+      and is_another_master(old db, old tx, asked)
+      and was.stage is :waiting
+      and was.loading is not none
+      and was.revision == seen.value.revision)
+  claim if succeeds {
+    db.firing_of(asked) is none and db.saved_batch(asked)?.loading is none
+  }
+
+  claim db.saved_batch(asked)?.painting == (old db).saved_batch(asked)?.painting
+  claim db.saved_batch(asked)?.stage == (old db).saved_batch(asked)?.stage
+  claim db.differs_only_in_batch(old db, asked)
+
+  loading.take_out(edit db, edit tx, seen)
+}
+
+pub fn mark(edit db: State, edit tx: Tx, number: Int, change: Edit<Text>) -> Text {
+  claim succeeds
+    == ((old tx).role >= 1
+      and (old db).saved_firing(number) is some(was)
+      and change.over(was.accident?.reason else "") returns typed
+      and not typed.is_blank()
+      and typed.char_count() <= 500)
+  claim if succeeds {
+    (old db).saved_firing(number) is some(was)
+      and result == change.over(was.accident?.reason else "")
+      and db.saved_firing(number)?.accident?.reason == result
+  }
+
+  claim db.differs_only_in_firing(old db, number)
+
+  accidents.mark(edit db, edit tx, number, change)
+}
+
+pub fn unmark(edit db: State, edit tx: Tx, seen: Seen<MarkRef>) {
+  claim succeeds
+    == ((old tx).role >= 1
+      and (old db).saved_firing(seen.value.firing)?.accident is some(was)
+      and was.reason == seen.value.reason
+      and was.at == seen.value.at)
+  claim if succeeds {
+    db.saved_firing(seen.value.firing) is some(now) and now.accident is none
+  }
+
+  claim db.differs_only_in_firing(old db, seen.value.firing)
+
+  accidents.unmark(edit db, edit tx, seen)
 }

@@ -215,11 +215,13 @@ pub spec fn State.is_valid(self) -> Bool {
     if @history.row(key) is some(row) { @batches.row((key.0, key.1))?.owner == row.owner }
   }
 
-  apprentices_are_named = every id: Text {
+  batches_are_owned and history_is_owned and @has_named_apprentices()
+}
+
+spec fn State.has_named_apprentices(self) -> Bool {
+  every id: Text {
     if @sets.row(id) is some(set) { @names.row(set.apprentice_id) is not none }
   }
-
-  batches_are_owned and history_is_owned and apprentices_are_named
 }
 
 pub proof fn new_state_is_valid() { claim State {}.is_valid() }

@@ -77,8 +77,22 @@ pub spec fn State.differs_only_in_set(self, was: State, id: Str) -> Bool {
     and every other: Text { other == id or @sets.row(other) == was.sets.row(other) }
 }
 
+// Every count of tiles and every success rate comes from the sets and batches, which this keeps.
+pub spec fn State.differs_only_in_firing(self, was: State, number: Int) -> Bool {
+  identical(@sets, was.sets)
+    and identical(@batches, was.batches)
+    and identical(@places, was.places)
+    and every other: Int {
+      other == number or @firings.row(other) == was.firings.row(other)
+    }
+}
+
 spec fn State.sorted_at(self, key: BatchKey) -> Moment? {
   if @saved_batch(key)?.stage is some(:sorted(sorting)) { sorting.at } else { none }
+}
+
+spec fn State.is_sorted_no_earlier(self, key: BatchKey, other: BatchKey) -> Bool {
+  @sorted_at(key) is some(later) and @sorted_at(other) is some(earlier) and later >= earlier
 }
 
 spec fn State.lost_in(self, keys: [BatchKey]) -> Int {

@@ -33,8 +33,12 @@ view FiringScreen(number: Int) at "/kiln/firings/{number}" in Shell {
       }
     </div>
   </header>
-  if @is_adding { <LoadDialog into={number} on.close={@is_adding = false}/> }
-  if @is_marking { <MarkDialog firing={@firing} on.close={@is_marking = false}/> }
+  if @is_adding {
+    <LoadDialog into={number} on.close={@is_adding = false}/>
+  }
+  if @is_marking {
+    <MarkDialog firing={@firing} on.close={@is_marking = false}/>
+  }
   if @firing.accident is some(accident) {
     <AccidentNotice accident={accident} on.change_reason={@is_marking = true}/>
   }
@@ -53,8 +57,12 @@ view Totals(firing: FiringSummary) {
         "No tiles have been sorted"
       }
     </Figure>
-    <Figure label="Accepted" value={@fired.accepted.with_commas()}>"Count toward their sets"</Figure>
-    <Figure label="Painting faults" value={@fired.faults.with_commas()}>"Count against the rates"</Figure>
+    <Figure label="Accepted" value={@fired.accepted.with_commas()}>
+      "Count toward their sets"
+    </Figure>
+    <Figure label="Painting faults" value={@fired.faults.with_commas()}>
+      "Count against the rates"
+    </Figure>
     <Figure label="Not yet sorted" value={(firing.tiles - @fired.fired()).with_commas()}>
       "Count as awaiting firing"
     </Figure>
@@ -74,7 +82,9 @@ data Line {
 
 Line is fields.Fields
 
-fn id_of(tray: Tray) -> Text { "{tray.batch.reference.set_id} {tray.batch.reference.number}" }
+fn id_of(tray: Tray) -> Text {
+  "{tray.batch.reference.set_id} {tray.batch.reference.number}"
+}
 
 fn line_for(tray: Tray) -> Line {
   Line {
@@ -120,6 +130,11 @@ view TrayTable(trays: List<Tray>) {
   </data_table.Table>
   if @table.page_count > 1 { <data_table.Footer table={@table}/> }
   if @open_form is some((id, kind)) and @by_id.get(id) is some(tray) {
-    <BatchDialog batch={tray.batch} name={tray_name(tray)} kind={kind} on.close={@open_form = none}/>
+    <BatchDialog
+      batch={tray.batch}
+      name={tray_name(tray)}
+      kind={kind}
+      on.close={@open_form = none}
+    />
   }
 }

@@ -8,7 +8,15 @@ import ../../src/firings { FiringSummary }
 import ./layout { Shell }
 
 // The losses are blank until a batch is sorted.
-data Line { number: Int, day: time.Date, tiles: Int, sorted: Int, lost: Int?, loss: Int?, accident: Text? }
+data Line {
+  number: Int,
+  day: time.Date,
+  tiles: Int,
+  sorted: Int,
+  lost: Int?,
+  loss: Int?,
+  accident: Text?,
+}
 
 Line is fields.Fields
 
@@ -44,7 +52,9 @@ view FiringsScreen() at "/kiln/firings" in Shell {
   <data_table.Table table={@table} label="Firings" empty="The kiln hasn't been loaded yet.">
     view cell(line, field) {
       match field {
-        "number" => <a class="row-link" href="/kiln/firings/{line.number}">"Firing {line.number}"</a>
+        "number" => <a class="row-link" href="/kiln/firings/{line.number}">
+          "Firing {line.number}"
+        </a>
         "day" => "{locale.date(line.day)}"
         "loss" => if line.loss is some(share) { "{share}%" }
         else => "{@table.cell_text(line, field)}"
