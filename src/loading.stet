@@ -26,7 +26,11 @@ export mutation load(edit db: State, edit tx: Tx, picks: List<Pick>, into: Int?)
 
   firing = into else db.add_firing(tx)
   db.load_batches(tx, picks.map(portion_of), firing)
-  Loaded { firing, new_trays: picks.filter_map(pick => tray_left_by(db, tx, pick.seen.key())) }
+  new_trays = picks.filter_map(pick => tray_left_by(db, tx, pick.seen.key())) catch _ {
+    panic("a master sees the batches that they've just saved")
+  }
+
+  Loaded { firing, new_trays }
 }
 
 fn tray_left_by(db: State, tx: Tx, key: BatchKey) -> NewTray? {

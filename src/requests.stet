@@ -148,7 +148,9 @@ pub fn log(edit db: State, edit tx: Tx, set_id: Text, painting: Painting) -> Int
       and db.differs_only_in_batch(old db, (set_id, result))
   }
 
-  batches.log(edit db, edit tx, set_id, painting)
+  number = batches.log(edit db, edit tx, set_id, painting)
+  prove db.saved_batch((set_id, number)) is some(saved) and identical(saved.painting, painting)
+  number
 }
 
 pub fn amend(
@@ -268,6 +270,51 @@ pub fn take_back(edit db: State, edit tx: Tx, seen: Seen<BatchRef>) {
 }
 
 // ## Firings
+
+spec fn is_loadable(db: State, tx: Tx, pick: Pick) -> Bool {
+  db.saved_batch((pick.seen.set_id, pick.seen.number)) is some(batch)
+    and batch.stage is :waiting
+    and batch.loading is none
+    and batch.revision == pick.seen.revision
+    and pick.tiles <= batch.painting.tiles
+    and (pick.tiles == batch.painting.tiles or batch.painting.day <= workshop_day(tx.now))
+}
+
+pub fn load(edit db: State, edit tx: Tx, picks: List<Pick>, into: Int?) -> Loaded {
+  claim succeeds
+    == ((old tx).role >= 1
+      and not (into is some(number) and (old db).saved_firing(number) is none)
+      and picks.size > 0
+      and picks.all_distinct(it => it.seen.key())
+      and every pick in picks { is_loadable(old db, old tx, pick) })
+  claim if succeeds {
+    if into is some(number) {
+      result.firing == number
+    } else {
+      (old db).saved_firing(result.firing) is none
+    }
+  }
+
+  claim if succeeds {
+    every pick in picks {
+      db.saved_batch(pick.seen.key())?.painting.tiles == pick.tiles
+        and db.firing_of(pick.seen.key()) == result.firing
+    }
+  }
+
+  claim if succeeds {
+    every key: BatchKey {
+      (old db).saved_batch(key) is none
+        or db.saved_batch(key) == (old db).saved_batch(key)
+        or any pick in picks { pick.seen.key() == key }
+    }
+  }
+
+  // However the batches are split, the workshop has as many tiles waiting as it had.
+  claim if succeeds { db.has_as_many_waiting_as(old db) }
+
+  loading.load(edit db, edit tx, picks, into)
+}
 
 pub fn take_out(edit db: State, edit tx: Tx, seen: Seen<BatchRef>) {
   spec asked = (seen.value.set_id, seen.value.number)

@@ -77,6 +77,14 @@ pub spec fn State.differs_only_in_set(self, was: State, id: Str) -> Bool {
     and every other: Text { other == id or @sets.row(other) == was.sets.row(other) }
 }
 
+pub spec fn State.has_as_many_waiting_as(self, was: State) -> Bool {
+  @batches.sum_change(was.batches, waiting_in) == 0
+}
+
+spec fn waiting_in(row: Private<Batch>) -> Int {
+  if inside(row).stage is :waiting { inside(row).painting.tiles } else { 0 }
+}
+
 // Every count of tiles and every success rate comes from the sets and batches, which this keeps.
 pub spec fn State.differs_only_in_firing(self, was: State, number: Int) -> Bool {
   identical(@sets, was.sets)

@@ -489,11 +489,13 @@ pub fn State.load_batches(edit self, tx: saved_state.Tx, portions: [Portion], fi
   proved require every it in portions { @can_load(tx, it) }
   claim succeeds and @is_load_onto(old self, tx, firing) and @has_just_loaded(old self, portions)
   claim if not portions.is_empty() { not @is_empty_firing(firing) }
+  claim @has_as_many_waiting_as(old self)
 
   for done, portion in portions {
     invariant @is_load_onto(old self, tx, firing)
     invariant @has_just_loaded(old self, portions[..done])
     invariant if done > 0 { not @is_empty_firing(firing) }
+    invariant @has_as_many_waiting_as(old self)
 
     spec so_far = self
     @load_batch(tx, portion.batch, portion.tiles, firing)
@@ -506,6 +508,7 @@ fn State.load_batch(edit self, tx: saved_state.Tx, key: BatchKey, tiles: BatchSi
   proved require tx.role >= 1 and @can_load(tx, Portion { batch: key, tiles })
   claim succeeds and @is_one_load_onto(old self, tx, key, tiles, firing)
   claim not @is_empty_firing(firing)
+  claim @has_as_many_waiting_as(old self)
 
   (painter_id, batch) = @batch_to_act_on(writer(tx), key, :load_batch)
   spec whole = batch
