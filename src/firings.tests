@@ -252,3 +252,15 @@ test "masters mark an accident, change its reason and remove it, and see who las
     expect other.is_visible("Mark as an accident") and summary_of(can, his).odds.kiln_loss == 40
   })
 }
+
+test "a master who takes out a firing's last batch from its screen is told that it's gone" {
+  play(() => {
+    Pair { master, his, .. } = two_painters()
+    _ = load_kiln(master, [whole(master, his, 1)])
+    tab = master.open_tab("/kiln/firings/1")
+    tab.click("Change Can's batch 1 of Lale, Set 1")
+    tab.click("Take out of the firing")
+    tab.click("Take out")
+    expect tab.is_visible("There's no such firing. Its batches may have been taken out.")
+  })
+}

@@ -310,6 +310,12 @@ pub fn load(edit db: State, edit tx: Tx, picks: List<Pick>, into: Int?) -> Loade
     }
   }
 
+  claim every id: Text { db.saved_set(id) == (old db).saved_set(id) }
+  claim every number: Int {
+    (old db).saved_firing(number) is none
+      or db.saved_firing(number) == (old db).saved_firing(number)
+  }
+
   // However the batches are split, the workshop has as many tiles waiting as it had.
   claim if succeeds { db.has_as_many_waiting_as(old db) }
 
