@@ -53,7 +53,7 @@ What's kept:
 - A batch's day that's too early is refused, and the earliest one is named. A batch that was saved with such a day before that rule keeps it, and can still be recounted, withdrawn and sorted.
 - A master loads anyone's waiting batches that are in no firing, as a new firing or into any existing one, even one that's all sorted. Firings are numbered from 1, and dated the day they're first loaded. Several may be unsorted at once.
 - A load is refused if it's empty, has a batch twice, or has a batch that has changed since the master chose it.
-- A master may load only some of a batch's tiles, at least one. The batch keeps its number, and the rest becomes its set's next batch, in no firing, with the same painter, day and note, even if the set is closed. The master is told how to mark the new tray. Taking a batch out undoes no split.
+- A master may load only some of a batch's tiles, at least one. The batch keeps its number, and the rest becomes its set's next batch, in no firing, with the same painter, day and note, even if the set is closed. The master is told how to mark the new tray. If the server's clock has been set back to before a batch's day, it can only be loaded whole. Taking a batch out undoes no split.
 - A painter sees "In the kiln since" the day that their batch was loaded, which may be after its firing's day. A batch in no firing can still be sorted.
 - A master can mark any firing as an accident, change the reason or remove the mark. A reason has up to 500 characters and isn't blank, and saving the same one again changes nothing. An accident's batches count toward their sets and success rates as any others do.
 - The kiln's screen groups unsorted batches by firing, oldest first, and then those not yet loaded. Its chart has the latest 12 bars: one for each firing that has sorted tiles, and one for each day on which batches were sorted in no firing. Every firing can be opened from the list of all firings.

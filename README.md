@@ -1,6 +1,6 @@
 # Enough Tiles for the Kiln
 
-A web app for a Turkish ceramics cooperative, written in Stet. A master assigns an apprentice a set of good tiles in a motif. The apprentice logs each batch that they paint, and after the firing a master sorts it into accepted tiles, painting faults and kiln losses. The apprentice watches a wall of their motif fill up, and sees their success rate and how many more tiles to start. NOTES.md has the rules.
+A web app for a Turkish ceramics cooperative, written in Stet. A master assigns an apprentice a set of good tiles in a motif. The apprentice logs each batch that they paint. A master loads batches into the kiln as a firing, splitting any that doesn't fit, and afterward sorts each into accepted tiles, painting faults and kiln losses. A firing that went wrong can be marked as an accident, so that it doesn't raise everyone's plan. The apprentice watches a wall of their motif fill up, and sees their success rate and how many more tiles to start. NOTES.md has the rules.
 
     ADMIN_EMAIL=you@example.com ADMIN_PASSWORD=… stet run --watch    # http://127.0.0.1:8081
     stet test
@@ -13,51 +13,56 @@ A name can't be given to a second person. Names are compared without their case,
 ## What's proved and what's tested
 The proofs take Stet's store and sign-in on trust, and say nothing of a call that panics. Which day it is in Türkiye is only tested, and each rule about a day goes by that.
 
-**What may be saved** is proved for every mutation, including any that's added later, and is also checked as each change is saved (src/rules.stet).
+**What may be saved** is proved for every mutation, including any that's added later, and is also checked as each change is saved (src/rules.stet and src/firing_rules.stet).
 - Only a master enters or changes a batch's outcomes, and never for their own tiles. The outcomes name the master who entered them, and a correction keeps the time of the sorting.
 - Only a master changes a set, and never their own. A set names who assigned it and when, stays with its apprentice, isn't given a due date that has passed, and isn't deleted if it has batches.
 - A new set's number is one more than its apprentice's highest, and never changes. No two of their sets share one. The server gives an older release's sets their numbers as it starts, which is the one change to a set that needs no master. That it numbers them all, oldest first, is only tested.
-- Only its apprentice logs a batch for a set, and only while it's open. A new batch awaits firing and has the set's next number. No batch is dated in the future, or given a day more than 30 days before its set was assigned.
+- Only its apprentice logs a batch for a set, and only while it's open. The only other new batch is the rest of one that a master loads in part. A new batch awaits firing and has the set's next number. No batch is dated in the future, or given a day more than 30 days before its set was assigned, except that a rest keeps its batch's day.
 - Only its painter or a master changes a batch, and it's never deleted. It's only corrected or withdrawn while it awaits firing, and isn't recounted in the change that sorts it. Once it's withdrawn, it never changes.
+- Loading, splitting and taking out never make or lose a tile. A split batch and its rest add up to what it had, and keep its set, painter, day and note.
+- A batch is in one firing at most, and is only loaded or taken out while it's waiting. While it's in one, it keeps its day and note and isn't withdrawn, and only a master who didn't paint it changes it.
+- Only a master changes a firing. It has a number that was never used before, and keeps the day that it was first loaded. An accident names the master who last marked it, and when.
 - Each change to a batch is recorded with who made it and when. The history has nothing else, and is never altered.
 - An apprentice makes at most 500 changes to batches in a day. That the index which counts them goes by the right person and day is only tested.
 - Only a master gives or changes a name, and never to one that someone else has. Which spellings count as the same name is only tested (src/spelling.stet).
-- A set's batches and history belong to its apprentice, who has a name. A new release also checks this, and that no sets share a number, of the data that it starts on. The other rules are about changes, so they say nothing of what an older release saved.
+- A set's batches and history belong to its apprentice, who has a name. A firing exists just while it has batches. A new release also checks these, and that no sets share a number, of the data that it starts on. The other rules are about changes, so they say nothing of what an older release saved.
 
 Those rules go by the caller's role. That only a head master makes someone a master is checked as each change is saved, but isn't proved.
 
-That a batch's outcomes add up is part of its type, so it's checked whenever a batch is made or read from the disk.
+That a batch's outcomes add up is part of its type, so it's checked whenever a batch is made or read from the disk. So is that an accident's reason isn't blank or too long.
 
-**What's accepted** is proved for the ten mutations of sets, batches and outcomes, and for renaming someone under People (src/requests.stet). Each succeeds just when it's valid, comes from someone who may make it, and is about what they last saw. It then saves what was asked, and touches no other set or batch, or for a renaming, no other name.
+**What's accepted** is proved for the fourteen mutations of sets, batches, outcomes and firings, and for renaming someone under People (src/requests.stet). Each succeeds just when it's valid, comes from someone who may make it, and is about what they last saw. It then saves what was asked, and touches no other set or batch, or for a renaming, no other name.
+- A load also adds the rests of the batches that it splits, and leaves as many tiles awaiting firing as there were. That every rate and number to start then comes out the same is only tested, and so is what the master is told to mark on a new tray.
+- Marking an accident, or removing the mark, changes no set or batch, and so no count of tiles or success rate.
 
 **The figures** are proved from the saved batches to the reply, for the three queries that send sets (src/figures.stet).
 - A set's accepted tiles, faults, kiln losses and waiting tiles are the totals of its saved batches. A withdrawn batch counts for nothing.
 - The list has each set that the caller may see, once, and no other.
 - Only accepted tiles count toward a set. It's finished, closed or overdue just when NOTES.md says so.
 - The painting rate is the one that NOTES.md gives, from the set and its painter's other sets. Adding kiln losses makes no difference to it.
-- The kiln's usual loss is the one that NOTES.md gives, from the last 100 sorted batches, and goes only by their sizes and kiln losses. That none of those is counted twice is only tested.
+- The kiln's usual loss is the one that NOTES.md gives, from the last 100 sorted batches that aren't in an accident, and goes only by their sizes and kiln losses. That none of those is counted twice is only tested.
 - Given those two, the number to start is enough, and one fewer wouldn't be. It's never too few to finish, and it's 0 for a finished set.
 - The page works out success rates from those totals (share/tally.stet). A rate is the nearest percent, but only 0% or 100% if that's exact. Adding kiln losses makes no difference to it. It only falls if faults are added or accepted tiles are taken away, which includes correcting them to kiln losses. That the page passes the right totals, and shows the answer, is only tested.
 
-**Privacy** is proved for the five queries that read sets, batches or history, and the one for a person's own account (src/privacy.stet). An apprentice gets the same reply or refusal whatever anyone else's work is, so long as the kiln's usual loss is the same. The reply also goes by no name but their own, and those of the people who assigned their sets or changed their batches. The proof says nothing of how long a reply takes, and a new query has to be added to it.
+**Privacy** is proved for the seven queries that read sets, batches, history or firings, and the one for a person's own account (src/privacy.stet). An apprentice gets the same reply or refusal whatever anyone else's work is, so long as the kiln's usual loss is the same. Nor does it matter which firings their loaded batches are in, or anything about those but the reason for an accident. The reply also goes by no name but their own, and those of the people who assigned their sets or changed their batches. The proof says nothing of how long a reply takes, and a new query has to be added to it.
 - That no other reply gives a name away, including a mutation's or a new query's, is only tested, by trying every route in two workshops that differ in one name.
 - The compiler checks that only src/state.stet and its parts, such as access.stet, can reach those tables, so a new query has to ask there. Only the rules, the indexes and two functions in access.stet can look inside a saved batch.
-- Asking access.stet to act on someone else's set or batch is proved to be refused just as if it didn't exist. That the mutations' replies give nothing else away is only tested, by playing a scene with and without the other person's work.
+- Asking access.stet to act on someone else's set or batch is proved to be refused just as if it didn't exist. That the mutations' replies give nothing else away is only tested, by playing a scene with and without the other person's work, and with a batch in two different firings.
 
 **Only tested:**
-- The names, dates and lists of batches in a reply, how the history describes each change and its author, and the kiln's waiting list and daily firings. src/model.tests compares most of those with a plain list, after random requests.
+- The names, dates, accidents and lists of batches in a reply, how the history describes each change and its author, the kiln's groups and chart, and a firing's totals. src/model.tests compares most of those with a plain list, after random requests.
 - Accounts, roles and invitations, and that a visitor sees nothing and can't join.
-- Starting on an earlier release's data, with sets that have no numbers, shared names or a day that's too early (src/upgrade.tests).
+- Starting on an earlier release's data, with sets that have no numbers, shared names, a day that's too early or batches from before firings (src/upgrade.tests).
 - That people can work at the same time, with a screen that's out of date, or through a lost reply or a crash.
 - Everything that the page shows, including that the longest names and motifs fit a window of 1,280 or 390 pixels.
 
 ## Finding your way
 - share/ has the batches and the arithmetic, which both sides use.
-- src/ is the server. Start at state.stet for the data and its rules, and access.stet for who may do what. figures.stet, privacy.stet, requests.stet and saved_rows.stet are only for proofs. The .tests files there also test the page.
-- site/ is the page, which starts in site/src/app.stet. It uses Stet's look, data tables, dialogs, menus, tabs and toasts. It leaves out the combobox, since a plain select holds a workshop's apprentices, and suits a phone better.
+- src/ is the server. Start at state.stet for the data and its rules, and access.stet for who may do what. figures.stet, loads.stet, privacy.stet, requests.stet and saved_rows.stet are only for proofs. The .tests files there also test the page.
+- site/ is the page, which starts in site/src/app.stet. It uses Stet's look, data tables, dialogs, menus, tabs and toasts. It leaves out the combobox, since a plain select holds a workshop's apprentices, and suits a phone better. Batches are chosen for a load from a plain list with checkboxes, and not a data table's selection, since each choice has a count of its own and has to keep the batch as it was when it was ticked.
 
 ## Putting it online
-Stet's pages are experimental. Run `stet accept` before a release if the saved types have changed. A release from before sets had numbers won't start on data that has them, so back up before you upgrade from one.
+Stet's pages are experimental. Run `stet accept` before a release if the saved types have changed. A release from before sets had numbers, or from before firings, won't start on data that has them, so back up before you upgrade from one.
 
 For a hosting service, run `stet release --verify --target x86_64-linux-gnu` and then `stet deploy docker`, which adds a Dockerfile and out/backup. Ship everything in out/, and give it these settings. `stet doc DEPLOY BACKUPS` has the rest.
 - HOST=0.0.0.0 serves other machines, and PORT is 8080 by default. HOSTS lists the names that people call it by, separated by commas, such as notes.example.com or a router's nas.lan or nas.fritz.box. The server refuses any other, apart from an address or a local name such as localhost.
