@@ -1,7 +1,7 @@
 # Notes
 
 ## Open questions
-- May a master recount or take out a loaded batch that they painted as an apprentice? The ticket lets a master do both, but says that its painter can no longer change it. For now they can load it, but another master has to recount it or take it out, just as another has to sort it.
+- Should a tile that cracked later still count as well painted? The ticket says that it leaves the accepted tiles and becomes a kiln loss. Taken into the success rate, that would lower it: 40 accepted and 10 faults is 80%, and 10 late cracks would make it 75%. But a kiln loss must never do that, so for now the success rate and the painting rate go by the tiles that were accepted at sorting, and it stays 80%. No case in the ticket depends on this.
 
 ## Rules that always hold
 Who may do what:
@@ -15,19 +15,21 @@ Who may do what:
 - Only a master assigns, changes, closes or deletes a set, and never their own.
 - Only the apprentice whose set it is logs a batch, and only while the set is open. The only batch that a master adds is the rest of one that they load in part.
 - Only a master enters, corrects or takes back a batch's outcomes, and never for tiles that they painted themselves.
+- Only a master records late cracks, and never for tiles that they painted themselves.
 - Only its painter or a master corrects or withdraws a batch, and only while it awaits firing. A withdrawn batch never changes again.
-- Only a master changes a firing, or a batch that's in one. Such a batch keeps its day and note, and isn't withdrawn. Its painter can't change it at all.
+- Only a master changes a firing, or a batch that's in one. Such a batch keeps its day and note, and isn't withdrawn. Its painter can't change it at all. If they've become a master they can load it, but another master has to recount it or take it out.
 
 What the numbers mean:
-- A batch's accepted tiles, painting faults and kiln losses add up to the number painted.
-- Kiln losses never lower a painter's success rate, which is accepted ÷ (accepted + painting faults). A correction says that the first count was wrong, so it may move the rate either way.
-- Only accepted tiles count toward a set. Kiln losses and tiles that await firing never do.
+- A batch's accepted tiles, painting faults and kiln losses add up to the number painted, with or without late cracks.
+- Kiln losses never lower a painter's success rate, which is accepted ÷ (accepted + painting faults), as they were at sorting. So late cracks don't move it. A correction says that the first count was wrong, so it may move the rate either way.
+- Only accepted tiles count toward a set. Kiln losses, including tiles that cracked later, and tiles that await firing never do.
 - The number to start is the fewest that, with the tiles that await firing, would finish the set after the usual losses.
 - Loading, splitting and taking out never make or lose a tile, and change no rate or number to start. Loaded tiles await firing until they're sorted.
 - Marking an accident never changes a count of tiles or a success rate.
 
 What's kept:
 - A batch is in one firing at most. Only a waiting batch is loaded or taken out, so a sorted one stays in its firing, even if its outcomes are taken back.
+- Only a sorted batch has late cracks, and no more than it had accepted at sorting. While it has any, its outcomes aren't corrected or taken back. Recording them changes neither who sorted it nor when.
 - A load is saved whole or not at all.
 - A firing has at least one batch, and disappears when its last is taken out. Its number and day never change, and its number is never used again.
 - No two of an apprentice's sets share a number, and a set's number never changes.
@@ -44,9 +46,12 @@ What's kept:
 - The painting rate is the set's success rate. Until 20 of its tiles have been judged, the missing ones count at the painter's rate in their other sets, which is filled out in the same way with 80%.
 - The kiln's usual loss comes from the workshop's last 100 sorted batches that aren't in an accident. If those have fewer than 50 tiles, the missing ones count at 10%.
 - A plan never assumes a painting rate under 10% or a kiln loss over 50%, and the set's screen says so when it's at either limit. The kiln's screen shows a loss at the limit as "50% or more".
-- A set is finished as soon as it has enough accepted tiles, and is underway again if a correction or a higher number undoes that. It takes batches until a master closes it, and spare tiles don't carry over to another set.
+- A set is finished as soon as it has enough accepted tiles, and is underway again if a correction, late cracks or a higher number undo that. It takes batches until a master closes it, and spare tiles don't carry over to another set.
 - A late Close is accepted, even if someone else has closed and reopened the set meanwhile.
 - A closed set's waiting batches can still be corrected and sorted, and its tiles still count in its painter's overall rate.
+- A batch's late cracks are one number, which a master can change at any time, even in a closed set, and 0 removes it. Those tiles leave the accepted tiles and join the kiln losses of the batch, its set, its firing and its bar in the chart. They count in the usual loss as the batch's other kiln losses do.
+- Saving the same number of late cracks changes nothing. A save is refused if the number is no longer the one that the master saw, but not if it was changed and changed back.
+- A batch with late cracks says "5 cracked later", and who sorted it. Its remark is part of its outcomes, so that can't be changed either until the cracks are removed.
 - Each apprentice's sets are numbered separately: 1 for the first, and then one more than the highest that they have. So if their highest is deleted, which takes a set with no batches, its number is used again.
 - A set's number is shown beside its motif. A tray is marked with its painter's name, its set's number and its batch's, and the painter is told so after logging.
 - A set has 1 to 2,000 tiles, and a batch 1 to 1,000. A batch's number is never used again, even if it's withdrawn.
@@ -57,7 +62,7 @@ What's kept:
 - A painter sees "In the kiln since" the day that their batch was loaded, which may be after its firing's day. A batch in no firing can still be sorted.
 - A master can mark any firing as an accident, change the reason or remove the mark. A reason has up to 500 characters and isn't blank, and saving the same one again changes nothing. An accident's batches count toward their sets and success rates as any others do.
 - The kiln's screen groups unsorted batches by firing, oldest first, and then those not yet loaded. Its chart has the latest 12 bars: one for each firing that has sorted tiles, and one for each day on which batches were sorted in no firing. Every firing can be opened from the list of all firings.
-- The history has a line for each thing that a save changed. It shows people by their present names, and says of each line whether it was the painter's doing or a master's. A loading, a taking out or a split is always a master's, and a split is shown on both batches. The history names no firing, and has no accidents.
+- The history has a line for each thing that a save changed. It shows people by their present names, and says of each line whether it was the painter's doing or a master's. A loading, a taking out or a split is always a master's, and a split is shown on both batches. A change of late cracks has its own line, and isn't a correction. The history names no firing, and has no accidents.
 - A long name or motif wraps, on every screen. Only the reader's own name in the top bar is shortened.
 - Days are Türkiye's. A set can't be given a due date that has passed, and is overdue from the day after, unless it's finished or closed. That stops nothing.
 - People who shared a name before names had to differ keep it until a master changes it, and it stops nothing else. An invitation can be sent again under the name that it has.
