@@ -19,7 +19,7 @@ pub data Verdict {
 
 pub fn Verdict.tally(self) -> Tally {
   claim result.accepted == @accepted and result.faults == @faults
-  claim result.kiln_losses == @kiln_losses
+  claim result.kiln_losses == @kiln_losses and result.late_cracks == 0
 
   Tally { accepted: @accepted, faults: @faults, kiln_losses: @kiln_losses }
 }
@@ -37,18 +37,25 @@ pub type Stage = waiting | sorted(Sorting) | withdrawn
 pub data Loading { day: time.Date, rest: Int? = none }
 
 // `revision` counts the times that it has been saved. `split_from` is the number of the batch that
-// it was the rest of.
+// it was the rest of. `late_cracks` is how many of its accepted tiles have cracked since it was
+// sorted, which leaves the verdict as the master gave it.
 pub data Batch {
   painting: Painting,
   stage: Stage = :waiting,
   revision: Int = 0,
   loading: Loading? = none,
   split_from: Int? = none,
-} where adds_up(painting, stage)
+  late_cracks: TileCount = 0,
+} where adds_up(painting, stage) and could_crack(late_cracks, stage)
 
 fn adds_up(painting: Painting, stage: Stage) -> Bool {
   :sorted(Sorting { verdict, .. }) = stage else return true
   verdict.accepted + verdict.faults + verdict.kiln_losses == painting.tiles
+}
+
+fn could_crack(tiles: Int, stage: Stage) -> Bool {
+  :sorted(Sorting { verdict, .. }) = stage else return tiles == 0
+  tiles <= verdict.accepted
 }
 
 pub fn Batch.sorting(self) -> Sorting? {
@@ -61,9 +68,20 @@ pub fn Batch.sorting(self) -> Sorting? {
 // What this batch adds to its set's tally, which is nothing until it has been sorted.
 pub fn Batch.tally(self) -> Tally {
   claim if @stage is :sorted(_) { result.fired() == @painting.tiles } else { result == Tally {} }
-  claim if @stage is :sorted(sorting) { result == sorting.verdict.tally() }
+  claim if @stage is :sorted(Sorting { verdict, .. }) {
+    result.accepted == verdict.accepted - @late_cracks
+      and result.faults == verdict.faults
+      and result.kiln_losses == verdict.kiln_losses + @late_cracks
+      and result.late_cracks == @late_cracks
+  }
 
-  if @stage is :sorted(sorting) { sorting.verdict.tally() } else { Tally {} }
+  :sorted(Sorting { verdict, .. }) = @stage else return Tally {}
+  Tally {
+    accepted: verdict.accepted - @late_cracks,
+    faults: verdict.faults,
+    kiln_losses: verdict.kiln_losses + @late_cracks,
+    late_cracks: @late_cracks,
+  }
 }
 
 pub fn Batch.tiles_waiting(self) -> Size {
@@ -80,4 +98,11 @@ test "a sorted batch's outcomes have to add up to the number painted" {
   verdict = Verdict { accepted, faults: 1, kiln_losses: 2 }
   stage = Stage.sorted(Sorting { verdict, master_id: "usta", at: Moment.epoch() })
   expect adds_up(Painting { tiles: 10, day }, stage) == (accepted == 7)
+}
+
+test "only tiles that were accepted at sorting can crack later" {
+  (verdict, tiles) = (Verdict { accepted: 7, faults: 1, kiln_losses: 2 }, each(0..=10))
+  stage = Stage.sorted(Sorting { verdict, master_id: "usta", at: Moment.epoch() })
+  expect could_crack(tiles, stage) == (tiles <= 7)
+  expect could_crack(tiles, each(Stage.waiting, Stage.withdrawn)) == (tiles == 0)
 }

@@ -31,6 +31,7 @@ pub spec fn filled_out(part: Int, whole: Int, assumed: Int, enough: Int) -> Int 
   nearest_percent(100 * part + assumed * missing, 100 * (whole + missing))
 }
 
+// The accepted tiles are as they were at sorting, so they include any that have cracked since.
 pub spec fn painting_rate_for(
   accepted: Int,
   faults: Int,
@@ -48,15 +49,20 @@ pub fn usual_painting_rate(this_set: Tally, other_sets: Tally) -> PaintingRate {
     result == max(rate, 10)
   }
 
-  claim result
-    == painting_rate_for(this_set.accepted, this_set.faults, other_sets.accepted, other_sets.faults)
+  claim result == painting_rate_for(
+    this_set.accepted + this_set.late_cracks,
+    this_set.faults,
+    other_sets.accepted + other_sets.late_cracks,
+    other_sets.faults,
+  )
 
   // A plan only counts on every tile being accepted if the set has no faults.
   claim if result == 100 { this_set.faults == 0 }
 
   enough = tiles_to_know_a_painter
-  elsewhere = steadied(other_sets.accepted, other_sets.judged(), assumed_painting_rate, enough)
-  max(steadied(this_set.accepted, this_set.judged(), elsewhere, enough), least_painting_rate)
+  elsewhere =
+    steadied(other_sets.well_painted(), other_sets.judged(), assumed_painting_rate, enough)
+  max(steadied(this_set.well_painted(), this_set.judged(), elsewhere, enough), least_painting_rate)
 }
 
 // The kiln's losses are allowed for once, below, and aren't also held against the painter.

@@ -30,6 +30,13 @@ test "a painter's rate moves from the guess to their other sets, and then to thi
   expect usual_painting_rate(Tally { accepted: 10, faults: 10 }, elsewhere) == 50
 }
 
+test "tiles that cracked later stay in a painter's rate, but don't count toward the set" {
+  cracked = Tally { accepted: 5, faults: 5, kiln_losses: 10, late_cracks: 10 }
+  expect usual_painting_rate(cracked, Tally {}) == 75
+  expect usual_painting_rate(Tally {}, cracked) == 75
+  expect plan_for(15, cracked, 0, usual).missing == 10
+}
+
 test "the kiln's loss moves from the guess to its record" {
   expect usual_kiln_loss(0, 0) == 10
   expect usual_kiln_loss(0, 25) == 5

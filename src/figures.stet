@@ -55,20 +55,25 @@ spec fn is_planned_for(
     and summary.terms == set.terms
     and summary.status == status_of(set, fired, conditions.today)
     and odds.kiln_loss == conditions.kiln_loss
-    and odds.painting_rate
-      == painting_rate_for(fired.accepted, fired.faults, accepted_elsewhere, faults_elsewhere)
+    and odds.painting_rate == painting_rate_for(
+      fired.accepted + fired.late_cracks,
+      fired.faults,
+      accepted_elsewhere,
+      faults_elsewhere,
+    )
     and summary.plan == plan_for(set.terms.target, fired, waiting, odds)
 }
 
 spec fn are_totals_of(batches: [(Int, Batch)], fired: Tally, waiting: Int) -> Bool {
-  fired.accepted == accepted_in(batches)
+  fired.accepted == accepted_in(batches) - cracked_in(batches)
+    and fired.late_cracks == cracked_in(batches)
     and fired.faults == faults_in(batches)
-    and fired.kiln_losses
-      == batches.sum(((_, it)) => if it.stage is :sorted(by) { by.verdict.kiln_losses } else { 0 })
+    and fired.kiln_losses == lost_in(batches) + cracked_in(batches)
     and waiting
       == batches.sum(((_, it)) => if it.stage is :waiting { it.painting.tiles } else { 0 })
 }
 
+// These three are as the batches were sorted, before any late cracks.
 spec fn accepted_in(batches: [(Int, Batch)]) -> Int {
   batches.sum(((_, it)) => if it.stage is :sorted(by) { by.verdict.accepted } else { 0 })
 }
@@ -76,6 +81,12 @@ spec fn accepted_in(batches: [(Int, Batch)]) -> Int {
 spec fn faults_in(batches: [(Int, Batch)]) -> Int {
   batches.sum(((_, it)) => if it.stage is :sorted(by) { by.verdict.faults } else { 0 })
 }
+
+spec fn lost_in(batches: [(Int, Batch)]) -> Int {
+  batches.sum(((_, it)) => if it.stage is :sorted(by) { by.verdict.kiln_losses } else { 0 })
+}
+
+spec fn cracked_in(batches: [(Int, Batch)]) -> Int { batches.sum(((_, it)) => it.late_cracks) }
 
 pub spec fn has_summary(summaries: [SetSummary], set_id: Str) -> Bool {
   any summary in summaries { summary.id == set_id }

@@ -65,10 +65,11 @@ fn daily_bars(db: State, caller: Caller) -> List<Bar> {
   var by_day = Map<time.Date, Tally>()
   for row in db.all_batches(caller).all_by(it => it.sorted_in_no_firing_at).reversed() {
     stored = row.value()
-    sorting = caller.open(stored)?.sorting() else panic("that index has only sorted batches")
+    batch = caller.open(stored) else panic("a master sees every batch")
+    sorting = batch.sorting() else panic("that index has only sorted batches")
     day = workshop_day(sorting.at)
     if by_day.size == bars_shown and not by_day.has(day) { break }
-    by_day[day] = (by_day.get(day) else Tally {}).plus(sorting.verdict.tally())
+    by_day[day] = (by_day.get(day) else Tally {}).plus(batch.tally())
   }
 
   by_day.map((day, fired) => Bar { day, fired }).reversed()

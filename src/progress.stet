@@ -39,6 +39,7 @@ fn add_up(work: Work) -> Sums {
       accepted: work.batches.sum(((_, batch)) => batch.tally().accepted),
       faults: work.batches.sum(((_, batch)) => batch.tally().faults),
       kiln_losses: work.batches.sum(((_, batch)) => batch.tally().kiln_losses),
+      late_cracks: work.batches.sum(((_, batch)) => batch.tally().late_cracks),
     },
     waiting: work.batches.sum(((_, batch)) => batch.tiles_waiting()),
   }
@@ -134,7 +135,7 @@ fn sum_up_all(all_work: [Work], painter_name: Str, conditions: Conditions) -> Li
   sums = all_work.map(add_up)
   List.filled_by(all_work.size, i => {
     elsewhere = fired_elsewhere(sums, all_work[i].id)
-    prove elsewhere.accepted
+    prove elsewhere.accepted + elsewhere.late_cracks
       == all_work.sum(it => if it.id == all_work[i].id { 0 } else { accepted_in(it.batches) })
     prove elsewhere.faults
       == all_work.sum(it => if it.id == all_work[i].id { 0 } else { faults_in(it.batches) })
@@ -150,7 +151,13 @@ fn sum_up(
   conditions: Conditions,
 ) -> SetSummary {
   claim result.id == sums.set_id and result.fired == sums.fired and result.waiting == sums.waiting
-  claim is_planned_for(result, set, elsewhere.accepted, elsewhere.faults, conditions)
+  claim is_planned_for(
+    result,
+    set,
+    elsewhere.accepted + elsewhere.late_cracks,
+    elsewhere.faults,
+    conditions,
+  )
 
   Sums { set_id, fired, waiting } = sums
   odds = Odds {
@@ -173,7 +180,12 @@ fn sum_up(
 }
 
 fn fired_elsewhere(sums: [Sums], set_id: Str) -> Tally {
-  claim result.accepted == sums.sum(it => if it.set_id == set_id { 0 } else { it.fired.accepted })
+  claim result.accepted + result.late_cracks == sums.sum(it => if it.set_id == set_id {
+    0
+  } else {
+    it.fired.accepted + it.fired.late_cracks
+  })
+
   claim result.faults == sums.sum(it => if it.set_id == set_id { 0 } else { it.fired.faults })
 
   var total = Tally {}

@@ -104,8 +104,8 @@ spec fn State.is_sorted_no_earlier(self, key: BatchKey, other: BatchKey) -> Bool
 }
 
 spec fn State.lost_in(self, keys: [BatchKey]) -> Int {
-  keys.sum(key => if @saved_batch(key)?.stage is some(:sorted(by)) {
-    by.verdict.kiln_losses
+  keys.sum(key => if @saved_batch(key) is some(batch) and batch.stage is :sorted(by) {
+    by.verdict.kiln_losses + batch.late_cracks
   } else {
     0
   })

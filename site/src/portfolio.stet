@@ -25,6 +25,7 @@ pub fn total_fired(sets: [SetSummary]) -> Tally {
   claim result.accepted == sets.sum(set => set.fired.accepted)
   claim result.faults == sets.sum(set => set.fired.faults)
   claim result.kiln_losses == sets.sum(set => set.fired.kiln_losses)
+  claim result.late_cracks == sets.sum(set => set.fired.late_cracks)
 
   var total = Tally {}
   for set in sets { total = total.plus(set.fired) }
@@ -37,7 +38,10 @@ pub view Figures(fired: Tally, waiting: Int) {
       if fired.judged() == 0 {
         "No tiles have been judged"
       } else {
-        "{fired.accepted.with_commas()} of {fired.judged().with_commas()} that survived the kiln"
+        "{fired.well_painted().with_commas()} of {fired.judged().with_commas()} that survived the kiln"
+        if fired.late_cracks > 0 {
+          ", counting {fired.late_cracks.with_commas()} that cracked later"
+        }
       }
     </Figure>
     <Figure label="Painting faults" value={fired.faults.with_commas()}>
