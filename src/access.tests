@@ -189,6 +189,7 @@ fn try_to_meddle(outsider: TestClient, seen: Seen<BatchRef>) {
     outsider.post_call(Server.sorting.sort(seen, verdict_of(7, 0, 0))),
     outsider.post_call(Server.sorting.correct(set_id, number, correction)),
     outsider.post_call(Server.sorting.take_back(seen)),
+    outsider.post_call(Server.sorting.record_cracks(set_id, number, Edit.of(0, 1))),
     outsider.post_call(Server.loading.take_out(seen)),
     outsider.post_call(Server.sets.change_terms(set_id, Edit.of(tulips(24), tulips(1)))),
     outsider.post_call(Server.sets.set_closed(set, true)),
@@ -239,6 +240,7 @@ fn set_up_users(name: Str) -> Customer {
   admin.send(Server.sets.set_closed(look_at_set(admin, set), false))
   admin.send(Server.sets.delete(look_at_set(admin, assign_set(admin, user, 3))))
   _ = admin.send(Server.sorting.correct(set, 2, Edit.of(verdict_of(3, 1, 1), verdict_of(4, 1, 0))))
+  _ = admin.send(Server.sorting.record_cracks(set, 2, Edit.of(0, 1)))
   _ = load_kiln(admin, picks, into: firing)
   admin.send(Server.loading.take_out(loaded))
   admin.send(Server.accidents.unmark(marked))

@@ -5,6 +5,7 @@ import zone
 import server/backend { Tx }
 import ../share/batch { Batch, Painting, Verdict }
 import ../share/calendar { workshop_day }
+import ../share/tally { Tally }
 import ./account
 import ./state
 import ./state { BatchKey, Caller, State, TileSet }
@@ -19,6 +20,7 @@ pub data ShownBatch {
   reference: BatchRef,
   painting: Painting,
   verdict: Verdict?,
+  fired: Tally?,  // The verdict's outcomes, after any late cracks.
   sorted_by: Text?,
   is_withdrawn: Bool,
   loaded_on: time.Date?,
@@ -30,6 +32,7 @@ pub fn shown(db: State, caller: Caller, key: BatchKey, batch: Batch) -> ShownBat
     reference: BatchRef { set_id: key.0, number: key.1, revision: batch.revision },
     painting: batch.painting,
     verdict: batch.sorting()?.verdict,
+    fired: if batch.stage is :sorted(_) { batch.tally() } else { none },
     sorted_by: batch.sorting().map(sorting => account.name_of(db.names, sorting.master_id)),
     is_withdrawn: batch.stage is :withdrawn,
     loaded_on: batch.loading?.day,

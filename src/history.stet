@@ -14,6 +14,7 @@ pub type Change =
   | sorted(outcomes: Tally)
   | corrected(was: Tally, now: Tally)
   | remark_edited
+  | cracked(was: Int, now: Int)
   | taken_back(outcomes: Tally)
   | loaded(tiles: BatchSize)
   | taken_out
@@ -51,13 +52,16 @@ fn changes_between(was: Batch, now: Batch) -> List<Change> {
   match (was.stage, now.stage) {
     (_, :withdrawn) => changes.push(:withdrawn(tiles))
     (:sorted(earlier), :sorted(later)) => {
-      if now.tally() != was.tally() { changes.push(:corrected(was.tally(), now.tally())) }
+      (old_outcomes, outcomes) = (earlier.verdict.tally(), later.verdict.tally())
+      if outcomes != old_outcomes { changes.push(:corrected(old_outcomes, outcomes)) }
       if later.verdict.remark != earlier.verdict.remark { changes.push(:remark_edited) }
     }
     (:sorted(_), :waiting) => changes.push(:taken_back(was.tally()))
     (_, :sorted(_)) => changes.push(:sorted(now.tally()))
     (_, :waiting) => {}
   }
+
+  if now.late_cracks != was.late_cracks { changes.push(:cracked(was.late_cracks, now.late_cracks)) }
 
   changes
 }

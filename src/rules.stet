@@ -11,6 +11,10 @@ fn inside<T>(stored: Private<T>) -> read T {
 
 fn sorting_in(stored: Private<Batch>?) -> Sorting? { inside(try stored).sorting() }
 
+fn late_cracks_in(stored: Private<Batch>?) -> Int {
+  if stored is some(row) { inside(row).late_cracks } else { 0 }
+}
+
 // ## Names
 
 // An older release let people share a name, so this only looks at those that change.
@@ -100,6 +104,21 @@ fn outcomes_entered_by_master(before: State, after: State, tx: saved_state.Tx) -
   after.batches.all_changes(before.batches, (_, old_row, new_row) => {
     sorting_in(old_row) == sorting_in(new_row)
       or (roles.is_master(tx.role) and new_row?.owner != tx.user_id)
+  })
+}
+
+fn cracks_recorded_by_master(before: State, after: State, tx: saved_state.Tx) -> Bool {
+  after.batches.all_changes(before.batches, (_, old_row, new_row) => {
+    late_cracks_in(old_row) == late_cracks_in(new_row)
+      or (roles.is_master(tx.role) and new_row?.owner != tx.user_id)
+  })
+}
+
+// This covers the changes that add and remove the cracks, so neither can hide a correction.
+fn cracked_batches_keep_outcomes(before: State, after: State) -> Bool {
+  after.batches.all_changes(before.batches, (_, old_row, new_row) => {
+    sorting_in(old_row) == sorting_in(new_row)
+      or (late_cracks_in(old_row) == 0 and late_cracks_in(new_row) == 0)
   })
 }
 

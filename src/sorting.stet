@@ -1,4 +1,5 @@
 // After a firing, a master divides each batch into accepted tiles, painting faults and kiln losses.
+// Some of those that were accepted may crack later.
 import calls { Edit, Seen }
 import server/backend { Tx }
 import ../share/batch { Batch, Painting, Sorting, Verdict }
@@ -24,6 +25,14 @@ fn sorting_of(batch: Batch) -> Sorting {
     else fail calls.invalid("This batch is no longer sorted. Someone has taken its outcomes back.")
 }
 
+fn check_no_late_cracks(batch: Batch) {
+  if batch.late_cracks > 0 {
+    fail calls.invalid(
+      "This batch has late cracks. Remove them first, and then you can change its outcomes."
+    )
+  }
+}
+
 export mutation sort(edit db: State, edit tx: Tx, seen: Seen<BatchRef>, verdict: Verdict) {
   key = seen.value.key()
   (painter_id, batch) = db.batch_to_act_on(state.writer(tx), key, :sort_batch)
@@ -45,6 +54,7 @@ export mutation correct(
   key = (set_id, number)
   (painter_id, batch) = db.batch_to_act_on(state.writer(tx), key, :sort_batch)
   earlier = sorting_of(batch)
+  check_no_late_cracks(batch)
   verdict = change.over(earlier.verdict)
   check_adds_up(verdict, batch.painting)
 
@@ -61,6 +71,33 @@ export mutation take_back(edit db: State, edit tx: Tx, seen: Seen<BatchRef>) {
   key = seen.value.key()
   (painter_id, batch) = db.batch_to_act_on(state.writer(tx), key, :sort_batch)
   _ = sorting_of(batch)
+  check_no_late_cracks(batch)
   batches.check_unchanged(seen, batch)
   db.save_batch(tx, key, painter_id, Batch { ..batch, stage: :waiting })
+}
+
+// Sets how many of a batch's accepted tiles have cracked since it was sorted. 0 removes them.
+export mutation record_cracks(
+  edit db: State,
+  edit tx: Tx,
+  set_id: Text,
+  number: Int,
+  change: Edit<Int>,
+) -> Int {
+  key = (set_id, number)
+  (painter_id, batch) = db.batch_to_act_on(state.writer(tx), key, :sort_batch)
+  accepted = batch.sorting()?.verdict.accepted
+    else fail calls.invalid("This batch isn't sorted, so it can't have late cracks.")
+  late_cracks = change.over(batch.late_cracks)
+  if not (0 <= late_cracks <= accepted) {
+    fail calls.invalid(
+      "Enter a number from 0 to {accepted.with_commas()}, which is how many were accepted at sorting."
+    )
+  }
+
+  if late_cracks != batch.late_cracks {
+    db.save_batch(tx, key, painter_id, Batch { ..batch, late_cracks })
+  }
+
+  late_cracks
 }

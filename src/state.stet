@@ -219,6 +219,18 @@ pub State is saved_state.Stored {
     )
     proved require sorted_by_master
 
+    cracks_by_master = tx.keeps_rule(
+      "only a master records late cracks, and never for their own tiles",
+      cracks_recorded_by_master(before, after, tx),
+    )
+    proved require cracks_by_master
+
+    cracks_keep_outcomes = tx.keeps_rule(
+      "a batch with late cracks keeps its outcomes, and who sorted it and when",
+      cracked_batches_keep_outcomes(before, after),
+    )
+    proved require cracks_keep_outcomes
+
     changed_by_own = tx.keeps_rule(
       "only its painter or a master changes a batch",
       batches_changed_by_painter_or_master(before, after, tx),

@@ -27,9 +27,9 @@ fn tx_of(user_id: Str, role: Role) -> saved_state.Tx {
 }
 
 // Elif has an open set, whose first batch awaits firing and whose second is sorted, a closed one,
-// and one with a withdrawn batch and a batch that was sorted yesterday. They're her sets 1, 2
-// and 4. She also has one that an older release saved, with a waiting batch in firing 1 and a
-// sorted one in firing 3.
+// and one with a withdrawn batch, a batch that was sorted yesterday and one with late cracks.
+// They're her sets 1, 2 and 4. She also has one that an older release saved, with a waiting batch
+// in firing 1 and a sorted one in firing 3.
 fn sample_state() -> State {
   var sample = State {}
   sample.names.insert("elif", "Elif Kaya")
@@ -40,6 +40,7 @@ fn sample_state() -> State {
   sample.sets.insert("saz", set_for("elif", number: 4))
   sample.save_batch(tx_of("elif", :apprentice), ("saz", 1), "elif", withdrawn)
   sample.save_batch(tx_of("usta", :master), ("saz", 2), "elif", sorted(7, 3, at: today - 24h))
+  sample.save_batch(tx_of("usta", :master), ("saz", 3), "elif", cracked(sorted(7, 3), 2))
   sample.sets.insert("older", set_for("elif", number: 0))
   for (number, batch, firing) in [(1, waiting, 1), (2, sorted(7, 3), 3)] {
     sample.save_batch(tx_of("usta", :master), ("older", number), "elif", loaded(batch))
@@ -190,6 +191,34 @@ test "only a master enters outcomes, and never for their own tiles" {
     == rule
   expect broken_by_saving("can", :apprentice, ("lale", number), batch) == rule
   expect broken_by_saving("elif", :apprentice, ("lale", 3), sorted(10, 0)) == rule
+}
+
+fn cracked(batch: Batch, late_cracks: Int) -> Batch { Batch { ..batch, late_cracks } }
+
+test "only a master records late cracks, and never for their own tiles" {
+  rule = "only a master records late cracks, and never for their own tiles"
+  (set_id, number, late_cracks) = each(("lale", 2, 1), ("saz", 3, 7), ("saz", 3, 0))
+  key = (set_id, number)
+  batch = cracked(sorted(7, 3), late_cracks)
+  expect broken_by_saving("ayşe", :master, key, batch) == ""
+  expect broken_by_saving("elif", each(Role.apprentice, Role.master), key, batch) == rule
+  expect broken_by_saving("can", :apprentice, key, batch) == rule
+}
+
+test "a batch with late cracks keeps its outcomes, and who sorted it and when" {
+  changes: List<(BatchKey, Batch)> = [
+    (("saz", 3), cracked(sorted(8, 2), 2)),
+    (("saz", 3), cracked(sorted(7, 3, by: "ayşe"), 3)),
+    (("saz", 3), cracked(sorted(7, 3, at: today - 24h), 3)),
+    (("saz", 3), sorted(8, 2)),
+    (("saz", 3), waiting),
+    (("lale", 1), cracked(sorted(7, 3), 2)),
+    (("lale", 2), cracked(sorted(8, 2), 2)),
+  ]
+  for (key, batch) in changes {
+    expect broken_by_saving("usta", :master, key, batch)
+      == "a batch with late cracks keeps its outcomes, and who sorted it and when"
+  }
 }
 
 test "only its painter or a master changes a batch" {

@@ -12,6 +12,10 @@ fn describe(change: Change, batch: Str) -> Text {
     :sorted(fired) => "sorted {batch} into {outcomes(fired)}"
     :corrected(was, now) => "corrected {batch} to {outcomes(now)}. It was {outcomes(was)}"
     :remark_edited => "changed the remark on {batch}"
+    :cracked(0, now) => "recorded that {tiles(now)} of {batch} cracked later"
+    :cracked(was, 0) => "removed {batch}'s {was.with_noun("late crack", "late cracks")}"
+    :cracked(was, now) =>
+      "changed {batch}'s late cracks from {was.with_commas()} to {now.with_commas()}"
     :taken_back(fired) => "took back {batch}'s outcomes, which were {outcomes(fired)}"
     :loaded(count) => "loaded {batch}, of {tiles(count)}, into the kiln"
     :taken_out => "took {batch} out of the kiln"

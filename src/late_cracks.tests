@@ -1,0 +1,227 @@
+import calls { Edit }
+import tasks
+import server/scenarios { TestClient, anonymous, kill, start, wait }
+import ../share/batch { Verdict }
+import ../share/tally { Tally }
+import ./accidents { fire_together, mark_accident }
+import ./account { joined, signed_in }
+import ./batches { log_batch, look_at }
+import ./firings
+import ./history { Change }
+import ./kiln
+import ./main { play }
+import ./people { invited }
+import ./sets { assign_set, id_of, look_at_set, march, summary_of }
+import ./sorting { fire, verdict_of }
+
+with scenarios
+
+// Changes the late cracks of a set's first batch.
+pub fn record_cracks(master: TestClient, set_id: Str, was: Int, now: Int) {
+  saved = master.send(Server.sorting.record_cracks(set_id, 1, Edit.of(was, now)))
+  expect saved == now
+}
+
+data Scene {
+  head: TestClient,
+  hasan: TestClient,
+  elif: TestClient,
+  can: TestClient,
+  hers: Text,
+  his: Text,
+}
+
+// Elif has a set of 48, and Can one of 100. Firing 1 is her batch of 60, which the head master
+// sorted as 50, 0 and 10.
+fn sorted_firing() -> Scene {
+  (head, (hasan, _)) = (signed_in("admin"), invited("Hasan", :master))
+  (elif, can) = (joined("Elif"), joined("Can"))
+  (hers, his) = (assign_set(head, elif, 48), assign_set(head, can, 100))
+  _ = fire_together(head, elif, hers, [verdict_of(50, 0, 10)])
+  Scene { head, hasan, elif, can, hers, his }
+}
+
+// The same, once Hasan has recorded 5 late cracks.
+fn cracked_firing() -> Scene {
+  scene = sorted_firing()
+  record_cracks(scene.hasan, scene.hers, 0, 5)
+  scene
+}
+
+// Elif's accepted tiles, kiln losses and tiles to start, the usual loss, and Can's tiles to start.
+fn Scene.figures(self) -> List<Int> {
+  (hers, his) = (summary_of(@elif, @hers), summary_of(@can, @his))
+  usual_loss = @head.send(Server.kiln.overview()).usual_loss
+  [hers.fired.accepted, hers.fired.kiln_losses, hers.plan.to_start, usual_loss, his.plan.to_start]
+}
+
+// What has happened to her batch since it was logged, loaded and sorted, and who did it.
+fn Scene.later_history(self) -> List<(Text, Change)> {
+  @elif.send(Server.history.of_set(@hers)).reversed()[3..].map(it => (copy it.by, it.change))
+}
+
+test "late cracks become kiln losses, and a finished set is underway again" {
+  play(() => {
+    scene = sorted_firing()
+    expect scene.figures() == [50, 10, 0, 17, 151]
+    expect summary_of(scene.elif, scene.hers).status is :finished
+    record_cracks(scene.hasan, scene.hers, 0, 5)
+    if each(false, true) {
+      kill()
+      start([])
+    }
+
+    fired = Tally { accepted: 45, kiln_losses: 15, late_cracks: 5 }
+    detail = scene.elif.send(Server.sets.one(scene.hers))
+    expect detail.batches[0].fired == fired and detail.batches[0].sorted_by == "Head master"
+    expect detail.summary.status is :underway and scene.figures() == [45, 15, 4, 25, 167]
+    expect scene.head.send(Server.firings.one(1)).summary.fired == fired
+    expect scene.head.send(Server.kiln.overview()).bars.map(it => it.fired) == [fired]
+    expect scene.later_history() == [("Hasan", :cracked(0, 5))]
+  })
+}
+
+test "the number can be changed or removed, and saving the same one changes nothing" {
+  play(() => {
+    scene = cracked_firing()
+    record_cracks(scene.hasan, scene.hers, 5, 2)
+    expect scene.figures() == [48, 12, 0, 20, 157]
+    expect summary_of(scene.elif, scene.hers).status is :finished
+
+    seen = look_at(scene.head, scene.hers, 1).value
+    record_cracks(scene.head, scene.hers, 2, 2)
+    expect look_at(scene.head, scene.hers, 1).value == seen
+
+    record_cracks(scene.hasan, scene.hers, 2, 0)
+    expect scene.figures() == [50, 10, 0, 17, 151]
+    expect scene.later_history().map(it => it.1) == [:cracked(0, 5), :cracked(5, 2), :cracked(2, 0)]
+  })
+}
+
+test "late cracks move no success rate or painting rate, even if every accepted tile cracks" {
+  play(() => {
+    (master, elif) = (signed_in("admin"), joined("Elif"))
+    (set, next_set) = (assign_set(master, elif, 48), assign_set(master, elif, 20))
+    fire(master, elif, set, verdict_of(30, 10, 0))
+    cracks = each(10, 30)
+    record_cracks(master, set, 0, cracks)
+
+    summary = summary_of(elif, set)
+    expect summary.fired.accepted == 30 - cracks and summary.fired.success_rate() == 75
+    expect summary.odds.painting_rate == 75 and summary_of(elif, next_set).odds.painting_rate == 75
+  })
+}
+
+test "only tiles that were accepted at sorting can crack" {
+  play(() => {
+    scene = cracked_firing()
+    for number in [51, -1, Int.max_value()] {
+      expect record_cracks(scene.hasan, scene.hers, 5, number) fails e
+        and e.message == "Enter a number from 0 to 50, which is how many were accepted at sorting."
+    }
+
+    batch = log_batch(scene.can, scene.his, 10)
+    if each(false, true) { scene.can.send(Server.batches.withdraw(batch)) }
+    for number in [0, 1] {
+      expect record_cracks(scene.hasan, scene.his, 0, number) fails e
+        and e.message == "This batch isn't sorted, so it can't have late cracks."
+    }
+
+    record_cracks(scene.hasan, scene.hers, 5, 50)
+    expect scene.figures()[..2] == [0, 60]
+  })
+}
+
+test "only a master records late cracks, and never for their own tiles" {
+  play(() => {
+    scene = cracked_firing()
+    if each(false, true) {
+      scene.head.send(Server.people.set_role(id_of(scene.elif), :master))
+    }
+
+    removing = Server.sorting.record_cracks(scene.hers, 1, Edit.of(5, 0))
+    for (person, status) in [(copy scene.elif, 403), (copy scene.can, 404), (anonymous(), 401)] {
+      expect person.post_call(removing).status() == status
+    }
+
+    expect scene.figures()[..2] == [45, 15]
+  })
+}
+
+test "a master can't change a number that has changed since they saw it" {
+  play(() => {
+    scene = cracked_firing()
+    record_cracks(scene.head, scene.hers, 5, 7)
+    expect record_cracks(scene.hasan, scene.hers, 5, each(6, 5)) fails e
+      and e.code == "changed_elsewhere"
+    expect scene.figures()[..2] == [43, 17]
+  })
+}
+
+test "when two masters record cracks while a third corrects the batch, just one succeeds" {
+  play(() => {
+    (scene, (usta, _)) = (sorted_firing(), invited("usta", :master))
+    correction = Edit.of(verdict_of(50, 0, 10), verdict_of(4, 0, 56))
+    simulate(only: [], () => {
+      replies = tasks.map_index(3, i => match i {
+        0 => scene.head.post_call(Server.sorting.record_cracks(scene.hers, 1, Edit.of(0, 7)))
+        1 => scene.hasan.post_call(Server.sorting.record_cracks(scene.hers, 1, Edit.of(0, 6)))
+        else => usta.post_call(Server.sorting.correct(scene.hers, 1, correction))
+      })
+
+      expect replies.count(it => it.status() == 200) == 1 and replies.all(it => it.status() < 500)
+      winner = replies.find_where(it => it.status() == 200) else never
+      expect scene.figures()[0] == [43, 44, 4][winner]
+    })
+  })
+}
+
+test "outcomes aren't corrected or taken back until the late cracks are removed" {
+  play(() => {
+    Scene { head, hers, .. } = cracked_firing()
+    refusal = "This batch has late cracks. Remove them first, and then you can change its outcomes."
+    sorted = verdict_of(50, 0, 10)
+    corrected = each(verdict_of(49, 0, 11), Verdict { ..sorted, remark: "Good" })
+    correcting = Server.sorting.correct(hers, 1, Edit.of(sorted, corrected))
+    expect head.send(correcting) fails e and e.message == refusal
+    expect head.send(Server.sorting.take_back(look_at(head, hers, 1))) fails e
+      and e.message == refusal
+
+    record_cracks(head, hers, 5, 0)
+    expect head.send(correcting) == corrected
+    head.send(Server.sorting.take_back(look_at(head, hers, 1)))
+    expect summary_of(head, hers).waiting == 60
+  })
+}
+
+test "an accident's late cracks are left out of the usual loss" {
+  play(() => {
+    scene = cracked_firing()
+    mark_accident(scene.head, 1, "Cooled too fast")
+    expect scene.figures()[3..] == [10, 139]
+    record_cracks(scene.hasan, scene.hers, 5, 14)
+    expect scene.figures() == [36, 24, 14, 10, 139]
+    fired = scene.head.send(Server.firings.one(1)).summary.fired
+    expect fired.kiln_losses == 24 and fired.fired() == 60
+  })
+}
+
+test "a closed set stays closed, and its late cracks go in the bar of the day of sorting" {
+  play(() => {
+    (master, elif) = (signed_in("admin"), joined("Elif"))
+    set = assign_set(master, elif, 48)
+    wait(24h)
+    fire(master, elif, set, verdict_of(50, 0, 10))
+    master.send(Server.sets.set_closed(look_at_set(master, set), true))
+    wait(24h * 7)
+    record_cracks(master, set, 0, 5)
+
+    summary = summary_of(elif, set)
+    expect summary.status is :closed and summary.fired.accepted == 45
+    expect log_batch(elif, set, 4) fails e
+      and e.message == "This set has been closed, so it takes no more batches."
+    bars = master.send(Server.kiln.overview()).bars
+    expect bars.map(it => (it.day, Int(it.fired.kiln_losses), Int(it.fired.fired())))
+      == [(march(2), 15, 60)]
+  })
+}
