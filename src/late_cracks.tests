@@ -1,5 +1,6 @@
 import calls { Edit }
 import tasks
+import test_tabs { BrowserTab, css }
 import server/scenarios { TestClient, anonymous, kill, start, wait }
 import ../share/batch { Verdict }
 import ../share/tally { Tally }
@@ -14,7 +15,7 @@ import ./people { invited }
 import ./sets { assign_set, id_of, look_at_set, march, summary_of }
 import ./sorting { fire, verdict_of }
 
-with scenarios
+with scenarios, test_tabs
 
 // Changes the late cracks of a set's first batch.
 pub fn record_cracks(master: TestClient, set_id: Str, was: Int, now: Int) {
@@ -223,5 +224,120 @@ test "a closed set stays closed, and its late cracks go in the bar of the day of
     bars = master.send(Server.kiln.overview()).bars
     expect bars.map(it => (it.day, Int(it.fired.kiln_losses), Int(it.fired.fired())))
       == [(march(2), 15, 60)]
+  })
+}
+
+// ## On the page
+
+fn save_cracks(tab: BrowserTab, number: Int) {
+  tab.type("Tiles that cracked later", "{number}")
+  tab.click("Save")
+}
+
+test "a master records, changes and removes late cracks, and the painter sees each" {
+  play(() => {
+    scene = sorted_firing()
+    (tab, hers) = (scene.hasan.open_tab("/sets/{scene.hers}"), scene.elif.open_tab("/"))
+    tab.click("Change batch 1")
+    tab.click("Record late cracks")
+    save_cracks(tab, 51)
+    expect tab.has_text(css("dialog"), "Enter a number from 0 to 50,")
+    save_cracks(tab, 5)
+
+    hers.visit("/sets/{scene.hers}")
+    for screen in [copy tab, copy hers] {
+      expect screen.texts(css("td"))[2..7] == ["60", "45", "0", "15", "100%"]
+      for text in ["5 cracked later", "Sorted by Head master", "45 of 48 accepted", "Underway"] {
+        expect screen.is_visible(text)
+      }
+    }
+
+    expect hers.is_visible("Start 4 more tiles") and not hers.is_visible("Change batch 1")
+    for (was, now) in [(5, 2), (2, 0)] {
+      tab.click("Change batch 1")
+      tab.click("Record late cracks")
+      expect tab.value("Tiles that cracked later") == "{was}"
+      save_cracks(tab, now)
+    }
+
+    hers.reload()
+    expect hers.is_visible("Finished") and not hers.screen().contains("cracked later")
+    hers.click("History")
+    expect hers.texts(css(".history p"))[..4] == [
+      "Hasan removed batch 1's 2 late cracks.",
+      "Hasan changed batch 1's late cracks from 5 to 2.",
+      "Hasan recorded that 5 tiles of batch 1 cracked later.",
+      "Head master sorted batch 1 into 50 accepted, 0 painting faults, 10 kiln losses.",
+    ]
+    expect hers.texts(css(".history .author"))[..3].all(it => it == "A master")
+  })
+}
+
+test "a firing's screen records late cracks too, and it and the chart show them" {
+  play(() => {
+    tab = sorted_firing().hasan.open_tab("/kiln/firings/1")
+    tab.click("Change Elif's batch 1 of Lale, Set 1")
+    tab.click("Record late cracks")
+    save_cracks(tab, 5)
+    expect tab.is_visible("5 cracked later")
+      and tab.texts(css("td"))[2..6] == ["60", "45", "0", "15"]
+    expect tab.texts(css(".figure")) == ["15", "45", "0", "0"]
+    tab.visit("/kiln")
+    expect tab.is_visible("15 of 60") and tab.is_visible("Usual kiln loss: 25%")
+  })
+}
+
+test "every screen shows the success rate that it did before the cracks" {
+  play(() => {
+    (master, elif) = (signed_in("admin"), joined("Elif"))
+    set = assign_set(master, elif, 48)
+    fire(master, elif, set, verdict_of(40, 10, 0))
+    record_cracks(master, set, 0, 10)
+
+    hers = elif.open_tab("/")
+    expect hers.is_visible("80% success")
+    for address in ["/", "/sets/{set}"] {
+      hers.visit(address)
+      expect hers.texts(css(".figure")) == ["80%", "10", "10", "0"]
+      expect hers.is_visible("40 of 50 that survived the kiln, counting 10 that cracked later")
+    }
+
+    expect hers.texts(css("td"))[2..7] == ["50", "30", "10", "10", "80%"]
+    tab = master.open_tab("/")
+    expect tab.texts(css(".figure"))[3] == "80%" and tab.texts(css("td")).has("80%")
+    tab.click("Apprentices")
+    expect tab.texts(css("td"))[3..] == ["30", "10", "10", "80%"]
+  })
+}
+
+test "a master who would change the outcomes is told to remove the late cracks first" {
+  play(() => {
+    scene = cracked_firing()
+    tab = scene.head.open_tab("/sets/{scene.hers}")
+    (item, button) =
+      each(("Correct outcomes", "Save correction"), ("Take outcomes back", "Take back"))
+    tab.click("Change batch 1")
+    tab.click(item)
+    expect tab.has_text(css("dialog"), "Remove this batch's late cracks first")
+    expect not tab.is_visible(button)
+    save_cracks(tab, 0)
+
+    tab.click("Change batch 1")
+    tab.click(item)
+    expect tab.is_visible(button)
+  })
+}
+
+test "a form that was opened before another master saved doesn't undo their number" {
+  play(() => {
+    scene = cracked_firing()
+    tab = scene.hasan.open_tab("/sets/{scene.hers}")
+    tab.click("Change batch 1")
+    tab.click("Record late cracks")
+    tab.type("Tiles that cracked later", "6")
+    record_cracks(scene.head, scene.hers, 5, 7)
+    wait(each(0s, 15s))
+    tab.click("Save")
+    expect tab.is_visible(css("dialog")) and scene.figures()[..2] == [43, 17]
   })
 }

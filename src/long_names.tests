@@ -8,6 +8,7 @@ import ./accidents { fire_together, mark_accident }
 import ./account { signed_in }
 import ./batches { log_batch, look_at }
 import ./kiln { type_verdict }
+import ./late_cracks { record_cracks }
 import ./loading { load_kiln, part }
 import ./main { play }
 import ./people { invited }
@@ -81,6 +82,9 @@ test "everyone's longest names and motifs fit on every screen" {
       "W".repeat(500),
     )
     mark_accident(master, 1, longest)
+    cracked = master.send(Server.sets.assign(id, Terms { ..terms, due: none }))
+    _ = fire_together(master, painter, cracked, [verdict_of(1_000, 0, 0)])
+    record_cracks(master, cracked, 0, 1_000)
     wait(24h)
     (loaded, rest) =
       ("{longest}B's batch 2 of {motif}, Set 1", "{longest}B's batch 3 of {motif}, Set 1")
@@ -91,11 +95,14 @@ test "everyone's longest names and motifs fit on every screen" {
       ("/apprentices/{id}", []),
       ("/sets/{set}", ["History", "Change set", "Close set"]),
       ("/sets/{closed}", ["Edit set"]),
+      ("/sets/{cracked}", ["Change batch 1", "Correct outcomes"]),
+      ("/sets/{cracked}", ["History"]),
       ("/people", ["Change elif@example.com", "Change name"]),
       ("/account", []),
       ("/kiln/firings", []),
       ("/kiln/firings/1", ["Change {loaded}", "Take out of the firing"]),
       ("/kiln/firings/2", ["Change reason"]),
+      ("/kiln/firings/3", []),
       ("/kiln", ["Load a new firing", "Load {rest}"]),
     ]
     tab = master.open_tab("/")
@@ -125,7 +132,7 @@ test "everyone's longest names and motifs fit on every screen" {
 
     hers = painter.open_tab("/")
     hers.resize(width, 800)
-    for address in ["/", "/account", "/sets/{set}"] {
+    for address in ["/", "/account", "/sets/{cracked}", "/sets/{set}"] {
       hers.visit(address)
       expect fits(hers, width)
     }

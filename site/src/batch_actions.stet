@@ -8,15 +8,16 @@ import ../../src/loading
 import ../../src/sorting
 import ./layout { MoreMenu }
 import ./painting_forms { AmendForm }
-import ./verdict_forms { CorrectionForm, SortForm }
+import ./verdict_forms { CorrectionForm, CracksForm, SortForm }
 import ./wording { tiles }
 
-pub type BatchForm = amend | sort | correct
+pub type BatchForm = amend | sort | correct | record_cracks | remove_cracks_first
 
 // `name` tells this batch from the others on the screen.
 pub view BatchMenu(batch: ShownBatch, name: Text, allowed: List<Action>, on.open: BatchForm) {
   live decision = calls.deciding_on(batch.reference)
   live is_waiting = batch.verdict is none and not batch.is_withdrawn
+  live has_cracks = batch.fired is some(fired) and fired.late_cracks > 0
 
   fn withdraw() {
     detail = "It will no longer count as awaiting firing. This can't be undone, but it can be logged again."
@@ -25,7 +26,16 @@ pub view BatchMenu(batch: ShownBatch, name: Text, allowed: List<Action>, on.open
     }
   }
 
+  fn correct() {
+    on.open(if @has_cracks { :remove_cracks_first } else { :correct })
+  }
+
   fn take_back() {
+    if @has_cracks {
+      on.open(:remove_cracks_first)
+      return
+    }
+
     detail = if batch.loaded_on is none {
       "The batch will await firing again, so that it can be recounted or withdrawn."
     } else {
@@ -60,7 +70,8 @@ pub view BatchMenu(batch: ShownBatch, name: Text, allowed: List<Action>, on.open
     </MoreMenu>
   } else if batch.verdict is not none and allowed.has(:sort_batch) {
     <MoreMenu name={name}>
-      <menus.MenuItem on.click={on.open(:correct)}>"Correct outcomes"</menus.MenuItem>
+      <menus.MenuItem on.click={on.open(:record_cracks)}>"Record late cracks"</menus.MenuItem>
+      <menus.MenuItem on.click={correct()}>"Correct outcomes"</menus.MenuItem>
       <menus.MenuItem on.click={await take_back()}>"Take outcomes back"</menus.MenuItem>
     </MoreMenu>
   }
@@ -79,7 +90,15 @@ pub view BatchDialog(batch: ShownBatch, name: Text, kind: BatchForm, on.close) {
         verdict={verdict}
         on.close={on.close()}
       />
-      (:correct, none) => {
+      (:record_cracks | :remove_cracks_first, some(verdict)) => {
+        if kind is :remove_cracks_first {
+          <p class="alert warning">
+            "Remove this batch's late cracks first, and then you can change its outcomes."
+          </p>
+        }
+        <CracksForm batch={batch} verdict={verdict} on.close={on.close()}/>
+      }
+      (_, none) => {
         <p>"Someone has just taken this batch's outcomes back."</p>
         <button on.click={on.close()}>"Close"</button>
       }

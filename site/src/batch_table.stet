@@ -7,6 +7,7 @@ import ../../src/batches { ShownBatch }
 import ../../src/sets { SetDetail }
 import ./batch_actions { BatchDialog, BatchForm, BatchMenu }
 import ./drawings { OutcomeBar, OutcomeKey }
+import ./wording { cracked_later }
 
 // The outcomes are blank until the batch is sorted.
 data Line {
@@ -26,10 +27,10 @@ fn line_for(batch: ShownBatch) -> Line {
     number: batch.reference.number,
     day: batch.painting.day,
     painted: batch.painting.tiles,
-    accepted: batch.verdict?.accepted,
-    faults: batch.verdict?.faults,
-    kiln_losses: batch.verdict?.kiln_losses,
-    success: batch.verdict?.tally().success_rate(),
+    accepted: batch.fired?.accepted,
+    faults: batch.fired?.faults,
+    kiln_losses: batch.fired?.kiln_losses,
+    success: batch.fired?.success_rate(),
   }
 }
 
@@ -76,10 +77,13 @@ pub view BatchTable(detail: SetDetail) {
 
 view Outcome(batch: ShownBatch) {
   <div class="outcome">
-    if batch.verdict is some(verdict) {
-      <OutcomeBar fired={verdict.tally()}/>
+    if batch.verdict is some(verdict) and batch.fired is some(fired) {
+      <OutcomeBar fired={fired}/>
+      if fired.late_cracks > 0 { <span class="badge">{cracked_later(fired)}</span> }
       if not verdict.remark.is_blank() {
         <p>"“{verdict.remark}” " <small class="muted">{batch.sorted_by else ""}</small></p>
+      } else if fired.late_cracks > 0 {
+        <p><small class="muted">"Sorted by {batch.sorted_by else ""}"</small></p>
       }
     } else if batch.is_withdrawn {
       <span class="badge withdrawn">"Withdrawn"</span>

@@ -9,7 +9,7 @@ import ./batch_actions { BatchDialog, BatchForm, BatchMenu }
 import ./layout { Shell }
 import ./load_dialog { LoadDialog }
 import ./portfolio { Figure }
-import ./wording { set_name, tiles_in_batches, tray_name }
+import ./wording { cracked_later, set_name, tiles_in_batches, tray_name }
 
 view FiringScreen(number: Int) at "/kiln/firings/{number}" in Shell {
   live detail = await Server.firings.one(number)
@@ -92,9 +92,9 @@ fn line_for(tray: Tray) -> Line {
     painter: tray.painter,
     batch: "{set_name(tray.motif, tray.set_number)}, Batch {tray.batch.reference.number}",
     tiles: tray.batch.painting.tiles,
-    accepted: tray.batch.verdict?.accepted,
-    faults: tray.batch.verdict?.faults,
-    kiln_losses: tray.batch.verdict?.kiln_losses,
+    accepted: tray.batch.fired?.accepted,
+    faults: tray.batch.fired?.faults,
+    kiln_losses: tray.batch.fired?.kiln_losses,
   }
 }
 
@@ -117,7 +117,12 @@ view TrayTable(trays: List<Tray>) {
     view cell(line, field) {
       tray = @by_id.get(line.id) else return
       match field {
-        "batch" => <a href="/sets/{tray.batch.reference.set_id}">{line.batch}</a>
+        "batch" => {
+          <a href="/sets/{tray.batch.reference.set_id}">{line.batch}</a>
+          if tray.batch.fired is some(fired) and fired.late_cracks > 0 {
+            " " <span class="badge">{cracked_later(fired)}</span>
+          }
+        }
         "actions" => <BatchMenu
           batch={tray.batch}
           name={tray_name(tray)}

@@ -1,4 +1,4 @@
-// The forms in which a master divides a batch into its three outcomes.
+// The forms in which a master divides a batch into its three outcomes, and records its late cracks.
 import calls
 import editing { Draft }
 import widgets/toasts
@@ -6,7 +6,7 @@ import ../../share/batch { Verdict }
 import ../../src/batches { ShownBatch }
 import ../../src/sorting
 import ./layout { Field }
-import ./wording { tiles }
+import ./wording { outcomes, tiles }
 
 // `name` tells this batch from the others on the screen.
 pub view SortForm(batch: ShownBatch, name: Text, on.done, children: view()) {
@@ -46,6 +46,36 @@ pub view CorrectionForm(batch: ShownBatch, verdict: Verdict, on.close) {
       <button type="button" on.click={on.close()}>"Cancel"</button>
       <button class="primary">"Save correction"</button>
     </VerdictFields>
+  </form>
+}
+
+pub view CracksForm(batch: ShownBatch, verdict: Verdict, on.close) {
+  live reference = batch.reference
+  var draft = Draft<Int>.of(batch.fired?.late_cracks else 0)
+
+  <form
+    edits={edit @draft}
+    key="{@reference.set_id} {@reference.number}"
+    on.submit={
+      await Server.sorting.record_cracks(@reference.set_id, @reference.number, form)
+      on.close()
+    }
+  >
+    <p class="muted">
+      "It was sorted into {outcomes(verdict.tally())}. Accepted tiles that have cracked since become "
+      "kiln losses, and don't lower the success rate. Enter how many in all, or 0 to remove them."
+    </p>
+    <Field
+      label="Tiles that cracked later"
+      inputmode="numeric"
+      value={edit @draft}
+      required
+      autocomplete="off"
+    />
+    <footer>
+      <button type="button" on.click={on.close()}>"Cancel"</button>
+      <button class="primary">"Save"</button>
+    </footer>
   </form>
 }
 

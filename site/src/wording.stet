@@ -33,6 +33,8 @@ pub fn outcomes(fired: Tally) -> Text {
   "{fired.accepted.with_commas()} accepted, {faults}, {losses}"
 }
 
+pub fn cracked_later(fired: Tally) -> Text { "{fired.late_cracks.with_commas()} cracked later" }
+
 pub fn is_active(set: SetSummary) -> Bool { set.status is :underway | :overdue }
 
 // What the apprentice should do now.
