@@ -38,6 +38,7 @@ type Request =
   | sort(Few, Few)
   | correct(Few, Few, Bool)  // and whether it has a remark
   | take_back
+  | crack(Few)            // one more than the late cracks, so that -1 is tried too
   | load(Few, Few?, Few)  // one less than the tiles, a second batch to load whole, and the firing
   | take_out
   | toggle_accident
@@ -56,7 +57,8 @@ data PlainBatch {
   number: Int,
   tiles: Int,
   details: Details = Details {},
-  fired: Tally? = none,
+  fired: Tally? = none,  // as it was sorted
+  late_cracks: Int = 0,
   has_remark: Bool = false,
   is_withdrawn: Bool = false,
   firing: Int? = none,
@@ -82,7 +84,7 @@ fn painter_of(set: Int) -> Int {
   if set == 2 { 1 } else { 0 }
 }
 
-test "the server agrees with a plain list of batches" (steps: Steps) {
+test "the server agrees with a plain list of batches" (steps: Steps, starts_cracked: Bool) {
   set_time_limit(2m)
   play(() => {
     (master, painters) = (signed_in("admin"), [joined("elif"), joined("can")])
@@ -92,7 +94,17 @@ test "the server agrees with a plain list of batches" (steps: Steps) {
     var model = List<PlainBatch>(), marks = List<Bool>()
     opening = List.filled_by(5, pick => Step { sender: :proper, request: :log(9), pick })
       + [Step { sender: :proper, request: :load(5, 4, 0), pick: 3 }]
-    for step in opening + steps { scene.take_step(edit model, edit marks, step) }
+    cracking: List<Step> = if starts_cracked {
+      [Request.sort(2, 1), Request.crack(3)].map(request => Step {
+        sender: :proper,
+        request,
+        pick: 0,
+      })
+    } else {
+      []
+    }
+
+    for step in opening + cracking + steps { scene.take_step(edit model, edit marks, step) }
 
     for set in 0..3 { scene.check_set(model, marks, set) }
     scene.check_kiln(model, marks)
@@ -232,6 +244,10 @@ fn Scene.send(self, client: TestClient, batch: PlainBatch, request: Request) -> 
       )
       client.post_call(Server.sorting.correct(set_id, number, change))
     }
+    :crack(count) => {
+      change = Edit.of(batch.late_cracks, count - 1)
+      client.post_call(Server.sorting.record_cracks(set_id, number, change))
+    }
     :take_out => client.post_call(Server.loading.take_out(seen))
     else => client.post_call(Server.sorting.take_back(seen))
   }
@@ -259,6 +275,7 @@ fn PlainBatch.divided(self, faults: Few, kiln_losses: Few) -> Tally {
 fn PlainBatch.apply(edit self, sender: Sender, request: Request) -> Bool {
   may_amend = @is_waiting() and sender is not :other_apprentice and @firing is none
   may_recount = @is_waiting() and sender is :master and @firing is not none
+  may_correct = sender is :master and @late_cracks == 0
   match (request, copy @fired) {
     (:amend(extra, details), _)
         if (may_amend and details.day is not :too_early)
@@ -276,17 +293,20 @@ fn PlainBatch.apply(edit self, sender: Sender, request: Request) -> Bool {
       @changes.push(:sorted(@divided(faults, lost)))
       @fired = @divided(faults, lost)
     }
-    (:correct(faults, lost, has_remark), some(was))
-        if sender is :master and faults + lost <= @tiles => {
+    (:correct(faults, lost, has_remark), some(was)) if may_correct and faults + lost <= @tiles => {
       if @divided(faults, lost) != was { @changes.push(:corrected(was, @divided(faults, lost))) }
       if @has_remark != has_remark { @changes.push(:remark_edited) }
       @fired = @divided(faults, lost)
       @has_remark = has_remark
     }
-    (:take_back, some(was)) if sender is :master => {
+    (:take_back, some(was)) if may_correct => {
       @changes.push(:taken_back(was))
       @fired = none
       @has_remark = false
+    }
+    (:crack(count), some(sorted)) if sender is :master and 0 <= count - 1 <= sorted.accepted => {
+      if count - 1 != @late_cracks { @changes.push(:cracked(@late_cracks, count - 1)) }
+      @late_cracks = count - 1
     }
     (:take_out, _) if may_recount => {
       @changes.push(:taken_out)
@@ -299,6 +319,16 @@ fn PlainBatch.apply(edit self, sender: Sender, request: Request) -> Bool {
 }
 
 fn total(batches: [PlainBatch]) -> Tally {
+  (sorted, late_cracks) = (as_sorted(batches), batches.sum(it => it.late_cracks))
+  Tally {
+    accepted: sorted.accepted - late_cracks,
+    faults: sorted.faults,
+    kiln_losses: sorted.kiln_losses + late_cracks,
+    late_cracks,
+  }
+}
+
+fn as_sorted(batches: [PlainBatch]) -> Tally {
   Tally {
     accepted: batches.sum(it => it.fired?.accepted else 0),
     faults: batches.sum(it => it.fired?.faults else 0),
@@ -329,6 +359,7 @@ fn Scene.check_set(self, model: [PlainBatch], marks: Marks, set: Int) {
   for i, batch in own {
     shown = detail.batches[i]
     expect shown.painting == painting_for(batch.tiles, batch.details)
+    expect shown.fired == batch.fired.map(_ => total([batch]))
     expect (shown.loaded_on is none) == (batch.firing is none)
     expect shown.accident
       == if is_accident(marks, batch) { some("Cut {batch.firing else never}") } else { none }
@@ -341,9 +372,10 @@ fn Scene.check_set(self, model: [PlainBatch], marks: Marks, set: Int) {
   }
 
   (here, waiting) = (total(own), own.filter(it => it.is_waiting()).sum(it => it.tiles))
-  there = total(model.filter(it => it.set != set and painter_of(it.set) == painter_of(set)))
+  judged = as_sorted(own)
+  there = as_sorted(model.filter(it => it.set != set and painter_of(it.set) == painter_of(set)))
   elsewhere = plain_rate(there.accepted, there.accepted + there.faults, 80, 20)
-  rate = max(plain_rate(here.accepted, here.accepted + here.faults, elsewhere, 20), 10)
+  rate = max(plain_rate(judged.accepted, judged.accepted + judged.faults, elsewhere, 20), 10)
   good_in_10_000 = rate * (100 - plain_kiln_loss(model, marks))
   var to_start = 0
   while (waiting + to_start) * good_in_10_000 < (target - here.accepted) * 10_000 { to_start += 1 }

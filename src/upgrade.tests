@@ -13,11 +13,12 @@ import ./accidents { fire_together, mark_accident }
 import ./account { signed_in }
 import ./batches { log_batch, painted }
 import ./kiln
+import ./late_cracks { record_cracks }
 import ./loading { load_kiln, part }
 import ./main { mail_settings }
 import ./people { invited }
 import ./roles { Role }
-import ./sets { assign_set, id_of, look_at_set, march, tulips }
+import ./sets { assign_set, id_of, look_at_set, march, summary_of, tulips }
 import ./sorting { verdict_of }
 import ./state
 import ./firings
@@ -118,6 +119,35 @@ fn save_hundred_batches() {
   }
 }
 
+// The oldest of 101 sorted batches is Elif's 60, sorted as 50, 0 and 10 for her set of 48. The
+// others are Can's, of 10 tiles that were all accepted.
+fn save_hundred_and_one_batches() {
+  with saved_state.Store = earlier.open(state.store_options) {
+    password = members.hash_password("a-password", earlier)
+    earlier.change(rules.no_caller(), (db, tx) => {
+      master = add_person(edit db, edit tx, "admin", "Head master", password)
+      members.set_role(edit tx, master, Role.head_master.rank(), members.allowed_by_app(), earlier)
+      elif = add_person(edit db, edit tx, "elif", "Elif", password)
+      can = add_person(edit db, edit tx, "can", "Can", password)
+      (hers, his, first_day) = (tx.new_id(), tx.new_id(), tx.now - 96h)
+      set = EarlierSet {
+        apprentice_id: elif,
+        master_id: master,
+        assigned_at: first_day,
+        terms: tulips(48),
+      }
+
+      db.sets.insert(hers, set)
+      db.sets.insert(his, EarlierSet { ..set, apprentice_id: can, terms: tulips(2_000) })
+
+      db.add_batch((copy hers, 1), sorted(verdict_of(50, 0, 10), master, first_day))
+      for number in 1..=100 {
+        db.add_batch((copy his, number), sorted(verdict_of(10, 0, 0), master, first_day + 24h))
+      }
+    })
+  }
+}
+
 fn sorted(verdict: Verdict, master_id: Str, at: Moment) -> EarlierBatch {
   stage = Stage.sorted(Sorting { verdict, master_id, at })
   EarlierBatch { painting: painted(verdict.tally().fired()), stage, revision: 1 }
@@ -146,6 +176,8 @@ fn either_release() -> u8 {
   if Env.args().is_empty() { return main.main() }
   if Env.args()[0] == "hundred" {
     save_hundred_batches() catch e { panic("{e}") }
+  } else if Env.args()[0] == "hundred-and-one" {
+    save_hundred_and_one_batches() catch e { panic("{e}") }
   } else {
     save_earlier_workshop() catch e { panic("{e}") }
   }
@@ -259,6 +291,22 @@ test "older batches are in no firing, and an accident brings the oldest back int
     mark_accident(master, 1, "Power cut")
     marked = master.send(Server.kiln.overview())
     expect marked.usual_loss == 9 and marked.bars[..4] == upgraded.bars
+  })
+}
+
+test "older batches have no late cracks, and recording some doesn't bring one into the last hundred"
+    with scenarios {
+  play_before_upgrade("hundred-and-one", () => {
+    start([])
+    (master, elif) = (signed_in("admin"), signed_in("elif"))
+    upgraded = elif.send(Server.sets.list())[0]
+    expect upgraded.fired == verdict_of(50, 0, 10).tally() and upgraded.status is :finished
+    expect signed_in("can").send(Server.sets.list())[0].plan.to_start == 1_000
+    expect master.send(Server.kiln.overview()).usual_loss == 0
+
+    record_cracks(master, upgraded.id, 0, 5)
+    expect master.send(Server.kiln.overview()).usual_loss == 0
+    expect summary_of(elif, upgraded.id).plan.to_start == 3
   })
 }
 
