@@ -93,6 +93,18 @@ pub fn Batch.tiles_waiting(self) -> Size {
   if @stage is :waiting { @painting.tiles } else { 0 }
 }
 
+// However many of a batch's tiles crack, they come off its set's count, and its painter's success
+// rate stays as it was. `others` is the rest of the batches in that set or rate.
+pub proof fn late_cracks_only_cost_tiles(sound: Batch, cracked: Batch, others: Tally) {
+  require sound.late_cracks == 0 and cracked.stage == sound.stage
+
+  claim if others.plus(sound.tally()) returns before
+      and others.plus(cracked.tally()) returns after {
+    after.accepted == before.accepted - cracked.late_cracks
+      and after.success_rate() == before.success_rate()
+  }
+}
+
 test "a sorted batch's outcomes have to add up to the number painted" {
   (day, accepted) = (time.date(Moment.epoch()), each(0..=10))
   verdict = Verdict { accepted, faults: 1, kiln_losses: 2 }

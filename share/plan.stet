@@ -78,6 +78,16 @@ pub proof fn kiln_losses_change_no_painting_rate(
   )
 }
 
+// Nor does it matter how many of the tiles that were accepted at sorting have cracked since.
+pub proof fn late_cracks_change_no_painting_rate(before: (Tally, Tally), after: (Tally, Tally)) {
+  require were_sorted_alike(before.0, after.0) and were_sorted_alike(before.1, after.1)
+  claim usual_painting_rate(before.0, before.1) == usual_painting_rate(after.0, after.1)
+}
+
+spec fn were_sorted_alike(a: Tally, b: Tally) -> Bool {
+  a.accepted + a.late_cracks == b.accepted + b.late_cracks and a.faults == b.faults
+}
+
 pub fn usual_kiln_loss(lost: Size, fired: Size) -> KilnLoss {
   require lost <= fired
   claim result == min(filled_out(lost, fired, 10, 50), 50)

@@ -6,7 +6,7 @@
 import calls { Edit, Seen }
 import time
 import server/backend { Tx }
-import ../share/batch { Painting, Verdict }
+import ../share/batch { Batch, Painting, Verdict }
 import ../share/calendar { workshop_day }
 import ../share/terms { Terms }
 import ./accidents
@@ -240,6 +240,7 @@ pub fn correct(
     == ((old db).saved_batch(asked) is some(was)
       and is_another_master(old db, old tx, asked)
       and was.stage is :sorted(by)
+      and was.late_cracks == 0
       and change.over(by.verdict) returns typed
       and typed.accepted + typed.faults + typed.kiln_losses == was.painting.tiles)
   claim if succeeds {
@@ -261,12 +262,41 @@ pub fn take_back(edit db: State, edit tx: Tx, seen: Seen<BatchRef>) {
     == ((old db).saved_batch(asked) is some(was)
       and is_another_master(old db, old tx, asked)
       and was.stage is :sorted(_)
+      and was.late_cracks == 0
       and was.revision == seen.value.revision)
   claim if succeeds { db.saved_batch(asked)?.stage == :waiting }
   claim db.saved_batch(asked)?.painting == (old db).saved_batch(asked)?.painting
   claim db.differs_only_in_batch(old db, asked)
 
   sorting.take_back(edit db, edit tx, seen)
+}
+
+pub fn record_cracks(
+  edit db: State,
+  edit tx: Tx,
+  set_id: Text,
+  number: Int,
+  change: Edit<Int>,
+) -> Int {
+  spec asked = (set_id, number)
+  claim succeeds
+    == ((old db).saved_batch(asked) is some(was)
+      and is_another_master(old db, old tx, asked)
+      and was.stage is :sorted(by)
+      and change.over(was.late_cracks) returns typed
+      and 0 <= typed <= by.verdict.accepted)
+  claim if succeeds {
+    (old db).saved_batch(asked) is some(was)
+      and db.saved_batch(asked) is some(now)
+      and result == change.over(was.late_cracks)
+      and now.late_cracks == result
+      and now == Batch { ..was, late_cracks: now.late_cracks, revision: now.revision }
+  }
+
+  claim if succeeds and (old db).saved_batch(asked)?.late_cracks == result { identical(db, old db) }
+  claim db.differs_only_in_batch(old db, asked)
+
+  sorting.record_cracks(edit db, edit tx, set_id, number, change)
 }
 
 // ## Firings
