@@ -1,6 +1,6 @@
 # Enough Tiles for the Kiln
 
-A web app for a Turkish ceramics cooperative, written in Stet. A master assigns an apprentice a set of good tiles in a motif. The apprentice logs each batch that they paint. A master loads batches into the kiln as a firing, splitting any that doesn't fit, and afterward sorts each into accepted tiles, painting faults and kiln losses. A firing that went wrong can be marked as an accident, so that it doesn't raise everyone's plan. The apprentice watches a wall of their motif fill up, and sees their success rate and how many more tiles to start. NOTES.md has the rules.
+A web app for a Turkish ceramics cooperative, written in Stet. A master assigns an apprentice a set of good tiles in a motif. The apprentice logs each batch that they paint. A master loads batches into the kiln as a firing, splitting any that doesn't fit, and afterward sorts each into accepted tiles, painting faults and kiln losses. A firing that went wrong can be marked as an accident, so that it doesn't raise everyone's plan. Accepted tiles that crack later on the shelf are recorded on their batch, and become kiln losses. The apprentice watches a wall of their motif fill up, and sees their success rate and how many more tiles to start. NOTES.md has the rules.
 
     ADMIN_EMAIL=you@example.com ADMIN_PASSWORD=… stet run --watch    # http://127.0.0.1:8081
     stet test
@@ -15,6 +15,7 @@ The proofs take Stet's store and sign-in on trust, and say nothing of a call tha
 
 **What may be saved** is proved for every mutation, including any that's added later, and is also checked as each change is saved (src/rules.stet and src/firing_rules.stet).
 - Only a master enters or changes a batch's outcomes, and never for their own tiles. The outcomes name the master who entered them, and a correction keeps the time of the sorting.
+- Only a master changes a batch's late cracks, and never for their own tiles. While it has any, and in the changes that add and remove them, it keeps its outcomes, the master who sorted it and the time of the sorting.
 - Only a master changes a set, and never their own. A set names who assigned it and when, stays with its apprentice, isn't given a due date that has passed, and isn't deleted if it has batches.
 - A new set's number is one more than its apprentice's highest, and never changes. No two of their sets share one. The server gives an older release's sets their numbers as it starts, which is the one change to a set that needs no master. That it numbers them all, oldest first, is only tested.
 - Only its apprentice logs a batch for a set, and only while it's open. The only other new batch is the rest of one that a master loads in part. A new batch awaits firing and has the set's next number. No batch is dated in the future, or given a day more than 30 days before its set was assigned, except that a rest keeps its batch's day.
@@ -29,20 +30,21 @@ The proofs take Stet's store and sign-in on trust, and say nothing of a call tha
 
 Those rules go by the caller's role. That only a head master makes someone a master is checked as each change is saved, but isn't proved.
 
-That a batch's outcomes add up is part of its type, so it's checked whenever a batch is made or read from the disk. So is that an accident's reason isn't blank or too long.
+That a batch's outcomes add up is part of its type, so it's checked whenever a batch is made or read from the disk. So is that only a sorted batch has late cracks, and no more than it had accepted, and that an accident's reason isn't blank or too long. That the outcomes still add up after late cracks is proved.
 
-**What's accepted** is proved for the fourteen mutations of sets, batches, outcomes and firings, and for renaming someone under People (src/requests.stet). Each succeeds just when it's valid, comes from someone who may make it, and is about what they last saw. It then saves what was asked, and touches no other set or batch, or for a renaming, no other name.
+**What's accepted** is proved for the fifteen mutations of sets, batches, outcomes, late cracks and firings, and for renaming someone under People (src/requests.stet). Each succeeds just when it's valid, comes from someone who may make it, and is about what they last saw. It then saves what was asked, and touches no other set or batch, or for a renaming, no other name.
 - A load also adds the rests of the batches that it splits, and leaves as many tiles awaiting firing as there were. That every rate and number to start then comes out the same is only tested, and so is what the master is told to mark on a new tray.
+- Recording late cracks changes nothing else in the batch, and saving the same number changes nothing at all.
 - Marking an accident, or removing the mark, changes no set or batch, and so no count of tiles or success rate.
 
 **The figures** are proved from the saved batches to the reply, for the three queries that send sets (src/figures.stet).
-- A set's accepted tiles, faults, kiln losses and waiting tiles are the totals of its saved batches. A withdrawn batch counts for nothing.
+- A set's accepted tiles, faults, kiln losses and waiting tiles are the totals of its saved batches, with their late cracks moved from the accepted tiles to the kiln losses. A withdrawn batch counts for nothing.
 - The list has each set that the caller may see, once, and no other.
-- Only accepted tiles count toward a set. It's finished, closed or overdue just when NOTES.md says so.
-- The painting rate is the one that NOTES.md gives, from the set and its painter's other sets. Adding kiln losses makes no difference to it.
-- The kiln's usual loss is the one that NOTES.md gives, from the last 100 sorted batches that aren't in an accident, and goes only by their sizes and kiln losses. That none of those is counted twice is only tested.
+- Only accepted tiles count toward a set, so a cracked one never does. It's finished, closed or overdue just when NOTES.md says so.
+- The painting rate is the one that NOTES.md gives, from the set and its painter's other sets. Neither adding kiln losses nor recording late cracks makes any difference to it.
+- The kiln's usual loss is the one that NOTES.md gives, from the last 100 sorted batches that aren't in an accident, and goes only by their sizes and kiln losses, including late cracks. That none of those is counted twice is only tested.
 - Given those two, the number to start is enough, and one fewer wouldn't be. It's never too few to finish, and it's 0 for a finished set.
-- The page works out success rates from those totals (share/tally.stet). A rate is the nearest percent, but only 0% or 100% if that's exact. Adding kiln losses makes no difference to it. It only falls if faults are added or accepted tiles are taken away, which includes correcting them to kiln losses. That the page passes the right totals, and shows the answer, is only tested.
+- The page works out success rates from those totals (share/tally.stet). A rate is the nearest percent, but only 0% or 100% if that's exact. Neither adding kiln losses nor recording late cracks makes any difference to it. It only falls if faults are added or tiles that were accepted at sorting are taken away, which includes correcting them to kiln losses. That the page passes the right totals, and shows the answer, is only tested.
 
 **Privacy** is proved for the seven queries that read sets, batches, history or firings, and the one for a person's own account (src/privacy.stet). An apprentice gets the same reply or refusal whatever anyone else's work is, so long as the kiln's usual loss is the same. Nor does it matter which firings their loaded batches are in, or anything about those but the reason for an accident. The reply also goes by no name but their own, and those of the people who assigned their sets or changed their batches. The proof says nothing of how long a reply takes, and a new query has to be added to it.
 - That no other reply gives a name away, including a mutation's or a new query's, is only tested, by trying every route in two workshops that differ in one name.
@@ -50,9 +52,9 @@ That a batch's outcomes add up is part of its type, so it's checked whenever a b
 - Asking access.stet to act on someone else's set or batch is proved to be refused just as if it didn't exist. That the mutations' replies give nothing else away is only tested, by playing a scene with and without the other person's work, and with a batch in two different firings.
 
 **Only tested:**
-- The names, dates, accidents and lists of batches in a reply, how the history describes each change and its author, the kiln's groups and chart, and a firing's totals. src/model.tests compares most of those with a plain list, after random requests.
+- The names, dates, accidents and lists of batches in a reply, with each batch's own figures, how the history describes each change and its author, the kiln's groups and chart, and a firing's totals. src/model.tests compares most of those with a plain list, after random requests.
 - Accounts, roles and invitations, and that a visitor sees nothing and can't join.
-- Starting on an earlier release's data, with sets that have no numbers, shared names, a day that's too early or batches from before firings (src/upgrade.tests).
+- Starting on an earlier release's data, with sets that have no numbers, shared names, a day that's too early or batches from before firings and late cracks (src/upgrade.tests).
 - That people can work at the same time, with a screen that's out of date, or through a lost reply or a crash.
 - Everything that the page shows, including that the longest names and motifs fit a window of 1,280 or 390 pixels.
 
@@ -62,7 +64,7 @@ That a batch's outcomes add up is part of its type, so it's checked whenever a b
 - site/ is the page, which starts in site/src/app.stet. It uses Stet's look, data tables, dialogs, menus, tabs and toasts. It leaves out the combobox, since a plain select holds a workshop's apprentices, and suits a phone better. Batches are chosen for a load from a plain list with checkboxes, and not a data table's selection, since each choice has a count of its own and has to keep the batch as it was when it was ticked.
 
 ## Putting it online
-Stet's pages are experimental. Run `stet accept` before a release if the saved types have changed. A release from before sets had numbers, or from before firings, won't start on data that has them, so back up before you upgrade from one.
+Stet's pages are experimental. Run `stet accept` before a release if the saved types have changed. A release from before sets had numbers, or from before firings or late cracks, won't start on data that has them, so back up before you upgrade from one.
 
 For a hosting service, run `stet release --verify --target x86_64-linux-gnu` and then `stet deploy docker`, which adds a Dockerfile and out/backup. Ship everything in out/, and give it these settings. `stet doc DEPLOY BACKUPS` has the rest.
 - HOST=0.0.0.0 serves other machines, and PORT is 8080 by default. HOSTS lists the names that people call it by, separated by commas, such as notes.example.com or a router's nas.lan or nas.fritz.box. The server refuses any other, apart from an address or a local name such as localhost.
