@@ -51,7 +51,7 @@ What's kept:
 - A closed set's waiting batches can still be corrected and sorted, and its tiles still count in its painter's overall rate.
 - A batch's late cracks are one number, which a master can change at any time, even in a closed set, and 0 removes it. Those tiles leave the accepted tiles and join the kiln losses of the batch, its set, its firing and its bar in the chart. They count in the usual loss as the batch's other kiln losses do.
 - Saving the same number of late cracks changes nothing. A save is refused if the number is no longer the one that the master saw, but not if it was changed and changed back.
-- A batch with late cracks says "5 cracked later", and who sorted it. Its remark is part of its outcomes, so that can't be changed either until the cracks are removed.
+- A batch with late cracks says "5 cracked later", and its set's screen names who sorted it even if there's no remark. Its remark is part of its outcomes, so that can't be changed either until the cracks are removed.
 - Each apprentice's sets are numbered separately: 1 for the first, and then one more than the highest that they have. So if their highest is deleted, which takes a set with no batches, its number is used again.
 - A set's number is shown beside its motif. A tray is marked with its painter's name, its set's number and its batch's, and the painter is told so after logging.
 - A set has 1 to 2,000 tiles, and a batch 1 to 1,000. A batch's number is never used again, even if it's withdrawn.
