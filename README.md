@@ -18,21 +18,27 @@ The proofs take Stet's store and sign-in on trust, and say nothing of a call tha
 - Only a master changes a batch's late cracks, and never for their own tiles. While it has any, and in the changes that add and remove them, it keeps its outcomes, the master who sorted it and the time of the sorting.
 - Only a master changes a set, and never their own. A set names who assigned it and when, stays with its apprentice, isn't given a due date that has passed, and isn't deleted if it has batches.
 - A new set's number is one more than its apprentice's highest, and never changes. No two of their sets share one. The server gives an older release's sets their numbers as it starts, which is the one change to a set that needs no master. That it numbers them all, oldest first, is only tested.
-- Only its apprentice logs a batch for a set, and only while it's open. The only other new batch is the rest of one that a master loads in part. A new batch awaits firing and has the set's next number. No batch is dated in the future, or given a day more than 30 days before its set was assigned, except that a rest keeps its batch's day.
+- Only its apprentice logs a batch for a set, and only while it's open. The only other new batch is the rest of one that a master loads in part. A new batch awaits firing and has the set's next number. No batch is dated in the future, or given a day more than 30 days before its set was assigned, except that the rest of a split batch keeps that batch's day.
 - Only its painter or a master changes a batch, and it's never deleted. It's only corrected or withdrawn while it awaits firing, and isn't recounted in the change that sorts it. Once it's withdrawn, it never changes.
 - Loading, splitting and taking out never make or lose a tile. A split batch and its rest add up to what it had, and keep its set, painter, day and note.
 - A batch is in one firing at most, and is only loaded or taken out while it's waiting. While it's in one, it keeps its day and note and isn't withdrawn, and only a master who didn't paint it changes it.
 - Only a master changes a firing. It has a number that was never used before, and keeps the day that it was first loaded. An accident names the master who last marked it, and when.
 - Each change to a batch is recorded with who made it and when. The history has nothing else, and is never altered.
-- An apprentice makes at most 500 changes to batches in a day. That the index which counts them goes by the right person and day is only tested.
+- An apprentice makes at most 500 changes to batches in a day. Counting them under the right person and day is only tested.
 - Only a master gives or changes a name, and never to one that someone else has. Which spellings count as the same name is only tested (src/spelling.stet).
-- A set's batches and history belong to its apprentice, who has a name. A firing exists just while it has batches. A new release also checks these, and that no sets share a number, of the data that it starts on. The other rules are about changes, so they say nothing of what an older release saved.
+- A set's batches and history belong to its apprentice, who has a name. A firing exists just while it has batches.
 
-Those rules go by the caller's role. That only a head master makes someone a master is checked as each change is saved, but isn't proved.
+When a new release starts, it checks the saved data against that last item, and that none of an apprentice's sets share a number. The other rules are about changes, so they say nothing of what an older release saved.
 
-That a batch's outcomes add up is part of its type, so it's checked whenever a batch is made or read from the disk. So is that only a sorted batch has late cracks, and no more than it had accepted, and that an accident's reason isn't blank or too long. That the outcomes still add up after late cracks is proved.
+The rules go by the caller's role. That only a head master makes someone a master is checked as each change is saved, but isn't proved.
 
-**What's accepted** is proved for the fifteen mutations of sets, batches, outcomes, late cracks and firings, and for renaming someone under People (src/requests.stet). Each succeeds just when it's valid, comes from someone who may make it, and is about what they last saw. It then saves what was asked, and touches no other set or batch, or for a renaming, no other name.
+Three more rules are part of the saved types, so they're checked whenever a batch or an accident is made or read from the disk.
+- A batch's outcomes add up to the number painted. That they still do after late cracks is proved.
+- Only a sorted batch has late cracks, and no more than it had accepted.
+- An accident's reason isn't blank or too long.
+
+**What's accepted** is proved for the fifteen mutations of sets, batches, outcomes, late cracks and firings, and for renaming someone under People (src/requests.stet). Each succeeds just when it's valid, comes from someone who may make it, and isn't out of date. It then saves what was asked, and touches no other set or batch, or for a renaming, no other name.
+- Sorting, taking back, withdrawing, loading and taking out are out of date after any change to the batch. An edit, or closing, reopening or deleting a set, only compares values with those that the caller saw, so it misses one that was changed and changed back. Recording late cracks compares only their number, even if the batch has been sorted again since.
 - A load also adds the rests of the batches that it splits, and leaves as many tiles awaiting firing as there were. That every rate and number to start then comes out the same is only tested, and so is what the master is told to mark on a new tray.
 - Recording late cracks changes nothing else in the batch, and saving the same number changes nothing at all.
 - Marking an accident, or removing the mark, changes no set or batch, and so no count of tiles or success rate.
@@ -41,15 +47,17 @@ That a batch's outcomes add up is part of its type, so it's checked whenever a b
 - A set's accepted tiles, faults, kiln losses and waiting tiles are the totals of its saved batches, with their late cracks moved from the accepted tiles to the kiln losses. A withdrawn batch counts for nothing.
 - The list has each set that the caller may see, once, and no other.
 - Only accepted tiles count toward a set, so a cracked one never does. It's finished, closed or overdue just when NOTES.md says so.
-- The painting rate is the one that NOTES.md gives, from the set and its painter's other sets. Neither adding kiln losses nor recording late cracks makes any difference to it.
-- The kiln's usual loss is the one that NOTES.md gives, from the last 100 sorted batches that aren't in an accident, and goes only by their sizes and kiln losses, including late cracks. That none of those is counted twice is only tested.
-- Given those two, the number to start is enough, and one fewer wouldn't be. It's never too few to finish, and it's 0 for a finished set.
-- The page works out success rates from those totals (share/tally.stet). A rate is the nearest percent, but only 0% or 100% if that's exact. Neither adding kiln losses nor recording late cracks makes any difference to it. It only falls if faults are added or tiles that were accepted at sorting are taken away, which includes correcting them to kiln losses. That the page passes the right totals, and shows the answer, is only tested.
+- The painting rate is the one that NOTES.md gives, from the set and its painter's other sets.
+- The kiln's usual loss is the one that NOTES.md gives, from the last 100 sorted batches that aren't in an accident, and goes only by their sizes and kiln losses, including late cracks. That no batch is counted twice is only tested.
+- The number to start is the fewest that would finish the set, with its waiting tiles, if they all came out at those two rates. It's 0 for a finished set. That the rates are a good forecast isn't proved, so a set may need more, even on average: a plan never assumes a painting rate under 10% or a kiln loss over 50%, and allows too little for late cracks if the painter also has faults.
+- The page works out success rates from those totals (share/tally.stet). A rate is the nearest percent, but only 0% or 100% if that's exact. It only falls if faults are added, or tiles that were accepted at sorting are taken away. That the page passes the right totals, and shows the answer, is only tested.
+- Neither adding kiln losses nor recording late cracks moves a success rate or a painting rate. But correcting accepted tiles to kiln losses can lower both.
 
-**Privacy** is proved for the seven queries that read sets, batches, history or firings, and the one for a person's own account (src/privacy.stet). An apprentice gets the same reply or refusal whatever anyone else's work is, so long as the kiln's usual loss is the same. Nor does it matter which firings their loaded batches are in, or anything about those but the reason for an accident. The reply also goes by no name but their own, and those of the people who assigned their sets or changed their batches. The proof says nothing of how long a reply takes, and a new query has to be added to it.
+**Privacy** is proved for the seven queries that read sets, batches, history or firings, and the one for a person's own account (src/privacy.stet). An apprentice gets the same reply or refusal whatever anyone else's work is, so long as the kiln's usual loss is the same. Nor does it matter which firings their loaded batches are in, or anything about those but the reason for an accident. No name affects the reply but their own, and those of the people who assigned their sets or changed their batches. The proof says nothing of how long a reply takes, and a new query has to be added to it.
+- The proof lets an apprentice see all that's saved in their own sets, batches and history. That the server puts nothing private there, such as a firing's number, is only tested.
 - That no other reply gives a name away, including a mutation's or a new query's, is only tested, by trying every route in two workshops that differ in one name.
 - The compiler checks that only src/state.stet and its parts, such as access.stet, can reach those tables, so a new query has to ask there. Only the rules, the indexes and two functions in access.stet can look inside a saved batch.
-- Asking access.stet to act on someone else's set or batch is proved to be refused just as if it didn't exist. That the mutations' replies give nothing else away is only tested, by playing a scene with and without the other person's work, and with a batch in two different firings.
+- It's proved that access.stet refuses an apprentice someone else's set or batch just as if it didn't exist. That the mutations' replies give nothing else away is only tested, by playing a scene with and without the other person's work, and with a batch in two different firings.
 
 **Only tested:**
 - The names, dates, accidents and lists of batches in a reply, with each batch's own figures, how the history describes each change and its author, the kiln's groups and chart, and a firing's totals. src/model.tests compares most of those with a plain list, after random requests.
