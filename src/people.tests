@@ -1,5 +1,5 @@
 import test_tabs { open_tab }
-import server/scenarios { TestClient, anonymous, checkpoint }
+import server/scenarios { TestClient, anonymous, checkpoint, consistently }
 import ./account { mailed_code, signed_in }
 import ./main { play }
 import ./people
@@ -75,5 +75,82 @@ test "an invitation isn't withdrawn from under a set" with scenarios {
     master.send(Server.sets.delete(look_at_set(master, set)))
     master.send(Server.people.withdraw(id))
     expect master.send(Server.people.list()).size == 1
+  })
+}
+
+// ## Inviting an address again
+
+const family = "family@example.com"
+
+test "a second person at an invited address is refused, and the first keeps her link and her set"
+    with scenarios {
+  play(() => {
+    (master, before_hers) = (signed_in("admin"), checkpoint())
+    master.send(Server.people.invite("Zeynep", family, :apprentice))
+    code = mailed_code("family", before_hers)
+    _ = master.send(Server.sets.assign(id_of(master, "family"), tulips(24)))
+
+    since = checkpoint()
+    second = Server.people.invite("Emre", each(family, "Family@Example.com"), :apprentice)
+    expect master.send(second) fails e
+      and e.message == "That address belongs to Zeynep, who is invited as an apprentice."
+    expect consistently(1m, () => since.outgoing_calls("MAIL").is_empty())
+
+    anonymous().send(Server.reset.set_password(code, "a-password"))
+    expect signed_in("family").send(Server.sets.list()).map(it => it.apprentice) == ["Zeynep"]
+    expect master.send(second) fails e
+      and e.message == "That address belongs to Zeynep, who has joined as an apprentice."
+  })
+}
+
+test "inviting her again in capitals sends a new link, and her name stays as it was"
+    with scenarios {
+  play(() => {
+    (master, before_first) = (signed_in("admin"), checkpoint())
+    master.send(Server.people.invite("Zeynep", family, :apprentice))
+    (first, since) = (mailed_code("family", before_first), checkpoint())
+    master.send(Server.people.invite("ZEYNEP", family, :apprentice))
+    second = mailed_code("family", since)
+
+    expect anonymous().send(Server.reset.set_password(first, "a-password")) fails e
+      and e.kind is :invalid
+    anonymous().send(Server.reset.set_password(second, "a-password"))
+    expect signed_in("family").send(Server.account.me()).name == "Zeynep"
+  })
+}
+
+test "a master who is invited again with the form's first role stays a master"
+    with scenarios, test_tabs {
+  play(() => {
+    (head, before_first) = (signed_in("admin"), checkpoint())
+    head.send(Server.people.invite("Hasan", "hasan@example.com", :master))
+    _ = mailed_code("hasan", before_first)
+
+    (tab, since) = (head.open_tab("/people"), checkpoint())
+    tab.type("Their name", "Hasan")
+    tab.type("Their email", "hasan@example.com")
+    tab.click("Invite")
+    expect tab.is_visible("That address belongs to Hasan, who is invited as a master.")
+    expect tab.is_visible("Master · hasan@example.com")
+
+    tab.type("Their role", "Master")
+    tab.click("Invite")
+    anonymous().send(Server.reset.set_password(mailed_code("hasan", since), "a-password"))
+    expect signed_in("hasan").send(Server.account.me()).is_master
+  })
+}
+
+test "the refusal also names the first head master, or someone who is disabled" with scenarios {
+  play(() => {
+    head = signed_in("admin")
+    expect head.send(Server.people.invite("Emre", "admin@example.com", :apprentice)) fails e
+      and e.message == "That address belongs to Head master, who has joined as a head master."
+
+    inviting = Server.people.invite("Zeynep", family, :apprentice)
+    head.send(inviting)
+    head.send(Server.people.set_disabled(id_of(head, "family"), true))
+    expect head.send(inviting) fails e
+      and e.message
+        == "That address belongs to Zeynep, who is invited as an apprentice. Their account is disabled."
   })
 }
