@@ -58,9 +58,9 @@ export mutation invite(_: Staff, name: UserName, email: Text, role: Role) -> Aft
   After(Invitation { name, email, role })
 }
 
-data Invitation { name: UserName, email: Text, role: Role }
+pub data Invitation { name: UserName, email: Text, role: Role }
 
-Invitation is backend.Change {
+pub Invitation is backend.Change {
   fn save(self, staff: Staff, edit db: State, edit tx: Tx) {
     if @role is not :apprentice { roles.check_at_least(staff.role, :head_master) }
     member = password_reset.invite(edit tx, @email, members.as_staff(staff), database)

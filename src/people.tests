@@ -1,5 +1,6 @@
+import tasks
 import test_tabs { open_tab }
-import server/scenarios { TestClient, anonymous, checkpoint, consistently }
+import server/scenarios { TestClient, anonymous, checkpoint, consistently, wait }
 import ./account { mailed_code, signed_in }
 import ./main { play }
 import ./people
@@ -152,5 +153,57 @@ test "the refusal also names the first head master, or someone who is disabled" 
     expect head.send(inviting) fails e
       and e.message
         == "That address belongs to Zeynep, who is invited as an apprentice. Their account is disabled."
+  })
+}
+
+test "however an address is invited again, everyone keeps their name, role and sets"
+    with scenarios {
+  set_time_limit(2m)
+  (her_role, has_joined, is_disabled) = (each(Role.all), each(false, true), each(false, true))
+  play(() => {
+    (head, start) = (signed_in("admin"), checkpoint())
+    head.send(Server.people.invite("Zeynep", family, :apprentice))
+    (id, code) = (id_of(head, "family"), mailed_code("family", start))
+    if has_joined {
+      anonymous().send(Server.reset.set_password(code, "a-password"))
+    }
+
+    _ = head.send(Server.sets.assign(id, tulips(24)))
+    head.send(Server.people.set_role(id, her_role))
+    if is_disabled { head.send(Server.people.set_disabled(id, true)) }
+    (everyone, sets) = (head.send(Server.people.list()), head.send(Server.sets.list()))
+
+    for name in ["Zeynep", "ZEY NEP", "Emre", "Head master"] {
+      for role in Role.all {
+        for email in [family, "FAMILY@example.com"] {
+          since = checkpoint()
+          reply = head.post_call(Server.people.invite(name, email, role))
+          wait(20s)
+          expect head.send(Server.people.list()) == everyone
+          expect head.send(Server.sets.list()) == sets
+
+          is_sent = name.starts_with("Z") and role == her_role and not (has_joined or is_disabled)
+          expect reply.status() == if is_sent { 200 } else { 400 }
+          expect since.outgoing_calls("MAIL").size == Int(is_sent)
+          expect is_sent or reply.text_at("message").contains("Zeynep")
+        }
+      }
+    }
+  })
+}
+
+test "of two people who are invited at one address at the same time, the first stays"
+    with scenarios {
+  play(() => {
+    (masters, names) = ([signed_in("admin"), invited("Usta", :master).0], ["Zeynep", "Emre"])
+    simulate(only: [], () => {
+      statuses = tasks.map_index(2, i => {
+        masters[i].post_call(Server.people.invite(names[i], family, :apprentice)).status()
+      })
+
+      expect statuses.sorted() == [200, 400]
+      listed = masters[0].send(Server.people.list()).filter(it => it.email == family)
+      expect listed.map(it => it.name) == [names[statuses.find(200) else never]]
+    })
   })
 }

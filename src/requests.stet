@@ -5,7 +5,7 @@
 // and not by the code.
 import calls { Edit, Seen }
 import time
-import server/backend { Tx }
+import server/backend { Staff, Tx }
 import ../share/batch { Batch, Painting, Verdict }
 import ../share/calendar { workshop_day }
 import ../share/terms { Terms }
@@ -17,6 +17,7 @@ import ./batches { BatchRef }
 import ./loading
 import ./loading { Loaded, Pick }
 import ./people
+import ./people { Invitation }
 import ./sets
 import ./sets { SetRef }
 import ./sorting
@@ -46,6 +47,21 @@ pub fn rename(edit db: State, edit tx: Tx, id: Text, change: Edit<UserName>) -> 
   }
 
   people.rename(edit db, edit tx, id, change)
+}
+
+// An invitation leaves alone everyone who's already listed.
+pub fn invite(invitation: Invitation, staff: Staff, edit db: State, edit tx: Tx) {
+  claim every id: Text {
+    (old db).names.row(id) is none or db.names.row(id) == (old db).names.row(id)
+  }
+
+  claim every given in tx.members.new_roles() {
+    (old db).names.row(given.id) is none or (old tx).members.new_roles().has(given)
+  }
+
+  claim every id: Text { db.saved_set(id) == (old db).saved_set(id) }
+
+  invitation.save(staff, edit db, edit tx)
 }
 
 // ## Sets
