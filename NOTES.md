@@ -10,6 +10,7 @@ Who may do what:
 - An apprentice learns no name but their own, and those of the masters who acted on their sets.
 - A master sees everyone's work. A visitor who hasn't signed in sees nothing.
 - Only a master adds someone, by inviting them. Nobody creates an account of their own.
+- Inviting never changes the name or role of anyone who's already listed, or gives their sets to someone else.
 - Only a master changes a name, and never to one that someone else has, even someone who is disabled or only invited. Nobody is invited under such a name either.
 - A master changes only their own name, and those of people whose accounts they may disable.
 - Only a master assigns, changes, closes or deletes a set, and never their own.
@@ -65,6 +66,7 @@ What's kept:
 - The history has a line for each thing that a save changed. It shows people by their present names, and says of each line whether it was the painter's doing or a master's. A loading, a taking out or a split is always a master's, and a split is shown on both batches. A change of late cracks has its own line, and isn't a correction. The history names no firing, and has no accidents.
 - A long name or motif wraps, on every screen. Only the reader's own name in the top bar is shortened.
 - Days are Türkiye's. A set can't be given a due date that has passed, and is overdue from the day after, unless it's finished or closed. That stops nothing.
-- People who shared a name before names had to differ keep it until a master changes it, and it stops nothing else. An invitation can be sent again under the name that it has.
+- People who shared a name before names had to differ keep it until a master changes it, and it stops nothing else.
+- Inviting an address again only sends a new link, and only with the name, as names are compared, and the role that it has. Anything else is refused, as is an address whose owner has joined or is disabled, and the message gives their name and role. Only a head master sends a master's invitation again.
 - Masters invite, rename and disable apprentices. Only a head master gives roles, or renames or disables another master.
 - A set is only assigned to an apprentice whose account isn't disabled. Their sets stay if they leave or become a master, and an invitation can't be withdrawn while it has one.

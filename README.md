@@ -43,6 +43,8 @@ Three more rules are part of the saved types, so they're checked whenever a batc
 - Recording late cracks changes nothing else in the batch, and saving the same number changes nothing at all.
 - Marking an accident, or removing the mark, changes no set or batch, and so no count of tiles or success rate.
 
+**An invitation** is proved to change no set, and neither the name nor the role of anyone who already has a name (src/requests.stet). When it's accepted, and whose link is mailed, is only tested.
+
 **The figures** are proved from the saved batches to the reply, for the three queries that send sets (src/figures.stet).
 - A set's accepted tiles, faults, kiln losses and waiting tiles are the totals of its saved batches, with their late cracks moved from the accepted tiles to the kiln losses. A withdrawn batch counts for nothing.
 - The list has each set that the caller may see, once, and no other.
@@ -61,7 +63,7 @@ Three more rules are part of the saved types, so they're checked whenever a batc
 
 **Only tested:**
 - The names, dates, accidents and lists of batches in a reply, with each batch's own figures, how the history describes each change and its author, the kiln's groups and chart, and a firing's totals. src/model.tests compares most of those with a plain list, after random requests.
-- Accounts, roles and invitations, and that a visitor sees nothing and can't join.
+- The rest of accounts, roles and invitations, and that a visitor sees nothing and can't join.
 - Starting on an earlier release's data, with sets that have no numbers, shared names, a day that's too early or batches from before firings and late cracks (src/upgrade.tests).
 - That people can work at the same time, with a screen that's out of date, or through a lost reply or a crash.
 - Everything that the page shows, including that the longest names and motifs fit a window of 1,280 or 390 pixels.

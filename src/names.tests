@@ -92,9 +92,9 @@ test "someone who is only invited holds their name, until the invitation is with
     second = Server.people.invite("Can", "other@example.com", :apprentice)
     expect master.send(second) fails e and e.message == taken
     expect master.send(Server.people.invite("Head master", "can@example.com", :apprentice)) fails e
-      and e.message == taken
+      and e.message == "That address belongs to Can, who is invited as an apprentice."
 
-    can = master.send(Server.people.list()).first_where(it => it.name == "CAN") else never
+    can = master.send(Server.people.list()).first_where(it => it.name == "Can") else never
     master.send(Server.people.withdraw(can.id))
     master.send(second)
   })
@@ -103,8 +103,11 @@ test "someone who is only invited holds their name, until the invitation is with
 test "a master can't rename another by inviting them again" {
   play(() => {
     signed_in("admin").send(Server.people.invite("Bo", "bo@example.com", :master))
-    again = Server.people.invite("Bora", "bo@example.com", :apprentice)
-    expect invited("Usta", :master).0.send(again) fails e and e.kind is :forbidden
+    (usta, _) = invited("Usta", :master)
+    expect usta.send(Server.people.invite("Bora", "bo@example.com", :apprentice)) fails e
+      and e.message == "That address belongs to Bo, who is invited as a master."
+    expect usta.send(Server.people.invite("Bo", "bo@example.com", :master)) fails e
+      and e.kind is :forbidden
   })
 }
 

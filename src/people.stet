@@ -13,6 +13,7 @@ import ./account { UserName }
 import ./account_mail
 import ./roles
 import ./roles { Role }
+import ./spelling { comparable }
 import ./state
 import ./state { database, State }
 
@@ -63,10 +64,35 @@ pub data Invitation { name: UserName, email: Text, role: Role }
 pub Invitation is backend.Change {
   fn save(self, staff: Staff, edit db: State, edit tx: Tx) {
     if @role is not :apprentice { roles.check_at_least(staff.role, :head_master) }
+    if tx.members.by_name(@email) is some(holder) {
+      @check_is_for(holder, account.name_of(db.names, holder.id))
+    }
+
     member = password_reset.invite(edit tx, @email, members.as_staff(staff), database)
+    if db.names.has(member.id) { return }  // They only get a new link.
     members.set_role(edit tx, member.id, @role.rank(), members.as_staff(staff), database)
     db.set_name(member.id, @name)
   }
+}
+
+// An address that's someone's is only invited again as that person, while they can still accept.
+fn Invitation.check_is_for(self, holder: members.Member, name: Str) {
+  role = roles.with_rank(holder.role)
+  can_accept = holder.invited and not holder.disabled
+  if can_accept and role == @role and comparable(name) == comparable(@name) { return }
+
+  standing = if holder.invited { "is invited" } else { "has joined" }
+  aside = if holder.disabled { " Their account is disabled." } else { "" }
+  fail calls.invalid(
+    "That address belongs to {name}, who {standing} as {with_article(role)}.{aside}",
+    field: "email",
+  )
+}
+
+table with_article(role: Role) -> Str {
+  :apprentice  => "an apprentice"
+  :master      => "a master"
+  :head_master => "a head master"
 }
 
 // Removes someone who hasn't accepted, which ends their link and frees their address.

@@ -431,7 +431,7 @@ pub fn State.remove_set(edit self, id: Str) -> Bool {
   true
 }
 
-// Someone who already shares their name can keep it, as when they're invited again.
+// Someone who already shares their name can keep it.
 pub fn State.set_name(edit self, id: Str, name: UserName) {
   if @names.get(id) == name { return }
   if @is_name_taken(name, id) { fail calls.invalid("That name is taken.") }
