@@ -11,7 +11,7 @@ import ../share/batch { Painting, Sorting, Stage, Verdict }
 import ../share/terms { Terms }
 import ./accidents { fire_together, mark_accident }
 import ./account { signed_in }
-import ./batches { log_batch, painted }
+import ./batches { log_batch, look_at, painted }
 import ./kiln
 import ./late_cracks { record_cracks }
 import ./loading { load_kiln, part }
@@ -21,6 +21,7 @@ import ./roles { Role }
 import ./sets { assign_set, id_of, look_at_set, march, summary_of, tulips }
 import ./sorting { verdict_of }
 import ./state
+import ./taken_back { sorted_before }
 import ./firings
 
 data EarlierSet {
@@ -148,6 +149,33 @@ fn save_hundred_and_one_batches() {
   }
 }
 
+// Can's only batch, of 20, was sorted as 5, 15 and 0, and then taken back.
+fn save_taken_back_batch() {
+  with saved_state.Store = earlier.open(state.store_options) {
+    password = members.hash_password("a-password", earlier)
+    earlier.change(rules.no_caller(), (db, tx) => {
+      master = add_person(edit db, edit tx, "admin", "Head master", password)
+      members.set_role(edit tx, master, Role.head_master.rank(), members.allowed_by_app(), earlier)
+      (can, id) = (add_person(edit db, edit tx, "can", "Can", password), tx.new_id())
+      db.sets.insert(id, EarlierSet {
+        apprentice_id: can,
+        master_id: master,
+        assigned_at: tx.now,
+        terms: tulips(48),
+      })
+
+      logged = EarlierBatch { painting: painted(20), revision: 1 }
+      db.add_batch((copy id, 1), logged)
+      for i, later in [sorted(verdict_of(5, 15, 0), master, tx.now), logged] {
+        batch = EarlierBatch { ..later, revision: 2 + i }
+        version = EarlierVersion { batch, by: master, at: tx.now }
+        db.history.insert((copy id, 1, batch.revision), Private(can, version))
+        db.batches.put((copy id, 1), Private(can, batch))
+      }
+    })
+  }
+}
+
 fn sorted(verdict: Verdict, master_id: Str, at: Moment) -> EarlierBatch {
   stage = Stage.sorted(Sorting { verdict, master_id, at })
   EarlierBatch { painting: painted(verdict.tally().fired()), stage, revision: 1 }
@@ -178,6 +206,8 @@ fn either_release() -> u8 {
     save_hundred_batches() catch e { panic("{e}") }
   } else if Env.args()[0] == "hundred-and-one" {
     save_hundred_and_one_batches() catch e { panic("{e}") }
+  } else if Env.args()[0] == "taken-back" {
+    save_taken_back_batch() catch e { panic("{e}") }
   } else {
     save_earlier_workshop() catch e { panic("{e}") }
   }
@@ -307,6 +337,23 @@ test "older batches have no late cracks, and recording some doesn't bring one in
     record_cracks(master, upgraded.id, 0, 5)
     expect master.send(Server.kiln.overview()).usual_loss == 0
     expect summary_of(elif, upgraded.id).plan.to_start == 3
+  })
+}
+
+test "a painter can't withdraw a batch that an older release took back, or its rest"
+    with scenarios {
+  play_before_upgrade("taken-back", () => {
+    start([])
+    (master, can) = (signed_in("admin"), signed_in("can"))
+    set = can.send(Server.sets.list())[0].id
+    expect can.send(Server.batches.withdraw(look_at(can, set, 1))) fails e
+      and e.message == sorted_before
+
+    _ = load_kiln(master, [part(master, set, 1, 5)])
+    withdrawing = Server.batches.withdraw(look_at(can, set, 2))
+    expect can.send(withdrawing) fails e and e.message == sorted_before
+    master.send(withdrawing)
+    expect summary_of(can, set).waiting == 5
   })
 }
 
