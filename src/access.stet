@@ -253,6 +253,12 @@ pub fn State.history_of(self, caller: Caller, set_id: Str) -> List<(Int, Version
   claim if fails reason { identical(reason, no_such_set()) }
 
   _ = @set_to_see(caller, set_id)
+  @open_history(caller, set_id)
+}
+
+fn State.open_history(self, caller: Caller, set_id: Str) -> List<(Int, Version)> {
+  claim identical(result, @saved_history(set_id))
+
   rows = @history.all().under(set_id).to_list()
   prove every j in 0..rows.size {
     every i in 0..j { rows[i].0 < rows[j].0 }

@@ -145,6 +145,20 @@ fn batches_amended_while_waiting(before: State, after: State) -> Bool {
   })
 }
 
+// Loading part of a batch isn't a correction, and `moves_keep_tiles` says what that may change.
+fn painters_leave_once_sorted_batches(before: State, after: State, tx: saved_state.Tx) -> Bool {
+  after.batches.all_changes(before.batches, (key, old_row, new_row) => {
+    (some(was), some(now)) = (old_row, new_row) else return true
+    is_corrected =
+      inside(now).painting != inside(was).painting and inside(now).loading == inside(was).loading
+    if was.owner != tx.user_id or not (is_corrected or inside(now).stage is :withdrawn) {
+      return true
+    }
+
+    not once_sorted_in(before.open_history(writer(tx), key.0)).has(key.1)
+  })
+}
+
 fn new_batches_wait_in_turn(before: State, after: State) -> Bool {
   after.batches.all_changes(before.batches, (key, old_row, new_row) => {
     (none, some(row)) = (old_row, new_row) else return true

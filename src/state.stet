@@ -83,6 +83,35 @@ pub VersionIndexes is store.Indexes<VersionKey, Private<Version>> {
   }
 }
 
+// Which of a set's batches have ever been sorted, or were split from one of those afterward.
+// `history` is in the order that its table has, so a batch comes before any rest of it.
+fn once_sorted_in(history: [(Int, Version)]) -> Set<Int> {
+  claim every (number, version) in history {
+    if version.batch.stage is :sorted(_) { result.has(number) }
+  }
+
+  claim every number: Int {
+    if result.has(number) {
+      any (other, version) in history {
+        (other == number and version.batch.stage is :sorted(_))
+          or (result.has(other) and version.batch.loading?.rest == number)
+      }
+    }
+  }
+
+  var once_sorted = Set<Int>(), rests = Set<Int>()
+  for (number, version) in history {
+    if version.batch.stage is :sorted(_) { once_sorted.add(number) }
+
+    // A batch names its rest for as long as it's loaded, but was split when it first did so.
+    rest = version.batch.loading?.rest else continue
+    is_split_here = rests.add(rest)
+    if is_split_here and once_sorted.has(number) { once_sorted.add(rest) }
+  }
+
+  once_sorted
+}
+
 pub type Reason = Text where not it.is_blank() and it.char_count() <= 500
 
 // `master_id` gave the reason as it stands, and `at` is when.
@@ -246,6 +275,12 @@ pub State is saved_state.Stored {
       batches_amended_while_waiting(before, after),
     )
     proved require amended_in_time
+
+    faults_stay = tx.keeps_rule(
+      "once a batch has been sorted, its painter doesn't correct or withdraw it",
+      painters_leave_once_sorted_batches(before, after, tx),
+    )
+    proved require faults_stay
 
     starts_waiting = tx.keeps_rule(
       "a new batch awaits firing, and has its set's next number",

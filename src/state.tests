@@ -1,6 +1,12 @@
 // These tests break each rule on purpose. The mutations never do, so nothing else would notice if
 // one were weakened or removed.
+import calls { Seen }
 import ../share/batch { Painting, Stage, Verdict }
+import ./batches
+import ./batches { BatchRef }
+import ./loading
+import ./loading { Pick }
+import ./sorting
 import ./sets { march, tulips }
 
 const today = march(1).start_of_day()
@@ -246,6 +252,28 @@ test "a batch is only corrected or withdrawn while it awaits firing" {
   )
   expect broken_by_saving("usta", :master, ("lale", number), changed)
     == "a batch is only corrected or withdrawn while it awaits firing"
+}
+
+test "once a batch has been sorted, its painter doesn't correct or withdraw it" {
+  var before = sample_state()
+  taken_back = Batch { ..waiting, revision: 1 }
+  before.save_batch(tx_of("usta", :master), ("lale", 2), "elif", taken_back)
+
+  (user_id, role) = each(("elif", Role.apprentice), ("elif", Role.master), ("usta", Role.master))
+  noted = Batch { painting: Painting { ..waiting.painting, note: "Top rack" } }
+  var after = copy before, tx = tx_of(user_id, role)
+  after.save_batch(tx, ("lale", 2), "elif", Batch {
+    ..each(recounted, noted, withdrawn),
+    revision: 2,
+  })
+
+  saved_state.run_rules(before, after, edit tx)
+  expect (tx.broken_rule?.text() else "")
+    == if user_id == "elif" {
+      "once a batch has been sorted, its painter doesn't correct or withdraw it"
+    } else {
+      ""
+    }
 }
 
 test "a new batch awaits firing, and has its set's next number" {
@@ -543,4 +571,57 @@ test "a firing exists just while it has batches" {
   expect broken_by("usta", :master, db => db.firings.remove(1)) == rule
   expect broken_by("usta", :master, db => db.move(("older", 1), waiting, none)) == rule
   expect broken_by("usta", :master, db => db.move(("lale", 1), loaded(waiting), 2)) == rule
+}
+
+// ## Batches that have been sorted before
+
+// What a master does to one of the batches so far. Each leaves it waiting, and in no firing.
+type Round = split | sort_and_take_back | split_and_sort_in_firing
+
+// The model has too few runs to get far down a chain of rests, so this calls the mutations
+// directly.
+test "a painter withdraws just the batches whose tiles were never sorted" (
+  rounds: List<(u8, Round)>,
+) {
+  var db = State {}, tx = tx_of("usta", :master)
+  db.names.insert("elif", "Elif Kaya")
+  db.sets.insert("lale", set_for("elif"))
+  _ = db.add_batch(tx_of("elif", :apprentice), "lale", Painting { tiles: 1_000, day: march(1) })
+
+  var was_sorted: List<Bool> = [false]
+  for (pick, round) in rounds[..min(rounds.size, 9)] {
+    number = 1 + pick % was_sorted.size
+    var tiles = db.batch_to_act_on(writer(tx), ("lale", number), :load_batch).1.painting.tiles
+    if round is not :sort_and_take_back {
+      tiles = tiles / 2
+      _ = loading.load(edit db, edit tx, [Pick { seen: db.seen(number).value, tiles }], none)
+      was_sorted.push(was_sorted[number - 1])
+    }
+
+    if round is not :split {
+      sorting.sort(edit db, edit tx, db.seen(number), Verdict { accepted: 0, faults: tiles })
+      sorting.take_back(edit db, edit tx, db.seen(number))
+      was_sorted[number - 1] = true
+    }
+
+    if round is not :sort_and_take_back { loading.take_out(edit db, edit tx, db.seen(number)) }
+  }
+
+  for i, is_barred in was_sorted {
+    expect db.lets_withdraw("usta", :master, 1 + i)
+    for role in Role.all {
+      expect db.lets_withdraw("elif", role, 1 + i) == not is_barred
+    }
+  }
+}
+
+fn State.seen(self, number: Int) -> Seen<BatchRef> {
+  row = @batches.get(("lale", number)) else never
+  Seen.of(BatchRef { set_id: "lale", number, revision: inside(row).revision })
+}
+
+fn State.lets_withdraw(self, user_id: Str, role: Role, number: Int) -> Bool {
+  var db = copy self, tx = tx_of(user_id, role)
+  batches.withdraw(edit db, edit tx, @seen(number)) catch _ { return false }
+  true
 }
