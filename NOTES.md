@@ -18,6 +18,7 @@ Who may do what:
 - Only a master enters, corrects or takes back a batch's outcomes, and never for tiles that they painted themselves.
 - Only a master records late cracks, and never for tiles that they painted themselves.
 - Only its painter or a master corrects or withdraws a batch, and only while it awaits firing. A withdrawn batch never changes again.
+- Once a batch has been sorted, its painter never corrects or withdraws it, even if its outcomes are taken back or they've become a master. That covers any rest that's split from it afterward, and the rests of those, but not one that was split off before. It doesn't stop a master from loading their own.
 - Only a master changes a firing, or a batch that's in one. Such a batch keeps its day and note, and isn't withdrawn. Its painter can't change it at all. If they've become a master they can load it, but another master has to recount it or take it out.
 
 What the numbers mean:

@@ -20,6 +20,7 @@ The proofs take Stet's store and sign-in on trust, and say nothing of a call tha
 - A new set's number is one more than its apprentice's highest, and never changes. No two of their sets share one. The server gives an older release's sets their numbers as it starts, which is the one change to a set that needs no master. That it numbers them all, oldest first, is only tested.
 - Only its apprentice logs a batch for a set, and only while it's open. The only other new batch is the rest of one that a master loads in part. A new batch awaits firing and has the set's next number. No batch is dated in the future, or given a day more than 30 days before its set was assigned, except that the rest of a split batch keeps that batch's day.
 - Only its painter or a master changes a batch, and it's never deleted. It's only corrected or withdrawn while it awaits firing, and isn't recounted in the change that sorts it. Once it's withdrawn, it never changes.
+- A painter never corrects or withdraws a batch whose history has a sorting, or a rest that was found to be split from such a batch afterward. Finding those rests is only tested.
 - Loading, splitting and taking out never make or lose a tile. A split batch and its rest add up to what it had, and keep its set, painter, day and note.
 - A batch is in one firing at most, and is only loaded or taken out while it's waiting. While it's in one, it keeps its day and note and isn't withdrawn, and only a master who didn't paint it changes it.
 - Only a master changes a firing. It has a number that was never used before, and keeps the day that it was first loaded. An accident names the master who last marked it, and when.
@@ -64,7 +65,7 @@ Three more rules are part of the saved types, so they're checked whenever a batc
 **Only tested:**
 - The names, dates, accidents and lists of batches in a reply, with each batch's own figures, how the history describes each change and its author, the kiln's groups and chart, and a firing's totals. src/model.tests compares most of those with a plain list, after random requests.
 - The rest of accounts, roles and invitations, and that a visitor sees nothing and can't join.
-- Starting on an earlier release's data, with sets that have no numbers, shared names, a day that's too early or batches from before firings and late cracks (src/upgrade.tests).
+- Starting on an earlier release's data, with sets that have no numbers, shared names, a day that's too early, a batch that was taken back or batches from before firings and late cracks (src/upgrade.tests).
 - That people can work at the same time, with a screen that's out of date, or through a lost reply or a crash.
 - Everything that the page shows, including that the longest names and motifs fit a window of 1,280 or 390 pixels.
 

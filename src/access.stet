@@ -92,6 +92,21 @@ pub fn State.batch_to_act_on(self, caller: Caller, key: BatchKey, action: Action
   (copy row.owner, copy batch)
 }
 
+// The batches of a painter's set that the caller can't correct or withdraw, even as a master,
+// since that could erase their own faults.
+pub fn State.batches_barred_to(self, caller: Caller, painter_id: Str, set_id: Str) -> Set<Int> {
+  if caller.id != painter_id { return Set() }
+  once_sorted_in(@open_history(caller, set_id))
+}
+
+pub fn State.check_not_barred(self, caller: Caller, painter_id: Str, key: BatchKey) {
+  if @batches_barred_to(caller, painter_id, key.0).has(key.1) {
+    fail calls.forbidden(
+      "These tiles have been sorted before, so only a master who didn't paint them can change this batch."
+    )
+  }
+}
+
 fn no_such_batch() -> calls.CallError { calls.not_found("There's no such batch.") }
 
 // How many times the caller has logged or changed a batch today.

@@ -112,6 +112,7 @@ export mutation amend(
   painting = change.over(batch.painting)
   is_recount = painting == (Painting { ..batch.painting, tiles: painting.tiles })
   check_if_loaded(tx, painter_id, batch, is_recount)
+  db.check_not_barred(state.writer(tx), painter_id, key)
   check_not_ahead(painting, tx.now)
 
   // A batch that an older release saved can be changed in other ways, and keep its day.
@@ -133,6 +134,7 @@ export mutation withdraw(edit db: State, edit tx: Tx, seen: Seen<BatchRef>) {
   (painter_id, batch) = db.batch_to_act_on(state.writer(tx), key, :amend_batch)
   check_waiting(batch)
   check_if_loaded(tx, painter_id, batch, is_recount: false)
+  db.check_not_barred(state.writer(tx), painter_id, key)
   check_unchanged(seen, batch)
   db.check_daily_limit(tx)
   db.save_batch(tx, key, painter_id, Batch { ..batch, stage: :withdrawn })

@@ -57,7 +57,7 @@ data PlainBatch {
   number: Int,
   tiles: Int,
   details: Details = Details {},
-  fired: Tally? = none,  // as it was sorted
+  fired: Tally? = none,           // as it was sorted
   was_ever_sorted: Bool = false,  // A rest starts out with its batch's.
   late_cracks: Int = 0,
   has_remark: Bool = false,

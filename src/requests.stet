@@ -138,8 +138,8 @@ pub fn delete(edit db: State, edit tx: Tx, seen: Seen<SetRef>) {
 
 // ## Batches
 
-spec fn is_painter_or_master(db: State, tx: Tx, key: BatchKey) -> Bool {
-  tx.role >= 1 or db.painter_of(key) == tx.user_id
+spec fn may_amend(db: State, tx: Tx, key: BatchKey) -> Bool {
+  if db.painter_of(key) == tx.user_id { not db.was_once_sorted(key) } else { tx.role >= 1 }
 }
 
 spec fn is_within_daily_limit(db: State, tx: Tx) -> Bool {
@@ -179,7 +179,7 @@ pub fn amend(
   spec asked = (set_id, number)
   claim succeeds
     == ((old db).saved_batch(asked) is some(was)
-      and is_painter_or_master(old db, old tx, asked)
+      and may_amend(old db, old tx, asked)
       and was.stage is :waiting
       and change.over(was.painting) returns typed
       and (was.loading is none
@@ -209,7 +209,7 @@ pub fn withdraw(edit db: State, edit tx: Tx, seen: Seen<BatchRef>) {
   spec asked = (seen.value.set_id, seen.value.number)
   claim succeeds
     == ((old db).saved_batch(asked) is some(was)
-      and is_painter_or_master(old db, old tx, asked)
+      and may_amend(old db, old tx, asked)
       and was.stage is :waiting
       and was.loading is none
       and was.revision == seen.value.revision

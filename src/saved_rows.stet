@@ -56,6 +56,11 @@ pub spec fn State.has_batches(self, set_id: Str) -> Bool { @batches.count_in(:un
 
 pub spec fn State.painter_of(self, key: BatchKey) -> Text? { @batches.row(key)?.owner }
 
+pub spec fn State.was_once_sorted(self, key: BatchKey) -> Bool {
+  history = @saved_history(key.0)
+  history.size <= Size.max_items() and once_sorted_in(history).has(key.1)  // No real one is longer.
+}
+
 pub spec fn State.saved_firing(self, number: Int) -> Firing? { @firings.row(number) }
 
 pub spec fn State.firing_of(self, key: BatchKey) -> Int? { @places.row(key)?.firing }

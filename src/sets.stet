@@ -61,6 +61,7 @@ pub data SetDetail {
   is_closed: Bool,
   batches: List<ShownBatch>,  // in the order of their numbers, which have no gaps
   allowed: List<Action>,
+  barred: Set<Int>,  // the batches that the caller can't correct or withdraw all the same
 }
 
 export query one(user: User, db: State, now: Now, id: Text) -> SetDetail {
@@ -81,6 +82,7 @@ export query one(user: User, db: State, now: Now, id: Text) -> SetDetail {
     batches: db.batches_of(caller, id)
       .map(((number, batch)) => batches.shown(db, caller, (copy id, number), batch)),
     allowed: Action.all.filter(action => caller.may(action, set.apprentice_id)),
+    barred: db.batches_barred_to(caller, set.apprentice_id, id),
   }
 }
 

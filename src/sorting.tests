@@ -80,7 +80,8 @@ test "a sorted batch can't be recounted or withdrawn until its outcomes are take
       and e.message == refusal
 
     master.send(Server.sorting.take_back(look_at(master, set, 1)))
-    _ = elif.send(recounting)
+    expect elif.send(recounting) fails e and e.kind is :forbidden
+    _ = master.send(recounting)
     expect summary_of(elif, set).waiting == 2 and summary_of(elif, set).fired == Tally {}
   })
 }

@@ -48,7 +48,7 @@ pub view BatchMenu(batch: ShownBatch, name: Text, allowed: List<Action>, on.open
   }
 
   fn take_out() {
-    detail = "It will wait to be loaded again, and its painter can change it. A firing that's left empty disappears."
+    detail = "It will wait to be loaded again, and its painter can change it if it has never been sorted. A firing that's left empty disappears."
     if await dialog.confirm("Take {name} out of its firing?", detail, accept: "Take out") {
       await Server.loading.take_out(@decision.seen)
     }

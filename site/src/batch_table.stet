@@ -5,6 +5,7 @@ import time
 import extra/data_table
 import ../../src/batches { ShownBatch }
 import ../../src/sets { SetDetail }
+import ../../src/state { Action }
 import ./batch_actions { BatchDialog, BatchForm, BatchMenu }
 import ./drawings { OutcomeBar, OutcomeKey }
 import ./wording { cracked_later }
@@ -34,6 +35,10 @@ fn line_for(batch: ShownBatch) -> Line {
   }
 }
 
+fn allowed_for(detail: SetDetail, number: Int) -> List<Action> {
+  detail.allowed.filter(action => action is not :amend_batch or not detail.barred.has(number))
+}
+
 pub view BatchTable(detail: SetDetail) {
   live columns = [
     data_table.column("number", "Batch"),
@@ -61,7 +66,7 @@ pub view BatchTable(detail: SetDetail) {
         "actions" => <BatchMenu
           batch={batch}
           name="batch {line.number}"
-          allowed={detail.allowed}
+          allowed={allowed_for(detail, line.number)}
           on.open={@open_form = (line.number, value)}
         />
         else => "{@table.cell_text(line, field)}"
