@@ -341,3 +341,48 @@ test "a form that was opened before another master saved doesn't undo their numb
     expect tab.is_visible(css("dialog")) and scene.figures()[..2] == [43, 17]
   })
 }
+
+// ## Faulty tiles crack too
+
+test "after late cracks in a batch with faults, a plan asks for enough" {
+  play(() => {
+    (head, elif, can) = (signed_in("admin"), joined("Elif"), joined("Can"))
+    (hers, his) = (assign_set(head, elif, 1_000), assign_set(head, can, 100))
+    scene = Scene { head, hasan: head, elif, can, hers, his }
+    _ = fire_together(head, elif, hers, [verdict_of(800, 200, 0)])
+    expect scene.figures() == [800, 0, 250, 0, 125]
+
+    record_cracks(head, hers, 0, 200)
+    expect scene.figures() == [600, 200, 667, 25, 167]
+    fired = Tally { accepted: 600, faults: 200, kiln_losses: 200, late_cracks: 200 }
+    detail = elif.send(Server.sets.one(hers))
+    expect detail.summary.fired.success_rate() == 80 and detail.summary.odds.painting_rate == 80
+    expect detail.batches[0].fired == fired
+      and head.send(Server.firings.one(1)).summary.fired == fired
+
+    kiln = head.open_tab("/kiln")
+    expect kiln.texts(css("aside h2")) == ["Usual kiln loss: 25%"]
+    expect kiln.has_text(css("aside"), "The usual loss allows for faulty tiles that crack later")
+    expect kiln.has_text(css(".losses"), "200 of 1000")
+
+    mark_accident(head, 1, "Power cut")
+    expect scene.figures() == [600, 200, 556, 10, 139]
+  })
+}
+
+test "the faulty tiles that count as lost come from everyone's totals, rounded down" {
+  play(() => {
+    (head, elif, can) = (signed_in("admin"), joined("Elif"), joined("Can"))
+    (hers, his) = (assign_set(head, elif, 48), assign_set(head, can, 100))
+    scene = Scene { head, hasan: head, elif, can, hers, his }
+    fire(head, elif, hers, verdict_of(40, 15, 5))
+    fire(head, can, his, verdict_of(10, 20, 10))
+    expect head.send(Server.kiln.overview()).usual_loss == 15
+
+    // 35 × 7 ÷ 50 is 4.9, so 15 + 7 + 4 of the 100 are lost.
+    record_cracks(head, hers, 0, 7)
+    expect scene.figures() == [33, 12, 28, 26, 369]
+    expect summary_of(elif, hers).fired.success_rate() == 73
+    expect summary_of(can, his).fired.success_rate() == 33
+  })
+}
