@@ -42,6 +42,18 @@ pub spec fn painting_rate_for(
   max(filled_out(accepted, accepted + faults, elsewhere, 20), 10)
 }
 
+// A plan takes off the kiln's loss, and then the painter's faults. For that to leave the tiles that
+// really came good, this many have to count as surviving the kiln: the fewest that would give those
+// at the success rate. `accepted` is as it was at sorting.
+pub spec fn survivors(accepted: Int, faults: Int, late_cracks: Int) -> Int {
+  claim if 0 <= late_cracks <= accepted and accepted > 0 and faults >= 0 {
+    (result - 1) * accepted < (accepted - late_cracks) * (accepted + faults) <= result * accepted
+  }
+
+  if accepted == 0 { return faults }
+  ((accepted - late_cracks) * (accepted + faults) + accepted - 1) / accepted
+}
+
 // Goes by this set's own success rate, once enough of its tiles have been judged. Until then it
 // leans on the painter's other sets.
 pub fn usual_painting_rate(this_set: Tally, other_sets: Tally) -> PaintingRate {

@@ -297,7 +297,10 @@ pub fn State.workshop_kiln_loss(self) -> KilnLoss {
   keys = @latest_sorted()
   var recent = Tally {}
   for done, key in keys {
-    invariant recent.kiln_losses == @lost_in(keys[..done])
+    invariant recent.accepted + recent.late_cracks == @accepted_in(keys[..done])
+    invariant recent.faults == @faults_in(keys[..done])
+    invariant recent.late_cracks == @cracked_in(keys[..done])
+    invariant recent.late_cracks <= recent.kiln_losses
     invariant recent.accepted + recent.faults + recent.kiln_losses == @painted_in(keys[..done])
 
     row = @batches.get(key) else never

@@ -349,8 +349,11 @@ fn plain_rate(part: Int, whole: Int, guess: Int, enough: Int) -> Int {
 }
 
 fn plain_kiln_loss(model: [PlainBatch], marks: Marks) -> Int {
-  fired = total(model.filter(it => not is_accident(marks, it)))
-  min(plain_rate(fired.kiln_losses, fired.accepted + fired.faults + fired.kiln_losses, 10, 50), 50)
+  ordinary = model.filter(it => not is_accident(marks, it))
+  (fired, accepted) = (total(ordinary), as_sorted(ordinary).accepted)
+  var lost = fired.kiln_losses
+  if fired.late_cracks > 0 { lost += fired.faults * fired.late_cracks / accepted }
+  min(plain_rate(lost, fired.accepted + fired.faults + fired.kiln_losses, 10, 50), 50)
 }
 
 fn Scene.check_set(self, model: [PlainBatch], marks: Marks, set: Int) {

@@ -108,12 +108,22 @@ spec fn State.is_sorted_no_earlier(self, key: BatchKey, other: BatchKey) -> Bool
   @sorted_at(key) is some(later) and @sorted_at(other) is some(earlier) and later >= earlier
 }
 
+// How many of these batches' tiles a plan has to put down to the kiln.
 spec fn State.lost_in(self, keys: [BatchKey]) -> Int {
-  keys.sum(key => if @saved_batch(key) is some(batch) and batch.stage is :sorted(by) {
-    by.verdict.kiln_losses + batch.late_cracks
-  } else {
-    0
-  })
+  @painted_in(keys) - survivors(@accepted_in(keys), @faults_in(keys), @cracked_in(keys))
+}
+
+// This is as they were sorted, before any late cracks.
+spec fn State.accepted_in(self, keys: [BatchKey]) -> Int {
+  keys.sum(key => @saved_batch(key)?.sorting()?.verdict.accepted else 0)
+}
+
+spec fn State.faults_in(self, keys: [BatchKey]) -> Int {
+  keys.sum(key => @saved_batch(key)?.sorting()?.verdict.faults else 0)
+}
+
+spec fn State.cracked_in(self, keys: [BatchKey]) -> Int {
+  keys.sum(key => @saved_batch(key)?.late_cracks else 0)
 }
 
 spec fn State.painted_in(self, keys: [BatchKey]) -> Int {

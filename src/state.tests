@@ -573,6 +573,30 @@ test "a firing exists just while it has batches" {
   expect broken_by("usta", :master, db => db.move(("lale", 1), loaded(waiting), 2)) == rule
 }
 
+// ## The usual loss
+
+type Part = Int where 0 <= it <= 225
+
+test "late cracks cost a plan as many tiles as they cost the workshop" (
+  good: Part,
+  faults: Part,
+  kiln_losses: Part,
+  late_cracks: Part,
+) {
+  verdict = Verdict { accepted: 100 + good + late_cracks, faults, kiln_losses }
+  tiles = verdict.tally().fired()
+  stage = Stage.sorted(Sorting { verdict, master_id: "usta", at: today })
+  batch = Batch { painting: Painting { tiles, day: march(1) }, stage, late_cracks }
+  var db = State {}
+  db.save_batch(tx_of("usta", :master), ("lale", 1), "elif", batch)
+
+  // The loss is only known to a percent, and to one tile.
+  loss = db.workshop_kiln_loss()
+  success = F64(verdict.accepted) / F64(verdict.accepted + faults)
+  likely = F64(tiles) * F64(100 - loss) / 100.0 * success
+  expect loss == 50 or (likely - F64(100 + good)).abs() <= F64(tiles) / 100.0 + 1.0
+}
+
 // ## Batches that have been sorted before
 
 // What a master does to one of the batches so far. Each leaves it waiting, and in no firing.
