@@ -1,7 +1,7 @@
 # Notes
 
 ## Open questions
-- Should a tile that cracked later still count as well painted? The ticket says that it leaves the accepted tiles and becomes a kiln loss. Taken into the success rate, that would lower it: 40 accepted and 10 faults is 80%, and 10 late cracks would make it 75%. But a kiln loss must never do that, so for now the success rate and the painting rate go by the tiles that were accepted at sorting, and it stays 80%. No case in the ticket depends on this.
+None.
 
 ## Rules that always hold
 Who may do what:
@@ -23,7 +23,7 @@ Who may do what:
 
 What the numbers mean:
 - A batch's accepted tiles, painting faults and kiln losses add up to the number painted, with or without late cracks.
-- Kiln losses never lower a painter's success rate, which is accepted ÷ (accepted + painting faults), as they were at sorting. So late cracks don't move it. A correction says that the first count was wrong, so it may move the rate either way.
+- Kiln losses never lower a painter's success rate, which is accepted ÷ (accepted + painting faults), as they were at sorting. So a tile that cracked later still counts as well painted, and late cracks never move a success rate or a painting rate. A correction says that the first count was wrong, so it may move the rate either way.
 - Only accepted tiles count toward a set. Kiln losses, including tiles that cracked later, and tiles that await firing never do.
 - The number to start is the fewest that, with the tiles that await firing, would finish the set after the usual losses.
 - Loading, splitting and taking out never make or lose a tile, and change no rate or number to start. Loaded tiles await firing until they're sorted.
@@ -46,12 +46,12 @@ What's kept:
 - A success rate is rounded to the nearest percent, with a half going up, but is only 0% or 100% if that's exact. There's none until a tile has survived the kiln.
 - Tiles to start = accepted tiles still needed ÷ the share that survives the kiln ÷ the painting rate, rounded up, less the tiles that await firing. That's enough on average, so an unlucky firing will ask for a few more.
 - The painting rate is the set's success rate. Until 20 of its tiles have been judged, the missing ones count at the painter's rate in their other sets, which is filled out in the same way with 80%.
-- The kiln's usual loss comes from the workshop's last 100 sorted batches that aren't in an accident. If those have fewer than 50 tiles, the missing ones count at 10%.
+- The kiln's usual loss comes from the workshop's last 100 sorted batches that aren't in an accident. Faulty tiles crack too, but nobody records it, so it also counts as lost their painting faults × late cracks ÷ tiles accepted at sorting, each a total over those batches, rounded down. No count, bar or other rate includes that. If those batches have fewer than 50 tiles, the missing ones count at 10%.
 - A plan never assumes a painting rate under 10% or a kiln loss over 50%, and the set's screen says so when it's at either limit. The kiln's screen shows a loss at the limit as "50% or more".
 - A set is finished as soon as it has enough accepted tiles, and is underway again if a correction, late cracks or a higher number undo that. It takes batches until a master closes it, and spare tiles don't carry over to another set.
 - A late Close is accepted, even if someone else has closed and reopened the set meanwhile.
 - A closed set's waiting batches can still be corrected and sorted, and its tiles still count in its painter's overall rate.
-- A batch's late cracks are one number, which a master can change at any time, even in a closed set, and 0 removes it. Those tiles leave the accepted tiles and join the kiln losses of the batch, its set, its firing and its bar in the chart. They count in the usual loss as the batch's other kiln losses do.
+- A batch's late cracks are one number, which a master can change at any time, even in a closed set, and 0 removes it. Those tiles leave the accepted tiles and join the kiln losses of the batch, its set, its firing and its bar in the chart. They count in the usual loss as the batch's other kiln losses do, along with a share of the faulty tiles.
 - Saving the same number of late cracks changes nothing. A save is refused if the number is no longer the one that the master saw, but not if it was changed and changed back.
 - A batch with late cracks says "5 cracked later", and its set's screen names who sorted it even if there's no remark. Its remark is part of its outcomes, so that can't be changed either until the cracks are removed.
 - Each apprentice's sets are numbered separately: 1 for the first, and then one more than the highest that they have. So if their highest is deleted, which takes a set with no batches, its number is used again.

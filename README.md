@@ -51,8 +51,8 @@ Three more rules are part of the saved types, so they're checked whenever a batc
 - The list has each set that the caller may see, once, and no other.
 - Only accepted tiles count toward a set, so a cracked one never does. It's finished, closed or overdue just when NOTES.md says so.
 - The painting rate is the one that NOTES.md gives, from the set and its painter's other sets.
-- The kiln's usual loss is the one that NOTES.md gives, from the last 100 sorted batches that aren't in an accident, and goes only by their sizes and kiln losses, including late cracks. That no batch is counted twice is only tested.
-- The number to start is the fewest that would finish the set, with its waiting tiles, if they all came out at those two rates. It's 0 for a finished set. That the rates are a good forecast isn't proved, so a set may need more, even on average: a plan never assumes a painting rate under 10% or a kiln loss over 50%, and allows too little for late cracks if the painter also has faults.
+- The kiln's usual loss is the one that NOTES.md gives, from the last 100 sorted batches that aren't in an accident, and goes only by their totals. Before it's filled out, rounded and limited, it leaves the fewest tiles that, at those batches' success rate, would give the ones that came good. That no batch is counted twice is only tested.
+- The number to start is the fewest that would finish the set, with its waiting tiles, if they all came out at those two rates. It's 0 for a finished set. That the rates are a good forecast isn't proved, so a set may need more, even on average: a plan never assumes a painting rate under 10% or a kiln loss over 50%, and takes it that faulty tiles crack as often as accepted ones.
 - The page works out success rates from those totals (share/tally.stet). A rate is the nearest percent, but only 0% or 100% if that's exact. It only falls if faults are added, or tiles that were accepted at sorting are taken away. That the page passes the right totals, and shows the answer, is only tested.
 - Neither adding kiln losses nor recording late cracks moves a success rate or a painting rate. But correcting accepted tiles to kiln losses can lower both.
 

@@ -100,6 +100,19 @@ spec fn were_sorted_alike(a: Tally, b: Tally) -> Bool {
   a.accepted + a.late_cracks == b.accepted + b.late_cracks and a.faults == b.faults
 }
 
+// Faulty tiles crack later too, but nobody records it. So the usual loss takes it that they crack
+// as often as the accepted ones.
+pub fn likely_lost(recent: Tally) -> Size {
+  claim result
+    == recent.accepted
+      + recent.faults
+      + recent.kiln_losses
+      - survivors(recent.accepted + recent.late_cracks, recent.faults, recent.late_cracks)
+
+  if recent.late_cracks == 0 { return recent.kiln_losses }
+  recent.kiln_losses + recent.faults * recent.late_cracks / recent.well_painted()
+}
+
 pub fn usual_kiln_loss(lost: Size, fired: Size) -> KilnLoss {
   require lost <= fired
   claim result == min(filled_out(lost, fired, 10, 50), 50)

@@ -43,6 +43,12 @@ test "the kiln's loss moves from the guess to its record" {
   expect usual_kiln_loss(12, 200) == 6
 }
 
+test "faulty tiles count as cracking as often as the accepted ones" {
+  expect likely_lost(Tally { faults: 30, kiln_losses: 5 }) == 5
+  expect likely_lost(Tally { accepted: 43, faults: 35, kiln_losses: 22, late_cracks: 7 }) == 26
+  expect likely_lost(Tally { faults: 30, kiln_losses: 10, late_cracks: 10 }) == 40
+}
+
 test "a run of disasters still gives a number" {
   odds = Odds {
     painting_rate: usual_painting_rate(Tally { faults: 40 }, Tally {}),

@@ -289,7 +289,7 @@ fn Caller.open_in_set<T: Copy>(self, row: Private<T>) -> T {
 }
 
 // Everyone shares the kiln, so this one figure comes from everyone's latest batches. It takes no
-// account of who painted them, or how well.
+// account of who painted them.
 pub fn State.workshop_kiln_loss(self) -> KilnLoss {
   spec latest = @latest_sorted()
   claim result == min(filled_out(@lost_in(latest), @painted_in(latest), 10, 50), 50)
@@ -300,14 +300,13 @@ pub fn State.workshop_kiln_loss(self) -> KilnLoss {
     invariant recent.accepted + recent.late_cracks == @accepted_in(keys[..done])
     invariant recent.faults == @faults_in(keys[..done])
     invariant recent.late_cracks == @cracked_in(keys[..done])
-    invariant recent.late_cracks <= recent.kiln_losses
     invariant recent.accepted + recent.faults + recent.kiln_losses == @painted_in(keys[..done])
 
     row = @batches.get(key) else never
     recent = recent.plus(inside(row).tally())
   }
 
-  usual_kiln_loss(recent.kiln_losses, recent.fired())
+  usual_kiln_loss(likely_lost(recent), recent.fired())
 }
 
 // The keys of the last 100 batches to be sorted that aren't in an accident. That none comes twice

@@ -16,7 +16,9 @@ import server/saved_state
 import server/store
 import ../share/batch { Batch, BatchSize, Loading, Painting, Sorting }
 import ../share/calendar { workshop_day }
-import ../share/plan { KilnLoss, batches_for_kiln_loss, filled_out, survivors, usual_kiln_loss }
+import ../share/plan {
+  KilnLoss, batches_for_kiln_loss, filled_out, likely_lost, survivors, usual_kiln_loss,
+}
 import ../share/tally { Tally }
 import ../share/terms { Terms }
 import ./roles

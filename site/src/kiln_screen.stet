@@ -159,6 +159,7 @@ view UsualLoss(loss: Int) {
     } else {
       "Every plan allows for this."
     }
+    " The usual loss allows for faulty tiles that crack later, which nobody records."
     " Firings that are marked as accidents are left out."
   </p>
 }
