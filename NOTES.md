@@ -65,6 +65,7 @@ What's kept:
 - A master can mark any firing as an accident, change the reason or remove the mark. A reason has up to 500 characters and isn't blank, and saving the same one again changes nothing. An accident's batches count toward their sets and success rates as any others do.
 - The kiln's screen groups unsorted batches by firing, oldest first, and then those not yet loaded. Its chart has the latest 12 bars: one for each firing that has sorted tiles, and one for each day on which batches were sorted in no firing. Every firing can be opened from the list of all firings.
 - The history has a line for each thing that a save changed. It shows people by their present names, and says of each line whether it was the painter's doing or a master's. A loading, a taking out or a split is always a master's, and a split is shown on both batches. A change of late cracks has its own line, and isn't a correction. The history names no firing, and has no accidents.
+- From 360 to 1,280 pixels wide, no screen scrolls sideways, and the top bar, every column and every menu are in view. A table that has too little room for its columns takes its phone's layout.
 - A long name or motif wraps, on every screen. Only the reader's own name in the top bar is shortened.
 - Days are Türkiye's. A set can't be given a due date that has passed, and is overdue from the day after, unless it's finished or closed. That stops nothing.
 - People who shared a name before names had to differ keep it until a master changes it, and it stops nothing else.

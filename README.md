@@ -6,7 +6,7 @@ A web app for a Turkish ceramics cooperative, written in Stet. A master assigns 
     stet test
     stet prove
 
-That account is the head master. People join by invitation only, so invite apprentices under People, and then assign a set in the Workshop. `stet run` prints the mail that it would send, and a built server does so with SMTP=log. The tests and `--watch` need Node 22.15 or later, and the tests of long names need Chromium.
+That account is the head master. People join by invitation only, so invite apprentices under People, and then assign a set in the Workshop. `stet run` prints the mail that it would send, and a built server does so with SMTP=log. The tests and `--watch` need Node 22.15 or later, and the tests of layout need Chromium.
 
 A name can't be given to a second person. Names are compared without their case, spaces or invisible characters, and with i, ı, I and İ as one letter. Other letters that merely look alike count as different, such as s and ş, l and I, or a Latin and a Cyrillic a, so two names can still be made to look the same.
 
@@ -67,7 +67,7 @@ Three more rules are part of the saved types, so they're checked whenever a batc
 - The rest of accounts, roles and invitations, and that a visitor sees nothing and can't join.
 - Starting on an earlier release's data, with sets that have no numbers, shared names, a day that's too early, a batch that was taken back or batches from before firings and late cracks (src/upgrade.tests).
 - That people can work at the same time, with a screen that's out of date, or through a lost reply or a crash.
-- Everything that the page shows, including that the longest names and motifs fit a window of 1,280 or 390 pixels.
+- Everything that the page shows, including that every screen fits with the longest names and motifs. That's tried in Chromium at 14 widths from 360 to 1,280 pixels, and at four for menus and dialogs.
 
 ## Finding your way
 - share/ has the batches and the arithmetic, which both sides use.

@@ -19,11 +19,30 @@
 h1 { font-size: 2.1rem }
 h2 { font-family: var(--font-heading); font-size: 1.5rem }
 main > section { border-top: 0 }
-.brand { font-family: var(--font-heading); font-size: 1.25rem }
+.brand { flex: none; font-family: var(--font-heading); font-size: 1.25rem; white-space: nowrap }
 
-/* A name or a motif may be long, and have no spaces to wrap at. */
-h1, h2, h3, p, td.wrap, .list > li > div, .notices { overflow-wrap: anywhere }
+/* A name or a motif may be long, and have no spaces to wrap at. What follows a label is the reason
+   that its field was refused. */
+h1, h2, h3, p, td.wrap, .list > li > div, .notices, label + * { overflow-wrap: anywhere }
 td.wrap, td.wrap .row-link { min-width: 4.5rem }
+
+/* An in-pane table's rows become cards when it's under 48rem wide. So a table is kept under that
+   until the window has room for all its columns, in a touch screen's larger type. */
+@media screen and (width < 60rem) {
+  .in-pane { max-width: 47.5rem }
+}
+
+@media screen and (width < 73rem) {
+  .wide-table { max-width: 47.5rem }
+}
+
+/* When the top bar is short of room, its icons go, and the reader's name gives way. */
+@media (48rem < width < 60rem) {
+  .shell > header > nav svg { display: none }
+}
+
+.shell > header > .row { flex: 0 1 auto; flex-wrap: nowrap; min-width: 0 }
+.shell > header > nav, .shell > header > .row > :not(.own-name) { flex-shrink: 0 }
 
 .own-name {
   max-width: 12rem;

@@ -51,6 +51,7 @@ pub view ApprenticeTable(apprentices: List<Person>?, sets: List<SetSummary>) {
   <data_table.Table
     table={@table}
     label="Apprentices"
+    class="in-pane"
     empty="There are no apprentices yet. Invite them under People."
   >
     view cell(line, field) {

@@ -113,7 +113,7 @@ view TrayTable(trays: List<Tray>) {
   live table = data_table.table(@lines, line => line.id, @columns, default_sort: "painter")
   var open_form: (Text, BatchForm)? = none
 
-  <data_table.Table table={@table} label="Batches">
+  <data_table.Table table={@table} label="Batches" class="in-pane">
     view cell(line, field) {
       tray = @by_id.get(line.id) else return
       match field {

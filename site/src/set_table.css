@@ -9,7 +9,9 @@
 
 .progress {
   display: grid;
-  grid-template-columns: minmax(5rem, 1fr) minmax(4.5rem, auto);
+  grid-template-columns: minmax(5rem, 1fr) max-content;
   align-items: center;
   gap: 0.5rem;
 }
+
+.progress > span { min-width: 4.5rem }

@@ -53,7 +53,7 @@ pub view SetTable(sets: List<SetSummary>, is_underway: Bool) {
 
   <div class="stack">
     if not sets.is_empty() { <data_table.Search table={@table}/> }
-    <data_table.Table table={@table} label="Sets" empty={@empty}>
+    <data_table.Table table={@table} label="Sets" class="in-pane wide-table" empty={@empty}>
       view cell(line, field) {
         set = @by_id.get(line.id) else return
         match field {
