@@ -38,6 +38,35 @@ test "a name is taken however it's spaced or capitalized, even by someone who is
   })
 }
 
+test "invisible characters don't make a name free, and can't be all of one" {
+  play(() => {
+    (master, _, (_, id)) = (signed_in("admin"), invited("Elif"), invited("Can"))
+    blank = "Enter a name that isn't blank."
+    refusals: List<(UserName, Text)> = [
+      ("Elif\u{2800}", taken),
+      ("Elif\u{0}", taken),
+      ("Elif\u{7}", taken),
+      ("\u{2800}", blank),
+      ("\u{200b} \u{7}", blank),
+      (
+        "\u{202e}filE",
+        "That name has a hidden character that reverses its letters. Type it again.",
+      ),
+    ]
+    for (name, reason) in refusals {
+      expect master.send(Server.people.invite(name, "new@example.com", :apprentice)) fails e
+        and e.message == reason
+      expect master.send(Server.people.rename(id, Edit.of("Can", name))) fails e
+        and e.message == reason
+      expect master.send(Server.account.rename(Edit.of("Head master", name))) fails e
+        and e.message == reason
+    }
+
+    _ = invited("new", name: "Elif Kaya")
+    expect names_of_everyone(master) == ["Can", "Elif", "Elif Kaya", "Head master"]
+  })
+}
+
 test "an apprentice can't rename herself" {
   play(() => {
     elif = joined("Elif")

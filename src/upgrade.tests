@@ -176,6 +176,25 @@ fn save_taken_back_batch() {
   }
 }
 
+// Each is a login, and a name that invisible characters once got past the rules.
+const odd_names: List<(Text, Text)> = [
+  ("elif", "Elif"),
+  ("braille", "Elif\u{2800}"),
+  ("blank", "\u{2800}"),
+  ("reversed", "\u{202e}filE"),
+]
+
+fn save_odd_names() {
+  with saved_state.Store = earlier.open(state.store_options) {
+    password = members.hash_password("a-password", earlier)
+    earlier.change(rules.no_caller(), (db, tx) => {
+      master = add_person(edit db, edit tx, "admin", "Head master", password)
+      members.set_role(edit tx, master, Role.head_master.rank(), members.allowed_by_app(), earlier)
+      for (login, name) in odd_names { _ = add_person(edit db, edit tx, login, name, password) }
+    })
+  }
+}
+
 fn sorted(verdict: Verdict, master_id: Str, at: Moment) -> EarlierBatch {
   stage = Stage.sorted(Sorting { verdict, master_id, at })
   EarlierBatch { painting: painted(verdict.tally().fired()), stage, revision: 1 }
@@ -208,6 +227,8 @@ fn either_release() -> u8 {
     save_hundred_and_one_batches() catch e { panic("{e}") }
   } else if Env.args()[0] == "taken-back" {
     save_taken_back_batch() catch e { panic("{e}") }
+  } else if Env.args()[0] == "odd-names" {
+    save_odd_names() catch e { panic("{e}") }
   } else {
     save_earlier_workshop() catch e { panic("{e}") }
   }
@@ -375,5 +396,22 @@ test "people who already share a name keep it, and it blocks nothing else" with 
     expect master.send(Server.people.rename(id, Edit.of("Can", "CAN"))) fails e
       and e.message == "That name is taken."
     expect master.send(Server.people.rename(id, Edit.of("Can", "Can Demir"))) == "Can Demir"
+  })
+}
+
+test "older names with invisible characters stay until a master changes them" with scenarios {
+  play_before_upgrade("odd-names", () => {
+    start([])
+    master = signed_in("admin")
+    for (login, name) in odd_names {
+      expect signed_in(login).send(Server.account.me()).name == name
+    }
+
+    (login, name) = odd_names[each(0..odd_names.size)]
+    id = id_of(signed_in(login))
+    expect master.send(Server.people.rename(id, Edit.of(name, name))) == name
+    expect master.send(Server.people.rename(id, Edit.of(name, "ELIF"))) fails e
+      and e.message == "That name is taken."
+    expect master.send(Server.people.rename(id, Edit.of(name, "Elif Kaya"))) == "Elif Kaya"
   })
 }
