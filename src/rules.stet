@@ -25,6 +25,14 @@ fn new_names_are_free(before: State, after: State) -> Bool {
   })
 }
 
+// An older release took such names too.
+fn new_names_are_legible(before: State, after: State) -> Bool {
+  after.names.all_changes(before.names, (_, _, new_name) => {
+    name = new_name else return true
+    not comparable(name).is_empty() and not name.contains("\u{202e}")
+  })
+}
+
 // ## Sets
 
 fn sets_changed_by_master(before: State, after: State, tx: saved_state.Tx) -> Bool {

@@ -18,7 +18,18 @@ const alphabet: List<List<Text>> = [
   ["-"],
 ]
 
-const gaps: List<Text> = ["", " ", "  ", "\t", "\u{a0}", "\u{3000}", "\u{200b}", "\u{ad}"]
+const gaps: List<Text> = [
+  "",
+  " ",
+  "  ",
+  "\t",
+  "\u{a0}",
+  "\u{3000}",
+  "\u{200b}",
+  "\u{ad}",
+  "\u{0}",
+  "\u{2800}",
+]
 
 // A row of the alphabet, which of its ways is used, and what comes before it.
 data Letter { row: u8, way: u8, gap: u8 }
@@ -44,5 +55,20 @@ test "any other letter makes another name" {
     for second in alphabet[other_row] {
       expect (comparable("El{first}f") == comparable("El{second}f")) == (row == other_row)
     }
+  }
+}
+
+// Each range is its first and last character.
+fn is_in(ranges: [Int], code: Int) -> Bool { ranges.chunks(2).any(it => it[0] <= code <= it[1]) }
+
+test "of all the characters, just those that draw nothing are ignored" {
+  set_time_limit(2m)
+  spaces = unicode.property_ranges("White_Space") else never
+  ignorables = unicode.property_ranges("Default_Ignorable_Code_Point") else never
+  controls_and_braille: List<Int> = [0, 0x1f, 0x7f, 0x9f, 0x2800, 0x2800]
+  blanks = spaces + ignorables + controls_and_braille
+  for code in 0..=0x10ffff {
+    letter = Char.of(u32(code)) else continue
+    expect (comparable("E{letter}l") == "el") == is_in(blanks, code)
   }
 }

@@ -197,6 +197,12 @@ pub State is saved_state.Stored {
     )
     proved require name_is_free
 
+    name_is_legible = tx.keeps_rule(
+      "nobody is given a name that's blank or drawn backward",
+      new_names_are_legible(before, after),
+    )
+    proved require name_is_legible
+
     sets_by_master = tx.keeps_rule(
       "only a master changes a set, and never their own",
       sets_changed_by_master(before, after, tx),

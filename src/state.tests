@@ -108,6 +108,12 @@ test "nobody is given a name that someone else has" {
   }) == rule
 }
 
+test "nobody is given a name that's blank or drawn backward" {
+  (id, name) = (each("elif", "can"), each("\u{2800}", "\u{202e}naC", "Can \u{202e}rimeD"))
+  expect broken_by("usta", :master, db => db.names.put(id, name))
+    == "nobody is given a name that's blank or drawn backward"
+}
+
 test "only a master changes a set, and never their own" {
   rule = "only a master changes a set, and never their own"
   (id, number) = each(("lale", 1), ("new", 5), ("older", 0), ("older", 5))
