@@ -12,6 +12,7 @@ Who may do what:
 - Only a master adds someone, by inviting them. Nobody creates an account of their own.
 - Inviting never changes the name or role of anyone who's already listed, or gives their sets to someone else.
 - Only a master changes a name, and never to one that someone else has, even someone who is disabled or only invited. Nobody is invited under such a name either.
+- Nobody is given a name that has only characters which the comparison ignores, or that has U+202E, which draws its letters backward.
 - A master changes only their own name, and those of people whose accounts they may disable.
 - Only a master assigns, changes, closes or deletes a set, and never their own.
 - Only the apprentice whose set it is logs a batch, and only while the set is open. The only batch that a master adds is the rest of one that they load in part.
@@ -68,7 +69,7 @@ What's kept:
 - From 360 to 1,280 pixels wide, no screen scrolls sideways, and the top bar, every column and every menu are in view. A table that has too little room for its columns takes its phone's layout.
 - A long name or motif wraps, on every screen. Only the reader's own name in the top bar is shortened.
 - Days are Türkiye's. A set can't be given a due date that has passed, and is overdue from the day after, unless it's finished or closed. That stops nothing.
-- People who shared a name before names had to differ keep it until a master changes it, and it stops nothing else.
+- A name that was saved under earlier rules stays until a master changes it, even if it's shared, blank or has U+202E, and it stops nothing else.
 - Inviting an address again only sends a new link, and only with the name, as names are compared, and the role that it has. Anything else is refused, as is an address whose owner has joined or is disabled, and the message gives their name and role. Only a head master sends a master's invitation again.
 - Masters invite, rename and disable apprentices. Only a head master gives roles, or renames or disables another master.
 - A set is only assigned to an apprentice whose account isn't disabled. Their sets stay if they leave or become a master, and an invitation can't be withdrawn while it has one.

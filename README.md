@@ -8,7 +8,7 @@ A web app for a Turkish ceramics cooperative, written in Stet. A master assigns 
 
 That account is the head master. People join by invitation only, so invite apprentices under People, and then assign a set in the Workshop. `stet run` prints the mail that it would send, and a built server does so with SMTP=log. The tests and `--watch` need Node 22.15 or later, and the tests of layout need Chromium.
 
-A name can't be given to a second person. Names are compared without their case, spaces or invisible characters, and with i, ı, I and İ as one letter. Other letters that merely look alike count as different, such as s and ş, l and I, or a Latin and a Cyrillic a, so two names can still be made to look the same.
+A name can't be given to a second person. Names are compared without their case, spaces or invisible characters, which include control characters and the blank Braille pattern, and with i, ı, I and İ as one letter. Other letters that merely look alike count as different, such as s and ş, l and I, or a Latin and a Cyrillic a, so two names can still be made to look the same.
 
 ## What's proved and what's tested
 The proofs take Stet's store and sign-in on trust, and say nothing of a call that panics. Which day it is in Türkiye is only tested, and each rule about a day goes by that.
@@ -26,7 +26,7 @@ The proofs take Stet's store and sign-in on trust, and say nothing of a call tha
 - Only a master changes a firing. It has a number that was never used before, and keeps the day that it was first loaded. An accident names the master who last marked it, and when.
 - Each change to a batch is recorded with who made it and when. The history has nothing else, and is never altered.
 - An apprentice makes at most 500 changes to batches in a day. Counting them under the right person and day is only tested.
-- Only a master gives or changes a name, and never to one that someone else has. Which spellings count as the same name is only tested (src/spelling.stet).
+- Only a master gives or changes a name, and never to one that someone else has, that's blank or that has U+202E. Which spellings count as the same name, or as blank, is only tested (src/spelling.stet).
 - A set's batches and history belong to its apprentice, who has a name. A firing exists just while it has batches.
 
 When a new release starts, it checks the saved data against that last item, and that none of an apprentice's sets share a number. The other rules are about changes, so they say nothing of what an older release saved.
@@ -65,7 +65,7 @@ Three more rules are part of the saved types, so they're checked whenever a batc
 **Only tested:**
 - The names, dates, accidents and lists of batches in a reply, with each batch's own figures, how the history describes each change and its author, the kiln's groups and chart, and a firing's totals. src/model.tests compares most of those with a plain list, after random requests.
 - The rest of accounts, roles and invitations, and that a visitor sees nothing and can't join.
-- Starting on an earlier release's data, with sets that have no numbers, shared names, a day that's too early, a batch that was taken back or batches from before firings and late cracks (src/upgrade.tests).
+- Starting on an earlier release's data, with sets that have no numbers, shared or blank names, a day that's too early, a batch that was taken back or batches from before firings and late cracks (src/upgrade.tests).
 - That people can work at the same time, with a screen that's out of date, or through a lost reply or a crash.
 - Everything that the page shows, including that every screen fits with the longest names and motifs. That's tried in Chromium at 14 widths from 360 to 1,280 pixels, and at four for menus and dialogs.
 

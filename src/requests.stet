@@ -21,9 +21,16 @@ import ./people { Invitation }
 import ./sets
 import ./sets { SetRef }
 import ./sorting
+import ./spelling { comparable }
 import ./state { BatchKey, State, TileSet }
 
 // ## Names
+
+spec fn may_be_given(db: State, name: Str, id: Str) -> Bool {
+  not db.someone_else_has(name, id)
+    and not comparable(name).is_empty()
+    and not name.contains("\u{202e}")
+}
 
 pub fn rename(edit db: State, edit tx: Tx, id: Text, change: Edit<UserName>) -> UserName {
   spec rank = (old tx).role
@@ -35,7 +42,7 @@ pub fn rename(edit db: State, edit tx: Tx, id: Text, change: Edit<UserName>) -> 
     == (is_allowed
       and (old db).names.row(id) is some(was)
       and change.over(was) returns typed
-      and (typed == was or not (old db).someone_else_has(typed, id)))
+      and (typed == was or may_be_given(old db, typed, id)))
   claim if succeeds {
     (old db).names.row(id) is some(was)
       and result == change.over(was)

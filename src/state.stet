@@ -23,7 +23,7 @@ import ../share/tally { Tally }
 import ../share/terms { Terms }
 import ./roles
 import ./roles { Role }
-import ./spelling { comparable }
+import ./spelling { comparable, flaw_in }
 
 // A form shows the message that follows each `where`.
 pub type UserName = Text
@@ -474,9 +474,10 @@ pub fn State.remove_set(edit self, id: Str) -> Bool {
   true
 }
 
-// Someone who already shares their name can keep it.
+// Someone can keep the name that they have, even if it couldn't be given to them now.
 pub fn State.set_name(edit self, id: Str, name: UserName) {
   if @names.get(id) == name { return }
+  if flaw_in(name) is some(reason) { fail calls.invalid(reason) }
   if @is_name_taken(name, id) { fail calls.invalid("That name is taken.") }
   @names.put(id, name)
 }
@@ -488,7 +489,7 @@ pub fn State.name_new_head_master(edit self, id: Str) {
     name = "Head master {number}"
   }
 
-  @names.insert(id, name)
+  @set_name(id, name) catch _ { panic("that name is free and legible") }
 }
 
 // Returns false, and keeps the name, if that person has a set.
