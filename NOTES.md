@@ -1,7 +1,7 @@
 # Notes
 
 ## Open questions
-None.
+- Should a name with other direction marks be refused too? The ticket names only U+202E, so the rest are accepted, and ignored when names are compared. But U+202B, followed by "filE" with U+200F between its letters, should also be drawn as "Elif". Only a master could enter that, and only on purpose.
 
 ## Rules that always hold
 Who may do what:
