@@ -55,7 +55,12 @@ pub view BatchTable(detail: SetDetail) {
   live table = data_table.table(@lines, line => "{line.number}", @columns, default_sort: "-number")
   var open_form: (Int, BatchForm)? = none
 
-  <data_table.Table table={@table} label="Batches" class="in-pane wide-table" empty="No batches have been logged yet.">
+  <data_table.Table
+    table={@table}
+    label="Batches"
+    class="in-pane wide-table"
+    empty="No batches have been logged yet."
+  >
     view cell(line, field) {
       batch = detail.batches.get(line.number - 1) else return
       match field {

@@ -49,7 +49,12 @@ view FiringsScreen() at "/kiln/firings" in Shell {
 
   <title>"Firings"</title>
   <header><h1>"Firings"</h1></header>
-  <data_table.Table table={@table} label="Firings" class="in-pane" empty="The kiln hasn't been loaded yet.">
+  <data_table.Table
+    table={@table}
+    label="Firings"
+    class="in-pane"
+    empty="The kiln hasn't been loaded yet."
+  >
     view cell(line, field) {
       match field {
         "number" => <a class="row-link" href="/kiln/firings/{line.number}">
