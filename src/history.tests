@@ -116,7 +116,9 @@ test "the history says whether the painter or a master made each change, whateve
     (renamed, was, other) =
       each((copy elif, "elif", "Head master"), (copy master, "Head master", "elif"))
     reply = renamed.post_call(Server.account.rename(Edit.of(was, name)))
-    expect reply.status() == if comparable(name) == comparable(other) { 400 } else { 200 }
+    is_legible = not comparable(name).is_empty() and not name.contains("\u{202e}")
+    is_free = comparable(name) != comparable(other)
+    expect reply.status() == if is_legible and is_free { 200 } else { 400 }
 
     tab = master.open_tab("/sets/{set}")
     tab.click(css("[role=tab]", text: "History"))
