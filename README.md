@@ -8,7 +8,13 @@ A web app for a Turkish ceramics cooperative, written in Stet. A master assigns 
 
 That account is the head master. People join by invitation only, so invite apprentices under People, and then assign a set in the Workshop. `stet run` prints the mail that it would send, and a built server does so with SMTP=log. The tests and `--watch` need Node 22.15 or later, and the tests of layout need Chromium.
 
-A name can't be given to a second person. Names are compared without their case, spaces or invisible characters, which include control characters and the blank Braille pattern, and with i, ı, I and İ as one letter. Other letters that merely look alike count as different, such as s and ş, l and I, or a Latin and a Cyrillic a, so two names can still be made to look the same.
+A name can't be given to a second person. Names are compared without their case, spaces or invisible characters, which include control characters and the blank Braille pattern, and with i, ı, I and İ as one letter. Other letters that merely look alike count as different, such as s and ş, l and I, or a Latin and a Cyrillic a, so two names can still be made to look the same. Direction marks other than U+202E are accepted too, and are ignored when names are compared.
+
+## Limits
+- A batch that's taken back and sorted again becomes one of the latest 100, which give the kiln's usual loss.
+- Nobody is told to mark trays again after a renaming, so an old tray can match someone else's card.
+- A master isn't told when an invitation can't be delivered. Only the server's log says so.
+- Backups and Docker are untested.
 
 ## What's proved and what's tested
 The proofs take Stet's store and sign-in on trust, and say nothing of a call that panics. Which day it is in Türkiye is only tested, and each rule about a day goes by that.
