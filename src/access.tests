@@ -3,19 +3,24 @@ import json
 import server/access_test { Customer }
 import server/scenarios { TestClient, anonymous, checkpoint, wait }
 import server/two_worlds
-import ./accidents { MarkRef, look_at_mark, mark_accident }
-import ./account { joined, mailed_code, signed_in }
-import ./batches { BatchRef, log_batch, look_at, painted }
-import ./loading { Pick, load_kiln, whole }
+import ./accidents { MarkRef }
+import ./account
+import ./batches { BatchRef }
+import ./firings
+import ./helpers/accounts { id_of, invited, joined, mailed_code, signed_in }
+import ./helpers/work {
+  assign_set, load_kiln, log_and_sort, log_batch, look_at, look_at_mark, look_at_set, mark_accident,
+  painted, tulips, verdict_of, whole,
+}
+import ./history
+import ./kiln
+import ./loading { Pick }
 import ./main { play }
-import ./people { invited }
-import ./sets { SetRef, assign_set, id_of, look_at_set, tulips }
-import ./sorting { fire, verdict_of }
+import ./people
 import ./reset
 import ./roles { Role }
-import ./history
-import ./firings
-import ./kiln
+import ./sets { SetRef }
+import ./sorting
 
 // This fails if a user can see or change what's another's, or use what's only for staff. It finds
 // each export by itself, so keep it when you replace the example. If the app is meant to share
@@ -51,7 +56,7 @@ test "an apprentice can't tell how well another one paints" with scenarios {
   set_time_limit(5m)
   two_worlds.run(play, worlds => {
     (master, elif, can) = (signed_in("admin"), joined("elif"), joined("can"))
-    fire(master, can, assign_set(master, can, 12), verdict_of(4, 1, 1))
+    log_and_sort(master, can, assign_set(master, can, 12), verdict_of(4, 1, 1))
     batch = log_batch(elif, assign_set(master, elif, 24), 30)
     _ = worlds.secretly_either(
       owner: master,
@@ -70,11 +75,11 @@ test "an apprentice can't tell that another one has a set, or batches" with scen
   set_time_limit(5m)
   two_worlds.run(play, worlds => {
     (master, elif, can) = (signed_in("admin"), joined("elif"), joined("can"))
-    fire(master, can, assign_set(master, can, 12), verdict_of(8, 1, 1))
+    log_and_sort(master, can, assign_set(master, can, 12), verdict_of(8, 1, 1))
     assigned = worlds.secretly(owner: master, outsiders: [can, anonymous()], () => {
       reply = master.post_call(Server.sets.assign(id_of(elif), tulips(24)))
       set = elif.send(Server.sets.list())[0].id
-      fire(master, elif, set, verdict_of(10, 8, 2))
+      log_and_sort(master, elif, set, verdict_of(10, 8, 2))
       _ = log_batch(elif, set, 7)
       reply
     })
@@ -96,7 +101,7 @@ test "an apprentice learns no name but theirs and those of masters who acted on 
   two_worlds.run(play, worlds => {
     (master, elif) = (signed_in("admin"), joined("Elif"))
     set = assign_set(master, elif, 24)
-    fire(master, elif, set, verdict_of(9, 2, 1))
+    log_and_sort(master, elif, set, verdict_of(9, 2, 1))
 
     // The other person has work of their own, or has sorted someone else's.
     (other, id) = invited("other", role)
@@ -106,7 +111,7 @@ test "an apprentice learns no name but theirs and those of masters who acted on 
       (copy master, other)
     }
 
-    fire(sorter, painter, assign_set(sorter, painter, 12), verdict_of(4, 1, 1))
+    log_and_sort(sorter, painter, assign_set(sorter, painter, 12), verdict_of(4, 1, 1))
 
     // If they're a master, they've also marked her firing as an accident.
     _ = load_kiln(master, [Pick { seen: log_batch(elif, set, 3).value, tiles: 3 }])
@@ -229,7 +234,7 @@ fn set_up_users(name: Str) -> Customer {
   set = assign_set(admin, user, 10)
   _ = (log_batch(user, set, 5), assign_set(admin, leaver, 10))
   _ = user.send(Server.batches.amend(set, 1, Edit.of(painted(5), painted(6))))
-  fire(admin, user, set, verdict_of(3, 1, 1))
+  log_and_sort(admin, user, set, verdict_of(3, 1, 1))
   _ = (log_batch(user, set, 4), log_batch(user, set, 4))
   picks = [whole(admin, set, 3), whole(admin, set, 4)]
   firing = load_kiln(admin, [Pick { seen: log_batch(user, set, 4).value, tiles: 3 }])

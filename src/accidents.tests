@@ -1,43 +1,18 @@
 import tasks
-import server/scenarios { TestClient, wait }
-import ../share/batch { Verdict }
+import server/scenarios { wait }
 import ../share/tally { Tally }
-import ./account { joined, signed_in }
-import ./batches { log_batch, look_at }
 import ./firings
-import ./loading { load_kiln, whole }
-import ./main { play }
-import ./people { invited }
-import ./sets { assign_set, summary_of }
-import ./sorting { fire, verdict_of }
+import ./helpers/accounts { invited, joined, signed_in }
+import ./helpers/work {
+  assign_set, fire_together, load_kiln, log_and_sort, log_batch, look_at, look_at_mark,
+  mark_accident, summary_of, verdict_of, whole,
+}
 import ./kiln
+import ./loading
+import ./main { play }
+import ./sets
 
 with scenarios
-
-pub fn mark_accident(master: TestClient, firing: Int, reason: Str) {
-  _ = master.send(Server.accidents.mark(firing, Edit.of("", reason)))
-}
-
-pub fn look_at_mark(master: TestClient, firing: Int) -> Seen<MarkRef> {
-  accident = master.send(Server.firings.one(firing)).summary.accident
-  Seen.of(accident?.mark else panic("it isn't marked"))
-}
-
-// Logs a batch for each verdict, loads them as a new firing and sorts them. Returns its number.
-pub fn fire_together(
-  master: TestClient,
-  painter: TestClient,
-  set: Str,
-  verdicts: [Verdict],
-) -> Int {
-  numbers = verdicts.map(it => log_batch(painter, set, it.tally().fired()).value.number)
-  firing = load_kiln(master, numbers.map(number => whole(master, set, number)))
-  for i, verdict in verdicts {
-    master.send(Server.sorting.sort(look_at(master, set, numbers[i]), verdict))
-  }
-
-  firing
-}
 
 test "an accident is left out of the usual loss, and changes no count or success rate" {
   play(() => {
@@ -75,11 +50,11 @@ test "the usual loss looks past any number of an accident's batches for its hund
   play(() => {
     (master, elif) = (signed_in("admin"), joined("Elif"))
     set = assign_set(master, elif, 2_000)
-    fire(master, elif, set, verdict_of(0, 0, 1_000))  // This one is the 101st.
-    fire(master, elif, set, verdict_of(0, 0, 33))
-    for _ in 0..98 { fire(master, elif, set, verdict_of(1, 0, 0)) }
+    log_and_sort(master, elif, set, verdict_of(0, 0, 1_000))  // This one is the 101st.
+    log_and_sort(master, elif, set, verdict_of(0, 0, 33))
+    for _ in 0..98 { log_and_sort(master, elif, set, verdict_of(1, 0, 0)) }
     firing = fire_together(master, elif, set, List.filled(each(1, 101), verdict_of(0, 0, 9)))
-    fire(master, elif, set, verdict_of(1, 0, 0))
+    log_and_sort(master, elif, set, verdict_of(1, 0, 0))
     mark_accident(master, firing, "Power cut")
     expect summary_of(elif, set).odds.kiln_loss == 25
   })

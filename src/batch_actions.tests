@@ -1,10 +1,10 @@
 import test_tabs { css }
 import server/scenarios { wait }
-import ./batches { look_at }
-import ./kiln { type_verdict }
+import ./helpers/samples { busy_workshop }
+import ./helpers/screens { type_verdict }
+import ./helpers/work { look_at, verdict_of }
 import ./main { play }
-import ./sample { busy_workshop }
-import ./sorting { verdict_of }
+import ./sorting
 
 with scenarios, test_tabs
 

@@ -1,25 +1,16 @@
 import tasks
 import time
-import server/scenarios { TestClient, anonymous, kill, start, wait }
-import ../share/batch { BatchSize }
-import ./account { joined, signed_in }
-import ./loading { load_kiln, part }
+import server/scenarios { anonymous, kill, start, wait }
+import ./helpers/accounts { joined, signed_in }
+import ./helpers/work {
+  assign_set, load_kiln, log_batch, look_at, look_at_set, march, painted, part, summary_of,
+}
+import ./loading
 import ./main { play }
-import ./sets { assign_set, look_at_set, march, summary_of }
+import ./sets
 import ./sorting
 
 with scenarios
-
-pub fn painted(tiles: BatchSize) -> Painting { Painting { tiles, day: march(1) } }
-
-// Returns the batch as its painter first sees it.
-pub fn log_batch(painter: TestClient, set_id: Str, tiles: BatchSize) -> Seen<BatchRef> {
-  look_at(painter, set_id, painter.send(Server.batches.log(set_id, painted(tiles))))
-}
-
-pub fn look_at(person: TestClient, set_id: Str, number: Int) -> Seen<BatchRef> {
-  Seen.of(person.send(Server.sets.one(set_id)).batches[number - 1].reference)
-}
 
 test "a batch that awaits firing lowers the number to start, but finishes nothing" {
   play(() => {

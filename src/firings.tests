@@ -3,15 +3,18 @@ import calls { Edit }
 import test_tabs { css }
 import server/scenarios { TestClient, wait }
 import ../share/batch { Painting }
-import ./accidents { fire_together, mark_accident }
-import ./batches { log_batch, look_at }
-import ./kiln { type_verdict }
-import ./load_dialog { Pair, two_painters }
-import ./loading { load_kiln, part, sizes, whole }
+import ./batches
+import ./helpers/accounts { invited }
+import ./helpers/samples { Pair, two_painters }
+import ./helpers/screens { type_verdict }
+import ./helpers/work {
+  fire_together, load_kiln, log_batch, look_at, look_at_set, march, mark_accident, part, sizes,
+  sort_batch, summary_of, verdict_of, whole,
+}
+import ./loading
 import ./main { play }
-import ./people { invited }
-import ./sets { look_at_set, march, summary_of }
-import ./sorting { verdict_of }
+import ./sets
+import ./sorting
 
 with scenarios, test_tabs
 
@@ -160,7 +163,7 @@ test "a painter sees an accident and its reason on just the batches that were in
     expect tab.texts(css(".outcome > :not(small)"))
       == ["Awaiting firing", "In the kiln since Mar 5", "Kiln accident Power cut"]
 
-    master.send(Server.sorting.sort(look_at(master, hers, 1), verdict_of(2, 0, 16)))
+    sort_batch(master, hers, 1, verdict_of(2, 0, 16))
     tab.reload()
     expect tab.texts(css(".outcome .badge")) == ["Awaiting firing", "Kiln accident"]
     expect not tab.screen().contains("Firing")

@@ -2,14 +2,15 @@ import calls { Edit }
 import test_tabs { css }
 import server/scenarios
 import ../share/batch { Painting, Verdict }
-import ./account { joined, signed_in }
-import ./batches { log_batch, look_at, painted }
+import ./account
+import ./batches
+import ./helpers/accounts { id_of, joined, signed_in }
+import ./helpers/work { assign_set, log_batch, look_at, march, painted, sort_batch, verdict_of }
 import ./main { play }
 import ./people
-import ./sets { assign_set, id_of, march }
+import ./sorting
 import ./spelling { comparable }
 import ./state { UserName }
-import ./sorting { verdict_of }
 import ./upgrade { play_upgraded }
 
 with scenarios, test_tabs
@@ -26,7 +27,7 @@ test "the history says who did what to each batch, newest first" {
     elif.send(Server.batches.withdraw(mistake))
 
     (first, second) = (verdict_of(7, 2, 1), verdict_of(7, 1, 2))
-    master.send(Server.sorting.sort(look_at(master, set, 1), first))
+    sort_batch(master, set, 1, first)
     _ = master.send(Server.sorting.correct(set, 1, Edit.of(first, second)))
     _ = master.send(Server.sorting.correct(set, 1, Edit.of(second, Verdict {
       ..second,
@@ -60,8 +61,8 @@ test "a change to two things at once lists both" {
     _ = log_batch(elif, set, 20)
     backdated = Painting { tiles: 10, day: march(1).plus_days(-30) else never }
     _ = elif.send(Server.batches.amend(set, 1, Edit.of(painted(20), backdated)))
-    first = Verdict { ..verdict_of(8, 2, 0), remark: "Good" }
-    master.send(Server.sorting.sort(look_at(master, set, 1), first))
+    first = verdict_of(8, 2, 0, remark: "Good")
+    sort_batch(master, set, 1, first)
     _ = master.send(Server.sorting.correct(set, 1, Edit.of(first, verdict_of(7, 3, 0))))
 
     tab = elif.open_tab("/sets/{set}")
@@ -109,7 +110,7 @@ test "the history says whether the painter or a master made each change, whateve
       _ = person.send(Server.batches.amend(set, 1, Edit.of(painted(i + 1), painted(i + 2))))
     }
 
-    master.send(Server.sorting.sort(look_at(master, set, 1), verdict_of(4, 0, 0)))
+    sort_batch(master, set, 1, verdict_of(4, 0, 0))
 
     // Her changes stay the painter's once she's a master too.
     master.send(Server.people.set_role(id_of(elif), :master))

@@ -1,8 +1,8 @@
 import test_tabs { css }
 import server/scenarios
-import ./account { joined }
+import ./helpers/accounts { joined }
+import ./helpers/samples { busy_workshop }
 import ./main { play }
-import ./sample { busy_workshop }
 
 with scenarios, test_tabs
 

@@ -1,25 +1,21 @@
 import calls { Edit }
-import test_tabs { BrowserTab, css }
+import test_tabs { css }
 import server/scenarios { wait }
 import ../share/tally { percent }
-import ./accidents { fire_together, mark_accident }
-import ./account { joined, signed_in }
-import ./batches { log_batch, look_at, painted }
-import ./loading { load_kiln, part, whole }
+import ./batches
+import ./helpers/accounts { id_of, invited, joined, signed_in }
+import ./helpers/samples { Workshop, busy_workshop }
+import ./helpers/screens { type_verdict }
+import ./helpers/work {
+  assign_set, fire_together, load_kiln, log_and_sort, log_batch, march, mark_accident, painted,
+  part, sort_batch, summary_of, verdict_of, whole,
+}
 import ./main { play }
-import ./sample { Workshop, busy_workshop }
-import ./sets { assign_set, id_of, march, summary_of }
-import ./sorting { fire, verdict_of }
-import ./people { invited }
+import ./people
+import ./sets
+import ./sorting
 
 with scenarios, test_tabs
-
-pub fn type_verdict(tab: BrowserTab, accepted: Int, faults: Int, kiln_losses: Int) {
-  // These go by position, since a table on the same screen has headers with the same words.
-  for i, count in [accepted, faults, kiln_losses] {
-    tab.type(css("form .side-by-side > :nth-child({i + 1}) input"), "{count}")
-  }
-}
 
 test "the kiln lists what's waiting, oldest first, and what each day's firing lost" {
   play(() => {
@@ -42,10 +38,10 @@ test "the kiln groups what's unsorted by firing, and charts what each has lost s
     _ = load_kiln(master, [part(master, tulips, 3, 10), whole(master, tulips, 4)])
     wait(24h)
     _ = load_kiln(master, [part(master, stars, 2, 20)])
-    master.send(Server.sorting.sort(look_at(master, tulips, 4), verdict_of(3, 1, 3)))
+    sort_batch(master, tulips, 4, verdict_of(3, 1, 3))
     mark_accident(master, fire_together(master, can, stars, [verdict_of(1, 0, 9)]), "Power cut")
     mark_accident(master, 2, "Power cut")
-    fire(master, elif, tulips, verdict_of(4, 0, 0))
+    log_and_sort(master, elif, tulips, verdict_of(4, 0, 0))
 
     tab = master.open_tab("/kiln")
     expect tab.is_visible("Awaiting firing: 42 tiles in 4 batches")
@@ -77,11 +73,11 @@ test "the chart has the latest twelve bars of either kind, and none for an unsor
   play(() => {
     (master, elif) = (signed_in("admin"), joined("elif"))
     set = assign_set(master, elif, 500)
-    fire(master, elif, set, verdict_of(9, 0, 1))
+    log_and_sort(master, elif, set, verdict_of(9, 0, 1))
     for _ in 1..=13 { _ = fire_together(master, elif, set, [verdict_of(9, 0, 1)]) }
     _ = load_kiln(master, [whole(master, set, log_batch(elif, set, 5).value.number)])
     wait(24h)
-    fire(master, elif, set, verdict_of(9, 0, 1))
+    log_and_sort(master, elif, set, verdict_of(9, 0, 1))
     expect master.send(Server.kiln.overview()).bars.map(it => it.firing)
       == [3, 4, 5, 6, 7, 8, 9, 10, 11, 12, 13, none]
   })
@@ -145,7 +141,7 @@ test "only the last twelve firings are shown, each of them in full" {
     (master, elif) = (signed_in("admin"), joined("elif"))
     set = assign_set(master, elif, 500)
     for day in 1..=13 {
-      for _ in 0..2 { fire(master, elif, set, verdict_of(10, 0, day)) }
+      for _ in 0..2 { log_and_sort(master, elif, set, verdict_of(10, 0, day)) }
       wait(24h)
     }
 
@@ -158,7 +154,7 @@ test "a correction is in its own master's name, and stays with the day of its fi
   play(() => {
     (head, (usta, _), elif) = (signed_in("admin"), invited("usta", :master), joined("elif"))
     set = assign_set(head, elif, 24)
-    fire(head, elif, set, verdict_of(8, 2, 0))
+    log_and_sort(head, elif, set, verdict_of(8, 2, 0))
     wait(48h)
     _ = usta.send(Server.sorting.correct(set, 1, Edit.of(verdict_of(8, 2, 0), verdict_of(8, 0, 2))))
     expect elif.send(Server.sets.one(set)).batches[0].sorted_by == "usta"
@@ -171,9 +167,9 @@ test "a firing just after midnight in Türkiye belongs to the new day" {
   play(() => {
     (master, elif) = (signed_in("admin"), joined("elif"))
     set = assign_set(master, elif, 24)
-    fire(master, elif, set, verdict_of(8, 2, 0))
+    log_and_sort(master, elif, set, verdict_of(8, 2, 0))
     wait(12h)  // It's still the first in UTC.
-    fire(master, elif, set, verdict_of(5, 0, 1))
+    log_and_sort(master, elif, set, verdict_of(5, 0, 1))
     expect master.send(Server.kiln.overview()).bars.map(it => it.day) == [march(1), march(2)]
   })
 }
@@ -182,7 +178,7 @@ test "a kiln that loses four tiles in five isn't said to lose half" {
   play(() => {
     (master, elif) = (signed_in("admin"), joined("elif"))
     set = assign_set(master, elif, 40)
-    fire(master, elif, set, verdict_of(20, 0, 80))
+    log_and_sort(master, elif, set, verdict_of(20, 0, 80))
     expect master.open_tab("/kiln").texts(css("aside h2")) == ["Usual kiln loss: 50% or more"]
 
     // At that rate these would give 8 of the 20 that are missing.
@@ -202,7 +198,7 @@ test "a plan's limits are never passed off as the real losses" (judged: Judged, 
     verdict = verdict_of(judged - faults, faults, lost)
     (master, elif, fired) = (signed_in("admin"), joined("elif"), verdict.tally())
     set = assign_set(master, elif, fired.accepted + 1)
-    fire(master, elif, set, verdict)
+    log_and_sort(master, elif, set, verdict)
     _ = log_batch(elif, set, 100)
 
     loss = percent(fired.kiln_losses, fired.fired())

@@ -4,24 +4,21 @@ import test_tabs { BrowserTab, css }
 import server/scenarios { TestClient, anonymous, kill, start, wait }
 import ../share/batch { Verdict }
 import ../share/tally { Tally }
-import ./accidents { fire_together, mark_accident }
-import ./account { joined, signed_in }
-import ./batches { log_batch, look_at }
+import ./batches
 import ./firings
+import ./helpers/accounts { id_of, invited, joined, signed_in }
+import ./helpers/work {
+  assign_set, fire_together, log_and_sort, log_batch, look_at, look_at_set, march, mark_accident,
+  record_cracks, summary_of, verdict_of,
+}
 import ./history { Change }
 import ./kiln
 import ./main { play }
-import ./people { invited }
-import ./sets { assign_set, id_of, look_at_set, march, summary_of }
-import ./sorting { fire, verdict_of }
+import ./people
+import ./sets
+import ./sorting
 
 with scenarios, test_tabs
-
-// Changes the late cracks of a set's first batch.
-pub fn record_cracks(master: TestClient, set_id: Str, was: Int, now: Int) {
-  saved = master.send(Server.sorting.record_cracks(set_id, 1, Edit.of(was, now)))
-  expect saved == now
-}
 
 data Scene {
   head: TestClient,
@@ -103,7 +100,7 @@ test "late cracks move no success rate or painting rate, even if every accepted 
   play(() => {
     (master, elif) = (signed_in("admin"), joined("Elif"))
     (set, next_set) = (assign_set(master, elif, 48), assign_set(master, elif, 20))
-    fire(master, elif, set, verdict_of(30, 10, 0))
+    log_and_sort(master, elif, set, verdict_of(30, 10, 0))
     cracks = each(10, 30)
     record_cracks(master, set, 0, cracks)
 
@@ -212,7 +209,7 @@ test "a closed set stays closed, and its late cracks go in the bar of the day of
     (master, elif) = (signed_in("admin"), joined("Elif"))
     set = assign_set(master, elif, 48)
     wait(24h)
-    fire(master, elif, set, verdict_of(50, 0, 10))
+    log_and_sort(master, elif, set, verdict_of(50, 0, 10))
     master.send(Server.sets.set_closed(look_at_set(master, set), true))
     wait(24h * 7)
     record_cracks(master, set, 0, 5)
@@ -291,7 +288,7 @@ test "every screen shows the success rate that it did before the cracks" {
   play(() => {
     (master, elif) = (signed_in("admin"), joined("Elif"))
     set = assign_set(master, elif, 48)
-    fire(master, elif, set, verdict_of(40, 10, 0))
+    log_and_sort(master, elif, set, verdict_of(40, 10, 0))
     record_cracks(master, set, 0, 10)
 
     hers = elif.open_tab("/")
@@ -375,8 +372,8 @@ test "the faulty tiles that count as lost come from everyone's totals, rounded d
     (head, elif, can) = (signed_in("admin"), joined("Elif"), joined("Can"))
     (hers, his) = (assign_set(head, elif, 48), assign_set(head, can, 100))
     scene = Scene { head, hasan: head, elif, can, hers, his }
-    fire(head, elif, hers, verdict_of(40, 15, 5))
-    fire(head, can, his, verdict_of(10, 20, 10))
+    log_and_sort(head, elif, hers, verdict_of(40, 15, 5))
+    log_and_sort(head, can, his, verdict_of(10, 20, 10))
     expect head.send(Server.kiln.overview()).usual_loss == 15
 
     // 35 × 7 ÷ 50 is 4.9, so 15 + 7 + 4 of the 100 are lost.

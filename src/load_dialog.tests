@@ -1,32 +1,13 @@
 import calls { Edit }
 import test_tabs { css }
-import server/scenarios { TestClient, wait }
-import ../share/batch { Painting }
-import ./account { joined, signed_in }
-import ./batches { log_batch, look_at, painted }
-import ./loading { load_kiln, sizes, whole }
-import ./main { play }
-import ./sets { assign_set, march }
+import server/scenarios { wait }
+import ./batches
+import ./helpers/samples { Pair, two_painters }
+import ./helpers/work { load_kiln, painted, sizes, whole }
 import ./kiln
+import ./main { play }
 
 with scenarios, test_tabs
-
-pub data Pair { master: TestClient, elif: TestClient, can: TestClient, hers: Text, his: Text }
-
-// It's March 5. Elif has 30 tiles waiting for a set of 48, and Can has 12 for a set of 20.
-pub fn two_painters() -> Pair {
-  (master, elif, can) = (signed_in("admin"), joined("Elif"), joined("Can"))
-  (hers, his) = (assign_set(master, elif, 48), assign_set(master, can, 20))
-  wait(96h)
-  _ = elif.send(Server.batches.log(hers, Painting {
-    tiles: 30,
-    day: march(4),
-    note: "Second rack",
-  }))
-
-  _ = log_batch(can, his, 12)
-  Pair { master, elif, can, hers, his }
-}
 
 const her_batch = "Elif's batch 1 of Lale, Set 1"
 const his_batch = "Can's batch 1 of Lale, Set 1"

@@ -2,34 +2,18 @@ import calls { Edit }
 import tasks
 import server/scenarios { TestClient, kill, start, wait }
 import ../share/batch { Painting }
-import ./account { joined, signed_in }
-import ./batches { log_batch, look_at, painted }
-import ./main { play }
-import ./people { invited }
-import ./sets { assign_set, id_of, march, summary_of }
-import ./sorting { fire, verdict_of }
+import ./batches
+import ./helpers/accounts { id_of, invited, joined, signed_in }
+import ./helpers/work {
+  assign_set, load_kiln, log_and_sort, log_batch, look_at, march, painted, part, sizes, summary_of,
+  verdict_of, whole,
+}
 import ./history
+import ./main { play }
+import ./people
+import ./sets
 
 with scenarios
-
-// All of a batch, as it is now.
-pub fn whole(person: TestClient, set_id: Str, number: Int) -> Pick {
-  batch = person.send(Server.sets.one(set_id)).batches[number - 1]
-  Pick { seen: batch.reference, tiles: batch.painting.tiles }
-}
-
-pub fn part(person: TestClient, set_id: Str, number: Int, tiles: BatchSize) -> Pick {
-  Pick { ..whole(person, set_id, number), tiles }
-}
-
-pub fn sizes(person: TestClient, set_id: Str) -> List<Int> {
-  person.send(Server.sets.one(set_id)).batches.map(it => Int(it.painting.tiles))
-}
-
-// Returns the firing's number.
-pub fn load_kiln(master: TestClient, picks: List<Pick>, into: Int? = none) -> Int {
-  master.send(Server.loading.load(picks, into)).firing
-}
 
 fn days_loaded(person: TestClient, set_id: Str) -> List<Int?> {
   person.send(Server.sets.one(set_id)).batches.map(it => it.loaded_on.map(on => Int(on.day)))
@@ -64,7 +48,7 @@ test "a load with anything wrong in it saves nothing, and uses up no number" {
     _ = (log_batch(elif, hers, 30), log_batch(can, his, 12))
     (good, stale) = (part(master, hers, 1, 18), whole(master, his, 1))
     _ = can.send(Server.batches.amend(his, 1, Edit.of(painted(12), painted(10))))
-    fire(master, can, his, verdict_of(4, 1, 1))
+    log_and_sort(master, can, his, verdict_of(4, 1, 1))
     can.send(Server.batches.withdraw(log_batch(can, his, 5)))
     _ = log_batch(can, his, 5)
     _ = load_kiln(master, [whole(master, his, 4)])

@@ -2,18 +2,18 @@
 import test_tabs { BrowserTab, css, open_blank_tab }
 import unicode
 import server/scenarios { TestClient, wait }
-import ../share/batch { Painting, Verdict }
+import ../share/batch { Painting }
 import ../share/terms { Terms }
-import ./accidents { fire_together, mark_accident }
-import ./account { sign_in_by_form, signed_in }
-import ./batches { log_batch, look_at }
-import ./kiln { type_verdict }
-import ./late_cracks { record_cracks }
-import ./loading { load_kiln, part }
+import ./batches
+import ./helpers/accounts { invited, signed_in }
+import ./helpers/screens { sign_in_by_form, type_verdict }
+import ./helpers/work {
+  fire_together, load_kiln, log_and_sort, log_batch, look_at_set, march, mark_accident, part,
+  record_cracks, sort_batch, tulips, verdict_of,
+}
 import ./main { play }
-import ./people { invited }
-import ./sets { look_at_set, march, tulips }
-import ./sorting { fire, verdict_of }
+import ./people
+import ./sets
 
 with scenarios, test_tabs
 
@@ -100,7 +100,7 @@ fn crowded_workshop(longest: Str) -> Crowded {
   set = master.send(Server.sets.assign(id, terms))
   closed = master.send(Server.sets.assign(id, Terms { ..terms, target: 10 }))
   master.send(Server.sets.set_closed(look_at_set(master, closed), true))
-  fire(master, painter, set, Verdict { ..verdict_of(1_000, 0, 0), remark: "Good" })
+  log_and_sort(master, painter, set, verdict_of(1_000, 0, 0, remark: "Good"))
   _ = log_batch(painter, set, 12)
   _ = load_kiln(master, [part(master, set, 2, 6)])
   mark_accident(
@@ -203,7 +203,7 @@ test "everyone's longest names and motifs fit on every screen" {
     expect tab.has_text(css("dialog"), "Mark the new tray") and fits(tab, width)
 
     for (number, tiles) in [(3, 2), (5, 4)] {
-      master.send(Server.sorting.sort(look_at(master, set, number), verdict_of(tiles, 0, 0)))
+      sort_batch(master, set, number, verdict_of(tiles, 0, 0))
     }
 
     tab.visit("/kiln")

@@ -5,16 +5,17 @@ import calls { Edit, Seen }
 import server/scenarios { TestClient, kill, start }
 import ../share/batch { Painting, Verdict }
 import ../share/tally { Tally }
-import ./accidents { look_at_mark }
-import ./account { joined, signed_in }
-import ./batches { BatchRef, painted }
+import ./accidents
+import ./batches { BatchRef }
 import ./firings { Tray }
+import ./helpers/accounts { joined, signed_in }
+import ./helpers/work { assign_set, look_at_mark, march, painted, verdict_of }
 import ./history { Change }
 import ./kiln
 import ./loading { Pick }
 import ./main { play }
-import ./sets { assign_set, march }
-import ./sorting { verdict_of }
+import ./sets
+import ./sorting
 
 with scenarios
 

@@ -3,12 +3,12 @@ import calls { Edit }
 import tasks
 import test_tabs { css }
 import server/scenarios { TestClient, checkpoint, consistently, start }
-import ./account { UserName, joined, signed_in }
-import ./batches { log_batch }
+import ./account { UserName }
+import ./helpers/accounts { id_of, invited, joined, signed_in }
+import ./helpers/work { assign_set, log_batch }
 import ./main { play }
-import ./people { invited }
+import ./people
 import ./roles { Role }
-import ./sets { assign_set, id_of }
 
 with scenarios, test_tabs
 

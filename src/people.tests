@@ -1,26 +1,14 @@
 import tasks
 import test_tabs { open_tab }
-import server/scenarios { TestClient, anonymous, checkpoint, consistently, wait }
-import ./account { mailed_code, signed_in }
+import server/scenarios { anonymous, checkpoint, consistently, wait }
+import ./account
+import ./helpers/accounts { id_for_login, invited, mailed_code, signed_in }
+import ./helpers/work { look_at_set, tulips }
 import ./main { play }
 import ./people
 import ./reset
 import ./roles { Role }
-import ./sets { look_at_set, tulips }
-
-// Returns someone whom the admin has invited, and their account's id. `login` starts their address,
-// and is also their name unless they're given one.
-pub fn invited(login: Str, role: Role = :apprentice, name: Str? = none) -> (TestClient, Text) {
-  (admin, since) = (signed_in("admin"), checkpoint())
-  admin.send(Server.people.invite(name else login, "{login.lower_ascii()}@example.com", role))
-  anonymous().send(Server.reset.set_password(mailed_code(login, since), "a-password"))
-  (signed_in(login), id_of(admin, login.lower_ascii()))
-}
-
-fn id_of(staff: TestClient, name: Str) -> Text {
-  everyone = staff.send(Server.people.list())
-  copy (everyone.first_where(it => it.email == "{name}@example.com") else panic("not listed")).id
-}
+import ./sets
 
 test "a head master invites a master, demotes them, and disables them" with scenarios, test_tabs {
   play(() => {
@@ -58,7 +46,7 @@ test "a master can't give a role, or change their equals or a head master" with 
 test "a head master can disable another, even the first, but not themselves" with scenarios {
   play(() => {
     ((ann, ann_id), first) = (invited("ann", :head_master), signed_in("admin"))
-    ann.send(Server.people.set_disabled(id_of(ann, "admin"), true))
+    ann.send(Server.people.set_disabled(id_for_login(ann, "admin"), true))
     expect first.send(Server.people.list()) fails e and e.kind is :signed_out
     expect ann.send(Server.people.set_disabled(ann_id, true)) fails e and e.kind is :forbidden
   })
@@ -68,7 +56,7 @@ test "an invitation isn't withdrawn from under a set" with scenarios {
   play(() => {
     master = signed_in("admin")
     master.send(Server.people.invite("Elif", "elif@example.com", :apprentice))
-    id = id_of(master, "elif")
+    id = id_for_login(master, "elif")
     set = master.send(Server.sets.assign(id, tulips(24)))
     expect master.send(Server.people.withdraw(id)) fails e
       and e.message == "They've been assigned a set. Delete that first."
@@ -89,7 +77,7 @@ test "a second person at an invited address is refused, and the first keeps her 
     (master, before_hers) = (signed_in("admin"), checkpoint())
     master.send(Server.people.invite("Zeynep", family, :apprentice))
     code = mailed_code("family", before_hers)
-    _ = master.send(Server.sets.assign(id_of(master, "family"), tulips(24)))
+    _ = master.send(Server.sets.assign(id_for_login(master, "family"), tulips(24)))
 
     since = checkpoint()
     second = Server.people.invite("Emre", each(family, "Family@Example.com"), :apprentice)
@@ -149,7 +137,7 @@ test "the refusal also names the first head master, or someone who is disabled" 
 
     inviting = Server.people.invite("Zeynep", family, :apprentice)
     head.send(inviting)
-    head.send(Server.people.set_disabled(id_of(head, "family"), true))
+    head.send(Server.people.set_disabled(id_for_login(head, "family"), true))
     expect head.send(inviting) fails e
       and e.message
         == "That address belongs to Zeynep, who is invited as an apprentice. Their account is disabled."
@@ -163,7 +151,7 @@ test "however an address is invited again, everyone keeps their name, role and s
   play(() => {
     (head, start) = (signed_in("admin"), checkpoint())
     head.send(Server.people.invite("Zeynep", family, :apprentice))
-    (id, code) = (id_of(head, "family"), mailed_code("family", start))
+    (id, code) = (id_for_login(head, "family"), mailed_code("family", start))
     if has_joined {
       anonymous().send(Server.reset.set_password(code, "a-password"))
     }

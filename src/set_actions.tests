@@ -1,9 +1,10 @@
 import test_tabs { css }
 import server/scenarios
-import ./account { joined, signed_in }
+import ./helpers/accounts { joined, signed_in }
+import ./helpers/samples { busy_workshop }
+import ./helpers/work { assign_set }
 import ./main { play }
-import ./sample { busy_workshop }
-import ./sets { assign_set }
+import ./sets
 
 with scenarios, test_tabs
 

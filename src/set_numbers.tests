@@ -2,10 +2,10 @@
 import tasks
 import test_tabs { css }
 import server/scenarios { kill, start }
-import ./account { joined, signed_in }
-import ./batches { log_batch }
+import ./helpers/accounts { joined, signed_in }
+import ./helpers/work { assign_set, log_batch, look_at_set, summary_of }
 import ./main { play }
-import ./sets { assign_set, look_at_set, summary_of }
+import ./sets
 
 with scenarios, test_tabs
 

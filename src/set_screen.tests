@@ -1,15 +1,15 @@
 import test_tabs { BrowserTab, css }
 import server/scenarios { wait }
-import ./account { joined, signed_in }
+import ./helpers/accounts { joined, signed_in }
+import ./helpers/samples { busy_workshop }
+import ./helpers/screens { cells }
+import ./helpers/work { assign_set, log_and_sort, summary_of, verdict_of }
 import ./main { play }
-import ./sample { busy_workshop }
-import ./sets { assign_set, summary_of }
-import ./sorting { fire, verdict_of }
 
 with scenarios, test_tabs
 
 // The places on the wall that are filled, likely to be, and bare.
-pub fn wall(tab: BrowserTab) -> List<Int> {
+fn wall(tab: BrowserTab) -> List<Int> {
   [tab.count(css(".wall .filled")), tab.count(css(".wall .likely")), tab.count(css(".wall .bare"))]
 }
 
@@ -33,17 +33,13 @@ test "each batch is listed with its outcomes, newest first" {
   play(() => {
     workshop = busy_workshop()
     tab = workshop.elif.open_tab("/sets/{workshop.tulips}")
-    expect cells(tab, 1) == ["Batch 3", "Mar 5, 2027", "12", "", "", "", ""]
-    expect cells(tab, 2) == ["Batch 2", "Mar 2, 2027", "24", "15", "2", "7", "88%"]
-    expect cells(tab, 3) == ["Batch 1", "Mar 1, 2027", "16", "9", "6", "1", "60%"]
+    expect cells(tab, 1)[..7] == ["Batch 3", "Mar 5, 2027", "12", "", "", "", ""]
+    expect cells(tab, 2)[..7] == ["Batch 2", "Mar 2, 2027", "24", "15", "2", "7", "88%"]
+    expect cells(tab, 3)[..7] == ["Batch 1", "Mar 1, 2027", "16", "9", "6", "1", "60%"]
     expect tab.has_text(css("tbody"), "The red is too thin on the petals.")
     expect tab.attribute(css("tbody tr:nth-child(3) .faults"), "style") == "width: 37.5%;"
     expect tab.attribute(css("tbody tr:nth-child(3) .kiln-losses"), "style") == "width: 6.25%;"
   })
-}
-
-fn cells(tab: BrowserTab, row: Int) -> List<Text> {
-  tab.texts(css("tbody tr:nth-child({row}) > :nth-child(-n+7)"))
 }
 
 test "logging a batch updates the plan, and a mistake is explained" {
@@ -87,7 +83,7 @@ test "the wall fills by itself when the master sorts a batch, and never overflow
     (master, elif) = (signed_in("admin"), joined("elif"))
     set = assign_set(master, elif, 12)
     tab = elif.open_tab("/sets/{set}")
-    fire(master, elif, set, verdict_of(14, 0, 2))
+    log_and_sort(master, elif, set, verdict_of(14, 0, 2))
     wait(15s)
     expect wall(tab) == [12, 0, 0] and tab.is_visible("The set is finished")
     expect tab.texts(css("figcaption > span")) == ["12 of 12 accepted, and 2 to spare"]
@@ -117,7 +113,7 @@ test "the largest set gets its whole wall" {
   play(() => {
     (master, elif) = (signed_in("admin"), joined("elif"))
     set = assign_set(master, elif, 2_000)
-    fire(master, elif, set, verdict_of(800, 100, 100))
+    log_and_sort(master, elif, set, verdict_of(800, 100, 100))
 
     // 1,200 ÷ 90% ÷ 89% is 1,498.1.
     tab = elif.open_tab("/sets/{set}")
@@ -129,7 +125,7 @@ test "a rate that rests on a few judged tiles is steadied, and is called an esti
   play(() => {
     (master, elif) = (signed_in("admin"), joined("elif"))
     set = assign_set(master, elif, 24)
-    fire(master, elif, set, verdict_of(4, 6, 15))
+    log_and_sort(master, elif, set, verdict_of(4, 6, 15))
 
     // Ten tiles at 40% and ten at the assumed 80% make 60%. The kiln lost 15 of 25, and 25 more at
     // the assumed 10% make that 35%.

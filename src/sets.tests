@@ -1,31 +1,11 @@
-import server/scenarios { TestClient, anonymous, wait }
-import ../share/terms { Target }
-import ./account { joined, signed_in }
-import ./batches { log_batch, painted }
+import server/scenarios { anonymous, wait }
+import ./batches
+import ./helpers/accounts { id_of, invited, joined, signed_in }
+import ./helpers/work { assign_set, log_batch, look_at_set, march, painted, summary_of, tulips }
 import ./main { play }
-import ./people { invited }
+import ./people
 
 with scenarios
-
-pub fn tulips(target: Target) -> Terms { Terms { pattern: :tulip, motif: "Lale", target } }
-
-pub fn id_of(person: TestClient) -> Text { person.send(Server.account.me()).id }
-
-// Returns the new set's id.
-pub fn assign_set(master: TestClient, apprentice: TestClient, target: Target) -> Text {
-  master.send(Server.sets.assign(id_of(apprentice), tulips(target)))
-}
-
-pub fn summary_of(person: TestClient, set_id: Str) -> SetSummary {
-  person.send(Server.sets.one(set_id)).summary
-}
-
-pub fn look_at_set(person: TestClient, id: Str) -> Seen<SetRef> {
-  detail = person.send(Server.sets.one(id))
-  Seen.of(SetRef { id, terms: detail.summary.terms, is_closed: detail.is_closed })
-}
-
-pub fn march(day: Int) -> time.Date { time.Date.of(2027, 3, day) else panic("no such day") }
 
 test "an apprentice sees only their own sets, and a master sees everyone's" {
   play(() => {

@@ -1,35 +1,28 @@
 import tasks
-import server/scenarios { TestClient, anonymous }
+import server/scenarios { anonymous }
 import ../share/tally { Tally }
-import ./account { joined, signed_in }
-import ./batches { log_batch, look_at, painted }
+import ./batches
+import ./helpers/accounts { id_of, invited, joined, signed_in }
+import ./helpers/work {
+  assign_set, log_and_sort, log_batch, look_at, painted, sort_batch, summary_of, verdict_of,
+}
 import ./main { play }
-import ./people { invited }
-import ./sets { assign_set, id_of, summary_of }
+import ./people
 
 with scenarios
-
-pub fn verdict_of(accepted: Int, faults: Int, kiln_losses: Int) -> Verdict {
-  Verdict { accepted, faults, kiln_losses }
-}
-
-// Has the painter log a batch of the right size, and the master sort it.
-pub fn fire(master: TestClient, painter: TestClient, set_id: Str, verdict: Verdict) {
-  master.send(Server.sorting.sort(log_batch(painter, set_id, verdict.tally().fired()), verdict))
-}
 
 test "kiln losses neither lower the success rate nor count toward the set" {
   play(() => {
     (master, elif) = (signed_in("admin"), joined("elif"))
     set = assign_set(master, elif, 10)
-    fire(master, elif, set, verdict_of(6, 2, 0))
-    fire(master, elif, set, verdict_of(0, 0, 12))
+    log_and_sort(master, elif, set, verdict_of(6, 2, 0))
+    log_and_sort(master, elif, set, verdict_of(0, 0, 12))
 
     summary = summary_of(elif, set)
     expect summary.fired.success_rate() == 75
     expect summary.plan.missing == 4 and summary.status is :underway
 
-    fire(master, elif, set, verdict_of(4, 0, 1))
+    log_and_sort(master, elif, set, verdict_of(4, 0, 1))
     expect summary_of(elif, set).status is :finished
   })
 }
@@ -53,7 +46,7 @@ test "only a master enters, corrects or takes back outcomes, and never their own
   play(() => {
     (master, elif, can) = (signed_in("admin"), joined("elif"), joined("can"))
     set = assign_set(master, elif, 24)
-    fire(master, elif, set, verdict_of(2, 8, 0))
+    log_and_sort(master, elif, set, verdict_of(2, 8, 0))
     (sorted, waiting) = (look_at(elif, set, 1), log_batch(elif, set, 10))
     if each(false, true) { master.send(Server.people.set_role(id_of(elif), :master)) }
 
@@ -72,7 +65,7 @@ test "a sorted batch can't be recounted or withdrawn until its outcomes are take
   play(() => {
     (master, elif) = (signed_in("admin"), joined("elif"))
     set = assign_set(master, elif, 24)
-    fire(master, elif, set, verdict_of(2, 8, 0))
+    log_and_sort(master, elif, set, verdict_of(2, 8, 0))
     recounting = Server.batches.amend(set, 1, Edit.of(painted(10), painted(2)))
     refusal = "This batch has already been fired and sorted."
     expect elif.send(recounting) fails e and e.message == refusal
@@ -95,7 +88,7 @@ test "a master can't act on a batch that has changed since they saw it" {
     expect master.send(Server.sorting.sort(first_look, good)) fails e
       and e.code == "changed_elsewhere"
 
-    master.send(Server.sorting.sort(look_at(master, set, 1), good))
+    sort_batch(master, set, 1, good)
     (second_look, correcting) = (look_at(master, set, 1), Edit.of(good, verdict_of(11, 1, 0)))
     _ = master.send(Server.sorting.correct(set, 1, correcting))
     expect master.send(Server.sorting.correct(set, 1, correcting)) fails e
@@ -140,8 +133,8 @@ test "outcomes are saved once, even if the server crashes or its disk fails" {
 test "a plan goes by everyone's kiln losses, but only by its own painter's faults" {
   play(() => {
     (master, elif, can) = (signed_in("admin"), joined("elif"), joined("can"))
-    fire(master, can, assign_set(master, can, 50), verdict_of(5, 30, 25))
-    fire(master, elif, assign_set(master, elif, 50), verdict_of(36, 4, 0))
+    log_and_sort(master, can, assign_set(master, can, 50), verdict_of(5, 30, 25))
+    log_and_sort(master, elif, assign_set(master, elif, 50), verdict_of(36, 4, 0))
 
     // 90% × 75% of tiles come out well, and 27 ÷ 0.675 is 40.
     summary = summary_of(elif, assign_set(master, elif, 27))
@@ -154,10 +147,10 @@ test "the kiln's usual loss forgets all but the last hundred batches" {
   play(() => {
     (master, elif) = (signed_in("admin"), joined("elif"))
     set = assign_set(master, elif, 500)
-    fire(master, elif, set, verdict_of(0, 0, 33))
-    for _ in 1..100 { fire(master, elif, set, verdict_of(1, 0, 0)) }
+    log_and_sort(master, elif, set, verdict_of(0, 0, 33))
+    for _ in 1..100 { log_and_sort(master, elif, set, verdict_of(1, 0, 0)) }
     expect summary_of(elif, set).odds.kiln_loss == 25
-    fire(master, elif, set, verdict_of(1, 0, 0))
+    log_and_sort(master, elif, set, verdict_of(1, 0, 0))
     expect summary_of(elif, set).odds.kiln_loss == 0
   })
 }
@@ -166,11 +159,11 @@ test "a batch counts once among the kiln's last hundred, however often it's sort
   play(() => {
     (master, elif) = (signed_in("admin"), joined("elif"))
     set = assign_set(master, elif, 500)
-    for _ in 0..101 { fire(master, elif, set, verdict_of(1, 0, 0)) }
-    fire(master, elif, set, verdict_of(0, 0, 33))
+    for _ in 0..101 { log_and_sort(master, elif, set, verdict_of(1, 0, 0)) }
+    log_and_sort(master, elif, set, verdict_of(0, 0, 33))
     for _ in 0..2 {
       master.send(Server.sorting.take_back(look_at(master, set, 102)))
-      master.send(Server.sorting.sort(look_at(master, set, 102), verdict_of(0, 0, 33)))
+      sort_batch(master, set, 102, verdict_of(0, 0, 33))
     }
 
     change = Edit.of(verdict_of(0, 0, 33), verdict_of(11, 0, 22))

@@ -2,12 +2,10 @@
 // one were weakened or removed.
 import calls { Seen }
 import ../share/batch { Painting, Stage, Verdict }
-import ./batches
 import ./batches { BatchRef }
-import ./loading
+import ./helpers/work { march, tulips }
 import ./loading { Pick }
 import ./sorting
-import ./sets { march, tulips }
 
 const today = march(1).start_of_day()
 

@@ -1,10 +1,10 @@
 // The screens have to fit a phone, a tablet and a laptop. These tests run in Chromium.
 import test_tabs { BrowserTab, css }
 import server/scenarios
-import ./loading { load_kiln, whole }
+import ./helpers/accounts { invited }
+import ./helpers/samples { busy_workshop }
+import ./helpers/work { load_kiln, whole }
 import ./main { play }
-import ./people { invited }
-import ./sample { busy_workshop }
 
 with scenarios, test_tabs
 

@@ -3,17 +3,17 @@ import calls { Edit }
 import test_tabs { css }
 import server/scenarios { TestClient, kill, start }
 import ../share/batch { Painting }
-import ./account { joined, signed_in }
-import ./batches { log_batch, look_at, painted }
-import ./loading { load_kiln, part, sizes }
+import ./batches
+import ./helpers/accounts { id_of, joined, signed_in }
+import ./helpers/work {
+  assign_set, load_kiln, locked_message, log_and_sort, log_batch, look_at, march, painted, part,
+  sizes, sort_batch, summary_of, verdict_of,
+}
 import ./main { play }
-import ./sets { assign_set, id_of, march, summary_of }
-import ./sorting { fire, verdict_of }
 import ./people
+import ./sorting
 
 with scenarios, test_tabs
-
-pub const sorted_before = "These tiles have been sorted before, so only a master who didn't paint them can change this batch."
 
 data Scene { master: TestClient, can: TestClient, set: Text }
 
@@ -22,8 +22,8 @@ data Scene { master: TestClient, can: TestClient, set: Text }
 fn taken_back() -> Scene {
   (master, can) = (signed_in("admin"), joined("Can"))
   set = assign_set(master, can, 100)
-  fire(master, can, set, verdict_of(5, 15, 0))
-  fire(master, can, set, verdict_of(20, 0, 0))
+  log_and_sort(master, can, set, verdict_of(5, 15, 0))
+  log_and_sort(master, can, set, verdict_of(20, 0, 0))
   _ = log_batch(can, set, 20)
   expect summary_of(can, set).fired.success_rate() == 63
   master.send(Server.sorting.take_back(look_at(master, set, 1)))
@@ -40,7 +40,7 @@ test "a painter can't change a batch that's taken back, even as a master, but an
     }
 
     expect can.send(Server.batches.withdraw(look_at(can, set, 1))) fails e
-      and e.message == sorted_before
+      and e.message == locked_message
     changes = [
       painted(19),
       Painting { ..painted(20), day: march(1).plus_days(-1) else never },
@@ -48,14 +48,14 @@ test "a painter can't change a batch that's taken back, even as a master, but an
     ]
     for changed in changes {
       expect can.send(Server.batches.amend(set, 1, Edit.of(painted(20), changed))) fails e
-        and e.message == sorted_before
+        and e.message == locked_message
     }
 
     _ = can.send(Server.batches.amend(set, 3, Edit.of(painted(20), painted(19))))
     can.send(Server.batches.withdraw(look_at(can, set, 3)))
 
     _ = master.send(Server.batches.amend(set, 1, Edit.of(painted(20), painted(19))))
-    master.send(Server.sorting.sort(look_at(master, set, 1), verdict_of(5, 14, 0)))
+    sort_batch(master, set, 1, verdict_of(5, 14, 0))
     expect summary_of(can, set).fired.success_rate() == 64
   })
 }
@@ -84,6 +84,6 @@ test "a painter who has become a master still loads that batch, but can't withdr
     _ = load_kiln(can, [part(can, set, 1, 1)])
     expect sizes(can, set) == [1, 20, 20, 19]
     expect can.send(Server.batches.withdraw(look_at(can, set, 4))) fails e
-      and e.message == sorted_before
+      and e.message == locked_message
   })
 }

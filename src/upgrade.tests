@@ -9,20 +9,21 @@ import server/scenarios { anonymous, becomes_true, run_command, start, wait }
 import server/store
 import ../share/batch { Painting, Sorting, Stage, Verdict }
 import ../share/terms { Terms }
-import ./accidents { fire_together, mark_accident }
-import ./account { signed_in }
-import ./batches { log_batch, look_at, painted }
-import ./kiln
-import ./late_cracks { record_cracks }
-import ./loading { load_kiln, part }
-import ./main { mail_settings }
-import ./people { invited }
-import ./roles { Role }
-import ./sets { assign_set, id_of, look_at_set, march, summary_of, tulips }
-import ./sorting { verdict_of }
-import ./state
-import ./taken_back { sorted_before }
+import ./account
+import ./batches
 import ./firings
+import ./helpers/accounts { id_of, invited, signed_in }
+import ./helpers/work {
+  assign_set, fire_together, load_kiln, locked_message, log_batch, look_at, look_at_set, march,
+  mark_accident, painted, part, record_cracks, summary_of, tulips, verdict_of,
+}
+import ./kiln
+import ./main { mail_settings }
+import ./people
+import ./roles { Role }
+import ./sets
+import ./sorting
+import ./state
 
 data EarlierSet {
   apprentice_id: Text,
@@ -368,11 +369,11 @@ test "a painter can't withdraw a batch that an older release took back, or its r
     (master, can) = (signed_in("admin"), signed_in("can"))
     set = can.send(Server.sets.list())[0].id
     expect can.send(Server.batches.withdraw(look_at(can, set, 1))) fails e
-      and e.message == sorted_before
+      and e.message == locked_message
 
     _ = load_kiln(master, [part(master, set, 1, 5)])
     withdrawing = Server.batches.withdraw(look_at(can, set, 2))
-    expect can.send(withdrawing) fails e and e.message == sorted_before
+    expect can.send(withdrawing) fails e and e.message == locked_message
     master.send(withdrawing)
     expect summary_of(can, set).waiting == 5
   })

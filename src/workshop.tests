@@ -1,17 +1,14 @@
-import test_tabs { BrowserTab, css }
+import test_tabs { css }
 import server/scenarios
-import ./account { joined, signed_in }
+import ./helpers/accounts { id_of, joined, signed_in }
+import ./helpers/samples { busy_workshop }
+import ./helpers/screens { cells }
+import ./helpers/work { look_at_set }
 import ./main { play }
-import ./sample { busy_workshop }
-import ./sets { id_of, look_at_set }
 import ./people
+import ./sets
 
 with scenarios, test_tabs
-
-// The text of each cell in a table's row, from the second on.
-fn cells(tab: BrowserTab, row: Int) -> List<Text> {
-  tab.texts(css("tbody tr:nth-child({row}) > :nth-child(n+2)"))
-}
 
 test "a master sees the workshop's figures, and its sets with the soonest due first" {
   play(() => {
@@ -19,16 +16,17 @@ test "a master sees the workshop's figures, and its sets with the soonest due fi
     expect tab.texts(css(".figure")) == ["3", "57", "42", "64%"] and tab.is_visible("1 overdue")
     expect tab.texts(css(".row-link"))
       == ["Seljuk star Set 1", "Lale border Set 2", "Karanfil Set 3"]
-    expect cells(tab, 1) == ["Can", "30 of 40", "55%", "30", "0", "Mar 4, 2027"]
-    expect cells(tab, 2) == ["Elif", "24 of 48", "75%", "12", "25", "Mar 26, 2027"]
-    expect cells(tab, 3) == ["Elif", "0 of 20", "", "0", "32", ""]
+    expect cells(tab, 1)[1..] == ["Can", "30 of 40", "55%", "30", "0", "Mar 4, 2027"]
+    expect cells(tab, 2)[1..] == ["Elif", "24 of 48", "75%", "12", "25", "Mar 26, 2027"]
+    expect cells(tab, 3)[1..] == ["Elif", "0 of 20", "", "0", "32", ""]
 
     // Can's bar has 30 of 40 accepted, and no more on the way than the 10 that are missing.
     expect tab.attribute(css("tbody tr:nth-child(1) .accepted"), "style") == "width: 75%;"
     expect tab.attribute(css("tbody tr:nth-child(1) .waiting"), "style") == "width: 25%;"
 
     tab.click("Earlier sets")
-    expect cells(tab, 1) == ["Elif", "13 of 12", "72%", "0"] and tab.count(css("tbody tr")) == 1
+    expect cells(tab, 1)[1..] == ["Elif", "13 of 12", "72%", "0"]
+      and tab.count(css("tbody tr")) == 1
   })
 }
 
@@ -38,8 +36,8 @@ test "a master sees each apprentice's record, and who has nothing to paint" {
     tab = workshop.master.open_tab("/")
     tab.click("Apprentices")
     expect tab.texts(css(".row-link")) == ["Can", "deniz", "Elif"]
-    expect cells(tab, 2) == ["Needs a set", "0", "0", "0", "0", ""]
-    expect cells(tab, 3) == ["2", "1", "37", "13", "10", "74%"]
+    expect cells(tab, 2)[1..] == ["Needs a set", "0", "0", "0", "0", ""]
+    expect cells(tab, 3)[1..] == ["2", "1", "37", "13", "10", "74%"]
 
     tab.click("Elif")
     expect tab.texts(css("h3")) == ["Lale border Set 2", "Karanfil Set 3", "Çintemani Set 1"]
@@ -65,7 +63,7 @@ test "a closed set needs no more tiles, but its batches still await firing" {
     tab = workshop.master.open_tab("/")
     expect tab.texts(css(".figure")) == ["2", "32", "42", "64%"]
     tab.click("Apprentices")
-    expect cells(tab, 2) == ["1", "1", "37", "13", "10", "74%"]
+    expect cells(tab, 2)[1..] == ["1", "1", "37", "13", "10", "74%"]
     expect workshop.elif.open_tab("/").texts(css(".figure")) == ["74%", "13", "10", "12"]
   })
 }
