@@ -5,13 +5,13 @@ import ../share/batch { Painting, Verdict }
 import ./account
 import ./batches
 import ./helpers/accounts { id_of, joined, signed_in }
+import ./helpers/earlier_release { play_upgraded }
 import ./helpers/work { assign_set, log_batch, look_at, march, painted, sort_batch, verdict_of }
 import ./main { play }
 import ./people
 import ./sorting
 import ./spelling { comparable }
 import ./state { UserName }
-import ./upgrade { play_upgraded }
 
 with scenarios, test_tabs
 
@@ -79,7 +79,7 @@ test "a change to two things at once lists both" {
 }
 
 test "an apprentice who once took a master's name can't pass off a recount as theirs" {
-  play_upgraded(() => {
+  play_upgraded(:older_sets, () => {
     (master, elif) = (signed_in("admin"), signed_in("joker"))
     set = assign_set(master, elif, 24)
     _ = log_batch(elif, set, 20)

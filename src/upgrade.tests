@@ -1,266 +1,27 @@
 // Starts the server on data that today's rules wouldn't let in, as an earlier release saved it.
 import calls { Edit, Seen }
 import test_tabs { css }
-import server/members
-import server/private_rows { Private }
-import server/rules
-import server/saved_state
-import server/scenarios { anonymous, becomes_true, run_command, start, wait }
-import server/store
-import ../share/batch { Painting, Sorting, Stage, Verdict }
-import ../share/terms { Terms }
+import server/scenarios { anonymous, becomes_true, start, wait }
 import ./account
 import ./batches
 import ./firings
 import ./helpers/accounts { id_of, invited, signed_in }
+import ./helpers/earlier_release { odd_names, play_before_upgrade, play_upgraded }
 import ./helpers/work {
   assign_set, fire_together, load_kiln, locked_message, log_batch, look_at, look_at_set, march,
-  mark_accident, painted, part, record_cracks, summary_of, tulips, verdict_of,
+  mark_accident, part, record_cracks, summary_of, verdict_of,
 }
 import ./kiln
-import ./main { mail_settings }
 import ./people
-import ./roles { Role }
 import ./sets
 import ./sorting
-import ./state
-
-data EarlierSet {
-  apprentice_id: Text,
-  master_id: Text,
-  assigned_at: Moment,
-  terms: Terms,
-  is_closed: Bool = false,
-}
-
-data EarlierBatch { painting: Painting, stage: Stage = :waiting, revision: Int = 0 }
-data EarlierVersion { batch: EarlierBatch, by: Text, at: Moment }
-
-type EarlierState {
-  names: store.Table<Text, Text> = store.Table(),
-  sets: store.Table<Text, EarlierSet> = store.Table(),
-  batches: store.Table<(Text, Int), Private<EarlierBatch>> = store.Table(),
-  history: store.Table<(Text, Int, Int), Private<EarlierVersion>> = store.Table(),
-}
-
-EarlierState is store.Tables
-
-EarlierState is saved_state.Stored {
-  keeps_members = true
-  keeps_jobs = true
-
-  fn rules(_before: EarlierState, _after: EarlierState, edit _tx: saved_state.Tx) {}
-}
-
-const earlier = saved_state.Database<EarlierState>.new()
-
-// Two apprentices are called Can, as is someone who is only invited, and one is "Head master".
-//
-//     Painter  Target  Accepted  Faults  Kiln  Waiting
-//     Elif     48      9         2       1     12       The waiting batch is dated a year ago.
-//     Can      10      0         0       0     0
-//     Elif     20      0         0       0     0
-//     Elif     30      10        5       5     0        closed
-fn save_earlier_workshop() {
-  with saved_state.Store = earlier.open(state.store_options) {
-    password = members.hash_password("a-password", earlier)
-    earlier.change(rules.no_caller(), (db, tx) => {
-      master = add_person(edit db, edit tx, "admin", "Head master", password)
-      members.set_role(edit tx, master, Role.head_master.rank(), members.allowed_by_app(), earlier)
-      elif = add_person(edit db, edit tx, "elif", "Elif", password)
-      can = add_person(edit db, edit tx, "can", "Can", password)
-      _ = add_person(edit db, edit tx, "other-can", "Can", password)
-      _ = add_person(edit db, edit tx, "invited-can", "Can", members.no_password())
-      _ = add_person(edit db, edit tx, "joker", "Head master", password)
-
-      var sets = List<Text>()
-      for (apprentice_id, target) in [(copy elif, 48), (can, 10), (copy elif, 20), (elif, 30)] {
-        id = tx.new_id()
-        db.sets.insert(id, EarlierSet {
-          apprentice_id,
-          master_id: master,
-          assigned_at: tx.now,
-          terms: tulips(target),
-          is_closed: target == 30,
-        })
-
-        sets.push(id)
-      }
-
-      last_year = Painting { tiles: 12, day: march(5).plus_months(-12) else never }
-      db.add_batch((copy sets[0], 1), sorted(verdict_of(9, 2, 1), master, tx.now))
-      db.add_batch((copy sets[0], 2), EarlierBatch { painting: last_year, revision: 1 })
-      db.add_batch((copy sets[3], 1), sorted(verdict_of(10, 5, 5), master, tx.now))
-    })
-  }
-}
-
-// Elif has 100 sorted batches. The oldest is 100 kiln losses, sorted on March 1, and the others are
-// 10 tiles with none lost, 33 on each of the next three days.
-fn save_hundred_batches() {
-  with saved_state.Store = earlier.open(state.store_options) {
-    password = members.hash_password("a-password", earlier)
-    earlier.change(rules.no_caller(), (db, tx) => {
-      master = add_person(edit db, edit tx, "admin", "Head master", password)
-      members.set_role(edit tx, master, Role.head_master.rank(), members.allowed_by_app(), earlier)
-      elif = add_person(edit db, edit tx, "elif", "Elif", password)
-      (id, first_day) = (tx.new_id(), tx.now - 96h)
-      db.sets.insert(id, EarlierSet {
-        apprentice_id: elif,
-        master_id: master,
-        assigned_at: first_day,
-        terms: tulips(2_000),
-      })
-
-      db.add_batch((copy id, 1), sorted(verdict_of(0, 0, 100), master, first_day))
-      for i in 0..99 {
-        at = first_day + 24h * (1 + i / 33)
-        db.add_batch((copy id, 2 + i), sorted(verdict_of(10, 0, 0), master, at))
-      }
-    })
-  }
-}
-
-// The oldest of 101 sorted batches is Elif's 60, sorted as 50, 0 and 10 for her set of 48. The
-// others are Can's, of 10 tiles that were all accepted.
-fn save_hundred_and_one_batches() {
-  with saved_state.Store = earlier.open(state.store_options) {
-    password = members.hash_password("a-password", earlier)
-    earlier.change(rules.no_caller(), (db, tx) => {
-      master = add_person(edit db, edit tx, "admin", "Head master", password)
-      members.set_role(edit tx, master, Role.head_master.rank(), members.allowed_by_app(), earlier)
-      elif = add_person(edit db, edit tx, "elif", "Elif", password)
-      can = add_person(edit db, edit tx, "can", "Can", password)
-      (hers, his, first_day) = (tx.new_id(), tx.new_id(), tx.now - 96h)
-      set = EarlierSet {
-        apprentice_id: elif,
-        master_id: master,
-        assigned_at: first_day,
-        terms: tulips(48),
-      }
-
-      db.sets.insert(hers, set)
-      db.sets.insert(his, EarlierSet { ..set, apprentice_id: can, terms: tulips(2_000) })
-
-      db.add_batch((copy hers, 1), sorted(verdict_of(50, 0, 10), master, first_day))
-      for number in 1..=100 {
-        db.add_batch((copy his, number), sorted(verdict_of(10, 0, 0), master, first_day + 24h))
-      }
-    })
-  }
-}
-
-// Can's only batch, of 20, was sorted as 5, 15 and 0, and then taken back.
-fn save_taken_back_batch() {
-  with saved_state.Store = earlier.open(state.store_options) {
-    password = members.hash_password("a-password", earlier)
-    earlier.change(rules.no_caller(), (db, tx) => {
-      master = add_person(edit db, edit tx, "admin", "Head master", password)
-      members.set_role(edit tx, master, Role.head_master.rank(), members.allowed_by_app(), earlier)
-      (can, id) = (add_person(edit db, edit tx, "can", "Can", password), tx.new_id())
-      db.sets.insert(id, EarlierSet {
-        apprentice_id: can,
-        master_id: master,
-        assigned_at: tx.now,
-        terms: tulips(48),
-      })
-
-      logged = EarlierBatch { painting: painted(20), revision: 1 }
-      db.add_batch((copy id, 1), logged)
-      for i, later in [sorted(verdict_of(5, 15, 0), master, tx.now), logged] {
-        batch = EarlierBatch { ..later, revision: 2 + i }
-        version = EarlierVersion { batch, by: master, at: tx.now }
-        db.history.insert((copy id, 1, batch.revision), Private(can, version))
-        db.batches.put((copy id, 1), Private(can, batch))
-      }
-    })
-  }
-}
-
-// Each is a login, and a name that invisible characters once got past the rules.
-const odd_names: List<(Text, Text)> = [
-  ("elif", "Elif"),
-  ("braille", "Elif\u{2800}"),
-  ("blank", "\u{2800}"),
-  ("reversed", "\u{202e}filE"),
-]
-
-fn save_odd_names() {
-  with saved_state.Store = earlier.open(state.store_options) {
-    password = members.hash_password("a-password", earlier)
-    earlier.change(rules.no_caller(), (db, tx) => {
-      master = add_person(edit db, edit tx, "admin", "Head master", password)
-      members.set_role(edit tx, master, Role.head_master.rank(), members.allowed_by_app(), earlier)
-      for (login, name) in odd_names { _ = add_person(edit db, edit tx, login, name, password) }
-    })
-  }
-}
-
-fn sorted(verdict: Verdict, master_id: Str, at: Moment) -> EarlierBatch {
-  stage = Stage.sorted(Sorting { verdict, master_id, at })
-  EarlierBatch { painting: painted(verdict.tally().fired()), stage, revision: 1 }
-}
-
-fn EarlierState.add_batch(edit self, key: (Text, Int), batch: EarlierBatch) {
-  set = @sets.get(key.0) else never
-  version = EarlierVersion { batch, by: set.apprentice_id, at: set.assigned_at }
-  @history.insert((copy key.0, key.1, 1), Private(set.apprentice_id, version))
-  @batches.insert(key, Private(set.apprentice_id, batch))
-}
-
-fn add_person(
-  edit db: EarlierState,
-  edit tx: saved_state.Tx,
-  login: Str,
-  name: Str,
-  password: members.PasswordHash,
-) -> Text {
-  member = members.add_account(edit tx, "{login}@example.com", password, earlier)
-  db.names.insert(member.id, name)
-  copy member.id
-}
-
-fn either_release() -> u8 {
-  if Env.args().is_empty() { return main.main() }
-  if Env.args()[0] == "hundred" {
-    save_hundred_batches() catch e { panic("{e}") }
-  } else if Env.args()[0] == "hundred-and-one" {
-    save_hundred_and_one_batches() catch e { panic("{e}") }
-  } else if Env.args()[0] == "taken-back" {
-    save_taken_back_batch() catch e { panic("{e}") }
-  } else if Env.args()[0] == "odd-names" {
-    save_odd_names() catch e { panic("{e}") }
-  } else {
-    save_earlier_workshop() catch e { panic("{e}") }
-  }
-
-  0
-}
-
-// Like `play`, on March 5 and with that workshop's data.
-pub fn play_upgraded(scene: fn()) {
-  play_before_upgrade("earlier", () => {
-    start([])
-    scene()
-  })
-}
-
-// The same, but the scene has to start the server.
-fn play_before_upgrade(workshop: Str, scene: fn()) {
-  settings = mail_settings() + ["DATA=data"]
-  scenarios.run(either_release, autostart: false, settings: settings.map(it => it[..]), () => {
-    wait(96h)
-    expect run_command(workshop).exit_code == 0
-    scene()
-  })
-}
 
 fn numbers_and_targets(login: Str) -> List<(Int, Int)> {
   signed_in(login).send(Server.sets.list()).map(it => (it.number, Int(it.terms.target)))
 }
 
 test "older sets are numbered as they were assigned, and keep their figures" with scenarios {
-  play_upgraded(() => {
+  play_upgraded(:older_sets, () => {
     (master, elif) = (signed_in("admin"), signed_in("elif"))
     expect numbers_and_targets("elif") == [(1, 48), (2, 20), (3, 30)]
     expect numbers_and_targets("can") == [(1, 10)]
@@ -280,7 +41,7 @@ test "older sets are numbered as they were assigned, and keep their figures" wit
 }
 
 test "an upgrade that's cut short gives the same numbers" with scenarios {
-  play_before_upgrade("earlier", () => {
+  play_before_upgrade(:older_sets, () => {
     simulate(() => {
       start([])
       wait(1s)
@@ -297,7 +58,7 @@ test "an upgrade that's cut short gives the same numbers" with scenarios {
 
 test "an older batch keeps a day that's too early, and nothing is stopped"
     with scenarios, test_tabs {
-  play_upgraded(() => {
+  play_upgraded(:older_sets, () => {
     (master, elif) = (signed_in("admin"), signed_in("elif"))
     set = elif.send(Server.sets.list())[0].id
     tab = elif.open_tab("/sets/{set}")
@@ -318,7 +79,7 @@ test "an older batch keeps a day that's too early, and nothing is stopped"
 }
 
 test "the rest of an older batch keeps a day that's too early" with scenarios {
-  play_upgraded(() => {
+  play_upgraded(:older_sets, () => {
     (master, elif) = (signed_in("admin"), signed_in("elif"))
     set = elif.send(Server.sets.list())[0].id
     _ = load_kiln(master, [part(master, set, 2, 5)])
@@ -329,8 +90,7 @@ test "the rest of an older batch keeps a day that's too early" with scenarios {
 
 test "older batches are in no firing, and an accident brings the oldest back into the usual loss"
     with scenarios {
-  play_before_upgrade("hundred", () => {
-    start([])
+  play_upgraded(:hundred_batches, () => {
     (master, elif) = (signed_in("admin"), signed_in("elif"))
     upgraded = master.send(Server.kiln.overview())
     expect upgraded.usual_loss == 9 and master.send(Server.firings.list()).is_empty()
@@ -348,8 +108,7 @@ test "older batches are in no firing, and an accident brings the oldest back int
 
 test "older batches have no late cracks, and recording some doesn't bring one into the last hundred"
     with scenarios {
-  play_before_upgrade("hundred-and-one", () => {
-    start([])
+  play_upgraded(:hundred_and_one_batches, () => {
     (master, elif) = (signed_in("admin"), signed_in("elif"))
     upgraded = elif.send(Server.sets.list())[0]
     expect upgraded.fired == verdict_of(50, 0, 10).tally() and upgraded.status is :finished
@@ -364,8 +123,7 @@ test "older batches have no late cracks, and recording some doesn't bring one in
 
 test "a painter can't withdraw a batch that an older release took back, or its rest"
     with scenarios {
-  play_before_upgrade("taken-back", () => {
-    start([])
+  play_upgraded(:locked_batch, () => {
     (master, can) = (signed_in("admin"), signed_in("can"))
     set = can.send(Server.sets.list())[0].id
     expect can.send(Server.batches.withdraw(look_at(can, set, 1))) fails e
@@ -380,7 +138,7 @@ test "a painter can't withdraw a batch that an older release took back, or its r
 }
 
 test "people who already share a name keep it, and it blocks nothing else" with scenarios {
-  play_upgraded(() => {
+  play_upgraded(:older_sets, () => {
     master = signed_in("admin")
     for can in [signed_in("can"), signed_in("other-can")] {
       _ = log_batch(can, assign_set(master, can, 10), 5)
@@ -401,8 +159,7 @@ test "people who already share a name keep it, and it blocks nothing else" with 
 }
 
 test "older names with invisible characters stay until a master changes them" with scenarios {
-  play_before_upgrade("odd-names", () => {
-    start([])
+  play_upgraded(:odd_names, () => {
     master = signed_in("admin")
     for (login, name) in odd_names {
       expect signed_in(login).send(Server.account.me()).name == name
