@@ -383,3 +383,21 @@ test "the faulty tiles that count as lost come from everyone's totals, rounded d
     expect summary_of(can, his).fired.success_rate() == 33
   })
 }
+
+test "a correction to kiln losses lowers the success rate, where late cracks raise the usual loss" {
+  play(() => {
+    (master, elif) = (signed_in("admin"), joined("Elif"))
+    (set, sorted) = (assign_set(master, elif, 100), verdict_of(48, 12, 0))
+    log_and_sort(master, elif, set, sorted)
+    (is_correction, rate, loss) = each((true, 67, 40), (false, 80, 50))
+    if is_correction {
+      _ = master.send(Server.sorting.correct(set, 1, Edit.of(sorted, verdict_of(24, 12, 24))))
+    } else {
+      record_cracks(master, set, 0, 24)
+    }
+
+    summary = summary_of(elif, set)
+    expect summary.fired.success_rate() == rate and summary.plan.to_start == 190
+    expect master.send(Server.kiln.overview()).usual_loss == loss
+  })
+}

@@ -67,6 +67,16 @@ test "invisible characters don't make a name free, and can't be all of one" {
   })
 }
 
+test "a direction mark other than U+202E is accepted, and ignored when names are compared" {
+  play(() => {
+    (master, _) = (signed_in("admin"), invited("Elif"))
+    expect invited("second-elif", name: "Elif\u{200f}") fails e and e.message == taken
+    _ = invited("zeynep", name: "\u{202b}Zeynep")
+    expect invited("second-zeynep", name: "Zeynep") fails e and e.message == taken
+    expect names_of_everyone(master) == ["Elif", "Head master", "\u{202b}Zeynep"]
+  })
+}
+
 test "an apprentice can't rename herself" {
   play(() => {
     elif = joined("Elif")

@@ -1,9 +1,9 @@
-import test_tabs { css }
-import server/scenarios
-import ./helpers/accounts { id_of, joined, signed_in }
+import test_tabs { css, open_tab }
+import server/scenarios { wait }
+import ./helpers/accounts { id_of, invited, joined, signed_in }
 import ./helpers/samples { busy_workshop }
-import ./helpers/screens { cells }
-import ./helpers/work { look_at_set }
+import ./helpers/screens { cells, sign_in_by_form }
+import ./helpers/work { assign_set, log_batch, look_at_set, summary_of }
 import ./main { play }
 import ./people
 import ./sets
@@ -76,5 +76,39 @@ test "an apprentice who has left is off the list, but their sets stay" {
     expect tab.is_visible("Seljuk star Set 1")
     tab.click("Apprentices")
     expect tab.texts(css(".row-link")) == ["Elif"]
+  })
+}
+
+test "a disabled apprentice's tiles still count, and once he's enabled he goes on as before" {
+  play(() => {
+    (master, (can, id)) = (signed_in("admin"), invited("Can"))
+    set = assign_set(master, can, 20)
+    master.send(Server.people.set_disabled(id, true))
+    his = open_tab("/", browser: "can")
+    sign_in_by_form(his, "can", "a-password")
+    expect his.is_visible("Sign in") and not his.is_visible("Sign out")
+    expect master.open_tab("/").texts(css(".figure"))[1] == "28"
+
+    master.send(Server.people.set_disabled(id, false))
+    back = signed_in("can")
+    expect log_batch(back, set, 5).value.number == 1
+    expect summary_of(back, assign_set(master, back, 10)).number == 2
+  })
+}
+
+test "a search narrows the table of sets, and leaves the figures above it" {
+  play(() => {
+    tab = busy_workshop().master.open_tab("/")
+    searches: List<(Text, List<Text>)> = [
+      ("elif", ["Lale border Set 2", "Karanfil Set 3"]),
+      ("star", ["Seljuk star Set 1"]),
+      ("zzz", []),
+    ]
+    for (typed, found) in searches {
+      tab.type(css("input[type=search]"), typed)
+      wait(1s)
+      expect tab.texts(css(".row-link")) == found
+      expect tab.texts(css(".figure")) == ["3", "57", "42", "64%"]
+    }
   })
 }
