@@ -1,10 +1,9 @@
 // What the server saves, and the rules that it follows. Rows are held in memory, and each change is
 // synced to a log on disk before the reply is sent.
-part access
-part firing_rules
-part loads
-part rules
-part saved_rows
+part state/access, state/locks, state/usual_loss
+part state/writes, state/firing_writes, state/upgrade
+part state/rules, state/firing_rules
+part state/saved_rows, state/load_specs
 
 import calls
 import time
@@ -85,35 +84,6 @@ pub VersionIndexes is store.Indexes<VersionKey, Private<Version>> {
   }
 }
 
-// Which of a set's batches have ever been sorted, or were split from one of those afterward.
-// `history` is in the order that its table has, so a batch comes before any rest of it.
-fn once_sorted_in(history: [(Int, Version)]) -> Set<Int> {
-  claim every (number, version) in history {
-    if version.batch.stage is :sorted(_) { result.has(number) }
-  }
-
-  claim every number: Int {
-    if result.has(number) {
-      any (other, version) in history {
-        (other == number and version.batch.stage is :sorted(_))
-          or (result.has(other) and version.batch.loading?.rest == number)
-      }
-    }
-  }
-
-  var once_sorted = Set<Int>(), rests = Set<Int>()
-  for (number, version) in history {
-    if version.batch.stage is :sorted(_) { once_sorted.add(number) }
-
-    // A batch names its rest for as long as it's loaded, but was split when it first did so.
-    rest = version.batch.loading?.rest else continue
-    is_split_here = rests.add(rest)
-    if is_split_here and once_sorted.has(number) { once_sorted.add(rest) }
-  }
-
-  once_sorted
-}
-
 pub type Reason = Text where not it.is_blank() and it.char_count() <= 500
 
 // `master_id` gave the reason as it stands, and `at` is when.
@@ -130,10 +100,6 @@ pub data PlaceIndexes { firing: store.Index<Int> }
 pub PlaceIndexes is store.Indexes<BatchKey, Place> {
   fn add_keys(edit self, _key: BatchKey, place: Place) { @firing.add(place.firing) }
 }
-
-// Batches and their history are kept for good, and the masters' screens read everyone's. So this
-// keeps one apprentice from filling them. It's enough to log the largest set by the dozen, twice.
-const max_daily_changes = 500
 
 // The tables of people's work are private, so other modules can't even count their rows, and have
 // to ask access.stet.
@@ -423,197 +389,4 @@ pub State is saved_state.Stored {
     proved require if before.is_valid() and checks.have_passed() { after.has_named_apprentices() }
     proved require if before.is_valid() and checks.have_passed() { after.is_valid() }
   }
-}
-
-// Whether anyone but `owner_id` has this name, even if they're disabled or only invited.
-fn State.is_name_taken(self, name: Str, owner_id: Str) -> Bool {
-  claim result == @someone_else_has(name, owner_id)
-
-  wanted = comparable(name)
-  @names.all().keys().any(id => {
-    id != owner_id and @names.get(id) is some(other) and comparable(other) == wanted
-  })
-}
-
-// Returns 0 if they have no sets.
-fn State.highest_number(self, apprentice_id: Str) -> Int {
-  claim @is_highest_number(apprentice_id, result)
-
-  var highest = 0
-  for (_, set) in @sets_of(apprentice_id) { highest = max(highest, set.number) }
-  highest
-}
-
-// ## Changing rows
-// These don't test who is asking. A mutation asks access.stet first, and the rules check afterward.
-
-pub fn State.add_set(edit self, id: Str, set: TileSet) {
-  if not @names.has(set.apprentice_id) { panic("every account is given a name") }
-  @sets.insert(id, TileSet { ..set, number: @highest_number(set.apprentice_id) + 1 })
-}
-
-// Numbers the sets that an older release saved. Their ids are in the order they were assigned, and
-// each is a change of its own, so a start that's cut short goes on from there the next time.
-pub fn number_older_sets() {
-  unnumbered = database.state().sets.all().to_list().filter(((_, set)) => set.number == 0)
-  for (id, _) in unnumbered {
-    database.change(no_caller(), (db, _) => {
-      if db.sets.get(id) is some(set) and set.number == 0 {
-        db.sets.put(id, TileSet { ..set, number: db.highest_number(set.apprentice_id) + 1 })
-      }
-    })
-  }
-}
-
-pub fn State.put_set(edit self, id: Str, take set: TileSet) { @sets.put(id, set) }
-
-// Returns false, and keeps the set, if it has batches.
-pub fn State.remove_set(edit self, id: Str) -> Bool {
-  if @batches.count_under(id) > 0 { return false }
-  @sets.remove(id)
-  true
-}
-
-// Someone can keep the name that they have, even if it couldn't be given to them now.
-pub fn State.set_name(edit self, id: Str, name: UserName) {
-  if @names.get(id) == name { return }
-  if flaw_in(name) is some(reason) { fail calls.invalid(reason) }
-  if @is_name_taken(name, id) { fail calls.invalid("That name is taken.") }
-  @names.put(id, name)
-}
-
-pub fn State.name_new_head_master(edit self, id: Str) {
-  var name: UserName = "Head master", number = 1
-  while @is_name_taken(name, id) {
-    number += 1
-    name = "Head master {number}"
-  }
-
-  @set_name(id, name) catch _ { panic("that name is free and legible") }
-}
-
-// Returns false, and keeps the name, if that person has a set.
-pub fn State.remove_name(edit self, id: Str) -> Bool {
-  if @sets.count_by(it => it.apprentice, id) > 0 { return false }
-  @names.remove(id)
-  true
-}
-
-// Returns the new batch's number.
-pub fn State.add_batch(edit self, tx: saved_state.Tx, set_id: Str, painting: Painting) -> Int {
-  number = @next_batch_number(set_id)
-  @save_batch(tx, (set_id, number), tx.user_id, Batch { painting })
-  number
-}
-
-fn State.next_batch_number(self, set_id: Str) -> Int {
-  number = @batches.count_under(set_id) + 1
-  if @batches.has((set_id, number)) { panic("batches are numbered with no gaps") }
-  number
-}
-
-// Saves a batch as its next revision, and adds that to the history.
-pub fn State.save_batch(
-  edit self,
-  tx: saved_state.Tx,
-  key: BatchKey,
-  painter_id: Str,
-  batch: Batch,
-) {
-  saved = Batch { ..batch, revision: batch.revision + 1 }
-  version = Version { batch: saved, by: tx.user_id, at: tx.now }
-  @history.insert((copy key.0, key.1, saved.revision), Private(painter_id, version))
-  @batches.put(key, Private(painter_id, saved))
-}
-
-// Returns the new firing's number. The same change has to load a batch into it.
-pub fn State.add_firing(edit self, tx: saved_state.Tx) -> Int {
-  @last_firing += 1
-  @firings.insert(@last_firing, Firing { day: workshop_day(tx.now) })
-  @last_firing
-}
-
-pub fn State.put_firing(edit self, number: Int, take firing: Firing) {
-  @firings.put(number, firing)
-}
-
-// A batch, and how many of its tiles to load.
-pub data Portion { batch: BatchKey, tiles: BatchSize }
-
-pub fn State.load_batches(edit self, tx: saved_state.Tx, portions: [Portion], firing: Int) {
-  proved require tx.role >= 1 and portions.all_distinct(it => it.batch)
-  proved require every it in portions { @can_load(tx, it) }
-  claim succeeds and @is_load_onto(old self, tx, firing) and @has_just_loaded(old self, portions)
-  claim if not portions.is_empty() { not @is_empty_firing(firing) }
-  claim @has_as_many_waiting_as(old self)
-
-  for done, portion in portions {
-    invariant @is_load_onto(old self, tx, firing)
-    invariant @has_just_loaded(old self, portions[..done])
-    invariant if done > 0 { not @is_empty_firing(firing) }
-    invariant @has_as_many_waiting_as(old self)
-
-    spec so_far = self
-    @load_batch(tx, portion.batch, portion.tiles, firing)
-    proof one_more_is_a_load(old self, so_far, self, tx, portion, firing)
-  }
-}
-
-// Any of the batch's tiles that aren't loaded become its set's next batch.
-fn State.load_batch(edit self, tx: saved_state.Tx, key: BatchKey, tiles: BatchSize, firing: Int) {
-  proved require tx.role >= 1 and @can_load(tx, Portion { batch: key, tiles })
-  claim succeeds and @is_one_load_onto(old self, tx, key, tiles, firing)
-  claim not @is_empty_firing(firing)
-  claim @has_as_many_waiting_as(old self)
-
-  (painter_id, batch) = @batch_to_act_on(writer(tx), key, :load_batch)
-  spec whole = batch
-  prove identical((old self).saved_batch(key), some(whole))
-  var rest: Int? = none
-  if tiles < batch.painting.tiles {
-    left = Painting { ..batch.painting, tiles: batch.painting.tiles - tiles }
-    rest = @add_rest(tx, key, painter_id, left)
-  }
-
-  @save_batch(tx, key, painter_id, Batch {
-    ..batch,
-    painting: Painting { ..batch.painting, tiles },
-    loading: Loading { day: workshop_day(tx.now), rest },
-  })
-
-  @places.insert(key, Place { firing })
-  prove @only_adds_to(old self)
-  prove @has_recorded(old self, tx, key)
-  prove if rest is some(number) { number != key.1 }
-  prove if rest is some(number) { is_split(old self, self, key.0, key.1, number) }
-  prove @is_newly_loaded(old self, tx, key, firing)
-  prove if rest is some(number) { @has_recorded(old self, tx, (key.0, number)) }
-  prove if rest is some(number) { @is_new_rest(old self, tx, (key.0, number)) }
-}
-
-// Returns the new batch's number.
-fn State.add_rest(
-  edit self,
-  tx: saved_state.Tx,
-  of: BatchKey,
-  painter_id: Str,
-  painting: Painting,
-) -> Int {
-  claim @has_added_rest(old self, tx, (of.0, result), of.1, painting)
-  claim @painter_of((of.0, result)) == painter_id
-
-  if @sets.get(of.0)?.apprentice_id != painter_id {
-    panic("a batch belongs to its set's apprentice")
-  }
-
-  number = @next_batch_number(of.0)
-  @save_batch(tx, (copy of.0, number), painter_id, Batch { painting, split_from: of.1 })
-  number
-}
-
-// A firing that's left empty goes too.
-pub fn State.remove_from_firing(edit self, key: BatchKey) {
-  place = @places.get(key) else panic("a loaded batch is in a firing")
-  @places.remove(key)
-  if @places.count_by(it => it.firing, place.firing) == 0 { @firings.remove(place.firing) }
 }

@@ -1,5 +1,5 @@
-// What a load does to each row. It's the only change that edits batches in a loop, so the rules'
-// proofs go by this and not by the code. None of it ever runs.
+// What a load in firing_writes.stet does to each row. It's the only change that edits batches in a
+// loop, so the rules' proofs go by this and not by the code. None of it ever runs.
 part of state
 
 pub spec fn State.can_load(self, tx: saved_state.Tx, portion: Portion) -> Bool {

@@ -109,6 +109,10 @@ pub fn State.check_not_barred(self, caller: Caller, painter_id: Str, key: BatchK
 
 fn no_such_batch() -> calls.CallError { calls.not_found("There's no such batch.") }
 
+// Batches and their history are kept for good, and the masters' screens read everyone's. So this
+// keeps one apprentice from filling them. It's enough to log the largest set by the dozen, twice.
+const max_daily_changes = 500
+
 // How many times the caller has logged or changed a batch today.
 pub fn State.changes_today(self, tx: saved_state.Tx) -> Int {
   @history.count_by(it => it.author_and_day, (copy tx.user_id, workshop_day(tx.now)))
@@ -286,83 +290,4 @@ fn State.open_history(self, caller: Caller, set_id: Str) -> List<(Int, Version)>
 // For a row of a set that the caller may see. Skipping it would give wrong figures, unnoticed.
 fn Caller.open_in_set<T: Copy>(self, row: Private<T>) -> T {
   copy (@open(row) else panic("a set's rows belong to its apprentice"))
-}
-
-// Everyone shares the kiln, so this one figure comes from everyone's latest batches. It takes no
-// account of who painted them.
-pub fn State.workshop_kiln_loss(self) -> KilnLoss {
-  spec latest = @latest_sorted()
-  claim result == min(filled_out(@lost_in(latest), @painted_in(latest), 10, 50), 50)
-
-  keys = @latest_sorted()
-  var recent = Tally {}
-  for done, key in keys {
-    invariant recent.accepted + recent.late_cracks == @accepted_in(keys[..done])
-    invariant recent.faults == @faults_in(keys[..done])
-    invariant recent.late_cracks == @cracked_in(keys[..done])
-    invariant recent.accepted + recent.faults + recent.kiln_losses == @painted_in(keys[..done])
-
-    row = @batches.get(key) else never
-    recent = recent.plus(inside(row).tally())
-  }
-
-  usual_kiln_loss(likely_lost(recent), recent.fired())
-}
-
-// The keys of the last 100 batches to be sorted that aren't in an accident. That none comes twice
-// is only tested.
-fn State.latest_sorted(self) -> List<BatchKey> {
-  claim result.size <= 100
-  claim every key in result { @sorted_at(key) is not none and @saved_reason(key) is none }
-
-  // Any other sorted batch is only left out for 100 that were sorted no earlier.
-  claim every key: BatchKey {
-    @sorted_at(key) is none
-      or @saved_reason(key) is not none
-      or result.has(key)
-      or result.size == 100
-  }
-
-  claim every key: BatchKey {
-    if @sorted_at(key) is some(earlier) and @saved_reason(key) is none and not result.has(key) {
-      every other in result { @sorted_at(other) is some(later) and later >= earlier }
-    }
-  }
-
-  // Every reply with a plan needs this, so it only looks as far back as the accidents make it.
-  var reach: Size = batches_for_kiln_loss
-  loop {
-    latest = @last_sorted(reach)
-    var ordinary = latest.filter(key => @accident_of(key) is none)
-    prove every j in 0..ordinary.size {
-      every i in 0..j { @is_sorted_no_earlier(ordinary[i], ordinary[j]) }
-    }
-
-    if ordinary.size >= batches_for_kiln_loss or latest.size < reach {
-      ordinary.truncate(batches_for_kiln_loss)
-      return ordinary
-    }
-
-    reach *= 2
-  }
-}
-
-// The keys of that many batches, including those in accidents, starting from the last to be sorted.
-fn State.last_sorted(self, count: Size) -> List<BatchKey> {
-  claim every key in result { @sorted_at(key) is not none }
-  claim every j in 0..result.size {
-    every i in 0..j { @is_sorted_no_earlier(result[i], result[j]) }
-  }
-
-  claim every key: BatchKey {
-    @sorted_at(key) is none or result.has(key) or result.size == count
-  }
-
-  claim every key: BatchKey {
-    if @sorted_at(key) is some(earlier) and not result.has(key) {
-      every other in result { @sorted_at(other) is some(later) and later >= earlier }
-    }
-  }
-
-  @batches.all_by(it => it.sorted_at).reversed().limit(count).keys()
 }
