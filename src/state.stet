@@ -1,8 +1,9 @@
-// What the server saves, and the rules that it follows. Rows are held in memory, and each change is
-// synced to a log on disk before the reply is sent.
+// What the server saves. Rows are held in memory, and each change is synced to a log on disk before
+// the reply is sent. Only this file and its parts can reach the tables of people's work.
 part state/access, state/locks, state/usual_loss
 part state/writes, state/firing_writes, state/upgrade
-part state/rules, state/firing_rules
+part state/rules, state/invariants
+part state/name_rules, state/set_rules, state/batch_rules, state/history_rules, state/firing_rules
 part state/saved_rows, state/load_specs
 
 import calls
@@ -129,264 +130,4 @@ pub const store_options: saved_state.Options = saved_state.Options {
     // So that a head master who leaves can be removed by another.
     top_role: Role.head_master.rank(),
   },
-}
-
-pub State is saved_state.Stored {
-  keeps_members = true
-  keeps_jobs = true
-  staff_role = Role.master.rank()  // The lowest rank for an export that takes `Staff`.
-
-  // This runs after every change, whichever mutation, job or start-up made it. If a rule is broken,
-  // nothing is saved. `stet prove` shows that no mutation breaks one that has a `proved require`.
-  fn rules(before: State, after: State, edit tx: saved_state.Tx) {
-    // A new table won't compile until it's listed here. Give it a rule, or write `name: _`.
-    State { names, sets: _, batches: _, history, firings: _, places: _, last_firing: _ } = after
-
-    // Every rule about masters would be empty if anyone could become one. This one is only
-    // checked, since no proof was found that a change starts with no new roles.
-    tx.guard_rule(
-      "only a head master makes someone a master",
-      tx.role >= Role.head_master.rank()
-        or tx.members.new_roles().all(it => not roles.is_master(it.role)),
-    )
-
-    // Every account is given a name as it's added, so this covers adding someone too.
-    named_by_master = tx.keeps_rule(
-      "only a master gives or changes a name",
-      names.all_changes(before.names, (_, _, _) => roles.is_master(tx.role)),
-    )
-    proved require named_by_master
-
-    name_is_free = tx.keeps_rule(
-      "nobody is given a name that someone else has",
-      new_names_are_free(before, after),
-    )
-    proved require name_is_free
-
-    name_is_legible = tx.keeps_rule(
-      "nobody is given a name that's blank or drawn backward",
-      new_names_are_legible(before, after),
-    )
-    proved require name_is_legible
-
-    sets_by_master = tx.keeps_rule(
-      "only a master changes a set, and never their own",
-      sets_changed_by_master(before, after, tx),
-    )
-    proved require sets_by_master
-
-    same_apprentice =
-      tx.keeps_rule("a set stays with its apprentice", sets_keep_apprentice(before, after))
-    proved require same_apprentice
-
-    same_number = tx.keeps_rule("a set's number never changes", sets_keep_number(before, after))
-    proved require same_number
-
-    numbered_in_turn = tx.keeps_rule(
-      "a set's number is one more than its apprentice's highest",
-      sets_are_numbered_in_turn(before, after),
-    )
-    proved require numbered_in_turn
-
-    sets_stay =
-      tx.keeps_rule("a set that has batches isn't deleted", sets_with_batches_stay(before, after))
-    proved require sets_stay
-
-    assigner_is_named = tx.keeps_rule(
-      "a set names the master who assigned it, and when",
-      sets_are_signed(before, after, tx),
-    )
-    proved require assigner_is_named
-
-    due_ahead = tx.keeps_rule(
-      "a set isn't given a due date that has passed",
-      nothing_due_in_the_past(before, after, tx),
-    )
-    proved require due_ahead
-
-    logged_by_painter = tx.keeps_rule(
-      "only its apprentice logs a batch for a set, and only while it's open",
-      batches_logged_by_painter(before, after, tx),
-    )
-    proved require logged_by_painter
-
-    same_painter = tx.keeps_rule(
-      "a batch is never deleted or given to another painter",
-      batches_stay_with_painter(before, after),
-    )
-    proved require same_painter
-
-    sorted_by_master = tx.keeps_rule(
-      "only a master enters outcomes, and never for their own tiles",
-      outcomes_entered_by_master(before, after, tx),
-    )
-    proved require sorted_by_master
-
-    cracks_by_master = tx.keeps_rule(
-      "only a master records late cracks, and never for their own tiles",
-      cracks_recorded_by_master(before, after, tx),
-    )
-    proved require cracks_by_master
-
-    cracks_keep_outcomes = tx.keeps_rule(
-      "a batch with late cracks keeps its outcomes, and who sorted it and when",
-      cracked_batches_keep_outcomes(before, after),
-    )
-    proved require cracks_keep_outcomes
-
-    changed_by_own = tx.keeps_rule(
-      "only its painter or a master changes a batch",
-      batches_changed_by_painter_or_master(before, after, tx),
-    )
-    proved require changed_by_own
-
-    withdrawn_is_final =
-      tx.keeps_rule("a withdrawn batch never changes", withdrawn_batches_stay(before, after))
-    proved require withdrawn_is_final
-
-    amended_in_time = tx.keeps_rule(
-      "a batch is only corrected or withdrawn while it awaits firing",
-      batches_amended_while_waiting(before, after),
-    )
-    proved require amended_in_time
-
-    faults_stay = tx.keeps_rule(
-      "once a batch has been sorted, its painter doesn't correct or withdraw it",
-      painters_leave_once_sorted_batches(before, after, tx),
-    )
-    proved require faults_stay
-
-    starts_waiting = tx.keeps_rule(
-      "a new batch awaits firing, and has its set's next number",
-      new_batches_wait_in_turn(before, after),
-    )
-    proved require starts_waiting
-
-    not_ahead = tx.keeps_rule(
-      "no batch is painted on a day that hasn't come",
-      nothing_painted_ahead(before, after, tx),
-    )
-    proved require not_ahead
-
-    not_too_early = tx.keeps_rule(
-      "no batch is given a day over 30 days before its set was assigned",
-      nothing_painted_too_early(before, after),
-    )
-    proved require not_too_early
-
-    recorded =
-      tx.keeps_rule("every change to a batch is recorded", changes_are_recorded(before, after, tx))
-    proved require recorded
-
-    history_is_fixed = tx.keeps_rule(
-      "the history is never altered",
-      history.all_old_rows(before.history, _ => false),
-    )
-    proved require history_is_fixed
-
-    history_is_true =
-      tx.keeps_rule("the history has only what happened", entries_record_changes(before, after))
-    proved require history_is_true
-
-    in_order = tx.keeps_rule(
-      "each revision of a batch is the next, and changes something",
-      revisions_follow_changes(before, after),
-    )
-    proved require in_order
-
-    signed = tx.keeps_rule(
-      "outcomes name the master who entered them, and when the batch was sorted",
-      outcomes_are_signed(before, after, tx),
-    )
-    proved require signed
-
-    within_limit = tx.keeps_rule(
-      "an apprentice only makes so many changes to batches in a day",
-      apprentices_keep_to_daily_limit(before, after, tx),
-    )
-    proved require within_limit
-
-    firings_by_master = tx.keeps_rule(
-      "only a master changes a firing, or which batches are in it",
-      firings_changed_by_master(before, after, tx),
-    )
-    proved require firings_by_master
-
-    firings_in_turn = tx.keeps_rule(
-      "a firing has a number that was never used, and keeps the day it was first loaded",
-      firings_are_numbered_and_dated(before, after, tx),
-    )
-    proved require firings_in_turn
-
-    moved_while_waiting = tx.keeps_rule(
-      "a batch is only loaded or taken out while it's waiting, and has the day of its loading",
-      batches_moved_while_waiting(before, after, tx),
-    )
-    proved require moved_while_waiting
-
-    loaded_have_places = tx.keeps_rule(
-      "a batch is in a firing just when it says that it's loaded",
-      loaded_batches_have_places(before, after),
-    )
-    proved require loaded_have_places
-
-    loaded_by_master = tx.keeps_rule(
-      "only a master changes a batch that's in a firing, and never their own",
-      loaded_batches_changed_by_master(before, after, tx),
-    )
-    proved require loaded_by_master
-
-    only_recounted = tx.keeps_rule(
-      "a batch in a firing keeps its day and note, and isn't withdrawn",
-      loaded_batches_keep_details(before, after),
-    )
-    proved require only_recounted
-
-    tiles_are_kept = tx.keeps_rule(
-      "loading, splitting and taking out never make or lose a tile",
-      moves_keep_tiles(before, after),
-    )
-    proved require tiles_are_kept
-
-    marker_is_named = tx.keeps_rule(
-      "an accident names the master who last marked it, and when",
-      accidents_are_signed(before, after, tx),
-    )
-    proved require marker_is_named
-  }
-
-  // These are true of all the rows, so a release also tests them on the data that it starts with.
-  fn invariants(before: State, after: State, edit checks: saved_state.Checks) {
-    painter_is_right = checks.keeps_rule(
-      "a batch belongs to its set's apprentice",
-      batches_belong_to_apprentice(before, after),
-    )
-    proved require painter_is_right
-
-    owner_is_right = checks.keeps_rule(
-      "a batch's history belongs to its painter",
-      history_belongs_to_painter(before, after),
-    )
-    proved require owner_is_right
-
-    has_name =
-      checks.keeps_rule("a set's apprentice has a name", apprentices_have_names(before, after))
-    proved require has_name
-
-    numbers_differ = checks.keeps_rule(
-      "no two of an apprentice's sets share a number",
-      set_numbers_differ(before, after),
-    )
-    proved require numbers_differ
-
-    firings_are_filled = checks.keeps_rule(
-      "a firing exists just while it has batches",
-      firings_have_batches(before, after),
-    )
-    proved require firings_are_filled
-
-    // The prover doesn't find the last line without this part of it.
-    proved require if before.is_valid() and checks.have_passed() { after.has_named_apprentices() }
-    proved require if before.is_valid() and checks.have_passed() { after.is_valid() }
-  }
 }

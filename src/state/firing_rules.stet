@@ -1,10 +1,55 @@
-// What every change has to obey about firings, and the batches in them. This goes on from
-// rules.stet.
+// What every change has to obey about firings, and the batches in them.
 part of state
 
-fn loading_in(stored: Private<Batch>?) -> Loading? { inside(try stored).loading }
+fn keep_firing_rules(before: State, after: State, edit tx: saved_state.Tx) {
+  firings_by_master = tx.keeps_rule(
+    "only a master changes a firing, or which batches are in it",
+    firings_changed_by_master(before, after, tx),
+  )
+  proved require firings_by_master
 
-fn split_from_in(stored: Private<Batch>?) -> Int? { inside(try stored).split_from }
+  firings_in_turn = tx.keeps_rule(
+    "a firing has a number that was never used, and keeps the day it was first loaded",
+    firings_are_numbered_and_dated(before, after, tx),
+  )
+  proved require firings_in_turn
+
+  moved_while_waiting = tx.keeps_rule(
+    "a batch is only loaded or taken out while it's waiting, and has the day of its loading",
+    batches_moved_while_waiting(before, after, tx),
+  )
+  proved require moved_while_waiting
+
+  loaded_have_places = tx.keeps_rule(
+    "a batch is in a firing just when it says that it's loaded",
+    loaded_batches_have_places(before, after),
+  )
+  proved require loaded_have_places
+
+  loaded_by_master = tx.keeps_rule(
+    "only a master changes a batch that's in a firing, and never their own",
+    loaded_batches_changed_by_master(before, after, tx),
+  )
+  proved require loaded_by_master
+
+  only_recounted = tx.keeps_rule(
+    "a batch in a firing keeps its day and note, and isn't withdrawn",
+    loaded_batches_keep_details(before, after),
+  )
+  proved require only_recounted
+
+  tiles_are_kept = tx.keeps_rule(
+    "loading, splitting and taking out never make or lose a tile",
+    moves_keep_tiles(before, after),
+  )
+  proved require tiles_are_kept
+
+  marker_is_named = tx.keeps_rule(
+    "an accident names the master who last marked it, and when",
+    accidents_are_signed(before, after, tx),
+  )
+  proved require marker_is_named
+}
 
 fn firings_changed_by_master(before: State, after: State, tx: saved_state.Tx) -> Bool {
   roles.is_master(tx.role)
@@ -107,22 +152,4 @@ fn accidents_are_signed(before: State, after: State, tx: saved_state.Tx) -> Bool
     accident = new_firing?.accident else return true
     old_firing?.accident == accident or (accident.master_id == tx.user_id and accident.at == tx.now)
   })
-}
-
-// ## How the rows agree with one another
-
-fn firings_have_batches(before: State, after: State) -> Bool {
-  firings_do = after.firings.all_changes(before.firings, (number, old_firing, firing) => {
-    (old_firing is none) == (firing is none) or (firing is none) == after.is_empty_firing(number)
-  })
-
-  firings_do and after.places.all_changes(before.places, (_, old_place, new_place) => {
-    is_left_empty =
-      old_place is some(was) and after.is_empty_firing(was.firing) and after.firings.has(was.firing)
-    not is_left_empty and not (new_place is some(now) and not after.firings.has(now.firing))
-  })
-}
-
-fn State.is_empty_firing(self, firing: Int) -> Bool {
-  @places.count_by(it => it.firing, firing) == 0
 }
