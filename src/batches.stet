@@ -8,7 +8,7 @@ import ../share/calendar { workshop_day }
 import ../share/tally { Tally }
 import ./account
 import ./state
-import ./state { BatchKey, Caller, State, TileSet }
+import ./state { BatchAction, BatchKey, Caller, Offer, State, TileSet }
 
 // A batch as it stood when someone looked at it. A decision passes this back, and is refused if the
 // batch has changed since.
@@ -25,9 +25,11 @@ pub data ShownBatch {
   is_withdrawn: Bool,
   loaded_on: time.Date?,
   accident: Text?,  // The reason, if its firing was one.
+  allowed: List<BatchAction>,
 }
 
-pub fn shown(db: State, caller: Caller, key: BatchKey, batch: Batch) -> ShownBatch {
+pub fn shown(db: State, caller: Caller, offer: Offer) -> ShownBatch {
+  Offer { key, batch, allowed } = offer
   ShownBatch {
     reference: BatchRef { set_id: key.0, number: key.1, revision: batch.revision },
     painting: batch.painting,
@@ -37,6 +39,7 @@ pub fn shown(db: State, caller: Caller, key: BatchKey, batch: Batch) -> ShownBat
     is_withdrawn: batch.stage is :withdrawn,
     loaded_on: batch.loading?.day,
     accident: db.accident_reason(caller, key),
+    allowed,
   }
 }
 
@@ -45,23 +48,6 @@ pub fn check_unchanged(seen: Seen<BatchRef>, batch: Batch) {
     BatchRef { ..seen.value, revision: batch.revision },
     message: "This batch has changed since you saw it. Look it over, and try again.",
   )
-}
-
-pub fn check_waiting(batch: Batch) {
-  match batch.stage {
-    :waiting => {}
-    :sorted(_) => fail calls.invalid("This batch has already been fired and sorted.")
-    :withdrawn => fail calls.invalid("This batch has been withdrawn.")
-  }
-}
-
-// Once a batch is in a firing, its painter can't change it, and a master can only recount it.
-fn check_if_loaded(tx: Tx, painter_id: Str, batch: Batch, is_recount: Bool) {
-  if batch.loading is none { return }
-  state.writer(tx).permit(:change_loaded, painter_id)
-  if not is_recount {
-    fail calls.invalid("This batch is in the kiln, so it can only be recounted. Take it out first.")
-  }
 }
 
 pub fn check_not_ahead(painting: Painting, now: Moment) {
@@ -107,12 +93,13 @@ export mutation amend(
   change: Edit<Painting>,
 ) -> Painting {
   key = (set_id, number)
-  (painter_id, batch) = db.batch_to_act_on(state.writer(tx), key, :amend_batch)
-  check_waiting(batch)
+  (_, batch) = db.batch_to_see(state.writer(tx), key)
+  state.check_waiting(batch)
   painting = change.over(batch.painting)
-  is_recount = painting == (Painting { ..batch.painting, tiles: painting.tiles })
-  check_if_loaded(tx, painter_id, batch, is_recount)
-  db.check_not_barred(state.writer(tx), painter_id, key)
+  is_recount =
+    batch.loading is not none and painting == (Painting { ..batch.painting, tiles: painting.tiles })
+  (painter_id, _) =
+    db.batch_to_act_on(state.writer(tx), key, if is_recount { :recount } else { :edit })
   check_not_ahead(painting, tx.now)
 
   // A batch that an older release saved can be changed in other ways, and keep its day.
@@ -131,10 +118,7 @@ export mutation amend(
 
 export mutation withdraw(edit db: State, edit tx: Tx, seen: Seen<BatchRef>) {
   key = seen.value.key()
-  (painter_id, batch) = db.batch_to_act_on(state.writer(tx), key, :amend_batch)
-  check_waiting(batch)
-  check_if_loaded(tx, painter_id, batch, is_recount: false)
-  db.check_not_barred(state.writer(tx), painter_id, key)
+  (painter_id, batch) = db.batch_to_act_on(state.writer(tx), key, :withdraw)
   check_unchanged(seen, batch)
   db.check_daily_limit(tx)
   db.save_batch(tx, key, painter_id, Batch { ..batch, stage: :withdrawn })

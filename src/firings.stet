@@ -1,7 +1,6 @@
 // A firing as a master sees it, with its batches and how they came out.
 import time
 import server/backend { User }
-import ../share/batch { Batch }
 import ../share/tally { Tally }
 import ../share/terms { Pattern }
 import ./accidents { MarkRef }
@@ -9,33 +8,22 @@ import ./account
 import ./batches
 import ./batches { ShownBatch }
 import ./state
-import ./state { Action, BatchKey, Caller, State }
+import ./state { BatchKey, Caller, State }
 
 // A batch among other people's, with what tells its tray from theirs.
-pub data Tray {
-  batch: ShownBatch,
-  painter: Text,
-  set_number: Int,
-  motif: Text,
-  pattern: Pattern,
-  allowed: List<Action>,
-}
+pub data Tray { batch: ShownBatch, painter: Text, set_number: Int, motif: Text, pattern: Pattern }
 
-pub fn tray(db: State, caller: Caller, key: BatchKey) -> Tray {
-  set = db.set_to_see(caller, key.0)
-  Tray {
-    batch: batches.shown(db, caller, key, batch_at(db, caller, key)),
-    painter: account.name_of(db.names, set.apprentice_id),
-    set_number: set.number,
-    motif: set.terms.motif,
-    pattern: set.terms.pattern,
-    allowed: Action.all.filter(action => caller.may(action, set.apprentice_id)),
-  }
-}
-
-fn batch_at(db: State, caller: Caller, key: BatchKey) -> Batch {
-  stored = db.all_batches(caller).get(key) else panic("a batch is never deleted")
-  copy (caller.open(stored) else panic("a master sees every batch"))
+pub fn trays(db: State, caller: Caller, keys: [BatchKey]) -> List<Tray> {
+  db.offers(caller, keys).map(offer => {
+    set = db.set_to_see(caller, offer.key.0)
+    Tray {
+      batch: batches.shown(db, caller, offer),
+      painter: account.name_of(db.names, set.apprentice_id),
+      set_number: set.number,
+      motif: set.terms.motif,
+      pattern: set.terms.pattern,
+    }
+  })
 }
 
 pub data ShownAccident { mark: MarkRef, by: Text }
@@ -54,7 +42,7 @@ pub fn summary(db: State, caller: Caller, number: Int) -> FiringSummary {
   keys = db.batches_in(caller, number)
   var tiles = 0, fired = Tally {}
   for key in keys {
-    batch = batch_at(db, caller, key)
+    (_, batch) = db.batch_to_see(caller, key)
     tiles += batch.painting.tiles
     fired = fired.plus(batch.tally())
   }
@@ -73,7 +61,7 @@ export query one(user: User, db: State, number: Int) -> FiringDetail {
   caller = state.reader(user)
   FiringDetail {
     summary: summary(db, caller, number),
-    trays: db.batches_in(caller, number).map(key => tray(db, caller, key)),
+    trays: trays(db, caller, db.batches_in(caller, number)),
   }
 }
 

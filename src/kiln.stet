@@ -22,9 +22,9 @@ const bars_shown = 12
 export query overview(user: User, db: State) -> Kiln {
   caller = state.reader(user)
   var by_firing = Map<Int, List<Tray>>(), unloaded = List<Tray>()
-  for key in db.all_batches(caller).all_by(it => it.waiting_since).keys() {
-    tray = firings.tray(db, caller, key)
-    match db.firing_with(caller, key) {
+  waiting = db.all_batches(caller).all_by(it => it.waiting_since).keys()
+  for i, tray in take firings.trays(db, caller, waiting) {
+    match db.firing_with(caller, waiting[i]) {
       some(number) => by_firing.get_or_insert(number, []).push(tray)
       none => unloaded.push(tray)
     }

@@ -35,9 +35,9 @@ export mutation load(edit db: State, edit tx: Tx, picks: List<Pick>, into: Int?)
 
 fn tray_left_by(db: State, tx: Tx, key: BatchKey) -> NewTray? {
   caller = state.writer(tx)
-  (painter_id, loaded) = db.batch_to_act_on(caller, key, :load_batch)
+  (painter_id, loaded) = db.batch_to_see(caller, key)
   number = try loaded.loading?.rest
-  (_, rest) = db.batch_to_act_on(caller, (copy key.0, number), :load_batch)
+  (_, rest) = db.batch_to_see(caller, (copy key.0, number))
   NewTray {
     painter: account.name_of(db.names, painter_id),
     set_number: db.set_to_see(caller, key.0).number,
@@ -73,9 +73,7 @@ fn check_picks(db: State, tx: Tx, picks: [Pick]) {
 
     key = pick.seen.key()
     if chosen.has(key) { fail calls.invalid("A batch can only be loaded once.") }
-    (_, batch) = db.batch_to_act_on(state.writer(tx), key, :load_batch)
-    batches.check_waiting(batch)
-    if batch.loading is not none { fail calls.invalid("This batch is already in a firing.") }
+    (_, batch) = db.batch_to_act_on(state.writer(tx), key, :load)
     batches.check_unchanged(Seen.of(pick.seen), batch)
     if pick.tiles > batch.painting.tiles {
       fail calls.invalid(
@@ -91,9 +89,7 @@ fn check_picks(db: State, tx: Tx, picks: [Pick]) {
 
 export mutation take_out(edit db: State, edit tx: Tx, seen: Seen<BatchRef>) {
   key = seen.value.key()
-  (painter_id, batch) = db.batch_to_act_on(state.writer(tx), key, :change_loaded)
-  batches.check_waiting(batch)
-  if batch.loading is none { fail calls.invalid("This batch isn't in a firing.") }
+  (painter_id, batch) = db.batch_to_act_on(state.writer(tx), key, :take_out)
   batches.check_unchanged(seen, batch)
   db.save_batch(tx, key, painter_id, Batch { ..batch, loading: none })
   db.remove_from_firing(key)

@@ -58,8 +58,8 @@ data PlainBatch {
   number: Int,
   tiles: Int,
   details: Details = Details {},
-  fired: Tally? = none,           // as it was sorted
-  was_ever_sorted: Bool = false,  // A rest starts out with its batch's.
+  fired: Tally? = none,     // as it was sorted
+  is_locked: Bool = false,  // A rest starts out with its batch's.
   late_cracks: Int = 0,
   has_remark: Bool = false,
   is_withdrawn: Bool = false,
@@ -275,7 +275,7 @@ fn PlainBatch.divided(self, faults: Few, kiln_losses: Few) -> Tally {
 
 // Returns whether NOTES.md allows it.
 fn PlainBatch.apply(edit self, sender: Sender, request: Request) -> Bool {
-  has_a_say = sender is :master or (sender is :painter and not @was_ever_sorted)
+  has_a_say = sender is :master or (sender is :painter and not @is_locked)
   may_amend = @is_waiting() and has_a_say and @firing is none
   may_recount = @is_waiting() and sender is :master and @firing is not none
   may_correct = sender is :master and @late_cracks == 0
@@ -294,7 +294,7 @@ fn PlainBatch.apply(edit self, sender: Sender, request: Request) -> Bool {
     }
     (:sort(faults, lost), _) if sender is :master and @is_waiting() and faults + lost <= @tiles => {
       @changes.push(:sorted(@divided(faults, lost)))
-      @was_ever_sorted = true
+      @is_locked = true
       @fired = @divided(faults, lost)
     }
     (:correct(faults, lost, has_remark), some(was)) if may_correct and faults + lost <= @tiles => {

@@ -146,7 +146,7 @@ pub fn delete(edit db: State, edit tx: Tx, seen: Seen<SetRef>) {
 // ## Batches
 
 spec fn may_amend(db: State, tx: Tx, key: BatchKey) -> Bool {
-  if db.painter_of(key) == tx.user_id { not db.was_once_sorted(key) } else { tx.role >= 1 }
+  if db.painter_of(key) == tx.user_id { not db.is_locked(key) } else { tx.role >= 1 }
 }
 
 spec fn is_within_daily_limit(db: State, tx: Tx) -> Bool {

@@ -11,7 +11,7 @@ import ./progress
 import ./progress { Conditions, SetSummary, are_true_of, has_no_set_twice, has_summary, is_true_of }
 import ./roles
 import ./state
-import ./state { Action, State, TileSet }
+import ./state { SetAction, State, TileSet }
 
 pub fn conditions(db: State, now: Moment) -> Conditions {
   // The queries and their claims both call this, so only this claim would notice a mistake in it.
@@ -60,8 +60,7 @@ pub data SetDetail {
   today: time.Date,
   is_closed: Bool,
   batches: List<ShownBatch>,  // in the order of their numbers, which have no gaps
-  allowed: List<Action>,
-  barred: Set<Int>,  // the batches that the caller can't correct or withdraw all the same
+  allowed: List<SetAction>,
 }
 
 export query one(user: User, db: State, now: Now, id: Text) -> SetDetail {
@@ -79,10 +78,8 @@ export query one(user: User, db: State, now: Now, id: Text) -> SetDetail {
     assigned_on: workshop_day(set.assigned_at),
     today: workshop_day(now),
     is_closed: set.is_closed,
-    batches: db.batches_of(caller, id)
-      .map(((number, batch)) => batches.shown(db, caller, (copy id, number), batch)),
-    allowed: Action.all.filter(action => caller.may(action, set.apprentice_id)),
-    barred: db.batches_barred_to(caller, set.apprentice_id, id),
+    batches: db.offers_in_set(caller, id).map(offer => batches.shown(db, caller, offer)),
+    allowed: SetAction.all.filter(action => caller.may(action, set.apprentice_id)),
   }
 }
 

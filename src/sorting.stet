@@ -20,11 +20,6 @@ fn check_adds_up(verdict: Verdict, painting: Painting) {
   }
 }
 
-fn sorting_of(batch: Batch) -> Sorting {
-  batch.sorting()
-    else fail calls.invalid("This batch is no longer sorted. Someone has taken its outcomes back.")
-}
-
 fn check_no_late_cracks(batch: Batch) {
   if batch.late_cracks > 0 {
     fail calls.invalid(
@@ -35,8 +30,7 @@ fn check_no_late_cracks(batch: Batch) {
 
 export mutation sort(edit db: State, edit tx: Tx, seen: Seen<BatchRef>, verdict: Verdict) {
   key = seen.value.key()
-  (painter_id, batch) = db.batch_to_act_on(state.writer(tx), key, :sort_batch)
-  batches.check_waiting(batch)
+  (painter_id, batch) = db.batch_to_act_on(state.writer(tx), key, :sort)
   batches.check_unchanged(seen, batch)
   check_adds_up(verdict, batch.painting)
 
@@ -52,8 +46,8 @@ export mutation correct(
   change: Edit<Verdict>,
 ) -> Verdict {
   key = (set_id, number)
-  (painter_id, batch) = db.batch_to_act_on(state.writer(tx), key, :sort_batch)
-  earlier = sorting_of(batch)
+  (painter_id, batch) = db.batch_to_act_on(state.writer(tx), key, :correct)
+  earlier = batch.sorting() else never
   check_no_late_cracks(batch)
   verdict = change.over(earlier.verdict)
   check_adds_up(verdict, batch.painting)
@@ -69,8 +63,7 @@ export mutation correct(
 // For outcomes that were entered on the wrong batch. It then awaits firing again.
 export mutation take_back(edit db: State, edit tx: Tx, seen: Seen<BatchRef>) {
   key = seen.value.key()
-  (painter_id, batch) = db.batch_to_act_on(state.writer(tx), key, :sort_batch)
-  _ = sorting_of(batch)
+  (painter_id, batch) = db.batch_to_act_on(state.writer(tx), key, :take_back)
   check_no_late_cracks(batch)
   batches.check_unchanged(seen, batch)
   db.save_batch(tx, key, painter_id, Batch { ..batch, stage: :waiting })
@@ -85,9 +78,8 @@ export mutation record_cracks(
   change: Edit<Int>,
 ) -> Int {
   key = (set_id, number)
-  (painter_id, batch) = db.batch_to_act_on(state.writer(tx), key, :sort_batch)
-  accepted = batch.sorting()?.verdict.accepted
-    else fail calls.invalid("This batch isn't sorted, so it can't have late cracks.")
+  (painter_id, batch) = db.batch_to_act_on(state.writer(tx), key, :record_cracks)
+  accepted = batch.sorting()?.verdict.accepted else never
   late_cracks = change.over(batch.late_cracks)
   if not (0 <= late_cracks <= accepted) {
     fail calls.invalid(

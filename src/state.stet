@@ -1,6 +1,6 @@
 // What the server saves. Rows are held in memory, and each change is synced to a log on disk before
 // the reply is sent. Only this file and its parts can reach the tables of people's work.
-part state/access, state/locks, state/usual_loss
+part state/access, state/batch_access, state/locks, state/usual_loss
 part state/writes, state/firing_writes, state/upgrade
 part state/rules, state/invariants
 part state/name_rules, state/set_rules, state/batch_rules, state/history_rules, state/firing_rules

@@ -601,7 +601,7 @@ test "late cracks cost a plan as many tiles as they cost the workshop" (
   expect loss == 50 or (likely - F64(100 + good)).abs() <= F64(tiles) / 100.0 + 1.0
 }
 
-// ## Batches that have been sorted before
+// ## Locked batches
 
 // What a master does to one of the batches so far. Each leaves it waiting, and in no firing.
 type Round = split | sort_and_take_back | split_and_sort_in_firing
@@ -616,29 +616,29 @@ test "a painter withdraws just the batches whose tiles were never sorted" (
   db.sets.insert("lale", set_for("elif"))
   _ = db.add_batch(tx_of("elif", :apprentice), "lale", Painting { tiles: 1_000, day: march(1) })
 
-  var was_sorted: List<Bool> = [false]
+  var locked: List<Bool> = [false]
   for (pick, round) in rounds[..min(rounds.size, 9)] {
-    number = 1 + pick % was_sorted.size
-    var tiles = db.batch_to_act_on(writer(tx), ("lale", number), :load_batch).1.painting.tiles
+    number = 1 + pick % locked.size
+    var tiles = db.batch_to_see(writer(tx), ("lale", number)).1.painting.tiles
     if round is not :sort_and_take_back {
       tiles = tiles / 2
       _ = loading.load(edit db, edit tx, [Pick { seen: db.seen(number).value, tiles }], none)
-      was_sorted.push(was_sorted[number - 1])
+      locked.push(locked[number - 1])
     }
 
     if round is not :split {
       sorting.sort(edit db, edit tx, db.seen(number), Verdict { accepted: 0, faults: tiles })
       sorting.take_back(edit db, edit tx, db.seen(number))
-      was_sorted[number - 1] = true
+      locked[number - 1] = true
     }
 
     if round is not :sort_and_take_back { loading.take_out(edit db, edit tx, db.seen(number)) }
   }
 
-  for i, is_barred in was_sorted {
+  for i, is_locked in locked {
     expect db.lets_withdraw("usta", :master, 1 + i)
     for role in Role.all {
-      expect db.lets_withdraw("elif", role, 1 + i) == not is_barred
+      expect db.lets_withdraw("elif", role, 1 + i) == not is_locked
     }
   }
 }

@@ -2,7 +2,7 @@
 import calls
 import widgets/dialog
 import widgets/menus
-import ../../src/state { Action }
+import ../../src/state { BatchAction }
 import ../../src/batches { ShownBatch }
 import ../../src/loading
 import ../../src/sorting
@@ -13,10 +13,28 @@ import ./wording { tiles }
 
 pub type BatchForm = amend | sort | correct | record_cracks | remove_cracks_first
 
-// `name` tells this batch from the others on the screen.
-pub view BatchMenu(batch: ShownBatch, name: Text, allowed: List<Action>, on.open: BatchForm) {
+// Loading isn't among these, since it has a dialog of its own.
+pub table MenuItem | needs: BatchAction | label: Str {
+  sort             | :sort              | "Enter outcomes"
+  edit             | :edit              | "Edit batch"
+  withdraw         | :withdraw          | "Withdraw batch"
+  recount          | :recount           | "Recount batch"
+  take_out         | :take_out          | "Take out of the firing"
+  record_cracks    | :record_cracks     | "Record late cracks"
+  correct          | :correct           | "Correct outcomes"
+  take_back        | :take_back         | "Take outcomes back"
+}
+
+// Offers those of `items` that the server allows. `name` tells this batch from the others on the
+// screen.
+pub view BatchMenu(
+  batch: ShownBatch,
+  name: Text,
+  items: List<MenuItem> = MenuItem.all,
+  on.open: BatchForm,
+) {
+  live offered = items.filter(it => batch.allowed.has(it.needs))
   live decision = calls.deciding_on(batch.reference)
-  live is_waiting = batch.verdict is none and not batch.is_withdrawn
   live has_cracks = batch.fired is some(fired) and fired.late_cracks > 0
 
   fn withdraw() {
@@ -26,16 +44,7 @@ pub view BatchMenu(batch: ShownBatch, name: Text, allowed: List<Action>, on.open
     }
   }
 
-  fn correct() {
-    on.open(if @has_cracks { :remove_cracks_first } else { :correct })
-  }
-
   fn take_back() {
-    if @has_cracks {
-      on.open(:remove_cracks_first)
-      return
-    }
-
     detail = if batch.loaded_on is none {
       "The batch will await firing again, so that it can be recounted or withdrawn."
     } else {
@@ -54,25 +63,25 @@ pub view BatchMenu(batch: ShownBatch, name: Text, allowed: List<Action>, on.open
     }
   }
 
-  if @is_waiting
-      and allowed.has(if batch.loaded_on is none { :amend_batch } else { :change_loaded }) {
-    <MoreMenu name={name}>
-      if allowed.has(:sort_batch) {
-        <menus.MenuItem on.click={on.open(:sort)}>"Enter outcomes"</menus.MenuItem>
+  fn choose(item: MenuItem) {
+    match item {
+      :correct | :take_back if @has_cracks => on.open(:remove_cracks_first)
+      :edit | :recount => on.open(:amend)
+      :sort => on.open(:sort)
+      :correct => on.open(:correct)
+      :record_cracks => on.open(:record_cracks)
+      :withdraw => await withdraw()
+      :take_out => await take_out()
+      :take_back => await take_back()
+    }
+  }
+
+  if not @offered.is_empty() {
+    // The key shuts an open menu if the batch is sorted or taken back, which changes all its items.
+    <MoreMenu name={name} key={batch.verdict is none}>
+      for item in @offered key item {
+        <menus.MenuItem on.click={await choose(item)}>{item.label}</menus.MenuItem>
       }
-      if batch.loaded_on is none {
-        <menus.MenuItem on.click={on.open(:amend)}>"Edit batch"</menus.MenuItem>
-        <menus.MenuItem on.click={await withdraw()}>"Withdraw batch"</menus.MenuItem>
-      } else {
-        <menus.MenuItem on.click={on.open(:amend)}>"Recount batch"</menus.MenuItem>
-        <menus.MenuItem on.click={await take_out()}>"Take out of the firing"</menus.MenuItem>
-      }
-    </MoreMenu>
-  } else if batch.verdict is not none and allowed.has(:sort_batch) {
-    <MoreMenu name={name}>
-      <menus.MenuItem on.click={on.open(:record_cracks)}>"Record late cracks"</menus.MenuItem>
-      <menus.MenuItem on.click={correct()}>"Correct outcomes"</menus.MenuItem>
-      <menus.MenuItem on.click={await take_back()}>"Take outcomes back"</menus.MenuItem>
     </MoreMenu>
   }
 }

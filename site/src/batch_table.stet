@@ -5,7 +5,6 @@ import time
 import extra/data_table
 import ../../src/batches { ShownBatch }
 import ../../src/sets { SetDetail }
-import ../../src/state { Action }
 import ./batch_actions { BatchDialog, BatchForm, BatchMenu }
 import ./drawings { OutcomeBar, OutcomeKey }
 import ./wording { cracked_later }
@@ -33,10 +32,6 @@ fn line_for(batch: ShownBatch) -> Line {
     kiln_losses: batch.fired?.kiln_losses,
     success: batch.fired?.success_rate(),
   }
-}
-
-fn allowed_for(detail: SetDetail, number: Int) -> List<Action> {
-  detail.allowed.filter(action => action is not :amend_batch or not detail.barred.has(number))
 }
 
 pub view BatchTable(detail: SetDetail) {
@@ -71,7 +66,6 @@ pub view BatchTable(detail: SetDetail) {
         "actions" => <BatchMenu
           batch={batch}
           name="batch {line.number}"
-          allowed={allowed_for(detail, line.number)}
           on.open={@open_form = (line.number, value)}
         />
         else => "{@table.cell_text(line, field)}"

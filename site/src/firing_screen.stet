@@ -126,7 +126,6 @@ view TrayTable(trays: List<Tray>) {
         "actions" => <BatchMenu
           batch={tray.batch}
           name={tray_name(tray)}
-          allowed={tray.allowed}
           on.open={@open_form = (copy line.id, value)}
         />
         else => "{@table.cell_text(line, field)}"

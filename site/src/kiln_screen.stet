@@ -129,7 +129,7 @@ view WaitingCard(waiting: Tray) {
           <BatchMenu
             batch={@batch}
             name={@name}
-            allowed={waiting.allowed.filter(it => it is not :sort_batch)}
+            items={[:recount, :take_out]}
             on.open={@open_form = value}
           />
         </div>
@@ -138,7 +138,7 @@ view WaitingCard(waiting: Tray) {
     if @open_form is some(kind) {
       <BatchDialog batch={@batch} name={@name} kind={kind} on.close={@open_form = none}/>
     }
-    if waiting.allowed.has(:sort_batch) {
+    if @batch.allowed.has(:sort) {
       <SortForm batch={@batch} name={@name}/>
     } else {
       <p class="muted">"You painted these, so another master has to sort them."</p>

@@ -1,5 +1,6 @@
 // Who may see and do what. The tables of sets, batches, history and firings are private, so
 // queries and mutations get their rows from these functions, and don't test the caller themselves.
+// batch_access.stet says what may be done to a batch once it has been logged.
 part of state
 
 // Whoever is asking. Only this module can make one, so no query can ask as someone else.
@@ -19,33 +20,27 @@ pub fn writer(tx: saved_state.Tx) -> Caller {
 
 // ## Doing
 
-pub type Action = manage_set | log_batch | amend_batch | sort_batch | load_batch | change_loaded
+pub type SetAction = manage_set | log_batch
 
-// Why someone may not act on a painter's work, or none if they may. The first matching row wins.
-table refusal(action: Action, is_painter: Bool, is_master: Bool) -> Str? {
-  :manage_set    | _     | false => "Only a master can assign or change a set."
-  :manage_set    | true  | true  => "Another master has to assign or change your own sets."
-  :log_batch     | false | _     => "Only the apprentice who painted a batch can log it."
-  :amend_batch   | false | false => "Only its painter or a master can change a batch."
-  :sort_batch    | _     | false => "Only a master can enter how a batch turned out."
-  :sort_batch    | true  | true  => "Another master has to sort the tiles that you painted."
-  :load_batch    | _     | false => "Only a master can load the kiln."
-  :change_loaded | _     | false => "This batch is in the kiln, so only a master can change it."
-  :change_loaded | true  | true  => "Another master has to change your own batch while it's in the kiln."
-  _              | _     | _     => none
+// Why someone may not act on a painter's set, or none if they may. The first matching row wins.
+table set_refusal(action: SetAction, is_painter: Bool, is_master: Bool) -> Str? {
+  :manage_set | _     | false => "Only a master can assign or change a set."
+  :manage_set | true  | true  => "Another master has to assign or change your own sets."
+  :log_batch  | false | _     => "Only the apprentice who painted a batch can log it."
+  _           | _     | _     => none
 }
 
 // The page is sent these answers, so that it offers only what the server would allow.
-pub fn Caller.may(self, action: Action, painter_id: Str) -> Bool {
-  claim if action is :sort_batch { result == (@is_master and @id != painter_id) }
-
-  refusal(action, painter_id == @id, @is_master) is none
+pub fn Caller.may(self, action: SetAction, painter_id: Str) -> Bool {
+  set_refusal(action, painter_id == @id, @is_master) is none
 }
 
-pub fn Caller.permit(self, action: Action, painter_id: Str) {
+pub fn Caller.permit(self, action: SetAction, painter_id: Str) {
   claim succeeds == @may(action, painter_id)
 
-  if refusal(action, painter_id == @id, @is_master) is some(reason) { fail calls.forbidden(reason) }
+  if set_refusal(action, painter_id == @id, @is_master) is some(reason) {
+    fail calls.forbidden(reason)
+  }
 }
 
 // An apprentice is refused before anything is looked up, so they can't tell which firings exist.
@@ -72,42 +67,13 @@ pub fn permit_renaming(tx: saved_state.Tx, id: Str) {
   }
 }
 
-pub fn State.set_to_act_on(self, caller: Caller, id: Str, action: Action) -> TileSet {
+pub fn State.set_to_act_on(self, caller: Caller, id: Str, action: SetAction) -> TileSet {
   claim if not @shows_set_to(caller, id) { fails reason and identical(reason, no_such_set()) }
 
   set = @set_to_see(caller, id)
   caller.permit(action, set.apprentice_id)
   set
 }
-
-// Returns the painter's id, and the batch.
-pub fn State.batch_to_act_on(self, caller: Caller, key: BatchKey, action: Action) -> (Text, Batch) {
-  claim if not caller.is_master and @batches.row(key)?.owner != caller.id {
-    fails reason and identical(reason, no_such_batch())
-  }
-
-  row = @batches.get(key) else fail no_such_batch()
-  batch = caller.open(row) else fail no_such_batch()
-  caller.permit(action, row.owner)
-  (copy row.owner, copy batch)
-}
-
-// The batches of a painter's set that the caller can't correct or withdraw, even as a master,
-// since that could erase their own faults.
-pub fn State.batches_barred_to(self, caller: Caller, painter_id: Str, set_id: Str) -> Set<Int> {
-  if caller.id != painter_id { return Set() }
-  once_sorted_in(@open_history(caller, set_id))
-}
-
-pub fn State.check_not_barred(self, caller: Caller, painter_id: Str, key: BatchKey) {
-  if @batches_barred_to(caller, painter_id, key.0).has(key.1) {
-    fail calls.forbidden(
-      "These tiles have been sorted before, so only a master who didn't paint them can change this batch."
-    )
-  }
-}
-
-fn no_such_batch() -> calls.CallError { calls.not_found("There's no such batch.") }
 
 // Batches and their history are kept for good, and the masters' screens read everyone's. So this
 // keeps one apprentice from filling them. It's enough to log the largest set by the dozen, twice.
@@ -155,6 +121,15 @@ pub fn State.set_to_see(self, caller: Caller, id: Str) -> TileSet {
 fn no_such_set() -> calls.CallError {
   calls.not_found("There's no such set. It may have been deleted.")
 }
+
+// Returns the painter's id, and the batch.
+pub fn State.batch_to_see(self, caller: Caller, key: BatchKey) -> (Text, Batch) {
+  row = @batches.get(key) else fail no_such_batch()
+  batch = caller.open(row) else fail no_such_batch()
+  (copy row.owner, copy batch)
+}
+
+fn no_such_batch() -> calls.CallError { calls.not_found("There's no such batch.") }
 
 pub type Batches = store.Table<BatchKey, Private<Batch>, store.InMemory, BatchIndexes>
 
@@ -240,7 +215,7 @@ fn State.sets_of(self, painter_id: Str) -> List<(Text, TileSet)> {
 }
 
 // A set's batches by number, oldest first.
-pub fn State.batches_of(self, caller: Caller, set_id: Str) -> List<(Int, Batch)> {
+fn State.batches_of(self, caller: Caller, set_id: Str) -> List<(Int, Batch)> {
   claim succeeds == @shows_set_to(caller, set_id)
   claim if succeeds { identical(result, @saved_batches(set_id)) }
 

@@ -48,11 +48,11 @@ fn keep_batch_rules(before: State, after: State, edit tx: saved_state.Tx) {
   )
   proved require amended_in_time
 
-  faults_stay = tx.keeps_rule(
+  lock_holds = tx.keeps_rule(
     "once a batch has been sorted, its painter doesn't correct or withdraw it",
-    painters_leave_once_sorted_batches(before, after, tx),
+    painters_leave_locked_batches(before, after, tx),
   )
-  proved require faults_stay
+  proved require lock_holds
 
   starts_waiting = tx.keeps_rule(
     "a new batch awaits firing, and has its set's next number",
@@ -135,7 +135,7 @@ fn batches_amended_while_waiting(before: State, after: State) -> Bool {
 }
 
 // Loading part of a batch isn't a correction, and `moves_keep_tiles` says what that may change.
-fn painters_leave_once_sorted_batches(before: State, after: State, tx: saved_state.Tx) -> Bool {
+fn painters_leave_locked_batches(before: State, after: State, tx: saved_state.Tx) -> Bool {
   after.batches.all_changes(before.batches, (key, old_row, new_row) => {
     (some(was), some(now)) = (old_row, new_row) else return true
     is_corrected =
@@ -144,7 +144,7 @@ fn painters_leave_once_sorted_batches(before: State, after: State, tx: saved_sta
       return true
     }
 
-    not once_sorted_in(before.open_history(writer(tx), key.0)).has(key.1)
+    not locked_by(before.open_history(writer(tx), key.0)).has(key.1)
   })
 }
 

@@ -42,7 +42,7 @@ fn State.load_batch(edit self, tx: saved_state.Tx, key: BatchKey, tiles: BatchSi
   claim not @is_empty_firing(firing)
   claim @has_as_many_waiting_as(old self)
 
-  (painter_id, batch) = @batch_to_act_on(writer(tx), key, :load_batch)
+  (painter_id, batch) = @batch_to_act_on(writer(tx), key, :load)
   spec whole = batch
   prove identical((old self).saved_batch(key), some(whole))
   var rest: Int? = none

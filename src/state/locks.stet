@@ -1,9 +1,14 @@
-// Which batches are locked, so that their painter can't erase their faults.
+// A batch is locked once it has been sorted, and so is any rest that's split from it afterward. Its
+// painter can't edit or withdraw it, even as a master, since that could erase their own faults.
 part of state
 
-// Which of a set's batches have ever been sorted, or were split from one of those afterward.
+// The numbers of a set's locked batches.
+fn State.locks_in(self, caller: Caller, set_id: Str) -> Set<Int> {
+  locked_by(@open_history(caller, set_id))
+}
+
 // `history` is in the order that its table has, so a batch comes before any rest of it.
-fn once_sorted_in(history: [(Int, Version)]) -> Set<Int> {
+fn locked_by(history: [(Int, Version)]) -> Set<Int> {
   claim every (number, version) in history {
     if version.batch.stage is :sorted(_) { result.has(number) }
   }
@@ -17,15 +22,15 @@ fn once_sorted_in(history: [(Int, Version)]) -> Set<Int> {
     }
   }
 
-  var once_sorted = Set<Int>(), rests = Set<Int>()
+  var locked = Set<Int>(), rests = Set<Int>()
   for (number, version) in history {
-    if version.batch.stage is :sorted(_) { once_sorted.add(number) }
+    if version.batch.stage is :sorted(_) { locked.add(number) }
 
     // A batch names its rest for as long as it's loaded, but was split when it first did so.
     rest = version.batch.loading?.rest else continue
     is_split_here = rests.add(rest)
-    if is_split_here and once_sorted.has(number) { once_sorted.add(rest) }
+    if is_split_here and locked.has(number) { locked.add(rest) }
   }
 
-  once_sorted
+  locked
 }

@@ -56,9 +56,9 @@ pub spec fn State.has_batches(self, set_id: Str) -> Bool { @batches.count_in(:un
 
 pub spec fn State.painter_of(self, key: BatchKey) -> Text? { @batches.row(key)?.owner }
 
-pub spec fn State.was_once_sorted(self, key: BatchKey) -> Bool {
+pub spec fn State.is_locked(self, key: BatchKey) -> Bool {
   history = @saved_history(key.0)
-  history.size <= Size.max_items() and once_sorted_in(history).has(key.1)  // No real one is longer.
+  history.size <= Size.max_items() and locked_by(history).has(key.1)  // No real one is longer.
 }
 
 pub spec fn State.saved_firing(self, number: Int) -> Firing? { @firings.row(number) }
