@@ -30,15 +30,16 @@ pub data ShownBatch {
 
 pub fn shown(db: State, caller: Caller, offer: Offer) -> ShownBatch {
   Offer { key, batch, allowed } = offer
+  sorting = batch.sorting()
   ShownBatch {
     reference: BatchRef { set_id: key.0, number: key.1, revision: batch.revision },
     painting: batch.painting,
-    verdict: batch.sorting()?.verdict,
+    verdict: sorting?.verdict,
     fired: if batch.stage is :sorted(_) { batch.tally() } else { none },
-    sorted_by: batch.sorting().map(sorting => account.name_of(db.names, sorting.master_id)),
+    sorted_by: sorting.map(it => account.name_of(db.names, it.master_id)),
     is_withdrawn: batch.stage is :withdrawn,
     loaded_on: batch.loading?.day,
-    accident: db.accident_reason(caller, key),
+    accident: if batch.loading is none { none } else { db.accident_reason(caller, key) },
     allowed,
   }
 }
@@ -93,13 +94,12 @@ export mutation amend(
   change: Edit<Painting>,
 ) -> Painting {
   key = (set_id, number)
-  (_, batch) = db.batch_to_see(state.writer(tx), key)
+  (painter_id, batch) = db.batch_to_see(state.writer(tx), key)
   state.check_waiting(batch)
   painting = change.over(batch.painting)
   is_recount =
     batch.loading is not none and painting == (Painting { ..batch.painting, tiles: painting.tiles })
-  (painter_id, _) =
-    db.batch_to_act_on(state.writer(tx), key, if is_recount { :recount } else { :edit })
+  db.permit(state.writer(tx), if is_recount { :recount } else { :edit }, key, painter_id, batch)
   check_not_ahead(painting, tx.now)
 
   // A batch that an older release saved can be changed in other ways, and keep its day.

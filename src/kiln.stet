@@ -24,9 +24,10 @@ export query overview(user: User, db: State) -> Kiln {
   var by_firing = Map<Int, List<Tray>>(), unloaded = List<Tray>()
   waiting = db.all_batches(caller).all_by(it => it.waiting_since).keys()
   for i, tray in take firings.trays(db, caller, waiting) {
-    match db.firing_with(caller, waiting[i]) {
-      some(number) => by_firing.get_or_insert(number, []).push(tray)
-      none => unloaded.push(tray)
+    if tray.batch.loaded_on is not none and db.firing_with(caller, waiting[i]) is some(number) {
+      by_firing.get_or_insert(number, []).push(tray)
+    } else {
+      unloaded.push(tray)
     }
   }
 

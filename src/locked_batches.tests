@@ -9,6 +9,7 @@ import ./helpers/work {
   assign_set, fire_together, load_kiln, locked_message, log_and_sort, log_batch, look_at, march,
   painted, part, sizes, sort_batch, summary_of, verdict_of,
 }
+import ./kiln
 import ./loading
 import ./main { play }
 import ./people
@@ -84,6 +85,8 @@ test "a painter who has become a master still loads that batch, but can't withdr
     master.send(Server.people.set_role(id_of(can), :master))
     _ = load_kiln(can, [part(can, set, 1, 1)])
     expect sizes(can, set) == [1, 20, 20, 19]
+    expect can.send(Server.kiln.overview()).unloaded.map(it => it.batch.allowed)
+      == [[:edit, :withdraw, :load], [:load]]
     expect can.send(Server.batches.withdraw(look_at(can, set, 4))) fails e
       and e.message == locked_message
   })

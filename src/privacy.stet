@@ -4,6 +4,7 @@
 // a function for each new query that reads work or names.
 import server/backend { Now, User }
 import ./account
+import ./batches
 import ./firings
 import ./history
 import ./kiln
@@ -101,6 +102,7 @@ pub fn set_hides_others(user: User, a: State, b: State, now: Now, id: Text) -> P
 
   proof own_set_is_alike(user, a, b, id)
   proof summaries_are_alike(user, a, b, now)
+  proof batches_are_alike(user, a, b, id)
   first = outcome(() => sets.one(user, a, now, id))
   second = outcome(() => sets.one(user, b, now, id))
   proof_only(identical(first, second))
@@ -171,4 +173,21 @@ proof fn summaries_are_alike(user: User, a: State, b: State, now: Now) {
       and progress.summaries(b, caller, user.id, sets.conditions(b, now)) returns second {
     identical(first, second)
   }
+}
+
+proof fn batches_are_alike(user: User, a: State, b: State, id: Text) {
+  require look_alike_to(user, a, b)
+
+  spec caller = state.reader(user)
+  claim if a.offers_in_set(caller, id) returns first
+      and b.offers_in_set(caller, id) returns second {
+    identical(first, second) and every offer in first {
+      if batches.shown(a, caller, offer) returns here
+          and batches.shown(b, caller, offer) returns there {
+        identical(here, there)
+      }
+    }
+  }
+
+  own_set_is_alike(user, a, b, id)
 }

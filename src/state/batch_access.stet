@@ -115,10 +115,22 @@ pub fn State.batch_to_act_on(
   }
 
   (painter_id, batch) = @batch_to_see(caller, key)
+  @permit(caller, action, key, painter_id, batch)
+  (painter_id, batch)
+}
+
+// For a batch that has already been read.
+pub fn State.permit(
+  self,
+  caller: Caller,
+  action: BatchAction,
+  key: BatchKey,
+  painter_id: Str,
+  batch: Batch,
+) {
   (asker, position) = (caller.as_asker(painter_id), position_of(batch))
   is_locked = lock_matters(action, asker, position) and @locks_in(caller, key.0).has(key.1)
   if batch_refusal(action, asker, position, is_locked) is some(refusal) { fail refusal.error() }
-  (painter_id, batch)
 }
 
 // For a mutation that only knows its action once it has compared a form with the batch.
@@ -143,11 +155,27 @@ fn Caller.allowed(self, painter_id: Str, batch: Batch, is_locked: Bool) -> List<
   BatchAction.all.filter(action => batch_refusal(action, asker, position, is_locked) is none)
 }
 
+// Whether the page's answer needs the set's history. Most batches have only ever been logged.
+fn Caller.may_meet_lock(self, painter_id: Str, batch: Batch) -> Bool {
+  has_past = batch.revision > 1 or batch.split_from is not none
+  has_past and lock_matters(:edit, @as_asker(painter_id), position_of(batch))
+}
+
 // A set's batches, in the order of their numbers.
 pub fn State.offers_in_set(self, caller: Caller, set_id: Str) -> List<Offer> {
+  spec saved = @saved_batches(set_id)
+  claim succeeds == @shows_set_to(caller, set_id)
+  claim if succeeds {
+    result.size == saved.size and every i in 0..saved.size {
+      result[i].key == (set_id, saved[i].0) and identical(result[i].batch, saved[i].1)
+    }
+  }
+
   painter_id = @set_to_see(caller, set_id).apprentice_id
-  locks = if caller.id == painter_id { @locks_in(caller, set_id) } else { Set<Int>() }
-  @batches_of(caller, set_id).map(((number, batch)) => Offer {
+  batches = @batches_of(caller, set_id)
+  needs_locks = batches.any(((_, batch)) => caller.may_meet_lock(painter_id, batch))
+  locks = if needs_locks { @locks_in(caller, set_id) } else { Set<Int>() }
+  batches.map(((number, batch)) => Offer {
     key: (set_id, number),
     batch,
     allowed: caller.allowed(painter_id, batch, is_locked: locks.has(number)),
@@ -159,8 +187,7 @@ pub fn State.offers(self, caller: Caller, keys: [BatchKey]) -> List<Offer> {
   var locks = Map<Text, Set<Int>>()
   keys.map(key => {
     (painter_id, batch) = @batch_to_see(caller, key)
-    if lock_matters(:edit, caller.as_asker(painter_id), position_of(batch))
-        and not locks.has(key.0) {
+    if caller.may_meet_lock(painter_id, batch) and not locks.has(key.0) {
       locks[key.0] = @locks_in(caller, key.0)
     }
 
