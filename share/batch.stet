@@ -18,10 +18,10 @@ pub data Verdict {
 }
 
 pub fn Verdict.tally(self) -> Tally {
-  claim result.accepted == @accepted and result.faults == @faults
-  claim result.kiln_losses == @kiln_losses and result.late_cracks == 0
+  claim result.still_good == @accepted and result.faults == @faults
+  claim result.all_kiln_losses == @kiln_losses and result.late_cracks == 0
 
-  Tally { accepted: @accepted, faults: @faults, kiln_losses: @kiln_losses }
+  Tally { still_good: @accepted, faults: @faults, all_kiln_losses: @kiln_losses }
 }
 
 // `master_id` gave the verdict as it stands. `at` is when the batch was sorted, which a correction
@@ -67,19 +67,19 @@ pub fn Batch.sorting(self) -> Sorting? {
 
 // What this batch adds to its set's tally, which is nothing until it has been sorted.
 pub fn Batch.tally(self) -> Tally {
-  claim if @stage is :sorted(_) { result.fired() == @painting.tiles } else { result == Tally {} }
+  claim if @stage is :sorted(_) { result.total() == @painting.tiles } else { result == Tally {} }
   claim if @stage is :sorted(Sorting { verdict, .. }) {
-    result.accepted == verdict.accepted - @late_cracks
+    result.still_good == verdict.accepted - @late_cracks
       and result.faults == verdict.faults
-      and result.kiln_losses == verdict.kiln_losses + @late_cracks
+      and result.all_kiln_losses == verdict.kiln_losses + @late_cracks
       and result.late_cracks == @late_cracks
   }
 
   :sorted(Sorting { verdict, .. }) = @stage else return Tally {}
   Tally {
-    accepted: verdict.accepted - @late_cracks,
+    still_good: verdict.accepted - @late_cracks,
     faults: verdict.faults,
-    kiln_losses: verdict.kiln_losses + @late_cracks,
+    all_kiln_losses: verdict.kiln_losses + @late_cracks,
     late_cracks: @late_cracks,
   }
 }
@@ -88,7 +88,7 @@ pub fn Batch.tiles_waiting(self) -> Size {
   claim if @stage is not :waiting { result == 0 }
 
   // Each tile is counted once, as waiting or as fired, unless its batch was withdrawn.
-  claim if @stage is not :withdrawn { result + @tally().fired() == @painting.tiles }
+  claim if @stage is not :withdrawn { result + @tally().total() == @painting.tiles }
 
   if @stage is :waiting { @painting.tiles } else { 0 }
 }
@@ -100,7 +100,7 @@ pub proof fn late_cracks_only_cost_tiles(sound: Batch, cracked: Batch, others: T
 
   claim if others.plus(sound.tally()) returns before
       and others.plus(cracked.tally()) returns after {
-    after.accepted == before.accepted - cracked.late_cracks
+    after.still_good == before.still_good - cracked.late_cracks
       and after.success_rate() == before.success_rate()
   }
 }

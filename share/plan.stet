@@ -31,7 +31,6 @@ pub spec fn filled_out(part: Int, whole: Int, assumed: Int, enough: Int) -> Int 
   nearest_percent(100 * part + assumed * missing, 100 * (whole + missing))
 }
 
-// The accepted tiles are as they were at sorting, so they include any that have cracked since.
 pub spec fn painting_rate_for(
   accepted: Int,
   faults: Int,
@@ -44,7 +43,7 @@ pub spec fn painting_rate_for(
 
 // A plan takes off the kiln's loss, and then the painter's faults. For that to leave the tiles that
 // really came good, this many have to count as surviving the kiln: the fewest that would give those
-// at the success rate. `accepted` is as it was at sorting.
+// at the success rate.
 pub spec fn survivors(accepted: Int, faults: Int, late_cracks: Int) -> Int {
   claim if 0 <= late_cracks <= accepted and accepted > 0 and faults >= 0 {
     (result - 1) * accepted < (accepted - late_cracks) * (accepted + faults) <= result * accepted
@@ -62,9 +61,9 @@ pub fn usual_painting_rate(this_set: Tally, other_sets: Tally) -> PaintingRate {
   }
 
   claim result == painting_rate_for(
-    this_set.accepted + this_set.late_cracks,
+    this_set.still_good + this_set.late_cracks,
     this_set.faults,
-    other_sets.accepted + other_sets.late_cracks,
+    other_sets.still_good + other_sets.late_cracks,
     other_sets.faults,
   )
 
@@ -73,8 +72,9 @@ pub fn usual_painting_rate(this_set: Tally, other_sets: Tally) -> PaintingRate {
 
   enough = tiles_to_know_a_painter
   elsewhere =
-    steadied(other_sets.well_painted(), other_sets.judged(), assumed_painting_rate, enough)
-  max(steadied(this_set.well_painted(), this_set.judged(), elsewhere, enough), least_painting_rate)
+    steadied(other_sets.accepted_at_sorting(), other_sets.judged(), assumed_painting_rate, enough)
+  here = steadied(this_set.accepted_at_sorting(), this_set.judged(), elsewhere, enough)
+  max(here, least_painting_rate)
 }
 
 // The kiln's losses are allowed for once, below, and aren't also held against the painter.
@@ -85,8 +85,8 @@ pub proof fn kiln_losses_change_no_painting_rate(
   there: Size,
 ) {
   claim usual_painting_rate(this_set, other_sets) == usual_painting_rate(
-    Tally { ..this_set, kiln_losses: here },
-    Tally { ..other_sets, kiln_losses: there },
+    Tally { ..this_set, all_kiln_losses: here },
+    Tally { ..other_sets, all_kiln_losses: there },
   )
 }
 
@@ -97,30 +97,30 @@ pub proof fn late_cracks_change_no_painting_rate(before: (Tally, Tally), after: 
 }
 
 spec fn were_sorted_alike(a: Tally, b: Tally) -> Bool {
-  a.accepted + a.late_cracks == b.accepted + b.late_cracks and a.faults == b.faults
+  a.still_good + a.late_cracks == b.still_good + b.late_cracks and a.faults == b.faults
 }
 
 // Faulty tiles crack later too, but nobody records it. So the usual loss takes it that they crack
 // as often as the accepted ones.
 pub fn likely_lost(recent: Tally) -> Size {
   claim result
-    == recent.accepted
+    == recent.still_good
       + recent.faults
-      + recent.kiln_losses
-      - survivors(recent.accepted + recent.late_cracks, recent.faults, recent.late_cracks)
+      + recent.all_kiln_losses
+      - survivors(recent.still_good + recent.late_cracks, recent.faults, recent.late_cracks)
 
-  if recent.late_cracks == 0 { return recent.kiln_losses }
-  recent.kiln_losses + recent.faults * recent.late_cracks / recent.well_painted()
+  if recent.late_cracks == 0 { return recent.all_kiln_losses }
+  recent.all_kiln_losses + recent.faults * recent.late_cracks / recent.accepted_at_sorting()
 }
 
-pub fn usual_kiln_loss(lost: Size, fired: Size) -> KilnLoss {
-  require lost <= fired
-  claim result == min(filled_out(lost, fired, 10, 50), 50)
+pub fn usual_kiln_loss(lost: Size, total: Size) -> KilnLoss {
+  require lost <= total
+  claim result == min(filled_out(lost, total, 10, 50), 50)
 
   // A plan only counts on a perfect kiln after 50 tiles without a loss.
-  claim (result == 0) == (lost == 0 and fired >= 50)
+  claim (result == 0) == (lost == 0 and total >= 50)
 
-  min(steadied(lost, fired, assumed_kiln_loss, tiles_to_know_the_kiln), greatest_kiln_loss)
+  min(steadied(lost, total, assumed_kiln_loss, tiles_to_know_the_kiln), greatest_kiln_loss)
 }
 
 // A few tiles can be all luck. So if there are fewer than `enough`, the missing ones are counted
@@ -151,34 +151,34 @@ pub data Plan {
   to_start: Size,  // those of them that haven't been painted yet
 }
 
-spec fn would_finish(target: Int, accepted: Int, unfired: Int, odds: Odds) -> Bool {
-  accepted * 10_000 + unfired * odds.painting_rate * (100 - odds.kiln_loss) >= target * 10_000
+spec fn would_finish(target: Int, still_good: Int, unfired: Int, odds: Odds) -> Bool {
+  still_good * 10_000 + unfired * odds.painting_rate * (100 - odds.kiln_loss) >= target * 10_000
 }
 
 // `waiting` is how many painted tiles await firing.
 pub fn plan_for(target: Size, fired: Tally, waiting: Size, odds: Odds) -> Plan {
   // Only accepted tiles count toward the set.
-  claim result.missing == max(target - fired.accepted, 0)
+  claim result.missing == max(target - fired.still_good, 0)
 
   // It asks for enough tiles, and one fewer wouldn't do.
-  claim would_finish(target, fired.accepted, waiting + result.to_start, odds)
+  claim would_finish(target, fired.still_good, waiting + result.to_start, odds)
   claim if result.to_start > 0 {
-    not would_finish(target, fired.accepted, waiting + result.to_start - 1, odds)
+    not would_finish(target, fired.still_good, waiting + result.to_start - 1, odds)
   }
 
   // The figure that the screen shows on the way to that is right too.
   claim result.to_start == max(result.to_fire - waiting, 0)
-  claim would_finish(target, fired.accepted, result.to_fire, odds)
+  claim would_finish(target, fired.still_good, result.to_fire, odds)
   claim if result.to_fire > 0 {
-    not would_finish(target, fired.accepted, result.to_fire - 1, odds)
+    not would_finish(target, fired.still_good, result.to_fire - 1, odds)
   }
 
   // Nobody is told to stop while they couldn't finish even if every tile came out well, or to go on
   // painting for a set that's finished.
-  claim fired.accepted + waiting + result.to_start >= target
-  claim if fired.accepted >= target { result.to_start == 0 }
+  claim fired.still_good + waiting + result.to_start >= target
+  claim if fired.still_good >= target { result.to_start == 0 }
 
-  missing = max(target - fired.accepted, 0)
+  missing = max(target - fired.still_good, 0)
   to_fire = (missing * 10_000).ceil_div(odds.yield())
   Plan { missing, to_fire, to_start: max(to_fire - waiting, 0) }
 }

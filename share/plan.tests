@@ -12,26 +12,27 @@ test "tiles that await firing needn't be painted again, but they may still be lo
 }
 
 test "faults and kiln losses don't count toward the set" {
-  fired = Tally { accepted: 6, faults: 9, kiln_losses: 9 }
+  fired = Tally { still_good: 6, faults: 9, all_kiln_losses: 9 }
   expect plan_for(24, fired, 0, usual) == Plan { missing: 18, to_fire: 25, to_start: 25 }
 }
 
 test "a set with tiles to spare needs no more" {
-  expect plan_for(24, Tally { accepted: 30 }, 5, usual)
+  expect plan_for(24, Tally { still_good: 30 }, 5, usual)
     == Plan { missing: 0, to_fire: 0, to_start: 0 }
 }
 
 test "a painter's rate moves from the guess to their other sets, and then to this one" {
-  (nothing, elsewhere) = (Tally {}, Tally { accepted: 45, faults: 5 })
+  (nothing, elsewhere) = (Tally {}, Tally { still_good: 45, faults: 5 })
   expect usual_painting_rate(nothing, nothing) == 80
-  expect usual_painting_rate(nothing, Tally { accepted: 10 }) == 90
+  expect usual_painting_rate(nothing, Tally { still_good: 10 }) == 90
   expect usual_painting_rate(nothing, elsewhere) == 90
-  expect usual_painting_rate(Tally { accepted: 5, faults: 5, kiln_losses: 30 }, elsewhere) == 70
-  expect usual_painting_rate(Tally { accepted: 10, faults: 10 }, elsewhere) == 50
+  expect usual_painting_rate(Tally { still_good: 5, faults: 5, all_kiln_losses: 30 }, elsewhere)
+    == 70
+  expect usual_painting_rate(Tally { still_good: 10, faults: 10 }, elsewhere) == 50
 }
 
 test "tiles that cracked later stay in a painter's rate, but don't count toward the set" {
-  cracked = Tally { accepted: 5, faults: 5, kiln_losses: 10, late_cracks: 10 }
+  cracked = Tally { still_good: 5, faults: 5, all_kiln_losses: 10, late_cracks: 10 }
   expect usual_painting_rate(cracked, Tally {}) == 75
   expect usual_painting_rate(Tally {}, cracked) == 75
   expect plan_for(15, cracked, 0, usual).missing == 10
@@ -44,9 +45,10 @@ test "the kiln's loss moves from the guess to its record" {
 }
 
 test "faulty tiles count as cracking as often as the accepted ones" {
-  expect likely_lost(Tally { faults: 30, kiln_losses: 5 }) == 5
-  expect likely_lost(Tally { accepted: 43, faults: 35, kiln_losses: 22, late_cracks: 7 }) == 26
-  expect likely_lost(Tally { faults: 30, kiln_losses: 10, late_cracks: 10 }) == 40
+  expect likely_lost(Tally { faults: 30, all_kiln_losses: 5 }) == 5
+  expect likely_lost(Tally { still_good: 43, faults: 35, all_kiln_losses: 22, late_cracks: 7 })
+    == 26
+  expect likely_lost(Tally { faults: 30, all_kiln_losses: 10, late_cracks: 10 }) == 40
 }
 
 test "a run of disasters still gives a number" {

@@ -2,44 +2,44 @@
 
 pub type Percent = Int where 0 <= it <= 100
 
-// The outcomes of any number of fired batches, added together. `late_cracks` are those of the kiln
-// losses that were accepted at sorting.
+// How any number of sorted batches stand today. Their `late_cracks` were accepted at sorting, and
+// are now among `all_kiln_losses`. A screen shows `still_good` as the accepted tiles.
 pub data Tally {
-  accepted: Size = 0,
+  still_good: Size = 0,
   faults: Size = 0,
-  kiln_losses: Size = 0,
+  all_kiln_losses: Size = 0,
   late_cracks: Size = 0,
 }
 
 pub fn Tally.plus(self, other: Tally) -> Tally {
-  claim result.accepted == @accepted + other.accepted
+  claim result.still_good == @still_good + other.still_good
   claim result.faults == @faults + other.faults
-  claim result.kiln_losses == @kiln_losses + other.kiln_losses
+  claim result.all_kiln_losses == @all_kiln_losses + other.all_kiln_losses
   claim result.late_cracks == @late_cracks + other.late_cracks
 
   Tally {
-    accepted: @accepted + other.accepted,
+    still_good: @still_good + other.still_good,
     faults: @faults + other.faults,
-    kiln_losses: @kiln_losses + other.kiln_losses,
+    all_kiln_losses: @all_kiln_losses + other.all_kiln_losses,
     late_cracks: @late_cracks + other.late_cracks,
   }
 }
 
-pub fn Tally.fired(self) -> Size { @accepted + @faults + @kiln_losses }
+pub fn Tally.total(self) -> Size { @still_good + @faults + @all_kiln_losses }
 
-// The tiles that were accepted at sorting. The rates go by these, or a late crack would lower them.
-pub fn Tally.well_painted(self) -> Size { @accepted + @late_cracks }
+// The rates go by these, or a late crack would lower them.
+pub fn Tally.accepted_at_sorting(self) -> Size { @still_good + @late_cracks }
 
 // The tiles that came out of the kiln whole, so that their painting could be judged.
-pub fn Tally.judged(self) -> Size { @well_painted() + @faults }
+pub fn Tally.judged(self) -> Size { @accepted_at_sorting() + @faults }
 
 // The share of judged tiles that were accepted. There's none until a tile has been judged.
 pub fn Tally.success_rate(self) -> Percent? {
-  spec good = @accepted + @late_cracks
-  claim (result is none) == (good + @faults == 0)
-  claim if result is some(rate) { rate == nearest_percent(good, good + @faults) }
+  spec accepted = @still_good + @late_cracks
+  claim (result is none) == (accepted + @faults == 0)
+  claim if result is some(rate) { rate == nearest_percent(accepted, accepted + @faults) }
 
-  if @judged() == 0 { none } else { percent(@well_painted(), @judged()) }
+  if @judged() == 0 { none } else { percent(@accepted_at_sorting(), @judged()) }
 }
 
 // Rounds to the nearest percent, except that 0% and 100% are kept for none and all.
@@ -73,25 +73,25 @@ pub spec fn nearest_percent(part: Int, whole: Int) -> Int {
 // ## Kiln losses never lower a success rate
 
 pub proof fn kiln_losses_change_no_rate(tally: Tally, losses: Size) {
-  claim Tally { ..tally, kiln_losses: losses }.success_rate() == tally.success_rate()
+  claim Tally { ..tally, all_kiln_losses: losses }.success_rate() == tally.success_rate()
 }
 
 // However much of a batch the kiln breaks, a painter who made no faults in it is no worse off.
 pub proof fn only_faults_lower_a_rate(before: Tally, after: Tally) {
   require after.faults <= before.faults
-  require after.accepted + after.late_cracks >= before.accepted + before.late_cracks
+  require after.still_good + after.late_cracks >= before.still_good + before.late_cracks
   claim if before.success_rate() is some(was) and after.success_rate() is some(now) { now >= was }
 }
 
-expect Tally { accepted: 6, faults: 2, kiln_losses: 12 }.success_rate() == 75
-expect Tally { kiln_losses: 12 }.success_rate() is none
-expect Tally { accepted: 4, faults: 2, kiln_losses: 4, late_cracks: 4 }.success_rate() == 80
-expect Tally { kiln_losses: 4, late_cracks: 4 }.success_rate() == 100
+expect Tally { still_good: 6, faults: 2, all_kiln_losses: 12 }.success_rate() == 75
+expect Tally { all_kiln_losses: 12 }.success_rate() is none
+expect Tally { still_good: 4, faults: 2, all_kiln_losses: 4, late_cracks: 4 }.success_rate() == 80
+expect Tally { all_kiln_losses: 4, late_cracks: 4 }.success_rate() == 100
 expect Tally { faults: 3 }.success_rate() == 0
 expect percent(2, 3) == 67 and percent(1, 3) == 33 and percent(1, 8) == 13
 expect percent(999, 1_000) == 99 and percent(1, 1_000) == 1
 
 // The proofs above don't stop a rate from falling when good tiles turn out to have been miscounted.
 // A correction may move it either way.
-expect Tally { accepted: 8, faults: 2 }.success_rate() == 80
-expect Tally { accepted: 4, faults: 2, kiln_losses: 4 }.success_rate() == 67
+expect Tally { still_good: 8, faults: 2 }.success_rate() == 80
+expect Tally { still_good: 4, faults: 2, all_kiln_losses: 4 }.success_rate() == 67

@@ -39,7 +39,7 @@ test "an accident is left out of the usual loss, and changes no count or success
       (her_set, his_set) = (summary_of(elif, hers), summary_of(can, his))
       usual_loss = master.send(Server.kiln.overview()).usual_loss
       expect (usual_loss, Int(her_set.plan.to_start), Int(his_set.plan.to_start)) == figures
-      expect his_set.fired == Tally { accepted: 84, faults: 21, kiln_losses: 95 }
+      expect his_set.fired == Tally { still_good: 84, faults: 21, all_kiln_losses: 95 }
       expect his_set.fired.success_rate() == 80
     }
   })

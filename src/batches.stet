@@ -20,7 +20,7 @@ pub data ShownBatch {
   reference: BatchRef,
   painting: Painting,
   verdict: Verdict?,
-  fired: Tally?,  // The verdict's outcomes, after any late cracks.
+  fired: Tally?,
   sorted_by: Text?,
   is_withdrawn: Bool,
   loaded_on: time.Date?,

@@ -8,8 +8,12 @@ pub spec fn is_true_of(db: State, summary: SetSummary, conditions: Conditions) -
 
   set = db.saved_set(summary.id) else return false
   all_sets = db.saved_sets(set.apprentice_id)
-  accepted_elsewhere =
-    all_sets.sum(((id, _)) => if id == summary.id { 0 } else { accepted_in(db.saved_batches(id)) })
+  accepted_elsewhere = all_sets.sum(((id, _)) => if id == summary.id {
+    0
+  } else {
+    accepted_at_sorting(db.saved_batches(id))
+  })
+
   faults_elsewhere =
     all_sets.sum(((id, _)) => if id == summary.id { 0 } else { faults_in(db.saved_batches(id)) })
   are_totals_of(db.saved_batches(summary.id), summary.fired, summary.waiting)
@@ -32,7 +36,7 @@ pub spec fn are_true_of(
 // This is `is_true_of`, for work that has been read from the tables.
 spec fn sums_up(summary: SetSummary, work: Work, all_work: [Work], conditions: Conditions) -> Bool {
   accepted_elsewhere =
-    all_work.sum(it => if it.id == work.id { 0 } else { accepted_in(it.batches) })
+    all_work.sum(it => if it.id == work.id { 0 } else { accepted_at_sorting(it.batches) })
   faults_elsewhere = all_work.sum(it => if it.id == work.id { 0 } else { faults_in(it.batches) })
   summary.id == work.id
     and are_totals_of(work.batches, summary.fired, summary.waiting)
@@ -56,7 +60,7 @@ spec fn is_planned_for(
     and summary.status == status_of(set, fired, conditions.today)
     and odds.kiln_loss == conditions.kiln_loss
     and odds.painting_rate == painting_rate_for(
-      fired.accepted + fired.late_cracks,
+      fired.still_good + fired.late_cracks,
       fired.faults,
       accepted_elsewhere,
       faults_elsewhere,
@@ -65,16 +69,15 @@ spec fn is_planned_for(
 }
 
 spec fn are_totals_of(batches: [(Int, Batch)], fired: Tally, waiting: Int) -> Bool {
-  fired.accepted == accepted_in(batches) - cracked_in(batches)
+  fired.still_good == accepted_at_sorting(batches) - cracked_in(batches)
     and fired.late_cracks == cracked_in(batches)
     and fired.faults == faults_in(batches)
-    and fired.kiln_losses == lost_in(batches) + cracked_in(batches)
+    and fired.all_kiln_losses == lost_at_sorting(batches) + cracked_in(batches)
     and waiting
       == batches.sum(((_, it)) => if it.stage is :waiting { it.painting.tiles } else { 0 })
 }
 
-// These three are as the batches were sorted, before any late cracks.
-spec fn accepted_in(batches: [(Int, Batch)]) -> Int {
+spec fn accepted_at_sorting(batches: [(Int, Batch)]) -> Int {
   batches.sum(((_, it)) => if it.stage is :sorted(by) { by.verdict.accepted } else { 0 })
 }
 
@@ -82,7 +85,7 @@ spec fn faults_in(batches: [(Int, Batch)]) -> Int {
   batches.sum(((_, it)) => if it.stage is :sorted(by) { by.verdict.faults } else { 0 })
 }
 
-spec fn lost_in(batches: [(Int, Batch)]) -> Int {
+spec fn lost_at_sorting(batches: [(Int, Batch)]) -> Int {
   batches.sum(((_, it)) => if it.stage is :sorted(by) { by.verdict.kiln_losses } else { 0 })
 }
 

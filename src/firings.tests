@@ -110,7 +110,7 @@ test "a sorted batch stays in its firing, even if its outcomes are taken back" {
     expect tab.texts(css(".losses li > :not(.track)")) == ["Firing 1 Mar 5", "3 of 18", "17%"]
     expect tab.is_visible("Usual kiln loss: 12%")
     fired = summary_of(elif, hers).fired
-    expect fired.accepted == 12 and fired.success_rate() == 80
+    expect fired.still_good == 12 and fired.success_rate() == 80
     expect waiting_and_to_start(elif, hers) == (12, 40)
     expect master.send(Server.loading.take_out(look_at(master, hers, 1))) fails e
       and e.message == "This batch has already been fired and sorted."

@@ -54,7 +54,7 @@ fn firing_bars(db: State, caller: Caller) -> List<Bar> {
   for number in db.firing_numbers(caller).reversed() {
     if bars.size == bars_shown { break }
     FiringSummary { day, fired, accident, .. } = firings.summary(db, caller, number)
-    if fired.fired() > 0 {
+    if fired.total() > 0 {
       bars.push(Bar { day, fired, firing: number, is_accident: accident is not none })
     }
   }

@@ -101,7 +101,7 @@ test "the form counts along with the master, and is only saved once it adds up" 
     tab.click("Save outcomes")
     expect tab.is_visible("Sorted elif's batch 1 of Lale, Set 1.")
       and tab.count(css("article")) == 0
-    expect summary_of(elif, set).fired == Tally { accepted: 9, faults: 2, kiln_losses: 1 }
+    expect summary_of(elif, set).fired == Tally { still_good: 9, faults: 2, all_kiln_losses: 1 }
   })
 }
 
@@ -146,7 +146,7 @@ test "only the last twelve firings are shown, each of them in full" {
     }
 
     bars = master.send(Server.kiln.overview()).bars
-    expect bars.size == 12 and bars[0].fired == Tally { accepted: 20, kiln_losses: 4 }
+    expect bars.size == 12 and bars[0].fired == Tally { still_good: 20, all_kiln_losses: 4 }
   })
 }
 
@@ -159,7 +159,7 @@ test "a correction is in its own master's name, and stays with the day of its fi
     _ = usta.send(Server.sorting.correct(set, 1, Edit.of(verdict_of(8, 2, 0), verdict_of(8, 0, 2))))
     expect elif.send(Server.sets.one(set)).batches[0].sorted_by == "usta"
     expect head.send(Server.kiln.overview()).bars
-      == [Bar { day: march(1), fired: Tally { accepted: 8, kiln_losses: 2 } }]
+      == [Bar { day: march(1), fired: Tally { still_good: 8, all_kiln_losses: 2 } }]
   })
 }
 
@@ -197,17 +197,17 @@ test "a plan's limits are never passed off as the real losses" (judged: Judged, 
     faults = each(0, judged / 2, judged - 1)
     verdict = verdict_of(judged - faults, faults, lost)
     (master, elif, fired) = (signed_in("admin"), joined("elif"), verdict.tally())
-    set = assign_set(master, elif, fired.accepted + 1)
+    set = assign_set(master, elif, fired.still_good + 1)
     log_and_sort(master, elif, set, verdict)
     _ = log_batch(elif, set, 100)
 
-    loss = percent(fired.kiln_losses, fired.fired())
+    loss = percent(fired.all_kiln_losses, fired.total())
     kiln = master.open_tab("/kiln")
     shown: Text = if loss < 50 { "{loss}%" } else { "50% or more" }
     expect kiln.texts(css("aside h2")) == ["Usual kiln loss: {shown}"]
     expect kiln.has_text(css("aside"), "Every plan allows for this") == (loss < 50)
 
-    is_within_limits = loss < 50 and percent(fired.accepted, fired.judged()) > 10
+    is_within_limits = loss < 50 and percent(fired.still_good, fired.judged()) > 10
     tab = elif.open_tab("/sets/{set}")
     expect tab.has_text(css(".plan"), "should be enough") == is_within_limits
     expect tab.has_text(css(".plan"), "more may be needed") == not is_within_limits

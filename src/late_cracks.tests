@@ -50,7 +50,13 @@ fn cracked_firing() -> Scene {
 fn Scene.figures(self) -> List<Int> {
   (hers, his) = (summary_of(@elif, @hers), summary_of(@can, @his))
   usual_loss = @head.send(Server.kiln.overview()).usual_loss
-  [hers.fired.accepted, hers.fired.kiln_losses, hers.plan.to_start, usual_loss, his.plan.to_start]
+  [
+    hers.fired.still_good,
+    hers.fired.all_kiln_losses,
+    hers.plan.to_start,
+    usual_loss,
+    his.plan.to_start,
+  ]
 }
 
 // What has happened to her batch since it was logged, loaded and sorted, and who did it.
@@ -69,7 +75,7 @@ test "late cracks become kiln losses, and a finished set is underway again" {
       start([])
     }
 
-    fired = Tally { accepted: 45, kiln_losses: 15, late_cracks: 5 }
+    fired = Tally { still_good: 45, all_kiln_losses: 15, late_cracks: 5 }
     detail = scene.elif.send(Server.sets.one(scene.hers))
     expect detail.batches[0].fired == fired and detail.batches[0].sorted_by == "Head master"
     expect detail.summary.status is :underway and scene.figures() == [45, 15, 4, 25, 167]
@@ -105,7 +111,7 @@ test "late cracks move no success rate or painting rate, even if every accepted 
     record_cracks(master, set, 0, cracks)
 
     summary = summary_of(elif, set)
-    expect summary.fired.accepted == 30 - cracks and summary.fired.success_rate() == 75
+    expect summary.fired.still_good == 30 - cracks and summary.fired.success_rate() == 75
     expect summary.odds.painting_rate == 75 and summary_of(elif, next_set).odds.painting_rate == 75
   })
 }
@@ -200,7 +206,7 @@ test "an accident's late cracks are left out of the usual loss" {
     record_cracks(scene.hasan, scene.hers, 5, 14)
     expect scene.figures() == [36, 24, 14, 10, 139]
     fired = scene.head.send(Server.firings.one(1)).summary.fired
-    expect fired.kiln_losses == 24 and fired.fired() == 60
+    expect fired.all_kiln_losses == 24 and fired.total() == 60
   })
 }
 
@@ -215,11 +221,11 @@ test "a closed set stays closed, and its late cracks go in the bar of the day of
     record_cracks(master, set, 0, 5)
 
     summary = summary_of(elif, set)
-    expect summary.status is :closed and summary.fired.accepted == 45
+    expect summary.status is :closed and summary.fired.still_good == 45
     expect log_batch(elif, set, 4) fails e
       and e.message == "This set has been closed, so it takes no more batches."
     bars = master.send(Server.kiln.overview()).bars
-    expect bars.map(it => (it.day, Int(it.fired.kiln_losses), Int(it.fired.fired())))
+    expect bars.map(it => (it.day, Int(it.fired.all_kiln_losses), Int(it.fired.total())))
       == [(march(2), 15, 60)]
   })
 }
@@ -351,7 +357,7 @@ test "after late cracks in a batch with faults, a plan asks for enough" {
 
     record_cracks(head, hers, 0, 200)
     expect scene.figures() == [600, 200, 667, 25, 167]
-    fired = Tally { accepted: 600, faults: 200, kiln_losses: 200, late_cracks: 200 }
+    fired = Tally { still_good: 600, faults: 200, all_kiln_losses: 200, late_cracks: 200 }
     detail = elif.send(Server.sets.one(hers))
     expect detail.summary.fired.success_rate() == 80 and detail.summary.odds.painting_rate == 80
     expect detail.batches[0].fired == fired

@@ -58,7 +58,7 @@ data PlainBatch {
   number: Int,
   tiles: Int,
   details: Details = Details {},
-  fired: Tally? = none,     // as it was sorted
+  at_sorting: Tally? = none,
   is_locked: Bool = false,  // A rest starts out with its batch's.
   late_cracks: Int = 0,
   has_remark: Bool = false,
@@ -68,7 +68,7 @@ data PlainBatch {
   changes: List<Change>,
 }
 
-fn PlainBatch.is_waiting(self) -> Bool { @fired is none and not @is_withdrawn }
+fn PlainBatch.is_waiting(self) -> Bool { @at_sorting is none and not @is_withdrawn }
 
 // Whether each firing that there has ever been is marked as an accident, from firing 1 on.
 type Marks = List<Bool>
@@ -241,7 +241,7 @@ fn Scene.send(self, client: TestClient, batch: PlainBatch, request: Request) -> 
       client.post_call(Server.sorting.sort(seen, verdict_for(batch.divided(faults, lost))))
     :correct(faults, lost, has_remark) => {
       change = Edit.of(
-        verdict_for(batch.fired else Tally {}, has_remark: batch.has_remark),
+        verdict_for(batch.at_sorting else Tally {}, has_remark: batch.has_remark),
         verdict_for(batch.divided(faults, lost), has_remark),
       )
       client.post_call(Server.sorting.correct(set_id, number, change))
@@ -264,13 +264,13 @@ fn painting_for(tiles: Int, details: Details) -> Painting {
 }
 
 fn verdict_for(fired: Tally, has_remark: Bool = false) -> Verdict {
-  verdict = verdict_of(fired.accepted, fired.faults, fired.kiln_losses)
+  verdict = verdict_of(fired.still_good, fired.faults, fired.all_kiln_losses)
   Verdict { ..verdict, remark: if has_remark { "Good" } else { "" } }
 }
 
 // The rest are accepted, so this only fails to add up if there are too few tiles.
 fn PlainBatch.divided(self, faults: Few, kiln_losses: Few) -> Tally {
-  Tally { accepted: max(@tiles - faults - kiln_losses, 0), faults, kiln_losses }
+  Tally { still_good: max(@tiles - faults - kiln_losses, 0), faults, all_kiln_losses: kiln_losses }
 }
 
 // Returns whether NOTES.md allows it.
@@ -279,7 +279,7 @@ fn PlainBatch.apply(edit self, sender: Sender, request: Request) -> Bool {
   may_amend = @is_waiting() and has_a_say and @firing is none
   may_recount = @is_waiting() and sender is :master and @firing is not none
   may_correct = sender is :master and @late_cracks == 0
-  match (request, copy @fired) {
+  match (request, copy @at_sorting) {
     (:amend(extra, details), _)
         if (may_amend and details.day is not :too_early)
           or (may_recount and details == @details) => {
@@ -295,20 +295,20 @@ fn PlainBatch.apply(edit self, sender: Sender, request: Request) -> Bool {
     (:sort(faults, lost), _) if sender is :master and @is_waiting() and faults + lost <= @tiles => {
       @changes.push(:sorted(@divided(faults, lost)))
       @is_locked = true
-      @fired = @divided(faults, lost)
+      @at_sorting = @divided(faults, lost)
     }
     (:correct(faults, lost, has_remark), some(was)) if may_correct and faults + lost <= @tiles => {
       if @divided(faults, lost) != was { @changes.push(:corrected(was, @divided(faults, lost))) }
       if @has_remark != has_remark { @changes.push(:remark_edited) }
-      @fired = @divided(faults, lost)
+      @at_sorting = @divided(faults, lost)
       @has_remark = has_remark
     }
     (:take_back, some(was)) if may_correct => {
       @changes.push(:taken_back(was))
-      @fired = none
+      @at_sorting = none
       @has_remark = false
     }
-    (:crack(count), some(sorted)) if sender is :master and 0 <= count - 1 <= sorted.accepted => {
+    (:crack(count), some(sorted)) if sender is :master and 0 <= count - 1 <= sorted.still_good => {
       if count - 1 != @late_cracks { @changes.push(:cracked(@late_cracks, count - 1)) }
       @late_cracks = count - 1
     }
@@ -325,18 +325,18 @@ fn PlainBatch.apply(edit self, sender: Sender, request: Request) -> Bool {
 fn total(batches: [PlainBatch]) -> Tally {
   (sorted, late_cracks) = (as_sorted(batches), batches.sum(it => it.late_cracks))
   Tally {
-    accepted: sorted.accepted - late_cracks,
+    still_good: sorted.still_good - late_cracks,
     faults: sorted.faults,
-    kiln_losses: sorted.kiln_losses + late_cracks,
+    all_kiln_losses: sorted.all_kiln_losses + late_cracks,
     late_cracks,
   }
 }
 
 fn as_sorted(batches: [PlainBatch]) -> Tally {
   Tally {
-    accepted: batches.sum(it => it.fired?.accepted else 0),
-    faults: batches.sum(it => it.fired?.faults else 0),
-    kiln_losses: batches.sum(it => it.fired?.kiln_losses else 0),
+    still_good: batches.sum(it => it.at_sorting?.still_good else 0),
+    faults: batches.sum(it => it.at_sorting?.faults else 0),
+    all_kiln_losses: batches.sum(it => it.at_sorting?.all_kiln_losses else 0),
   }
 }
 
@@ -351,10 +351,10 @@ fn plain_rate(part: Int, whole: Int, guess: Int, enough: Int) -> Int {
 
 fn plain_kiln_loss(model: [PlainBatch], marks: Marks) -> Int {
   ordinary = model.filter(it => not is_accident(marks, it))
-  (fired, accepted) = (total(ordinary), as_sorted(ordinary).accepted)
-  var lost = fired.kiln_losses
+  (fired, accepted) = (total(ordinary), as_sorted(ordinary).still_good)
+  var lost = fired.all_kiln_losses
   if fired.late_cracks > 0 { lost += fired.faults * fired.late_cracks / accepted }
-  min(plain_rate(lost, fired.accepted + fired.faults + fired.kiln_losses, 10, 50), 50)
+  min(plain_rate(lost, fired.still_good + fired.faults + fired.all_kiln_losses, 10, 50), 50)
 }
 
 fn Scene.check_set(self, model: [PlainBatch], marks: Marks, set: Int) {
@@ -362,11 +362,11 @@ fn Scene.check_set(self, model: [PlainBatch], marks: Marks, set: Int) {
   detail = painter.send(Server.sets.one(@sets[set]))
   expect detail.batches.map(
     it => (it.reference.number, Int(it.painting.tiles), it.verdict?.tally(), it.is_withdrawn)
-  ) == own.map(it => (it.number, it.tiles, it.fired, it.is_withdrawn))
+  ) == own.map(it => (it.number, it.tiles, it.at_sorting, it.is_withdrawn))
   for i, batch in own {
     shown = detail.batches[i]
     expect shown.painting == painting_for(batch.tiles, batch.details)
-    expect shown.fired == batch.fired.map(_ => total([batch]))
+    expect shown.fired == batch.at_sorting.map(_ => total([batch]))
     expect (shown.loaded_on is none) == (batch.firing is none)
     expect shown.accident
       == if is_accident(marks, batch) { some("Cut {batch.firing else never}") } else { none }
@@ -381,11 +381,13 @@ fn Scene.check_set(self, model: [PlainBatch], marks: Marks, set: Int) {
   (here, waiting) = (total(own), own.filter(it => it.is_waiting()).sum(it => it.tiles))
   judged = as_sorted(own)
   there = as_sorted(model.filter(it => it.set != set and painter_of(it.set) == painter_of(set)))
-  elsewhere = plain_rate(there.accepted, there.accepted + there.faults, 80, 20)
-  rate = max(plain_rate(judged.accepted, judged.accepted + judged.faults, elsewhere, 20), 10)
+  elsewhere = plain_rate(there.still_good, there.still_good + there.faults, 80, 20)
+  rate = max(plain_rate(judged.still_good, judged.still_good + judged.faults, elsewhere, 20), 10)
   good_in_10_000 = rate * (100 - plain_kiln_loss(model, marks))
   var to_start = 0
-  while (waiting + to_start) * good_in_10_000 < (target - here.accepted) * 10_000 { to_start += 1 }
+  while (waiting + to_start) * good_in_10_000 < (target - here.still_good) * 10_000 {
+    to_start += 1
+  }
 
   summary = detail.summary
   expect summary.fired == here and summary.waiting == waiting and summary.plan.to_start == to_start

@@ -36,9 +36,9 @@ fn add_up(work: Work) -> Sums {
   Sums {
     set_id: work.id,
     fired: Tally {
-      accepted: work.batches.sum(((_, batch)) => batch.tally().accepted),
+      still_good: work.batches.sum(((_, batch)) => batch.tally().still_good),
       faults: work.batches.sum(((_, batch)) => batch.tally().faults),
-      kiln_losses: work.batches.sum(((_, batch)) => batch.tally().kiln_losses),
+      all_kiln_losses: work.batches.sum(((_, batch)) => batch.tally().all_kiln_losses),
       late_cracks: work.batches.sum(((_, batch)) => batch.tally().late_cracks),
     },
     waiting: work.batches.sum(((_, batch)) => batch.tiles_waiting()),
@@ -46,13 +46,13 @@ fn add_up(work: Work) -> Sums {
 }
 
 fn status_of(set: TileSet, fired: Tally, today: time.Date) -> Status {
-  spec is_short = fired.accepted < set.terms.target
+  spec is_short = fired.still_good < set.terms.target
   claim (result is :finished) == not is_short
   claim (result is :closed) == (is_short and set.is_closed)
   claim (result is :overdue)
     == (is_short and not set.is_closed and set.terms.due is some(day) and today > day)
 
-  if fired.accepted >= set.terms.target { return :finished }
+  if fired.still_good >= set.terms.target { return :finished }
   if set.is_closed { return :closed }
   if set.terms.due is some(due) and due < today { :overdue } else { :underway }
 }
@@ -135,8 +135,13 @@ fn sum_up_all(all_work: [Work], painter_name: Str, conditions: Conditions) -> Li
   sums = all_work.map(add_up)
   List.filled_by(all_work.size, i => {
     elsewhere = fired_elsewhere(sums, all_work[i].id)
-    prove elsewhere.accepted + elsewhere.late_cracks
-      == all_work.sum(it => if it.id == all_work[i].id { 0 } else { accepted_in(it.batches) })
+    prove elsewhere.still_good + elsewhere.late_cracks
+      == all_work.sum(it => if it.id == all_work[i].id {
+        0
+      } else {
+        accepted_at_sorting(it.batches)
+      })
+
     prove elsewhere.faults
       == all_work.sum(it => if it.id == all_work[i].id { 0 } else { faults_in(it.batches) })
     sum_up(all_work[i].set, sums[i], elsewhere, painter_name, conditions)
@@ -154,7 +159,7 @@ fn sum_up(
   claim is_planned_for(
     result,
     set,
-    elsewhere.accepted + elsewhere.late_cracks,
+    elsewhere.still_good + elsewhere.late_cracks,
     elsewhere.faults,
     conditions,
   )
@@ -180,10 +185,10 @@ fn sum_up(
 }
 
 fn fired_elsewhere(sums: [Sums], set_id: Str) -> Tally {
-  claim result.accepted + result.late_cracks == sums.sum(it => if it.set_id == set_id {
+  claim result.still_good + result.late_cracks == sums.sum(it => if it.set_id == set_id {
     0
   } else {
-    it.fired.accepted + it.fired.late_cracks
+    it.fired.still_good + it.fired.late_cracks
   })
 
   claim result.faults == sums.sum(it => if it.set_id == set_id { 0 } else { it.fired.faults })

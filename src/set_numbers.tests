@@ -30,8 +30,8 @@ test "two of an apprentice's sets in one motif are told apart at the kiln" {
     tab.click(css("{card} button"))
     expect tab.is_visible("Sorted Elif's batch 1 of Lale, Set 2.")
     (one, two) = (summary_of(elif, first), summary_of(elif, second))
-    expect (one.number, one.fired.accepted, one.terms.target, one.waiting) == (1, 0, 48, 12)
-    expect (two.number, two.fired.accepted, two.terms.target, two.waiting) == (2, 9, 20, 0)
+    expect (one.number, one.fired.still_good, one.terms.target, one.waiting) == (1, 0, 48, 12)
+    expect (two.number, two.fired.still_good, two.terms.target, two.waiting) == (2, 9, 20, 0)
     expect two.fired.success_rate() == 82
     expect can.send(Server.sets.list()).map(it => it.number) == [1]
   })

@@ -12,7 +12,7 @@ fn check_adds_up(verdict: Verdict, painting: Painting) {
   // A Batch's `where` only refuses a wrong total. This also says that a right one is never refused.
   claim succeeds == (verdict.accepted + verdict.faults + verdict.kiln_losses == painting.tiles)
 
-  total = verdict.tally().fired()
+  total = verdict.tally().total()
   if total != painting.tiles {
     fail calls.invalid(
       "These add up to {total}, but the batch has {painting.tiles.with_noun("tile", "tiles")}."

@@ -38,7 +38,7 @@ test "outcomes that don't add up are refused, whether they're new or corrected" 
     master.send(Server.sorting.sort(batch, right))
     expect master.send(Server.sorting.correct(set, 1, Edit.of(right, verdict_of(8, 2, 1)))) fails e
       and e.message == "These add up to 11, but the batch has 10 tiles."
-    expect summary_of(elif, set).fired == Tally { accepted: 7, faults: 2, kiln_losses: 1 }
+    expect summary_of(elif, set).fired == Tally { still_good: 7, faults: 2, all_kiln_losses: 1 }
   })
 }
 
@@ -112,7 +112,7 @@ test "when two masters sort a batch while its painter withdraws it, just one of 
 
       expect replies.count(reply => reply.status() == 200) == 1
       winner = replies.find_where(reply => reply.status() == 200) else never
-      expect summary_of(elif, set).fired.accepted == [9, 5, 0][winner]
+      expect summary_of(elif, set).fired.still_good == [9, 5, 0][winner]
     })
   })
 }
@@ -125,7 +125,7 @@ test "outcomes are saved once, even if the server crashes or its disk fails" {
     same_call = master.with_header("idempotency-key", "first-sorting")
     _ = simulate(() => same_call.post_call(sorting))
     same_call.send(sorting)
-    expect summary_of(elif, set).fired == Tally { accepted: 7, faults: 2, kiln_losses: 1 }
+    expect summary_of(elif, set).fired == Tally { still_good: 7, faults: 2, all_kiln_losses: 1 }
     expect look_at(elif, set, 1).value.revision == 2
   })
 }

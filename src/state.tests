@@ -588,7 +588,7 @@ test "late cracks cost a plan as many tiles as they cost the workshop" (
   late_cracks: Part,
 ) {
   verdict = Verdict { accepted: 100 + good + late_cracks, faults, kiln_losses }
-  tiles = verdict.tally().fired()
+  tiles = verdict.tally().total()
   stage = Stage.sorted(Sorting { verdict, master_id: "usta", at: today })
   batch = Batch { painting: Painting { tiles, day: march(1) }, stage, late_cracks }
   var db = State {}

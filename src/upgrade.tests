@@ -94,7 +94,7 @@ test "older batches are in no firing, and an accident brings the oldest back int
     (master, elif) = (signed_in("admin"), signed_in("elif"))
     upgraded = master.send(Server.kiln.overview())
     expect upgraded.usual_loss == 9 and master.send(Server.firings.list()).is_empty()
-    expect upgraded.bars.map(it => (it.day, Int(it.fired.kiln_losses), Int(it.fired.fired())))
+    expect upgraded.bars.map(it => (it.day, Int(it.fired.all_kiln_losses), Int(it.fired.total())))
       == [(march(1), 100, 100), (march(2), 0, 330), (march(3), 0, 330), (march(4), 0, 330)]
 
     set = elif.send(Server.sets.list())[0].id

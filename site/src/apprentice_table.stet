@@ -11,9 +11,9 @@ data Line {
   name: Text,
   underway: Int,
   finished: Int,
-  accepted: Int,
+  still_good: Int,
   faults: Int,
-  kiln_losses: Int,
+  all_kiln_losses: Int,
   success: Int?,
 }
 
@@ -27,9 +27,9 @@ fn line_for(apprentice: Person, all_sets: [SetSummary]) -> Line {
     name: apprentice.name,
     underway: sets.count(is_active),
     finished: sets.count(set => set.status is :finished),
-    accepted: fired.accepted,
+    still_good: fired.still_good,
     faults: fired.faults,
-    kiln_losses: fired.kiln_losses,
+    all_kiln_losses: fired.all_kiln_losses,
     success: fired.success_rate(),
   }
 }
@@ -40,9 +40,9 @@ pub view ApprenticeTable(apprentices: List<Person>?, sets: List<SetSummary>) {
     data_table.column("name", "Apprentice", cell_class: "wrap"),
     data_table.column("underway", "Sets underway"),
     data_table.column("finished", "Sets finished"),
-    data_table.column("accepted", "Accepted"),
+    data_table.column("still_good", "Accepted"),
     data_table.column("faults", "Faults"),
-    data_table.column("kiln_losses", "Kiln losses"),
+    data_table.column("all_kiln_losses", "Kiln losses"),
     data_table.column("success", "Success"),
   ]
   live lines = apprentices.map(all => all.map(apprentice => line_for(apprentice, sets)))

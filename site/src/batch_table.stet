@@ -14,9 +14,9 @@ data Line {
   number: Int,
   day: time.Date,
   painted: Int,
-  accepted: Int?,
+  still_good: Int?,
   faults: Int?,
-  kiln_losses: Int?,
+  all_kiln_losses: Int?,
   success: Int?,
 }
 
@@ -27,9 +27,9 @@ fn line_for(batch: ShownBatch) -> Line {
     number: batch.reference.number,
     day: batch.painting.day,
     painted: batch.painting.tiles,
-    accepted: batch.fired?.accepted,
+    still_good: batch.fired?.still_good,
     faults: batch.fired?.faults,
-    kiln_losses: batch.fired?.kiln_losses,
+    all_kiln_losses: batch.fired?.all_kiln_losses,
     success: batch.fired?.success_rate(),
   }
 }
@@ -39,9 +39,9 @@ pub view BatchTable(detail: SetDetail) {
     data_table.column("number", "Batch"),
     data_table.column("day", "Day"),
     data_table.column("painted", "Painted"),
-    data_table.column("accepted", "Accepted"),
+    data_table.column("still_good", "Accepted"),
     data_table.column("faults", "Faults"),
-    data_table.column("kiln_losses", "Kiln losses"),
+    data_table.column("all_kiln_losses", "Kiln losses"),
     data_table.column("success", "Success"),
     data_table.column("outcome", "Outcome", cell_class: "wrap", has_data: false),
     data_table.actions_column("Actions"),
@@ -72,7 +72,7 @@ pub view BatchTable(detail: SetDetail) {
       }
     }
   </data_table.Table>
-  if detail.summary.fired.fired() > 0 { <OutcomeKey/> }
+  if detail.summary.fired.total() > 0 { <OutcomeKey/> }
   if @table.page_count > 1 { <data_table.Footer table={@table}/> }
   if @open_form is some((number, kind)) and detail.batches.get(number - 1) is some(batch) {
     <BatchDialog batch={batch} name="batch {number}" kind={kind} on.close={@open_form = none}/>

@@ -14,7 +14,11 @@ pub fn on_the_way(set: SetSummary) -> Int {
 pub view ProgressBar(set: SetSummary) {
   target = set.terms.target
 
-  <div class="bar" role="img" aria-label="{set.fired.accepted} of {wording.tiles(target)} accepted">
+  <div
+    class="bar"
+    role="img"
+    aria-label="{set.fired.still_good} of {wording.tiles(target)} accepted"
+  >
     <Segment kind="accepted" part={target - set.plan.missing} whole={target}/>
     <Segment kind="waiting" part={on_the_way(set)} whole={target}/>
   </div>
@@ -22,9 +26,9 @@ pub view ProgressBar(set: SetSummary) {
 
 pub view OutcomeBar(fired: Tally) {
   <div class="bar" role="img" aria-label={wording.outcomes(fired)} title={wording.outcomes(fired)}>
-    <Segment kind="accepted" part={fired.accepted} whole={fired.fired()}/>
-    <Segment kind="faults" part={fired.faults} whole={fired.fired()}/>
-    <Segment kind="kiln-losses" part={fired.kiln_losses} whole={fired.fired()}/>
+    <Segment kind="accepted" part={fired.still_good} whole={fired.total()}/>
+    <Segment kind="faults" part={fired.faults} whole={fired.total()}/>
+    <Segment kind="kiln-losses" part={fired.all_kiln_losses} whole={fired.total()}/>
   </div>
 }
 

@@ -50,20 +50,20 @@ view Totals(firing: FiringSummary) {
   live fired = firing.fired
 
   <dl class="stats">
-    <Figure label="Kiln losses" value={@fired.kiln_losses.with_commas()}>
-      if @fired.fired() > 0 {
-        "{percent(@fired.kiln_losses, @fired.fired())}% of the {@fired.fired().with_commas()} sorted"
+    <Figure label="Kiln losses" value={@fired.all_kiln_losses.with_commas()}>
+      if @fired.total() > 0 {
+        "{percent(@fired.all_kiln_losses, @fired.total())}% of the {@fired.total().with_commas()} sorted"
       } else {
         "No tiles have been sorted"
       }
     </Figure>
-    <Figure label="Accepted" value={@fired.accepted.with_commas()}>
+    <Figure label="Accepted" value={@fired.still_good.with_commas()}>
       "Count toward their sets"
     </Figure>
     <Figure label="Painting faults" value={@fired.faults.with_commas()}>
       "Count against the rates"
     </Figure>
-    <Figure label="Not yet sorted" value={(firing.tiles - @fired.fired()).with_commas()}>
+    <Figure label="Not yet sorted" value={(firing.tiles - @fired.total()).with_commas()}>
       "Count as awaiting firing"
     </Figure>
   </dl>
@@ -75,9 +75,9 @@ data Line {
   painter: Text,
   batch: Text,
   tiles: Int,
-  accepted: Int?,
+  still_good: Int?,
   faults: Int?,
-  kiln_losses: Int?,
+  all_kiln_losses: Int?,
 }
 
 Line is fields.Fields
@@ -92,9 +92,9 @@ fn line_for(tray: Tray) -> Line {
     painter: tray.painter,
     batch: "{set_name(tray.motif, tray.set_number)}, Batch {tray.batch.reference.number}",
     tiles: tray.batch.painting.tiles,
-    accepted: tray.batch.fired?.accepted,
+    still_good: tray.batch.fired?.still_good,
     faults: tray.batch.fired?.faults,
-    kiln_losses: tray.batch.fired?.kiln_losses,
+    all_kiln_losses: tray.batch.fired?.all_kiln_losses,
   }
 }
 
@@ -103,9 +103,9 @@ view TrayTable(trays: List<Tray>) {
     data_table.column("painter", "Painter", cell_class: "wrap"),
     data_table.column("batch", "Batch", cell_class: "wrap"),
     data_table.column("tiles", "Tiles"),
-    data_table.column("accepted", "Accepted"),
+    data_table.column("still_good", "Accepted"),
     data_table.column("faults", "Faults"),
-    data_table.column("kiln_losses", "Kiln losses"),
+    data_table.column("all_kiln_losses", "Kiln losses"),
     data_table.actions_column("Actions"),
   ]
   live by_id = Map.of(trays, tray => (id_of(tray), copy tray))

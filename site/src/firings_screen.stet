@@ -21,7 +21,7 @@ data Line {
 Line is fields.Fields
 
 fn line_for(firing: FiringSummary) -> Line {
-  (lost, sorted) = (firing.fired.kiln_losses, firing.fired.fired())
+  (lost, sorted) = (firing.fired.all_kiln_losses, firing.fired.total())
   Line {
     number: firing.number,
     day: firing.day,

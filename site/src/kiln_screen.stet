@@ -83,7 +83,7 @@ view FiringGroup(unsorted: Unsorted, can_add: Bool, on.add) {
         <p>
           "Loaded {locale.date(@firing.day, :month_and_day)}"
           " · {tiles_in_batches(@firing.tiles, @firing.batch_count)}"
-          if @firing.fired.fired() > 0 { " · {tiles(@firing.fired.fired())} sorted" }
+          if @firing.fired.total() > 0 { " · {tiles(@firing.fired.total())} sorted" }
           if @firing.accident is not none { " " <span class="badge danger">"Accident"</span> }
         </p>
       </hgroup>
@@ -168,8 +168,8 @@ view UsualLoss(loss: Int) {
 view Losses(bars: List<Bar>) {
   <ul class="losses" aria-label="Kiln losses, by firing or else by the day of sorting">
     for bar in bars.reversed() key (bar.day, bar.firing) {
-      (lost, fired) = (bar.fired.kiln_losses, bar.fired.fired())
-      (share, day) = (percent(lost, fired), locale.date(bar.day, :month_and_day))
+      (lost, total) = (bar.fired.all_kiln_losses, bar.fired.total())
+      (share, day) = (percent(lost, total), locale.date(bar.day, :month_and_day))
       <li class.accident={bar.is_accident}>
         <span>
           if bar.firing is some(number) {
@@ -183,7 +183,7 @@ view Losses(bars: List<Bar>) {
           }
         </span>
         <span class="track"><span style.width="{share}%"></span></span>
-        <span class="muted">"{lost} of {fired}"</span>
+        <span class="muted">"{lost} of {total}"</span>
         <strong>"{share}%"</strong>
       </li>
     }

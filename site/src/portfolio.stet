@@ -22,9 +22,9 @@ pub view Portfolio(sets: List<SetSummary>) {
 }
 
 pub fn total_fired(sets: [SetSummary]) -> Tally {
-  claim result.accepted == sets.sum(set => set.fired.accepted)
+  claim result.still_good == sets.sum(set => set.fired.still_good)
   claim result.faults == sets.sum(set => set.fired.faults)
-  claim result.kiln_losses == sets.sum(set => set.fired.kiln_losses)
+  claim result.all_kiln_losses == sets.sum(set => set.fired.all_kiln_losses)
   claim result.late_cracks == sets.sum(set => set.fired.late_cracks)
 
   var total = Tally {}
@@ -38,7 +38,7 @@ pub view Figures(fired: Tally, waiting: Int) {
       if fired.judged() == 0 {
         "No tiles have been judged"
       } else {
-        "{fired.well_painted().with_commas()} of {fired.judged().with_commas()} that survived the kiln"
+        "{fired.accepted_at_sorting().with_commas()} of {fired.judged().with_commas()} that survived the kiln"
         if fired.late_cracks > 0 {
           ", counting {fired.late_cracks.with_commas()} that cracked later"
         }
@@ -47,7 +47,7 @@ pub view Figures(fired: Tally, waiting: Int) {
     <Figure label="Painting faults" value={fired.faults.with_commas()}>
       "Count against the rate"
     </Figure>
-    <Figure label="Kiln losses" value={fired.kiln_losses.with_commas()}>
+    <Figure label="Kiln losses" value={fired.all_kiln_losses.with_commas()}>
       "Never lower the rate"
     </Figure>
     <Figure label="Awaiting firing" value={waiting.with_commas()}>
@@ -86,7 +86,7 @@ view SetCard(set: SetSummary) {
     </div>
     <ProgressBar set={set}/>
     <p class="counts muted">
-      <span>"{set.fired.accepted} of {set.terms.target} accepted"</span>
+      <span>"{set.fired.still_good} of {set.terms.target} accepted"</span>
       if set.fired.success_rate() is some(rate) { <span>"{rate}% success"</span> }
     </p>
     if is_active(set) {

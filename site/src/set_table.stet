@@ -24,7 +24,7 @@ fn line_for(set: SetSummary) -> Line {
     id: set.id,
     motif: set.terms.motif,
     apprentice: set.apprentice,
-    progress: F64(set.fired.accepted) / F64(set.terms.target),
+    progress: F64(set.fired.still_good) / F64(set.terms.target),
     success: set.fired.success_rate(),
     waiting: set.waiting,
     to_start: set.plan.to_start,
@@ -60,7 +60,7 @@ pub view SetTable(sets: List<SetSummary>, is_underway: Bool) {
           "motif" => <Motif set={set}/>
           "progress" => <div class="progress">
             <ProgressBar set={set}/>
-            <span>"{set.fired.accepted} of {set.terms.target}"</span>
+            <span>"{set.fired.still_good} of {set.terms.target}"</span>
           </div>
           "success" => if line.success is some(rate) { "{rate}%" }
           "due" => if line.due is some(day) { {locale.date(day)} }

@@ -36,7 +36,7 @@ pub view Wall(set: SetSummary) {
       <span>
         <Tile pattern={set.terms.pattern}/>
         "{@filled} of {@places} accepted"
-        if set.fired.accepted > @places { ", and {set.fired.accepted - @places} to spare" }
+        if set.fired.still_good > @places { ", and {set.fired.still_good - @places} to spare" }
       </span>
       if @likely > 0 {
         <span>

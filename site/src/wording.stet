@@ -29,8 +29,8 @@ pub fn success_rate(fired: Tally) -> Text {
 
 pub fn outcomes(fired: Tally) -> Text {
   faults = fired.faults.with_noun("painting fault", "painting faults")
-  losses = fired.kiln_losses.with_noun("kiln loss", "kiln losses")
-  "{fired.accepted.with_commas()} accepted, {faults}, {losses}"
+  losses = fired.all_kiln_losses.with_noun("kiln loss", "kiln losses")
+  "{fired.still_good.with_commas()} accepted, {faults}, {losses}"
 }
 
 pub fn cracked_later(fired: Tally) -> Text { "{fired.late_cracks.with_commas()} cracked later" }
@@ -44,7 +44,7 @@ pub fn next_step(set: SetSummary) -> Text {
     :finished => "The set is finished"
     :closed => "Closed, {tiles(set.plan.missing)} short"
     _ if to_start == 0 => "Wait for the kiln"
-    _ if set.waiting + set.fired.fired() == 0 => "Start {tiles(to_start)}"
+    _ if set.waiting + set.fired.total() == 0 => "Start {tiles(to_start)}"
     else => "Start {to_start.with_noun("more tile", "more tiles")}"
   }
 }

@@ -206,7 +206,7 @@ fn add_odd_names(edit db: EarlierState, edit tx: Tx, password: PasswordHash) {
 
 fn sorted(verdict: Verdict, master_id: Str, at: Moment) -> EarlierBatch {
   stage = Stage.sorted(Sorting { verdict, master_id, at })
-  EarlierBatch { painting: painted(verdict.tally().fired()), stage, revision: 1 }
+  EarlierBatch { painting: painted(verdict.tally().total()), stage, revision: 1 }
 }
 
 fn EarlierState.add_batch(edit self, key: (Text, Int), batch: EarlierBatch) {

@@ -79,7 +79,7 @@ pub fn sort_batch(master: TestClient, set_id: Str, number: Int, verdict: Verdict
 
 // Has the painter log a batch of the right size, and the master sort it. It's in no firing.
 pub fn log_and_sort(master: TestClient, painter: TestClient, set_id: Str, verdict: Verdict) {
-  master.send(Server.sorting.sort(log_batch(painter, set_id, verdict.tally().fired()), verdict))
+  master.send(Server.sorting.sort(log_batch(painter, set_id, verdict.tally().total()), verdict))
 }
 
 // Changes the late cracks of a set's first batch.
@@ -112,7 +112,7 @@ pub fn fire_together(
   set_id: Str,
   verdicts: [Verdict],
 ) -> Int {
-  numbers = verdicts.map(it => log_batch(painter, set_id, it.tally().fired()).value.number)
+  numbers = verdicts.map(it => log_batch(painter, set_id, it.tally().total()).value.number)
   firing = load_kiln(master, numbers.map(number => whole(master, set_id, number)))
   for i, verdict in verdicts { sort_batch(master, set_id, numbers[i], verdict) }
   firing

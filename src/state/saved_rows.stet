@@ -109,12 +109,11 @@ spec fn State.is_sorted_no_earlier(self, key: BatchKey, other: BatchKey) -> Bool
 }
 
 // How many of these batches' tiles a plan has to put down to the kiln.
-spec fn State.lost_in(self, keys: [BatchKey]) -> Int {
-  @painted_in(keys) - survivors(@accepted_in(keys), @faults_in(keys), @cracked_in(keys))
+spec fn State.likely_lost_in(self, keys: [BatchKey]) -> Int {
+  @painted_in(keys) - survivors(@accepted_at_sorting(keys), @faults_in(keys), @cracked_in(keys))
 }
 
-// This is as they were sorted, before any late cracks.
-spec fn State.accepted_in(self, keys: [BatchKey]) -> Int {
+spec fn State.accepted_at_sorting(self, keys: [BatchKey]) -> Int {
   keys.sum(key => @saved_batch(key)?.sorting()?.verdict.accepted else 0)
 }
 

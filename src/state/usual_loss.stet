@@ -5,21 +5,22 @@ part of state
 // account of who painted them.
 pub fn State.workshop_kiln_loss(self) -> KilnLoss {
   spec counted = @usual_loss_batches()
-  claim result == min(filled_out(@lost_in(counted), @painted_in(counted), 10, 50), 50)
+  claim result == min(filled_out(@likely_lost_in(counted), @painted_in(counted), 10, 50), 50)
 
   keys = @usual_loss_batches()
   var recent = Tally {}
   for done, key in keys {
-    invariant recent.accepted + recent.late_cracks == @accepted_in(keys[..done])
+    invariant recent.still_good + recent.late_cracks == @accepted_at_sorting(keys[..done])
     invariant recent.faults == @faults_in(keys[..done])
     invariant recent.late_cracks == @cracked_in(keys[..done])
-    invariant recent.accepted + recent.faults + recent.kiln_losses == @painted_in(keys[..done])
+    invariant recent.still_good + recent.faults + recent.all_kiln_losses
+      == @painted_in(keys[..done])
 
     row = @batches.get(key) else never
     recent = recent.plus(inside(row).tally())
   }
 
-  usual_kiln_loss(likely_lost(recent), recent.fired())
+  usual_kiln_loss(likely_lost(recent), recent.total())
 }
 
 // The keys of the last 100 batches to be sorted that aren't in an accident. That none comes twice
