@@ -105,6 +105,15 @@ pub proof fn late_cracks_only_cost_tiles(sound: Batch, cracked: Batch, others: T
   }
 }
 
+// A batch as it stood when someone looked at it. A decision passes this back, and is refused if the
+// batch has changed since.
+pub data BatchRef { set_id: Text, number: Int, revision: Int }
+
+pub fn BatchRef.key(self) -> (Text, Int) { (copy @set_id, @number) }
+
+// Tells a batch from every other on a screen, whatever its revision.
+pub fn BatchRef.id(self) -> Text { "{@set_id} {@number}" }
+
 test "a sorted batch's outcomes have to add up to the number painted" {
   (day, accepted) = (time.date(Moment.epoch()), each(0..=10))
   verdict = Verdict { accepted, faults: 1, kiln_losses: 2 }

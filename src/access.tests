@@ -3,9 +3,10 @@ import json
 import server/access_test { Customer }
 import server/scenarios { TestClient, anonymous, checkpoint, wait }
 import server/two_worlds
+import ../share/batch { BatchRef }
 import ./accidents { MarkRef }
 import ./account
-import ./batches { BatchRef }
+import ./batches
 import ./firings
 import ./helpers/accounts { id_of, invited, joined, mailed_code, signed_in }
 import ./helpers/work {

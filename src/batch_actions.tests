@@ -2,7 +2,7 @@ import test_tabs { css }
 import server/scenarios { wait }
 import ./helpers/samples { busy_workshop }
 import ./helpers/screens { type_verdict }
-import ./helpers/work { look_at, verdict_of }
+import ./helpers/work { log_batch, look_at, sizes, sort_batch, verdict_of }
 import ./main { play }
 import ./sorting
 
@@ -65,5 +65,33 @@ test "an apprentice whose batch is sorted while they edit it is told so" {
     wait(15s)
     tab.click("Save")
     expect tab.is_visible("This batch has already been fired and sorted.")
+  })
+}
+
+test "a batch's form stays open when its row moves to the next page" {
+  play(() => {
+    workshop = busy_workshop()
+    tab = workshop.master.open_tab("/sets/{workshop.tulips}")
+    tab.click("Change batch 3")
+    tab.click("Edit batch")
+    tab.type("Tiles in the batch", "17")
+    for _ in 0..25 { _ = log_batch(workshop.elif, workshop.tulips, 1) }
+    wait(15s)
+    tab.click("Save")
+    expect sizes(workshop.elif, workshop.tulips)[2] == 17 and not tab.is_visible("Batch 3")
+  })
+}
+
+test "an open menu shuts when someone else sorts its batch" {
+  play(() => {
+    workshop = busy_workshop()
+    tab = workshop.master.open_tab("/sets/{workshop.tulips}")
+    tab.click("Change batch 3")
+    sort_batch(workshop.master, workshop.tulips, 3, verdict_of(2, 10, 0))
+    wait(15s)
+    expect tab.count(css("[role=menuitem]")) == 0
+    tab.click("Change batch 3")
+    expect tab.texts(css("[role=menuitem]"))
+      == ["Record late cracks", "Correct outcomes", "Take outcomes back"]
   })
 }

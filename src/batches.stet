@@ -3,18 +3,12 @@ import calls { Edit, Seen }
 import time
 import zone
 import server/backend { Tx }
-import ../share/batch { Batch, Painting, Verdict }
+import ../share/batch { Batch, BatchRef, Painting, Verdict }
 import ../share/calendar { workshop_day }
 import ../share/tally { Tally }
 import ./account
 import ./state
-import ./state { BatchAction, BatchKey, Caller, Offer, State, TileSet }
-
-// A batch as it stood when someone looked at it. A decision passes this back, and is refused if the
-// batch has changed since.
-pub data BatchRef { set_id: Text, number: Int, revision: Int }
-
-pub fn BatchRef.key(self) -> BatchKey { (copy @set_id, @number) }
+import ./state { BatchAction, Caller, Offer, State, TileSet }
 
 pub data ShownBatch {
   reference: BatchRef,

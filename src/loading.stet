@@ -1,10 +1,9 @@
 // A master loads waiting batches into a firing, or takes them out again.
 import calls { Seen }
 import server/backend { Tx }
-import ../share/batch { Batch, BatchSize }
+import ../share/batch { Batch, BatchRef, BatchSize }
 import ./account
 import ./batches
-import ./batches { BatchRef }
 import ./state
 import ./state { BatchKey, Portion, State }
 

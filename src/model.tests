@@ -3,10 +3,10 @@
 // screen and its firings.
 import calls { Edit, Seen }
 import server/scenarios { TestClient, kill, start }
-import ../share/batch { Painting, Verdict }
+import ../share/batch { BatchRef, Painting, Verdict }
 import ../share/tally { Tally }
 import ./accidents
-import ./batches { BatchRef }
+import ./batches
 import ./firings { Tray }
 import ./helpers/accounts { joined, signed_in }
 import ./helpers/work { assign_set, look_at_mark, march, painted, verdict_of }

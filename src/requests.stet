@@ -6,14 +6,13 @@
 import calls { Edit, Seen }
 import time
 import server/backend { Staff, Tx }
-import ../share/batch { Batch, Painting, Verdict }
+import ../share/batch { Batch, BatchRef, Painting, Verdict }
 import ../share/calendar { workshop_day }
 import ../share/terms { Terms }
 import ./accidents
 import ./accidents { MarkRef }
 import ./account { UserName }
 import ./batches
-import ./batches { BatchRef }
 import ./loading
 import ./loading { Loaded, Pick }
 import ./people

@@ -2,9 +2,8 @@
 // Some of those that were accepted may crack later.
 import calls { Edit, Seen }
 import server/backend { Tx }
-import ../share/batch { Batch, Painting, Sorting, Verdict }
+import ../share/batch { Batch, BatchRef, Painting, Sorting, Verdict }
 import ./batches
-import ./batches { BatchRef }
 import ./state
 import ./state { State }
 

@@ -1,8 +1,8 @@
 // These tests break each rule on purpose. The mutations never do, so nothing else would notice if
 // one were weakened or removed.
 import calls { Seen }
-import ../share/batch { Painting, Stage, Verdict }
-import ./batches { BatchRef }
+import ../share/batch { BatchRef, Painting, Stage, Verdict }
+import ./batches
 import ./helpers/work { march, tulips }
 import ./loading { Pick }
 import ./sorting

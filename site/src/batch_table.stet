@@ -5,7 +5,7 @@ import time
 import extra/data_table
 import ../../src/batches { ShownBatch }
 import ../../src/sets { SetDetail }
-import ./batch_actions { BatchDialog, BatchForm, BatchMenu }
+import ./batch_actions { BatchDialog, BatchMenu, batch_forms, named_in_set }
 import ./drawings { OutcomeBar, OutcomeKey }
 import ./wording { cracked_later }
 
@@ -48,7 +48,7 @@ pub view BatchTable(detail: SetDetail) {
   ]
   live lines = detail.batches.map(line_for)
   live table = data_table.table(@lines, line => "{line.number}", @columns, default_sort: "-number")
-  var open_form: (Int, BatchForm)? = none
+  live forms = batch_forms(detail.batches.map(named_in_set))
 
   <data_table.Table
     table={@table}
@@ -63,20 +63,14 @@ pub view BatchTable(detail: SetDetail) {
         "day" => "{locale.date(line.day)}"
         "success" => if line.success is some(rate) { "{rate}%" }
         "outcome" => <Outcome batch={batch}/>
-        "actions" => <BatchMenu
-          batch={batch}
-          name="batch {line.number}"
-          on.open={@open_form = (line.number, value)}
-        />
+        "actions" => <BatchMenu named={named_in_set(batch)} forms={@forms}/>
         else => "{@table.cell_text(line, field)}"
       }
     }
   </data_table.Table>
   if detail.summary.fired.total() > 0 { <OutcomeKey/> }
   if @table.page_count > 1 { <data_table.Footer table={@table}/> }
-  if @open_form is some((number, kind)) and detail.batches.get(number - 1) is some(batch) {
-    <BatchDialog batch={batch} name="batch {number}" kind={kind} on.close={@open_form = none}/>
-  }
+  <BatchDialog forms={@forms}/>
 }
 
 view Outcome(batch: ShownBatch) {

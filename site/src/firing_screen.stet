@@ -5,11 +5,11 @@ import extra/data_table
 import ../../share/tally { percent }
 import ../../src/firings { FiringSummary, Tray }
 import ./accident_forms { AccidentNotice, MarkDialog }
-import ./batch_actions { BatchDialog, BatchForm, BatchMenu }
+import ./batch_actions { BatchDialog, BatchMenu, batch_forms, named_by_tray }
 import ./layout { Shell }
 import ./load_dialog { LoadDialog }
 import ./portfolio { Figure }
-import ./wording { cracked_later, set_name, tiles_in_batches, tray_name }
+import ./wording { cracked_later, set_name, tiles_in_batches }
 
 view FiringScreen(number: Int) at "/kiln/firings/{number}" in Shell {
   live detail = await Server.firings.one(number)
@@ -82,13 +82,9 @@ data Line {
 
 Line is fields.Fields
 
-fn id_of(tray: Tray) -> Text {
-  "{tray.batch.reference.set_id} {tray.batch.reference.number}"
-}
-
 fn line_for(tray: Tray) -> Line {
   Line {
-    id: id_of(tray),
+    id: tray.batch.reference.id(),
     painter: tray.painter,
     batch: "{set_name(tray.motif, tray.set_number)}, Batch {tray.batch.reference.number}",
     tiles: tray.batch.painting.tiles,
@@ -108,10 +104,10 @@ view TrayTable(trays: List<Tray>) {
     data_table.column("all_kiln_losses", "Kiln losses"),
     data_table.actions_column("Actions"),
   ]
-  live by_id = Map.of(trays, tray => (id_of(tray), copy tray))
+  live by_id = Map.of(trays, tray => (tray.batch.reference.id(), copy tray))
   live lines = trays.map(line_for)
   live table = data_table.table(@lines, line => line.id, @columns, default_sort: "painter")
-  var open_form: (Text, BatchForm)? = none
+  live forms = batch_forms(trays.map(named_by_tray))
 
   <data_table.Table table={@table} label="Batches" class="in-pane">
     view cell(line, field) {
@@ -123,22 +119,11 @@ view TrayTable(trays: List<Tray>) {
             " " <span class="badge">{cracked_later(fired)}</span>
           }
         }
-        "actions" => <BatchMenu
-          batch={tray.batch}
-          name={tray_name(tray)}
-          on.open={@open_form = (copy line.id, value)}
-        />
+        "actions" => <BatchMenu named={named_by_tray(tray)} forms={@forms}/>
         else => "{@table.cell_text(line, field)}"
       }
     }
   </data_table.Table>
   if @table.page_count > 1 { <data_table.Footer table={@table}/> }
-  if @open_form is some((id, kind)) and @by_id.get(id) is some(tray) {
-    <BatchDialog
-      batch={tray.batch}
-      name={tray_name(tray)}
-      kind={kind}
-      on.close={@open_form = none}
-    />
-  }
+  <BatchDialog forms={@forms}/>
 }

@@ -4,12 +4,12 @@ import ../../share/plan { greatest_kiln_loss }
 import ../../share/tally { percent }
 import ../../src/firings { Tray }
 import ../../src/kiln { Bar, Unsorted }
-import ./batch_actions { BatchDialog, BatchForm, BatchMenu }
+import ./batch_actions { BatchDialog, BatchMenu, batch_forms, named_by_tray }
 import ./drawings { Tile }
 import ./layout { Shell }
 import ./load_dialog { LoadDialog }
 import ./verdict_forms { SortForm }
-import ./wording { tiles, tiles_in_batches, tray_name }
+import ./wording { tiles, tiles_in_batches }
 
 view KilnScreen() at "/kiln" in Shell {
   live overview = await Server.kiln.overview()
@@ -99,7 +99,7 @@ view FiringGroup(unsorted: Unsorted, can_add: Bool, on.add) {
 
 view Cards(trays: List<Tray>) {
   <div class="stack">
-    for it in trays key "{it.batch.reference.set_id} {it.batch.reference.number}" {
+    for it in trays key it.batch.reference.id() {
       <WaitingCard waiting={it}/>
     }
   </div>
@@ -108,8 +108,8 @@ view Cards(trays: List<Tray>) {
 view WaitingCard(waiting: Tray) {
   live batch = waiting.batch
   live number = @batch.reference.number
-  live name = tray_name(waiting)
-  var open_form: BatchForm? = none
+  live named = named_by_tray(waiting)
+  live forms = batch_forms([@named])
 
   <article class="card waiting">
     <div class="heading">
@@ -126,20 +126,13 @@ view WaitingCard(waiting: Tray) {
       </div>
       if @batch.loaded_on is not none {
         <div class="menu">
-          <BatchMenu
-            batch={@batch}
-            name={@name}
-            items={[:recount, :take_out]}
-            on.open={@open_form = value}
-          />
+          <BatchMenu named={@named} forms={@forms} items={[:recount, :take_out]}/>
         </div>
       }
     </div>
-    if @open_form is some(kind) {
-      <BatchDialog batch={@batch} name={@name} kind={kind} on.close={@open_form = none}/>
-    }
+    <BatchDialog forms={@forms}/>
     if @batch.allowed.has(:sort) {
-      <SortForm batch={@batch} name={@name}/>
+      <SortForm batch={@batch} name={@named.name}/>
     } else {
       <p class="muted">"You painted these, so another master has to sort them."</p>
     }

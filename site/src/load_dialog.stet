@@ -2,7 +2,6 @@
 import calls
 import widgets/dialog
 import ../../share/batch { TileCount }
-import ../../src/batches { BatchRef }
 import ../../src/firings { Tray }
 import ../../src/kiln
 import ../../src/loading { Loaded, Pick }
@@ -11,10 +10,6 @@ import ./wording { tiles, tiles_in_batches, tray_mark, tray_name }
 // A choice keeps its batch as it was when it was ticked. So if that changes while the dialog is
 // open, the load is refused, and doesn't take a batch that the master hasn't looked at.
 data Choice { tray: Tray, tiles: TileCount? }
-
-fn Choice.is_of(self, batch: BatchRef) -> Bool {
-  @tray.batch.reference.set_id == batch.set_id and @tray.batch.reference.number == batch.number
-}
 
 // Loads a new firing, unless `into` is the number of one to add to.
 pub view LoadDialog(into: Int?, on.close) {
@@ -53,7 +48,7 @@ view LoadForm(trays: List<Tray>, into: Int?, on.load: Loaded, on.cancel) {
   live outdated = @choices.filter(it => not @current.has(it.tray.batch.reference))
 
   fn choose(tray: Tray, is_chosen: Bool) {
-    @choices.retain(it => not it.is_of(tray.batch.reference))
+    @choices.retain(it => it.tray.batch.reference.id() != tray.batch.reference.id())
     if is_chosen {
       @choices.push(Choice { tray, tiles: tray.batch.painting.tiles })
     }
@@ -81,7 +76,7 @@ view LoadForm(trays: List<Tray>, into: Int?, on.load: Loaded, on.cancel) {
       <p class="muted">"If only some of a batch fits, tick it and lower its number."</p>
     }
     <ul class="choices">
-      for tray in trays key (tray.batch.reference.set_id, tray.batch.reference.number) {
+      for tray in trays key tray.batch.reference.id() {
         (batch, name) = (tray.batch, tray_name(tray))
         at = @choices.find_where(it => it.tray.batch.reference == batch.reference)
         <li>

@@ -16,7 +16,7 @@ pub view SortForm(batch: ShownBatch, name: Text, on.done, children: view()) {
   <form
     aria-label="Sort {name}"
     edits={edit @draft}
-    key="{batch.reference.set_id} {batch.reference.number}"
+    key={batch.reference.id()}
     on.submit={
       await Server.sorting.sort(@decision.seen, form)
       toasts.show("Sorted {name}.", kind: :success)
@@ -55,7 +55,7 @@ pub view CracksForm(batch: ShownBatch, verdict: Verdict, on.close) {
 
   <form
     edits={edit @draft}
-    key="{@reference.set_id} {@reference.number}"
+    key={@reference.id()}
     on.submit={
       await Server.sorting.record_cracks(@reference.set_id, @reference.number, form)
       on.close()

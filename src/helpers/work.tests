@@ -2,10 +2,10 @@
 import calls { Edit, Seen }
 import time
 import server/scenarios { TestClient }
-import ../../share/batch { BatchSize, Painting, Verdict }
+import ../../share/batch { BatchRef, BatchSize, Painting, Verdict }
 import ../../share/terms { Target, Terms }
 import ../accidents { MarkRef }
-import ../batches { BatchRef }
+import ../batches
 import ../firings
 import ../loading { Pick }
 import ../progress { SetSummary }
