@@ -3,8 +3,7 @@ import fields
 import extra/data_table
 import ../../src/people { Person }
 import ../../src/progress { SetSummary }
-import ./portfolio { total_fired }
-import ./wording { is_active }
+import ./summaries { is_active, total_fired }
 
 data Line {
   id: Text,

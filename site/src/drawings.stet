@@ -2,14 +2,10 @@
 import ../../share/tally { Tally }
 import ../../share/terms { Pattern }
 import ../../src/progress { SetSummary, Status }
+import ./summaries { on_the_way }
 import ./wording
 
 pub view Tile(pattern: Pattern, ...span) {<span class="tile pattern-{pattern.name}" ...></span>}
-
-// How many of the set's missing tiles will probably come from those that await firing.
-pub fn on_the_way(set: SetSummary) -> Int {
-  min(set.odds.likely_accepted(set.waiting), set.plan.missing)
-}
 
 pub view ProgressBar(set: SetSummary) {
   target = set.terms.target

@@ -6,9 +6,9 @@ import ../../share/tally { percent }
 import ../../src/firings { FiringSummary, Tray }
 import ./accident_forms { AccidentNotice, MarkDialog }
 import ./batch_actions { BatchDialog, BatchMenu, batch_forms, named_by_tray }
+import ./figures { Figure }
 import ./layout { Shell }
 import ./load_dialog { LoadDialog }
-import ./portfolio { Figure }
 import ./wording { cracked_later, set_name, tiles_in_batches }
 
 view FiringScreen(number: Int) at "/kiln/firings/{number}" in Shell {

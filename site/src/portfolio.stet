@@ -1,8 +1,9 @@
 // One apprentice's figures and sets, as they or a master see them.
-import ../../share/tally { Tally }
 import ../../src/progress { SetSummary }
 import ./drawings { ProgressBar, SetNumber, StatusBadge, Tile }
-import ./wording { is_active }
+import ./figures { Figures }
+import ./summaries { is_active, total_fired }
+import ./wording
 
 pub view Portfolio(sets: List<SetSummary>) {
   live active = sets.filter(is_active)
@@ -19,49 +20,6 @@ pub view Portfolio(sets: List<SetSummary>) {
       <SetCards sets={@earlier}/>
     </section>
   }
-}
-
-pub fn total_fired(sets: [SetSummary]) -> Tally {
-  claim result.still_good == sets.sum(set => set.fired.still_good)
-  claim result.faults == sets.sum(set => set.fired.faults)
-  claim result.all_kiln_losses == sets.sum(set => set.fired.all_kiln_losses)
-  claim result.late_cracks == sets.sum(set => set.fired.late_cracks)
-
-  var total = Tally {}
-  for set in sets { total = total.plus(set.fired) }
-  total
-}
-
-pub view Figures(fired: Tally, waiting: Int) {
-  <dl class="stats">
-    <Figure label="Success rate" value={wording.success_rate(fired)}>
-      if fired.judged() == 0 {
-        "No tiles have been judged"
-      } else {
-        "{fired.accepted_at_sorting().with_commas()} of {fired.judged().with_commas()} that survived the kiln"
-        if fired.late_cracks > 0 {
-          ", counting {fired.late_cracks.with_commas()} that cracked later"
-        }
-      }
-    </Figure>
-    <Figure label="Painting faults" value={fired.faults.with_commas()}>
-      "Count against the rate"
-    </Figure>
-    <Figure label="Kiln losses" value={fired.all_kiln_losses.with_commas()}>
-      "Never lower the rate"
-    </Figure>
-    <Figure label="Awaiting firing" value={waiting.with_commas()}>
-      "Painted, and not yet sorted"
-    </Figure>
-  </dl>
-}
-
-pub view Figure(label: Str, value: Str, children: view()) {
-  <div>
-    <dt>{label}</dt>
-    <dd class="figure">{value}</dd>
-    <dd class="muted">children()</dd>
-  </div>
 }
 
 view SetCards(sets: List<SetSummary>) {

@@ -5,11 +5,11 @@ import ../../src/account
 import ../../src/sets { SetDetail }
 import ./batch_table { BatchTable }
 import ./drawings { SetNumber, StatusBadge }
+import ./figures { Figures }
 import ./history_list { HistoryList }
 import ./layout { Shell }
 import ./painting_forms { LogForm }
 import ./plan_card { PlanCard }
-import ./portfolio { Figures }
 import ./set_actions { SetActions }
 import ./wall { Wall }
 import ./wording

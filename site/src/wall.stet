@@ -1,6 +1,7 @@
 // The set as a wall, with a place for each tile that it needs.
 import ../../src/progress { SetSummary }
-import ./drawings { Tile, on_the_way }
+import ./drawings { Tile }
+import ./summaries { on_the_way }
 
 // Prefers a wall that's a little wider than it's tall, and whose last row is full.
 fn columns_for(places: Int) -> Int {

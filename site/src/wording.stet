@@ -35,8 +35,6 @@ pub fn outcomes(fired: Tally) -> Text {
 
 pub fn cracked_later(fired: Tally) -> Text { "{fired.late_cracks.with_commas()} cracked later" }
 
-pub fn is_active(set: SetSummary) -> Bool { set.status is :underway | :overdue }
-
 // What the apprentice should do now.
 pub fn next_step(set: SetSummary) -> Text {
   to_start = set.plan.to_start

@@ -4,10 +4,11 @@ import widgets/tabs
 import ../../src/people
 import ../../src/progress { SetSummary }
 import ./apprentice_table { ApprenticeTable }
-import ./portfolio { Figure, total_fired }
+import ./figures { Figure }
 import ./set_table { SetTable }
+import ./summaries { is_active, total_fired }
 import ./terms_forms { AssignDialog }
-import ./wording { is_active }
+import ./wording
 
 pub table Listing | label: Str {
   underway        | "Sets underway"
