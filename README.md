@@ -1,84 +1,63 @@
 # Enough Tiles for the Kiln
 
-A web app for a Turkish ceramics cooperative, written in Stet. A master assigns an apprentice a set of good tiles in a motif. The apprentice logs each batch that they paint. A master loads batches into the kiln as a firing, splitting any that doesn't fit, and afterward sorts each into accepted tiles, painting faults and kiln losses. A firing that went wrong can be marked as an accident, so that it doesn't raise everyone's plan. Accepted tiles that crack later on the shelf are recorded on their batch, and become kiln losses. The apprentice watches a wall of their motif fill up, and sees their success rate and how many more tiles to start. NOTES.md has the rules.
+This web app tells an apprentice at a Turkish ceramics cooperative how many more tiles to paint. A master asks for a set of good tiles, but some will have painting faults, and the kiln will spoil others. The app allows for both, and keeps them apart, so that the kiln's accidents never count against the painter. It's written in Stet, and NOTES.md has its rules.
 
-    ADMIN_EMAIL=you@example.com ADMIN_PASSWORD=… stet run --watch    # http://127.0.0.1:8081
-    stet test
-    stet prove
+## Running it
+Run this in the project's folder, and open http://127.0.0.1:8080.
 
-That account is the head master. People join by invitation only, so invite apprentices under People, and then assign a set in the Workshop. `stet run` prints the mail that it would send, and a built server does so with SMTP=log. The tests and `--watch` need Node 22.15 or later, and the tests of layout need Chromium.
+    ADMIN_EMAIL=master@example.com ADMIN_PASSWORD=try-the-kiln stet run
 
-A name can't be given to a second person. Names are compared without their case, spaces or invisible characters, which include control characters and the blank Braille pattern, and with i, ı, I and İ as one letter. Other letters that merely look alike count as different, such as s and ş, l and I, or a Latin and a Cyrillic a, so two names can still be made to look the same. Direction marks other than U+202E are accepted too, and are ignored when names are compared.
+That starts a workshop in the folder data/, with you as its head master. It prints mail in the terminal and sends none.
+
+### A first set
+1. Sign in as master@example.com, with the password try-the-kiln.
+2. Under **People**, invite Elif at elif@example.com. The terminal prints her link.
+3. Open that link in a private window, so that you stay signed in as the master. Choose a password for her, and sign in with it.
+4. As the master, go to **Workshop** and press **Assign a set**. Choose Elif, ask for 48 good tiles, and press **Assign**.
+5. As Elif, open the set. She has 67 tiles to start, since a new workshop assumes that 90% survive the kiln, and that 80% of those are accepted.
+6. Log a batch of 30 tiles. She now has 37 more to start.
+7. As the master, go to **Kiln** and press **Load a new firing**. Tick her batch, and press **Load** and then **Done**. It's now in firing 1.
+8. On the batch's card, enter 20 accepted, 5 painting faults and 5 kiln losses, and press **Save outcomes**. The kiln's usual loss is now 14%.
+9. Elif's success rate is 80%, which is 20 of the 25 tiles that survived the kiln. She has 41 more to start.
+
+A workshop may have several masters, and any of them may sort an apprentice's batch, whether or not it was loaded first. A batch's menu corrects its outcomes, or records tiles that cracked later on the shelf. If a whole firing went wrong, mark it as an accident on its own screen, and it won't raise everyone's plan.
 
 ## Limits
+- The number to start is an estimate, so a set may need more.
 - A batch that's taken back and sorted again becomes one of the latest 100, which give the kiln's usual loss.
+- Correcting accepted tiles to kiln losses can lower a success rate, since it says that the first count was wrong. Recording them as late cracks doesn't.
+- An edit, a save of late cracks, or closing, reopening or deleting a set is refused if the values aren't the ones that its sender saw. It goes through if they were changed and changed back.
+- Two names can be made to look the same. Names are compared without their case, spaces or invisible characters, which include control characters and the blank Braille pattern, and with i, ı, I and İ as one letter. Other letters that look alike count as different, such as s and ş, l and I, or a Latin and a Cyrillic a. Direction marks other than U+202E are accepted, and are ignored when names are compared.
 - Nobody is told to mark trays again after a renaming, so an old tray can match someone else's card.
 - A master isn't told when an invitation can't be delivered. Only the server's log says so.
 - Backups and Docker are untested.
 
-## What's proved and what's tested
-The proofs take Stet's store and sign-in on trust, and say nothing of a call that panics. Which day it is in Türkiye is only tested, and each rule about a day goes by that.
+## What's proved and what's only tested
+`stet prove` checks the proofs, and `stet test` runs the tests, which need Node 22.15 or later and Chromium. The proofs take Stet's store and sign-in on trust, and say nothing of a call that panics.
 
-**What may be saved** is proved for every mutation, including any that's added later, and is also checked as each change is saved (src/rules.stet and src/firing_rules.stet).
-- Only a master enters or changes a batch's outcomes, and never for their own tiles. The outcomes name the master who entered them, and a correction keeps the time of the sorting.
-- Only a master changes a batch's late cracks, and never for their own tiles. While it has any, and in the changes that add and remove them, it keeps its outcomes, the master who sorted it and the time of the sorting.
-- Only a master changes a set, and never their own. A set names who assigned it and when, stays with its apprentice, isn't given a due date that has passed, and isn't deleted if it has batches.
-- A new set's number is one more than its apprentice's highest, and never changes. No two of their sets share one. The server gives an older release's sets their numbers as it starts, which is the one change to a set that needs no master. That it numbers them all, oldest first, is only tested.
-- Only its apprentice logs a batch for a set, and only while it's open. The only other new batch is the rest of one that a master loads in part. A new batch awaits firing and has the set's next number. No batch is dated in the future, or given a day more than 30 days before its set was assigned, except that the rest of a split batch keeps that batch's day.
-- Only its painter or a master changes a batch, and it's never deleted. It's only corrected or withdrawn while it awaits firing, and isn't recounted in the change that sorts it. Once it's withdrawn, it never changes.
-- A painter never corrects or withdraws a batch whose history has a sorting, or a rest that was found to be split from such a batch afterward. Finding those rests is only tested.
-- Loading, splitting and taking out never make or lose a tile. A split batch and its rest add up to what it had, and keep its set, painter, day and note.
-- A batch is in one firing at most, and is only loaded or taken out while it's waiting. While it's in one, it keeps its day and note and isn't withdrawn, and only a master who didn't paint it changes it.
-- Only a master changes a firing. It has a number that was never used before, and keeps the day that it was first loaded. An accident names the master who last marked it, and when.
-- Each change to a batch is recorded with who made it and when. The history has nothing else, and is never altered.
-- An apprentice makes at most 500 changes to batches in a day. Counting them under the right person and day is only tested.
-- Only a master gives or changes a name, and never to one that someone else has, that's blank or that has U+202E. Which spellings count as the same name, or as blank, is only tested (src/spelling.stet).
-- A set's batches and history belong to its apprentice, who has a name. A firing exists just while it has batches.
+**No change can break the saved rules.** They're listed in src/state/rules.stet and the files that it calls on, and all but one are proved for every mutation, including any that's added later. For example, only a master enters outcomes or late cracks, and never for their own tiles. Loading never makes or loses a tile, and every change to a batch goes into a history that's never altered. The one that isn't proved, that only a head master makes someone a master, is checked as each change is saved. That a batch's outcomes add up is checked whenever a batch is made or read.
 
-When a new release starts, it checks the saved data against that last item, and that none of an apprentice's sets share a number. The other rules are about changes, so they say nothing of what an older release saved.
+**A request for a set, a batch or a firing is accepted just when it should be.** It has to be valid and come from someone who may make it, and what they saw has to match what's saved. It then saves what was asked, and alters no other set or batch, though a load adds the rests of those that it splits (src/requests.stet).
 
-The rules go by the caller's role. That only a head master makes someone a master is checked as each change is saved, but isn't proved.
+**A set's figures follow from its saved batches.** Its counts are their totals, and only accepted tiles that haven't cracked count toward it. The painting rate and the usual loss follow NOTES.md's sums, and the number to start is the fewest that, with the tiles that await firing, would finish the set at those rates. Adding kiln losses or late cracks moves no success rate (src/figures.stet and share/).
 
-Three more rules are part of the saved types, so they're checked whenever a batch or an accident is made or read from the disk.
-- A batch's outcomes add up to the number painted. That they still do after late cracks is proved.
-- Only a sorted batch has late cracks, and no more than it had accepted.
-- An accident's reason isn't blank or too long.
+**An apprentice's queries don't reveal other people's work,** apart from the kiln's usual loss and the reason for an accident to their own batch. This is proved of the replies to the eight queries in src/privacy.stet, and not of how long they take.
 
-**What's accepted** is proved for the fifteen mutations of sets, batches, outcomes, late cracks and firings, and for renaming someone under People (src/requests.stet). Each succeeds just when it's valid, comes from someone who may make it, and isn't out of date. It then saves what was asked, and touches no other set or batch, or for a renaming, no other name.
-- Sorting, taking back, withdrawing, loading and taking out are out of date after any change to the batch. An edit, or closing, reopening or deleting a set, only compares values with those that the caller saw, so it misses one that was changed and changed back. Recording late cracks compares only their number, even if the batch has been sorted again since.
-- A load also adds the rests of the batches that it splits, and leaves as many tiles awaiting firing as there were. That every rate and number to start then comes out the same is only tested, and so is what the master is told to mark on a new tray.
-- Recording late cracks changes nothing else in the batch, and saving the same number changes nothing at all.
-- Marking an accident, or removing the mark, changes no set or batch, and so no count of tiles or success rate.
-
-**An invitation** is proved to change no set, and neither the name nor the role of anyone who already has a name (src/requests.stet). When it's accepted, and whose link is mailed, is only tested.
-
-**The figures** are proved from the saved batches to the reply, for the three queries that send sets (src/figures.stet).
-- A set's accepted tiles, faults, kiln losses and waiting tiles are the totals of its saved batches, with their late cracks moved from the accepted tiles to the kiln losses. A withdrawn batch counts for nothing.
-- The list has each set that the caller may see, once, and no other.
-- Only accepted tiles count toward a set, so a cracked one never does. It's finished, closed or overdue just when NOTES.md says so.
-- The painting rate is the one that NOTES.md gives, from the set and its painter's other sets.
-- The kiln's usual loss is the one that NOTES.md gives, from the last 100 sorted batches that aren't in an accident, and goes only by their totals. Before it's filled out, rounded and limited, it leaves the fewest tiles that, at those batches' success rate, would give the ones that came good. That no batch is counted twice is only tested.
-- The number to start is the fewest that would finish the set, with its waiting tiles, if they all came out at those two rates. It's 0 for a finished set. That the rates are a good forecast isn't proved, so a set may need more, even on average: a plan never assumes a painting rate under 10% or a kiln loss over 50%, and takes it that faulty tiles crack as often as accepted ones.
-- The page works out success rates from those totals (share/tally.stet). A rate is the nearest percent, but only 0% or 100% if that's exact. It only falls if faults are added, or tiles that were accepted at sorting are taken away. That the page passes the right totals, and shows the answer, is only tested.
-- Neither adding kiln losses nor recording late cracks moves a success rate or a painting rate. But correcting accepted tiles to kiln losses can lower both.
-
-**Privacy** is proved for the seven queries that read sets, batches, history or firings, and the one for a person's own account (src/privacy.stet). An apprentice gets the same reply or refusal whatever anyone else's work is, so long as the kiln's usual loss is the same. Nor does it matter which firings their loaded batches are in, or anything about those but the reason for an accident. No name affects the reply but their own, and those of the people who assigned their sets or changed their batches. The proof says nothing of how long a reply takes, and a new query has to be added to it.
-- The proof lets an apprentice see all that's saved in their own sets, batches and history. That the server puts nothing private there, such as a firing's number, is only tested.
-- That no other reply gives a name away, including a mutation's or a new query's, is only tested, by trying every route in two workshops that differ in one name.
-- The compiler checks that only src/state.stet and its parts, such as access.stet, can reach those tables, so a new query has to ask there. Only the rules, the indexes and two functions in access.stet can look inside a saved batch.
-- It's proved that access.stet refuses an apprentice someone else's set or batch just as if it didn't exist. That the mutations' replies give nothing else away is only tested, by playing a scene with and without the other person's work, and with a batch in two different firings.
-
-**Only tested:**
-- The names, dates, accidents and lists of batches in a reply, with each batch's own figures, how the history describes each change and its author, the kiln's groups and chart, and a firing's totals. src/model.tests compares most of those with a plain list, after random requests.
-- The rest of accounts, roles and invitations, and that a visitor sees nothing and can't join.
-- Starting on an earlier release's data, with sets that have no numbers, shared or blank names, a day that's too early, a batch that was taken back or batches from before firings and late cracks (src/upgrade.tests).
-- That people can work at the same time, with a screen that's out of date, or through a lost reply or a crash.
-- Everything that the page shows, including that every screen fits with the longest names and motifs. That's tried in Chromium at 14 widths from 360 to 1,280 pixels, and at four for menus and dialogs.
+**The rest is only tested.** That includes these things, which the proofs rely on or stop short of:
+- Only tests show which day it is in Türkiye, which spellings count as one name, and that an apprentice's daily changes are counted rightly.
+- A painter is proved not to edit or withdraw a batch that was once sorted. Finding the rests that are locked with it is only tested, and so is that the usual loss counts no batch twice.
+- Only tests show that mutations' replies give nothing away, and that nothing private, such as a firing's number, is saved in an apprentice's own rows.
+- The history's lines, the lists of batches, the kiln's chart and a firing's totals are compared with a plain model after random requests (src/model.tests).
+- Scenes cover accounts and invitations, people working at once, lost replies, crashes, and data from earlier releases, about which the rules for changes say nothing.
+- Everything that the page shows is only tested, including what its menus offer, the first set above, and that each screen fits at 15 widths.
 
 ## Finding your way
 - share/ has the batches and the arithmetic, which both sides use.
-- src/ is the server. Start at state.stet for the data and its rules, and access.stet for who may do what. figures.stet, loads.stet, privacy.stet, requests.stet and saved_rows.stet are only for proofs. The .tests files there also test the page.
-- site/ is the page, which starts in site/src/app.stet. It uses Stet's look, data tables, dialogs, menus, tabs and toasts. It leaves out the combobox, since a plain select holds a workshop's apprentices, and suits a phone better. Batches are chosen for a load from a plain list with checkboxes, and not a data table's selection, since each choice has a count of its own and has to keep the batch as it was when it was ticked.
+- src/ is the server, where each kind of query or mutation has a file. Start at state.stet for what's saved. Its parts are in src/state/, where access.stet says who may see what, and batch_access.stet what each person may do to a batch.
+- The .tests files in src/ test the page too, and src/helpers/ has what they share.
+- site/ is the page, which starts in site/src/app.stet. Add `--watch` to the command above to see your edits as you make them, at http://127.0.0.1:8081.
+
+The page uses Stet's look, data tables, dialogs, menus, tabs and toasts. It leaves out the combobox, since a plain select holds a workshop's apprentices, and suits a phone better. Batches are chosen for a load from a plain list with checkboxes, and not a data table's selection, since each choice has a count of its own and has to keep the batch as it was when it was ticked.
 
 ## Putting it online
 Stet's pages are experimental. Run `stet accept` before a release if the saved types have changed. A release from before sets had numbers, or from before firings or late cracks, won't start on data that has them, so back up before you upgrade from one.
@@ -88,4 +67,4 @@ For a hosting service, run `stet release --verify --target x86_64-linux-gnu` and
 - STET_BEHIND_PROXY=https says that a proxy in front of it handles TLS. With no proxy, as on a local network, set it to `none`. Passwords and cookies then travel unencrypted.
 - DATA is the folder that it saves in, which has to be on a disk that lasts. After the first start, set DATA_THERE=1, so that it won't start empty if that disk is missing. Back it up with `out/backup --from FOLDER --to NEW_FOLDER`, and never with cp.
 - ADMIN_EMAIL and ADMIN_PASSWORD add a head master, who can demote or disable any other. Use an address that's yours, since its mail can reset the password. If no head master can sign in, a new address adds another, under the first free name of "Head master", "Head master 2" and so on.
-- SMTP is the mail relay's HOST:PORT, and SMTP_LOGIN is user:password@HOST if it needs a login. MAIL_FROM is the sender's address, and SITE_URL is where a mail's links lead. Without mail, nobody can be invited or reset a password.
+- SMTP is the mail relay's HOST:PORT, and SMTP_LOGIN is user:password@HOST if it needs a login. MAIL_FROM is the sender's address, and SITE_URL is where a mail's links lead. Without mail, nobody can be invited or reset a password. To try a built server, SMTP=log prints it instead.
