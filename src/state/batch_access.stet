@@ -114,6 +114,11 @@ pub fn State.batch_to_act_on(
     fails reason and identical(reason, no_such_batch())
   }
 
+  // These mutations go on to read its outcomes, and their own claims wouldn't notice a panic there.
+  claim if succeeds and action is :correct | :take_back | :record_cracks {
+    result.1.stage is :sorted(_)
+  }
+
   (painter_id, batch) = @batch_to_see(caller, key)
   @permit(caller, action, key, painter_id, batch)
   (painter_id, batch)
